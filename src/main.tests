@@ -1,0 +1,42 @@
+// These tests run the real server on a simulated network, disk and clock.
+import json
+import server/scenarios { Reply, TestClient, anonymous, as_user, kill, start, stored_rows }
+
+fn with_server(scenario: fn()) {
+  scenarios.run(main, settings: ["ADMIN_NAME=root", "ADMIN_PASSWORD=root password"], scenario)
+}
+
+fn enter(path: Str, name: Str) -> TestClient {
+  as_user(name).with_login(anonymous().post(path, "name={name}&password={name}+password", :form))
+}
+
+fn sign_up(name: Str) -> TestClient { enter("/join", name) }
+fn log_in(name: Str) -> TestClient { enter("/login", name) }
+
+fn put_host(client: TestClient, name: Str, rack: Str, memory_mb: Int) -> Reply {
+  host = json.object().put("rack", rack).put("memory_mb", memory_mb).put("cpus", 8)
+  client.put("/hosts/{name}", host.finish())
+}
+
+test "only an administrator sets a host, and it survives a crash" with scenarios {
+  with_server(() => {
+    root = log_in("root")
+    expect put_host(anonymous(), "h1", "a", 8).status() == 401
+    expect put_host(sign_up("ann"), "h1", "a", 8).status() == 403
+    expect put_host(root, "h1", "a", 8).status() == 204
+
+    kill()
+    start([])
+    expect stored_rows("hosts").size == 1
+  })
+}
+
+test "a bad name or capacity is refused" with scenarios {
+  with_server(() => {
+    root = log_in("root")
+    for name in ["H1", "-h", "h".repeat(64)] { expect put_host(root, name, "a", 8).status() == 404 }
+    expect put_host(root, "h1", "", 8).status() == 400
+    expect put_host(root, "h1", "a", -1).status() == 400
+    expect put_host(root, "h1", "a", 1_000_000_001).status() == 400
+  })
+}
