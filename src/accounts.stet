@@ -1,5 +1,7 @@
 // Signing up, logging in, and roles.
-import server/http { Anyone, NoLimit, Request, Response, SignedIn }
+import error
+import json { Json }
+import server/http { Anyone, NoLimit, Request, Response, SignedIn, Staff }
 import server/members
 import server/verbs { Verbs }
 import ./state { database }
@@ -11,7 +13,11 @@ pub table Role  | rank: Int {
   administrator | 2
 }
 
+// A caller who is an operator or an administrator. The 1 is `Role.operator.rank`.
+pub type Operator = verbs.HasRole<Text, 1>
+
 pub fn add_routes(edit router: http.Router<Text>) {
+  router.write("PUT /members/:name/role", set_role)
   router.write("POST /logout", log_out)
 
   // These hash a password, so they get a longer time limit.
@@ -32,4 +38,15 @@ fn log_in(_: Anyone<NoLimit>, request: Request) -> Response {
 
 fn log_out(caller: SignedIn<Text>, request: Request) -> Response {
   members.log_out(request, caller, database)
+}
+
+data NewRole is Json { role: Role }
+
+// The library doesn't let an administrator demote another, or themselves, so one is always left.
+fn set_role(caller: Staff<Text>, request: Request, name: Str, new: NewRole) -> Response {
+  database.write(request, caller, (_, tx) => {
+    member = error.found(tx.members.by_name(name))
+    members.set_role(edit tx, member.id, new.role.rank, members.as_staff(caller), database)
+    http.empty(204)
+  })
 }

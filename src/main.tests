@@ -1,6 +1,6 @@
 // These tests run the real server on a simulated network, disk and clock.
 import json
-import server/scenarios { Reply, TestClient, anonymous, as_user, kill, start, stored_rows }
+import server/scenarios { Reply, TestClient, anonymous, as_user, kill, start }
 
 fn with_server(scenario: fn()) {
   scenarios.run(main, settings: ["ADMIN_NAME=root", "ADMIN_PASSWORD=root password"], scenario)
@@ -13,6 +13,16 @@ fn enter(path: Str, name: Str) -> TestClient {
 fn sign_up(name: Str) -> TestClient { enter("/join", name) }
 fn log_in(name: Str) -> TestClient { enter("/login", name) }
 
+fn set_role(client: TestClient, name: Str, role: Str) -> Reply {
+  client.put("/members/{name}/role", json.object().put("role", role).finish())
+}
+
+fn operator(root: TestClient, name: Str) -> TestClient {
+  client = sign_up(name)
+  expect set_role(root, name, "operator").status() == 204
+  client
+}
+
 fn put_host(client: TestClient, name: Str, rack: Str, memory_mb: Int) -> Reply {
   host = json.object().put("rack", rack).put("memory_mb", memory_mb).put("cpus", 8)
   client.put("/hosts/{name}", host.finish())
@@ -22,12 +32,12 @@ test "only an administrator sets a host, and it survives a crash" with scenarios
   with_server(() => {
     root = log_in("root")
     expect put_host(anonymous(), "h1", "a", 8).status() == 401
-    expect put_host(sign_up("ann"), "h1", "a", 8).status() == 403
+    expect put_host(operator(root, "ann"), "h1", "a", 8).status() == 403
     expect put_host(root, "h1", "a", 8).status() == 204
 
     kill()
     start([])
-    expect stored_rows("hosts").size == 1
+    expect root.get("/plan").int_at("hosts.h1.memory_mb") == 8
   })
 }
 
@@ -38,5 +48,22 @@ test "a bad name or capacity is refused" with scenarios {
     expect put_host(root, "h1", "", 8).status() == 400
     expect put_host(root, "h1", "a", -1).status() == 400
     expect put_host(root, "h1", "a", 1_000_000_001).status() == 400
+  })
+}
+
+test "a member sees the plan only while an administrator lets them" with scenarios {
+  with_server(() => {
+    (root, ann) = (log_in("root"), sign_up("ann"))
+    expect ann.get("/plan").status() == 403
+    expect set_role(ann, "ann", "operator").status() == 403
+
+    expect set_role(root, "ann", "operator").status() == 204
+    expect ann.get("/plan").status() == 200
+    expect set_role(ann, "ann", "administrator").status() == 403
+
+    expect set_role(root, "ann", "newcomer").status() == 204
+    expect ann.get("/plan").status() == 403
+    expect set_role(root, "root", "newcomer").status() == 403
+    expect set_role(root, "nobody", "operator").status() == 404
   })
 }
