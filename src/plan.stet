@@ -19,3 +19,47 @@ pub type Cpus = Int where 0 <= it <= 1_000_000
 
 pub data Host { rack: Name, memory_mb: Megabytes, cpus: Cpus }
 pub Host is Json
+
+pub data Machine { host: Text, memory_mb: Megabytes, cpus: Cpus }
+pub Machine is Json
+
+// No two of these machines may share a host. They needn't exist yet.
+pub data Rule { machines: List<Text> }
+pub Rule is Json
+
+pub data Plan {
+  hosts: Map<Text, Host> = Map(),
+  machines: Map<Text, Machine> = Map(),
+  rules: Map<Text, Rule> = Map(),
+}
+
+// What the machines on one host take together.
+pub data Load { memory_mb: Int = 0, cpus: Int = 0 }
+pub Load is Json
+
+pub spec fn Plan.memory_on(self, host: Text) -> Int {
+  @machines.values().sum(machine => if machine.host == host { machine.memory_mb } else { 0 })
+}
+
+pub spec fn Plan.cpus_on(self, host: Text) -> Int {
+  @machines.values().sum(machine => if machine.host == host { machine.cpus } else { 0 })
+}
+
+// Returns the load on each host that has a machine, in one pass over the machines.
+pub fn Plan.loads(self) -> Map<Text, Load> {
+  claim every host: Text {
+    load_on(result, host).memory_mb == @memory_on(host)
+      and load_on(result, host).cpus == @cpus_on(host)
+  }
+
+  var loads = Map<Text, Load>()
+  for _, machine in @machines {
+    edit load = loads.get_or_insert(machine.host, Load {})
+    load.memory_mb += machine.memory_mb
+    load.cpus += machine.cpus
+  }
+
+  loads
+}
+
+pub fn load_on(loads: Map<Text, Load>, host: Str) -> Load { loads.get(host) else Load {} }

@@ -1,0 +1,102 @@
+// What makes a plan safe to merge: every machine has a host, no host is overfilled, and no
+// separated machines are together.
+import json { Json }
+import ./plan { Host, Load, Plan, Rule, load_on }
+
+pub type Violation = missing_host(MissingHost) | overfilled(Overfilled) | together(Together)
+pub data MissingHost { machine: Text, host: Text }
+pub data Overfilled { host: Text, capacity: Host, load: Load }
+pub data Together { rule: Text, host: Text, machines: (Text, Text) }
+pub Violation is Json { tag = :member("kind") }
+
+pub spec fn is_safe(plan: Plan) -> Bool {
+  has_every_host(plan) and overfills_nothing(plan) and separates_all(plan)
+}
+
+spec fn has_every_host(plan: Plan) -> Bool {
+  every _, machine in plan.machines { plan.hosts.has(machine.host) }
+}
+
+spec fn overfills_nothing(plan: Plan) -> Bool {
+  every name, host in plan.hosts {
+    plan.memory_on(name) <= host.memory_mb and plan.cpus_on(name) <= host.cpus
+  }
+}
+
+spec fn separates_all(plan: Plan) -> Bool {
+  every _, rule in plan.rules { separates(plan, rule) }
+}
+
+spec fn separates(plan: Plan, rule: Rule) -> Bool {
+  every a in rule.machines {
+    every b in rule.machines { not are_together(plan, a, b) }
+  }
+}
+
+spec fn are_together(plan: Plan, a: Text, b: Text) -> Bool {
+  a != b
+    and plan.machines.get(a) is some(first)
+    and plan.machines.get(b) is some(second)
+    and first.host == second.host
+}
+
+// Returns one reason why the plan isn't safe, if there's any.
+pub fn find_violation(plan: Plan) -> Violation? {
+  claim (result is none) == is_safe(plan)
+
+  if find_missing_host(plan) is some(found) { return :missing_host(found) }
+  if find_overfilled(plan) is some(found) { return :overfilled(found) }
+  for name, rule in plan.rules {
+    if find_together(plan, name, rule) is some(found) { return :together(found) }
+  }
+
+  none
+}
+
+fn find_missing_host(plan: Plan) -> MissingHost? {
+  claim (result is none) == has_every_host(plan)
+
+  for name, machine in plan.machines {
+    if not plan.hosts.has(machine.host) { return MissingHost { machine: name, host: machine.host } }
+  }
+
+  none
+}
+
+fn find_overfilled(plan: Plan) -> Overfilled? {
+  claim (result is none) == overfills_nothing(plan)
+
+  loads = plan.loads()
+  for name, host in plan.hosts {
+    load = load_on(loads, name)
+    if load.memory_mb > host.memory_mb or load.cpus > host.cpus {
+      return Overfilled { host: name, capacity: host, load }
+    }
+  }
+
+  none
+}
+
+fn find_together(plan: Plan, rule_name: Str, rule: Rule) -> Together? {
+  claim (result is none) == separates(plan, rule)
+
+  var occupants = Map<Text, Text>()  // the rule's machine on each host so far
+  for at, name in rule.machines {
+    invariant every host, occupant in occupants {
+      rule.machines.has(occupant) and plan.machines.get(occupant) is some(it) and it.host == host
+    }
+
+    invariant every earlier in rule.machines[..at] {
+      if plan.machines.get(earlier) is some(it) { occupants.get(it.host) == earlier }
+    }
+
+    machine = plan.machines.get(name) else continue
+    if occupants.get(machine.host) is some(other) and other != name {
+      return Together { rule: rule_name, host: machine.host, machines: (other, name) }
+    }
+
+    occupants[machine.host] = name
+  }
+
+  none
+}
