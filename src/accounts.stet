@@ -3,6 +3,7 @@ import error
 import json { Json }
 import server/http { Anyone, NoLimit, Request, Response, SignedIn, Staff }
 import server/members
+import server/saved_state { Tx }
 import server/verbs { Verbs }
 import ./state { database }
 
@@ -49,4 +50,10 @@ fn set_role(caller: Staff<Text>, request: Request, name: Str, new: NewRole) -> R
     members.set_role(edit tx, member.id, new.role.rank, members.as_staff(caller), database)
     http.empty(204)
   })
+}
+
+// Returns the name of the member who is making a change.
+pub fn author(tx: Tx) -> Text {
+  member = tx.members.get(tx.user_id) else panic("no route removes a member")
+  member.name
 }

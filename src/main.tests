@@ -33,7 +33,7 @@ test "only an administrator sets a host, and it survives a crash" with scenarios
     root = log_in("root")
     expect put_host(anonymous(), "h1", "a", 8).status() == 401
     expect put_host(operator(root, "ann"), "h1", "a", 8).status() == 403
-    expect put_host(root, "h1", "a", 8).status() == 204
+    expect put_host(root, "h1", "a", 8).int_at("version") == 1
 
     kill()
     start([])
@@ -65,5 +65,31 @@ test "a member sees the plan only while an administrator lets them" with scenari
     expect ann.get("/plan").status() == 403
     expect set_role(root, "root", "newcomer").status() == 403
     expect set_role(root, "nobody", "operator").status() == 404
+  })
+}
+
+test "hosts and rules are set and removed, and the history has each change" with scenarios {
+  with_server(() => {
+    root = log_in("root")
+    _ = put_host(root, "h1", "a", 8)
+    _ = put_host(root, "h1", "a", 16)
+    expect root.put("/rules/dbs", `{"machines":["db2","db1"]}`).int_at("version") == 3
+    expect root.get("/plan").json_at("rules") == `{"dbs":{"machines":["db1","db2"]}}`
+    for machines in [`["db1"]`, `["db1","db1"]`, `["db1","DB2"]`] {
+      expect root.put("/rules/dbs", "\{\"machines\":{machines}}").status() == 400
+    }
+
+    for path in ["/rules/dbs", "/hosts/h1"] {
+      expect root.delete(path).status() == 200
+      expect root.delete(path).status() == 404
+    }
+
+    expect root.get("/plan").body == `{"version":5,"hosts":{},"machines":{},"rules":{}}`
+    page = root.get("/history?after=1&limit=2")
+    expect page.int_at("revisions.size") == 2 and page.int_at("revisions.0.version") == 2
+    expect page.text_at("revisions.0.by") == "root"
+    expect page.text_at("revisions.0.changes.0.kind") == "host"
+    expect page.int_at("revisions.0.changes.0.before.memory_mb") == 8
+    expect page.int_at("revisions.0.changes.0.after.memory_mb") == 16
   })
 }

@@ -1,27 +1,99 @@
 // The routes for the merged plan, which operators read and administrators set the limits of.
+import error
 import json { Json }
 import server/http { Request, Response, Staff }
 import server/verbs { Verbs }
 import ./accounts { Operator }
-import ./plan { Host, Name }
+import ./history { Change, Diff, Revision }
+import ./plan { Host, Machine, Name, Plan, Rule }
+import ./replies
+import ./safety
 import ./state { database }
 
 pub fn add_routes(edit router: http.Router<Text>) {
   router.read("GET /plan", show_plan)
+  router.read("GET /history", list_revisions)
 
   // allow(mass-assignment): an administrator sets every field of a host.
   router.write("PUT /hosts/:name", put_host)
+  router.write("DELETE /hosts/:name", delete_host)
+  router.write("PUT /rules/:name", put_rule)
+  router.write("DELETE /rules/:name", delete_rule)
 }
 
-data PlanReply is Json { hosts: Map<Text, Host> }
+data PlanReply is Json {
+  version: Int,
+  hosts: Map<Text, Host>,
+  machines: Map<Text, Machine>,
+  rules: Map<Text, Rule>,
+}
 
 fn show_plan(_: Operator, request: Request) -> PlanReply {
-  database.read(request, state => PlanReply { hosts: state.hosts.all().to_map() })
+  database.read(request, state => {
+    Plan { hosts, machines, rules } = state.plan()
+    PlanReply { version: state.version(), hosts, machines, rules }
+  })
+}
+
+type PageSize = Int where 1 <= it <= 100
+data Wanted is http.Query { after: Int = 0, limit: PageSize = 20 }
+data HistoryReply is Json { version: Int, revisions: List<replies.RevisionReply> }
+
+fn list_revisions(_: Operator, request: Request, wanted: Wanted) -> HistoryReply {
+  database.read(request, state => {
+    rows = state.revisions.all().after(wanted.after).limit(wanted.limit)
+    revisions = rows.map(row => replies.revision(row.key(), row.value()))
+    HistoryReply { version: state.version(), revisions }
+  })
 }
 
 fn put_host(caller: Staff<Text>, request: Request, name: Name, host: Host) -> Response {
-  database.write(request, caller, (state, _) => {
-    state.hosts.put(name, host)
-    http.empty(204)
+  administer(caller, request, plan => :host(Diff {
+    name,
+    before: plan.hosts.get(name),
+    after: host,
+  }))
+}
+
+fn delete_host(caller: Staff<Text>, request: Request, name: Name) -> Response {
+  administer(caller, request, plan => {
+    :host(Diff { name, before: error.found(plan.hosts.get(name)), after: none })
+  })
+}
+
+type Separated = List<Name>
+  where 2 <= it.size <= 100 and Set.of(it).size == it.size, "must be 2 to 100 different names"
+
+data NewRule is Json { machines: Separated }
+
+fn put_rule(caller: Staff<Text>, request: Request, name: Name, new: NewRule) -> Response {
+  rule = Rule { machines: new.machines.map(machine => Text(machine)).sorted() }
+  administer(caller, request, plan => :rule(Diff {
+    name,
+    before: plan.rules.get(name),
+    after: rule,
+  }))
+}
+
+fn delete_rule(caller: Staff<Text>, request: Request, name: Name) -> Response {
+  administer(caller, request, plan => {
+    :rule(Diff { name, before: error.found(plan.rules.get(name)), after: none })
+  })
+}
+
+// Makes an administrator's change, unless the machines wouldn't fit it where they are now.
+fn administer(
+  caller: Staff<Text>,
+  request: Request,
+  change_for: pure fn(Plan) -> Change fails error.Error,
+) -> Response {
+  database.write(request, caller, (state, tx) => {
+    var plan = state.plan()
+    change = change_for(plan)
+    history.apply(edit plan, change)
+    if safety.find_violation(plan) is some(violation) { return replies.unsafe_plan(violation) }
+
+    state.commit(Revision { by: accounts.author(tx), at: tx.now, draft: none, changes: [change] })
+    replies.version(state.version())
   })
 }

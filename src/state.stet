@@ -2,24 +2,98 @@
 import server/saved_state { Tx }
 import server/store
 import ./accounts { Role }
-import ./plan { Host }
+import ./history { Change, Revision }
+import ./plan { Host, Machine, Plan, Rule }
+import ./safety
 
-pub type State { pub hosts: store.Table<Text, Host> = store.Table() }
+// The plan's tables are private, so that `commit` is the only way to change them.
+pub type State {
+  hosts: store.Table<Text, Host> = store.Table(),
+  machines: store.Table<Text, Machine> = store.Table(),
+  rules: store.Table<Text, Rule> = store.Table(),
+  // by the version that each made
+  pub readonly revisions: store.Table<Int, Revision> = store.Table(),
+}
+
 pub State is store.Tables
 
 pub const database = saved_state.Database<State>.new()
+
+// The empty plan is version 0.
+pub fn State.version(self) -> Int { @revisions.size() }
+
+pub fn State.plan(self) -> Plan {
+  Plan {
+    hosts: @hosts.all().to_map(),
+    machines: @machines.all().to_map(),
+    rules: @rules.all().to_map(),
+  }
+}
+
+pub fn State.plan_at(self, version: Int) -> Plan {
+  var plan = @plan()
+  for row in @revisions.all().after(version).reversed() {
+    for change in reverse row.value().changes { history.undo(edit plan, change) }
+  }
+
+  plan
+}
+
+// Makes the revision's changes, as the plan's next version.
+pub fn State.commit(edit self, take revision: Revision) {
+  for change in revision.changes {
+    match change {
+      :host(diff) => set_row(edit @hosts, diff.name, diff.after)
+      :machine(diff) => set_row(edit @machines, diff.name, diff.after)
+      :rule(diff) => set_row(edit @rules, diff.name, diff.after)
+    }
+  }
+
+  @revisions.insert(@version() + 1, revision)
+}
+
+fn set_row<T: Copy + Owned>(edit rows: store.Table<Text, T>, name: Text, value: T?) {
+  if value is some(present) { rows.put(name, present) } else { rows.remove(name) }
+}
 
 pub State is saved_state.Stored {
   keeps_members = true
 
   // This runs after every change, whichever route made it. If a rule is broken, nothing is saved.
   fn rules(before: State, after: State, edit tx: Tx) {
-    State { hosts } = after  // A new table won't compile until it's listed here.
+    // A new table won't compile until it's listed here.
+    State { hosts, machines, rules, revisions } = after
 
-    is_administrator = tx.role >= Role.administrator.rank
+    keeps_limits = is_unchanged(hosts, before.hosts) and is_unchanged(rules, before.rules)
     tx.guard_rule(
-      "only an administrator changes a host",
-      hosts.all_changes(before.hosts, (_, _, _) => is_administrator),
+      "only an administrator changes a host or a rule",
+      keeps_limits or tx.role >= Role.administrator.rank,
+    )
+
+    tx.guard_rule("the history is fixed", revisions.all_old_rows(before.revisions, _ => false))
+
+    // These two read the whole plan, so they're skipped when it and its history are untouched.
+    if not (keeps_limits
+        and is_unchanged(machines, before.machines)
+        and is_unchanged(revisions, before.revisions)) {
+      tx.guard_rule("the plan is safe", safety.find_violation(after.plan()) is none)
+      tx.guard_rule("snapshots don't change", after.plan_at(before.version()) == before.plan())
+    }
+
+    // A request may break these, so they have messages, and get 409.
+    tx.guard_rule("host quota", hosts.size() <= 2_000, message: "A plan may have 2,000 hosts.")
+    tx.guard_rule("rule quota", rules.size() <= 1_000, message: "A plan may have 1,000 rules.")
+    tx.guard_rule(
+      "machine quota",
+      machines.size() <= 20_000,
+      message: "A plan may have 20,000 machines.",
     )
   }
+}
+
+fn is_unchanged<K: store.SavedKey, V: Copy + Owned + Equal>(
+  after: store.Table<K, V>,
+  before: store.Table<K, V>,
+) -> Bool {
+  after.all_changes(before, (_, _, _) => false)
 }

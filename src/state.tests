@@ -1,7 +1,7 @@
 // These tests break each rule in `State.rules` on purpose. The routes never do, so nothing else
 // would notice if a rule were weakened or removed.
-
-const small_host = Host { rack: "a", memory_mb: 8, cpus: 8 }
+import ./history { Diff }
+import ./samples { host_in, machine_on }
 
 // Returns the rule that stops Ann, in that role, from making the edit.
 fn broken_rule(before: State, role: Role, make_edit: fn(edit State)) -> Text? {
@@ -12,8 +12,70 @@ fn broken_rule(before: State, role: Role, make_edit: fn(edit State)) -> Text? {
   copy Str(failure.text())
 }
 
-test "only an administrator changes a host" {
-  expect broken_rule(State {}, :administrator, state => state.hosts.put("h1", small_host)) is none
-  expect broken_rule(State {}, :operator, state => state.hosts.put("h1", small_host))
-    == "only an administrator changes a host"
+fn revision_of(changes: List<Change>) -> Revision {
+  Revision { by: "ann", at: Moment.epoch(), draft: none, changes }
+}
+
+fn new_host(name: Str) -> Change { :host(Diff { name, before: none, after: host_in("a", 8) }) }
+
+fn new_rule(name: Str) -> Change {
+  :rule(Diff { name, before: none, after: Rule { machines: ["db1", "db2"] } })
+}
+
+fn new_machine(name: Str, memory_mb: u8) -> Change {
+  :machine(Diff { name, before: none, after: machine_on("h1", memory_mb) })
+}
+
+fn one_host() -> State {
+  var state = State {}
+  state.commit(revision_of([new_host("h1")]))
+  state
+}
+
+fn broken_by(role: Role, changes: List<Change>) -> Text? {
+  broken_rule(one_host(), role, state => state.commit(revision_of(changes)))
+}
+
+test "only an administrator changes a host or a rule" {
+  change = each(new_host("h2"), new_rule("dbs"))
+  expect broken_by(:administrator, [change]) is none
+  expect broken_by(:operator, [change]) == "only an administrator changes a host or a rule"
+}
+
+test "an unsafe plan isn't saved" {
+  expect broken_by(:operator, [new_machine("db1", 8)]) is none
+  expect broken_by(:administrator, [new_machine("db1", 9)]) == "the plan is safe"
+  expect broken_by(:administrator, [new_machine("db1", 1), new_machine("db2", 1), new_rule("dbs")])
+    == "the plan is safe"
+}
+
+test "the history is fixed, and has every change" {
+  expect broken_rule(one_host(), :administrator, state => state.revisions.put(1, revision_of([])))
+    == "the history is fixed"
+  expect broken_rule(one_host(), :operator, state => state.machines.put("db1", machine_on("h1", 1)))
+    == "snapshots don't change"
+  expect broken_by(:administrator, [new_host("h1")]) == "snapshots don't change"
+}
+
+test "each version of the plan can be had again" {
+  var state = one_host()
+  first = state.plan()
+  removal: Change = :machine(Diff { name: "db1", before: machine_on("h1", 1), after: none })
+  state.commit(revision_of([new_machine("db1", 1), new_rule("dbs"), removal]))
+  expect state.version() == 2 and state.plan().rules.has("dbs")
+  expect state.plan_at(2) == state.plan()
+    and state.plan_at(1) == first
+    and state.plan_at(0) == Plan {}
+}
+
+fn tiny_machine(name: Str) -> Change {
+  :machine(Diff { name, before: none, after: Machine { host: "h1", memory_mb: 0, cpus: 0 } })
+}
+
+test "the plan has quotas" {
+  excess = each(0, 1)
+  hosts = broken_by(:administrator, List.filled_by(1_999 + excess, i => new_host("x{i}")))
+  rules = broken_by(:administrator, List.filled_by(1_000 + excess, i => new_rule("x{i}")))
+  machines = broken_by(:operator, List.filled_by(20_000 + excess, i => tiny_machine("x{i}")))
+  expect [hosts, rules, machines].all(broken => (broken is none) == (excess == 0))
 }

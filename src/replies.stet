@@ -1,0 +1,34 @@
+// The replies that several routes send.
+import json { Json }
+import server/http { Response }
+import ./history { Change, Revision }
+import ./safety { Violation }
+
+data VersionReply is Json { version: Int }
+
+pub fn version(number: Int) -> Response { http.json_of(200, VersionReply { version: number }) }
+
+pub data RevisionReply { version: Int, by: Text, at: Moment, draft: Text?, changes: List<Change> }
+pub RevisionReply is Json { writes_null = true }
+
+pub fn revision(number: Int, take made: Revision) -> RevisionReply {
+  RevisionReply {
+    version: number,
+    by: made.by,
+    at: made.at,
+    draft: made.draft,
+    changes: made.changes,
+  }
+}
+
+data UnsafeReply is Json { error: Text, message: Text, violation: Violation }
+
+pub fn unsafe_plan(violation: Violation) -> Response {
+  message: Text = match violation {
+    :missing_host(found) => "{found.machine} would be on {found.host}, which wouldn't exist."
+    :overfilled(found) => "{found.host} would be overfilled."
+    :together(found) => "{found.machines.0} and {found.machines.1} would both be on {found.host}."
+  }
+
+  http.json(409, json.encode(UnsafeReply { error: "unsafe_plan", message, violation }))
+}
