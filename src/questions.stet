@@ -1,0 +1,119 @@
+// The questions that an operator can ask about a plan, and their answers.
+import json { Json }
+import ./plan { Cpus, Host, Load, Machine, Megabytes, Name, Plan, load_on }
+
+pub type Question =
+  | hosts_with_room(Room)
+  | host(OfHost)
+  | machines_on(OfHost)
+  | machine(OfMachine)
+  | separated_from(OfMachine)
+
+// With no rack, it's about every host.
+pub data Room { rack: Name?, memory_mb: Megabytes = 0, cpus: Cpus = 0 }
+pub data OfHost { host: Name }
+pub data OfMachine { machine: Name }
+pub Question is Json { tag = :member("ask") }
+
+// Finding nothing is an answer like any other: an empty set, or none.
+pub type Answer = names(Set<Text>) | host(Usage?) | machine(Machine?)
+pub data Usage { capacity: Host, load: Load }
+pub Answer is Json
+
+// Whether the answer is the whole truth about the plan. This is what it means for one to hold.
+pub spec fn is_true(plan: Plan, question: Question, given: Answer) -> Bool {
+  match question {
+    :hosts_with_room(room) => given is :names(names)
+      and every name: Text { names.has(name) == has_room(plan, name, room) }
+    :host(of) => given is :host(usage) and describes_host(plan, of.host, usage)
+    :machines_on(of) => given is :names(names)
+      and every name: Text { names.has(name) == is_on(plan, name, of.host) }
+    :machine(of) => given is :machine(machine) and machine == plan.machines.get(of.machine)
+    :separated_from(of) => given is :names(names)
+      and every name: Text { names.has(name) == are_separated(plan, of.machine, name) }
+  }
+}
+
+spec fn has_room(plan: Plan, name: Text, room: Room) -> Bool {
+  plan.hosts.get(name) is some(host)
+    and (room.rack is none or room.rack == host.rack)
+    and plan.memory_on(name) + room.memory_mb <= host.memory_mb
+    and plan.cpus_on(name) + room.cpus <= host.cpus
+}
+
+spec fn describes_host(plan: Plan, name: Text, usage: Usage?) -> Bool {
+  found = usage else return not plan.hosts.has(name)
+  plan.hosts.get(name) == found.capacity
+    and found.load.memory_mb == plan.memory_on(name)
+    and found.load.cpus == plan.cpus_on(name)
+}
+
+spec fn is_on(plan: Plan, name: Text, host: Text) -> Bool {
+  plan.machines.get(name) is some(machine) and machine.host == host
+}
+
+spec fn are_separated(plan: Plan, a: Text, b: Text) -> Bool {
+  a != b and any _, rule in plan.rules { rule.machines.has(a) and rule.machines.has(b) }
+}
+
+pub fn answer(plan: Plan, question: Question) -> Answer {
+  claim is_true(plan, question, result)
+
+  match question {
+    :hosts_with_room(room) => :names(in_order(hosts_with_room(plan, room)))
+    :host(of) => :host(usage_of(plan, of.host))
+    :machines_on(of) => :names(in_order(machines_on(plan, of.host)))
+    :machine(of) => :machine(plan.machines.get(of.machine))
+    :separated_from(of) => :names(in_order(separated_from(plan, of.machine)))
+  }
+}
+
+// The order is only for whoever reads the answer, since `==` ignores it.
+fn in_order(names: Set<Text>) -> Set<Text> {
+  claim every name: Text { result.has(name) == names.has(name) }
+
+  Set.of(names.keys().sorted())
+}
+
+fn hosts_with_room(plan: Plan, room: Room) -> Set<Text> {
+  claim every name: Text { result.has(name) == has_room(plan, name, room) }
+
+  loads = plan.loads()
+  var found = Set<Text>()
+  for name, host in plan.hosts {
+    if room.rack is some(rack) and rack != host.rack { continue }
+    load = load_on(loads, name)
+    if load.memory_mb <= host.memory_mb - room.memory_mb and load.cpus <= host.cpus - room.cpus {
+      found.add(name)
+    }
+  }
+
+  found
+}
+
+fn usage_of(plan: Plan, host: Str) -> Usage? {
+  Usage { capacity: try plan.hosts.get(host), load: load_on(plan.loads(), host) }
+}
+
+fn machines_on(plan: Plan, host: Str) -> Set<Text> {
+  claim every name: Text { result.has(name) == is_on(plan, name, host) }
+
+  var found = Set<Text>()
+  for name, machine in plan.machines {
+    if machine.host == host { found.add(name) }
+  }
+
+  found
+}
+
+fn separated_from(plan: Plan, machine: Str) -> Set<Text> {
+  claim every name: Text { result.has(name) == are_separated(plan, machine, name) }
+
+  var found = Set<Text>()
+  for _, rule in plan.rules {
+    if rule.machines.has(machine) { found.extend(rule.machines) }
+  }
+
+  found.swap_remove(machine)
+  found
+}
