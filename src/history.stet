@@ -1,10 +1,10 @@
 // Changes to the plan. Each records what it replaced, so that undoing the recent ones gives any
 // earlier version, and a draft's snapshot needn't be stored.
 import json { Json }
-import ./plan { Host, Machine, Plan, Rule }
+import ./plan { Host, Machine, Name, Plan, Rule }
 
 // None means that there's nothing of that name.
-pub data Diff<T> { name: Text, before: T?, after: T? }
+pub data Diff<T> { name: Name, before: T?, after: T? }
 pub Diff<T: Json> is Json { writes_null = true }
 
 pub type Change = host(Diff<Host>) | machine(Diff<Machine>) | rule(Diff<Rule>)

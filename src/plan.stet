@@ -37,23 +37,46 @@ pub data Plan {
 pub data Load { memory_mb: Int = 0, cpus: Int = 0 }
 pub Load is Json
 
-pub spec fn Plan.memory_on(self, host: Text) -> Int {
-  @machines.values().sum(machine => if machine.host == host { machine.memory_mb } else { 0 })
+// A plan as claims see it. Its machines have no limit in number, so a claim can edit them.
+pub spec data Model {
+  hosts: Map<Text, Host>,
+  machines: SpecMap<Text, Machine>,
+  rules: Map<Text, Rule>,
 }
 
-pub spec fn Plan.cpus_on(self, host: Text) -> Int {
-  @machines.values().sum(machine => if machine.host == host { machine.cpus } else { 0 })
+pub spec fn Plan.model(self) -> Model {
+  Model { hosts: @hosts, machines: SpecMap.of(@machines), rules: @rules }
+}
+
+pub spec fn Model.memory_on(self, host: Text) -> Int { memory_in(@machines.entry_list(), host) }
+pub spec fn Model.cpus_on(self, host: Text) -> Int { cpus_in(@machines.entry_list(), host) }
+
+spec fn memory_in(machines: [MapEntry<Text, Machine>], host: Text) -> Int {
+  machines.sum(entry => if entry.value.host == host { entry.value.memory_mb } else { 0 })
+}
+
+spec fn cpus_in(machines: [MapEntry<Text, Machine>], host: Text) -> Int {
+  machines.sum(entry => if entry.value.host == host { entry.value.cpus } else { 0 })
 }
 
 // Returns the load on each host that has a machine, in one pass over the machines.
 pub fn Plan.loads(self) -> Map<Text, Load> {
   claim every host: Text {
-    load_on(result, host).memory_mb == @memory_on(host)
-      and load_on(result, host).cpus == @cpus_on(host)
+    load_on(result, host).memory_mb == @model().memory_on(host)
+      and load_on(result, host).cpus == @model().cpus_on(host)
   }
 
   var loads = Map<Text, Load>()
-  for _, machine in @machines {
+  for at in 0..@machines.size {
+    invariant every host: Text {
+      load_on(loads, host).memory_mb == memory_in(@machines.entry_list()[..at], host)
+    }
+
+    invariant every host: Text {
+      load_on(loads, host).cpus == cpus_in(@machines.entry_list()[..at], host)
+    }
+
+    machine = @machines.value_at(at)
     edit load = loads.get_or_insert(machine.host, Load {})
     load.memory_mb += machine.memory_mb
     load.cpus += machine.cpus

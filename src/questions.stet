@@ -1,6 +1,6 @@
 // The questions that an operator can ask about a plan, and their answers.
 import json { Json }
-import ./plan { Cpus, Host, Load, Machine, Megabytes, Name, Plan, load_on }
+import ./plan { Cpus, Host, Load, Machine, Megabytes, Name, Model, Plan, Rule, load_on }
 
 pub type Question =
   | hosts_with_room(Room)
@@ -21,7 +21,7 @@ pub data Usage { capacity: Host, load: Load }
 pub Answer is Json
 
 // Whether the answer is the whole truth about the plan. This is what it means for one to hold.
-pub spec fn is_true(plan: Plan, question: Question, given: Answer) -> Bool {
+pub spec fn is_true(plan: Model, question: Question, given: Answer) -> Bool {
   match question {
     :hosts_with_room(room) => given is :names(names)
       and every name: Text { names.has(name) == has_room(plan, name, room) }
@@ -29,35 +29,36 @@ pub spec fn is_true(plan: Plan, question: Question, given: Answer) -> Bool {
     :machines_on(of) => given is :names(names)
       and every name: Text { names.has(name) == is_on(plan, name, of.host) }
     :machine(of) => given is :machine(machine) and machine == plan.machines.get(of.machine)
-    :separated_from(of) => given is :names(names)
-      and every name: Text { names.has(name) == are_separated(plan, of.machine, name) }
+    :separated_from(of) => given is :names(names) and every name: Text {
+      names.has(name) == are_separated(plan.rules, of.machine, name)
+    }
   }
 }
 
-spec fn has_room(plan: Plan, name: Text, room: Room) -> Bool {
+spec fn has_room(plan: Model, name: Text, room: Room) -> Bool {
   plan.hosts.get(name) is some(host)
     and (room.rack is none or room.rack == host.rack)
     and plan.memory_on(name) + room.memory_mb <= host.memory_mb
     and plan.cpus_on(name) + room.cpus <= host.cpus
 }
 
-spec fn describes_host(plan: Plan, name: Text, usage: Usage?) -> Bool {
+spec fn describes_host(plan: Model, name: Text, usage: Usage?) -> Bool {
   found = usage else return not plan.hosts.has(name)
   plan.hosts.get(name) == found.capacity
     and found.load.memory_mb == plan.memory_on(name)
     and found.load.cpus == plan.cpus_on(name)
 }
 
-spec fn is_on(plan: Plan, name: Text, host: Text) -> Bool {
+spec fn is_on(plan: Model, name: Text, host: Text) -> Bool {
   plan.machines.get(name) is some(machine) and machine.host == host
 }
 
-spec fn are_separated(plan: Plan, a: Text, b: Text) -> Bool {
-  a != b and any _, rule in plan.rules { rule.machines.has(a) and rule.machines.has(b) }
+spec fn are_separated(rules: Map<Text, Rule>, a: Text, b: Text) -> Bool {
+  a != b and any _, rule in rules { rule.machines.has(a) and rule.machines.has(b) }
 }
 
 pub fn answer(plan: Plan, question: Question) -> Answer {
-  claim is_true(plan, question, result)
+  claim is_true(plan.model(), question, result)
 
   match question {
     :hosts_with_room(room) => :names(in_order(hosts_with_room(plan, room)))
@@ -76,7 +77,7 @@ fn in_order(names: Set<Text>) -> Set<Text> {
 }
 
 fn hosts_with_room(plan: Plan, room: Room) -> Set<Text> {
-  claim every name: Text { result.has(name) == has_room(plan, name, room) }
+  claim every name: Text { result.has(name) == has_room(plan.model(), name, room) }
 
   loads = plan.loads()
   var found = Set<Text>()
@@ -96,7 +97,7 @@ fn usage_of(plan: Plan, host: Str) -> Usage? {
 }
 
 fn machines_on(plan: Plan, host: Str) -> Set<Text> {
-  claim every name: Text { result.has(name) == is_on(plan, name, host) }
+  claim every name: Text { result.has(name) == is_on(plan.model(), name, host) }
 
   var found = Set<Text>()
   for name, machine in plan.machines {
@@ -107,7 +108,7 @@ fn machines_on(plan: Plan, host: Str) -> Set<Text> {
 }
 
 fn separated_from(plan: Plan, machine: Str) -> Set<Text> {
-  claim every name: Text { result.has(name) == are_separated(plan, machine, name) }
+  claim every name: Text { result.has(name) == are_separated(plan.rules, machine, name) }
 
   var found = Set<Text>()
   for _, rule in plan.rules {

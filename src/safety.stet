@@ -1,7 +1,7 @@
 // What makes a plan safe to merge: every machine has a host, no host is overfilled, and no
 // separated machines are together.
 import json { Json }
-import ./plan { Host, Load, Plan, Rule, load_on }
+import ./plan { Host, Load, Model, Plan, Rule, load_on }
 
 pub type Violation = missing_host(MissingHost) | overfilled(Overfilled) | together(Together)
 pub data MissingHost { machine: Text, host: Text }
@@ -9,31 +9,31 @@ pub data Overfilled { host: Text, capacity: Host, load: Load }
 pub data Together { rule: Text, host: Text, machines: (Text, Text) }
 pub Violation is Json { tag = :member("kind") }
 
-pub spec fn is_safe(plan: Plan) -> Bool {
+pub spec fn is_safe(plan: Model) -> Bool {
   has_every_host(plan) and overfills_nothing(plan) and separates_all(plan)
 }
 
-spec fn has_every_host(plan: Plan) -> Bool {
+spec fn has_every_host(plan: Model) -> Bool {
   every _, machine in plan.machines { plan.hosts.has(machine.host) }
 }
 
-spec fn overfills_nothing(plan: Plan) -> Bool {
+spec fn overfills_nothing(plan: Model) -> Bool {
   every name, host in plan.hosts {
     plan.memory_on(name) <= host.memory_mb and plan.cpus_on(name) <= host.cpus
   }
 }
 
-spec fn separates_all(plan: Plan) -> Bool {
+spec fn separates_all(plan: Model) -> Bool {
   every _, rule in plan.rules { separates(plan, rule) }
 }
 
-spec fn separates(plan: Plan, rule: Rule) -> Bool {
+spec fn separates(plan: Model, rule: Rule) -> Bool {
   every a in rule.machines {
     every b in rule.machines { not are_together(plan, a, b) }
   }
 }
 
-spec fn are_together(plan: Plan, a: Text, b: Text) -> Bool {
+spec fn are_together(plan: Model, a: Text, b: Text) -> Bool {
   a != b
     and plan.machines.get(a) is some(first)
     and plan.machines.get(b) is some(second)
@@ -42,7 +42,7 @@ spec fn are_together(plan: Plan, a: Text, b: Text) -> Bool {
 
 // Returns one reason why the plan isn't safe, if there's any.
 pub fn find_violation(plan: Plan) -> Violation? {
-  claim (result is none) == is_safe(plan)
+  claim (result is none) == is_safe(plan.model())
 
   if find_missing_host(plan) is some(found) { return :missing_host(found) }
   if find_overfilled(plan) is some(found) { return :overfilled(found) }
@@ -54,7 +54,7 @@ pub fn find_violation(plan: Plan) -> Violation? {
 }
 
 fn find_missing_host(plan: Plan) -> MissingHost? {
-  claim (result is none) == has_every_host(plan)
+  claim (result is none) == has_every_host(plan.model())
 
   for name, machine in plan.machines {
     if not plan.hosts.has(machine.host) { return MissingHost { machine: name, host: machine.host } }
@@ -64,7 +64,7 @@ fn find_missing_host(plan: Plan) -> MissingHost? {
 }
 
 fn find_overfilled(plan: Plan) -> Overfilled? {
-  claim (result is none) == overfills_nothing(plan)
+  claim (result is none) == overfills_nothing(plan.model())
 
   loads = plan.loads()
   for name, host in plan.hosts {
@@ -78,7 +78,7 @@ fn find_overfilled(plan: Plan) -> Overfilled? {
 }
 
 fn find_together(plan: Plan, rule_name: Str, rule: Rule) -> Together? {
-  claim (result is none) == separates(plan, rule)
+  claim (result is none) == separates(plan.model(), rule)
 
   var occupants = Map<Text, Text>()  // the rule's machine on each host so far
   for at, name in rule.machines {

@@ -1,6 +1,7 @@
 // These tests break each rule in `State.rules` on purpose. The routes never do, so nothing else
 // would notice if a rule were weakened or removed.
 import ./history { Diff }
+import ./plan { Name }
 import ./samples { host_in, machine_on }
 
 // Returns the rule that stops Ann, in that role, from making the edit.
@@ -16,13 +17,13 @@ fn revision_of(changes: List<Change>) -> Revision {
   Revision { by: "ann", at: Moment.epoch(), draft: none, changes }
 }
 
-fn new_host(name: Str) -> Change { :host(Diff { name, before: none, after: host_in("a", 8) }) }
+fn new_host(name: Name) -> Change { :host(Diff { name, before: none, after: host_in("a", 8) }) }
 
-fn new_rule(name: Str) -> Change {
+fn new_rule(name: Name) -> Change {
   :rule(Diff { name, before: none, after: Rule { machines: ["db1", "db2"] } })
 }
 
-fn new_machine(name: Str, memory_mb: u8) -> Change {
+fn new_machine(name: Name, memory_mb: u8) -> Change {
   :machine(Diff { name, before: none, after: machine_on("h1", memory_mb) })
 }
 
@@ -68,7 +69,7 @@ test "each version of the plan can be had again" {
     and state.plan_at(0) == Plan {}
 }
 
-fn tiny_machine(name: Str) -> Change {
+fn tiny_machine(name: Name) -> Change {
   :machine(Diff { name, before: none, after: Machine { host: "h1", memory_mb: 0, cpus: 0 } })
 }
 

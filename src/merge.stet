@@ -1,0 +1,98 @@
+// Whether a draft may be merged.
+//
+// A draft is the list of what its operator asked and edited, in order. A merge replays that list on
+// the plan as it is now, so each question is asked again with just the edits that came before it.
+// If every answer is the same, the operator could have done the same work a moment ago.
+import ./history { Change, Diff }
+import ./plan { Machine, Model, Plan }
+import ./questions { Answer, OfMachine, Question, is_true }
+import ./safety { Violation, is_safe }
+
+pub type Step = asked(Asked) | edited(Diff<Machine>)
+pub data Asked { question: Question, answer: Answer }
+
+// An edit relies on an answer too: what its machine was, or that there was none.
+pub fn Step.relied_on(self) -> Asked {
+  match self {
+    :asked(asked) => asked
+    :edited(diff) => Asked {
+      question: :machine(OfMachine { machine: diff.name }),
+      answer: :machine(diff.before),
+    }
+  }
+}
+
+// `stale` has the positions of the steps whose answers have changed.
+pub type Refusal = stale(List<Int>) | unsafe_plan(Violation)
+
+// The plan with the steps' edits made.
+pub spec fn after_steps(plan: Model, steps: [Step]) -> Model {
+  claim identical(result.hosts, plan.hosts) and identical(result.rules, plan.rules)
+  claim every name: Text {
+    if not edits(steps, name) { result.machines.get(name) == plan.machines.get(name) }
+  }
+
+  last = steps.last() else return plan
+  view = after_steps(plan, steps[..steps.size - 1])
+  :edited(diff) = last else return view
+  machine = diff.after else return Model { ..view, machines: view.machines.without(diff.name) }
+  Model { ..view, machines: view.machines.with_entry(diff.name, machine) }
+}
+
+spec fn edits(steps: [Step], machine: Text) -> Bool {
+  any step in steps { step is :edited(diff) and diff.name == machine }
+}
+
+pub spec fn step_holds(plan: Model, steps: [Step], at: Int) -> Bool {
+  step = steps.get(at) else return true
+  view = after_steps(plan, steps[..at])
+  match step {
+    :asked(asked) => is_true(view, asked.question, asked.answer)
+    :edited(diff) => view.machines.get(diff.name) == diff.before
+  }
+}
+
+pub fn take_step(edit view: Plan, step: Step) {
+  if step is :edited(diff) { history.set_entry(edit view.machines, diff.name, diff.after) }
+}
+
+fn holds(view: Plan, asked: Asked) -> Bool {
+  claim result == is_true(view.model(), asked.question, asked.answer)
+
+  questions.answer(view, asked.question) == asked.answer
+}
+
+pub fn refusal(plan: Plan, steps: [Step]) -> Refusal? {
+  claim (result is none)
+    == (every at in 0..steps.size { step_holds(plan.model(), steps, at) }
+      and is_safe(after_steps(plan.model(), steps)))
+  claim every at in 0..steps.size {
+    (result is some(:stale(positions)) and positions.has(at))
+      == not step_holds(plan.model(), steps, at)
+  }
+
+  var view = copy plan, stale = List<Int>()
+  for at, step in steps {
+    invariant identical(view.model(), after_steps(plan.model(), steps[..at]))
+    invariant every i: Int {
+      stale.has(i) == (0 <= i < at and not step_holds(plan.model(), steps, i))
+    }
+
+    if not holds(view, step.relied_on()) { stale.push(at) }
+    take_step(edit view, step)
+  }
+
+  if not stale.is_empty() { return :stale(stale) }
+  :unsafe_plan(try safety.find_violation(view))
+}
+
+// A draft that merges began its edits of each machine from what that machine is now, so it
+// overwrites nobody else's change.
+pub proof fn overwrites_nothing_unseen(plan: Plan, steps: [Step], at: Size) {
+  require at < steps.size
+  claim if refusal(plan, steps) is none
+      and steps[at] is :edited(diff)
+      and not edits(steps[..at], diff.name) {
+    plan.machines.get(diff.name) == diff.before
+  }
+}
