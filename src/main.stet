@@ -9,14 +9,22 @@ import server/auth
 import server/config
 import server/http
 import server/members
+import server/private_rows
 import server/saved_state
+import ./access
 import ./accounts { Role }
+import ./draft_routes
 import ./plan_routes
 import ./state { database }
+
+// A draft's rows can only be read for their owner, once they've signed in or in a change that's
+// made for them. That takes this claim and those in access.stet.
+claim never uses private_rows.read_as except [access.viewer_for, access.writer_for]
 
 fn add_routes(edit router: http.Router<Text>) {
   accounts.add_routes(edit router)
   plan_routes.add_routes(edit router)
+  draft_routes.add_routes(edit router)
   router.health("/healthz", () => true)
 }
 

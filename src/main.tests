@@ -1,6 +1,6 @@
 // These tests run the real server on a simulated network, disk and clock.
 import json
-import server/scenarios { Reply, TestClient, anonymous, as_user, kill, start }
+import server/scenarios { Reply, TestClient, anonymous, as_user, kill, start, stored_rows }
 
 fn with_server(scenario: fn()) {
   scenarios.run(main, settings: ["ADMIN_NAME=root", "ADMIN_PASSWORD=root password"], scenario)
@@ -91,5 +91,70 @@ test "hosts and rules are set and removed, and the history has each change" with
     expect page.text_at("revisions.0.changes.0.kind") == "host"
     expect page.int_at("revisions.0.changes.0.before.memory_mb") == 8
     expect page.int_at("revisions.0.changes.0.after.memory_mb") == 16
+  })
+}
+
+// One of an operator's drafts.
+data DraftClient { client: TestClient, path: Text }
+
+fn open_draft(client: TestClient) -> DraftClient {
+  id = client.post("/drafts", "").text_at("id")
+  DraftClient { client, path: "/drafts/{id}" }
+}
+
+fn DraftClient.show(self) -> Reply { @client.get(@path) }
+fn DraftClient.ask(self, question: Str) -> Reply { @client.post("{@path}/questions", question) }
+
+fn DraftClient.room(self, rack: Str, memory_mb: Int) -> Reply {
+  @ask(
+    json.object()
+      .put("ask", "hosts_with_room")
+      .put("rack", rack)
+      .put("memory_mb", memory_mb)
+      .finish()
+  )
+}
+
+test "a draft answers from its snapshot, and remembers what it was asked" with scenarios {
+  with_server(() => {
+    root = log_in("root")
+    _ = put_host(root, "h1", "a", 8)
+    draft = open_draft(operator(root, "ann"))
+    _ = put_host(root, "h1", "a", 2)
+    _ = put_host(root, "h2", "a", 8)
+    expect draft.room("a", 8).json_at("answer") == `{"names":["h1"]}`
+    expect draft.ask(`{"ask":"host","host":"h2"}`).json_at("answer") == `{"host":null}`
+    expect draft.ask(`{"ask":"hosts_with_room","memory":8}`).status() == 400
+
+    kill()
+    start([])
+    shown = draft.show()
+    expect shown.int_at("version") == 1 and shown.int_at("steps.size") == 2
+    expect shown.json_at("steps.1")
+      == `{"step":2,"version":1,"question":{"ask":"host","host":"h2"},"answer":{"host":null}}`
+  })
+}
+
+test "nobody else sees or discards a draft, even an administrator" with scenarios {
+  with_server(() => {
+    root = log_in("root")
+    draft = open_draft(operator(root, "ann"))
+    _ = draft.room("a", 1)
+    expect root.get("/drafts").int_at("drafts.size") == 0
+    expect root.get(draft.path).status() == 404 and root.delete(draft.path).status() == 404
+
+    expect draft.client.get("/drafts").int_at("drafts.size") == 1
+    expect draft.client.delete(draft.path).status() == 204
+    expect draft.show().status() == 404 and stored_rows("steps").is_empty()
+  })
+}
+
+test "drafts and questions have quotas" with scenarios {
+  with_server(() => {
+    ann = operator(log_in("root"), "ann")
+    drafts = List.filled_by(20, _ => open_draft(ann))
+    expect ann.post("/drafts", "").text_at("error") == "too_many_drafts"
+    for _ in 0..200 { expect drafts[0].room("a", 1).status() == 201 }
+    expect drafts[0].room("a", 1).text_at("error") == "too_many_questions"
   })
 }

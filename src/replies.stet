@@ -1,8 +1,11 @@
 // The replies that several routes send.
 import json { Json }
 import server/http { Response }
-import ./history { Change, Revision }
+import ./history { Change, Diff, Revision }
+import ./plan { Machine }
+import ./questions { Answer, Question }
 import ./safety { Violation }
+import ./state { Entry }
 
 data VersionReply is Json { version: Int }
 
@@ -18,6 +21,23 @@ pub fn revision(number: Int, take made: Revision) -> RevisionReply {
     at: made.at,
     draft: made.draft,
     changes: made.changes,
+  }
+}
+
+// It has a question and its answer, or else an edit.
+pub data StepReply is Json {
+  step: Int,
+  version: Int,
+  question: Question? = none,
+  answer: Answer? = none,
+  edited: Diff<Machine>? = none,
+}
+
+pub fn step(number: Int, entry: Entry) -> StepReply {
+  reply = StepReply { step: number, version: entry.version }
+  match entry.step {
+    :asked(asked) => StepReply { ..reply, question: asked.question, answer: asked.answer }
+    :edited(diff) => StepReply { ..reply, edited: diff }
   }
 }
 

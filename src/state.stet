@@ -1,10 +1,18 @@
 // The stored data, and the rules that every change to it has to pass.
+import server/private_rows { Private }
 import server/saved_state { Tx }
 import server/store
 import ./accounts { Role }
 import ./history { Change, Revision }
+import ./merge { Step }
 import ./plan { Host, Machine, Plan, Rule }
 import ./safety
+
+// Its snapshot is the plan at `version`. Steps are numbered from 1, and no number is used twice.
+pub data Draft { opened_at: Moment, version: Int, last_step: Int = 0 }
+
+// A step, with the version of the snapshot that gave its answer.
+pub data Entry { version: Int, step: Step }
 
 // The plan's tables are private, so that `commit` is the only way to change them.
 pub type State {
@@ -13,6 +21,10 @@ pub type State {
   rules: store.Table<Text, Rule> = store.Table(),
   // by the version that each made
   pub readonly revisions: store.Table<Int, Revision> = store.Table(),
+
+  // These are by the operator's id and the draft's, and then the step's number.
+  pub drafts: store.Table<(Text, Text), Private<Draft>> = store.Table(),
+  pub steps: store.Table<(Text, Text, Int), Private<Entry>> = store.Table(),
 }
 
 pub State is store.Tables
@@ -62,7 +74,20 @@ pub State is saved_state.Stored {
   // This runs after every change, whichever route made it. If a rule is broken, nothing is saved.
   fn rules(before: State, after: State, edit tx: Tx) {
     // A new table won't compile until it's listed here.
-    State { hosts, machines, rules, revisions } = after
+    State { hosts, machines, rules, revisions, drafts, steps } = after
+
+    me = tx.user_id
+    tx.guard_rule(
+      "only its operator changes a draft",
+      drafts.all_changes(
+        before.drafts,
+        ((owner, _), _, row) => owner == me and (row?.owner else me) == me,
+      )
+        and steps.all_changes(
+          before.steps,
+          ((owner, _, _), _, row) => owner == me and (row?.owner else me) == me,
+        ),
+    )
 
     keeps_limits = is_unchanged(hosts, before.hosts) and is_unchanged(rules, before.rules)
     tx.guard_rule(

@@ -80,3 +80,23 @@ test "the plan has quotas" {
   machines = broken_by(:operator, List.filled_by(20_000 + excess, i => tiny_machine("x{i}")))
   expect [hosts, rules, machines].all(broken => (broken is none) == (excess == 0))
 }
+
+fn add_draft(edit state: State, key_owner: Str, row_owner: Str) {
+  draft = Draft { opened_at: Moment.epoch(), version: 0 }
+  state.drafts.put((key_owner, "d"), Private(row_owner, draft))
+}
+
+fn add_edit(edit state: State, key_owner: Str, row_owner: Str, memory_mb: u8 = 1) {
+  step: Step = :edited(Diff { name: "db1", before: none, after: machine_on("h1", memory_mb) })
+  state.steps.put((key_owner, "d", 1), Private(row_owner, Entry { version: 0, step }))
+}
+
+test "only its operator changes a draft" {
+  (key_owner, row_owner) = (each("ann", "bo"), each("ann", "bo"))
+  is_anns = key_owner == "ann" and row_owner == "ann"
+  for_draft =
+    broken_rule(State {}, :administrator, state => add_draft(edit state, key_owner, row_owner))
+  for_step =
+    broken_rule(State {}, :administrator, state => add_edit(edit state, key_owner, row_owner))
+  expect (for_draft is none) == is_anns and (for_step is none) == is_anns
+}

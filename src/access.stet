@@ -1,0 +1,42 @@
+// Who may see a draft: only the operator who opened it. Nothing else can look inside its rows.
+import error
+import server/http
+import server/private_rows { Private, Reader }
+import server/saved_state { Tx }
+import ./state { Draft, Entry, State }
+
+pub check Viewer { reader: Reader }
+
+pub fn viewer_for(caller: http.SignedIn<Text>) -> Viewer {
+  claim result.reader.owner == caller.id
+
+  Viewer { reader: private_rows.read_as(caller.id) }
+}
+
+// Who a change is for, which a handler can't set.
+pub fn writer_for(tx: Tx) -> Viewer {
+  claim result.reader.owner == tx.user_id
+
+  Viewer { reader: private_rows.read_as(tx.user_id) }
+}
+
+pub fn Viewer.owner(self) -> Str { @reader.owner }
+
+// Returns none if the row is someone else's.
+pub fn Viewer.open<T: Copy + Owned>(self, stored: Private<T>) -> T? {
+  claim if result is not none { stored.owner == @reader.owner }
+
+  stored.read(@reader)
+}
+
+// Someone else's draft gets 404, as if it didn't exist.
+pub fn Viewer.draft(self, state: State, id: Str) -> Draft {
+  error.found(@open(error.found(state.drafts.get((@owner(), id)))))
+}
+
+// Returns the draft's steps in order, each with its number.
+pub fn Viewer.entries(self, state: State, id: Str) -> List<(Int, Entry)> {
+  state.steps.all().under((@owner(), id)).map(row => {
+    (row.key().2, @open(row.value()) else panic("a step belongs to the owner in its key"))
+  })
+}

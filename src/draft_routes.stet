@@ -1,0 +1,74 @@
+// The routes for an operator's own drafts.
+import json { Json }
+import server/http { Request, Response }
+import server/verbs { Verbs }
+import ./access
+import ./accounts { Operator }
+import ./drafts { Loaded }
+import ./questions { Question }
+import ./replies { StepReply }
+import ./state { database }
+
+pub fn add_routes(edit router: http.Router<Text>) {
+  router.read("GET /drafts", list)
+  router.write("POST /drafts", open)
+  router.read("GET /drafts/:id", show)
+  router.write("DELETE /drafts/:id", discard)
+
+  // allow(mass-assignment): the operator chooses all of a question.
+  router.write("POST /drafts/:id/questions", ask)
+}
+
+data Summary is Json { id: Text, opened_at: Moment, version: Int }
+data DraftsReply is Json { drafts: List<Summary> }
+
+fn list(operator: Operator, request: Request) -> DraftsReply {
+  database.read(request, state => {
+    viewer = access.viewer_for(operator.caller)
+    summaries = state.drafts.all().under(viewer.owner()).keys().map(((_, id)) => {
+      draft = viewer.draft(state, id)
+      Summary { id, opened_at: draft.opened_at, version: draft.version }
+    })
+
+    DraftsReply { drafts: summaries }
+  })
+}
+
+data DraftReply is Json { id: Text, opened_at: Moment, version: Int, steps: List<StepReply> }
+
+fn draft_reply(loaded: Loaded) -> DraftReply {
+  steps = loaded.entries.map(((number, entry)) => replies.step(number, entry))
+  DraftReply {
+    id: loaded.id,
+    opened_at: loaded.draft.opened_at,
+    version: loaded.draft.version,
+    steps,
+  }
+}
+
+fn open(operator: Operator, request: Request) -> Response {
+  database.write(request, operator.caller, (state, tx) => {
+    http.json_of(201, draft_reply(drafts.open(edit state, edit tx)))
+  })
+}
+
+fn show(operator: Operator, request: Request, id: Str) -> DraftReply {
+  database.read(
+    request,
+    state => draft_reply(drafts.load(state, access.viewer_for(operator.caller), id)),
+  )
+}
+
+fn discard(operator: Operator, request: Request, id: Str) -> Response {
+  database.write(request, operator.caller, (state, tx) => {
+    drafts.discard(edit state, tx, id)
+    http.empty(204)
+  })
+}
+
+fn ask(operator: Operator, request: Request, id: Str, question: Question) -> Response {
+  database.write(request, operator.caller, (state, tx) => {
+    (number, entry) = drafts.ask(edit state, tx, id, question)
+    http.json_of(201, replies.step(number, entry))
+  })
+}

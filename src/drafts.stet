@@ -1,0 +1,63 @@
+// What an operator can do with a draft. Each function is part of one change to the store.
+import error
+import server/private_rows { Private }
+import server/saved_state { Tx }
+import ./access { Viewer }
+import ./merge { Asked, Step }
+import ./plan { Plan }
+import ./questions { Question }
+import ./state { Draft, Entry, State }
+
+const max_drafts = 20      // for each operator
+const max_questions = 200  // in each draft
+
+// A draft, as read from its rows.
+pub data Loaded { id: Text, draft: Draft, entries: List<(Int, Entry)> }
+
+pub fn load(state: State, viewer: Viewer, id: Str) -> Loaded {
+  Loaded { id, draft: viewer.draft(state, id), entries: viewer.entries(state, id) }
+}
+
+// The plan as the operator sees it: their snapshot, with their edits.
+fn Loaded.view(self, state: State) -> Plan {
+  var view = state.plan_at(@draft.version)
+  for (_, entry) in @entries { merge.take_step(edit view, entry.step) }
+  view
+}
+
+pub fn open(edit state: State, edit tx: Tx) -> Loaded {
+  if state.drafts.count_under(tx.user_id) >= max_drafts {
+    fail error.conflict("An operator may have {max_drafts} drafts.", code: "too_many_drafts")
+  }
+
+  id = tx.new_id()
+  draft = Draft { opened_at: tx.now, version: state.version() }
+  state.drafts.insert((tx.user_id, id), Private(tx.user_id, draft))
+  Loaded { id, draft, entries: [] }
+}
+
+pub fn discard(edit state: State, tx: Tx, id: Str) {
+  _ = access.writer_for(tx).draft(state, id)
+  state.drafts.remove((tx.user_id, id))
+  _ = state.steps.remove_range(:under((tx.user_id, id)))
+}
+
+// Answers the question, and remembers the answer.
+pub fn ask(edit state: State, tx: Tx, id: Str, question: Question) -> (Int, Entry) {
+  loaded = load(state, access.writer_for(tx), id)
+  if loaded.entries.count(((_, entry)) => entry.step is :asked(_)) >= max_questions {
+    fail error.conflict("A draft may have {max_questions} questions.", code: "too_many_questions")
+  }
+
+  answer = questions.answer(loaded.view(state), question)
+  append(edit state, tx, id, :asked(Asked { question, answer }))
+}
+
+fn append(edit state: State, tx: Tx, id: Str, take step: Step) -> (Int, Entry) {
+  var draft = access.writer_for(tx).draft(state, id)
+  draft.last_step += 1
+  entry = Entry { version: draft.version, step }
+  state.steps.insert((tx.user_id, id, draft.last_step), Private(tx.user_id, entry))
+  state.drafts.put((tx.user_id, id), Private(tx.user_id, draft))
+  (draft.last_step, entry)
+}
