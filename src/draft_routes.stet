@@ -5,6 +5,7 @@ import server/verbs { Verbs }
 import ./access
 import ./accounts { Operator }
 import ./drafts { Loaded }
+import ./edits { Edit }
 import ./questions { Question }
 import ./replies { StepReply }
 import ./state { database }
@@ -17,6 +18,9 @@ pub fn add_routes(edit router: http.Router<Text>) {
 
   // allow(mass-assignment): the operator chooses all of a question.
   router.write("POST /drafts/:id/questions", ask)
+  router.with(http.Options { max_body: 1 << 20 }, group => {
+    group.write("POST /drafts/:id/edits", make_edits)
+  })
 }
 
 data Summary is Json { id: Text, opened_at: Moment, version: Int }
@@ -70,5 +74,17 @@ fn ask(operator: Operator, request: Request, id: Str, question: Question) -> Res
   database.write(request, operator.caller, (state, tx) => {
     (number, entry) = drafts.ask(edit state, tx, id, question)
     http.json_of(201, replies.step(number, entry))
+  })
+}
+
+data NewEdits is Json { edits: List<Edit> }
+data StepsReply is Json { steps: List<StepReply> }
+
+fn make_edits(operator: Operator, request: Request, id: Str, new: NewEdits) -> Response {
+  database.write(request, operator.caller, (state, tx) => {
+    made = drafts.make_edits(edit state, tx, id, new.edits)
+    http.json_of(201, StepsReply {
+      steps: made.map(((number, entry)) => replies.step(number, entry)),
+    })
   })
 }

@@ -3,6 +3,7 @@ import error
 import server/private_rows { Private }
 import server/saved_state { Tx }
 import ./access { Viewer }
+import ./edits { Edit, Mistake }
 import ./merge { Asked, Step }
 import ./plan { Plan }
 import ./questions { Question }
@@ -10,6 +11,7 @@ import ./state { Draft, Entry, State }
 
 const max_drafts = 20      // for each operator
 const max_questions = 200  // in each draft
+const max_edits = 1_000    // in each draft
 
 // A draft, as read from its rows.
 pub data Loaded { id: Text, draft: Draft, entries: List<(Int, Entry)> }
@@ -51,6 +53,35 @@ pub fn ask(edit state: State, tx: Tx, id: Str, question: Question) -> (Int, Entr
 
   answer = questions.answer(loaded.view(state), question)
   append(edit state, tx, id, :asked(Asked { question, answer }))
+}
+
+// Makes the edits in order, or fails at the first that can't be made.
+pub fn make_edits(edit state: State, tx: Tx, id: Str, wanted: [Edit]) -> List<(Int, Entry)> {
+  loaded = load(state, access.writer_for(tx), id)
+  if loaded.entries.count(((_, entry)) => entry.step is :edited(_)) + wanted.size > max_edits {
+    fail error.conflict("A draft may have {max_edits} edits.", code: "too_many_edits")
+  }
+
+  var view = loaded.view(state), made = List<(Int, Entry)>()
+  for at, one in wanted {
+    diff = edits.diff_for(view, one) catch mistake { fail mistake_error(mistake, at) }
+    step: Step = :edited(diff)
+    merge.take_step(edit view, step)
+    made.push(append(edit state, tx, id, step))
+  }
+
+  made
+}
+
+fn mistake_error(mistake: Mistake, at: Int) -> error.Error {
+  match mistake {
+    :machine_exists =>
+      error.conflict("The draft already has the machine in edits[{at}].", code: "machine_exists")
+    :unknown_machine =>
+      error.conflict("The draft doesn't have the machine in edits[{at}].", code: "unknown_machine")
+    :unknown_host =>
+      error.conflict("The draft doesn't have the host in edits[{at}].", code: "unknown_host")
+  }
 }
 
 fn append(edit state: State, tx: Tx, id: Str, take step: Step) -> (Int, Entry) {

@@ -158,3 +158,35 @@ test "drafts and questions have quotas" with scenarios {
     expect drafts[0].room("a", 1).text_at("error") == "too_many_questions"
   })
 }
+
+fn DraftClient.change(self, edits: [Text]) -> Reply {
+  @client.post("{@path}/edits", "\{\"edits\":[{edits.join(",")}]}")
+}
+
+fn add(machine: Str, host: Str, memory_mb: Int) -> Text {
+  named = json.object().put("do", "add").put("machine", machine).put("host", host)
+  named.put("memory_mb", memory_mb).put("cpus", 1).finish()
+}
+
+fn move(machine: Str, host: Str) -> Text {
+  json.object().put("do", "move").put("machine", machine).put("host", host).finish()
+}
+
+test "edits show only in their own draft, and a batch is made whole or not at all" with scenarios {
+  with_server(() => {
+    root = log_in("root")
+    for host in ["h1", "h2"] { _ = put_host(root, host, "a", 8) }
+    (draft, other) = (open_draft(root), open_draft(root))
+    expect draft.change([add("web", "h1", 6), move("web", "h2")]).int_at("steps.size") == 2
+    expect draft.room("a", 4).json_at("answer.names") == `["h1"]`
+    expect other.room("a", 4).json_at("answer.names") == `["h1","h2"]`
+    expect root.get("/plan").json_at("machines") == "\{}"
+
+    refused = draft.change([move("web", "h1"), move("web", "h9")])
+    expect refused.text_at("error") == "unknown_host" and refused.contains("edits[1]")
+    expect draft.show().int_at("steps.size") == 3
+
+    expect draft.change(List.filled(999, move("web", "h1"))).text_at("error") == "too_many_edits"
+    expect draft.change(List.filled(998, move("web", "h1"))).status() == 201
+  })
+}

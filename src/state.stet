@@ -2,6 +2,7 @@
 import server/private_rows { Private }
 import server/saved_state { Tx }
 import server/store
+import ./access
 import ./accounts { Role }
 import ./history { Change, Revision }
 import ./merge { Step }
@@ -89,6 +90,15 @@ pub State is saved_state.Stored {
         ),
     )
 
+    tx.guard_rule(
+      "a draft keeps its edits for as long as it exists",
+      steps.all_changes(before.steps, ((owner, id, _), was, now) => {
+        not drafts.has((owner, id))
+          or edit_in(was, tx) is none
+          or edit_in(was, tx) == edit_in(now, tx)
+      }),
+    )
+
     keeps_limits = is_unchanged(hosts, before.hosts) and is_unchanged(rules, before.rules)
     tx.guard_rule(
       "only an administrator changes a host or a rule",
@@ -114,6 +124,13 @@ pub State is saved_state.Stored {
       message: "A plan may have 20,000 machines.",
     )
   }
+}
+
+// Returns the machine that a step edits, and what it makes of it.
+fn edit_in(row: Private<Entry>?, tx: Tx) -> (Text, Machine?)? {
+  entry = try access.writer_for(tx).open(try row)
+  :edited(diff) = entry.step else return none
+  (diff.name, diff.after)
 }
 
 fn is_unchanged<K: store.SavedKey, V: Copy + Owned + Equal>(

@@ -100,3 +100,16 @@ test "only its operator changes a draft" {
     broken_rule(State {}, :administrator, state => add_edit(edit state, key_owner, row_owner))
   expect (for_draft is none) == is_anns and (for_step is none) == is_anns
 }
+
+test "a draft keeps its edits for as long as it exists" {
+  var edited = State {}
+  add_draft(edit edited, "ann", "ann")
+  add_edit(edit edited, "ann", "ann")
+  rule = "a draft keeps its edits for as long as it exists"
+  expect broken_rule(edited, :operator, state => state.steps.remove(("ann", "d", 1))) == rule
+  expect broken_rule(edited, :operator, state => add_edit(edit state, "ann", "ann", 2)) == rule
+  expect broken_rule(edited, :operator, state => {
+    state.steps.remove(("ann", "d", 1))
+    state.drafts.remove(("ann", "d"))
+  }) is none
+}
