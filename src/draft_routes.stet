@@ -15,6 +15,7 @@ pub fn add_routes(edit router: http.Router<Text>) {
   router.write("POST /drafts", open)
   router.read("GET /drafts/:id", show)
   router.write("DELETE /drafts/:id", discard)
+  router.write("POST /drafts/:id/merge", merge_draft)
 
   // allow(mass-assignment): the operator chooses all of a question.
   router.write("POST /drafts/:id/questions", ask)
@@ -87,4 +88,28 @@ fn make_edits(operator: Operator, request: Request, id: Str, new: NewEdits) -> R
       steps: made.map(((number, entry)) => replies.step(number, entry)),
     })
   })
+}
+
+// The check and the merge are one change, so no other merge can come between them. A refusal is a
+// 409, so the store saves nothing.
+fn merge_draft(operator: Operator, request: Request, id: Str) -> Response {
+  database.write(request, operator.caller, (state, tx) => {
+    loaded = drafts.load(state, access.writer_for(tx), id)
+    match state.merge(loaded.steps(), accounts.author(tx), tx.now, id) {
+      some(:stale(positions)) => stale_reply(loaded, positions)
+      some(:unsafe_plan(violation)) => replies.unsafe_plan(violation)
+      none => {
+        drafts.discard(edit state, tx, id)
+        replies.version(state.version())
+      }
+    }
+  })
+}
+
+data StaleReply is Json { error: Text, message: Text, stale_steps: List<Int> }
+
+fn stale_reply(loaded: Loaded, positions: [Int]) -> Response {
+  stale_steps = positions.map(at => loaded.entries[at].0)
+  message = "The answer at step {stale_steps[0]} has changed."
+  http.json(409, json.encode(StaleReply { error: "stale_answer", message, stale_steps }))
 }

@@ -20,6 +20,8 @@ pub fn load(state: State, viewer: Viewer, id: Str) -> Loaded {
   Loaded { id, draft: viewer.draft(state, id), entries: viewer.entries(state, id) }
 }
 
+pub fn Loaded.steps(self) -> List<Step> { @entries.map(((_, entry)) => entry.step) }
+
 // The plan as the operator sees it: their snapshot, with their edits.
 fn Loaded.view(self, state: State) -> Plan {
   var view = state.plan_at(@draft.version)

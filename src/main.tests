@@ -1,5 +1,6 @@
 // These tests run the real server on a simulated network, disk and clock.
 import json
+import tasks
 import server/scenarios { Reply, TestClient, anonymous, as_user, kill, start, stored_rows }
 
 fn with_server(scenario: fn()) {
@@ -188,5 +189,121 @@ test "edits show only in their own draft, and a batch is made whole or not at al
 
     expect draft.change(List.filled(999, move("web", "h1"))).text_at("error") == "too_many_edits"
     expect draft.change(List.filled(998, move("web", "h1"))).status() == 201
+  })
+}
+
+fn DraftClient.merge(self) -> Reply { @client.post("{@path}/merge", "") }
+
+fn merge_edits(client: TestClient, edits: [Text]) {
+  draft = open_draft(client)
+  expect draft.change(edits).status() == 201 and draft.merge().status() == 200
+}
+
+data Team { root: TestClient, ann: TestClient, bo: TestClient }
+
+// Makes version 4 of a plan in which h1 and h2 are in rack a, and h3 is in rack b. Each has 8 MB,
+// and only h1 has machines, which fill it.
+fn set_up_team() -> Team {
+  root = log_in("root")
+  for (host, rack) in [("h1", "a"), ("h2", "a"), ("h3", "b")] { _ = put_host(root, host, rack, 8) }
+  merge_edits(root, [add("db1", "h1", 4), add("web", "h1", 4)])
+  Team { root, ann: operator(root, "ann"), bo: operator(root, "bo") }
+}
+
+test "a draft merges past another whose edits left its answers alone" with scenarios {
+  with_server(() => {
+    Team { ann, bo, .. } = set_up_team()
+    draft = open_draft(ann)
+    expect draft.room("a", 4).json_at("answer.names") == `["h2"]`
+    _ = draft.change([move("web", "h2")])
+    merge_edits(bo, [add("cache", "h2", 4)])
+
+    expect draft.merge().int_at("version") == 6
+    plan = bo.get("/plan")
+    expect plan.text_at("machines.web.host") == "h2" and plan.text_at("machines.cache.host") == "h2"
+    expect "/drafts/{bo.get("/history?after=5").text_at("revisions.0.draft")}" == draft.path
+    expect draft.show().status() == 404 and draft.merge().status() == 404
+  })
+}
+
+test "a draft that found nothing is refused once there's something, and keeps its edits"
+    with scenarios {
+  with_server(() => {
+    Team { root, ann, .. } = set_up_team()
+    draft = open_draft(ann)
+    expect draft.room("c", 4).json_at("answer.names") == "[]"
+    _ = draft.change([move("web", "h3")])
+    _ = put_host(root, "h4", "c", 8)
+
+    (steps, plan) = (draft.show().body, ann.get("/plan").body)
+    refused = draft.merge()
+    expect refused.status() == 409 and refused.json_at("stale_steps") == "[1]"
+    expect draft.show().body == steps and ann.get("/plan").body == plan
+  })
+}
+
+test "neither a merge nor an administrator can make the plan unsafe" with scenarios {
+  with_server(() => {
+    Team { root, ann, .. } = set_up_team()
+    expect put_host(root, "h1", "a", 7).text_at("violation.kind") == "overfilled"
+    expect root.delete("/hosts/h1").text_at("violation.kind") == "missing_host"
+    expect root.put("/rules/r", `{"machines":["db1","web"]}`).text_at("violation.kind")
+      == "together"
+
+    draft = open_draft(ann)
+    _ = draft.change([add("db2", "h2", 1), add("db3", "h2", 1)])
+    _ = root.put("/rules/dbs", `{"machines":["db2","db3"]}`)
+    refused = draft.merge()
+    expect refused.status() == 409
+      and refused.json_at("violation")
+        == `{"kind":"together","rule":"dbs","host":"h2","machines":["db2","db3"]}`
+
+    _ = draft.change([move("db3", "h3")])
+    expect draft.merge().status() == 200
+  })
+}
+
+// Each draft alone is fine, and both together would fit, so only the answers keep them apart.
+test "of two drafts that each counted on an empty host, one merges" with scenarios {
+  with_server(() => {
+    Team { ann, bo, .. } = set_up_team()
+    drafts = [open_draft(ann), open_draft(bo)]
+    for i, draft in drafts {
+      _ = draft.ask(`{"ask":"machines_on","host":"h2"}`)
+      _ = draft.change([add("new{i}", "h2", 1)])
+    }
+
+    statuses = simulate(only: [], () => tasks.map_index(2, i => drafts[i].merge().status()))
+    expect statuses.has(200) and statuses.has(409)
+  })
+}
+
+test "whatever fails, a merge is whole, and a draft that isn't merged is kept" with scenarios {
+  with_server(() => {
+    Team { ann, bo, .. } = set_up_team()
+    drafts = [ann, bo].map(client => open_draft(client))
+    for i, draft in drafts {
+      _ = draft.change([add("big{i}", "h2", 5), add("small{i}", "h3", 1)])
+    }
+
+    steps = drafts.map(draft => draft.show().body)
+    merge_once = drafts.map(draft => DraftClient {
+      ..draft,
+      client: draft.client.with_header("idempotency-key", "k"),
+    })
+
+    first_tries = simulate(() => tasks.map_index(2, i => merge_once[i].merge()))
+    plan = ann.get("/plan")
+    for i, draft in drafts {
+      is_merged = plan.contains("big{i}")
+      expect plan.contains("small{i}") == is_merged
+      expect is_merged or first_tries[i].end is not :status(200)
+      expect if is_merged { draft.show().status() == 404 } else { draft.show().body == steps[i] }
+    }
+
+    // Only one fits, and a retry tells each operator whether it was theirs.
+    statuses = merge_once.map(draft => draft.merge().status())
+    expect statuses.has(200) and statuses.has(409)
+    expect ann.get("/plan").int_at("version") == 5
   })
 }

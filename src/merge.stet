@@ -62,10 +62,12 @@ fn holds(view: Plan, asked: Asked) -> Bool {
   questions.answer(view, asked.question) == asked.answer
 }
 
+pub spec fn may_merge(plan: Model, steps: [Step]) -> Bool {
+  is_safe(after_steps(plan, steps)) and every at in 0..steps.size { step_holds(plan, steps, at) }
+}
+
 pub fn refusal(plan: Plan, steps: [Step]) -> Refusal? {
-  claim (result is none)
-    == (every at in 0..steps.size { step_holds(plan.model(), steps, at) }
-      and is_safe(after_steps(plan.model(), steps)))
+  claim (result is none) == may_merge(plan.model(), steps)
   claim every at in 0..steps.size {
     (result is some(:stale(positions)) and positions.has(at))
       == not step_holds(plan.model(), steps, at)
@@ -84,6 +86,16 @@ pub fn refusal(plan: Plan, steps: [Step]) -> Refusal? {
 
   if not stale.is_empty() { return :stale(stale) }
   :unsafe_plan(try safety.find_violation(view))
+}
+
+// Returns the draft's edits, as changes to the plan.
+pub fn changes(steps: [Step]) -> List<Change> {
+  var found = List<Change>()
+  for step in steps {
+    if step is :edited(diff) { found.push(:machine(diff)) }
+  }
+
+  found
 }
 
 // A draft that merges began its edits of each machine from what that machine is now, so it

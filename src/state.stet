@@ -5,7 +5,7 @@ import server/store
 import ./access
 import ./accounts { Role }
 import ./history { Change, Revision }
-import ./merge { Step }
+import ./merge { Refusal, Step }
 import ./plan { Host, Machine, Plan, Rule }
 import ./safety
 
@@ -63,6 +63,16 @@ pub fn State.commit(edit self, take revision: Revision) {
   }
 
   @revisions.insert(@version() + 1, revision)
+}
+
+// Makes a draft's edits as the plan's next version, or returns why not.
+pub fn State.merge(edit self, steps: [Step], by: Str, at: Moment, draft: Str) -> Refusal? {
+  claim (result is none) == merge.may_merge((old self).plan().model(), steps)
+  claim if result is not none { identical(self, old self) }
+
+  if merge.refusal(@plan(), steps) is some(refusal) { return refusal }
+  @commit(Revision { by, at, draft, changes: merge.changes(steps) })
+  none
 }
 
 fn set_row<T: Copy + Owned>(edit rows: store.Table<Text, T>, name: Text, value: T?) {
