@@ -8,6 +8,7 @@ import ./drafts { Loaded }
 import ./edits { Edit }
 import ./questions { Question }
 import ./replies { StepReply }
+import ./stale_report
 import ./state { database }
 
 pub fn add_routes(edit router: http.Router<Text>) {
@@ -96,7 +97,7 @@ fn merge_draft(operator: Operator, request: Request, id: Str) -> Response {
   database.write(request, operator.caller, (state, tx) => {
     loaded = drafts.load(state, access.writer_for(tx), id)
     match state.merge(loaded.steps(), accounts.author(tx), tx.now, id) {
-      some(:stale(positions)) => stale_reply(loaded, positions)
+      some(:stale(positions)) => stale_report.reply(state, loaded, positions)
       some(:unsafe_plan(violation)) => replies.unsafe_plan(violation)
       none => {
         drafts.discard(edit state, tx, id)
@@ -104,12 +105,4 @@ fn merge_draft(operator: Operator, request: Request, id: Str) -> Response {
       }
     }
   })
-}
-
-data StaleReply is Json { error: Text, message: Text, stale_steps: List<Int> }
-
-fn stale_reply(loaded: Loaded, positions: [Int]) -> Response {
-  stale_steps = positions.map(at => loaded.entries[at].0)
-  message = "The answer at step {stale_steps[0]} has changed."
-  http.json(409, json.encode(StaleReply { error: "stale_answer", message, stale_steps }))
 }

@@ -307,3 +307,37 @@ test "whatever fails, a merge is whole, and a draft that isn't merged is kept" w
     expect ann.get("/plan").int_at("version") == 5
   })
 }
+
+test "a refusal names the question, and the merge that changed its answer" with scenarios {
+  with_server(() => {
+    Team { root, ann, bo } = set_up_team()
+    draft = open_draft(ann)
+    _ = draft.room("b", 4)
+    _ = draft.room("a", 4)
+    _ = draft.change([move("web", "h2")])
+    merge_edits(bo, [add("log", "h3", 1), add("cache", "h2", 5)])
+    merge_edits(root, [add("mail", "h2", 1)])
+
+    refused = draft.merge()
+    expect refused.text_at("message") == "The answer at step 2 was changed by bo, in version 5."
+    expect refused.json_at("stale_steps") == "[2]"
+    expect refused.json_at("explanations.0.question")
+      == `{"ask":"hosts_with_room","rack":"a","memory_mb":4,"cpus":0}`
+    expect refused.json_at("explanations.0.was.names") == `["h2"]`
+    expect refused.json_at("explanations.0.now.names") == "[]"
+    expect refused.int_at("explanations.0.cause.changes.size") == 1
+    expect refused.text_at("explanations.0.cause.changes.0.name") == "cache"
+  })
+}
+
+test "every stale step is listed, and the first 20 are explained" with scenarios {
+  with_server(() => {
+    Team { ann, bo, .. } = set_up_team()
+    draft = open_draft(ann)
+    for _ in 0..21 { _ = draft.room("a", 8) }
+    merge_edits(bo, [move("web", "h2")])
+
+    refused = draft.merge()
+    expect refused.int_at("stale_steps.size") == 21 and refused.int_at("explanations.size") == 20
+  })
+}

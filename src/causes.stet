@@ -1,0 +1,90 @@
+// Finds which revision made an answer stale.
+//
+// It picks one thing that the old and new answers disagree about, and undoes revisions, newest
+// first, until the old answer is right about that again. So it doesn't blame a change that was
+// later reversed, or one that came after the damage was done.
+import ./history { Change }
+import ./merge { Asked, Step }
+import ./plan { Plan, Rule }
+import ./questions { Answer }
+
+// The part of a plan that settles the disagreement.
+type Focus = host(Text) | machine(Text) | pair(Text, Text)
+
+pub type Trace {
+  pub readonly answer_now: Answer,
+  asked: Asked,
+  focus: Focus,
+  own_machines: Set<Text>,  // The draft's edits hide other people's changes to these.
+  part: Plan,               // Only the focus, so that asking again after each revision is cheap.
+}
+
+// `earlier` has the draft's steps before the stale one.
+pub fn Trace.new(plan: Plan, earlier: [Step], asked: Asked) -> Trace {
+  var view = copy plan, own_machines = Set<Text>()
+  for step in earlier {
+    merge.take_step(edit view, step)
+    if step is :edited(diff) { own_machines.add(diff.name) }
+  }
+
+  answer_now = questions.answer(view, asked.question)
+  focus: Focus = match asked.question {
+    :hosts_with_room(_) => :host(first_difference(asked.answer, answer_now))
+    :host(of) => :host(of.host)
+    :machines_on(_) => :machine(first_difference(asked.answer, answer_now))
+    :machine(of) => :machine(of.machine)
+    :separated_from(of) => :pair(of.machine, first_difference(asked.answer, answer_now))
+  }
+
+  Trace { answer_now, asked, focus, own_machines, part: focus.part_of(view) }
+}
+
+// Undoes the next older revision. If that's the cause, returns its changes that mattered.
+pub fn Trace.undo(edit self, changes: [Change]) -> List<Change>? {
+  relevant = changes.filter(change => @is_relevant(change))
+  if relevant.is_empty() { return none }
+
+  for change in reverse relevant { history.undo(edit @part, change) }
+  if @is_old_answer_right() { relevant } else { none }
+}
+
+fn Trace.is_relevant(self, change: Change) -> Bool {
+  if change is :machine(diff) and @own_machines.has(diff.name) { return false }
+
+  match (@focus, change) {
+    (:host(host), :host(diff)) => diff.name == host
+    (:host(host), :machine(diff)) => diff.before?.host == host or diff.after?.host == host
+    (:machine(machine), :machine(diff)) => diff.name == machine
+    (:pair(a, b), :rule(diff)) => has_both(diff.before, a, b) or has_both(diff.after, a, b)
+    else => false
+  }
+}
+
+fn Trace.is_old_answer_right(self) -> Bool {
+  answer = questions.answer(@part, @asked.question)
+  (:names(was), :names(now)) = (@asked.answer, answer) else return answer == @asked.answer
+  :host(name) | :machine(name) | :pair(_, name) = @focus
+  was.has(name) == now.has(name)
+}
+
+fn Focus.part_of(self, view: Plan) -> Plan {
+  match self {
+    :host(host) => Plan {
+      hosts: view.hosts.filter((name, _) => name == host),
+      machines: view.machines.filter((_, machine) => machine.host == host),
+    }
+    :machine(machine) => Plan { machines: view.machines.filter((name, _) => name == machine) }
+    :pair(a, b) => Plan { rules: view.rules.filter((_, rule) => has_both(rule, a, b)) }
+  }
+}
+
+fn has_both(rule: Rule?, a: Str, b: Str) -> Bool {
+  rule is some(found) and found.machines.has(a) and found.machines.has(b)
+}
+
+// Returns the first name that only one of the answers has.
+fn first_difference(old_answer: Answer, new_answer: Answer) -> Text {
+  (:names(was), :names(now)) = (old_answer, new_answer) else panic("this question finds names")
+  differing = was.difference(now).union(now.difference(was)).keys()
+  differing.min() else panic("only a stale answer is traced")
+}
