@@ -17,6 +17,9 @@ pub fn add_routes(edit router: http.Router<Text>) {
   router.read("GET /drafts/:id", show)
   router.write("DELETE /drafts/:id", discard)
   router.write("POST /drafts/:id/merge", merge_draft)
+  router.write("POST /drafts/:id/refresh", refresh)
+  router.write("POST /drafts/:id/steps/:step/recheck", recheck)
+  router.write("DELETE /drafts/:id/steps/:step", withdraw)
 
   // allow(mass-assignment): the operator chooses all of a question.
   router.write("POST /drafts/:id/questions", ask)
@@ -104,5 +107,25 @@ fn merge_draft(operator: Operator, request: Request, id: Str) -> Response {
         replies.version(state.version())
       }
     }
+  })
+}
+
+fn refresh(operator: Operator, request: Request, id: Str) -> Response {
+  database.write(request, operator.caller, (state, tx) => {
+    drafts.refresh(edit state, tx, id)
+    replies.version(state.version())
+  })
+}
+
+fn recheck(operator: Operator, request: Request, id: Str, step: Int) -> Response {
+  database.write(request, operator.caller, (state, tx) => {
+    http.json_of(200, replies.step(step, drafts.recheck(edit state, tx, id, step)))
+  })
+}
+
+fn withdraw(operator: Operator, request: Request, id: Str, step: Int) -> Response {
+  database.write(request, operator.caller, (state, tx) => {
+    drafts.withdraw(edit state, tx, id, step)
+    http.empty(204)
   })
 }

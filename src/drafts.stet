@@ -22,11 +22,17 @@ pub fn load(state: State, viewer: Viewer, id: Str) -> Loaded {
 
 pub fn Loaded.steps(self) -> List<Step> { @entries.map(((_, entry)) => entry.step) }
 
-// The plan as the operator sees it: their snapshot, with their edits.
-fn Loaded.view(self, state: State) -> Plan {
+// The plan as the operator saw it after that many steps: their snapshot, with their edits.
+fn Loaded.view_after(self, step_count: Size, state: State) -> Plan {
   var view = state.plan_at(@draft.version)
-  for (_, entry) in @entries { merge.take_step(edit view, entry.step) }
+  for (_, entry) in @entries[..step_count] { merge.take_step(edit view, entry.step) }
   view
+}
+
+fn Loaded.view(self, state: State) -> Plan { @view_after(@entries.size, state) }
+
+fn Loaded.position(self, number: Int) -> Size {
+  error.found(@entries.find_where(entry => entry.0 == number))
 }
 
 pub fn open(edit state: State, edit tx: Tx) -> Loaded {
@@ -84,6 +90,33 @@ fn mistake_error(mistake: Mistake, at: Int) -> error.Error {
     :unknown_host =>
       error.conflict("The draft doesn't have the host in edits[{at}].", code: "unknown_host")
   }
+}
+
+// Moves the snapshot to the plan as it is now. The steps keep their answers, so a stale one still
+// stops the merge until the operator rechecks or withdraws it.
+pub fn refresh(edit state: State, tx: Tx, id: Str) {
+  draft = Draft { ..access.writer_for(tx).draft(state, id), version: state.version() }
+  state.drafts.put((tx.user_id, id), Private(tx.user_id, draft))
+}
+
+// Replaces the answer that a step relies on with the snapshot's.
+pub fn recheck(edit state: State, tx: Tx, id: Str, number: Int) -> Entry {
+  loaded = load(state, access.writer_for(tx), id)
+  at = loaded.position(number)
+  step = loaded.entries[at].1.step.rechecked(loaded.view_after(at, state))
+  entry = Entry { version: loaded.draft.version, step }
+  state.steps.put((tx.user_id, id, number), Private(tx.user_id, entry))
+  entry
+}
+
+// Forgets a question. An edit can't be withdrawn, since the answers after it depend on it.
+pub fn withdraw(edit state: State, tx: Tx, id: Str, number: Int) {
+  loaded = load(state, access.writer_for(tx), id)
+  if loaded.entries[loaded.position(number)].1.step is :edited(_) {
+    fail error.conflict("An edit can only be undone by another edit.", code: "not_a_question")
+  }
+
+  state.steps.remove((tx.user_id, id, number))
 }
 
 fn append(edit state: State, tx: Tx, id: Str, take step: Step) -> (Int, Entry) {

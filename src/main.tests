@@ -341,3 +341,52 @@ test "every stale step is listed, and the first 20 are explained" with scenarios
     expect refused.int_at("stale_steps.size") == 21 and refused.int_at("explanations.size") == 20
   })
 }
+
+fn DraftClient.refresh(self) -> Reply { @client.post("{@path}/refresh", "") }
+
+fn DraftClient.recheck(self, step: Int) -> Reply {
+  @client.post("{@path}/steps/{step}/recheck", "")
+}
+
+fn DraftClient.withdraw(self, step: Int) -> Reply { @client.delete("{@path}/steps/{step}") }
+
+test "a refused draft merges once its operator has seen the new answer" with scenarios {
+  with_server(() => {
+    Team { ann, bo, .. } = set_up_team()
+    draft = open_draft(ann)
+    _ = draft.room("a", 8)
+    _ = draft.change([move("web", "h3")])
+    merge_edits(bo, [add("cache", "h2", 1)])
+
+    // Neither a recheck nor a refresh is enough alone.
+    expect draft.recheck(1).json_at("answer.names") == `["h2"]`
+    expect draft.refresh().int_at("version") == 5
+    expect draft.merge().text_at("explanations.0.cause.by") == "bo"
+
+    expect draft.recheck(1).json_at("answer.names") == "[]"
+    expect draft.merge().status() == 200
+    expect ann.get("/plan").text_at("machines.web.host") == "h3"
+  })
+}
+
+test "a question can be withdrawn, and an edit has to be rechecked" with scenarios {
+  with_server(() => {
+    Team { ann, bo, .. } = set_up_team()
+    draft = open_draft(ann)
+    _ = draft.change([move("web", "h3")])
+    _ = draft.ask(`{"ask":"machines_on","host":"h1"}`)
+    merge_edits(bo, [move("web", "h2"), move("db1", "h2")])
+    expect draft.merge().json_at("stale_steps") == "[1,2]"
+
+    expect draft.withdraw(2).status() == 204
+    expect draft.room("z", 1).int_at("step") == 3
+    expect draft.withdraw(2).status() == 404 and draft.recheck(2).status() == 404
+    expect draft.withdraw(1).text_at("error") == "not_a_question"
+
+    _ = draft.refresh()
+    expect draft.merge().json_at("stale_steps") == "[1]"
+    expect draft.recheck(1).text_at("edited.before.host") == "h2"
+    expect draft.merge().status() == 200
+    expect ann.get("/plan").text_at("machines.web.host") == "h3"
+  })
+}

@@ -22,6 +22,14 @@ pub fn Step.relied_on(self) -> Asked {
   }
 }
 
+// Returns the same question or edit, relying on what the view says.
+pub fn Step.rechecked(self, view: Plan) -> Step {
+  match self {
+    :asked(asked) => :asked(Asked { ..asked, answer: questions.answer(view, asked.question) })
+    :edited(diff) => :edited(Diff { ..diff, before: view.machines.get(diff.name) })
+  }
+}
+
 // `stale` has the positions of the steps whose answers have changed.
 pub type Refusal = stale(List<Int>) | unsafe_plan(Violation)
 
