@@ -1,6 +1,8 @@
 // These tests run the real server on a simulated network, disk and clock.
 import json
 import tasks
+import server/access_test { Customer }
+import server/request_search
 import server/scenarios { Reply, TestClient, anonymous, as_user, kill, start, stored_rows }
 
 fn with_server(scenario: fn()) {
@@ -389,4 +391,38 @@ test "a question can be withdrawn, and an edit has to be rechecked" with scenari
     expect draft.merge().status() == 200
     expect ann.get("/plan").text_at("machines.web.host") == "h3"
   })
+}
+
+// Each operator is a customer here, with a draft that's private, and a plan that's shared. The
+// set-up sends each request that the two tests below couldn't make up.
+fn set_up_customer(name: Str) -> Customer {
+  root = log_in("root")
+  (owner, spare) = (operator(root, name), log_in(name))
+  for host in ["h1", "h2", "spare"] { _ = put_host(root, host, "a", 8) }
+  _ = root.put("/rules/dbs", `{"machines":["db1","db2"]}`)
+
+  draft = open_draft(owner)
+  _ = draft.ask(json.object().put("ask", "machine").put("machine", "{name}-secret").finish())
+  _ = draft.room("a", 4)
+  _ = draft.change([add("db1", "h1", 4), add("db2", "h2", 4), move("db1", "spare")])
+  _ = draft.recheck(1)
+  Customer {
+    people: [owner],
+    staff: [root],
+    staff_only: ["/hosts/*", "/rules/*", "/members/*"],
+    leavers: [(spare, spare.new_request("POST", "/logout", ""))],
+  }
+}
+
+test "each route keeps operators' drafts apart" with scenarios {
+  set_time_limit(5m)
+  access_test.run(with_server, set_up_customer, [
+    :shared_reply("GET /plan"),
+    :shared_reply("GET /history"),
+  ])
+}
+
+test "no sequence of requests breaks a rule" (seed: request_search.Seed) with scenarios {
+  set_time_limit(5m)
+  request_search.run(with_server, seed, set_up_customer)
 }
