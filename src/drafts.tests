@@ -1,0 +1,264 @@
+// Compares drafts with a plain model, over random work on several drafts in a small world. The
+// model keeps a whole copy of each version of the plan, and calls none of the program's logic.
+import json
+import random { Rng }
+import server/saved_state
+import ./edits { Add, Move, Remove, Resize }
+import ./history { Change, Diff, Revision }
+import ./plan { Host, Load, Machine, Name, Rule }
+import ./questions { Answer, OfHost, OfMachine, Room, Usage }
+import ./stale_report
+
+const host_names: List<Name> = ["h1", "h2", "h3"]
+const machine_names: List<Name> = ["m1", "m2", "m3", "m4"]
+const rack_names: List<Name> = ["a", "b"]
+
+data ModelStep {
+  number: Int,
+  version: Int,
+  question: Question,
+  answer: Answer,
+  write: (Text, Machine?)?,
+}
+
+data ModelDraft { id: Text, version: Int, steps: List<ModelStep> = [] }
+
+fn model_load(plan: Plan, host: Str) -> (Int, Int) {
+  residents = plan.machines.values().filter(machine => machine.host == host)
+  (residents.sum(machine => Int(machine.memory_mb)), residents.sum(machine => Int(machine.cpus)))
+}
+
+fn model_fits(plan: Plan, name: Str, room: Room) -> Bool {
+  host = plan.hosts.get(name) else return false
+  (memory_mb, cpus) = model_load(plan, name)
+  (room.rack else host.rack) == host.rack
+    and memory_mb + room.memory_mb <= host.memory_mb
+    and cpus + room.cpus <= host.cpus
+}
+
+fn model_separates(plan: Plan, a: Str, b: Str) -> Bool {
+  a != b and plan.rules.any((_, rule) => rule.machines.has(a) and rule.machines.has(b))
+}
+
+fn names_where(names: [Name], is_wanted: fn(Str) -> Bool) -> Answer {
+  :names(Set.of(names.filter(name => is_wanted(name)).map(name => Text(name))))
+}
+
+fn model_answer(plan: Plan, question: Question) -> Answer {
+  match question {
+    :hosts_with_room(room) => names_where(host_names, name => model_fits(plan, name, room))
+    :machines_on(of) => names_where(machine_names, name => plan.machines.get(name)?.host == of.host)
+    :separated_from(of) =>
+      names_where(machine_names, name => model_separates(plan, of.machine, name))
+    :machine(of) => :machine(plan.machines.get(of.machine))
+    :host(of) => {
+      capacity = plan.hosts.get(of.host) else return :host(none)
+      (memory_mb, cpus) = model_load(plan, of.host)
+      :host(Usage { capacity, load: Load { memory_mb, cpus } })
+    }
+  }
+}
+
+fn model_is_safe(plan: Plan) -> Bool {
+  plan.machines.all((name, machine) => {
+    model_fits(plan, machine.host, Room { rack: none })
+      and not plan.machines.any(
+        (other, it) => it.host == machine.host and model_separates(plan, name, other)
+      )
+  })
+}
+
+fn with_writes(take plan: Plan, steps: [ModelStep]) -> Plan {
+  for step in steps {
+    (name, value) = step.write else continue
+    plan.machines.swap_remove(name)
+    if value is some(machine) { plan.machines[name] = machine }
+  }
+
+  plan
+}
+
+// Whether something that the first answer had right is wrong in all of the later ones.
+fn broke_for_good(recorded: Answer, answers: [Answer]) -> Bool {
+  :names(names) = recorded else return answers[0] == recorded and not answers[1..].has(recorded)
+  (host_names + machine_names).any(name => {
+    is_right = answers.map(answer => answer is :names(it) and it.has(name) == names.has(name))
+    is_right[0] and not is_right[1..].has(true)
+  })
+}
+
+type World {
+  rng: Rng,
+  state: State,
+  tx: Tx,  // One serves every change, since each new fake would make the same ids again.
+  versions: List<Plan> = [Plan {}],
+  drafts: List<ModelDraft> = [],
+  outcomes: Set<Text> = Set(),
+}
+
+fn World.pick(edit self, names: [Name]) -> Name { names[@rng.below(names.size)] }
+fn World.amount(edit self, limit: u8) -> u8 { u8(@rng.below(limit + 1)) }
+fn World.latest(self) -> Int { @versions.size - 1 }
+
+fn World.administer(edit self) {
+  var plan = copy @versions[@latest()]
+  is_removal = @rng.below(5) == 0
+  change: Change = if @rng.below(3) > 0 {
+    name = @pick(host_names)
+    host = Host { rack: @pick(rack_names), memory_mb: 2 + @amount(4), cpus: 2 + @amount(2) }
+    before = plan.hosts.swap_remove(name)
+    if not is_removal { plan.hosts[name] = host }
+    :host(Diff { name, before, after: plan.hosts.get(name) })
+  } else {
+    name = @pick(rack_names)
+    rule = Rule { machines: [@pick(machine_names[..2]), @pick(machine_names[2..])] }
+    before = plan.rules.swap_remove(name)
+    if not is_removal { plan.rules[name] = rule }
+    :rule(Diff { name, before, after: plan.rules.get(name) })
+  }
+
+  if not model_is_safe(plan) { return }
+  @versions.push(plan)
+  @state.commit(Revision { by: "root", at: Moment.epoch(), draft: none, changes: [change] })
+}
+
+fn World.open(edit self) {
+  @drafts.push(ModelDraft { id: open(edit @state, edit @tx).id, version: @latest() })
+}
+
+fn World.ask(edit self, edit draft: ModelDraft) {
+  (host, machine) = (@pick(host_names), @pick(machine_names))
+  question: Question = match @rng.below(6) {
+    0 => :hosts_with_room(Room { rack: none, cpus: @amount(3) })
+    1 => :hosts_with_room(Room { rack: @pick(rack_names), memory_mb: @amount(5) })
+    2 => :host(OfHost { host })
+    3 => :machines_on(OfHost { host })
+    4 => :machine(OfMachine { machine })
+    else => :separated_from(OfMachine { machine })
+  }
+
+  answer = model_answer(with_writes(@versions[draft.version], draft.steps), question)
+  (number, entry) = ask(edit @state, @tx, draft.id, question)
+  expect entry.step == :asked(Asked { question, answer })
+  draft.steps.push(ModelStep { number, version: draft.version, question, answer, write: none })
+}
+
+fn World.change(edit self, edit draft: ModelDraft) {
+  view = with_writes(@versions[draft.version], draft.steps)
+  (host, machine, memory_mb, cpus) =
+    (@pick(host_names), @pick(machine_names), @amount(3), @amount(2))
+  if not view.hosts.has(host) { return }
+
+  before = view.machines.get(machine)
+  (wanted, after): (Edit, Machine?) = match (before, @rng.below(4)) {
+    (none, _) => (:add(Add { machine, host, memory_mb, cpus }), Machine { host, memory_mb, cpus })
+    (some(_), 0) => (:remove(Remove { machine }), none)
+    (some(was), 1) =>
+      (:resize(Resize { machine, memory_mb, cpus }), Machine { ..was, memory_mb, cpus })
+    (some(was), _) => (:move(Move { machine, host }), Machine { ..was, host })
+  }
+
+  number = make_edits(edit @state, @tx, draft.id, [wanted])[0].0
+  question: Question = :machine(OfMachine { machine })
+  draft.steps.push(ModelStep {
+    number,
+    version: draft.version,
+    question,
+    answer: :machine(before),
+    write: (machine, after),
+  })
+}
+
+fn World.mend(edit self, edit draft: ModelDraft) {
+  if @rng.below(2) == 0 {
+    refresh(edit @state, @tx, draft.id)
+    draft.version = @latest()
+  }
+
+  if draft.steps.is_empty() { return }
+  at = @rng.below(draft.steps.size)
+  step = copy draft.steps[at]
+  if step.write is none and @rng.below(2) == 0 {
+    withdraw(edit @state, @tx, draft.id, step.number)
+    draft.steps.remove(at)
+    return
+  }
+
+  _ = recheck(edit @state, @tx, draft.id, step.number)
+  answer = model_answer(with_writes(@versions[draft.version], draft.steps[..at]), step.question)
+  draft.steps[at] = ModelStep { ..step, version: draft.version, answer }
+}
+
+// Returns the answer that the step would get in each version of the plan.
+fn World.answers(self, draft: ModelDraft, at: Int) -> List<Answer> {
+  @versions.map(
+    plan => model_answer(with_writes(plan, draft.steps[..at]), draft.steps[at].question)
+  )
+}
+
+// Returns whether the draft was merged.
+fn World.merge(edit self, draft: ModelDraft) -> Bool {
+  positions = List.filled_by(draft.steps.size, at => Int(at))
+  stale = positions.filter(at => @answers(draft, at)[@latest()] != draft.steps[at].answer)
+  merged = with_writes(@versions[@latest()], draft.steps)
+
+  loaded = load(@state, access.writer_for(@tx), draft.id)
+  refusal = @state.merge(loaded.steps(), "ann", Moment.epoch(), draft.id)
+  if not stale.is_empty() {
+    expect refusal == :stale(stale)
+    reply = stale_report.reply(@state, loaded, stale)
+    report = json.parse(reply.bytes() else panic("a refusal has a body"))
+    for i, at in stale.first_items(20) {
+      cause = report.at("explanations").item(i).at("cause").at("version").int()
+      step = draft.steps[at]
+      expect cause > step.version and broke_for_good(step.answer, @answers(draft, at)[cause - 1..])
+      @outcomes.add(json.parse(json.encode(step.question)).at("ask").text())
+    }
+  } else if not model_is_safe(merged) {
+    expect refusal is some(:unsafe_plan(_))
+    @outcomes.add("unsafe")
+  } else {
+    expect refusal is none
+    if draft.version < @latest() { @outcomes.add("merged past another") }
+    @versions.push(merged)
+  }
+
+  refusal is none
+}
+
+fn World.take_turn(edit self) {
+  while @drafts.size < 3 { @open() }
+  var draft = @drafts.remove(@rng.below(3)), is_done = false
+  match @rng.below(12) {
+    0 => @administer()
+    1 | 2 => @ask(edit draft)
+    3..=6 => @change(edit draft)
+    7 | 8 => @mend(edit draft)
+    else => is_done = @merge(draft) or @rng.below(3) == 0
+  }
+
+  if is_done { discard(edit @state, @tx, draft.id) } else { @drafts.push(draft) }
+  expect @state.plan() == @versions[@latest()]
+}
+
+fn play(seed: u64, turns: Int) -> Set<Text> {
+  tx = saved_state.fake_tx("ann", Moment.epoch())
+  var world = World { rng: random.new(seed), state: State(), tx }
+  for _ in 0..6 { world.administer() }
+  for _ in 0..turns { world.take_turn() }
+  world.outcomes
+}
+
+test "drafts agree with a plain model" (seed: u64) { _ = play(seed, 100) }
+
+test "the model's runs reach each way that a merge can end" {
+  expect play(1, 1_500) == Set<Text>.of([
+    "hosts_with_room",
+    "host",
+    "machines_on",
+    "machine",
+    "separated_from",
+    "unsafe",
+    "merged past another",
+  ])
+}
