@@ -13,6 +13,9 @@ const max_drafts = 20      // for each operator
 const max_questions = 200  // in each draft
 const max_edits = 1_000    // in each draft
 
+// Every request about a draft reads all of its answers, so they have to fit in a request's memory.
+const max_names = 200_000
+
 // A draft, as read from its rows.
 pub data Loaded { id: Text, draft: Draft, entries: List<(Int, Entry)> }
 
@@ -33,6 +36,16 @@ fn Loaded.view(self, state: State) -> Plan { @view_after(@entries.size, state) }
 
 fn Loaded.position(self, number: Int) -> Size {
   error.found(@entries.find_where(entry => entry.0 == number))
+}
+
+fn names_in(step: Step) -> Int {
+  if step is :asked(asked) and asked.answer is :names(names) { names.size } else { 0 }
+}
+
+fn Loaded.check_room_for(self, more_names: Int) {
+  if @entries.sum(((_, entry)) => names_in(entry.step)) + more_names > max_names {
+    fail error.conflict("A draft's answers may list {max_names} names.", code: "too_many_names")
+  }
 }
 
 pub fn open(edit state: State, edit tx: Tx) -> Loaded {
@@ -59,8 +72,9 @@ pub fn ask(edit state: State, tx: Tx, id: Str, question: Question) -> (Int, Entr
     fail error.conflict("A draft may have {max_questions} questions.", code: "too_many_questions")
   }
 
-  answer = questions.answer(loaded.view(state), question)
-  append(edit state, tx, id, :asked(Asked { question, answer }))
+  step: Step = :asked(Asked { question, answer: questions.answer(loaded.view(state), question) })
+  loaded.check_room_for(names_in(step))
+  append(edit state, tx, id, step)
 }
 
 // Makes the edits in order, or fails at the first that can't be made.
@@ -103,7 +117,10 @@ pub fn refresh(edit state: State, tx: Tx, id: Str) {
 pub fn recheck(edit state: State, tx: Tx, id: Str, number: Int) -> Entry {
   loaded = load(state, access.writer_for(tx), id)
   at = loaded.position(number)
-  step = loaded.entries[at].1.step.rechecked(loaded.view_after(at, state))
+  earlier = loaded.entries[at].1.step
+  step = earlier.rechecked(loaded.view_after(at, state))
+  loaded.check_room_for(names_in(step) - names_in(earlier))
+
   entry = Entry { version: loaded.draft.version, step }
   state.steps.put((tx.user_id, id, number), Private(tx.user_id, entry))
   entry

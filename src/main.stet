@@ -24,7 +24,9 @@ claim never uses private_rows.read_as except [access.viewer_for, access.writer_f
 fn add_routes(edit router: http.Router<Text>) {
   accounts.add_routes(edit router)
   plan_routes.add_routes(edit router)
-  draft_routes.add_routes(edit router)
+
+  // At the quotas, a merge takes over half of the second that a change would get by default.
+  router.with(http.Options { cpu: 5s }, group => draft_routes.add_routes(edit group))
   router.health("/healthz", () => true)
 }
 

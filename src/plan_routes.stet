@@ -62,7 +62,7 @@ fn delete_host(caller: Staff<Text>, request: Request, name: Name) -> Response {
 }
 
 type Separated = List<Name>
-  where 2 <= it.size <= 100 and Set.of(it).size == it.size, "must be 2 to 100 different names"
+  where 2 <= it.size <= 50 and Set.of(it).size == it.size, "must be 2 to 50 different names"
 
 data NewRule is Json { machines: Separated }
 

@@ -129,7 +129,7 @@ pub State is saved_state.Stored {
 
     // A request may break these, so they have messages, and get 409.
     tx.guard_rule("host quota", hosts.size() <= 2_000, message: "A plan may have 2,000 hosts.")
-    tx.guard_rule("rule quota", rules.size() <= 1_000, message: "A plan may have 1,000 rules.")
+    tx.guard_rule("rule quota", rules.size() <= 500, message: "A plan may have 500 rules.")
     tx.guard_rule(
       "machine quota",
       machines.size() <= 20_000,

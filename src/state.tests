@@ -76,7 +76,7 @@ fn tiny_machine(name: Name) -> Change {
 test "the plan has quotas" {
   excess = each(0, 1)
   hosts = broken_by(:administrator, List.filled_by(1_999 + excess, i => new_host("x{i}")))
-  rules = broken_by(:administrator, List.filled_by(1_000 + excess, i => new_rule("x{i}")))
+  rules = broken_by(:administrator, List.filled_by(500 + excess, i => new_rule("x{i}")))
   machines = broken_by(:operator, List.filled_by(20_000 + excess, i => tiny_machine("x{i}")))
   expect [hosts, rules, machines].all(broken => (broken is none) == (excess == 0))
 }
