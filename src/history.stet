@@ -13,6 +13,13 @@ pub Change is Json { tag = :member("kind") }
 // One merge, or one change by an administrator, which has no `draft`.
 pub data Revision { by: Text, at: Moment, draft: Text?, changes: List<Change> }
 
+// What a machine is after the changes, if it began as `start`.
+pub spec fn machine_after(start: Machine?, changes: [Change], name: Text) -> Machine? {
+  last = changes.last() else return start
+  if last is :machine(diff) and diff.name == name { return diff.after }
+  machine_after(start, changes[..changes.size - 1], name)
+}
+
 pub fn set_entry<T: Copy + Owned>(edit entries: Map<Text, T>, name: Str, value: T?) {
   if value is some(present) { entries[name] = present } else { entries.swap_remove(name) }
 }

@@ -96,10 +96,22 @@ pub fn refusal(plan: Plan, steps: [Step]) -> Refusal? {
   :unsafe_plan(try safety.find_violation(view))
 }
 
+pub spec fn have_same_effect(plan: Model, made: [Change], steps: [Step]) -> Bool {
+  every name: Text {
+    history.machine_after(plan.machines.get(name), made, name)
+      == after_steps(plan, steps).machines.get(name)
+  }
+}
+
 // Returns the draft's edits, as changes to the plan.
 pub fn changes(steps: [Step]) -> List<Change> {
+  claim every change in result { change is :machine(_) }
+  claim every plan: Plan { have_same_effect(plan.model(), result, steps) }
+
   var found = List<Change>()
-  for step in steps {
+  for at, step in steps {
+    invariant every plan: Plan { have_same_effect(plan.model(), found, steps[..at]) }
+
     if step is :edited(diff) { found.push(:machine(diff)) }
   }
 

@@ -38,6 +38,12 @@ pub const database = saved_state.Database<State>.new()
 pub fn State.version(self) -> Int { @revisions.size() }
 
 pub fn State.plan(self) -> Plan {
+  claim every name: Text {
+    result.hosts.get(name) == @hosts.row(name)
+      and result.machines.get(name) == @machines.row(name)
+      and result.rules.get(name) == @rules.row(name)
+  }
+
   Plan {
     hosts: @hosts.all().to_map(),
     machines: @machines.all().to_map(),
@@ -56,7 +62,20 @@ pub fn State.plan_at(self, version: Int) -> Plan {
 
 // Makes the revision's changes, as the plan's next version.
 pub fn State.commit(edit self, take revision: Revision) {
-  for change in revision.changes {
+  claim every name: Text {
+    @machines.row(name) == history.machine_after((old @machines).row(name), revision.changes, name)
+  }
+
+  claim if every change in revision.changes { change is :machine(_) } {
+    identical(@hosts, old @hosts) and identical(@rules, old @rules)
+  }
+
+  for at, change in revision.changes {
+    invariant every name: Text {
+      @machines.row(name)
+        == history.machine_after((old @machines).row(name), revision.changes[..at], name)
+    }
+
     match change {
       :host(diff) => set_row(edit @hosts, diff.name, diff.after)
       :machine(diff) => set_row(edit @machines, diff.name, diff.after)
@@ -71,6 +90,15 @@ pub fn State.commit(edit self, take revision: Revision) {
 pub fn State.merge(edit self, steps: [Step], by: Str, at: Moment, draft: Str) -> Refusal? {
   claim (result is none) == merge.may_merge((old self).plan().model(), steps)
   claim if result is not none { identical(self, old self) }
+
+  // The stored machines are then those that were checked, and no host or rule has changed.
+  claim if result is none {
+    every name: Text {
+      @machines.row(name) == merge.after_steps((old self).plan().model(), steps).machines.get(name)
+    }
+  }
+
+  claim identical(@hosts, old @hosts) and identical(@rules, old @rules)
 
   if merge.refusal(@plan(), steps) is some(refusal) { return refusal }
   @commit(Revision { by, at, draft, changes: merge.changes(steps) })
