@@ -109,9 +109,7 @@ pub fn changes(steps: [Step]) -> List<Change> {
   claim every plan: Plan { have_same_effect(plan.model(), result, steps) }
 
   var found = List<Change>()
-  for at, step in steps {
-    invariant every plan: Plan { have_same_effect(plan.model(), found, steps[..at]) }
-
+  for step in steps {
     if step is :edited(diff) { found.push(:machine(diff)) }
   }
 

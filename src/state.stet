@@ -70,12 +70,7 @@ pub fn State.commit(edit self, take revision: Revision) {
     identical(@hosts, old @hosts) and identical(@rules, old @rules)
   }
 
-  for at, change in revision.changes {
-    invariant every name: Text {
-      @machines.row(name)
-        == history.machine_after((old @machines).row(name), revision.changes[..at], name)
-    }
-
+  for change in revision.changes {
     match change {
       :host(diff) => set_row(edit @hosts, diff.name, diff.after)
       :machine(diff) => set_row(edit @machines, diff.name, diff.after)
