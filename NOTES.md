@@ -14,3 +14,16 @@
 5. A draft whose answers hold and whose result fits is merged. A stale one is told which question changed, and who changed it.
 6. A draft is private: nobody else sees or changes it, and other merges don't change its snapshot.
 7. Only administrators set capacities and separation rules.
+
+## Other rules that a user would notice
+- An answer holds if it's the same now, even if it changed in between. A list of hosts with room holds while the same hosts qualify, however much they have to spare.
+- If an answer changed in several ways, the cause is given for the first name that differs. It's the version since which the old answer has been wrong about that name.
+- Two drafts that edit one machine conflict, even if they make the same edit.
+- An edit sets the whole machine. So rechecking a stale edit means that the draft's machine replaces the other person's, even if they resized or removed it.
+- An edit can't be withdrawn, only followed by another.
+- A draft may overfill a host or break a rule along the way. An edit is refused only for a machine or host that the draft doesn't have, or for adding a machine that it has.
+- A rule may name machines that don't exist, and covers them once they do.
+- Names are 1 to 63 of a-z, 0-9, `-`, `_` and `.`, and start with a letter or a digit. A size is from 0 to 1,000,000,000 MB, and from 0 to 1,000,000 CPUs.
+- Every merge and every change by an administrator makes a version, even if the plan is the same. The history is kept for ever, and so is a draft until it's merged or discarded.
+- An administrator can't read other people's drafts, or demote an administrator. Accounts aren't deleted.
+- Quotas: the plan may have 2,000 hosts, 20,000 machines, and 500 rules of 2 to 50 machines. An operator may have 20 drafts, each with 1,000 edits and 200 questions, whose answers may list 200,000 names in all.

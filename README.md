@@ -1,3 +1,78 @@
 # Host Placement Draft Merger
 
-An HTTP service where operators edit private drafts of one virtual machine placement plan, and a merge checks everything that a draft relied on. SPEC.md has the brief.
+An HTTP service where operators edit private drafts of one virtual machine placement plan. A draft remembers each question that it was asked. A merge asks them all again, and either merges the draft or names the answer that changed and who changed it.
+
+## Run it
+
+    stet build
+    ADMIN_NAME=root ADMIN_PASSWORD='a long password' tmp/main
+
+It listens on `HOST` and `PORT` (127.0.0.1:8080), and keeps its data in the folder `DATA` (data/). The two `ADMIN_` settings add the first administrator. In another shell:
+
+```sh
+api() { curl -s -X "$2" "127.0.0.1:8080$3" -H "Authorization: Bearer $1" ${4:+--json "$4"}; echo; }
+field() { sed "s/.*\"$1\":\"\([^\"]*\)\".*/\1/"; }
+
+root=$(curl -s 127.0.0.1:8080/login --json '{"name":"root","password":"a long password"}' | field token)
+ann=$(curl -s 127.0.0.1:8080/join --json '{"name":"ann","password":"another password"}' | field token)
+api $root PUT /members/ann/role '{"role":"operator"}'
+api $root PUT /hosts/h1 '{"rack":"b","memory_mb":8192,"cpus":8}'
+
+# Ann finds no room in rack a, so she puts her machine in rack b.
+draft=/drafts/$(api $ann POST /drafts | field id)
+api $ann POST $draft/questions '{"ask":"hosts_with_room","rack":"a","memory_mb":4096}'
+api $ann POST $draft/edits '{"edits":[{"do":"add","machine":"web","host":"h1","memory_mb":4096,"cpus":2}]}'
+
+# Rack a gets a host, so her merge is refused: "The answer at step 1 was changed by root, in version 2."
+api $root PUT /hosts/h2 '{"rack":"a","memory_mb":8192,"cpus":8}'
+api $ann POST $draft/merge
+
+# She takes the new answer, changes her mind, and merges.
+api $ann POST $draft/refresh
+api $ann POST $draft/steps/1/recheck
+api $ann POST $draft/edits '{"edits":[{"do":"move","machine":"web","host":"h2"}]}'
+api $ann POST $draft/merge
+```
+
+## Routes
+
+| Who | Route | What it does |
+|-|-|-|
+| Anyone | `POST /join`, `POST /login` | Takes `name` and `password`, and returns a `token`, which `POST /logout` ends |
+| Administrator | `PUT /members/:name/role` | Sets `role` to `newcomer` (no access), `operator` or `administrator` |
+| | `PUT`, `DELETE /hosts/:name` | Sets a host's `rack`, `memory_mb` and `cpus`, or removes it |
+| | `PUT`, `DELETE /rules/:name` | Sets the `machines` of which no two may share a host, or removes the rule |
+| Operator or administrator | `GET /plan` | The merged plan, and its `version` |
+| | `GET /history?after=0&limit=20` | Who made each version, and what it changed |
+| | `POST /drafts`, `GET /drafts` | Opens a draft on a snapshot of the plan, or lists your own |
+| The draft's operator | `GET`, `DELETE /drafts/:id` | Shows its questions and edits as numbered `steps`, or discards it |
+| | `POST /drafts/:id/questions` | Answers from the snapshot and the draft's edits so far, and remembers the answer |
+| | `POST /drafts/:id/edits` | Makes a list of `edits`, all or none |
+| | `POST /drafts/:id/merge` | Merges and removes the draft, or refuses with 409 |
+| | `POST /drafts/:id/refresh` | Moves the snapshot to the latest version. The steps keep their answers |
+| | `POST /drafts/:id/steps/:step/recheck` | Replaces the step's answer with the snapshot's |
+| | `DELETE /drafts/:id/steps/:step` | Withdraws a question |
+
+| `ask` | Fields | Answer |
+|-|-|-|
+| `hosts_with_room` | any of `rack`, `memory_mb` and `cpus` | `names` of the hosts with that much to spare |
+| `host` | `host` | `host`, with its capacity and load, or null |
+| `machines_on` | `host` | `names` of its machines |
+| `machine` | `machine` | `machine`, with its host and size, or null |
+| `separated_from` | `machine` | `names` of the machines that it may not share a host with |
+
+An edit has a `machine`, and `do` is `add` (with `host`, `memory_mb` and `cpus`), `move` (`host`), `resize` (`memory_mb` and `cpus`) or `remove`. It relies on an answer too: what that machine was, or that there was none.
+
+A refused merge has one of two `error`s. `stale_answer` lists the `stale_steps`, with `explanations` for the first 20: the `question`, what its answer `was`, what it is `now`, and the `cause`. `unsafe_plan` has one `violation`, whose `kind` is `overfilled`, `together` or `missing_host`. To retry a write safely, send an `idempotency-key` header.
+
+## How it's checked
+
+**Proved,** taking the store's tables on trust:
+- Each answer is the whole truth about the plan that it's asked of, even when it finds nothing.
+- The merge function accepts a list of steps exactly when every answer still holds and the result is safe. Safe means that no host is overfilled, no separated machines share a host, and every machine's host exists.
+- When it refuses, it changes nothing. When it accepts, it stores those edits and no others, and each machine that it edits was what its first edit expected.
+- A draft's rows can only be read for their owner.
+
+**Checked on every save,** whichever route made it: the plan is safe (by the proved check), snapshots and history don't change, a draft keeps its edits for as long as it exists, only its operator changes it, and only administrators change hosts and rules.
+
+**Only tested:** recording a draft's steps and handing them to the merge function, turning a request into an edit, refreshing and rechecking, reporting the stale steps and their causes, and the routes and roles. Random work on several drafts is compared with a plain model. Simulations try racing merges, crashes and disk faults, and test/largest.stet runs the built server at the quotas in NOTES.md.
