@@ -166,9 +166,9 @@ fn DraftClient.change(self, edits: [Text]) -> Reply {
   @client.post("{@path}/edits", "\{\"edits\":[{edits.join(",")}]}")
 }
 
-fn add(machine: Str, host: Str, memory_mb: Int) -> Text {
+fn add(machine: Str, host: Str, memory_mb: Int, cpus: Int = 1) -> Text {
   named = json.object().put("do", "add").put("machine", machine).put("host", host)
-  named.put("memory_mb", memory_mb).put("cpus", 1).finish()
+  named.put("memory_mb", memory_mb).put("cpus", cpus).finish()
 }
 
 fn move(machine: Str, host: Str) -> Text {
@@ -390,6 +390,157 @@ test "a question can be withdrawn, and an edit has to be rechecked" with scenari
     expect draft.recheck(1).text_at("edited.before.host") == "h2"
     expect draft.merge().status() == 200
     expect ann.get("/plan").text_at("machines.web.host") == "h3"
+  })
+}
+
+fn resize(machine: Str, memory_mb: Int, cpus: Int) -> Text {
+  named = json.object().put("do", "resize").put("machine", machine)
+  named.put("memory_mb", memory_mb).put("cpus", cpus).finish()
+}
+
+fn machine_json(host: Str, memory_mb: Int, cpus: Int) -> Text {
+  json.object().put("host", host).put("memory_mb", memory_mb).put("cpus", cpus).finish()
+}
+
+fn DraftClient.merged_machine(self, name: Str) -> Text {
+  expect @merge().int_at("version") == 7
+  @client.get("/plan").json_at("machines.{name}")
+}
+
+// Makes version 5 of a plan whose only machine is web, on h1 with 2048 MB and 2 CPUs. Returns a
+// draft of Ann's, and Bo.
+fn set_up_web() -> (DraftClient, TestClient) {
+  root = log_in("root")
+  for (name, memory_mb) in [("h1", 16384), ("h2", 16384), ("h3", 16384), ("small", 4096)] {
+    host = json.object().put("rack", "a").put("memory_mb", memory_mb).put("cpus", 16)
+    _ = root.put("/hosts/{name}", host.finish())
+  }
+
+  merge_edits(root, [add("web", "h1", 2048, 2)])
+  (open_draft(operator(root, "ann")), operator(root, "bo"))
+}
+
+fn DraftClient.refused_for_version_6(self, stale_steps: [Int]) -> Reply {
+  refused = @merge()
+  expect refused.status() == 409 and refused.text_at("error") == "stale_answer"
+  expect refused.json_at("stale_steps") == json.encode(copy stale_steps)
+  for i in 0..stale_steps.size {
+    expect refused.int_at("explanations.{i}.cause.version") == 6
+    expect refused.text_at("explanations.{i}.cause.by") == "bo"
+  }
+
+  refused
+}
+
+// Bo merges an edit that makes the draft's first step stale, and the draft is refreshed.
+fn DraftClient.fall_behind(self, bo: TestClient, his_edit: Text) {
+  merge_edits(bo, [his_edit])
+  _ = @refused_for_version_6([1])
+  expect @refresh().int_at("version") == 6
+}
+
+test "a rechecked move keeps someone else's resize" with scenarios {
+  with_server(() => {
+    (draft, bo) = set_up_web()
+    _ = draft.change([move("web", "h2")])
+    draft.fall_behind(bo, resize("web", 8192, 4))
+
+    rechecked = draft.recheck(1)
+    expect rechecked.json_at("edited.before") == machine_json("h1", 8192, 4)
+    expect rechecked.json_at("edited.after") == machine_json("h2", 8192, 4)
+    expect draft.merged_machine("web") == machine_json("h2", 8192, 4)
+  })
+}
+
+test "a rechecked resize keeps someone else's move" with scenarios {
+  with_server(() => {
+    (draft, bo) = set_up_web()
+    _ = draft.change([resize("web", 4096, 2)])
+    draft.fall_behind(bo, move("web", "h3"))
+
+    _ = draft.recheck(1)
+    expect draft.merged_machine("web") == machine_json("h3", 4096, 2)
+  })
+}
+
+test "a rechecked move has to fit at the machine's new size" with scenarios {
+  with_server(() => {
+    (draft, bo) = set_up_web()
+    _ = draft.change([move("web", "small")])
+    draft.fall_behind(bo, resize("web", 8192, 4))
+
+    _ = draft.recheck(1)
+    refused = draft.merge()
+    expect refused.status() == 409 and refused.text_at("error") == "unsafe_plan"
+    expect refused.text_at("violation.kind") == "overfilled"
+    expect refused.text_at("violation.host") == "small"
+    expect refused.json_at("violation.load") == `{"memory_mb":8192,"cpus":4}`
+
+    _ = draft.change([move("web", "h2")])
+    expect draft.merged_machine("web") == machine_json("h2", 8192, 4)
+  })
+}
+
+test "a rechecked move or resize doesn't bring back a removed machine" with scenarios {
+  wanted = each(move("web", "h2"), resize("web", 4096, 2))
+  with_server(() => {
+    (draft, bo) = set_up_web()
+    _ = draft.change([wanted, add("db", "h1", 1024, 1)])
+    draft.fall_behind(bo, `{"do":"remove","machine":"web"}`)
+
+    expect draft.recheck(1).json_at("edited") == `{"name":"web","before":null,"after":null}`
+    expect draft.show().int_at("steps.size") == 2
+    expect draft.merge().status() == 200
+    expect bo.get("/plan").json_at("machines") == `{"db":{"host":"h1","memory_mb":1024,"cpus":1}}`
+  })
+}
+
+test "the steps after a move see someone else's resize, and are stale too" with scenarios {
+  with_server(() => {
+    (draft, bo) = set_up_web()
+    _ = draft.change([move("web", "h2")])
+    _ = draft.ask(`{"ask":"host","host":"h2"}`)
+    _ = draft.change([move("web", "h3")])
+    merge_edits(bo, [resize("web", 8192, 4)])
+
+    refused = draft.refused_for_version_6([1, 2, 3])
+    expect refused.json_at("explanations.1.was.host.load") == `{"memory_mb":2048,"cpus":2}`
+    expect refused.json_at("explanations.1.now.host.load") == `{"memory_mb":8192,"cpus":4}`
+
+    // The cause shows Bo's change as he made it, on h1.
+    expect refused.json_at("explanations.1.cause.changes.0.after") == machine_json("h1", 8192, 4)
+
+    _ = draft.refresh()
+    _ = draft.recheck(1)
+    _ = draft.refused_for_version_6([2, 3])
+    for step in [2, 3] { _ = draft.recheck(step) }
+    expect draft.merged_machine("web") == machine_json("h3", 8192, 4)
+  })
+}
+
+test "a move to where the machine was is still a move, after a restart" with scenarios {
+  with_server(() => {
+    (draft, bo) = set_up_web()
+    _ = draft.change([move("web", "h1")])
+    draft.fall_behind(bo, move("web", "h3"))
+
+    kill()
+    start([])
+    _ = draft.recheck(1)
+    expect draft.merged_machine("web") == machine_json("h1", 2048, 2)
+  })
+}
+
+test "a rechecked add replaces someone else's machine of that name" with scenarios {
+  with_server(() => {
+    (draft, bo) = set_up_web()
+    _ = draft.change([add("db", "h1", 1024, 1)])
+    draft.fall_behind(bo, add("db", "h2", 2048, 2))
+
+    rechecked = draft.recheck(1)
+    expect rechecked.json_at("edited.before") == machine_json("h2", 2048, 2)
+    expect rechecked.json_at("edited.after") == machine_json("h1", 1024, 1)
+    expect draft.merged_machine("db") == machine_json("h1", 1024, 1)
   })
 }
 
