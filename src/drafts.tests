@@ -7,19 +7,15 @@ import ./edits { Add, Move, Remove, Resize }
 import ./history { Change, Diff, Revision }
 import ./plan { Host, Load, Machine, Name, Rule }
 import ./questions { Answer, OfHost, OfMachine, Room, Usage }
+import ./replies
 import ./stale_report
 
 const host_names: List<Name> = ["h1", "h2", "h3"]
 const machine_names: List<Name> = ["m1", "m2", "m3", "m4"]
 const rack_names: List<Name> = ["a", "b"]
 
-data ModelStep {
-  number: Int,
-  version: Int,
-  question: Question,
-  answer: Answer,
-  write: (Text, Machine?)?,
-}
+// An edit is kept just as its operator asked for it.
+data ModelStep { number: Int, version: Int, question: Question, answer: Answer, wanted: Edit? }
 
 data ModelDraft { id: Text, version: Int, steps: List<ModelStep> = [] }
 
@@ -68,11 +64,22 @@ fn model_is_safe(plan: Plan) -> Bool {
   })
 }
 
-fn with_writes(take plan: Plan, steps: [ModelStep]) -> Plan {
+fn with_edits(take plan: Plan, steps: [ModelStep]) -> Plan {
   for step in steps {
-    (name, value) = step.write else continue
-    plan.machines.swap_remove(name)
-    if value is some(machine) { plan.machines[name] = machine }
+    wanted = step.wanted else continue
+    match wanted {
+      :add(Add { machine, host, memory_mb, cpus }) => plan.machines[machine] = Machine {
+        host,
+        memory_mb,
+        cpus,
+      }
+      :move(move) => if edit plan.machines.get(move.machine) is some(it) { it.host = move.host }
+      :resize(resize) => if edit plan.machines.get(resize.machine) is some(it) {
+        it.memory_mb = resize.memory_mb
+        it.cpus = resize.cpus
+      }
+      :remove(remove) => _ = plan.machines.swap_remove(remove.machine)
+    }
   }
 
   plan
@@ -137,25 +144,24 @@ fn World.ask(edit self, edit draft: ModelDraft) {
     else => :separated_from(OfMachine { machine })
   }
 
-  answer = model_answer(with_writes(@versions[draft.version], draft.steps), question)
+  answer = model_answer(with_edits(@versions[draft.version], draft.steps), question)
   (number, entry) = ask(edit @state, @tx, draft.id, question)
   expect entry.step == :asked(Asked { question, answer })
-  draft.steps.push(ModelStep { number, version: draft.version, question, answer, write: none })
+  draft.steps.push(ModelStep { number, version: draft.version, question, answer, wanted: none })
 }
 
 fn World.change(edit self, edit draft: ModelDraft) {
-  view = with_writes(@versions[draft.version], draft.steps)
+  view = with_edits(@versions[draft.version], draft.steps)
   (host, machine, memory_mb, cpus) =
     (@pick(host_names), @pick(machine_names), @amount(3), @amount(2))
   if not view.hosts.has(host) { return }
 
   before = view.machines.get(machine)
-  (wanted, after): (Edit, Machine?) = match (before, @rng.below(4)) {
-    (none, _) => (:add(Add { machine, host, memory_mb, cpus }), Machine { host, memory_mb, cpus })
-    (some(_), 0) => (:remove(Remove { machine }), none)
-    (some(was), 1) =>
-      (:resize(Resize { machine, memory_mb, cpus }), Machine { ..was, memory_mb, cpus })
-    (some(was), _) => (:move(Move { machine, host }), Machine { ..was, host })
+  wanted: Edit = match (before, @rng.below(4)) {
+    (none, _) => :add(Add { machine, host, memory_mb, cpus })
+    (some(_), 0) => :remove(Remove { machine })
+    (some(_), 1) => :resize(Resize { machine, memory_mb, cpus })
+    (some(_), _) => :move(Move { machine, host })
   }
 
   number = make_edits(edit @state, @tx, draft.id, [wanted])[0].0
@@ -165,7 +171,7 @@ fn World.change(edit self, edit draft: ModelDraft) {
     version: draft.version,
     question,
     answer: :machine(before),
-    write: (machine, after),
+    wanted,
   })
 }
 
@@ -178,29 +184,48 @@ fn World.mend(edit self, edit draft: ModelDraft) {
   if draft.steps.is_empty() { return }
   at = @rng.below(draft.steps.size)
   step = copy draft.steps[at]
-  if step.write is none and @rng.below(2) == 0 {
+  if step.wanted is none and @rng.below(2) == 0 {
     withdraw(edit @state, @tx, draft.id, step.number)
     draft.steps.remove(at)
     return
   }
 
-  _ = recheck(edit @state, @tx, draft.id, step.number)
-  answer = model_answer(with_writes(@versions[draft.version], draft.steps[..at]), step.question)
+  @recheck(edit draft, at)
+}
+
+fn World.recheck(edit self, edit draft: ModelDraft, at: Int) {
+  step = copy draft.steps[at]
+  view = with_edits(@versions[draft.version], draft.steps[..at])
+  answer = model_answer(view, step.question)
+  shown = replies.step(step.number, recheck(edit @state, @tx, draft.id, step.number))
   draft.steps[at] = ModelStep { ..step, version: draft.version, answer }
+
+  (some(wanted), :machine(OfMachine { machine: name })) = (step.wanted, step.question) else return
+  (before, after) = (view.machines.get(name), with_edits(view, [step]).machines.get(name))
+  expect shown.edited == Diff { name, before, after }
+  if answer != step.answer {
+    kind = json.parse(json.encode(wanted)).at("do").text()
+    @outcomes.add("rechecked {kind}{if before is none { " of nothing" } else { "" }}")
+  }
+}
+
+// Accepts every new answer, as an operator does after a refusal.
+fn World.catch_up(edit self, edit draft: ModelDraft) {
+  refresh(edit @state, @tx, draft.id)
+  draft.version = @latest()
+  for at in 0..draft.steps.size { @recheck(edit draft, at) }
 }
 
 // Returns the answer that the step would get in each version of the plan.
 fn World.answers(self, draft: ModelDraft, at: Int) -> List<Answer> {
-  @versions.map(
-    plan => model_answer(with_writes(plan, draft.steps[..at]), draft.steps[at].question)
-  )
+  @versions.map(plan => model_answer(with_edits(plan, draft.steps[..at]), draft.steps[at].question))
 }
 
 // Returns whether the draft was merged.
 fn World.merge(edit self, draft: ModelDraft) -> Bool {
   positions = List.filled_by(draft.steps.size, at => Int(at))
   stale = positions.filter(at => @answers(draft, at)[@latest()] != draft.steps[at].answer)
-  merged = with_writes(@versions[@latest()], draft.steps)
+  merged = with_edits(@versions[@latest()], draft.steps)
 
   loaded = load(@state, access.writer_for(@tx), draft.id)
   refusal = @state.merge(loaded.steps(), "ann", Moment.epoch(), draft.id)
@@ -229,11 +254,12 @@ fn World.merge(edit self, draft: ModelDraft) -> Bool {
 fn World.take_turn(edit self) {
   while @drafts.size < 3 { @open() }
   var draft = @drafts.remove(@rng.below(3)), is_done = false
-  match @rng.below(12) {
+  match @rng.below(13) {
     0 => @administer()
     1 | 2 => @ask(edit draft)
     3..=6 => @change(edit draft)
     7 | 8 => @mend(edit draft)
+    9 => @catch_up(edit draft)
     else => is_done = @merge(draft) or @rng.below(3) == 0
   }
 
@@ -251,8 +277,8 @@ fn play(seed: u64, turns: Int) -> Set<Text> {
 
 test "drafts agree with a plain model" (seed: u64) { _ = play(seed, 100) }
 
-test "the model's runs reach each way that a merge can end" {
-  expect play(1, 1_500) == Set<Text>.of([
+test "the model's runs reach each way that a merge can end, and each kind of stale edit" {
+  expect play(1, 4_000) == Set<Text>.of([
     "hosts_with_room",
     "host",
     "machines_on",
@@ -260,5 +286,13 @@ test "the model's runs reach each way that a merge can end" {
     "separated_from",
     "unsafe",
     "merged past another",
+    "rechecked add",
+    "rechecked add of nothing",
+    "rechecked move",
+    "rechecked move of nothing",
+    "rechecked resize",
+    "rechecked resize of nothing",
+    "rechecked remove",
+    "rechecked remove of nothing",
   ])
 }
