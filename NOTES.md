@@ -1,10 +1,9 @@
 # Notes
 
 ## Open questions about the spec
-- **Which answers does a draft rely on?** Taken as all of them: every question that it asked and hasn't withdrawn, and what each edit found its machine to be. Reading the merged plan or the history outside a draft isn't a question, and nor is an edit that's refused.
-- **How does a refused draft go on?** The spec doesn't say. Here its operator moves it to a newer snapshot, and then rechecks or withdraws each stale step by hand. Nothing accepts a changed answer for them.
-- **What if an administrator's change doesn't fit the merged plan?** It's refused, so the machines have to be moved first.
-- **Does "together" mean one host, or one rack?** Taken as one host.
+- **What was an edit that an earlier release saved?** Those kept only the machine before and after, and not what was asked for. Each is taken to set just what differs: the host, the size, both or neither. One that found no machine is an add, and one that left none is a remove.
+  - So a move to where the machine already was, or a resize to the size that it had, does nothing, since it could have been either.
+  - An edit that was already rechecked under the earlier release still makes the `after` that its operator was shown and accepted, even if that undoes someone's work. Nothing tells it from a rechecked add.
 
 ## Rules that must always hold
 1. A draft merges only if every answer that it relied on still holds, including an answer that found nothing.
@@ -14,12 +13,20 @@
 5. A draft whose answers hold and whose result fits is merged. A stale one is told which question changed, and who changed it.
 6. A draft is private: nobody else sees or changes it, and other merges don't change its snapshot.
 7. Only administrators set capacities and separation rules.
+8. A move never changes a machine's size, a resize never changes its host, and only an add brings a machine into the plan.
 
 ## Other rules that a user would notice
+- A draft relies on every question that it asked and hasn't withdrawn, and on what each edit found its machine to be. Reading the merged plan or the history outside a draft isn't a question, and nor is an edit that's refused.
+- A refused draft goes on when its operator moves it to a newer snapshot, and then rechecks or withdraws each stale step by hand. Nothing accepts a changed answer for them.
+- An administrator's change that the merged plan wouldn't fit is refused, so the machines have to be moved first.
+- Machines are "together" if they're on one host, and not if they only share a rack.
 - An answer holds if it's the same now, even if it changed in between. A list of hosts with room holds while the same hosts qualify, however much they have to spare.
 - If an answer changed in several ways, the cause is given for the first name that differs. It's the version since which the old answer has been wrong about that name.
 - Two drafts that edit one machine conflict, even if they make the same edit.
-- An edit sets the whole machine. So rechecking a stale edit means that the draft's machine replaces the other person's, even if they resized or removed it.
+- A move sets only the host, and a resize only the memory and CPUs. Later steps see the rest of the machine as other people have left it, and are stale too if that changes their answers.
+- A recheck of an edit shows as `before` the machine in the snapshot, with the draft's earlier edits made, and as `after` that machine with this edit made.
+- A move or resize of a machine that's gone does nothing. Once it's rechecked, it has null for both, in the draft and then in the history, and relies on there being no such machine.
+- A rechecked add replaces someone else's machine of that name, and a rechecked remove removes the machine whatever it has become.
 - An edit can't be withdrawn, only followed by another.
 - A draft may overfill a host or break a rule along the way. An edit is refused only for a machine or host that the draft doesn't have, or for adding a machine that it has.
 - A rule may name machines that don't exist, and covers them once they do.

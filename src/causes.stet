@@ -3,7 +3,8 @@
 // It picks one thing that the old and new answers disagree about, and undoes revisions, newest
 // first, until the old answer is right about that again. So it doesn't blame a change that was
 // later reversed, or one that came after the damage was done.
-import ./history { Change }
+import ./edits { Action, Edited }
+import ./history { Change, Diff }
 import ./merge { Asked, Step }
 import ./plan { Plan, Rule }
 import ./questions { Answer }
@@ -15,16 +16,17 @@ pub type Trace {
   pub readonly answer_now: Answer,
   asked: Asked,
   focus: Focus,
-  own_machines: Set<Text>,  // The draft's edits hide other people's changes to these.
-  part: Plan,               // Only the focus, so that asking again after each revision is cheap.
+  own_edits: Map<Text, Action>,  // what the draft's earlier steps do to each machine
+  part: Plan,  // Only the focus, so that asking again after each revision is cheap.
 }
 
 // `earlier` has the draft's steps before the stale one.
 pub fn Trace.new(plan: Plan, earlier: [Step], asked: Asked) -> Trace {
-  var view = copy plan, own_machines = Set<Text>()
+  var view = copy plan, own_edits = Map<Text, Action>()
   for step in earlier {
     merge.take_step(edit view, step)
-    if step is :edited(diff) { own_machines.add(diff.name) }
+    :edited(Edited { name, action, .. }) = step else continue
+    own_edits[name] = if own_edits.get(name) is some(first) { first.then(action) } else { action }
   }
 
   answer_now = questions.answer(view, asked.question)
@@ -36,7 +38,7 @@ pub fn Trace.new(plan: Plan, earlier: [Step], asked: Asked) -> Trace {
     :separated_from(of) => :pair(of.machine, first_difference(asked.answer, answer_now))
   }
 
-  Trace { answer_now, asked, focus, own_machines, part: focus.part_of(view) }
+  Trace { answer_now, asked, focus, own_edits, part: focus.part_of(view) }
 }
 
 // Undoes the next older revision. If that's the cause, returns its changes that mattered.
@@ -44,14 +46,29 @@ pub fn Trace.undo(edit self, changes: [Change]) -> List<Change>? {
   relevant = changes.filter(change => @is_relevant(change))
   if relevant.is_empty() { return none }
 
-  for change in reverse relevant { history.undo(edit @part, change) }
+  for change in reverse relevant {
+    seen = @through_own_edits(change) else change
+    history.undo(edit @part, seen)
+  }
+
   if @is_old_answer_right() { relevant } else { none }
 }
 
-fn Trace.is_relevant(self, change: Change) -> Bool {
-  if change is :machine(diff) and @own_machines.has(diff.name) { return false }
+// If the change is to a machine that the draft has edited, returns what's left of it after those
+// edits. A move hides someone else's move, for instance, but not their resize.
+fn Trace.through_own_edits(self, change: Change) -> Change? {
+  :machine(Diff { name, before, after }) = change else return none
+  action = try @own_edits.get(name)
+  :machine(Diff { name, before: action.applied_to(before), after: action.applied_to(after) })
+}
 
-  match (@focus, change) {
+fn Trace.is_relevant(self, change: Change) -> Bool {
+  seen = @through_own_edits(change) else return @focus.is_touched_by(change)
+  seen is :machine(diff) and diff.before != diff.after and @focus.is_touched_by(seen)
+}
+
+fn Focus.is_touched_by(self, change: Change) -> Bool {
+  match (self, change) {
     (:host(host), :host(diff)) => diff.name == host
     (:host(host), :machine(diff)) => diff.before?.host == host or diff.after?.host == host
     (:machine(machine), :machine(diff)) => diff.name == machine

@@ -1,5 +1,5 @@
 import json
-import ./history { Diff }
+import ./edits { Update }
 import ./plan { Machine, Name }
 import ./questions { Question }
 import ./samples { host_in, machine_on, sample_plan }
@@ -68,6 +68,19 @@ test "an administrator's change can be the cause" {
 }
 
 test "a change that the draft's own edit hides isn't blamed" {
-  own: Step = :edited(Diff { name: "x", before: none, after: machine_on("h2", 1) })
+  own: Step = :edited(Edited { name: "x", before: none, action: :put(machine_on("h2", 1)) })
   expect blamed(room_for_3, [added("y", "h2", 1), added("x", "h2", 1)], [own]) == 0
+}
+
+test "the draft's own move hides someone else's move, but not their resize or removal" {
+  (on_h1, on_h2, grown) = (machine_on("h1", 2), machine_on("h2", 2), machine_on("h2", 3))
+  own: Step = :edited(Edited { name: "web", before: on_h1, action: :update(Update { host: "h3" }) })
+  changes = [
+    changed("web", on_h1, on_h2),
+    changed("web", on_h2, grown),
+    changed("web", grown, none),
+  ]
+  expect blamed(`{"ask":"host","host":"h3"}`, changes, [own]) == 1
+  expect blamed(`{"ask":"machine","machine":"web"}`, changes, [own]) == 1
+  expect blamed(`{"ask":"machines_on","host":"h3"}`, changes, [own]) == 2
 }

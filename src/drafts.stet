@@ -86,8 +86,8 @@ pub fn make_edits(edit state: State, tx: Tx, id: Str, wanted: [Edit]) -> List<(I
 
   var view = loaded.view(state), made = List<(Int, Entry)>()
   for at, one in wanted {
-    diff = edits.diff_for(view, one) catch mistake { fail mistake_error(mistake, at) }
-    step: Step = :edited(diff)
+    edited = edits.make(view, one) catch mistake { fail mistake_error(mistake, at) }
+    step: Step = :edited(edited)
     merge.take_step(edit view, step)
     made.push(append(edit state, tx, id, step))
   }

@@ -3,21 +3,22 @@
 // A draft is the list of what its operator asked and edited, in order. A merge replays that list on
 // the plan as it is now, so each question is asked again with just the edits that came before it.
 // If every answer is the same, the operator could have done the same work a moment ago.
-import ./history { Change, Diff }
-import ./plan { Machine, Model, Plan }
+import ./edits { Edited }
+import ./history { Change }
+import ./plan { Model, Plan }
 import ./questions { Answer, OfMachine, Question, is_true }
 import ./safety { Violation, is_safe }
 
-pub type Step = asked(Asked) | edited(Diff<Machine>)
+pub type Step = asked(Asked) | edited(Edited)
 pub data Asked { question: Question, answer: Answer }
 
 // An edit relies on an answer too: what its machine was, or that there was none.
 pub fn Step.relied_on(self) -> Asked {
   match self {
     :asked(asked) => asked
-    :edited(diff) => Asked {
-      question: :machine(OfMachine { machine: diff.name }),
-      answer: :machine(diff.before),
+    :edited(edited) => Asked {
+      question: :machine(OfMachine { machine: edited.name }),
+      answer: :machine(edited.before),
     }
   }
 }
@@ -26,7 +27,7 @@ pub fn Step.relied_on(self) -> Asked {
 pub fn Step.rechecked(self, view: Plan) -> Step {
   match self {
     :asked(asked) => :asked(Asked { ..asked, answer: questions.answer(view, asked.question) })
-    :edited(diff) => :edited(Diff { ..diff, before: view.machines.get(diff.name) })
+    :edited(edited) => :edited(Edited { ..edited, before: view.machines.get(edited.name) })
   }
 }
 
@@ -37,18 +38,19 @@ pub type Refusal = stale(List<Int>) | unsafe_plan(Violation)
 pub spec fn after_steps(plan: Model, steps: [Step]) -> Model {
   claim identical(result.hosts, plan.hosts) and identical(result.rules, plan.rules)
   claim every name: Text {
-    if not edits(steps, name) { result.machines.get(name) == plan.machines.get(name) }
+    if not touches(steps, name) { result.machines.get(name) == plan.machines.get(name) }
   }
 
   last = steps.last() else return plan
   view = after_steps(plan, steps[..steps.size - 1])
-  :edited(diff) = last else return view
-  machine = diff.after else return Model { ..view, machines: view.machines.without(diff.name) }
-  Model { ..view, machines: view.machines.with_entry(diff.name, machine) }
+  :edited(edited) = last else return view
+  after = edited.action.applied_to(view.machines.get(edited.name))
+  machine = after else return Model { ..view, machines: view.machines.without(edited.name) }
+  Model { ..view, machines: view.machines.with_entry(edited.name, machine) }
 }
 
-spec fn edits(steps: [Step], machine: Text) -> Bool {
-  any step in steps { step is :edited(diff) and diff.name == machine }
+spec fn touches(steps: [Step], machine: Text) -> Bool {
+  any step in steps { step is :edited(edited) and edited.name == machine }
 }
 
 pub spec fn step_holds(plan: Model, steps: [Step], at: Int) -> Bool {
@@ -56,12 +58,14 @@ pub spec fn step_holds(plan: Model, steps: [Step], at: Int) -> Bool {
   view = after_steps(plan, steps[..at])
   match step {
     :asked(asked) => is_true(view, asked.question, asked.answer)
-    :edited(diff) => view.machines.get(diff.name) == diff.before
+    :edited(edited) => view.machines.get(edited.name) == edited.before
   }
 }
 
 pub fn take_step(edit view: Plan, step: Step) {
-  if step is :edited(diff) { history.set_entry(edit view.machines, diff.name, diff.after) }
+  :edited(edited) = step else return
+  after = edited.action.applied_to(view.machines.get(edited.name))
+  history.set_entry(edit view.machines, edited.name, after)
 }
 
 fn holds(view: Plan, asked: Asked) -> Bool {
@@ -70,8 +74,12 @@ fn holds(view: Plan, asked: Asked) -> Bool {
   questions.answer(view, asked.question) == asked.answer
 }
 
+spec fn all_hold(plan: Model, steps: [Step]) -> Bool {
+  every at in 0..steps.size { step_holds(plan, steps, at) }
+}
+
 pub spec fn may_merge(plan: Model, steps: [Step]) -> Bool {
-  is_safe(after_steps(plan, steps)) and every at in 0..steps.size { step_holds(plan, steps, at) }
+  is_safe(after_steps(plan, steps)) and all_hold(plan, steps)
 }
 
 pub fn refusal(plan: Plan, steps: [Step]) -> Refusal? {
@@ -103,14 +111,16 @@ pub spec fn have_same_effect(plan: Model, made: [Change], steps: [Step]) -> Bool
   }
 }
 
-// Returns the draft's edits, as changes to the plan.
+// Returns the draft's edits, as changes to a plan in which its answers hold.
 pub fn changes(steps: [Step]) -> List<Change> {
   claim every change in result { change is :machine(_) }
-  claim every plan: Plan { have_same_effect(plan.model(), result, steps) }
+  claim every plan: Plan {
+    if all_hold(plan.model(), steps) { have_same_effect(plan.model(), result, steps) }
+  }
 
   var found = List<Change>()
   for step in steps {
-    if step is :edited(diff) { found.push(:machine(diff)) }
+    if step is :edited(edited) { found.push(:machine(edited.diff())) }
   }
 
   found
@@ -121,8 +131,8 @@ pub fn changes(steps: [Step]) -> List<Change> {
 pub proof fn overwrites_nothing_unseen(plan: Plan, steps: [Step], at: Size) {
   require at < steps.size
   claim if refusal(plan, steps) is none
-      and steps[at] is :edited(diff)
-      and not edits(steps[..at], diff.name) {
-    plan.machines.get(diff.name) == diff.before
+      and steps[at] is :edited(edited)
+      and not touches(steps[..at], edited.name) {
+    plan.machines.get(edited.name) == edited.before
   }
 }

@@ -1,4 +1,5 @@
-import ./plan { Name, Rule }
+import ./edits { Update }
+import ./plan { Machine, Name, Rule }
 import ./questions { Room }
 import ./samples { host_in, machine_on, sample_plan }
 
@@ -8,7 +9,11 @@ fn room_in_rack_a(memory_mb: u8, found: List<Text>) -> Step {
 }
 
 fn moved(name: Name, from: Str, to: Str, memory_mb: u8) -> Step {
-  :edited(Diff { name, before: machine_on(from, memory_mb), after: machine_on(to, memory_mb) })
+  :edited(Edited {
+    name,
+    before: machine_on(from, memory_mb),
+    action: :update(Update { host: to }),
+  })
 }
 
 // The sample plan, after someone else's merge.
@@ -44,10 +49,13 @@ test "a question sees the edits before it, and not those after" {
 
 test "an edit is stale once someone else has changed, removed or added its machine" {
   steps = [moved("web", "h1", "h3", 2), moved("web", "h3", "h2", 2)]
-  expect refusal(plan_with("web", machine_on("h1", 1)), steps) == :stale([0])
-  expect refusal(plan_with("web", none), steps) == :stale([0])
+  expect refusal(plan_with("web", machine_on("h2", 2)), steps) == :stale([0])
 
-  added: Step = :edited(Diff { name: "new", before: none, after: machine_on("h3", 1) })
+  // The first move doesn't hide these from the second.
+  expect refusal(plan_with("web", machine_on("h1", 1)), steps) == :stale([0, 1])
+  expect refusal(plan_with("web", none), steps) == :stale([0, 1])
+
+  added: Step = :edited(Edited { name: "new", before: none, action: :put(machine_on("h3", 1)) })
   expect refusal(plan_with("new", machine_on("h2", 1)), [added]) == :stale([0])
 }
 

@@ -37,7 +37,7 @@ pub fn step(number: Int, entry: Entry) -> StepReply {
   reply = StepReply { step: number, version: entry.version }
   match entry.step {
     :asked(asked) => StepReply { ..reply, question: asked.question, answer: asked.answer }
-    :edited(diff) => StepReply { ..reply, edited: diff }
+    :edited(edited) => StepReply { ..reply, edited: edited.diff() }
   }
 }
 

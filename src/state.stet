@@ -4,6 +4,7 @@ import server/saved_state { Tx }
 import server/store
 import ./access
 import ./accounts { Role }
+import ./edits { Action }
 import ./history { Change, Revision }
 import ./merge { Refusal, Step }
 import ./plan { Host, Machine, Plan, Rule }
@@ -161,11 +162,11 @@ pub State is saved_state.Stored {
   }
 }
 
-// Returns the machine that a step edits, and what it makes of it.
-fn edit_in(row: Private<Entry>?, tx: Tx) -> (Text, Machine?)? {
+// Returns the machine that a step edits, and what it does to it.
+fn edit_in(row: Private<Entry>?, tx: Tx) -> (Text, Action)? {
   entry = try access.writer_for(tx).open(try row)
-  :edited(diff) = entry.step else return none
-  (diff.name, diff.after)
+  :edited(edited) = entry.step else return none
+  (edited.name, edited.action)
 }
 
 fn is_unchanged<K: store.SavedKey, V: Copy + Owned + Equal>(

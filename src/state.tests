@@ -1,5 +1,6 @@
 // These tests break each rule in `State.rules` on purpose. The routes never do, so nothing else
 // would notice if a rule were weakened or removed.
+import ./edits { Edited }
 import ./history { Diff }
 import ./plan { Name }
 import ./samples { host_in, machine_on }
@@ -87,7 +88,8 @@ fn add_draft(edit state: State, key_owner: Str, row_owner: Str) {
 }
 
 fn add_edit(edit state: State, key_owner: Str, row_owner: Str, memory_mb: u8 = 1) {
-  step: Step = :edited(Diff { name: "db1", before: none, after: machine_on("h1", memory_mb) })
+  action: Action = :put(machine_on("h1", memory_mb))
+  step: Step = :edited(Edited { name: "db1", before: none, action })
   state.steps.put((key_owner, "d", 1), Private(row_owner, Entry { version: 0, step }))
 }
 
