@@ -22,6 +22,7 @@
 - Machines are "together" if they're on one host, and not if they only share a rack.
 - An answer holds if it's the same now, even if it changed in between. A list of hosts with room holds while the same hosts qualify, however much they have to spare.
 - If an answer changed in several ways, the cause is given for the first name that differs. It's the version since which the old answer has been wrong about that name.
+- An answer that an earlier release saved may have missed other people's changes to machines that the draft had edited. It's stale, and if undoing those changes never makes it right, the latest of them is given as its cause.
 - Two drafts that edit one machine conflict, even if they make the same edit.
 - A move sets only the host, and a resize only the memory and CPUs. Later steps see the rest of the machine as other people have left it, and are stale too if that changes their answers.
 - A recheck of an edit shows as `before` the machine in the snapshot, with the draft's earlier edits made, and as `after` that machine with this edit made.

@@ -41,17 +41,19 @@ pub fn Trace.new(plan: Plan, earlier: [Step], asked: Asked) -> Trace {
   Trace { answer_now, asked, focus, own_edits, part: focus.part_of(view) }
 }
 
-// Undoes the next older revision. If that's the cause, returns its changes that mattered.
-pub fn Trace.undo(edit self, changes: [Change]) -> List<Change>? {
+// Undoes the next older revision, and returns those of its changes that mattered.
+pub fn Trace.undo(edit self, changes: [Change]) -> List<Change> {
   relevant = changes.filter(change => @is_relevant(change))
-  if relevant.is_empty() { return none }
-
   for change in reverse relevant {
     seen = @through_own_edits(change) else change
     history.undo(edit @part, seen)
   }
 
-  if @is_old_answer_right() { relevant } else { none }
+  relevant
+}
+
+pub fn Trace.is_to_own_machine(self, change: Change) -> Bool {
+  change is :machine(diff) and @own_edits.has(diff.name)
 }
 
 // If the change is to a machine that the draft has edited, returns what's left of it after those
@@ -77,7 +79,7 @@ fn Focus.is_touched_by(self, change: Change) -> Bool {
   }
 }
 
-fn Trace.is_old_answer_right(self) -> Bool {
+pub fn Trace.is_old_answer_right(self) -> Bool {
   answer = questions.answer(@part, @asked.question)
   (:names(was), :names(now)) = (@asked.answer, answer) else return answer == @asked.answer
   :host(name) | :machine(name) | :pair(_, name) = @focus

@@ -3,11 +3,12 @@
 import json
 import random { Rng }
 import server/saved_state
-import ./edits { Add, Move, Remove, Resize }
+import ./edits { Add, Edited, Move, Remove, Resize }
 import ./history { Change, Diff, Revision }
 import ./plan { Host, Load, Machine, Name, Rule }
 import ./questions { Answer, OfHost, OfMachine, Room, Usage }
 import ./replies
+import ./samples { host_in, machine_on }
 import ./stale_report
 
 const host_names: List<Name> = ["h1", "h2", "h3"]
@@ -133,9 +134,9 @@ fn World.open(edit self) {
   @drafts.push(ModelDraft { id: open(edit @state, edit @tx).id, version: @latest() })
 }
 
-fn World.ask(edit self, edit draft: ModelDraft) {
+fn World.question(edit self) -> Question {
   (host, machine) = (@pick(host_names), @pick(machine_names))
-  question: Question = match @rng.below(6) {
+  match @rng.below(6) {
     0 => :hosts_with_room(Room { rack: none, cpus: @amount(3) })
     1 => :hosts_with_room(Room { rack: @pick(rack_names), memory_mb: @amount(5) })
     2 => :host(OfHost { host })
@@ -143,7 +144,10 @@ fn World.ask(edit self, edit draft: ModelDraft) {
     4 => :machine(OfMachine { machine })
     else => :separated_from(OfMachine { machine })
   }
+}
 
+fn World.ask(edit self, edit draft: ModelDraft) {
+  question = @question()
   answer = model_answer(with_edits(@versions[draft.version], draft.steps), question)
   (number, entry) = ask(edit @state, @tx, draft.id, question)
   expect entry.step == :asked(Asked { question, answer })
@@ -267,10 +271,15 @@ fn World.take_turn(edit self) {
   expect @state.plan() == @versions[@latest()]
 }
 
-fn play(seed: u64, turns: Int) -> Set<Text> {
+fn new_world(seed: u64) -> World {
   tx = saved_state.fake_tx("ann", Moment.epoch())
   var world = World { rng: random.new(seed), state: State(), tx }
   for _ in 0..6 { world.administer() }
+  world
+}
+
+fn play(seed: u64, turns: Int) -> Set<Text> {
+  var world = new_world(seed)
   for _ in 0..turns { world.take_turn() }
   world.outcomes
 }
@@ -295,4 +304,133 @@ test "the model's runs reach each way that a merge can end, and each kind of sta
     "rechecked remove",
     "rechecked remove of nothing",
   ])
+}
+
+// The rest is about drafts that were saved when an edit set the whole machine.
+
+fn with_whole_machines(take plan: Plan, steps: [Step]) -> Plan {
+  for step in steps {
+    :edited(edited) = step else continue
+    plan.machines.swap_remove(edited.name)
+    if edited.diff().after is some(machine) { plan.machines[edited.name] = machine }
+  }
+
+  plan
+}
+
+fn saved_edit(name: Name, before: Machine?, after: Machine?) -> Step {
+  :edited(Edited.upgrade(Diff { name, before, after }))
+}
+
+// Takes a turn as that release did, in a draft that's refreshed before each step.
+fn World.take_old_turn(edit self, id: Str) {
+  refresh(edit @state, @tx, id)
+  steps = load(@state, access.writer_for(@tx), id).steps()
+  if not steps.is_empty() and @rng.below(4) == 0 {
+    at = @rng.below(steps.size)
+    :edited(edited) = steps[at] else return
+    before = with_whole_machines(@versions[@latest()], steps[..at]).machines.get(edited.name)
+    entry = Entry { version: @latest(), step: saved_edit(edited.name, before, edited.diff().after) }
+    @state.steps.put(("ann", id, at + 1), Private("ann", entry))
+    return
+  }
+
+  view = with_whole_machines(@versions[@latest()], steps)
+  step: Step = if @rng.below(2) == 0 {
+    question = @question()
+    :asked(Asked { question, answer: model_answer(view, question) })
+  } else {
+    (name, host) = (@pick(machine_names), @pick(host_names))
+    before = view.machines.get(name) else return
+    saved_edit(name, before, match @rng.below(5) {
+      0 => none
+      1 | 2 => Machine { ..before, host }
+      else => Machine { ..before, memory_mb: @amount(3) }
+    })
+  }
+
+  _ = append(edit @state, @tx, id, step)
+}
+
+// Returns the version that's blamed for each stale step, by its number.
+fn causes_of(state: State, loaded: Loaded) -> List<(Int, Int)> {
+  some(:stale(positions)) = merge.refusal(state.plan(), loaded.steps()) else return []
+  reply = stale_report.reply(state, loaded, positions)
+  report = json.parse(reply.bytes() else panic("a refusal has a body"))
+  report.at("explanations")
+    .items()
+    .map(it => (it.at("step").int(), it.at("cause").at("version").int()))
+}
+
+test "an old draft is told a cause for each stale step, until it's all rechecked" (seed: u64) {
+  var world = new_world(seed)
+  id = open(edit world.state, edit world.tx).id
+  for _ in 0..16 {
+    for _ in 0..10 { world.take_turn() }
+    world.take_old_turn(id)
+  }
+
+  refresh(edit world.state, world.tx, id)
+  viewer = access.writer_for(world.tx)
+  for (number, _) in load(world.state, viewer, id).entries {
+    causes = causes_of(world.state, load(world.state, viewer, id))
+    expect causes.all(((step, version)) => step >= number and 1 <= version <= world.latest())
+    _ = recheck(edit world.state, world.tx, id, number)
+  }
+
+  expect causes_of(world.state, load(world.state, viewer, id)).is_empty()
+}
+
+fn commit_change(edit state: State, take change: Change) {
+  at = Moment.epoch() + 1s * (state.version() + 1)
+  state.commit(Revision { by: "bo", at, draft: none, changes: [change] })
+}
+
+fn commit_machine(edit state: State, name: Name, host: Str, memory_mb: u8) {
+  before = state.plan().machines.get(name)
+  commit_change(edit state, :machine(Diff { name, before, after: machine_on(host, memory_mb) }))
+}
+
+// An old draft's question about h2, whose machines each have one CPU.
+fn saved_load(version: Int, memory_mb: Int, cpus: Int) -> Entry {
+  usage = Usage { capacity: host_in("a", 99), load: Load { memory_mb, cpus } }
+  Entry {
+    version,
+    step: :asked(Asked { question: :host(OfHost { host: "h2" }), answer: :host(usage) }),
+  }
+}
+
+fn saved_move(version: Int, name: Name, memory_mb: u8) -> Entry {
+  Entry {
+    version,
+    step: saved_edit(name, machine_on("h1", memory_mb), machine_on("h2", memory_mb)),
+  }
+}
+
+test "an old answer that missed a change to the draft's own machine blames that change" {
+  var state = State()
+  for name in host_names {
+    commit_change(edit state, :host(Diff { name, before: none, after: host_in("a", 99) }))
+  }
+
+  commit_machine(edit state, "web", "h1", 1)  // This is version 4.
+  commit_machine(edit state, "web", "h1", 2)
+  commit_machine(edit state, "db", "h1", 1)
+  commit_machine(edit state, "db", "h1", 5)
+  commit_machine(edit state, "web", "h1", 3)
+  commit_machine(edit state, "other", "h2", 10)  // This is version 9.
+  draft = Draft { opened_at: Moment.epoch() + 4500ms, version: 9 }
+
+  one_move = [(1, saved_move(4, "web", 1)), (2, saved_load(9, 11, 2))]
+  expect causes_of(state, Loaded { id: "d", draft, entries: one_move }) == [(1, 5), (2, 5)]
+
+  // No version has both machines at these sizes, so it's the latest change to either.
+  two_moves = [(1, saved_move(4, "web", 1)), (2, saved_move(7, "db", 5)), (3, saved_load(9, 16, 3))]
+  expect causes_of(state, Loaded { id: "d", draft, entries: two_moves }) == [(1, 5), (3, 8)]
+
+  // Web had that size only before this draft was opened, so that isn't where the answer is from.
+  later = Draft { ..draft, opened_at: Moment.epoch() + 7500ms }
+  coincidence = [(1, saved_move(7, "web", 2)), (2, saved_load(9, 11, 2))]
+  expect causes_of(state, Loaded { id: "d", draft: later, entries: coincidence })
+    == [(1, 8), (2, 8)]
 }

@@ -3,6 +3,7 @@ import json { Json }
 import server/http { Response }
 import ./causes { Trace }
 import ./drafts { Loaded }
+import ./history { Revision }
 import ./questions { Answer, Question }
 import ./replies { RevisionReply }
 import ./state { Entry, State }
@@ -27,7 +28,7 @@ pub fn reply(state: State, loaded: Loaded, positions: [Int]) -> Response {
     (number, entry) = loaded.entries[at]
     asked = entry.step.relied_on()
     var trace = Trace(plan, steps[..at], asked)
-    cause = find_cause(state, edit trace, entry.version)
+    cause = find_cause(state, edit trace, entry.version, loaded.draft.opened_at)
     Explanation {
       step: number,
       question: asked.question,
@@ -48,11 +49,34 @@ pub fn reply(state: State, loaded: Loaded, positions: [Int]) -> Response {
   }))
 }
 
-fn find_cause(state: State, edit trace: Trace, answered_at: Int) -> RevisionReply {
-  for row in state.revisions.all().after(answered_at).reversed() {
-    changes = trace.undo(row.value().changes) else continue
-    return RevisionReply { ..replies.revision(row.key(), row.value()), changes }
+// An answer is right at the version that gave it, unless it was saved when an edit set the whole
+// machine, and so missed other people's changes to the draft's own machines. The search then goes
+// further back through just those, as far as when the draft was opened. If undoing them never makes
+// it right, the latest is the cause.
+fn find_cause(
+  state: State,
+  edit trace: Trace,
+  answered_at: Int,
+  opened_at: Moment,
+) -> RevisionReply {
+  var latest_missed: RevisionReply? = none
+  for row in state.revisions.all().reversed() {
+    revision = row.value()
+    is_before_draft = row.key() <= answered_at and revision.at < opened_at
+    if is_before_draft and latest_missed is not none { break }
+    changes = if row.key() > answered_at {
+      trace.undo(revision.changes)
+    } else {
+      trace.undo(revision.changes.filter(change => trace.is_to_own_machine(change)))
+    }
+
+    if changes.is_empty() { continue }
+    cause = replies.revision(row.key(), Revision { ..revision, changes })
+    if trace.is_old_answer_right() { return cause }
+    if latest_missed is none and changes.any(change => trace.is_to_own_machine(change)) {
+      latest_missed = cause
+    }
   }
 
-  panic("an answer was right at the version that gave it")
+  latest_missed else panic("an answer is only stale because of a change")
 }
