@@ -39,6 +39,10 @@ fn size_of(machine: Machine) -> MachineSize {
 
 // Returns one action that does both.
 pub fn Action.then(self, next: Action) -> Action {
+  claim every machine: Machine? {
+    result.applied_to(machine) == next.applied_to(@applied_to(machine))
+  }
+
   :update(later) = next else return next
   match self {
     :put(whole) => :put(later.applied_to(whole))
@@ -73,11 +77,37 @@ pub Edited is store.Row {
   }
 }
 
+// Whether that's all that the edit asks for, of the machine that it names.
+spec fn is_as_asked(wanted: Edit, name: Text, before: Machine?, after: Machine?) -> Bool {
+  match wanted {
+    :add(add) => name == add.machine
+      and after is some(it)
+      and it.host == add.host
+      and it.memory_mb == add.memory_mb
+      and it.cpus == add.cpus
+    :move(move) => name == move.machine
+      and after?.host == (if before is none { none } else { some(Text(move.host)) })
+      and after?.memory_mb == before?.memory_mb
+      and after?.cpus == before?.cpus
+    :resize(resize) => name == resize.machine
+      and after?.host == before?.host
+      and if after is some(it) { it.memory_mb == resize.memory_mb and it.cpus == resize.cpus }
+    :remove(remove) => name == remove.machine and after is none
+  }
+}
+
 // Returns the edit as it's made in the operator's view. It doesn't look at capacities or rules,
 // since a draft may break them on its way, as when two machines swap hosts.
 pub fn make(view: Plan, wanted: Edit) -> Edited {
   // This is the answer that the edit relies on.
   claim if succeeds { result.before == view.machines.get(result.name) }
+
+  // It does just what was asked, whatever other people make of the machine later.
+  claim if succeeds {
+    every machine: Machine? {
+      is_as_asked(wanted, result.name, machine, result.action.applied_to(machine))
+    }
+  }
 
   match wanted {
     :add(Add { machine: name, host, memory_mb, cpus }) => {

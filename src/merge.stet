@@ -25,6 +25,13 @@ pub fn Step.relied_on(self) -> Asked {
 
 // Returns the same question or edit, relying on what the view says.
 pub fn Step.rechecked(self, view: Plan) -> Step {
+  claim if self is :edited(was) {
+    result is :edited(now)
+      and now.name == was.name
+      and now.action == was.action
+      and now.before == view.machines.get(was.name)
+  }
+
   match self {
     :asked(asked) => :asked(Asked { ..asked, answer: questions.answer(view, asked.question) })
     :edited(edited) => :edited(Edited { ..edited, before: view.machines.get(edited.name) })
@@ -135,4 +142,36 @@ pub proof fn overwrites_nothing_unseen(plan: Plan, steps: [Step], at: Size) {
       and not touches(steps[..at], edited.name) {
     plan.machines.get(edited.name) == edited.before
   }
+}
+
+// A draft changes nothing about a machine that none of its edits asked to change, whatever the plan
+// has become, and however its steps have been rechecked.
+pub proof fn changes_nothing_unasked(plan: Model, steps: [Step], name: Text) {
+  claim if after_steps(plan, steps).machines.get(name) is some(now)
+      and not any step in steps { adds(step, name) } {
+    plan.machines.get(name) is some(was)
+      and (now.host == was.host or any step in steps { moves(step, name) })
+      and ((now.memory_mb == was.memory_mb and now.cpus == was.cpus)
+        or any step in steps { resizes(step, name) })
+  }
+
+  if not steps.is_empty() { changes_nothing_unasked(plan, steps[..steps.size - 1], name) }
+}
+
+spec fn adds(step: Step, name: Text) -> Bool {
+  step is :edited(edited) and edited.name == name and edited.action is :put(_)
+}
+
+spec fn moves(step: Step, name: Text) -> Bool {
+  step is :edited(edited)
+    and edited.name == name
+    and edited.action is :update(update)
+    and update.host is not none
+}
+
+spec fn resizes(step: Step, name: Text) -> Bool {
+  step is :edited(edited)
+    and edited.name == name
+    and edited.action is :update(update)
+    and update.size is not none
 }
