@@ -63,19 +63,13 @@ fn put_rule(api: web.Client, number: Int, status: Int) {
 
 fn open_draft(api: web.Client) -> Text { call(api, "POST", "/drafts", "", 201).at("id").text() }
 
-// Adds or resizes as many machines as a draft may.
+// Adds, moves or resizes as many machines as a draft may. A move is to where the machine was added.
 fn fill_draft(api: web.Client, id: Str, action: Str, first: Int, memory_mb: Int) {
   edits = List.filled_by(edits_per_draft, i => {
-    sized = json.object()
-      .put("do", action)
-      .put("machine", name("m", first + i))
-      .put("memory_mb", memory_mb)
-      .put("cpus", 1)
-    if action == "add" {
-      sized.put("host", name("h", (first + i) % host_count)).finish()
-    } else {
-      sized.finish()
-    }
+    var one = json.object().put("do", action).put("machine", name("m", first + i))
+    if action != "move" { one = one.put("memory_mb", memory_mb).put("cpus", 1) }
+    if action != "resize" { one = one.put("host", name("h", (first + i) % host_count)) }
+    one.finish()
   })
 
   _ = call(api, "POST", "/drafts/{id}/edits", "\{\"edits\":[{edits.join(",")}]}", 201)
@@ -88,9 +82,9 @@ fn merge_full_draft(api: web.Client, action: Str, first: Int, memory_mb: Int) {
 }
 
 // Opens a draft with the most questions and edits. Half of the questions find every host.
-fn largest_draft(api: web.Client) -> Text {
+fn largest_draft(api: web.Client, action: Str = "resize", first: Int = 0) -> Text {
   id = open_draft(api)
-  fill_draft(api, id, "resize", 0, 3)
+  fill_draft(api, id, action, first, 3)
   for i in 0..questions_per_draft {
     question = json.object()
       .put("ask", "hosts_with_room")
@@ -113,17 +107,21 @@ fn main() {
   put_host(api, host_count, 1_000, 409)
   put_rule(api, rule_count, 409)
 
-  // The cause is then buried under 50,000 other changes.
-  stale = largest_draft(api)
+  // The cause is then buried under 50,000 other changes. They're all to the machines that `moved`
+  // moves, and leave them as it found them, so its moves hold and hide none of those changes.
+  merge_full_draft(api, "resize", edits_per_draft, 3)
+  (stale, moved) = (largest_draft(api), largest_draft(api, "move", edits_per_draft))
   put_host(api, 7, 100, 200)
   for round in 0..50 {
     merge_full_draft(api, "resize", edits_per_draft, 2 + round % 2)
   }
 
-  refusal = call(api, "POST", "/drafts/{stale}/merge", "", 409)
-  if refusal.at("explanations").item(19).at("cause").at("changes").item(0).at("name").text()
-      != name("h", 7) {
-    panic("the wrong change was blamed")
+  for id in [stale, moved] {
+    refusal = call(api, "POST", "/drafts/{id}/merge", "", 409)
+    if refusal.at("explanations").item(19).at("cause").at("changes").item(0).at("name").text()
+        != name("h", 7) {
+      panic("the wrong change was blamed")
+    }
   }
 
   _ = call(api, "GET", "/drafts/{stale}", "", 200)
