@@ -7,7 +7,7 @@ An HTTP service where operators edit private drafts of one virtual machine place
     stet build
     ADMIN_NAME=root ADMIN_PASSWORD='a long password' tmp/main
 
-It listens on `HOST` and `PORT` (127.0.0.1:8080), and keeps its data in the folder `DATA` (data/). The two `ADMIN_` settings add the first administrator. In another shell:
+It listens on `HOST` and `PORT` (127.0.0.1:8080), and keeps its data in the folder `DATA` (data/). The two `ADMIN_` settings add the first administrator. Back the folder up before an upgrade, since an earlier release may refuse what this one saves. In another shell:
 
 ```sh
 api() { curl -s -X "$2" "127.0.0.1:8080$3" -H "Authorization: Bearer $1" ${4:+--json "$4"}; echo; }
@@ -61,7 +61,7 @@ api $ann POST $draft/merge
 | `machine` | `machine` | `machine`, with its host and size, or null |
 | `separated_from` | `machine` | `names` of the machines that it may not share a host with |
 
-An edit has a `machine`, and `do` is `add` (with `host`, `memory_mb` and `cpus`), `move` (`host`), `resize` (`memory_mb` and `cpus`) or `remove`. It relies on an answer too: what that machine was, or that there was none.
+An edit has a `machine`, and `do` is `add` (with `host`, `memory_mb` and `cpus`), `move` (`host`), `resize` (`memory_mb` and `cpus`) or `remove`. It relies on an answer too: what that machine was, or that there was none. A move sets only the host and a resize only the size, so a recheck keeps other people's changes to the rest, and does nothing if they removed the machine. The step shows the machine `before` and `after` it.
 
 A refused merge has one of two `error`s. `stale_answer` lists the `stale_steps`, with `explanations` for the first 20: the `question`, what its answer `was`, what it is `now`, and the `cause`. `unsafe_plan` has one `violation`, whose `kind` is `overfilled`, `together` or `missing_host`. To retry a write safely, send an `idempotency-key` header.
 
@@ -71,8 +71,9 @@ A refused merge has one of two `error`s. `stale_answer` lists the `stale_steps`,
 - Each answer is the whole truth about the plan that it's asked of, even when it finds nothing.
 - The merge function accepts a list of steps exactly when every answer still holds and the result is safe. Safe means that no host is overfilled, no separated machines share a host, and every machine's host exists.
 - When it refuses, it changes nothing. When it accepts, it stores those edits and no others, and each machine that it edits was what its first edit expected.
+- Whatever a machine has become, a move sets only its host, a resize sets only its size, and only an add brings it into the plan. Rechecking a step doesn't change what its edit does. NOTES.md says how edits that an earlier release saved are taken.
 - A draft's rows can only be read for their owner.
 
 **Checked on every save,** whichever route made it: the plan is safe (by the proved check), snapshots and history don't change, a draft keeps its edits for as long as it exists, only its operator changes it, and only administrators change hosts and rules.
 
-**Only tested:** recording a draft's steps and handing them to the merge function, turning a request into an edit, refreshing and rechecking, reporting the stale steps and their causes, and the routes and roles. Random work on several drafts is compared with a plain model. Simulations try racing merges, crashes and disk faults, and test/largest.stet runs the built server at the quotas in NOTES.md.
+**Only tested:** recording a draft's steps and handing them to the merge function, refusing an edit that can't be made, refreshing, the view that a recheck is given and what it shows, reading an earlier release's drafts, reporting the stale steps and their causes, and the routes and roles. Random work on several drafts is compared with a plain model. Simulations try racing merges, crashes and disk faults, and test/largest.stet runs the built server at the quotas in NOTES.md.
