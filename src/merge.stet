@@ -25,6 +25,12 @@ pub fn Step.relied_on(self) -> Asked {
 
 // Returns the same question or edit, relying on what the view says.
 pub fn Step.rechecked(self, view: Plan) -> Step {
+  claim if self is :asked(was) {
+    result is :asked(now)
+      and now.question == was.question
+      and is_true(view.model(), was.question, now.answer)
+  }
+
   claim if self is :edited(was) {
     result is :edited(now)
       and now.name == was.name
