@@ -2,12 +2,13 @@
 // model keeps a whole copy of each version of the plan, and calls none of the program's logic.
 import json
 import random { Rng }
+import server/http { Response }
 import server/saved_state
 import ./edits { Add, Edited, Move, Remove, Resize }
 import ./history { Change, Diff, Revision }
 import ./plan { Host, Load, Machine, Name, Rule }
 import ./questions { Answer, OfHost, OfMachine, Room, Usage }
-import ./replies
+import ./replies { RevisionReply }
 import ./samples { host_in, machine_on }
 import ./stale_report
 
@@ -17,6 +18,11 @@ const rack_names: List<Name> = ["a", "b"]
 
 // An edit is kept just as its operator asked for it.
 data ModelStep { number: Int, version: Int, question: Question, answer: Answer, wanted: Edit? }
+
+fn ModelStep.edited_machine(self) -> Name? {
+  (some(_), :machine(of)) = (@wanted, @question) else return none
+  of.machine
+}
 
 data ModelDraft { id: Text, version: Int, steps: List<ModelStep> = [] }
 
@@ -86,13 +92,46 @@ fn with_edits(take plan: Plan, steps: [ModelStep]) -> Plan {
   plan
 }
 
-// Whether something that the first answer had right is wrong in all of the later ones.
-fn broke_for_good(recorded: Answer, answers: [Answer]) -> Bool {
-  :names(names) = recorded else return answers[0] == recorded and not answers[1..].has(recorded)
-  (host_names + machine_names).any(name => {
-    is_right = answers.map(answer => answer is :names(it) and it.has(name) == names.has(name))
-    is_right[0] and not is_right[1..].has(true)
-  })
+// The host or machine that a stale answer is wrong about. In a list, it's the first by name.
+fn disputed_name(step: ModelStep, now: Answer) -> Text {
+  match (step.question, step.answer, now) {
+    (:host(of), _, _) => of.host
+    (:machine(of), _, _) => of.machine
+    (_, :names(was), :names(names)) => (host_names + machine_names).first_where(
+      name => was.has(name) != names.has(name)
+    ) else panic("the answers differ")
+    else => panic("the other questions find names")
+  }
+}
+
+fn agree_about(name: Str, a: Answer, b: Answer) -> Bool {
+  if (a, b) is (:names(these), :names(those)) { these.has(name) == those.has(name) } else { a == b }
+}
+
+// What the draft's earlier edits make of a machine.
+fn as_seen(name: Name, machine: Machine?, earlier: [ModelStep]) -> Machine? {
+  var plan = Plan {}
+  if machine is some(it) { plan.machines[name] = it }
+  with_edits(plan, earlier).machines.get(name)
+}
+
+// Whether a change should be listed in the cause of a step that's wrong about that name.
+fn bears_on(change: Change, name: Str, question: Question, earlier: [ModelStep]) -> Bool {
+  is_about_host = question is :hosts_with_room(_) | :host(_)
+  match change {
+    :host(diff) => is_about_host and diff.name == name
+    :rule(diff) => question is :separated_from(of)
+      and [diff.before, diff.after].any(
+        rule => rule is some(it) and it.machines.has(of.machine) and it.machines.has(name)
+      )
+    :machine(diff) => {
+      (before, after) =
+        (as_seen(diff.name, diff.before, earlier), as_seen(diff.name, diff.after, earlier))
+      is_own = earlier.any(step => step.edited_machine() == diff.name)
+      if question is :separated_from(_) or (is_own and before == after) { return false }
+      if is_about_host { before?.host == name or after?.host == name } else { diff.name == name }
+    }
+  }
 }
 
 type World {
@@ -100,6 +139,7 @@ type World {
   state: State,
   tx: Tx,  // One serves every change, since each new fake would make the same ids again.
   versions: List<Plan> = [Plan {}],
+  revisions: List<Revision> = [],  // The first made version 1.
   drafts: List<ModelDraft> = [],
   outcomes: Set<Text> = Set(),
 }
@@ -107,6 +147,16 @@ type World {
 fn World.pick(edit self, names: [Name]) -> Name { names[@rng.below(names.size)] }
 fn World.amount(edit self, limit: u8) -> u8 { u8(@rng.below(limit + 1)) }
 fn World.latest(self) -> Int { @versions.size - 1 }
+
+// Each version has an author and a time of its own, so a cause can't borrow another's.
+fn World.next_revision(self, draft: Text?, changes: List<Change>) -> Revision {
+  Revision {
+    by: "author{@versions.size}",
+    at: Moment.epoch() + 1s * @versions.size,
+    draft,
+    changes,
+  }
+}
 
 fn World.administer(edit self) {
   var plan = copy @versions[@latest()]
@@ -126,8 +176,10 @@ fn World.administer(edit self) {
   }
 
   if not model_is_safe(plan) { return }
+  revision = @next_revision(none, [change])
+  @state.commit(revision)
   @versions.push(plan)
-  @state.commit(Revision { by: "root", at: Moment.epoch(), draft: none, changes: [change] })
+  @revisions.push(revision)
 }
 
 fn World.open(edit self) {
@@ -204,7 +256,11 @@ fn World.recheck(edit self, edit draft: ModelDraft, at: Int) {
   shown = replies.step(step.number, recheck(edit @state, @tx, draft.id, step.number))
   draft.steps[at] = ModelStep { ..step, version: draft.version, answer }
 
-  (some(wanted), :machine(OfMachine { machine: name })) = (step.wanted, step.question) else return
+  (some(wanted), some(name)) = (step.wanted, step.edited_machine()) else {
+    expect shown.question == step.question and shown.answer == answer
+    return
+  }
+
   (before, after) = (view.machines.get(name), with_edits(view, [step]).machines.get(name))
   expect shown.edited == Diff { name, before, after }
   if answer != step.answer {
@@ -225,6 +281,61 @@ fn World.answers(self, draft: ModelDraft, at: Int) -> List<Answer> {
   @versions.map(plan => model_answer(with_edits(plan, draft.steps[..at]), draft.steps[at].question))
 }
 
+// Returns the version since which the step's answer has been wrong, with the changes that bear on
+// it.
+fn World.cause(self, draft: ModelDraft, at: Int) -> RevisionReply {
+  (step, answers) = (draft.steps[at], @answers(draft, at))
+  name = disputed_name(step, answers[@latest()])
+  last_right = answers.find_last_where(answer => agree_about(name, answer, step.answer))
+    else panic("it was right when it was given")
+  expect last_right >= step.version
+
+  Revision { by, at: made_at, draft: made_from, changes } = @revisions[last_right]
+  RevisionReply {
+    version: last_right + 1,
+    by,
+    at: made_at,
+    draft: made_from,
+    changes: changes.filter(change => bears_on(change, name, step.question, draft.steps[..at])),
+  }
+}
+
+fn World.check_report(edit self, draft: ModelDraft, stale: [Int], reply: Response) {
+  report = json.parse(reply.bytes() else panic("a refusal has a body"))
+  expect report.at("stale_steps").decode<List<Int>>() == stale.map(at => draft.steps[at].number)
+  expect report.at("explanations").items().count() == min(stale.size, 20)
+  for i, at in stale.first_items(20) {
+    (shown, step, cause) = (report.at("explanations").item(i), draft.steps[at], @cause(draft, at))
+    expect shown.at("step").int() == step.number
+    expect shown.at("question").decode<Question>() == step.question
+    expect shown.at("was").decode<Answer>() == step.answer
+    expect shown.at("now").decode<Answer>() == @answers(draft, at)[@latest()]
+    expect shown.at("cause").decode<RevisionReply>() == cause and not cause.changes.is_empty()
+
+    @outcomes.add(json.parse(json.encode(step.question)).at("ask").text())
+    if cause.changes.size > 1 { @outcomes.add("a cause with several changes") }
+    if cause.changes.size < @revisions[cause.version - 1].changes.size {
+      @outcomes.add("a cause that leaves out a change")
+    }
+  }
+}
+
+// Returns what each of the draft's edits does to the latest plan.
+fn World.changes(self, draft: ModelDraft) -> List<Change> {
+  var changes = List<Change>()
+  for at, step in draft.steps {
+    name = step.edited_machine() else continue
+    start = @versions[@latest()].machines.get(name)
+    changes.push(:machine(Diff {
+      name,
+      before: as_seen(name, start, draft.steps[..at]),
+      after: as_seen(name, start, draft.steps[..at + 1]),
+    }))
+  }
+
+  changes
+}
+
 // Returns whether the draft was merged.
 fn World.merge(edit self, draft: ModelDraft) -> Bool {
   positions = List.filled_by(draft.steps.size, at => Int(at))
@@ -232,17 +343,11 @@ fn World.merge(edit self, draft: ModelDraft) -> Bool {
   merged = with_edits(@versions[@latest()], draft.steps)
 
   loaded = load(@state, access.writer_for(@tx), draft.id)
-  refusal = @state.merge(loaded.steps(), "ann", Moment.epoch(), draft.id)
+  revision = @next_revision(draft.id, @changes(draft))
+  refusal = @state.merge(loaded.steps(), revision.by, revision.at, draft.id)
   if not stale.is_empty() {
     expect refusal == :stale(stale)
-    reply = stale_report.reply(@state, loaded, stale)
-    report = json.parse(reply.bytes() else panic("a refusal has a body"))
-    for i, at in stale.first_items(20) {
-      cause = report.at("explanations").item(i).at("cause").at("version").int()
-      step = draft.steps[at]
-      expect cause > step.version and broke_for_good(step.answer, @answers(draft, at)[cause - 1..])
-      @outcomes.add(json.parse(json.encode(step.question)).at("ask").text())
-    }
+    @check_report(draft, stale, stale_report.reply(@state, loaded, stale))
   } else if not model_is_safe(merged) {
     expect refusal is some(:unsafe_plan(_))
     @outcomes.add("unsafe")
@@ -250,6 +355,7 @@ fn World.merge(edit self, draft: ModelDraft) -> Bool {
     expect refusal is none
     if draft.version < @latest() { @outcomes.add("merged past another") }
     @versions.push(merged)
+    @revisions.push(revision)
   }
 
   refusal is none
@@ -269,6 +375,7 @@ fn World.take_turn(edit self) {
 
   if is_done { discard(edit @state, @tx, draft.id) } else { @drafts.push(draft) }
   expect @state.plan() == @versions[@latest()]
+  expect @state.revisions.get(@latest()) == @revisions.last()
 }
 
 fn new_world(seed: u64) -> World {
@@ -293,6 +400,8 @@ test "the model's runs reach each way that a merge can end, and each kind of sta
     "machines_on",
     "machine",
     "separated_from",
+    "a cause with several changes",
+    "a cause that leaves out a change",
     "unsafe",
     "merged past another",
     "rechecked add",
