@@ -4,6 +4,7 @@ import tasks
 import server/access_test { Customer }
 import server/request_search
 import server/scenarios { Reply, TestClient, anonymous, as_user, kill, start, stored_rows }
+import server/two_worlds
 
 fn with_server(scenario: fn()) {
   scenarios.run(main, settings: ["ADMIN_NAME=root", "ADMIN_PASSWORD=root password"], scenario)
@@ -576,4 +577,51 @@ test "each route keeps operators' drafts apart" with scenarios {
 test "no sequence of requests breaks a rule" (seed: request_search.Seed) with scenarios {
   set_time_limit(5m)
   request_search.run(with_server, seed, set_up_customer)
+}
+
+// Bo and the administrator work on the machines and the host that Ann's draft is about.
+fn work_beside(draft: DraftClient, root: TestClient) {
+  expect root.delete("/hosts/h2").status() == 200 and put_host(root, "h2", "a", 8).status() == 200
+  _ = draft.room("a", 8)
+  _ = draft.ask(`{"ask":"machine","machine":"secret"}`)
+  expect draft.change([add("secret", "h2", 8), move("web", "h3")]).status() == 201
+  _ = put_host(root, "h4", "a", 8)
+  expect draft.merge().text_at("error") == "stale_answer"
+  _ = draft.refresh()
+  expect draft.recheck(1).status() == 200 and draft.withdraw(2).status() == 204
+  expect draft.merge().status() == 200
+  _ = open_draft(draft.client).room("a", 1)
+}
+
+test "nobody else can tell that Ann has a draft" with scenarios {
+  set_time_limit(5m)
+  two_worlds.run(with_server, worlds => {
+    Team { root, ann, bo } = set_up_team()
+    _ = worlds.secretly(owner: ann, outsiders: [bo, root, anonymous()], () => {
+      draft = open_draft(ann)
+      _ = draft.room("a", 8)
+      draft.change([add("secret", "h2", 8), move("web", "h2")])
+    })
+
+    work_beside(open_draft(bo), root)
+  })
+}
+
+test "nobody else can tell what Ann's draft asks or edits, or that it was refused" with scenarios {
+  set_time_limit(5m)
+  two_worlds.run(with_server, worlds => {
+    Team { root, ann, bo } = set_up_team()
+    (hers, his) = (open_draft(ann), open_draft(bo))
+    _ = worlds.secretly_either(
+      owner: ann,
+      outsiders: [bo, root, anonymous()],
+      () => hers.ask(`{"ask":"machines_on","host":"h2"}`),
+      () => {
+        _ = hers.change([add("secret", "h2", 9), move("web", "h2")])
+        hers.merge()
+      },
+    )
+
+    work_beside(his, root)
+  })
 }
