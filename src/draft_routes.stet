@@ -57,7 +57,7 @@ fn draft_reply(loaded: Loaded) -> DraftReply {
 
 fn open(operator: Operator, request: Request) -> Response {
   database.write(request, operator.caller, (state, tx) => {
-    http.json_of(201, draft_reply(drafts.open(edit state, edit tx)))
+    http.json_of(201, draft_reply(drafts.open(edit state, tx, drafts.new_id(tx.now))))
   })
 }
 

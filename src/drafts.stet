@@ -1,4 +1,5 @@
 // What an operator can do with a draft. Each function is part of one change to the store.
+import codec
 import error
 import server/private_rows { Private }
 import server/saved_state { Tx }
@@ -48,12 +49,15 @@ fn Loaded.check_room_for(self, more_names: Int) {
   }
 }
 
-pub fn open(edit state: State, edit tx: Tx) -> Loaded {
+// It starts with the time, so that drafts are listed in order. `tx.new_id()` also counts the ids
+// that were made at that time, which would tell an operator of other people's drafts.
+pub fn new_id(now: Moment) -> Text { now.micros().hex(14) + codec.hex(Random.bytes(9)) }
+
+pub fn open(edit state: State, tx: Tx, id: Str) -> Loaded {
   if state.drafts.count_under(tx.user_id) >= max_drafts {
     fail error.conflict("An operator may have {max_drafts} drafts.", code: "too_many_drafts")
   }
 
-  id = tx.new_id()
   draft = Draft { opened_at: tx.now, version: state.version() }
   state.drafts.insert((tx.user_id, id), Private(tx.user_id, draft))
   Loaded { id, draft, entries: [] }

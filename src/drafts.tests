@@ -137,7 +137,7 @@ fn bears_on(change: Change, name: Str, question: Question, earlier: [ModelStep])
 type World {
   rng: Rng,
   state: State,
-  tx: Tx,  // One serves every change, since each new fake would make the same ids again.
+  tx: Tx,
   versions: List<Plan> = [Plan {}],
   revisions: List<Revision> = [],  // The first made version 1.
   drafts: List<ModelDraft> = [],
@@ -183,7 +183,7 @@ fn World.administer(edit self) {
 }
 
 fn World.open(edit self) {
-  @drafts.push(ModelDraft { id: open(edit @state, edit @tx).id, version: @latest() })
+  @drafts.push(ModelDraft { id: open(edit @state, @tx, new_id(@tx.now)).id, version: @latest() })
 }
 
 fn World.question(edit self) -> Question {
@@ -473,7 +473,7 @@ fn causes_of(state: State, loaded: Loaded) -> List<(Int, Int)> {
 
 test "an old draft is told a cause for each stale step, until it's all rechecked" (seed: u64) {
   var world = new_world(seed)
-  id = open(edit world.state, edit world.tx).id
+  id = open(edit world.state, world.tx, "old").id
   for _ in 0..16 {
     for _ in 0..10 { world.take_turn() }
     world.take_old_turn(id)

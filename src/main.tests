@@ -625,3 +625,25 @@ test "nobody else can tell what Ann's draft asks or edits, or that it was refuse
     work_beside(his, root)
   })
 }
+
+// The two worlds above never open drafts at the same moment, so they can't see this.
+test "a draft's id doesn't count the drafts that others opened in that millisecond" with scenarios {
+  with_server(() => {
+    Team { root, ann, bo } = set_up_team()
+    opened = tasks.map_index(6, i => [root, ann, bo][i % 3].post("/drafts", ""))
+    expect Set.of(opened.map(reply => reply.text_at("id"))).size == 6
+
+    starts = opened.map(reply => (reply.text_at("opened_at"), Text(reply.text_at("id")[..14])))
+    times = Set.of(starts.map(start => start.0))
+    expect times.size < 6 and Set.of(starts).size == times.size
+  })
+}
+
+test "drafts are listed in the order that they were opened" with scenarios {
+  with_server(() => {
+    root = log_in("root")
+    paths = List.filled_by(8, _ => open_draft(root).path)
+    listed = root.get("/drafts")
+    expect List.filled_by(8, i => "/drafts/{listed.text_at("drafts.{i}.id")}") == paths
+  })
+}
