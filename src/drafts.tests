@@ -175,9 +175,10 @@ fn World.administer(edit self) {
     :rule(Diff { name, before, after: plan.rules.get(name) })
   }
 
-  if not model_is_safe(plan) { return }
   revision = @next_revision(none, [change])
-  @state.commit(revision)
+  violation = @state.administer(change, revision.by, revision.at)
+  expect (violation is none) == model_is_safe(plan)
+  if violation is not none { return }
   @versions.push(plan)
   @revisions.push(revision)
 }

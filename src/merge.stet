@@ -117,22 +117,24 @@ pub fn refusal(plan: Plan, steps: [Step]) -> Refusal? {
   :unsafe_plan(try safety.find_violation(view))
 }
 
-pub spec fn have_same_effect(plan: Model, made: [Change], steps: [Step]) -> Bool {
-  every name: Text {
-    history.machine_after(plan.machines.get(name), made, name)
-      == after_steps(plan, steps).machines.get(name)
-  }
-}
-
 // Returns the draft's edits, as changes to a plan in which its answers hold.
 pub fn changes(steps: [Step]) -> List<Change> {
   claim every change in result { change is :machine(_) }
   claim every plan: Plan {
-    if all_hold(plan.model(), steps) { have_same_effect(plan.model(), result, steps) }
+    if all_hold(plan.model(), steps) {
+      history.with_changes(plan.model(), result) == after_steps(plan.model(), steps)
+    }
   }
 
   var found = List<Change>()
-  for step in steps {
+  for at, step in steps {
+    invariant every change in found { change is :machine(_) }
+    invariant every plan: Plan {
+      if all_hold(plan.model(), steps) {
+        identical(history.with_changes(plan.model(), found), after_steps(plan.model(), steps[..at]))
+      }
+    }
+
     if step is :edited(edited) { found.push(:machine(edited.diff())) }
   }
 

@@ -37,15 +37,15 @@ pub data Plan {
 pub data Load { memory_mb: Int = 0, cpus: Int = 0 }
 pub Load is Json
 
-// A plan as claims see it. Its machines have no limit in number, so a claim can edit them.
+// A plan as claims see it. It has no limit in size, so a claim can edit it.
 pub spec data Model {
-  hosts: Map<Text, Host>,
+  hosts: SpecMap<Text, Host>,
   machines: SpecMap<Text, Machine>,
-  rules: Map<Text, Rule>,
+  rules: SpecMap<Text, Rule>,
 }
 
 pub spec fn Plan.model(self) -> Model {
-  Model { hosts: @hosts, machines: SpecMap.of(@machines), rules: @rules }
+  Model { hosts: SpecMap.of(@hosts), machines: SpecMap.of(@machines), rules: SpecMap.of(@rules) }
 }
 
 pub spec fn Model.memory_on(self, host: Text) -> Int { memory_in(@machines.entry_list(), host) }
@@ -57,6 +57,29 @@ spec fn memory_in(machines: [MapEntry<Text, Machine>], host: Text) -> Int {
 
 spec fn cpus_in(machines: [MapEntry<Text, Machine>], host: Text) -> Int {
   machines.sum(entry => if entry.value.host == host { entry.value.cpus } else { 0 })
+}
+
+// The store and a replayed draft list the same machines in different orders.
+pub proof fn order_changes_no_load(a: Model, b: Model) {
+  require a.machines == b.machines
+  claim every host: Text {
+    a.memory_on(host) == b.memory_on(host) and a.cpus_on(host) == b.cpus_on(host)
+  } by {
+    order_changes_no_sum(a.machines, b.machines, host)
+  }
+}
+
+proof fn order_changes_no_sum(a: SpecMap<Text, Machine>, b: SpecMap<Text, Machine>, host: Text) {
+  require a == b
+  decreases a.size()
+  claim memory_in(a.entry_list(), host) == memory_in(b.entry_list(), host)
+  claim cpus_in(a.entry_list(), host) == cpus_in(b.entry_list(), host)
+
+  if a.entry_list().first() is some(first) {
+    order_changes_no_sum(a.without(first.key), b.without(first.key), host)
+  } else {
+    prove if b.entry_list().first() is some(first) { b.get(first.key) is not none }
+  }
 }
 
 // Returns the load on each host that has a machine, in one pass over the machines.

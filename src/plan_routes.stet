@@ -7,7 +7,6 @@ import ./accounts { Operator }
 import ./history { Change, Diff, Revision }
 import ./plan { Host, Machine, Name, Plan, Rule }
 import ./replies
-import ./safety
 import ./state { database }
 
 pub fn add_routes(edit router: http.Router<Text>) {
@@ -81,19 +80,17 @@ fn delete_rule(caller: Staff<Text>, request: Request, name: Name) -> Response {
   })
 }
 
-// Makes an administrator's change, unless the machines wouldn't fit it where they are now.
 fn administer(
   caller: Staff<Text>,
   request: Request,
   change_for: pure fn(Plan) -> Change fails error.Error,
 ) -> Response {
   database.write(request, caller, (state, tx) => {
-    var plan = state.plan()
-    change = change_for(plan)
-    history.apply(edit plan, change)
-    if safety.find_violation(plan) is some(violation) { return replies.unsafe_plan(violation) }
+    change = change_for(state.plan())
+    if state.administer(change, accounts.author(tx), tx.now) is some(violation) {
+      return replies.unsafe_plan(violation)
+    }
 
-    state.commit(Revision { by: accounts.author(tx), at: tx.now, draft: none, changes: [change] })
     replies.version(state.version())
   })
 }

@@ -53,7 +53,7 @@ spec fn is_on(plan: Model, name: Text, host: Text) -> Bool {
   plan.machines.get(name) is some(machine) and machine.host == host
 }
 
-spec fn are_separated(rules: Map<Text, Rule>, a: Text, b: Text) -> Bool {
+spec fn are_separated(rules: SpecMap<Text, Rule>, a: Text, b: Text) -> Bool {
   a != b and any _, rule in rules { rule.machines.has(a) and rule.machines.has(b) }
 }
 
@@ -108,11 +108,18 @@ fn machines_on(plan: Plan, host: Str) -> Set<Text> {
 }
 
 fn separated_from(plan: Plan, machine: Str) -> Set<Text> {
-  claim every name: Text { result.has(name) == are_separated(plan.rules, machine, name) }
+  claim every name: Text {
+    result.has(name) == are_separated(plan.model().rules, machine, name)
+  }
 
   var found = Set<Text>()
   for _, rule in plan.rules {
     if rule.machines.has(machine) { found.extend(rule.machines) }
+  }
+
+  prove every name: Text {
+    found.has(name)
+      == any _, rule in plan.rules { rule.machines.has(machine) and rule.machines.has(name) }
   }
 
   found.swap_remove(machine)

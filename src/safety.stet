@@ -40,6 +40,13 @@ spec fn are_together(plan: Model, a: Text, b: Text) -> Bool {
     and first.host == second.host
 }
 
+pub proof fn order_changes_no_safety(a: Model, b: Model) {
+  require a == b
+  claim is_safe(a) == is_safe(b)
+
+  plan.order_changes_no_load(a, b)
+}
+
 // Returns one reason why the plan isn't safe, if there's any.
 pub fn find_violation(plan: Plan) -> Violation? {
   claim (result is none) == is_safe(plan.model())

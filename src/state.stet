@@ -7,8 +7,8 @@ import ./accounts { Role }
 import ./edits { Action }
 import ./history { Change, Revision }
 import ./merge { Refusal, Step }
-import ./plan { Host, Machine, Plan, Rule }
-import ./safety
+import ./plan { Host, Machine, Model, Plan, Rule }
+import ./safety { Violation, is_safe }
 
 // Its snapshot is the plan at `version`. Steps are numbered from 1, and no number is used twice.
 pub data Draft { opened_at: Moment, version: Int, last_step: Int = 0 }
@@ -38,11 +38,15 @@ pub const database = saved_state.Database<State>.new()
 // The empty plan is version 0.
 pub fn State.version(self) -> Int { @revisions.size() }
 
+// The plan that's stored, as claims see it.
+pub spec fn State.model(self) -> Model {
+  Model { hosts: @hosts.contents(), machines: @machines.contents(), rules: @rules.contents() }
+}
+
 pub fn State.plan(self) -> Plan {
-  claim every name: Text {
-    result.hosts.get(name) == @hosts.row(name)
-      and result.machines.get(name) == @machines.row(name)
-      and result.rules.get(name) == @rules.row(name)
+  claim result.model() == @model()
+  claim is_safe(result.model()) == is_safe(@model()) by {
+    safety.order_changes_no_safety(result.model(), @model())
   }
 
   Plan {
@@ -63,15 +67,14 @@ pub fn State.plan_at(self, version: Int) -> Plan {
 
 // Makes the revision's changes, as the plan's next version.
 pub fn State.commit(edit self, take revision: Revision) {
-  claim every name: Text {
-    @machines.row(name) == history.machine_after((old @machines).row(name), revision.changes, name)
-  }
-
+  claim @model() == history.with_changes((old self).model(), revision.changes)
   claim if every change in revision.changes { change is :machine(_) } {
     identical(@hosts, old @hosts) and identical(@rules, old @rules)
   }
 
-  for change in revision.changes {
+  for at, change in revision.changes {
+    invariant @model() == history.with_changes((old self).model(), revision.changes[..at])
+
     match change {
       :host(diff) => set_row(edit @hosts, diff.name, diff.after)
       :machine(diff) => set_row(edit @machines, diff.name, diff.after)
@@ -95,9 +98,34 @@ pub fn State.merge(edit self, steps: [Step], by: Str, at: Moment, draft: Str) ->
   }
 
   claim identical(@hosts, old @hosts) and identical(@rules, old @rules)
+  claim if result is none { is_safe(@model()) }
 
   if merge.refusal(@plan(), steps) is some(refusal) { return refusal }
-  @commit(Revision { by, at, draft, changes: merge.changes(steps) })
+  changes = merge.changes(steps)
+  proof history.order_changes_no_result(@model(), @plan().model(), changes)
+  @commit(Revision { by, at, draft, changes })
+  proof safety.order_changes_no_safety(
+    @model(),
+    merge.after_steps((old self).plan().model(), steps),
+  )
+  none
+}
+
+// Makes an administrator's change, unless the machines wouldn't fit it where they are now.
+pub fn State.administer(edit self, change: Change, by: Str, at: Moment) -> Violation? {
+  claim (result is none) == is_safe(history.with_change((old self).model(), change))
+  claim if result is not none { identical(self, old self) }
+  claim if result is none {
+    @model() == history.with_change((old self).model(), change) and is_safe(@model())
+  }
+
+  var plan = @plan()
+  history.apply(edit plan, change)
+  proof safety.order_changes_no_safety(plan.model(), history.with_change(@model(), change))
+  if safety.find_violation(plan) is some(violation) { return violation }
+
+  @commit(Revision { by, at, draft: none, changes: [change] })
+  proof safety.order_changes_no_safety(plan.model(), @model())
   none
 }
 
@@ -141,13 +169,16 @@ pub State is saved_state.Stored {
       keeps_limits or tx.role >= Role.administrator.rank,
     )
 
-    tx.guard_rule("the history is fixed", revisions.all_old_rows(before.revisions, _ => false))
+    kept_history =
+      tx.keeps_rule("the history is fixed", revisions.all_old_rows(before.revisions, _ => false))
+    proved require kept_history
 
     // These two read the whole plan, so they're skipped when it and its history are untouched.
     if not (keeps_limits
         and is_unchanged(machines, before.machines)
         and is_unchanged(revisions, before.revisions)) {
-      tx.guard_rule("the plan is safe", safety.find_violation(after.plan()) is none)
+      kept_safe = tx.keeps_rule("the plan is safe", safety.find_violation(after.plan()) is none)
+      proved require kept_safe
       tx.guard_rule("snapshots don't change", after.plan_at(before.version()) == before.plan())
     }
 
