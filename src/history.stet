@@ -1,5 +1,7 @@
 // Changes to the plan. Each records what it replaced, so that undoing the recent ones gives any
 // earlier version, and a draft's snapshot needn't be stored.
+part proofs/history
+
 import json { Json }
 import ./plan { Host, Machine, Model, Name, Plan, Rule }
 
@@ -30,11 +32,44 @@ pub spec fn with_changes(plan: Model, changes: [Change]) -> Model {
   with_change(with_changes(plan, changes[..changes.size - 1]), last)
 }
 
-pub proof fn order_changes_no_result(a: Model, b: Model, changes: [Change]) {
-  require a == b
-  claim with_changes(a, changes) == with_changes(b, changes)
+pub spec fn without_change(plan: Model, change: Change) -> Model {
+  match change {
+    :host(diff) => Model { ..plan, hosts: with_value(plan.hosts, diff.name, diff.before) }
+    :machine(diff) => Model { ..plan, machines: with_value(plan.machines, diff.name, diff.before) }
+    :rule(diff) => Model { ..plan, rules: with_value(plan.rules, diff.name, diff.before) }
+  }
+}
 
-  if not changes.is_empty() { order_changes_no_result(a, b, changes[..changes.size - 1]) }
+pub spec fn without_changes(plan: Model, changes: [Change]) -> Model {
+  last = changes.last() else return plan
+  without_changes(without_change(plan, last), changes[..changes.size - 1])
+}
+
+// Whether the change's `before` is what the plan has.
+pub spec fn starts_from(plan: Model, change: Change) -> Bool {
+  match change {
+    :host(diff) => plan.hosts.get(diff.name) == diff.before
+    :machine(diff) => plan.machines.get(diff.name) == diff.before
+    :rule(diff) => plan.rules.get(diff.name) == diff.before
+  }
+}
+
+// Whether each change starts from what those before it made of the plan.
+pub spec fn follow_from(plan: Model, changes: [Change]) -> Bool {
+  last = changes.last() else return true
+  earlier = changes[..changes.size - 1]
+  follow_from(plan, earlier) and starts_from(with_changes(plan, earlier), last)
+}
+
+// The plan at that version, given the latest one and the revisions by the version that each made.
+pub spec fn snapshot(latest: Model, revisions: SpecMap<Int, Revision>, version: Int) -> Model {
+  decreases revisions.size() - version
+
+  if version >= revisions.size() { return latest }
+  next = snapshot(latest, revisions, version + 1)
+  number = Int.of(version + 1) else return next
+  revision = revisions.get(number) else return next
+  without_changes(next, revision.changes)
 }
 
 pub fn set_entry<T: Copy + Owned>(edit entries: Map<Text, T>, name: Str, value: T?) {
@@ -52,9 +87,24 @@ pub fn apply(edit plan: Plan, change: Change) {
 }
 
 pub fn undo(edit plan: Plan, change: Change) {
+  claim identical(plan.model(), without_change((old plan).model(), change))
+
   match change {
     :host(diff) => set_entry(edit plan.hosts, diff.name, diff.before)
     :machine(diff) => set_entry(edit plan.machines, diff.name, diff.before)
     :rule(diff) => set_entry(edit plan.rules, diff.name, diff.before)
+  }
+}
+
+pub fn undo_all(edit plan: Plan, changes: [Change]) {
+  claim identical(plan.model(), without_changes((old plan).model(), changes))
+
+  for at, change in reverse changes {
+    invariant identical(
+      without_changes(plan.model(), changes[..at]),
+      without_changes((old plan).model(), changes),
+    )
+
+    undo(edit plan, change)
   }
 }

@@ -123,6 +123,7 @@ pub fn changes(steps: [Step]) -> List<Change> {
   claim every plan: Plan {
     if all_hold(plan.model(), steps) {
       history.with_changes(plan.model(), result) == after_steps(plan.model(), steps)
+        and history.follow_from(plan.model(), result)
     }
   }
 
@@ -132,6 +133,7 @@ pub fn changes(steps: [Step]) -> List<Change> {
     invariant every plan: Plan {
       if all_hold(plan.model(), steps) {
         identical(history.with_changes(plan.model(), found), after_steps(plan.model(), steps[..at]))
+          and history.follow_from(plan.model(), found)
       }
     }
 

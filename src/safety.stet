@@ -10,6 +10,7 @@ pub data Together { rule: Text, host: Text, machines: (Text, Text) }
 pub Violation is Json { tag = :member("kind") }
 
 pub spec fn is_safe(plan: Model) -> Bool {
+  opaque
   has_every_host(plan) and overfills_nothing(plan) and separates_all(plan)
 }
 

@@ -33,6 +33,8 @@ pub State is store.Tables
 
 pub fn State.new() -> State { State {} }
 
+pub proof fn new_state_is_safe() { claim is_safe(State {}.model()) }
+
 pub const database = saved_state.Database<State>.new()
 
 // The empty plan is version 0.
@@ -56,10 +58,28 @@ pub fn State.plan(self) -> Plan {
   }
 }
 
+// The plan as it was at that version, as claims see it.
+pub spec fn State.snapshot(self, version: Int) -> Model {
+  history.snapshot(@model(), @revisions.contents(), version)
+}
+
+// Whether each version that there was is still as it was.
+pub spec fn State.keeps_snapshots_of(self, before: State) -> Bool {
+  opaque
+  @version() >= before.version()
+    and every version in 0..=before.version() { @snapshot(version) == before.snapshot(version) }
+}
+
 pub fn State.plan_at(self, version: Int) -> Plan {
+  claim result.model() == @snapshot(version)
+
   var plan = @plan()
-  for row in @revisions.all().after(version).reversed() {
-    for change in reverse row.value().changes { history.undo(edit plan, change) }
+  for earlier in reverse version..@version() {
+    invariant plan.model() == @snapshot(earlier)
+
+    revision = @revisions.get(earlier + 1) else panic("every version has its revision")
+    proof history.order_changes_no_undoing(plan.model(), @snapshot(earlier + 1), revision.changes)
+    history.undo_all(edit plan, revision.changes)
   }
 
   plan
@@ -67,7 +87,23 @@ pub fn State.plan_at(self, version: Int) -> Plan {
 
 // Makes the revision's changes, as the plan's next version.
 pub fn State.commit(edit self, take revision: Revision) {
+  proved require history.follow_from(@model(), revision.changes)
   claim @model() == history.with_changes((old self).model(), revision.changes)
+  claim @version() == (old self).version() + 1
+    and identical(@revisions.row(@version()), some(revision))
+  claim every version in 0..=(old self).version() {
+    @snapshot(version) == (old self).snapshot(version)
+  } by {
+    history.revision_keeps_snapshot(
+      (old self).model(),
+      (old @revisions).contents(),
+      @model(),
+      @revisions.contents(),
+      revision.changes,
+      version,
+    )
+  }
+
   claim if every change in revision.changes { change is :machine(_) } {
     identical(@hosts, old @hosts) and identical(@rules, old @rules)
   }
@@ -99,6 +135,7 @@ pub fn State.merge(edit self, steps: [Step], by: Str, at: Moment, draft: Str) ->
 
   claim identical(@hosts, old @hosts) and identical(@rules, old @rules)
   claim if result is none { is_safe(@model()) }
+  claim @keeps_snapshots_of(old self)
 
   if merge.refusal(@plan(), steps) is some(refusal) { return refusal }
   changes = merge.changes(steps)
@@ -113,6 +150,8 @@ pub fn State.merge(edit self, steps: [Step], by: Str, at: Moment, draft: Str) ->
 
 // Makes an administrator's change, unless the machines wouldn't fit it where they are now.
 pub fn State.administer(edit self, change: Change, by: Str, at: Moment) -> Violation? {
+  proved require history.starts_from(@model(), change)
+  claim @keeps_snapshots_of(old self)
   claim (result is none) == is_safe(history.with_change((old self).model(), change))
   claim if result is not none { identical(self, old self) }
   claim if result is none {
@@ -180,6 +219,12 @@ pub State is saved_state.Stored {
       kept_safe = tx.keeps_rule("the plan is safe", safety.find_violation(after.plan()) is none)
       proved require kept_safe
       tx.guard_rule("snapshots don't change", after.plan_at(before.version()) == before.plan())
+    }
+
+    // The rest are only proved. The `if` leaves out the tests that break a rule on purpose.
+    if not tx.skips_proof {
+      proved require after.keeps_snapshots_of(before)
+      proved require if is_safe(before.model()) { is_safe(after.model()) }
     }
 
     // A request may break these, so they have messages, and get 409.

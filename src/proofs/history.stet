@@ -1,0 +1,68 @@
+// Lemmas about making and undoing changes. Plans are `==` if they only differ in their order.
+part of history
+
+pub proof fn order_changes_no_result(a: Model, b: Model, changes: [Change]) {
+  require a == b
+  claim with_changes(a, changes) == with_changes(b, changes)
+  claim follow_from(a, changes) == follow_from(b, changes)
+
+  if not changes.is_empty() { order_changes_no_result(a, b, changes[..changes.size - 1]) }
+}
+
+pub proof fn order_changes_no_undoing(a: Model, b: Model, changes: [Change]) {
+  require a == b
+  claim without_changes(a, changes) == without_changes(b, changes)
+
+  if changes.last() is some(last) {
+    order_changes_no_undoing(
+      without_change(a, last),
+      without_change(b, last),
+      changes[..changes.size - 1],
+    )
+  }
+}
+
+proof fn undoing_restores(before: Model, after: Model, changes: [Change]) {
+  require follow_from(before, changes), after == with_changes(before, changes)
+  claim without_changes(after, changes) == before
+
+  if changes.last() is some(last) {
+    undoing_restores(before, without_change(after, last), changes[..changes.size - 1])
+  }
+}
+
+// A new revision leaves every earlier version as it was.
+pub proof fn revision_keeps_snapshot(
+  before: Model,
+  old_revisions: SpecMap<Int, Revision>,
+  after: Model,
+  revisions: SpecMap<Int, Revision>,
+  changes: [Change],
+  version: Int,
+) {
+  require follow_from(before, changes), after == with_changes(before, changes)
+  require revisions.size() == old_revisions.size() + 1, 0 <= version <= old_revisions.size()
+  require Int.of(revisions.size()) is some(latest)
+    and revisions.get(latest) is some(it)
+    and identical(it.changes, changes)
+  require every number: Int {
+    number == revisions.size() or identical(revisions.get(number), old_revisions.get(number))
+  }
+
+  decreases old_revisions.size() - version
+  claim snapshot(after, revisions, version) == snapshot(before, old_revisions, version)
+
+  if version == old_revisions.size() {
+    undoing_restores(before, after, changes)
+    prove identical(snapshot(after, revisions, version + 1), after)
+  } else {
+    revision_keeps_snapshot(before, old_revisions, after, revisions, changes, version + 1)
+    if Int.of(version + 1) is some(next) and revisions.get(next) is some(revision) {
+      order_changes_no_undoing(
+        snapshot(after, revisions, next),
+        snapshot(before, old_revisions, next),
+        revision.changes,
+      )
+    }
+  }
+}
