@@ -3,7 +3,7 @@ import error
 import server/http
 import server/private_rows { Private, Reader }
 import server/saved_state { Tx }
-import ./state { Draft, Entry, State }
+import ./state { Draft, Entry, State, entries_are }
 
 pub check Viewer { reader: Reader }
 
@@ -36,7 +36,22 @@ pub fn Viewer.draft(self, state: State, id: Str) -> Draft {
 
 // Returns the draft's steps in order, each with its number.
 pub fn Viewer.entries(self, state: State, id: Str) -> List<(Int, Entry)> {
-  state.steps.all().under((@owner(), id)).map(row => {
-    (row.key().2, @open(row.value()) else panic("a step belongs to the owner in its key"))
+  claim identical(result, state.entries(@reader.owner, id)) by {
+    entries_are(state, @reader.owner, id, result)
+  }
+
+  keys = state.steps.all().under((@owner(), id)).keys()
+  prove every key in keys { key.0 == @reader.owner and key.1 == id }
+  prove every j in 0..keys.size {
+    every i in 0..j { keys[i].2 < keys[j].2 }
+  }
+
+  prove every number: Int {
+    state.steps.row((@reader.owner, id, number)) is none or any key in keys { key.2 == number }
+  }
+
+  keys.map(key => {
+    row = state.steps.get(key) else panic("the walk has just found it")
+    (key.2, @open(row) else panic("a step belongs to the owner in its key"))
   })
 }

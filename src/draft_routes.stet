@@ -98,14 +98,10 @@ fn make_edits(operator: Operator, request: Request, id: Str, new: NewEdits) -> R
 // 409, so the store saves nothing.
 fn merge_draft(operator: Operator, request: Request, id: Str) -> Response {
   database.write(request, operator.caller, (state, tx) => {
-    loaded = drafts.load(state, access.writer_for(tx), id)
-    match state.merge(loaded.steps(), accounts.author(tx), tx.now, id) {
-      some(:stale(positions)) => stale_report.reply(state, loaded, positions)
-      some(:unsafe_plan(violation)) => replies.unsafe_plan(violation)
-      none => {
-        drafts.discard(edit state, tx, id)
-        replies.version(state.version())
-      }
+    match drafts.submit(edit state, tx, id, accounts.author(tx)) {
+      some((:stale(positions), loaded)) => stale_report.reply(state, loaded, positions)
+      some((:unsafe_plan(violation), _)) => replies.unsafe_plan(violation)
+      none => replies.version(state.version())
     }
   })
 }

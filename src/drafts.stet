@@ -5,10 +5,10 @@ import server/private_rows { Private }
 import server/saved_state { Tx }
 import ./access { Viewer }
 import ./edits { Edit, Mistake }
-import ./merge { Asked, Step }
+import ./merge { Asked, Refusal, Step }
 import ./plan { Plan }
 import ./questions { Question }
-import ./state { Draft, Entry, State }
+import ./state { Draft, Entry, State, steps_in }
 
 const max_drafts = 20      // for each operator
 const max_questions = 200  // in each draft
@@ -20,11 +20,23 @@ const max_names = 200_000
 // A draft, as read from its rows.
 pub data Loaded { id: Text, draft: Draft, entries: List<(Int, Entry)> }
 
+pub spec fn Loaded.is_stored(self, state: State, owner: Text) -> Bool {
+  identical(state.draft(owner, @id), some(@draft))
+    and identical(@entries, state.entries(owner, @id))
+}
+
 pub fn load(state: State, viewer: Viewer, id: Str) -> Loaded {
+  claim succeeds == (state.draft(viewer.owner(), id) is not none)
+  claim if succeeds { result.id == id and result.is_stored(state, viewer.owner()) }
+
   Loaded { id, draft: viewer.draft(state, id), entries: viewer.entries(state, id) }
 }
 
-pub fn Loaded.steps(self) -> List<Step> { @entries.map(((_, entry)) => entry.step) }
+pub fn Loaded.steps(self) -> List<Step> {
+  claim identical(result, steps_in(@entries))
+
+  @entries.map(((_, entry)) => entry.step)
+}
 
 // The plan as the operator saw it after that many steps: their snapshot, with their edits.
 fn Loaded.view_after(self, step_count: Size, state: State) -> Plan {
@@ -64,9 +76,40 @@ pub fn open(edit state: State, tx: Tx, id: Str) -> Loaded {
 }
 
 pub fn discard(edit state: State, tx: Tx, id: Str) {
+  claim succeeds == ((old state).draft(tx.user_id, id) is not none)
+  claim if succeeds { state.has_no_draft(tx.user_id, id) }
+  claim state.changes_only_draft(old state, tx.user_id, id)
+
   _ = access.writer_for(tx).draft(state, id)
   state.drafts.remove((tx.user_id, id))
   _ = state.steps.remove_range(:under((tx.user_id, id)))
+}
+
+// Merges the draft and removes it, or returns why not, with the draft that was refused.
+pub fn submit(edit state: State, tx: Tx, id: Str, by: Str) -> (Refusal, Loaded)? {
+  spec plan = (old state).model()
+  spec steps = steps_in((old state).entries(tx.user_id, id))
+  claim succeeds == ((old state).draft(tx.user_id, id) is not none)
+  claim if succeeds { (result is none) == merge.may_merge(plan, steps) }
+  claim if succeeds and result is none {
+    state.model() == merge.after_steps(plan, steps) and state.has_no_draft(tx.user_id, id)
+  } else {
+    // A refused draft keeps all of its edits, and everything else.
+    identical(state, old state)
+  }
+
+  claim if succeeds and result is some((refusal, loaded)) {
+    loaded.id == id
+      and loaded.is_stored(state, tx.user_id)
+      and merge.names_stale_steps(refusal, plan, steps)
+  }
+
+  claim state.keeps_other_drafts(old state, tx.user_id, id)
+
+  loaded = load(state, access.writer_for(tx), id)
+  if state.merge(loaded.steps(), by, tx.now, id) is some(refusal) { return (refusal, loaded) }
+  discard(edit state, tx, id)
+  none
 }
 
 // Answers the question, and remembers the answer.

@@ -343,14 +343,14 @@ fn World.merge(edit self, draft: ModelDraft) -> Bool {
   stale = positions.filter(at => @answers(draft, at)[@latest()] != draft.steps[at].answer)
   merged = with_edits(@versions[@latest()], draft.steps)
 
-  loaded = load(@state, access.writer_for(@tx), draft.id)
   revision = @next_revision(draft.id, @changes(draft))
-  refusal = @state.merge(loaded.steps(), revision.by, revision.at, draft.id)
+  refusal = submit(edit @state, saved_state.fake_tx("ann", revision.at), draft.id, revision.by)
   if not stale.is_empty() {
-    expect refusal == :stale(stale)
+    some((reason, loaded)) = refusal else panic("a stale draft was merged")
+    expect reason == :stale(stale)
     @check_report(draft, stale, stale_report.reply(@state, loaded, stale))
   } else if not model_is_safe(merged) {
-    expect refusal is some(:unsafe_plan(_))
+    expect refusal is some((:unsafe_plan(_), _))
     @outcomes.add("unsafe")
   } else {
     expect refusal is none
@@ -365,16 +365,22 @@ fn World.merge(edit self, draft: ModelDraft) -> Bool {
 fn World.take_turn(edit self) {
   while @drafts.size < 3 { @open() }
   var draft = @drafts.remove(@rng.below(3)), is_done = false
+  id = copy draft.id
   match @rng.below(13) {
     0 => @administer()
     1 | 2 => @ask(edit draft)
     3..=6 => @change(edit draft)
     7 | 8 => @mend(edit draft)
     9 => @catch_up(edit draft)
-    else => is_done = @merge(draft) or @rng.below(3) == 0
+    else => {
+      is_merged = @merge(draft)
+      is_done = is_merged or @rng.below(3) == 0
+      if is_done and not is_merged { discard(edit @state, @tx, draft.id) }
+    }
   }
 
-  if is_done { discard(edit @state, @tx, draft.id) } else { @drafts.push(draft) }
+  if not is_done { @drafts.push(draft) }
+  expect @state.drafts.has(("ann", id)) == not is_done
   expect @state.plan() == @versions[@latest()]
   expect @state.revisions.get(@latest()) == @revisions.last()
 }

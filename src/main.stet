@@ -14,12 +14,17 @@ import server/saved_state
 import ./access
 import ./accounts { Role }
 import ./draft_routes
+import ./drafts
 import ./plan_routes
 import ./state { database }
 
 // A draft's rows can only be read for their owner, once they've signed in or in a change that's
 // made for them. That takes this claim and those in access.stet.
 claim never uses private_rows.read_as except [access.viewer_for, access.writer_for]
+
+// The plan changes only by a whole draft's merge, or by an administrator's change.
+claim never uses state.State.commit except [state.State.merge, state.State.administer]
+claim never uses state.State.merge except [drafts.submit]
 
 fn add_routes(edit router: http.Router<Text>) {
   accounts.add_routes(edit router)

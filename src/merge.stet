@@ -3,6 +3,8 @@
 // A draft is the list of what its operator asked and edited, in order. A merge replays that list on
 // the plan as it is now, so each question is asked again with just the edits that came before it.
 // If every answer is the same, the operator could have done the same work a moment ago.
+part proofs/merge
+
 import ./edits { Edited }
 import ./history { Change }
 import ./plan { Model, Plan }
@@ -95,12 +97,16 @@ pub spec fn may_merge(plan: Model, steps: [Step]) -> Bool {
   is_safe(after_steps(plan, steps)) and all_hold(plan, steps)
 }
 
+// Whether the refusal lists each step whose answer has changed, and no other.
+pub spec fn names_stale_steps(refused: Refusal?, plan: Model, steps: [Step]) -> Bool {
+  every at in 0..steps.size {
+    (refused is some(:stale(positions)) and positions.has(at)) == not step_holds(plan, steps, at)
+  }
+}
+
 pub fn refusal(plan: Plan, steps: [Step]) -> Refusal? {
   claim (result is none) == may_merge(plan.model(), steps)
-  claim every at in 0..steps.size {
-    (result is some(:stale(positions)) and positions.has(at))
-      == not step_holds(plan.model(), steps, at)
-  }
+  claim names_stale_steps(result, plan.model(), steps)
 
   var view = copy plan, stale = List<Int>()
   for at, step in steps {

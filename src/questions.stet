@@ -57,6 +57,13 @@ spec fn are_separated(rules: SpecMap<Text, Rule>, a: Text, b: Text) -> Bool {
   a != b and any _, rule in rules { rule.machines.has(a) and rule.machines.has(b) }
 }
 
+pub proof fn order_changes_no_answer(a: Model, b: Model, question: Question, given: Answer) {
+  require a == b
+  claim is_true(a, question, given) == is_true(b, question, given)
+
+  plan.order_changes_no_load(a, b)
+}
+
 pub fn answer(plan: Plan, question: Question) -> Answer {
   claim is_true(plan.model(), question, result)
 

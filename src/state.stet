@@ -1,4 +1,6 @@
 // The stored data, and the rules that every change to it has to pass.
+part stored_drafts
+
 import server/private_rows { Private }
 import server/saved_state { Tx }
 import server/store
@@ -123,34 +125,33 @@ pub fn State.commit(edit self, take revision: Revision) {
 
 // Makes a draft's edits as the plan's next version, or returns why not.
 pub fn State.merge(edit self, steps: [Step], by: Str, at: Moment, draft: Str) -> Refusal? {
-  claim (result is none) == merge.may_merge((old self).plan().model(), steps)
+  claim (result is none) == merge.may_merge((old self).model(), steps)
+  claim merge.names_stale_steps(result, (old self).model(), steps)
   claim if result is not none { identical(self, old self) }
 
-  // The stored machines are then those that were checked, and no host or rule has changed.
+  // The stored plan is then the one that was checked.
   claim if result is none {
-    every name: Text {
-      @machines.row(name) == merge.after_steps((old self).plan().model(), steps).machines.get(name)
-    }
+    @model() == merge.after_steps((old self).model(), steps) and is_safe(@model())
   }
 
   claim identical(@hosts, old @hosts) and identical(@rules, old @rules)
-  claim if result is none { is_safe(@model()) }
   claim @keeps_snapshots_of(old self)
 
-  if merge.refusal(@plan(), steps) is some(refusal) { return refusal }
+  plan = @plan()
+  proof merge.order_changes_no_verdict(@model(), plan.model(), steps)
+  if merge.refusal(plan, steps) is some(refusal) { return refusal }
+
   changes = merge.changes(steps)
-  proof history.order_changes_no_result(@model(), @plan().model(), changes)
+  proof history.order_changes_no_result(@model(), plan.model(), changes)
+  proof merge.order_changes_no_view(@model(), plan.model(), steps)
   @commit(Revision { by, at, draft, changes })
-  proof safety.order_changes_no_safety(
-    @model(),
-    merge.after_steps((old self).plan().model(), steps),
-  )
+  proof safety.order_changes_no_safety(@model(), merge.after_steps(plan.model(), steps))
   none
 }
 
 // Makes an administrator's change, unless the machines wouldn't fit it where they are now.
 pub fn State.administer(edit self, change: Change, by: Str, at: Moment) -> Violation? {
-  proved require history.starts_from(@model(), change)
+  proved require change is not :machine(_) and history.starts_from(@model(), change)
   claim @keeps_snapshots_of(old self)
   claim (result is none) == is_safe(history.with_change((old self).model(), change))
   claim if result is not none { identical(self, old self) }

@@ -1,0 +1,39 @@
+// Lemmas about replaying a draft. Plans are `==` if they only differ in their order.
+part of merge
+
+pub proof fn order_changes_no_view(a: Model, b: Model, steps: [Step]) {
+  require a == b
+  claim after_steps(a, steps) == after_steps(b, steps)
+
+  if not steps.is_empty() { order_changes_no_view(a, b, steps[..steps.size - 1]) }
+}
+
+pub proof fn order_changes_no_step(a: Model, b: Model, steps: [Step], at: Int) {
+  require a == b
+  claim step_holds(a, steps, at) == step_holds(b, steps, at)
+
+  if steps.get(at) is some(step) {
+    order_changes_no_view(a, b, steps[..at])
+    if step is :asked(asked) {
+      questions.order_changes_no_answer(
+        after_steps(a, steps[..at]),
+        after_steps(b, steps[..at]),
+        asked.question,
+        asked.answer,
+      )
+    }
+  }
+}
+
+pub proof fn order_changes_no_verdict(a: Model, b: Model, steps: [Step]) {
+  require a == b
+  claim may_merge(a, steps) == may_merge(b, steps)
+  claim every at in 0..steps.size { step_holds(a, steps, at) == step_holds(b, steps, at) }
+
+  prove every at in 0..steps.size { step_holds(a, steps, at) == step_holds(b, steps, at) } by {
+    order_changes_no_step(a, b, steps, at)
+  }
+
+  order_changes_no_view(a, b, steps)
+  safety.order_changes_no_safety(after_steps(a, steps), after_steps(b, steps))
+}

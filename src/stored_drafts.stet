@@ -1,0 +1,91 @@
+// The stored drafts, as claims see them. None of this is built into the program.
+part of state
+
+pub spec fn State.draft(self, owner: Text, id: Text) -> Draft? {
+  (try @drafts.row((owner, id))).read(private_rows.read_as(owner))
+}
+
+pub spec fn State.entry(self, owner: Text, id: Text, number: Int) -> Entry? {
+  (try @steps.row((owner, id, try Int.of(number)))).read(private_rows.read_as(owner))
+}
+
+// Whether these are all of the draft's steps and no others, in the order of their numbers.
+pub spec fn State.has_entries(self, owner: Text, id: Text, entries: [(Int, Entry)]) -> Bool {
+  (every j in 0..entries.size {
+    every i in 0..j { entries[i].0 < entries[j].0 }
+  })
+    and (every (number, entry) in entries { identical(@entry(owner, id, number), some(entry)) })
+    and every number: Int {
+      @entry(owner, id, number) is none or any item in entries { item.0 == number }
+    }
+}
+
+// The draft's steps in order, each with its number.
+pub spec fn State.entries(self, owner: Text, id: Text) -> [(Int, Entry)] {
+  opaque
+
+  claim @has_entries(owner, id, result)
+
+  @entries_among(owner, id, @steps.entries().map(row => row.0))
+}
+
+spec fn State.entries_among(
+  self,
+  owner: Text,
+  id: Text,
+  keys: [(Text, Text, Int)],
+) -> [(Int, Entry)] {
+  claim every (number, entry) in result {
+    identical(@entry(owner, id, number), some(entry))
+      and any key in keys { key.0 == owner and key.1 == id and key.2 == number }
+  }
+
+  claim every key in keys {
+    if key.0 == owner and key.1 == id and @entry(owner, id, key.2) is not none {
+      any item in result { item.0 == key.2 }
+    }
+  }
+
+  claim if every j in 0..keys.size {
+    every i in 0..j {
+      if keys[i].0 == keys[j].0 and keys[i].1 == keys[j].1 { keys[i].2 < keys[j].2 }
+    }
+  } {
+    every j in 0..result.size {
+      every i in 0..j { result[i].0 < result[j].0 }
+    }
+  }
+
+  (key_owner, key_id, number) = keys.last() else return []
+  earlier = @entries_among(owner, id, keys[..keys.size - 1])
+  if key_owner != owner or key_id != id { return earlier }
+  entry = @entry(owner, id, number) else return earlier
+  earlier + [(number, entry)]
+}
+
+pub proof fn entries_are(state: State, owner: Text, id: Text, entries: [(Int, Entry)]) {
+  require state.has_entries(owner, id, entries)
+  claim identical(state.entries(owner, id), entries)
+
+  same_members_sorted(state.entries(owner, id), entries, (a, b) => a.0 < b.0)
+}
+
+pub spec fn steps_in(entries: [(Int, Entry)]) -> [Step] { entries.map(item => item.1.step) }
+
+pub spec fn State.has_no_draft(self, owner: Text, id: Text) -> Bool {
+  @drafts.row((owner, id)) is none and every number: Int { @steps.row((owner, id, number)) is none }
+}
+
+pub spec fn State.keeps_other_drafts(self, before: State, owner: Text, id: Text) -> Bool {
+  (every key: (Text, Text) {
+    key == (owner, id) or identical(@drafts.row(key), before.drafts.row(key))
+  })
+    and every key: (Text, Text, Int) {
+      (key.0 == owner and key.1 == id) or identical(@steps.row(key), before.steps.row(key))
+    }
+}
+
+pub spec fn State.changes_only_draft(self, before: State, owner: Text, id: Text) -> Bool {
+  identical(self, State { ..before, drafts: @drafts, steps: @steps })
+    and @keeps_other_drafts(before, owner, id)
+}
