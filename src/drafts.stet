@@ -6,9 +6,9 @@ import server/saved_state { Tx }
 import ./access { Viewer }
 import ./edits { Edit, Mistake }
 import ./merge { Asked, Refusal, Step }
-import ./plan { Plan }
-import ./questions { Question }
-import ./state { Draft, Entry, State, steps_in }
+import ./plan { Machine, Model, Plan }
+import ./questions { Question, is_true }
+import ./state { Draft, Entry, State, entries_are, steps_in }
 
 const max_drafts = 20      // for each operator
 const max_questions = 200  // in each draft
@@ -40,8 +40,17 @@ pub fn Loaded.steps(self) -> List<Step> {
 
 // The plan as the operator saw it after that many steps: their snapshot, with their edits.
 fn Loaded.view_after(self, step_count: Size, state: State) -> Plan {
+  require step_count <= @entries.size
+  claim result.model() == state.view(@draft.version, @entries[..step_count])
+
   var view = state.plan_at(@draft.version)
-  for (_, entry) in @entries[..step_count] { merge.take_step(edit view, entry.step) }
+  for at in 0..step_count {
+    invariant view.model() == state.view(@draft.version, @entries[..at])
+
+    prove identical(steps_in(@entries[..at + 1])[..at], steps_in(@entries[..at]))
+    merge.take_step(edit view, @entries[at].1.step)
+  }
+
   view
 }
 
@@ -66,6 +75,16 @@ fn Loaded.check_room_for(self, more_names: Int) {
 pub fn new_id(now: Moment) -> Text { now.micros().hex(14) + codec.hex(Random.bytes(9)) }
 
 pub fn open(edit state: State, tx: Tx, id: Str) -> Loaded {
+  claim state.changes_only_draft(old state, tx.user_id, id)
+    and identical(state.steps, old state.steps)
+  claim if succeeds {
+    result.id == id and result.draft.version == state.version() and result.entries.is_empty()
+  }
+
+  claim if (old state).is_numbered() {
+    state.is_numbered() and if succeeds { result.is_stored(state, tx.user_id) }
+  }
+
   if state.drafts.count_under(tx.user_id) >= max_drafts {
     fail error.conflict("An operator may have {max_drafts} drafts.", code: "too_many_drafts")
   }
@@ -114,18 +133,63 @@ pub fn submit(edit state: State, tx: Tx, id: Str, by: Str) -> (Refusal, Loaded)?
 
 // Answers the question, and remembers the answer.
 pub fn ask(edit state: State, tx: Tx, id: Str, question: Question) -> (Int, Entry) {
+  claim if succeeds {
+    state.appends(old state, tx.user_id, id, [result])
+  } else {
+    identical(state, old state)
+  }
+
+  claim if succeeds {
+    result.1.step is :asked(asked)
+      and asked.question == question
+      and is_true(
+        (old state).view(result.1.version, (old state).entries(tx.user_id, id)),
+        question,
+        asked.answer,
+      )
+  }
+
   loaded = load(state, access.writer_for(tx), id)
   if loaded.entries.count(((_, entry)) => entry.step is :asked(_)) >= max_questions {
     fail error.conflict("A draft may have {max_questions} questions.", code: "too_many_questions")
   }
 
-  step: Step = :asked(Asked { question, answer: questions.answer(loaded.view(state), question) })
+  view = loaded.view(state)
+  answer = questions.answer(view, question)
+  prove identical(loaded.entries[..loaded.entries.size], loaded.entries)
+  proof questions.order_changes_no_answer(
+    view.model(),
+    state.view(loaded.draft.version, loaded.entries),
+    question,
+    answer,
+  )
+  step: Step = :asked(Asked { question, answer })
   loaded.check_room_for(names_in(step))
   append(edit state, tx, id, step)
 }
 
+// Whether the step does just what was asked, and relies on what its machine is in the view.
+pub spec fn records(step: Step, wanted: Edit, view: Model) -> Bool {
+  step is :edited(edited)
+    and edited.before == view.machines.get(edited.name)
+    and every machine: Machine? {
+      edits.is_as_asked(wanted, edited.name, machine, edited.action.applied_to(machine))
+    }
+}
+
 // Makes the edits in order, or fails at the first that can't be made.
 pub fn make_edits(edit state: State, tx: Tx, id: Str, wanted: [Edit]) -> List<(Int, Entry)> {
+  spec earlier = (old state).entries(tx.user_id, id)
+  claim if succeeds {
+    result.size == wanted.size and state.appends(old state, tx.user_id, id, result)
+  }
+
+  claim if succeeds {
+    every at, (_, entry) in result {
+      records(entry.step, wanted[at], (old state).view(entry.version, earlier + result[..at]))
+    }
+  }
+
   loaded = load(state, access.writer_for(tx), id)
   if loaded.entries.count(((_, entry)) => entry.step is :edited(_)) + wanted.size > max_edits {
     fail error.conflict("A draft may have {max_edits} edits.", code: "too_many_edits")
@@ -133,6 +197,12 @@ pub fn make_edits(edit state: State, tx: Tx, id: Str, wanted: [Edit]) -> List<(I
 
   var view = loaded.view(state), made = List<(Int, Entry)>()
   for at, one in wanted {
+    invariant made.size == at and state.appends(old state, tx.user_id, id, made)
+    invariant view.model() == (old state).view(loaded.draft.version, earlier + made)
+    invariant every i, (_, entry) in made {
+      records(entry.step, wanted[i], (old state).view(loaded.draft.version, earlier + made[..i]))
+    }
+
     edited = edits.make(view, one) catch mistake { fail mistake_error(mistake, at) }
     step: Step = :edited(edited)
     merge.take_step(edit view, step)
@@ -184,6 +254,16 @@ pub fn withdraw(edit state: State, tx: Tx, id: Str, number: Int) {
 }
 
 fn append(edit state: State, tx: Tx, id: Str, take step: Step) -> (Int, Entry) {
+  claim if succeeds {
+    identical(result.1.step, old step) and state.appends(old state, tx.user_id, id, [result])
+  } else {
+    identical(state, old state)
+  } by {
+    if succeeds and (old state).is_numbered() {
+      entries_are(state, tx.user_id, id, (old state).entries(tx.user_id, id) + [result])
+    }
+  }
+
   var draft = access.writer_for(tx).draft(state, id)
   draft.last_step += 1
   entry = Entry { version: draft.version, step }

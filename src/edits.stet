@@ -78,7 +78,7 @@ pub Edited is store.Row {
 }
 
 // Whether that's all that the edit asks for, of the machine that it names.
-spec fn is_as_asked(wanted: Edit, name: Text, before: Machine?, after: Machine?) -> Bool {
+pub spec fn is_as_asked(wanted: Edit, name: Text, before: Machine?, after: Machine?) -> Bool {
   match wanted {
     :add(add) => name == add.machine
       and after is some(it)

@@ -57,8 +57,11 @@ pub spec fn after_steps(plan: Model, steps: [Step]) -> Model {
   }
 
   last = steps.last() else return plan
-  view = after_steps(plan, steps[..steps.size - 1])
-  :edited(edited) = last else return view
+  after_step(after_steps(plan, steps[..steps.size - 1]), last)
+}
+
+pub spec fn after_step(view: Model, step: Step) -> Model {
+  :edited(edited) = step else return view
   after = edited.action.applied_to(view.machines.get(edited.name))
   machine = after else return Model { ..view, machines: view.machines.without(edited.name) }
   Model { ..view, machines: view.machines.with_entry(edited.name, machine) }
@@ -78,6 +81,8 @@ pub spec fn step_holds(plan: Model, steps: [Step], at: Int) -> Bool {
 }
 
 pub fn take_step(edit view: Plan, step: Step) {
+  claim identical(view.model(), after_step((old view).model(), step))
+
   :edited(edited) = step else return
   after = edited.action.applied_to(view.machines.get(edited.name))
   history.set_entry(edit view.machines, edited.name, after)

@@ -89,3 +89,40 @@ pub spec fn State.changes_only_draft(self, before: State, owner: Text, id: Text)
   identical(self, State { ..before, drafts: @drafts, steps: @steps })
     and @keeps_other_drafts(before, owner, id)
 }
+
+// The plan as the operator sees it after these steps: their snapshot, with their edits.
+pub spec fn State.view(self, version: Int, entries: [(Int, Entry)]) -> Model {
+  merge.after_steps(@snapshot(version), steps_in(entries))
+}
+
+// Whether every step has a draft, and a number that its draft has already given out. A new step
+// then comes last, and a new draft has no steps.
+pub spec fn State.is_numbered(self) -> Bool {
+  every key: (Text, Text, Int) {
+    @steps.row(key) is none or (@draft(key.0, key.1) is some(draft) and key.2 <= draft.last_step)
+  }
+}
+
+pub proof fn new_state_is_numbered() { claim State {}.is_numbered() }
+
+// Whether the only change is that the draft has gained these steps, at its end.
+pub spec fn State.appends(
+  self,
+  before: State,
+  owner: Text,
+  id: Text,
+  added: [(Int, Entry)],
+) -> Bool {
+  @changes_only_draft(before, owner, id)
+    and before.draft(owner, id) is some(was)
+    and @draft(owner, id) is some(now)
+    and now.version == was.version
+    and now.opened_at == was.opened_at
+    and now.last_step == was.last_step + added.size
+    and (every i, (number, entry) in added {
+      number == was.last_step + i + 1 and entry.version == was.version
+    })
+    and if before.is_numbered() {
+      @is_numbered() and identical(@entries(owner, id), before.entries(owner, id) + added)
+    }
+}
