@@ -226,16 +226,52 @@ fn mistake_error(mistake: Mistake, at: Int) -> error.Error {
 // Moves the snapshot to the plan as it is now. The steps keep their answers, so a stale one still
 // stops the merge until the operator rechecks or withdraws it.
 pub fn refresh(edit state: State, tx: Tx, id: Str) {
+  claim succeeds == ((old state).draft(tx.user_id, id) is not none)
+  claim state.changes_only_draft(old state, tx.user_id, id)
+    and identical(state.steps, old state.steps)
+  claim if (old state).draft(tx.user_id, id) is some(was) {
+    state.draft(tx.user_id, id) == Draft { ..was, version: state.version() }
+  }
+
   draft = Draft { ..access.writer_for(tx).draft(state, id), version: state.version() }
   state.drafts.put((tx.user_id, id), Private(tx.user_id, draft))
 }
 
 // Replaces the answer that a step relies on with the snapshot's.
 pub fn recheck(edit state: State, tx: Tx, id: Str, number: Int) -> Entry {
+  spec entries = (old state).entries(tx.user_id, id)
+  claim if succeeds {
+    state.changes_only_step(old state, tx.user_id, id, number)
+  } else {
+    identical(state, old state)
+  }
+
+  claim if succeeds {
+    identical(state.entry(tx.user_id, id, number), some(result))
+      and result.version == state.draft(tx.user_id, id)?.version
+      and (old state).entry(tx.user_id, id, number) is some(was)
+      and merge.is_same_request(was.step, result.step)
+  }
+
+  // Its answer is the snapshot's, with just the edits that come before it.
+  claim if succeeds {
+    every at, item in entries {
+      if item.0 == number {
+        merge.is_true_of((old state).view(result.version, entries[..at]), result.step)
+      }
+    }
+  }
+
   loaded = load(state, access.writer_for(tx), id)
   at = loaded.position(number)
   earlier = loaded.entries[at].1.step
-  step = earlier.rechecked(loaded.view_after(at, state))
+  view = loaded.view_after(at, state)
+  step = earlier.rechecked(view)
+  proof merge.order_changes_no_truth(
+    view.model(),
+    state.view(loaded.draft.version, entries[..at]),
+    step,
+  )
   loaded.check_room_for(names_in(step) - names_in(earlier))
 
   entry = Entry { version: loaded.draft.version, step }
@@ -245,6 +281,16 @@ pub fn recheck(edit state: State, tx: Tx, id: Str, number: Int) -> Entry {
 
 // Forgets a question. An edit can't be withdrawn, since the answers after it depend on it.
 pub fn withdraw(edit state: State, tx: Tx, id: Str, number: Int) {
+  claim succeeds
+    == ((old state).draft(tx.user_id, id) is not none
+      and (old state).entry(tx.user_id, id, number)?.step is some(:asked(_)))
+  claim if succeeds {
+    state.changes_only_step(old state, tx.user_id, id, number)
+      and state.steps.row((tx.user_id, id, number)) is none
+  } else {
+    identical(state, old state)
+  }
+
   loaded = load(state, access.writer_for(tx), id)
   if loaded.entries[loaded.position(number)].1.step is :edited(_) {
     fail error.conflict("An edit can only be undone by another edit.", code: "not_a_question")

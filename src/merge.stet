@@ -25,20 +25,25 @@ pub fn Step.relied_on(self) -> Asked {
   }
 }
 
+// Whether they're the same question, or the same edit, whatever answers they rely on.
+pub spec fn is_same_request(a: Step, b: Step) -> Bool {
+  match a {
+    :asked(was) => b is :asked(now) and now.question == was.question
+    :edited(was) => b is :edited(now) and now.name == was.name and now.action == was.action
+  }
+}
+
+// Whether the answer that the step relies on is true of the view.
+pub spec fn is_true_of(view: Model, step: Step) -> Bool {
+  match step {
+    :asked(asked) => is_true(view, asked.question, asked.answer)
+    :edited(edited) => view.machines.get(edited.name) == edited.before
+  }
+}
+
 // Returns the same question or edit, relying on what the view says.
 pub fn Step.rechecked(self, view: Plan) -> Step {
-  claim if self is :asked(was) {
-    result is :asked(now)
-      and now.question == was.question
-      and is_true(view.model(), was.question, now.answer)
-  }
-
-  claim if self is :edited(was) {
-    result is :edited(now)
-      and now.name == was.name
-      and now.action == was.action
-      and now.before == view.machines.get(was.name)
-  }
+  claim is_same_request(self, result) and is_true_of(view.model(), result)
 
   match self {
     :asked(asked) => :asked(Asked { ..asked, answer: questions.answer(view, asked.question) })
@@ -73,11 +78,7 @@ spec fn touches(steps: [Step], machine: Text) -> Bool {
 
 pub spec fn step_holds(plan: Model, steps: [Step], at: Int) -> Bool {
   step = steps.get(at) else return true
-  view = after_steps(plan, steps[..at])
-  match step {
-    :asked(asked) => is_true(view, asked.question, asked.answer)
-    :edited(edited) => view.machines.get(edited.name) == edited.before
-  }
+  is_true_of(after_steps(plan, steps[..at]), step)
 }
 
 pub fn take_step(edit view: Plan, step: Step) {

@@ -126,3 +126,17 @@ pub spec fn State.appends(
       @is_numbered() and identical(@entries(owner, id), before.entries(owner, id) + added)
     }
 }
+
+// Whether the only change is to the draft's step with that number.
+pub spec fn State.changes_only_step(
+  self,
+  before: State,
+  owner: Text,
+  id: Text,
+  number: Int,
+) -> Bool {
+  identical(self, State { ..before, steps: @steps }) and every key: (Text, Text, Int) {
+    (key.0 == owner and key.1 == id and key.2 == number)
+      or identical(@steps.row(key), before.steps.row(key))
+  }
+}

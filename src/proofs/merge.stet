@@ -8,20 +8,12 @@ pub proof fn order_changes_no_view(a: Model, b: Model, steps: [Step]) {
   if not steps.is_empty() { order_changes_no_view(a, b, steps[..steps.size - 1]) }
 }
 
-pub proof fn order_changes_no_step(a: Model, b: Model, steps: [Step], at: Int) {
+pub proof fn order_changes_no_truth(a: Model, b: Model, step: Step) {
   require a == b
-  claim step_holds(a, steps, at) == step_holds(b, steps, at)
+  claim is_true_of(a, step) == is_true_of(b, step)
 
-  if steps.get(at) is some(step) {
-    order_changes_no_view(a, b, steps[..at])
-    if step is :asked(asked) {
-      questions.order_changes_no_answer(
-        after_steps(a, steps[..at]),
-        after_steps(b, steps[..at]),
-        asked.question,
-        asked.answer,
-      )
-    }
+  if step is :asked(asked) {
+    questions.order_changes_no_answer(a, b, asked.question, asked.answer)
   }
 }
 
@@ -31,7 +23,8 @@ pub proof fn order_changes_no_verdict(a: Model, b: Model, steps: [Step]) {
   claim every at in 0..steps.size { step_holds(a, steps, at) == step_holds(b, steps, at) }
 
   prove every at in 0..steps.size { step_holds(a, steps, at) == step_holds(b, steps, at) } by {
-    order_changes_no_step(a, b, steps, at)
+    order_changes_no_view(a, b, steps[..at])
+    order_changes_no_truth(after_steps(a, steps[..at]), after_steps(b, steps[..at]), steps[at])
   }
 
   order_changes_no_view(a, b, steps)
