@@ -3,7 +3,7 @@ import error
 import json { Json }
 import server/http { Request, Response, Staff }
 import server/verbs { Verbs }
-import ./accounts { Operator }
+import ./accounts { Operator, Role }
 import ./history { Change, Diff, Revision }
 import ./plan { Host, Machine, Name, Plan, Rule }
 import ./replies
@@ -86,6 +86,9 @@ fn administer(
   change_for: pure fn(Plan) -> Change fails error.Error,
 ) -> Response {
   database.write(request, caller, (state, tx) => {
+    // `Staff` has checked this already, but only a test inside the change is known to its proof.
+    if tx.role < Role.administrator.rank { fail error.forbidden() }
+
     change = change_for(state.plan())
     if state.administer(change, accounts.author(tx), tx.now) is some(violation) {
       return replies.unsafe_plan(violation)

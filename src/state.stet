@@ -182,7 +182,7 @@ pub State is saved_state.Stored {
     State { hosts, machines, rules, revisions, drafts, steps } = after
 
     me = tx.user_id
-    tx.guard_rule(
+    kept_private = tx.keeps_rule(
       "only its operator changes a draft",
       drafts.all_changes(
         before.drafts,
@@ -193,8 +193,9 @@ pub State is saved_state.Stored {
           ((owner, _, _), _, row) => owner == me and (row?.owner else me) == me,
         ),
     )
+    proved require kept_private
 
-    tx.guard_rule(
+    kept_edits = tx.keeps_rule(
       "a draft keeps its edits for as long as it exists",
       steps.all_changes(before.steps, ((owner, id, _), was, now) => {
         not drafts.has((owner, id))
@@ -202,12 +203,14 @@ pub State is saved_state.Stored {
           or edit_in(was, tx) == edit_in(now, tx)
       }),
     )
+    proved require kept_edits
 
     keeps_limits = is_unchanged(hosts, before.hosts) and is_unchanged(rules, before.rules)
-    tx.guard_rule(
+    kept_limits = tx.keeps_rule(
       "only an administrator changes a host or a rule",
       keeps_limits or tx.role >= Role.administrator.rank,
     )
+    proved require kept_limits
 
     kept_history =
       tx.keeps_rule("the history is fixed", revisions.all_old_rows(before.revisions, _ => false))
@@ -226,6 +229,7 @@ pub State is saved_state.Stored {
     if not tx.skips_proof {
       proved require after.keeps_snapshots_of(before)
       proved require if is_safe(before.model()) { is_safe(after.model()) }
+      proved require if before.is_numbered() { after.is_numbered() }
     }
 
     // A request may break these, so they have messages, and get 409.
