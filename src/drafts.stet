@@ -111,7 +111,10 @@ pub fn submit(edit state: State, tx: Tx, id: Str, by: Str) -> (Refusal, Loaded)?
   claim succeeds == ((old state).draft(tx.user_id, id) is not none)
   claim if succeeds { (result is none) == merge.may_merge(plan, steps) }
   claim if succeeds and result is none {
-    state.model() == merge.after_steps(plan, steps) and state.has_no_draft(tx.user_id, id)
+    state.is_merge_into(old state, tx.user_id)
+      and state.revisions.row(state.version()) is some(made)
+      and made.draft == Text(id)
+      and made.by == by
   } else {
     // A refused draft keeps all of its edits, and everything else.
     identical(state, old state)

@@ -106,6 +106,10 @@ pub fn State.commit(edit self, take revision: Revision) {
     )
   }
 
+  claim if every change in revision.changes { change is not :machine(_) } {
+    identical(@machines, old @machines)
+  }
+
   claim if every change in revision.changes { change is :machine(_) } {
     identical(@hosts, old @hosts) and identical(@rules, old @rules)
   }
@@ -134,6 +138,14 @@ pub fn State.merge(edit self, steps: [Step], by: Str, at: Moment, draft: Str) ->
     @model() == merge.after_steps((old self).model(), steps) and is_safe(@model())
   }
 
+  claim if result is none {
+    @version() == (old self).version() + 1
+      and @revisions.row(@version()) is some(made)
+      and made.by == by
+      and made.at == at
+      and made.draft == Text(draft)
+  }
+
   claim identical(@hosts, old @hosts) and identical(@rules, old @rules)
   claim @keeps_snapshots_of(old self)
 
@@ -153,6 +165,7 @@ pub fn State.merge(edit self, steps: [Step], by: Str, at: Moment, draft: Str) ->
 pub fn State.administer(edit self, change: Change, by: Str, at: Moment) -> Violation? {
   proved require change is not :machine(_) and history.starts_from(@model(), change)
   claim @keeps_snapshots_of(old self)
+  claim identical(@machines, old @machines)
   claim (result is none) == is_safe(history.with_change((old self).model(), change))
   claim if result is not none { identical(self, old self) }
   claim if result is none {
@@ -227,6 +240,7 @@ pub State is saved_state.Stored {
 
     // The rest are only proved. The `if` leaves out the tests that break a rule on purpose.
     if not tx.skips_proof {
+      proved require identical(machines, before.machines) or after.is_merge_into(before, tx.user_id)
       proved require after.keeps_snapshots_of(before)
       proved require if is_safe(before.model()) { is_safe(after.model()) }
       proved require if before.is_numbered() { after.is_numbered() }

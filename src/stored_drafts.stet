@@ -140,3 +140,15 @@ pub spec fn State.changes_only_step(
       or identical(@steps.row(key), before.steps.row(key))
   }
 }
+
+// Whether the latest version is the merge of one of the operator's drafts: all of its answers held,
+// the plan is as its edits left it, and the draft is gone.
+pub spec fn State.is_merge_into(self, before: State, owner: Text) -> Bool {
+  id = @revisions.row(@version())?.draft else return false
+  steps = steps_in(before.entries(owner, id))
+  @version() == before.version() + 1
+    and before.draft(owner, id) is not none
+    and merge.may_merge(before.model(), steps)
+    and @model() == merge.after_steps(before.model(), steps)
+    and @has_no_draft(owner, id)
+}
