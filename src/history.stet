@@ -61,6 +61,21 @@ pub spec fn follow_from(plan: Model, changes: [Change]) -> Bool {
   follow_from(plan, earlier) and starts_from(with_changes(plan, earlier), last)
 }
 
+// Whether the change's `after` is what the plan has.
+pub spec fn ends_at(plan: Model, change: Change) -> Bool {
+  match change {
+    :host(diff) => plan.hosts.get(diff.name) == diff.after
+    :machine(diff) => plan.machines.get(diff.name) == diff.after
+    :rule(diff) => plan.rules.get(diff.name) == diff.after
+  }
+}
+
+// Whether each change ends at what the plan was before those after it.
+pub spec fn lead_to(plan: Model, changes: [Change]) -> Bool {
+  last = changes.last() else return true
+  ends_at(plan, last) and lead_to(without_change(plan, last), changes[..changes.size - 1])
+}
+
 // The plan at that version, given the latest one and the revisions by the version that each made.
 pub spec fn snapshot(latest: Model, revisions: SpecMap<Int, Revision>, version: Int) -> Model {
   decreases revisions.size() - version

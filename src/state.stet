@@ -1,4 +1,5 @@
 // The stored data, and the rules that every change to it has to pass.
+part proofs/state
 part stored_drafts
 
 import server/private_rows { Private }
@@ -35,7 +36,10 @@ pub State is store.Tables
 
 pub fn State.new() -> State { State {} }
 
-pub proof fn new_state_is_safe() { claim is_safe(State {}.model()) }
+// `State.rules` proves that every change keeps each of these.
+pub proof fn new_state_is_valid() {
+  claim is_safe(State {}.model()) and State {}.is_numbered() and State {}.has_true_history()
+}
 
 pub const database = saved_state.Database<State>.new()
 
@@ -72,6 +76,18 @@ pub spec fn State.keeps_snapshots_of(self, before: State) -> Bool {
     and every version in 0..=before.version() { @snapshot(version) == before.snapshot(version) }
 }
 
+// Whether each version has its revision, and that says what it made of the plan.
+pub spec fn State.has_true_history(self) -> Bool {
+  opaque
+  every version in 1..=@version() { @has_true_revision(version) }
+}
+
+pub spec fn State.has_true_revision(self, version: Int) -> Bool {
+  number = Int.of(version) else return false
+  revision = @revisions.row(number) else return false
+  history.lead_to(@snapshot(version), revision.changes)
+}
+
 pub fn State.plan_at(self, version: Int) -> Plan {
   claim result.model() == @snapshot(version)
 
@@ -93,17 +109,9 @@ pub fn State.commit(edit self, take revision: Revision) {
   claim @model() == history.with_changes((old self).model(), revision.changes)
   claim @version() == (old self).version() + 1
     and identical(@revisions.row(@version()), some(revision))
-  claim every version in 0..=(old self).version() {
-    @snapshot(version) == (old self).snapshot(version)
-  } by {
-    history.revision_keeps_snapshot(
-      (old self).model(),
-      (old @revisions).contents(),
-      @model(),
-      @revisions.contents(),
-      revision.changes,
-      version,
-    )
+  claim @keeps_snapshots_of(old self)
+      and if (old self).has_true_history() { @has_true_history() } by {
+    revision_keeps_history(old self, self, revision.changes)
   }
 
   claim if every change in revision.changes { change is not :machine(_) } {
@@ -148,6 +156,7 @@ pub fn State.merge(edit self, steps: [Step], by: Str, at: Moment, draft: Str) ->
 
   claim identical(@hosts, old @hosts) and identical(@rules, old @rules)
   claim @keeps_snapshots_of(old self)
+  claim if (old self).has_true_history() { @has_true_history() }
 
   plan = @plan()
   proof merge.order_changes_no_verdict(@model(), plan.model(), steps)
@@ -165,6 +174,7 @@ pub fn State.merge(edit self, steps: [Step], by: Str, at: Moment, draft: Str) ->
 pub fn State.administer(edit self, change: Change, by: Str, at: Moment) -> Violation? {
   proved require change is not :machine(_) and history.starts_from(@model(), change)
   claim @keeps_snapshots_of(old self)
+  claim if (old self).has_true_history() { @has_true_history() }
   claim identical(@machines, old @machines)
   claim (result is none) == is_safe(history.with_change((old self).model(), change))
   claim if result is not none { identical(self, old self) }
@@ -243,6 +253,7 @@ pub State is saved_state.Stored {
       proved require identical(machines, before.machines) or after.is_merge_into(before, tx.user_id)
       proved require after.keeps_snapshots_of(before)
       proved require if is_safe(before.model()) { is_safe(after.model()) }
+      proved require if before.has_true_history() { after.has_true_history() }
       proved require if before.is_numbered() { after.is_numbered() }
     }
 

@@ -103,8 +103,6 @@ pub spec fn State.is_numbered(self) -> Bool {
   }
 }
 
-pub proof fn new_state_is_numbered() { claim State {}.is_numbered() }
-
 // Whether the only change is that the draft has gained these steps, at its end.
 pub spec fn State.appends(
   self,

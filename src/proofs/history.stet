@@ -12,6 +12,7 @@ pub proof fn order_changes_no_result(a: Model, b: Model, changes: [Change]) {
 pub proof fn order_changes_no_undoing(a: Model, b: Model, changes: [Change]) {
   require a == b
   claim without_changes(a, changes) == without_changes(b, changes)
+  claim lead_to(a, changes) == lead_to(b, changes)
 
   if changes.last() is some(last) {
     order_changes_no_undoing(
@@ -22,9 +23,9 @@ pub proof fn order_changes_no_undoing(a: Model, b: Model, changes: [Change]) {
   }
 }
 
-proof fn undoing_restores(before: Model, after: Model, changes: [Change]) {
+pub proof fn undoing_restores(before: Model, after: Model, changes: [Change]) {
   require follow_from(before, changes), after == with_changes(before, changes)
-  claim without_changes(after, changes) == before
+  claim without_changes(after, changes) == before and lead_to(after, changes)
 
   if changes.last() is some(last) {
     undoing_restores(before, without_change(after, last), changes[..changes.size - 1])
