@@ -25,7 +25,7 @@ fn blamed(question_json: Str, changes: [Change], earlier: [Step] = []) -> Int? {
   asked = Asked { question, answer: questions.answer(view, question) }
 
   for change in changes { history.apply(edit plan, change) }
-  var trace = Trace(plan, earlier, asked)
+  var trace = try start(plan, earlier, asked)
   for at in reverse 0..changes.size {
     if not trace.undo([changes[at]]).is_empty() and trace.is_old_answer_right() { return at }
   }

@@ -7,7 +7,7 @@ part proofs/merge
 
 import ./edits { Edited }
 import ./history { Change }
-import ./plan { Model, Plan }
+import ./plan { Machine, Model, Plan }
 import ./questions { Answer, OfMachine, Question, is_true }
 import ./safety { Violation, is_safe }
 
@@ -70,6 +70,17 @@ pub spec fn after_step(view: Model, step: Step) -> Model {
   after = edited.action.applied_to(view.machines.get(edited.name))
   machine = after else return Model { ..view, machines: view.machines.without(edited.name) }
   Model { ..view, machines: view.machines.with_entry(edited.name, machine) }
+}
+
+// What the steps' edits make of one machine.
+pub spec fn machine_after(steps: [Step], name: Text, start: Machine?) -> Machine? {
+  last = steps.last() else return start
+  machine = machine_after(steps[..steps.size - 1], name, start)
+  if last is :edited(edited) and edited.name == name {
+    edited.action.applied_to(machine)
+  } else {
+    machine
+  }
 }
 
 spec fn touches(steps: [Step], machine: Text) -> Bool {

@@ -65,20 +65,29 @@ pub proof fn order_changes_no_load(a: Model, b: Model) {
   claim every host: Text {
     a.memory_on(host) == b.memory_on(host) and a.cpus_on(host) == b.cpus_on(host)
   } by {
-    order_changes_no_sum(a.machines, b.machines, host)
+    same_machines_same_load(a, b, host)
   }
 }
 
-proof fn order_changes_no_sum(a: SpecMap<Text, Machine>, b: SpecMap<Text, Machine>, host: Text) {
-  require a == b
-  decreases a.size()
-  claim memory_in(a.entry_list(), host) == memory_in(b.entry_list(), host)
-  claim cpus_in(a.entry_list(), host) == cpus_in(b.entry_list(), host)
+pub spec fn if_on(host: Text, machine: Machine?) -> Machine? {
+  if machine?.host == host { machine } else { none }
+}
 
-  if a.entry_list().first() is some(first) {
-    order_changes_no_sum(a.without(first.key), b.without(first.key), host)
-  } else {
-    prove if b.entry_list().first() is some(first) { b.get(first.key) is not none }
+// A host's load only depends on its own machines.
+pub proof fn same_machines_same_load(a: Model, b: Model, host: Text) {
+  require every name: Text {
+    if_on(host, a.machines.get(name)) == if_on(host, b.machines.get(name))
+  }
+
+  decreases a.machines.size() + b.machines.size()
+  claim a.memory_on(host) == b.memory_on(host) and a.cpus_on(host) == b.cpus_on(host)
+
+  if (a.machines.entry_list().first() else b.machines.entry_list().first()) is some(first) {
+    same_machines_same_load(
+      Model { ..a, machines: a.machines.without(first.key) },
+      Model { ..b, machines: b.machines.without(first.key) },
+      host,
+    )
   }
 }
 

@@ -35,6 +35,19 @@ pub spec fn is_true(plan: Model, question: Question, given: Answer) -> Bool {
   }
 }
 
+// Whether the answer is right to list that name, or to leave it out. An answer that isn't a list is
+// right about every name or about none.
+pub spec fn is_right_about(plan: Model, question: Question, given: Answer, name: Text) -> Bool {
+  match question {
+    :hosts_with_room(room) =>
+      given is :names(names) and names.has(name) == has_room(plan, name, room)
+    :machines_on(of) => given is :names(names) and names.has(name) == is_on(plan, name, of.host)
+    :separated_from(of) =>
+      given is :names(names) and names.has(name) == are_separated(plan.rules, of.machine, name)
+    :host(_) | :machine(_) => is_true(plan, question, given)
+  }
+}
+
 spec fn has_room(plan: Model, name: Text, room: Room) -> Bool {
   plan.hosts.get(name) is some(host)
     and (room.rack is none or room.rack == host.rack)

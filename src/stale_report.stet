@@ -27,7 +27,7 @@ pub fn reply(state: State, loaded: Loaded, positions: [Int]) -> Response {
   explanations = positions.first_items(max_explained).map(at => {
     (number, entry) = loaded.entries[at]
     asked = entry.step.relied_on()
-    var trace = Trace(plan, steps[..at], asked)
+    var trace = causes.start(plan, steps[..at], asked) else panic("only a stale answer is traced")
     cause = find_cause(state, edit trace, entry.version, loaded.draft.opened_at)
     Explanation {
       step: number,

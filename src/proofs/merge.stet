@@ -30,3 +30,12 @@ pub proof fn order_changes_no_verdict(a: Model, b: Model, steps: [Step]) {
   order_changes_no_view(a, b, steps)
   safety.order_changes_no_safety(after_steps(a, steps), after_steps(b, steps))
 }
+
+pub proof fn edits_machines_apart(plan: Model, steps: [Step]) {
+  claim every name: Text {
+    after_steps(plan, steps).machines.get(name)
+      == machine_after(steps, name, plan.machines.get(name))
+  }
+
+  if not steps.is_empty() { edits_machines_apart(plan, steps[..steps.size - 1]) }
+}
