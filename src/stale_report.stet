@@ -4,7 +4,9 @@ import server/http { Response }
 import ./causes { Trace }
 import ./drafts { Loaded }
 import ./history { Revision }
-import ./questions { Answer, Question }
+import ./merge { Asked, Step }
+import ./plan { Plan }
+import ./questions { Answer, Question, is_right_about, is_true }
 import ./replies { RevisionReply }
 import ./state { Entry, State }
 
@@ -26,16 +28,8 @@ pub fn reply(state: State, loaded: Loaded, positions: [Int]) -> Response {
   (plan, steps) = (state.plan(), loaded.steps())
   explanations = positions.first_items(max_explained).map(at => {
     (number, entry) = loaded.entries[at]
-    asked = entry.step.relied_on()
-    var trace = causes.start(plan, steps[..at], asked) else panic("only a stale answer is traced")
-    cause = find_cause(state, edit trace, entry.version, loaded.draft.opened_at)
-    Explanation {
-      step: number,
-      question: asked.question,
-      was: asked.answer,
-      now: trace.answer_now,
-      cause,
-    }
+    explain(state, plan, steps[..at], number, entry, loaded.draft.opened_at)
+      else panic("an answer is only stale because of a change")
   })
 
   first = explanations[0]
@@ -49,6 +43,81 @@ pub fn reply(state: State, loaded: Loaded, positions: [Int]) -> Response {
   }))
 }
 
+// Whether the answer is right about that name at that version, once the earlier steps are taken.
+spec fn is_right_at(state: State, version: Int, earlier: [Step], asked: Asked, name: Text) -> Bool {
+  view = merge.after_steps(state.snapshot(version), earlier)
+  is_right_about(view, asked.question, asked.answer, name)
+}
+
+// Whether the answer was right about that name just before the cause, and has been wrong ever
+// since.
+spec fn went_wrong_at(state: State, cause: Int, earlier: [Step], asked: Asked, name: Text) -> Bool {
+  is_right_at(state, cause - 1, earlier, asked, name) and every version in cause..=state.version() {
+    not is_right_at(state, version, earlier, asked, name)
+  }
+}
+
+// Whether it says who really made that version, and when, and lists only changes that they made.
+spec fn is_from_history(state: State, cause: RevisionReply) -> Bool {
+  state.revisions.row(cause.version) is some(made)
+    and cause.by == made.by
+    and cause.at == made.at
+    and cause.draft == made.draft
+    and not cause.changes.is_empty()
+    and every change in cause.changes { made.changes.has(change) }
+}
+
+// `earlier` has the draft's steps before this one.
+fn explain(
+  state: State,
+  plan: Plan,
+  earlier: [Step],
+  number: Int,
+  entry: Entry,
+  opened_at: Moment,
+) -> Explanation? {
+  proved require plan.model() == state.model()
+  spec asked = entry.step.relied_on()
+  spec now = merge.after_steps(state.model(), earlier)
+  claim if result is some(it) {
+    it.step == number
+      and it.question == asked.question
+      and it.was == asked.answer
+      and is_true(now, it.question, it.now)
+      and is_from_history(state, it.cause)
+  }
+
+  // An answer that was true of its snapshot, and is stale, always has a cause.
+  claim if state.has_true_history()
+      and 0 <= entry.version
+      and merge.is_true_of(merge.after_steps(state.snapshot(entry.version), earlier), entry.step)
+      and not merge.is_true_of(now, entry.step) {
+    result is some(it)
+      and it.cause.version > entry.version
+      and any name: Text { went_wrong_at(state, it.cause.version, earlier, asked, name) }
+  }
+
+  relied_on = entry.step.relied_on()
+  proof merge.order_changes_no_view(plan.model(), state.model(), earlier)
+  proof merge.order_changes_no_truth(merge.after_steps(plan.model(), earlier), now, entry.step)
+  var trace = try causes.start(plan, earlier, relied_on)
+  proof causes.part_settles_it(trace, plan.model(), earlier)
+  proof questions.order_changes_no_answer(
+    merge.after_steps(plan.model(), earlier),
+    now,
+    asked.question,
+    trace.answer_now,
+  )
+  cause = try find_cause(state, edit trace, entry.version, opened_at, proof_only(earlier))
+  Explanation {
+    step: number,
+    question: relied_on.question,
+    was: relied_on.answer,
+    now: trace.answer_now,
+    cause,
+  }
+}
+
 // An answer is right at the version that gave it, unless it was saved when an edit set the whole
 // machine, and so missed other people's changes to the draft's own machines. The search then goes
 // further back through just those, as far as when the draft was opened. If undoing them never makes
@@ -58,25 +127,60 @@ fn find_cause(
   edit trace: Trace,
   answered_at: Int,
   opened_at: Moment,
-) -> RevisionReply {
+  earlier: ProofOnly<List<Step>>,
+) -> RevisionReply? {
+  spec asked = (old trace).asked
+  spec name = (old trace).disputed()
+  spec went_wrong = state.has_true_history()
+    and (old trace).has_edits_of(earlier)
+    and (old trace).is_at(state.model())
+    and not (old trace).is_right_of_part()
+    and 0 <= answered_at
+    and is_right_at(state, answered_at, earlier, asked, name)
+  claim trace.is_same_search(old trace)
+  claim if result is some(cause) { is_from_history(state, cause) }
+  claim if went_wrong {
+    result is some(cause)
+      and cause.version > answered_at
+      and went_wrong_at(state, cause.version, earlier, asked, name)
+  }
+
+  proof if went_wrong { causes.part_settles_it(trace, state.model(), earlier) }
   var latest_missed: RevisionReply? = none
-  for row in state.revisions.all().reversed() {
-    revision = row.value()
-    is_before_draft = row.key() <= answered_at and revision.at < opened_at
+  for before in reverse 0..state.version() {
+    invariant trace.is_same_search(old trace)
+    invariant if latest_missed is some(cause) { is_from_history(state, cause) }
+    invariant if went_wrong {
+      before > answered_at
+        and trace.is_at(state.snapshot(before))
+        and not trace.is_right_of_part()
+        and every later in before..=state.version() {
+          not is_right_at(state, later, earlier, asked, name)
+        }
+    }
+
+    version = before + 1
+    prove if went_wrong { state.has_true_revision(version) }
+    revision = try state.revisions.get(version)
+    is_before_draft = version <= answered_at and revision.at < opened_at
     if is_before_draft and latest_missed is not none { break }
-    changes = if row.key() > answered_at {
+    changes = if version > answered_at {
       trace.undo(revision.changes)
     } else {
       trace.undo(revision.changes.filter(change => trace.is_to_own_machine(change)))
     }
 
+    proof if went_wrong {
+      causes.part_settles_it(trace, state.snapshot(before), earlier)
+    }
+
     if changes.is_empty() { continue }
-    cause = replies.revision(row.key(), Revision { ..revision, changes })
+    cause = replies.revision(version, Revision { ..revision, changes })
     if trace.is_old_answer_right() { return cause }
     if latest_missed is none and changes.any(change => trace.is_to_own_machine(change)) {
       latest_missed = cause
     }
   }
 
-  latest_missed else panic("an answer is only stale because of a change")
+  latest_missed
 }
