@@ -8,7 +8,10 @@ import ./edits { Edit, Mistake }
 import ./merge { Asked, Refusal, Step }
 import ./plan { Machine, Model, Plan }
 import ./questions { Question, is_true }
-import ./state { Draft, Entry, State, entries_are, steps_in }
+import ./state {
+  Draft, Entry, State, entries_are, steps_in, other_drafts_stay_true, appending_keeps_drafts_true,
+  recheck_keeps_drafts_true, withdrawal_keeps_drafts_true,
+}
 
 const max_drafts = 20      // for each operator
 const max_questions = 200  // in each draft
@@ -85,6 +88,11 @@ pub fn open(edit state: State, tx: Tx, id: Str) -> Loaded {
     state.is_numbered() and if succeeds { result.is_stored(state, tx.user_id) }
   }
 
+  claim if (old state).has_true_drafts() { state.has_true_drafts() } by {
+    other_drafts_stay_true(old state, state, tx.user_id, id)
+    entries_are(state, tx.user_id, id, (old state).entries(tx.user_id, id))
+  }
+
   if state.drafts.count_under(tx.user_id) >= max_drafts {
     fail error.conflict("An operator may have {max_drafts} drafts.", code: "too_many_drafts")
   }
@@ -98,6 +106,10 @@ pub fn discard(edit state: State, tx: Tx, id: Str) {
   claim succeeds == ((old state).draft(tx.user_id, id) is not none)
   claim if succeeds { state.has_no_draft(tx.user_id, id) }
   claim state.changes_only_draft(old state, tx.user_id, id)
+  claim if (old state).has_true_drafts() { state.has_true_drafts() } by {
+    other_drafts_stay_true(old state, state, tx.user_id, id)
+    if succeeds { entries_are(state, tx.user_id, id, []) }
+  }
 
   _ = access.writer_for(tx).draft(state, id)
   state.drafts.remove((tx.user_id, id))
@@ -127,6 +139,7 @@ pub fn submit(edit state: State, tx: Tx, id: Str, by: Str) -> (Refusal, Loaded)?
   }
 
   claim state.keeps_other_drafts(old state, tx.user_id, id)
+  claim if (old state).has_true_drafts() { state.has_true_drafts() }
 
   loaded = load(state, access.writer_for(tx), id)
   if state.merge(loaded.steps(), by, tx.now, id) is some(refusal) { return (refusal, loaded) }
@@ -150,6 +163,12 @@ pub fn ask(edit state: State, tx: Tx, id: Str, question: Question) -> (Int, Entr
         question,
         asked.answer,
       )
+  }
+
+  claim if (old state).has_true_drafts() { state.has_true_drafts() } by {
+    if succeeds {
+      appending_keeps_drafts_true(old state, state, tx.user_id, id, [result])
+    }
   }
 
   loaded = load(state, access.writer_for(tx), id)
@@ -191,6 +210,10 @@ pub fn make_edits(edit state: State, tx: Tx, id: Str, wanted: [Edit]) -> List<(I
     every at, (_, entry) in result {
       records(entry.step, wanted[at], (old state).view(entry.version, earlier + result[..at]))
     }
+  }
+
+  claim if succeeds and (old state).has_true_drafts() { state.has_true_drafts() } by {
+    appending_keeps_drafts_true(old state, state, tx.user_id, id, result)
   }
 
   loaded = load(state, access.writer_for(tx), id)
@@ -236,6 +259,11 @@ pub fn refresh(edit state: State, tx: Tx, id: Str) {
     state.draft(tx.user_id, id) == Draft { ..was, version: state.version() }
   }
 
+  claim if (old state).has_true_drafts() { state.has_true_drafts() } by {
+    other_drafts_stay_true(old state, state, tx.user_id, id)
+    entries_are(state, tx.user_id, id, (old state).entries(tx.user_id, id))
+  }
+
   draft = Draft { ..access.writer_for(tx).draft(state, id), version: state.version() }
   state.drafts.put((tx.user_id, id), Private(tx.user_id, draft))
 }
@@ -265,6 +293,8 @@ pub fn recheck(edit state: State, tx: Tx, id: Str, number: Int) -> Entry {
     }
   }
 
+  claim if (old state).has_true_drafts() { state.has_true_drafts() }
+
   loaded = load(state, access.writer_for(tx), id)
   at = loaded.position(number)
   earlier = loaded.entries[at].1.step
@@ -279,6 +309,7 @@ pub fn recheck(edit state: State, tx: Tx, id: Str, number: Int) -> Entry {
 
   entry = Entry { version: loaded.draft.version, step }
   state.steps.put((tx.user_id, id, number), Private(tx.user_id, entry))
+  proof recheck_keeps_drafts_true(old state, state, tx.user_id, id, at, entry)
   entry
 }
 
@@ -294,12 +325,16 @@ pub fn withdraw(edit state: State, tx: Tx, id: Str, number: Int) {
     identical(state, old state)
   }
 
+  claim if (old state).has_true_drafts() { state.has_true_drafts() }
+
   loaded = load(state, access.writer_for(tx), id)
-  if loaded.entries[loaded.position(number)].1.step is :edited(_) {
+  at = loaded.position(number)
+  if loaded.entries[at].1.step is :edited(_) {
     fail error.conflict("An edit can only be undone by another edit.", code: "not_a_question")
   }
 
   state.steps.remove((tx.user_id, id, number))
+  proof withdrawal_keeps_drafts_true(old state, state, tx.user_id, id, at)
 }
 
 fn append(edit state: State, tx: Tx, id: Str, take step: Step) -> (Int, Entry) {

@@ -38,7 +38,7 @@ pub fn State.new() -> State { State {} }
 
 // `State.rules` proves that every change keeps each of these.
 pub proof fn new_state_is_valid() {
-  claim is_safe(State {}.model()) and State {}.is_numbered() and State {}.has_true_history()
+  claim is_safe(State {}.model()) and State {}.has_true_history() and State {}.has_true_drafts()
 }
 
 pub const database = saved_state.Database<State>.new()
@@ -114,6 +114,11 @@ pub fn State.commit(edit self, take revision: Revision) {
     revision_keeps_history(old self, self, revision.changes)
   }
 
+  claim if (old self).has_true_drafts() { @has_true_drafts() } by {
+    revision_keeps_history(old self, self, revision.changes)
+    revision_keeps_drafts_true(old self, self)
+  }
+
   claim if every change in revision.changes { change is not :machine(_) } {
     identical(@machines, old @machines)
   }
@@ -157,6 +162,7 @@ pub fn State.merge(edit self, steps: [Step], by: Str, at: Moment, draft: Str) ->
   claim identical(@hosts, old @hosts) and identical(@rules, old @rules)
   claim @keeps_snapshots_of(old self)
   claim if (old self).has_true_history() { @has_true_history() }
+  claim if (old self).has_true_drafts() { @has_true_drafts() }
 
   plan = @plan()
   proof merge.order_changes_no_verdict(@model(), plan.model(), steps)
@@ -175,6 +181,7 @@ pub fn State.administer(edit self, change: Change, by: Str, at: Moment) -> Viola
   proved require change is not :machine(_) and history.starts_from(@model(), change)
   claim @keeps_snapshots_of(old self)
   claim if (old self).has_true_history() { @has_true_history() }
+  claim if (old self).has_true_drafts() { @has_true_drafts() }
   claim identical(@machines, old @machines)
   claim (result is none) == is_safe(history.with_change((old self).model(), change))
   claim if result is not none { identical(self, old self) }
@@ -254,6 +261,7 @@ pub State is saved_state.Stored {
       proved require after.keeps_snapshots_of(before)
       proved require if is_safe(before.model()) { is_safe(after.model()) }
       proved require if before.has_true_history() { after.has_true_history() }
+      proved require if before.has_true_drafts() { after.has_true_drafts() }
       proved require if before.is_numbered() { after.is_numbered() }
     }
 

@@ -150,3 +150,20 @@ pub spec fn State.is_merge_into(self, before: State, owner: Text) -> Bool {
     and @model() == merge.after_steps(before.model(), steps)
     and @has_no_draft(owner, id)
 }
+
+// Whether each of the draft's answers is true of the snapshot that gave it, with the edits that
+// come before it.
+pub spec fn State.has_true_draft(self, owner: Text, id: Text) -> Bool {
+  entries = @entries(owner, id)
+  (if @draft(owner, id) is some(draft) { 0 <= draft.version <= @version() })
+    and every at in 0..entries.size { @is_true_entry(entries[..at], entries[at].1) }
+}
+
+pub spec fn State.is_true_entry(self, earlier: [(Int, Entry)], entry: Entry) -> Bool {
+  0 <= entry.version <= @version() and merge.is_true_of(@view(entry.version, earlier), entry.step)
+}
+
+pub spec fn State.has_true_drafts(self) -> Bool {
+  opaque
+  @is_numbered() and every key: (Text, Text) { @has_true_draft(key.0, key.1) }
+}

@@ -39,3 +39,19 @@ pub proof fn edits_machines_apart(plan: Model, steps: [Step]) {
 
   if not steps.is_empty() { edits_machines_apart(plan, steps[..steps.size - 1]) }
 }
+
+pub proof fn answers_change_no_view(plan: Model, a: [Step], b: [Step]) {
+  require a.size == b.size, every at in 0..a.size { is_same_request(b[at], a[at]) }
+  claim identical(after_steps(plan, a), after_steps(plan, b))
+
+  if not a.is_empty() {
+    answers_change_no_view(plan, a[..a.size - 1], b[..b.size - 1])
+  }
+}
+
+pub proof fn question_changes_no_view(plan: Model, steps: [Step], at: Size) {
+  require at < steps.size, steps[at] is :asked(_)
+  claim identical(after_steps(plan, steps[..at] + steps[at + 1..]), after_steps(plan, steps))
+
+  if at < steps.size - 1 { question_changes_no_view(plan, steps[..steps.size - 1], at) }
+}
