@@ -116,9 +116,12 @@ pub spec fn may_merge(plan: Model, steps: [Step]) -> Bool {
 
 // Whether the refusal lists each step whose answer has changed, and no other.
 pub spec fn names_stale_steps(refused: Refusal?, plan: Model, steps: [Step]) -> Bool {
-  every at in 0..steps.size {
+  (every at in 0..steps.size {
     (refused is some(:stale(positions)) and positions.has(at)) == not step_holds(plan, steps, at)
-  }
+  })
+    and if refused is some(:stale(positions)) {
+      not positions.is_empty() and every at in positions { 0 <= at < steps.size }
+    }
 }
 
 pub fn refusal(plan: Plan, steps: [Step]) -> Refusal? {

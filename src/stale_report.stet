@@ -1,4 +1,6 @@
 // The reply that tells an operator which of their answers changed, and why.
+part true_causes
+
 import json { Json }
 import server/http { Response }
 import ./causes { Trace }
@@ -8,7 +10,7 @@ import ./merge { Asked, Step }
 import ./plan { Plan }
 import ./questions { Answer, Question, is_right_about, is_true }
 import ./replies { RevisionReply }
-import ./state { Entry, State }
+import ./state { Entry, State, steps_in }
 
 // Tracing reads the history, and an answer can be long, so later steps are only listed by number.
 const max_explained = 20
@@ -25,12 +27,14 @@ data StaleReply is Json {
 
 // `positions` are those of the stale steps, among the draft's entries.
 pub fn reply(state: State, loaded: Loaded, positions: [Int]) -> Response {
-  (plan, steps) = (state.plan(), loaded.steps())
-  explanations = positions.first_items(max_explained).map(at => {
-    (number, entry) = loaded.entries[at]
-    explain(state, plan, steps[..at], number, entry, loaded.draft.opened_at)
-      else panic("an answer is only stale because of a change")
-  })
+  // So neither the search nor `explanations[0]` can panic, in a store that this release began.
+  proved require not positions.is_empty()
+  proved require if state.has_true_history() and state.has_true_drafts() {
+    are_stale(state, loaded, positions)
+  }
+
+  explanations = explain_all(state, loaded, positions.first_items(max_explained))
+    else panic("every stale step has a cause, as `explain_all` claims")
 
   first = explanations[0]
   message = "The answer at step {first.step} was changed by {first.cause.by}, in version {first.cause.version}."
@@ -43,28 +47,27 @@ pub fn reply(state: State, loaded: Loaded, positions: [Int]) -> Response {
   }))
 }
 
-// Whether the answer is right about that name at that version, once the earlier steps are taken.
-spec fn is_right_at(state: State, version: Int, earlier: [Step], asked: Asked, name: Text) -> Bool {
-  view = merge.after_steps(state.snapshot(version), earlier)
-  is_right_about(view, asked.question, asked.answer, name)
-}
-
-// Whether the answer was right about that name just before the cause, and has been wrong ever
-// since.
-spec fn went_wrong_at(state: State, cause: Int, earlier: [Step], asked: Asked, name: Text) -> Bool {
-  is_right_at(state, cause - 1, earlier, asked, name) and every version in cause..=state.version() {
-    not is_right_at(state, version, earlier, asked, name)
+fn explain_all(state: State, loaded: Loaded, positions: [Int]) -> List<Explanation>? {
+  claim if are_stale(state, loaded, positions) {
+    result is some(all)
+      and all.size == positions.size
+      and every i, it in all { explains(state, loaded, positions[i], it) }
   }
-}
 
-// Whether it says who really made that version, and when, and lists only changes that they made.
-spec fn is_from_history(state: State, cause: RevisionReply) -> Bool {
-  state.revisions.row(cause.version) is some(made)
-    and cause.by == made.by
-    and cause.at == made.at
-    and cause.draft == made.draft
-    and not cause.changes.is_empty()
-    and every change in cause.changes { made.changes.has(change) }
+  (plan, steps) = (state.plan(), loaded.steps())
+  var all = List<Explanation>()
+  for done, at in positions {
+    invariant all.size == done
+    invariant if are_stale(state, loaded, positions) {
+      every i, it in all { explains(state, loaded, positions[i], it) }
+    }
+
+    (number, entry) = loaded.entries[at]
+    prove identical(steps[..at], steps_in(loaded.entries[..at]))
+    all.push(try explain(state, plan, steps[..at], number, entry, loaded.draft.opened_at))
+  }
+
+  all
 }
 
 // `earlier` has the draft's steps before this one.
@@ -77,14 +80,9 @@ fn explain(
   opened_at: Moment,
 ) -> Explanation? {
   proved require plan.model() == state.model()
-  spec asked = entry.step.relied_on()
   spec now = merge.after_steps(state.model(), earlier)
   claim if result is some(it) {
-    it.step == number
-      and it.question == asked.question
-      and it.was == asked.answer
-      and is_true(now, it.question, it.now)
-      and is_from_history(state, it.cause)
+    it.step == number and describes(state, earlier, entry.step, it)
   }
 
   // An answer that was true of its snapshot, and is stale, always has a cause.
@@ -92,9 +90,7 @@ fn explain(
       and 0 <= entry.version
       and merge.is_true_of(merge.after_steps(state.snapshot(entry.version), earlier), entry.step)
       and not merge.is_true_of(now, entry.step) {
-    result is some(it)
-      and it.cause.version > entry.version
-      and any name: Text { went_wrong_at(state, it.cause.version, earlier, asked, name) }
+    result is some(it) and is_cause(state, earlier, entry, it.cause.version)
   }
 
   relied_on = entry.step.relied_on()
@@ -105,7 +101,7 @@ fn explain(
   proof questions.order_changes_no_answer(
     merge.after_steps(plan.model(), earlier),
     now,
-    asked.question,
+    relied_on.question,
     trace.answer_now,
   )
   cause = try find_cause(state, edit trace, entry.version, opened_at, proof_only(earlier))
