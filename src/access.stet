@@ -3,7 +3,7 @@ import error
 import server/http
 import server/private_rows { Private, Reader }
 import server/saved_state { Tx }
-import ./state { Draft, Entry, State, entries_are }
+import ./state { Draft, Entry, State, entries_are, ids_are }
 
 pub check Viewer { reader: Reader }
 
@@ -32,6 +32,15 @@ pub fn Viewer.open<T: Copy + Owned>(self, stored: Private<T>) -> T? {
 // Someone else's draft gets 404, as if it didn't exist.
 pub fn Viewer.draft(self, state: State, id: Str) -> Draft {
   error.found(@open(error.found(state.drafts.get((@owner(), id)))))
+}
+
+pub fn Viewer.draft_ids(self, state: State) -> List<Text> {
+  claim identical(result, state.draft_ids(@reader.owner)) by {
+    ids_are(state, @reader.owner, result)
+  }
+
+  keys = state.drafts.all().under(@owner()).keys()
+  keys.map(key => key.1)
 }
 
 // Returns the draft's steps in order, each with its number.

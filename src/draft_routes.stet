@@ -4,11 +4,10 @@ import server/http { Request, Response }
 import server/verbs { Verbs }
 import ./access
 import ./accounts { Operator }
-import ./drafts { Loaded }
+import ./draft_replies
+import ./drafts
 import ./edits { Edit }
 import ./questions { Question }
-import ./replies { StepReply }
-import ./stale_report
 import ./state { database }
 
 pub fn add_routes(edit router: http.Router<Text>) {
@@ -28,100 +27,69 @@ pub fn add_routes(edit router: http.Router<Text>) {
   })
 }
 
-data Summary is Json { id: Text, opened_at: Moment, version: Int }
-data DraftsReply is Json { drafts: List<Summary> }
-
-fn list(operator: Operator, request: Request) -> DraftsReply {
-  database.read(request, state => {
-    viewer = access.viewer_for(operator.caller)
-    summaries = state.drafts.all().under(viewer.owner()).keys().map(((_, id)) => {
-      draft = viewer.draft(state, id)
-      Summary { id, opened_at: draft.opened_at, version: draft.version }
-    })
-
-    DraftsReply { drafts: summaries }
-  })
+fn list(operator: Operator, request: Request) -> draft_replies.DraftsReply {
+  database.read(request, state => draft_replies.list(state, access.viewer_for(operator.caller)))
 }
 
-data DraftReply is Json { id: Text, opened_at: Moment, version: Int, steps: List<StepReply> }
-
-fn draft_reply(loaded: Loaded) -> DraftReply {
-  steps = loaded.entries.map(((number, entry)) => replies.step(number, entry))
-  DraftReply {
-    id: loaded.id,
-    opened_at: loaded.draft.opened_at,
-    version: loaded.draft.version,
-    steps,
-  }
+fn show(operator: Operator, request: Request, id: Str) -> draft_replies.DraftReply {
+  database.read(request, state => draft_replies.show(state, access.viewer_for(operator.caller), id))
 }
 
 fn open(operator: Operator, request: Request) -> Response {
-  database.write(request, operator.caller, (state, tx) => {
-    http.json_of(201, draft_reply(drafts.open(edit state, tx, drafts.new_id(tx.now))))
-  })
-}
-
-fn show(operator: Operator, request: Request, id: Str) -> DraftReply {
-  database.read(
+  database.write(
     request,
-    state => draft_reply(drafts.load(state, access.viewer_for(operator.caller), id)),
+    operator.caller,
+    (state, tx) => draft_replies.open(edit state, tx, drafts.new_id(tx.now)),
   )
 }
 
 fn discard(operator: Operator, request: Request, id: Str) -> Response {
-  database.write(request, operator.caller, (state, tx) => {
-    drafts.discard(edit state, tx, id)
-    http.empty(204)
-  })
+  database.write(request, operator.caller, (state, tx) => draft_replies.discard(edit state, tx, id))
 }
 
 fn ask(operator: Operator, request: Request, id: Str, question: Question) -> Response {
-  database.write(request, operator.caller, (state, tx) => {
-    (number, entry) = drafts.ask(edit state, tx, id, question)
-    http.json_of(201, replies.step(number, entry))
-  })
+  database.write(
+    request,
+    operator.caller,
+    (state, tx) => draft_replies.ask(edit state, tx, id, question),
+  )
 }
 
 data NewEdits is Json { edits: List<Edit> }
-data StepsReply is Json { steps: List<StepReply> }
 
 fn make_edits(operator: Operator, request: Request, id: Str, new: NewEdits) -> Response {
-  database.write(request, operator.caller, (state, tx) => {
-    made = drafts.make_edits(edit state, tx, id, new.edits)
-    http.json_of(201, StepsReply {
-      steps: made.map(((number, entry)) => replies.step(number, entry)),
-    })
-  })
+  database.write(
+    request,
+    operator.caller,
+    (state, tx) => draft_replies.make_edits(edit state, tx, id, new.edits),
+  )
 }
 
-// The check and the merge are one change, so no other merge can come between them. A refusal is a
-// 409, so the store saves nothing.
+// The check and the merge are one change, so no other merge can come between them.
 fn merge_draft(operator: Operator, request: Request, id: Str) -> Response {
-  database.write(request, operator.caller, (state, tx) => {
-    match drafts.submit(edit state, tx, id, accounts.author(tx)) {
-      some((:stale(positions), loaded)) => stale_report.reply(state, loaded, positions)
-      some((:unsafe_plan(violation), _)) => replies.unsafe_plan(violation)
-      none => replies.version(state.version())
-    }
-  })
+  database.write(
+    request,
+    operator.caller,
+    (state, tx) => draft_replies.submit(edit state, tx, id, accounts.author(tx)),
+  )
 }
 
 fn refresh(operator: Operator, request: Request, id: Str) -> Response {
-  database.write(request, operator.caller, (state, tx) => {
-    drafts.refresh(edit state, tx, id)
-    replies.version(state.version())
-  })
+  database.write(request, operator.caller, (state, tx) => draft_replies.refresh(edit state, tx, id))
 }
 
 fn recheck(operator: Operator, request: Request, id: Str, step: Int) -> Response {
-  database.write(request, operator.caller, (state, tx) => {
-    http.json_of(200, replies.step(step, drafts.recheck(edit state, tx, id, step)))
-  })
+  database.write(
+    request,
+    operator.caller,
+    (state, tx) => draft_replies.recheck(edit state, tx, id, step),
+  )
 }
 
 fn withdraw(operator: Operator, request: Request, id: Str, step: Int) -> Response {
-  database.write(request, operator.caller, (state, tx) => {
-    drafts.withdraw(edit state, tx, id, step)
-    http.empty(204)
-  })
+  database.write(
+    request,
+    operator.caller,
+    (state, tx) => draft_replies.withdraw(edit state, tx, id, step),
+  )
 }

@@ -93,7 +93,7 @@ pub fn open(edit state: State, tx: Tx, id: Str) -> Loaded {
     entries_are(state, tx.user_id, id, (old state).entries(tx.user_id, id))
   }
 
-  if state.drafts.count_under(tx.user_id) >= max_drafts {
+  if access.writer_for(tx).draft_ids(state).size >= max_drafts {
     fail error.conflict("An operator may have {max_drafts} drafts.", code: "too_many_drafts")
   }
 
@@ -204,6 +204,8 @@ pub fn make_edits(edit state: State, tx: Tx, id: Str, wanted: [Edit]) -> List<(I
   spec earlier = (old state).entries(tx.user_id, id)
   claim if succeeds {
     result.size == wanted.size and state.appends(old state, tx.user_id, id, result)
+  } else {
+    identical(state, old state)
   }
 
   claim if succeeds {
@@ -221,21 +223,44 @@ pub fn make_edits(edit state: State, tx: Tx, id: Str, wanted: [Edit]) -> List<(I
     fail error.conflict("A draft may have {max_edits} edits.", code: "too_many_edits")
   }
 
-  var view = loaded.view(state), made = List<(Int, Entry)>()
+  spec view = state.view(loaded.draft.version, earlier)
+  steps = steps_for(loaded.view(state), wanted, proof_only(view))
+  made = append_all(edit state, tx, id, steps)
+  prove every at in 0..made.size {
+    identical(
+      state.view(loaded.draft.version, earlier + made[..at]),
+      merge.after_steps(view, steps[..at]),
+    )
+  } by {
+    prove identical(steps_in(earlier + made[..at]), steps_in(earlier) + steps[..at])
+    merge.steps_follow_on(state.snapshot(loaded.draft.version), steps_in(earlier), steps[..at])
+  }
+
+  made
+}
+
+fn steps_for(take start: Plan, wanted: [Edit], seen: ProofOnly<Model>) -> List<Step> {
+  proved require start.model() == seen
+  claim if succeeds {
+    result.size == wanted.size and every at, step in result {
+      records(step, wanted[at], merge.after_steps(seen, result[..at]))
+    }
+  }
+
+  var view = start, steps = List<Step>()
   for at, one in wanted {
-    invariant made.size == at and state.appends(old state, tx.user_id, id, made)
-    invariant view.model() == (old state).view(loaded.draft.version, earlier + made)
-    invariant every i, (_, entry) in made {
-      records(entry.step, wanted[i], (old state).view(loaded.draft.version, earlier + made[..i]))
+    invariant steps.size == at and view.model() == merge.after_steps(seen, steps)
+    invariant every i, step in steps {
+      records(step, wanted[i], merge.after_steps(seen, steps[..i]))
     }
 
     edited = edits.make(view, one) catch mistake { fail mistake_error(mistake, at) }
     step: Step = :edited(edited)
     merge.take_step(edit view, step)
-    made.push(append(edit state, tx, id, step))
+    steps.push(step)
   }
 
-  made
+  steps
 }
 
 fn mistake_error(mistake: Mistake, at: Int) -> error.Error {
@@ -335,6 +360,22 @@ pub fn withdraw(edit state: State, tx: Tx, id: Str, number: Int) {
 
   state.steps.remove((tx.user_id, id, number))
   proof withdrawal_keeps_drafts_true(old state, state, tx.user_id, id, at)
+}
+
+fn append_all(edit state: State, tx: Tx, id: Str, steps: [Step]) -> List<(Int, Entry)> {
+  proved require state.draft(tx.user_id, id) is not none
+  claim succeeds and state.appends(old state, tx.user_id, id, result)
+  claim if succeeds { identical(steps_in(result), steps) }
+
+  var made = List<(Int, Entry)>()
+  for at, step in steps {
+    invariant identical(steps_in(made), steps[..at])
+      and state.appends(old state, tx.user_id, id, made)
+
+    made.push(append(edit state, tx, id, copy step))
+  }
+
+  made
 }
 
 fn append(edit state: State, tx: Tx, id: Str, take step: Step) -> (Int, Entry) {

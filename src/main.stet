@@ -16,6 +16,7 @@ import ./accounts { Role }
 import ./draft_routes
 import ./drafts
 import ./plan_routes
+import ./privacy
 import ./state { database }
 
 // A draft's rows can only be read for their owner, once they've signed in or in a change that's

@@ -7,7 +7,7 @@ import ./accounts { Operator, Role }
 import ./history { Change, Diff, Revision }
 import ./plan { Host, Machine, Name, Plan, Rule }
 import ./replies
-import ./state { database }
+import ./state { State, database }
 
 pub fn add_routes(edit router: http.Router<Text>) {
   router.read("GET /plan", show_plan)
@@ -20,30 +20,37 @@ pub fn add_routes(edit router: http.Router<Text>) {
   router.write("DELETE /rules/:name", delete_rule)
 }
 
-data PlanReply is Json {
+pub data PlanReply {
   version: Int,
   hosts: Map<Text, Host>,
   machines: Map<Text, Machine>,
   rules: Map<Text, Rule>,
 }
 
+pub PlanReply is Json
+
 fn show_plan(_: Operator, request: Request) -> PlanReply {
-  database.read(request, state => {
-    Plan { hosts, machines, rules } = state.plan()
-    PlanReply { version: state.version(), hosts, machines, rules }
-  })
+  database.read(request, state => plan_reply(state))
 }
 
-type PageSize = Int where 1 <= it <= 100
+pub fn plan_reply(state: State) -> PlanReply {
+  Plan { hosts, machines, rules } = state.plan()
+  PlanReply { version: state.version(), hosts, machines, rules }
+}
+
+pub type PageSize = Int where 1 <= it <= 100
 data Wanted is http.Query { after: Int = 0, limit: PageSize = 20 }
-data HistoryReply is Json { version: Int, revisions: List<replies.RevisionReply> }
+pub data HistoryReply { version: Int, revisions: List<replies.RevisionReply> }
+pub HistoryReply is Json
 
 fn list_revisions(_: Operator, request: Request, wanted: Wanted) -> HistoryReply {
-  database.read(request, state => {
-    rows = state.revisions.all().after(wanted.after).limit(wanted.limit)
-    revisions = rows.map(row => replies.revision(row.key(), row.value()))
-    HistoryReply { version: state.version(), revisions }
-  })
+  database.read(request, state => history_reply(state, wanted.after, wanted.limit))
+}
+
+pub fn history_reply(state: State, after: Int, limit: PageSize) -> HistoryReply {
+  rows = state.revisions.all().after(after).limit(limit)
+  revisions = rows.map(row => replies.revision(row.key(), row.value()))
+  HistoryReply { version: state.version(), revisions }
 }
 
 fn put_host(caller: Staff<Text>, request: Request, name: Name, host: Host) -> Response {

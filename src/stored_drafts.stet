@@ -9,6 +9,32 @@ pub spec fn State.entry(self, owner: Text, id: Text, number: Int) -> Entry? {
   (try @steps.row((owner, id, try Int.of(number)))).read(private_rows.read_as(owner))
 }
 
+// Whether these are the ids of all of the operator's drafts and no others, in order.
+pub spec fn State.has_draft_ids(self, owner: Text, ids: [Text]) -> Bool {
+  (every j in 0..ids.size {
+    every i in 0..j { ids[i] < ids[j] }
+  })
+    and (every id in ids { @drafts.row((owner, id)) is not none })
+    and every id: Text {
+      @drafts.row((owner, id)) is none or any it in ids { it == id }
+    }
+}
+
+pub spec fn State.draft_ids(self, owner: Text) -> [Text] {
+  opaque
+
+  claim @has_draft_ids(owner, result)
+
+  @drafts.entries().filter(row => row.0.0 == owner).map(row => row.0.1)
+}
+
+pub proof fn ids_are(state: State, owner: Text, ids: [Text]) {
+  require state.has_draft_ids(owner, ids)
+  claim identical(state.draft_ids(owner), ids)
+
+  same_members_sorted(state.draft_ids(owner), ids, (a, b) => a < b)
+}
+
 // Whether these are all of the draft's steps and no others, in the order of their numbers.
 pub spec fn State.has_entries(self, owner: Text, id: Text, entries: [(Int, Entry)]) -> Bool {
   (every j in 0..entries.size {
@@ -166,4 +192,15 @@ pub spec fn State.is_true_entry(self, earlier: [(Int, Entry)], entry: Entry) -> 
 pub spec fn State.has_true_drafts(self) -> Bool {
   opaque
   @is_numbered() and every key: (Text, Text) { @has_true_draft(key.0, key.1) }
+}
+
+// Whether the only differences are in other people's drafts.
+pub spec fn State.looks_like(self, other: State, user: Text) -> Bool {
+  identical(other, State { ..self, drafts: other.drafts, steps: other.steps })
+    and (every id: Text {
+      identical(@drafts.row((user, id)), other.drafts.row((user, id)))
+    })
+    and every key: (Text, Text, Int) {
+      key.0 != user or identical(@steps.row(key), other.steps.row(key))
+    }
 }

@@ -55,3 +55,9 @@ pub proof fn question_changes_no_view(plan: Model, steps: [Step], at: Size) {
 
   if at < steps.size - 1 { question_changes_no_view(plan, steps[..steps.size - 1], at) }
 }
+
+pub proof fn steps_follow_on(plan: Model, first: [Step], then: [Step]) {
+  claim identical(after_steps(plan, first + then), after_steps(after_steps(plan, first), then))
+
+  if not then.is_empty() { steps_follow_on(plan, first, then[..then.size - 1]) }
+}
