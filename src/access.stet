@@ -51,13 +51,6 @@ pub fn Viewer.entries(self, state: State, id: Str) -> List<(Int, Entry)> {
 
   keys = state.steps.all().under((@owner(), id)).keys()
   prove every key in keys { key.0 == @reader.owner and key.1 == id }
-  prove every j in 0..keys.size {
-    every i in 0..j { keys[i].2 < keys[j].2 }
-  }
-
-  prove every number: Int {
-    state.steps.row((@reader.owner, id, number)) is none or any key in keys { key.2 == number }
-  }
 
   keys.map(key => {
     row = state.steps.get(key) else panic("the walk has just found it")

@@ -77,9 +77,6 @@ pub fn Trace.undo(edit self, changes: [Change]) -> List<Change> {
 
   var relevant = List<Change>()
   for at, change in reverse changes {
-    invariant @is_same_search(old self)
-    invariant every found in relevant { changes.has(found) }
-    invariant if relevant.is_empty() { identical(self, old self) }
     invariant every plan: Model {
       if (old self).is_at(plan) and history.lead_to(plan, changes) {
         @is_at(undone_from(plan, changes, at))

@@ -108,7 +108,6 @@ pub fn discard(edit state: State, tx: Tx, id: Str) {
   claim state.changes_only_draft(old state, tx.user_id, id)
   claim if (old state).has_true_drafts() { state.has_true_drafts() } by {
     other_drafts_stay_true(old state, state, tx.user_id, id)
-    if succeeds { entries_are(state, tx.user_id, id, []) }
   }
 
   _ = access.writer_for(tx).draft(state, id)
@@ -178,7 +177,6 @@ pub fn ask(edit state: State, tx: Tx, id: Str, question: Question) -> (Int, Entr
 
   view = loaded.view(state)
   answer = questions.answer(view, question)
-  prove identical(loaded.entries[..loaded.entries.size], loaded.entries)
   proof questions.order_changes_no_answer(
     view.model(),
     state.view(loaded.draft.version, loaded.entries),
@@ -250,9 +248,6 @@ fn steps_for(take start: Plan, wanted: [Edit], seen: ProofOnly<Model>) -> List<S
   var view = start, steps = List<Step>()
   for at, one in wanted {
     invariant steps.size == at and view.model() == merge.after_steps(seen, steps)
-    invariant every i, step in steps {
-      records(step, wanted[i], merge.after_steps(seen, steps[..i]))
-    }
 
     edited = edits.make(view, one) catch mistake { fail mistake_error(mistake, at) }
     step: Step = :edited(edited)
@@ -284,10 +279,7 @@ pub fn refresh(edit state: State, tx: Tx, id: Str) {
     state.draft(tx.user_id, id) == Draft { ..was, version: state.version() }
   }
 
-  claim if (old state).has_true_drafts() { state.has_true_drafts() } by {
-    other_drafts_stay_true(old state, state, tx.user_id, id)
-    entries_are(state, tx.user_id, id, (old state).entries(tx.user_id, id))
-  }
+  claim if (old state).has_true_drafts() { state.has_true_drafts() }
 
   draft = Draft { ..access.writer_for(tx).draft(state, id), version: state.version() }
   state.drafts.put((tx.user_id, id), Private(tx.user_id, draft))

@@ -155,7 +155,6 @@ pub fn changes(steps: [Step]) -> List<Change> {
 
   var found = List<Change>()
   for at, step in steps {
-    invariant every change in found { change is :machine(_) }
     invariant every plan: Plan {
       if all_hold(plan.model(), steps) {
         identical(history.with_changes(plan.model(), found), after_steps(plan.model(), steps[..at]))

@@ -85,7 +85,6 @@ pub fn discard(edit a: State, edit b: State, tx: Tx, id: Str) -> ProofOnly<Bool>
   proved require a.looks_like(b, tx.user_id)
   claim result
 
-  proof entries_are(b, tx.user_id, id, a.entries(tx.user_id, id))
   from_a = outcome(() => draft_replies.discard(edit a, tx, id))
   from_b = outcome(() => draft_replies.discard(edit b, tx, id))
   proof_only(identical(from_a, from_b) and a.looks_like(b, tx.user_id))
@@ -128,7 +127,6 @@ pub fn refresh(edit a: State, edit b: State, tx: Tx, id: Str) -> ProofOnly<Bool>
   proved require a.looks_like(b, tx.user_id)
   claim result
 
-  proof entries_are(b, tx.user_id, id, a.entries(tx.user_id, id))
   from_a = outcome(() => draft_replies.refresh(edit a, tx, id))
   from_b = outcome(() => draft_replies.refresh(edit b, tx, id))
   proof_only(identical(from_a, from_b) and a.looks_like(b, tx.user_id))

@@ -56,12 +56,7 @@ fn explain_all(state: State, loaded: Loaded, positions: [Int]) -> List<Explanati
 
   (plan, steps) = (state.plan(), loaded.steps())
   var all = List<Explanation>()
-  for done, at in positions {
-    invariant all.size == done
-    invariant if are_stale(state, loaded, positions) {
-      every i, it in all { explains(state, loaded, positions[i], it) }
-    }
-
+  for at in positions {
     (number, entry) = loaded.entries[at]
     prove identical(steps[..at], steps_in(loaded.entries[..at]))
     all.push(try explain(state, plan, steps[..at], number, entry, loaded.draft.opened_at))
@@ -95,7 +90,6 @@ fn explain(
 
   relied_on = entry.step.relied_on()
   proof merge.order_changes_no_view(plan.model(), state.model(), earlier)
-  proof merge.order_changes_no_truth(merge.after_steps(plan.model(), earlier), now, entry.step)
   var trace = try causes.start(plan, earlier, relied_on)
   proof causes.part_settles_it(trace, plan.model(), earlier)
   proof questions.order_changes_no_answer(
@@ -141,11 +135,8 @@ fn find_cause(
       and went_wrong_at(state, cause.version, earlier, asked, name)
   }
 
-  proof if went_wrong { causes.part_settles_it(trace, state.model(), earlier) }
   var latest_missed: RevisionReply? = none
   for before in reverse 0..state.version() {
-    invariant trace.is_same_search(old trace)
-    invariant if latest_missed is some(cause) { is_from_history(state, cause) }
     invariant if went_wrong {
       before > answered_at
         and trace.is_at(state.snapshot(before))

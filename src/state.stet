@@ -115,7 +115,6 @@ pub fn State.commit(edit self, take revision: Revision) {
   }
 
   claim if (old self).has_true_drafts() { @has_true_drafts() } by {
-    revision_keeps_history(old self, self, revision.changes)
     revision_keeps_drafts_true(old self, self)
   }
 

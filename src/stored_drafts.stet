@@ -93,6 +93,7 @@ pub proof fn entries_are(state: State, owner: Text, id: Text, entries: [(Int, En
   require state.has_entries(owner, id, entries)
   claim identical(state.entries(owner, id), entries)
 
+  // Two lists with the same members, in the same strict order, are the same list.
   same_members_sorted(state.entries(owner, id), entries, (a, b) => a.0 < b.0)
 }
 

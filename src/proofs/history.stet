@@ -55,7 +55,6 @@ pub proof fn revision_keeps_snapshot(
 
   if version == old_revisions.size() {
     undoing_restores(before, after, changes)
-    prove identical(snapshot(after, revisions, version + 1), after)
   } else {
     revision_keeps_snapshot(before, old_revisions, after, revisions, changes, version + 1)
     if Int.of(version + 1) is some(next) and revisions.get(next) is some(revision) {

@@ -30,7 +30,6 @@ proof fn revision_keeps_history(before: State, after: State, changes: [Change]) 
   if before.has_true_history() {
     history.undoing_restores(before.model(), after.model(), changes)
     prove every version in 1..=before.version() { after.has_true_revision(version) } by {
-      prove before.has_true_revision(version)
       if Int.of(version) is some(number) and before.revisions.row(number) is some(earlier) {
         history.order_changes_no_undoing(
           after.snapshot(version),
@@ -60,10 +59,8 @@ proof fn revision_keeps_draft_true(before: State, after: State, owner: Text, id:
   claim after.has_true_draft(owner, id)
 
   entries = before.entries(owner, id)
-  entries_are(after, owner, id, entries)
   prove every at in 0..entries.size { after.is_true_entry(entries[..at], entries[at].1) } by {
     (earlier, entry) = (entries[..at], entries[at].1)
-    prove before.is_true_entry(earlier, entry)
     merge.order_changes_no_view(
       after.snapshot(entry.version),
       before.snapshot(entry.version),
@@ -89,7 +86,6 @@ pub proof fn other_drafts_stay_true(before: State, after: State, owner: Text, id
   if before.has_true_drafts() {
     prove every key: (Text, Text) { key == (owner, id) or after.has_true_draft(key.0, key.1) } by {
       if key != (owner, id) {
-        prove before.has_true_draft(key.0, key.1)
         entries_are(after, key.0, key.1, before.entries(key.0, key.1))
       }
     }
@@ -114,16 +110,6 @@ pub proof fn appending_keeps_drafts_true(
   claim if before.has_true_drafts() { after.has_true_drafts() }
 
   other_drafts_stay_true(before, after, owner, id)
-  if before.has_true_drafts() {
-    (was, now) = (before.entries(owner, id), after.entries(owner, id))
-    prove every at in 0..now.size { after.is_true_entry(now[..at], now[at].1) } by {
-      if at < was.size {
-        prove identical(now[..at], was[..at]) and before.is_true_entry(was[..at], was[at].1)
-      } else {
-        prove identical(now[..at], was + added[..at - was.size])
-      }
-    }
-  }
 }
 
 // The step at that position is replaced by the same request with a true answer.
@@ -183,7 +169,6 @@ pub proof fn withdrawal_keeps_drafts_true(
       if i < at {
         prove identical(now[..i], was[..i]) and before.is_true_entry(was[..i], was[i].1)
       } else {
-        prove before.is_true_entry(was[..i + 1], was[i + 1].1)
         steps = steps_in(was[..i + 1])
         prove identical(steps_in(now[..i]), steps[..at] + steps[at + 1..])
         merge.question_changes_no_view(before.snapshot(now[i].1.version), steps, at)
