@@ -11,7 +11,7 @@
 3. A refused draft keeps all of its edits, and changes nothing in the plan.
 4. A merge makes all of its draft's edits and no others, and never overwrites a change that its operator hasn't been shown.
 5. A draft whose answers hold and whose result fits is merged. A stale one is told which question changed, and who changed it.
-6. A draft is private: nobody else sees or changes it, and other merges don't change its snapshot.
+6. A draft is private: nobody else sees or changes it, no reply to them depends on it, and other merges don't change its snapshot.
 7. Only administrators set capacities and separation rules.
 8. A move never changes a machine's size, a resize never changes its host, and only an add brings a machine into the plan.
 
@@ -22,6 +22,7 @@
 - Machines are "together" if they're on one host, and not if they only share a rack.
 - An answer holds if it's the same now, even if it changed in between. A list of hosts with room holds while the same hosts qualify, however much they have to spare.
 - If an answer changed in several ways, the cause is given for the first name that differs. It's the version since which the old answer has been wrong about that name.
+- A cause lists only those of its version's changes that touch the host, machine or pair of machines in dispute, as the draft sees them. So it leaves out a change that the draft's own edits hide.
 - An answer that an earlier release saved may have missed other people's changes to machines that the draft had edited. It's stale, and if undoing those changes never makes it right, the latest of them is given as its cause.
 - Two drafts that edit one machine conflict, even if they make the same edit.
 - A move sets only the host, and a resize only the memory and CPUs. Later steps see the rest of the machine as other people have left it, and are stale too if that changes their answers.
@@ -33,5 +34,6 @@
 - A rule may name machines that don't exist, and covers them once they do.
 - Names are 1 to 63 of a-z, 0-9, `-`, `_` and `.`, and start with a letter or a digit. A size is from 0 to 1,000,000,000 MB, and from 0 to 1,000,000 CPUs.
 - Every merge and every change by an administrator makes a version, even if the plan is the same. The history is kept for ever, and so is a draft until it's merged or discarded.
+- A draft's id shows when it was opened, and is otherwise random. Drafts are listed by that time, and in any order if it's the same.
 - An administrator can't read other people's drafts, or demote an administrator. Accounts aren't deleted.
 - Quotas: the plan may have 2,000 hosts, 20,000 machines, and 500 rules of 2 to 50 machines. An operator may have 20 drafts, each with 1,000 edits and 200 questions, whose answers may list 200,000 names in all.

@@ -67,13 +67,30 @@ A refused merge has one of two `error`s. `stale_answer` lists the `stale_steps`,
 
 ## How it's checked
 
-**Proved,** taking the store's tables on trust:
-- Each answer is the whole truth about the plan that it's asked of, even when it finds nothing.
-- The merge function accepts a list of steps exactly when every answer still holds and the result is safe. Safe means that no host is overfilled, no separated machines share a host, and every machine's host exists.
-- When it refuses, it changes nothing. When it accepts, it stores those edits and no others, and each machine that it edits was what its first edit expected.
-- Whatever a machine has become, a move sets only its host, a resize sets only its size, and only an add brings it into the plan. Rechecking a step doesn't change what its edit does. NOTES.md says how edits that an earlier release saved are taken.
-- A draft's rows can only be read for their owner.
+**Proved,** taking the store's tables and the library on trust. A proof covers the calls that return.
 
-**Checked on every save,** whichever route made it: the plan is safe (by the proved check), snapshots and history don't change, a draft keeps its edits for as long as it exists, only its operator changes it, and only administrators change hosts and rules.
+*Of every change that any route saves:*
+- The stored plan is safe: no host is overfilled, no separated machines share a host, and every machine's host exists.
+- Machines change only by the merge of one of the caller's drafts, when every answer stored in it still holds. The plan is then just what its edits make of it, in order.
+- Only an administrator changes a host or a rule, and only its operator changes a draft.
+- A draft keeps what each of its edits does for as long as it exists.
+- The history and each earlier version's snapshot stay as they were, and each version's changes say truly what they made of the plan.
+- Each stored answer is the whole truth about the snapshot that gave it, with the draft's earlier edits made, even when it finds nothing.
 
-**Only tested:** recording a draft's steps and handing them to the merge function, refusing an edit that can't be made, refreshing, the view that a recheck is given and what it shows, reading an earlier release's drafts, reporting the stale steps and their causes, and the routes and roles. Random work on several drafts is compared with a plain model. Simulations try racing merges, crashes and disk faults, and test/largest.stet runs the built server at the quotas in NOTES.md.
+*Of the function behind each route:*
+- A question or a list of edits that's accepted is added at the draft's end, as it was asked for. One that's refused changes nothing.
+- A recheck keeps the step's question or edit, and gives it the answer of the draft's snapshot. A refresh moves only the snapshot, and a withdrawal removes only that question.
+- A merge is accepted exactly when every answer still holds and the result is safe, though a quota can then refuse to save it. A refused one changes nothing, and lists just the stale steps.
+- Each machine that a merge edits was what its first edit expected. Whatever a machine has become, a move sets only its host, a resize sets only its size, and only an add brings it into the plan.
+- An administrator's change is accepted exactly when the result is safe, again within the quotas.
+- Each of the first 20 stale steps gets its true answer now, and a cause: a later version before which the old answer was right about something, and since which it's been wrong about that. The cause has that version's real author and time, and at least one of its changes, and no others.
+- No reply or refusal about the plan, the history or a draft depends on another operator's drafts, and a draft's rows can only be read for their owner.
+
+**Where the proofs stop:**
+- That the history and the stored answers are true, and that a new step comes last, is proved of a new store, and that each change keeps it so. Nothing checks it of data that an earlier release saved. Those answers can be untrue (see NOTES.md), so finding their causes is only tested. If none were found, that merge would get a 500 and change nothing.
+- The privacy proof, in src/privacy.stet, covers the functions that it lists. It trusts each handler to call one of them for the real caller, and says nothing of timing, panics, accounts, a draft's id, or what the library and the checks on a save reply. Tests run the whole server with and without a secret draft, and compare what others are sent.
+- The other proofs stop at values, before they're read from JSON or written as JSON.
+
+**Checked on every save, at run time:** the plan's quotas. So are these, though they're proved too: the plan is safe, the previous snapshot and the history don't change, a draft keeps its edits, only its operator changes it, and only administrators change hosts and rules.
+
+**Only tested:** that a valid question, edit, recheck or new draft is accepted, and the reasons for refusing one; which name a cause is about, and which of its version's changes it lists; reading an earlier release's drafts; the replies' JSON; and signing in and roles. Random work on several drafts is compared with a plain model, including all of each refusal. Simulations try racing merges, crashes and disk faults, and test/largest.stet runs the built server at the quotas in NOTES.md.
