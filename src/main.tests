@@ -72,6 +72,14 @@ test "a member sees the plan only while an administrator lets them" with scenari
   })
 }
 
+test "a member whose name is an email address can be made an operator" with scenarios {
+  with_server(() => {
+    ann = sign_up("ann@example.com")
+    expect set_role(log_in("root"), "ann@example.com", "operator").status() == 204
+    expect ann.get("/plan").status() == 200
+  })
+}
+
 test "hosts and rules are set and removed, and the history has each change" with scenarios {
   with_server(() => {
     root = log_in("root")
