@@ -35,5 +35,6 @@
 - Names are 1 to 63 of a-z, 0-9, `-`, `_` and `.`, and start with a letter or a digit. A size is from 0 to 1,000,000,000 MB, and from 0 to 1,000,000 CPUs.
 - Every merge and every change by an administrator makes a version, even if the plan is the same. The history is kept for ever, and so is a draft until it's merged or discarded.
 - A draft's id shows when it was opened, and is otherwise random. Drafts are listed by that time, and in any order if it's the same.
+- A member's name is whatever they chose when they joined, and may be an email address. Nothing checks that it's theirs, so an administrator should ask them before giving it a role.
 - An administrator can't read other people's drafts, or demote an administrator. Accounts aren't deleted.
 - Quotas: the plan may have 2,000 hosts, 20,000 machines, and 500 rules of 2 to 50 machines. An operator may have 20 drafts, each with 1,000 edits and 200 questions, whose answers may list 200,000 names in all.

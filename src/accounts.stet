@@ -46,7 +46,8 @@ data NewRole is Json { role: Role }
 // The library doesn't let an administrator demote another, or themselves, so one is always left.
 fn set_role(caller: Staff<Text>, request: Request, name: Str, new: NewRole) -> Response {
   database.write(request, caller, (_, tx) => {
-    member = error.found(tx.members.by_name(name))
+    // `by_name` skips an email address until it's confirmed, and this service confirms no name.
+    member = error.found(tx.members.any_by_name(name))
     members.set_role(edit tx, member.id, new.role.rank, members.as_staff(caller), database)
     http.empty(204)
   })
