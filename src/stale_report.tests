@@ -3,8 +3,8 @@
 import json
 import tasks
 import ./history { Change, Diff }
-import ./plan { Machine, Name, Rule }
-import ./samples { host_in }
+import ./plan { Host, Machine, Name, Rule }
+import ./samples { machine_on }
 import ./state { Draft }
 
 fn commit(edit state: State, take changes: List<Change>) {
@@ -20,8 +20,8 @@ fn draft_asking(state: State, question_json: Str, times: Size) -> Loaded {
 }
 
 // Returns the version that's blamed for each step that's explained.
-fn blamed_in_time(state: State, loaded: Loaded) -> List<Int> {
-  refusal = tasks.isolated(limits: tasks.Limits { cpu: :total(5s) }, () => {
+fn blamed_within(limit: Duration, state: State, loaded: Loaded) -> List<Int> {
+  refusal = tasks.isolated(limits: tasks.Limits { cpu: :total(limit) }, () => {
     some(:stale(positions)) = merge.refusal(state.plan(), loaded.steps()) else panic("it's stale")
     copy reply(state, loaded, positions).bytes() else panic("a refusal has a body")
   })
@@ -41,5 +41,86 @@ test "a draft is told its cause, though 500 rules have since separated one pair"
     commit(edit state, [:rule(Diff { name: "r{number}", before: none, after: rule })])
   }
 
-  expect blamed_in_time(state, draft) == List.filled(20, 1)
+  expect blamed_within(5s, state, draft) == List.filled(20, 1)
+}
+
+fn on_big(memory_mb: u8) -> Machine { machine_on("big", memory_mb) }
+
+fn new_host(name: Name) -> Change {
+  :host(Diff { name, before: none, after: Host { rack: "a", memory_mb: 50_000, cpus: 50_000 } })
+}
+
+fn new_machine(name: Name) -> Change { :machine(Diff { name, before: none, after: on_big(1) }) }
+
+// In each round, the size goes from 1 to 2, or back.
+fn resized(name: Name, round: Size) -> Change {
+  (before, after) = if round % 2 == 0 { (on_big(1), on_big(2)) } else { (on_big(2), on_big(1)) }
+  :machine(Diff { name, before, after })
+}
+
+fn rule_with(shared: List<Text>, number: Int) -> Rule {
+  Rule { machines: shared + List.filled_by(50 - shared.size, i => long_name(number * 50 + i)) }
+}
+
+fn long_name(number: Int) -> Name { (number * 7_919 % 100_003).zero_pad(63) }
+
+// It has the most machines, all on one host, and the most rules, which all name db.
+fn fill_plan(edit state: State, pair: List<Text>) {
+  commit(
+    edit state,
+    [new_host("big"), new_machine("db")]
+      + List.filled_by(19_999, i => new_machine(long_name(i)))
+      + List.filled_by(500, i => :rule(Diff {
+        name: "r{i}",
+        before: none,
+        after: rule_with(pair, i),
+      })),
+  )
+}
+
+const questions_about_db: List<Text> = [
+  `{"ask":"hosts_with_room"}`,
+  `{"ask":"host","host":"big"}`,
+  `{"ask":"machines_on","host":"big"}`,
+  `{"ask":"machine","machine":"db"}`,
+  `{"ask":"separated_from","machine":"db"}`,
+]
+
+test "whatever is in dispute, going back one version doesn't cost a look at the whole plan" {
+  set_time_limit(120s)
+  var state = State()
+  draft = draft_asking(state, each(questions_about_db), 1)
+  fill_plan(edit state, ["0", "db"])
+
+  // Each version touches the host, the machine and the pair that come first in the answers.
+  rule = rule_with(["0", "db"], 0)
+  for round in 0..5_000 {
+    commit(edit state, [
+      resized("db", round),
+      resized(long_name(0), round),
+      :rule(Diff { name: "r0", before: rule, after: rule }),
+    ])
+  }
+
+  expect blamed_within(500ms, state, draft) == [1]
+}
+
+test "a draft with the most questions is refused in time, however long their answers have grown" {
+  set_time_limit(120s)
+  var state = State()
+  draft = draft_asking(state, each(questions_about_db), 200)
+  fill_plan(edit state, ["db"])
+  expect blamed_within(2500ms, state, draft) == List.filled(20, 1)
+}
+
+test "a draft that's a million changes behind is told its first cause in time" {
+  set_time_limit(120s)
+  var state = State()
+  draft = draft_asking(state, `{"ask":"machine","machine":"m0"}`, 20)
+  commit(edit state, [new_host("big")] + List.filled_by(1_000, i => new_machine("m{i}")))
+  for round in 0..1_000 {
+    commit(edit state, List.filled_by(1_000, i => resized("m{i}", round)))
+  }
+
+  expect blamed_within(1s, state, draft)[0] == 1
 }
