@@ -22,6 +22,7 @@
 - Machines are "together" if they're on one host, and not if they only share a rack.
 - An answer holds if it's the same now, even if it changed in between. A list of hosts with room holds while the same hosts qualify, however much they have to spare.
 - If an answer changed in several ways, the cause is given for the first name that differs. It's the version since which the old answer has been wrong about that name.
+- A refusal explains fewer than 20 stale steps if over 250,000 changes have been made since the oldest of their answers: 5,000,000 divided by that number, and at least one. It still lists them all.
 - A cause lists only those of its version's changes that touch the host, machine or pair of machines in dispute, as the draft sees them. So it leaves out a change that the draft's own edits hide.
 - An answer that an earlier release saved may have missed other people's changes to machines that the draft had edited. It's stale, and if undoing those changes never makes it right, the latest of them is given as its cause.
 - Two drafts that edit one machine conflict, even if they make the same edit.

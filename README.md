@@ -63,7 +63,7 @@ api $ann POST $draft/merge
 
 An edit has a `machine`, and `do` is `add` (with `host`, `memory_mb` and `cpus`), `move` (`host`), `resize` (`memory_mb` and `cpus`) or `remove`. It relies on an answer too: what that machine was, or that there was none. A move sets only the host and a resize only the size, so a recheck keeps other people's changes to the rest, and does nothing if they removed the machine. The step shows the machine `before` and `after` it.
 
-A refused merge has one of two `error`s. `stale_answer` lists the `stale_steps`, with `explanations` for the first 20: the `question`, what its answer `was`, what it is `now`, and the `cause`. `unsafe_plan` has one `violation`, whose `kind` is `overfilled`, `together` or `missing_host`. To retry a write safely, send an `idempotency-key` header.
+A refused merge has one of two `error`s. `stale_answer` lists the `stale_steps`, with `explanations` for the first 20 (or fewer, if it's very far behind): the `question`, what its answer `was`, what it is `now`, and the `cause`. `unsafe_plan` has one `violation`, whose `kind` is `overfilled`, `together` or `missing_host`. To retry a write safely, send an `idempotency-key` header.
 
 ## How it's checked
 
@@ -93,4 +93,4 @@ A refused merge has one of two `error`s. `stale_answer` lists the `stale_steps`,
 
 **Checked on every save, at run time:** the plan's quotas. So are these, though they're proved too: the plan is safe, the previous snapshot and the history don't change, a draft keeps its edits, only its operator changes it, and only administrators change hosts and rules.
 
-**Only tested:** that a valid question, edit, recheck or new draft is accepted, and the reasons for refusing one; which violation a refusal names, which name a cause is about, and which of its version's changes it lists; reading an earlier release's drafts; reading requests and writing replies; and signing in and roles. Random work on several drafts is compared with a plain model, including all of each refusal. Simulations try racing merges, crashes and disk faults, and test/largest.stet runs the built server at the quotas in NOTES.md.
+**Only tested:** that a valid question, edit, recheck or new draft is accepted, and the reasons for refusing one; which violation a refusal names, which name a cause is about, and which of its version's changes it lists; reading an earlier release's drafts; reading requests and writing replies; and signing in and roles. Random work on several drafts is compared with a plain model, including all of each refusal. Simulations try racing merges, crashes and disk faults. Refusals are held to a limit on their work, for each kind of question at the quotas and for long histories, and test/largest.stet runs the built server at the quotas in NOTES.md.

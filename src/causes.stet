@@ -8,20 +8,25 @@ part proofs/causes
 import ./edits { Action, Edited }
 import ./history { Change, Diff }
 import ./merge { Asked, Step }
-import ./plan { Machine, Model, Plan, Rule }
-import ./questions { Answer, Question, is_right_about, is_true }
+import ./plan { Host, Load, Machine, Model, Plan, Rule, load_on }
+import ./questions { Answer, Question, Usage, is_right_about, is_true }
 
-// The part of a plan that settles the disagreement.
-type Focus = host(Text) | machine(Text) | pair(Text, Text)
+// The part of a plan that settles the disagreement, as the draft sees it. A trace may go back
+// through the whole history, so neither undoing a change nor judging the answer reads the rest of
+// the plan.
+type Focus = host(HostFocus) | machine(MachineFocus) | pair(PairFocus)
+data HostFocus { name: Text, capacity: Host?, load: Load }
+data MachineFocus { name: Text, machine: Machine? }
+data PairFocus { machine: Text, other: Text, rules: Set<Text> }  // the rules that name both
 
 pub type Trace {
   pub readonly answer_now: Answer,
   pub readonly asked: Asked,
   focus: Focus,
   own_edits: Map<Text, Action>,  // what the draft's earlier steps do to each machine
-  part: Plan,  // Only the focus, so that asking again after each revision is cheap.
+  earlier: ProofOnly<List<Step>>,
 }
-  claim @focus.settles(@asked.question)
+  claim @focus.settles(@asked.question) and are_edits_of(@own_edits, @earlier)
 
 // `earlier` has the draft's steps before the stale one.
 pub fn start(plan: Plan, earlier: [Step], asked: Asked) -> Trace? {
@@ -53,15 +58,35 @@ pub fn start(plan: Plan, earlier: [Step], asked: Asked) -> Trace? {
 
   answer_now = questions.answer(view, asked.question)
   focus: Focus = match asked.question {
-    :hosts_with_room(_) => :host(try first_difference(asked.answer, answer_now))
-    :host(of) => :host(of.host)
-    :machines_on(_) => :machine(try first_difference(asked.answer, answer_now))
-    :machine(of) => :machine(of.machine)
-    :separated_from(of) => :pair(of.machine, try first_difference(asked.answer, answer_now))
+    :hosts_with_room(_) => host_focus(view, try first_difference(asked.answer, answer_now))
+    :host(of) => host_focus(view, of.host)
+    :machines_on(_) => machine_focus(view, try first_difference(asked.answer, answer_now))
+    :machine(of) => machine_focus(view, of.machine)
+    :separated_from(of) =>
+      pair_focus(view, of.machine, try first_difference(asked.answer, answer_now))
   }
 
-  proof merge.edits_machines_apart(plan.model(), earlier)
-  Trace { answer_now, asked, focus, own_edits, part: focus.part_of(view) }
+  Trace { answer_now, asked, focus, own_edits, earlier: proof_only(earlier) }
+}
+
+fn host_focus(view: Plan, name: Str) -> Focus {
+  :host(HostFocus { name, capacity: view.hosts.get(name), load: load_on(view.loads(), name) })
+}
+
+fn machine_focus(view: Plan, name: Str) -> Focus {
+  :machine(MachineFocus { name, machine: view.machines.get(name) })
+}
+
+fn pair_focus(view: Plan, machine: Str, other: Str) -> Focus {
+  claim result is :pair(it) and it.machine == machine and it.other == other
+  claim result.is_part_of(view.model())
+
+  var rules = Set<Text>()
+  for name, rule in view.rules {
+    if has_both(rule, machine, other) { rules.add(name) }
+  }
+
+  :pair(PairFocus { machine, other, rules })
 }
 
 // Undoes the next older revision, and returns those of its changes that mattered.
@@ -102,11 +127,23 @@ fn Trace.undo_one(edit self, change: Change) -> Bool {
     if (old self).is_at(plan) and history.ends_at(plan, change) {
       @is_at(history.without_change(plan, change))
     }
+  } by {
+    if (old self).is_at(plan) and history.ends_at(plan, change) {
+      undoing_shows_in_view(old self, plan, change)
+      if not result {
+        other_changes_keep_focus(
+          @focus,
+          merge.after_steps(plan, @earlier),
+          @through_own_edits(change) else change,
+          merge.after_steps(history.without_change(plan, change), @earlier),
+        )
+      }
+    }
   }
 
   if not @is_relevant(change) { return false }
   seen = @through_own_edits(change) else change
-  history.undo(edit @part, seen)
+  @focus.undo(seen)
   true
 }
 
@@ -129,35 +166,85 @@ fn Trace.is_relevant(self, change: Change) -> Bool {
 
 fn Focus.is_touched_by(self, change: Change) -> Bool {
   match (self, change) {
-    (:host(host), :host(diff)) => diff.name == host
-    (:host(host), :machine(diff)) => diff.before?.host == host or diff.after?.host == host
-    (:machine(machine), :machine(diff)) => diff.name == machine
-    (:pair(a, b), :rule(diff)) => has_both(diff.before, a, b) or has_both(diff.after, a, b)
+    (:host(it), :host(diff)) => diff.name == it.name
+    (:host(it), :machine(diff)) => diff.before?.host == it.name or diff.after?.host == it.name
+    (:machine(it), :machine(diff)) => diff.name == it.name
+    (:pair(it), :rule(diff)) =>
+      has_both(diff.before, it.machine, it.other) or has_both(diff.after, it.machine, it.other)
     else => false
   }
 }
 
-pub fn Trace.is_old_answer_right(self) -> Bool {
-  claim result == @is_right_of_part()
-
-  answer = questions.answer(@part, @asked.question)
-  (:names(was), :names(now)) = (@asked.answer, answer) else return answer == @asked.answer
-  was.has(@disputed()) == now.has(@disputed())
-}
-
-pub fn Trace.disputed(self) -> Str {
-  :host(name) | :machine(name) | :pair(_, name) = @focus
-  name
-}
-
-fn Focus.part_of(self, view: Plan) -> Plan {
-  match self {
-    :host(host) => Plan {
-      hosts: view.hosts.filter((name, _) => name == host),
-      machines: view.machines.filter((_, machine) => machine.host == host),
+fn Focus.undo(edit self, change: Change) {
+  proved require @is_touched_by(change)
+  claim @disputed() == (old self).disputed()
+  claim every question: Question { @settles(question) == (old self).settles(question) }
+  claim every view: Model, older: Model {
+    if (old self).is_part_of(view) and is_undone(view, change, older) { @is_part_of(older) }
+  } by {
+    if self is :host(it) and is_undone(view, change, older) {
+      undoing_changes_load(view, change, older, it.name)
     }
-    :machine(machine) => Plan { machines: view.machines.filter((name, _) => name == machine) }
-    :pair(a, b) => Plan { rules: view.rules.filter((_, rule) => has_both(rule, a, b)) }
+  }
+
+  match edit self {
+    :host(it) => if change is :host(diff) {
+      it.capacity = diff.before
+    } else if change is :machine(diff) {
+      (was, now) = (share_of(it.name, diff.before), share_of(it.name, diff.after))
+      it.load.memory_mb += was.memory_mb - now.memory_mb
+      it.load.cpus += was.cpus - now.cpus
+    }
+    :machine(it) => if change is :machine(diff) { it.machine = diff.before }
+    :pair(it) => if change is :rule(diff) {
+      if has_both(diff.before, it.machine, it.other) {
+        it.rules.add(diff.name)
+      } else {
+        it.rules.swap_remove(diff.name)
+      }
+    }
+  }
+}
+
+// Returns what the machine adds to that host's load.
+fn share_of(host: Str, machine: Machine?) -> Load {
+  if machine is some(it) and it.host == host {
+    Load { memory_mb: it.memory_mb, cpus: it.cpus }
+  } else {
+    Load {}
+  }
+}
+
+pub fn Trace.is_old_answer_right(self) -> Bool {
+  claim every plan: Model {
+    if @is_at(plan) { result == @is_right_in(plan) }
+  }
+
+  given = @asked.answer
+  match (@focus, @asked.question) {
+    (:host(it), :hosts_with_room(room)) =>
+      says(given, it.name, it.capacity is some(host) and questions.offers(host, it.load, room))
+    (:host(it), :host(_)) =>
+      given == :host(it.capacity.map(capacity => Usage { capacity, load: it.load }))
+    (:machine(it), :machines_on(of)) => says(given, it.name, it.machine?.host == Text(of.host))
+    (:machine(it), :machine(_)) => given == :machine(it.machine)
+    (:pair(it), :separated_from(_)) =>
+      says(given, it.other, it.machine != it.other and not it.rules.is_empty())
+    else => panic("a trace's focus settles its question")
+  }
+}
+
+fn says(given: Answer, name: Str, is_listed: Bool) -> Bool {
+  given is :names(names) and names.has(name) == is_listed
+}
+
+pub fn Trace.disputed(self) -> Str { @focus.disputed() }
+
+fn Focus.disputed(self) -> Str {
+  match self {
+    :host(it) => it.name
+    :machine(it) => it.name
+    :pair(it) => it.other
   }
 }
 

@@ -100,12 +100,6 @@ pub fn take_step(edit view: Plan, step: Step) {
   history.set_entry(edit view.machines, edited.name, after)
 }
 
-fn holds(view: Plan, asked: Asked) -> Bool {
-  claim result == is_true(view.model(), asked.question, asked.answer)
-
-  questions.answer(view, asked.question) == asked.answer
-}
-
 spec fn all_hold(plan: Model, steps: [Step]) -> Bool {
   every at in 0..steps.size { step_holds(plan, steps, at) }
 }
@@ -135,7 +129,8 @@ pub fn refusal(plan: Plan, steps: [Step]) -> Refusal? {
       stale.has(i) == (0 <= i < at and not step_holds(plan.model(), steps, i))
     }
 
-    if not holds(view, step.relied_on()) { stale.push(at) }
+    Asked { question, answer } = step.relied_on()
+    if not questions.holds(view, question, answer) { stale.push(at) }
     take_step(edit view, step)
   }
 

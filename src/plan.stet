@@ -91,6 +91,25 @@ pub proof fn same_machines_same_load(a: Model, b: Model, host: Text) {
   }
 }
 
+// A change to one machine changes a host's load by just that machine's share.
+pub proof fn one_machine_changes_load(a: Model, b: Model, name: Text, host: Text) {
+  spec in_a = if_on(host, a.machines.get(name))
+  spec in_b = if_on(host, b.machines.get(name))
+
+  require every other: Text {
+    other == name or a.machines.get(other) == b.machines.get(other)
+  }
+
+  claim a.memory_on(host) - (in_a?.memory_mb else 0) == b.memory_on(host) - (in_b?.memory_mb else 0)
+  claim a.cpus_on(host) - (in_a?.cpus else 0) == b.cpus_on(host) - (in_b?.cpus else 0)
+
+  same_machines_same_load(
+    Model { ..a, machines: a.machines.without(name) },
+    Model { ..b, machines: b.machines.without(name) },
+    host,
+  )
+}
+
 // Returns the load on each host that has a machine, in one pass over the machines.
 pub fn Plan.loads(self) -> Map<Text, Load> {
   claim every host: Text {

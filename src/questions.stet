@@ -77,19 +77,34 @@ pub proof fn order_changes_no_answer(a: Model, b: Model, question: Question, giv
   plan.order_changes_no_load(a, b)
 }
 
+// Its names are in order, for whoever reads it.
 pub fn answer(plan: Plan, question: Question) -> Answer {
   claim is_true(plan.model(), question, result)
 
+  found = unsorted_answer(plan, question)
+  :names(names) = found else return found
+  :names(in_order(names))
+}
+
+// `==` ignores the order of names, and sorting them would be most of the work.
+pub fn holds(plan: Plan, question: Question, given: Answer) -> Bool {
+  claim result == is_true(plan.model(), question, given)
+
+  unsorted_answer(plan, question) == given
+}
+
+fn unsorted_answer(plan: Plan, question: Question) -> Answer {
+  claim is_true(plan.model(), question, result)
+
   match question {
-    :hosts_with_room(room) => :names(in_order(hosts_with_room(plan, room)))
+    :hosts_with_room(room) => :names(hosts_with_room(plan, room))
     :host(of) => :host(usage_of(plan, of.host))
-    :machines_on(of) => :names(in_order(machines_on(plan, of.host)))
+    :machines_on(of) => :names(machines_on(plan, of.host))
     :machine(of) => :machine(plan.machines.get(of.machine))
-    :separated_from(of) => :names(in_order(separated_from(plan, of.machine)))
+    :separated_from(of) => :names(separated_from(plan, of.machine))
   }
 }
 
-// The order is only for whoever reads the answer, since `==` ignores it.
 fn in_order(names: Set<Text>) -> Set<Text> {
   claim every name: Text { result.has(name) == names.has(name) }
 
@@ -102,14 +117,17 @@ fn hosts_with_room(plan: Plan, room: Room) -> Set<Text> {
   loads = plan.loads()
   var found = Set<Text>()
   for name, host in plan.hosts {
-    if room.rack is some(rack) and rack != host.rack { continue }
-    load = load_on(loads, name)
-    if load.memory_mb <= host.memory_mb - room.memory_mb and load.cpus <= host.cpus - room.cpus {
-      found.add(name)
-    }
+    if offers(host, load_on(loads, name), room) { found.add(name) }
   }
 
   found
+}
+
+// Whether a host with that load is in the right rack, and has that much to spare.
+pub fn offers(host: Host, load: Load, room: Room) -> Bool {
+  (room.rack is none or room.rack == host.rack)
+    and load.memory_mb <= host.memory_mb - room.memory_mb
+    and load.cpus <= host.cpus - room.cpus
 }
 
 fn usage_of(plan: Plan, host: Str) -> Usage? {

@@ -15,6 +15,10 @@ import ./state { Entry, State, steps_in }
 // Tracing reads the history, and an answer can be long, so later steps are only listed by number.
 const max_explained = 20
 
+// The history has no quota, and every other writer waits while a refusal reads it. Each explanation
+// may read all of the changes since its answer, so a draft that's far behind gets fewer.
+const max_changes_read = 5_000_000
+
 // The cause has only those of its revision's changes that mattered.
 data Explanation { step: Int, question: Question, was: Answer, now: Answer, cause: RevisionReply }
 
@@ -33,7 +37,10 @@ pub fn reply(state: State, loaded: Loaded, positions: [Int]) -> Response {
     are_stale(state, loaded, positions)
   }
 
-  explanations = explain_all(state, loaded, positions.first_items(max_explained))
+  first_stale = positions.first_items(max_explained)
+  oldest = first_stale.map(at => loaded.entries[at].1.version).min() else panic("a step is stale")
+  affordable = affordable_traces(state, oldest, max_changes_read)
+  explanations = explain_all(state, loaded, first_stale.first_items(affordable))
     else panic("every stale step has a cause, as `explain_all` claims")
 
   first = explanations[0]
@@ -45,6 +52,21 @@ pub fn reply(state: State, loaded: Loaded, positions: [Int]) -> Response {
     stale_steps,
     explanations,
   }))
+}
+
+// Returns how many answers from that version can be traced by reading that many changes. The first
+// is traced whatever it takes.
+fn affordable_traces(state: State, answered_at: Int, budget: Size) -> Size {
+  claim result >= 1
+
+  var behind = 0
+  for version in answered_at + 1..=state.version() {
+    revision = state.revisions.get(version) else panic("every version has its revision")
+    behind += max(revision.changes.size, 1)
+    if behind > budget { return 1 }
+  }
+
+  max(budget / max(behind, 1), 1)
 }
 
 fn explain_all(state: State, loaded: Loaded, positions: [Int]) -> List<Explanation>? {
@@ -91,7 +113,8 @@ fn explain(
   relied_on = entry.step.relied_on()
   proof merge.order_changes_no_view(plan.model(), state.model(), earlier)
   var trace = try causes.start(plan, earlier, relied_on)
-  proof causes.part_settles_it(trace, plan.model(), earlier)
+  proof causes.order_changes_no_focus(trace, plan.model(), state.model())
+  proof causes.focus_settles_it(trace, plan.model(), state.model())
   proof questions.order_changes_no_answer(
     merge.after_steps(plan.model(), earlier),
     now,
@@ -124,7 +147,7 @@ fn find_cause(
   spec went_wrong = state.has_true_history()
     and (old trace).has_edits_of(earlier)
     and (old trace).is_at(state.model())
-    and not (old trace).is_right_of_part()
+    and not is_right_at(state, state.version(), earlier, asked, name)
     and 0 <= answered_at
     and is_right_at(state, answered_at, earlier, asked, name)
   claim trace.is_same_search(old trace)
@@ -137,10 +160,10 @@ fn find_cause(
 
   var latest_missed: RevisionReply? = none
   for before in reverse 0..state.version() {
+    invariant trace.is_same_search(old trace)
     invariant if went_wrong {
       before > answered_at
         and trace.is_at(state.snapshot(before))
-        and not trace.is_right_of_part()
         and every later in before..=state.version() {
           not is_right_at(state, later, earlier, asked, name)
         }
@@ -157,8 +180,13 @@ fn find_cause(
       trace.undo(revision.changes.filter(change => trace.is_to_own_machine(change)))
     }
 
-    proof if went_wrong {
-      causes.part_settles_it(trace, state.snapshot(before), earlier)
+    prove if went_wrong {
+      trace.is_right_in(state.snapshot(before)) == is_right_at(state, before, earlier, asked, name)
+    }
+
+    prove if went_wrong { not trace.is_right_in(state.snapshot(version)) }
+    proof if went_wrong and changes.is_empty() {
+      causes.focus_settles_it(trace, state.snapshot(before), state.snapshot(version))
     }
 
     if changes.is_empty() { continue }

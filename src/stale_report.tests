@@ -113,7 +113,7 @@ test "a draft with the most questions is refused in time, however long their ans
   expect blamed_within(2500ms, state, draft) == List.filled(20, 1)
 }
 
-test "a draft that's a million changes behind is told its first cause in time" {
+test "a draft that's a million changes behind is told its first causes in time" {
   set_time_limit(120s)
   var state = State()
   draft = draft_asking(state, `{"ask":"machine","machine":"m0"}`, 20)
@@ -122,5 +122,14 @@ test "a draft that's a million changes behind is told its first cause in time" {
     commit(edit state, List.filled_by(1_000, i => resized("m{i}", round)))
   }
 
-  expect blamed_within(1s, state, draft)[0] == 1
+  expect blamed_within(1s, state, draft) == List.filled(4, 1)
+}
+
+test "the further behind an answer is, the fewer are traced, but never none" {
+  var state = State()
+  commit(edit state, [new_host("big"), new_machine("a"), new_machine("b")])
+  commit(edit state, [])  // This has to be read too.
+  commit(edit state, [new_machine("c"), new_machine("d")])
+  expect [0, 1, 2, 3].map(version => affordable_traces(state, version, 12)) == [2, 4, 6, 12]
+  expect affordable_traces(state, 0, each(0, 5, 6, 11)) == 1
 }

@@ -4,10 +4,10 @@ part of causes
 spec fn Focus.settles(self, question: Question) -> Bool {
   match question {
     :hosts_with_room(_) => self is :host(_)
-    :host(of) => self is :host(name) and name == of.host
+    :host(of) => self is :host(it) and it.name == of.host
     :machines_on(_) => self is :machine(_)
-    :machine(of) => self is :machine(name) and name == of.machine
-    :separated_from(of) => self is :pair(name, _) and name == of.machine
+    :machine(of) => self is :machine(it) and it.name == of.machine
+    :separated_from(of) => self is :pair(it) and it.machine == of.machine
   }
 }
 
@@ -23,48 +23,97 @@ spec fn are_edits_of(edits: Map<Text, Action>, steps: [Step]) -> Bool {
   }
 }
 
-pub spec fn Trace.has_edits_of(self, steps: [Step]) -> Bool { are_edits_of(@own_edits, steps) }
+pub spec fn Trace.has_edits_of(self, steps: [Step]) -> Bool { identical(@earlier, steps) }
 
 pub spec fn Trace.is_same_search(self, before: Trace) -> Bool {
   identical(@answer_now, before.answer_now)
     and identical(@asked, before.asked)
-    and identical(@focus, before.focus)
-    and identical(@own_edits, before.own_edits)
+    and @disputed() == before.disputed()
+    and identical(@earlier, before.earlier)
 }
 
-// Whether its part has the focus as it is in that plan, once the draft's own edits are made.
-pub spec fn Trace.is_at(self, whole: Model) -> Bool {
-  part = @part.model()
-  match @focus {
-    :host(host) => part.hosts.get(host) == whole.hosts.get(host) and every name: Text {
-      plan.if_on(host, part.machines.get(name))
-        == plan.if_on(host, edited_by(@own_edits, name, whole.machines.get(name)))
-    }
-    :machine(name) =>
-      part.machines.get(name) == edited_by(@own_edits, name, whole.machines.get(name))
-    :pair(a, b) => every name: Text {
-      has_both(part.rules.get(name), a, b) == has_both(whole.rules.get(name), a, b)
+spec fn Focus.is_part_of(self, view: Model) -> Bool {
+  match self {
+    :host(it) => it.capacity == view.hosts.get(it.name)
+      and it.load.memory_mb == view.memory_on(it.name)
+      and it.load.cpus == view.cpus_on(it.name)
+    :machine(it) => it.machine == view.machines.get(it.name)
+    :pair(it) => every name: Text {
+      it.rules.has(name) == has_both(view.rules.get(name), it.machine, it.other)
     }
   }
 }
 
-pub spec fn Trace.is_right_of_part(self) -> Bool {
-  is_right_about(@part.model(), @asked.question, @asked.answer, @disputed())
+// Whether its focus is as it is in that plan, once the draft's own edits are made.
+pub spec fn Trace.is_at(self, whole: Model) -> Bool {
+  @focus.is_part_of(merge.after_steps(whole, @earlier))
 }
 
-pub proof fn part_settles_it(trace: Trace, whole: Model, earlier: [Step]) {
-  require trace.has_edits_of(earlier), trace.is_at(whole)
-  claim trace.is_right_of_part() == is_right_about(
-    merge.after_steps(whole, earlier),
-    trace.asked.question,
-    trace.asked.answer,
-    trace.disputed(),
+// Whether the old answer is right about the disputed name in that plan, with those edits.
+pub spec fn Trace.is_right_in(self, whole: Model) -> Bool {
+  is_right_about(merge.after_steps(whole, @earlier), @asked.question, @asked.answer, @disputed())
+}
+
+pub proof fn focus_settles_it(trace: Trace, a: Model, b: Model) {
+  require trace.is_at(a), trace.is_at(b)
+  claim trace.is_right_in(a) == trace.is_right_in(b)
+}
+
+pub proof fn order_changes_no_focus(trace: Trace, a: Model, b: Model) {
+  require a == b, trace.is_at(a)
+  claim trace.is_at(b)
+
+  merge.order_changes_no_view(a, b, trace.earlier)
+  plan.order_changes_no_load(
+    merge.after_steps(a, trace.earlier),
+    merge.after_steps(b, trace.earlier),
+  )
+}
+
+// Whether `older` is the view as it was before that change.
+spec fn is_undone(view: Model, change: Change, older: Model) -> Bool {
+  history.ends_at(view, change) and older == history.without_change(view, change)
+}
+
+// Undoing a change to the plan undoes what the draft saw of it.
+proof fn undoing_shows_in_view(trace: Trace, whole: Model, change: Change) {
+  require history.ends_at(whole, change)
+  claim is_undone(
+    merge.after_steps(whole, trace.earlier),
+    trace.through_own_edits(change) else change,
+    merge.after_steps(history.without_change(whole, change), trace.earlier),
   )
 
-  merge.edits_machines_apart(whole, earlier)
-  if trace.focus is :host(host) {
-    plan.same_machines_same_load(trace.part.model(), merge.after_steps(whole, earlier), host)
+  merge.edits_machines_apart(whole, trace.earlier)
+  merge.edits_machines_apart(history.without_change(whole, change), trace.earlier)
+}
+
+proof fn undoing_changes_load(view: Model, change: Change, older: Model, host: Text) {
+  require is_undone(view, change, older)
+  claim if change is :machine(diff) {
+    older.memory_on(host) + share_of(host, diff.after).memory_mb
+        == view.memory_on(host) + share_of(host, diff.before).memory_mb
+      and older.cpus_on(host) + share_of(host, diff.after).cpus
+        == view.cpus_on(host) + share_of(host, diff.before).cpus
+  } else {
+    older.memory_on(host) == view.memory_on(host) and older.cpus_on(host) == view.cpus_on(host)
   }
+
+  if change is :machine(diff) {
+    plan.one_machine_changes_load(view, older, diff.name, host)
+  } else {
+    plan.same_machines_same_load(view, older, host)
+  }
+}
+
+// So a trace may skip a change that doesn't touch its focus, or that changed nothing.
+proof fn other_changes_keep_focus(focus: Focus, view: Model, change: Change, older: Model) {
+  require is_undone(view, change, older), focus.is_part_of(view)
+  require not focus.is_touched_by(change)
+    or (change is :machine(diff) and diff.before == diff.after)
+  claim focus.is_part_of(older)
+
+  if focus is :host(it) { undoing_changes_load(view, change, older, it.name) }
 }
 
 // The plan with the changes from that position on undone.
