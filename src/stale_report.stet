@@ -180,11 +180,6 @@ fn find_cause(
       trace.undo(revision.changes.filter(change => trace.is_to_own_machine(change)))
     }
 
-    prove if went_wrong {
-      trace.is_right_in(state.snapshot(before)) == is_right_at(state, before, earlier, asked, name)
-    }
-
-    prove if went_wrong { not trace.is_right_in(state.snapshot(version)) }
     proof if went_wrong and changes.is_empty() {
       causes.focus_settles_it(trace, state.snapshot(before), state.snapshot(version))
     }

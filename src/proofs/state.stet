@@ -167,6 +167,7 @@ pub proof fn withdrawal_keeps_drafts_true(
     entries_are(after, owner, id, now)
     prove every i in 0..now.size { after.is_true_entry(now[..i], now[i].1) } by {
       if i < at {
+        // The steps before the question are as they were.
         prove identical(now[..i], was[..i]) and before.is_true_entry(was[..i], was[i].1)
       } else {
         steps = steps_in(was[..i + 1])
