@@ -4,6 +4,13 @@
 - **What was an edit that an earlier release saved?** Those kept only the machine before and after, and not what was asked for. Each is taken to set just what differs: the host, the size, both or neither. One that found no machine is an add, and one that left none is a remove.
   - So a move to where the machine already was, or a resize to the size that it had, does nothing, since it could have been either.
   - An edit that was already rechecked under the earlier release still makes the `after` that its operator was shown and accepted, even if that undoes someone's work. Nothing tells it from a rechecked add.
+- **How much may be stored in all?** The quotas are for each operator, and the history has none. One operator's drafts can take about 500 MB, and so can 3,000 merges of 1,000 edits. Once memory is short, everyone's writes get 507, and only a draft's operator can discard it. The alternatives are a quota on an operator's drafts together, or ending old drafts and history.
+  - Each request on a draft also reads the history since its snapshot, at about 0.1 s for a million changes. So at some 50 million it would get 422 until the draft is refreshed, and a refusal would until its stale steps are rechecked.
+- **Should an operator be able to withdraw an edit?** They can't, so a draft that has 1,000 edits and is refused as unsafe can't be mended. And if someone else adds a machine of the same name, the draft can only merge by replacing theirs. The way out of both is to enter the other edits in a new draft.
+- **Does a draft rely on an edit that was refused?** It doesn't. An operator who's told `unknown_host`, and picks another host, can merge even if the first has since been added. The alternative is to remember the refusal as a question that found nothing.
+- **Should the history show a merged draft's every edit?** It does, so everyone sees a machine that the draft added and then removed. The alternative is to keep only each machine's net change.
+- **How is an administrator's access taken away?** No route demotes one or changes a password, so a leaked password or a mistaken promotion is for good. The alternative is to let administrators demote each other.
+- **Who may join, and by what name?** Anyone who can reach the service, by any name that's free, even one that looks like another's in a different alphabet. They have no access until they're given a role. The alternative is for administrators to invite people.
 
 ## Rules that must always hold
 1. A draft merges only if every answer that it relied on still holds, including an answer that found nothing.

@@ -63,7 +63,7 @@ api $ann POST $draft/merge
 
 An edit has a `machine`, and `do` is `add` (with `host`, `memory_mb` and `cpus`), `move` (`host`), `resize` (`memory_mb` and `cpus`) or `remove`. It relies on an answer too: what that machine was, or that there was none. A move sets only the host and a resize only the size, so a recheck keeps other people's changes to the rest, and does nothing if they removed the machine. The step shows the machine `before` and `after` it.
 
-A refused merge has one of two `error`s. `stale_answer` lists the `stale_steps`, with `explanations` for the first 20 (or fewer, if it's very far behind): the `question`, what its answer `was`, what it is `now`, and the `cause`. `unsafe_plan` has one `violation`, whose `kind` is `overfilled`, `together` or `missing_host`. To retry a write safely, send an `idempotency-key` header.
+A refused merge has one of three `error`s. `stale_answer` lists the `stale_steps`, with `explanations` for the first 20 (or fewer, if it's very far behind): the `question`, what its answer `was`, what it is `now`, and the `cause`. `unsafe_plan` has one `violation`, whose `kind` is `overfilled`, `together` or `missing_host`. `conflict` means that the plan would be over its quota of machines. To retry a write safely, send an `idempotency-key` header.
 
 ## How it's checked
 
@@ -83,14 +83,15 @@ A refused merge has one of two `error`s. `stale_answer` lists the `stale_steps`,
 - A merge is accepted exactly when every answer still holds and the result is safe, though a quota can then refuse to save it. A refused one changes nothing, and finds just the steps that are stale.
 - Each machine that a merge edits was what its first edit expected. Whatever a machine has become, a move sets only its host, a resize sets only its size, and only an add brings it into the plan.
 - An administrator's change is accepted exactly when the result is safe, again within the quotas.
-- Each stale step that's explained gets its true answer now, and a cause is always found. That's a version made after the answer: just before it the answer was right about some name, and it's been wrong about that ever since. The cause has the author and time that the history has for that version, and at least one of its changes, and no others.
+- Each stale step that's explained gets its true answer now, and a cause is always found. That's a version made after the answer: just before it the answer was right about some name, and it's been wrong about that ever since. The cause has that version's author and time from the history, and lists at least one change, all from that version.
 - No reply or refusal about the plan, the history or a draft depends on another operator's drafts, and a draft's rows can only be read for their owner.
 
 **Where the proofs stop:**
 - That the history and the stored answers are true, and that a new step comes last, is proved of a new store, and that each change keeps it so. Nothing checks it of data that an earlier release saved. Those answers can be untrue (see NOTES.md), so finding their causes is only tested. If none were found, that merge would get a 500 and change nothing.
 - The privacy proof, in src/privacy.stet, covers the functions that it lists. It trusts each handler to call one of them for the real caller, and says nothing of timing, panics, accounts, a draft's id, or what the library and the checks on a save reply. Tests run the whole server with and without a secret draft, and compare what others are sent.
-- The other proofs don't cover turning a request into those functions' arguments, such as the author's name or an administrator's change, or turning their results into a reply.
+- The other proofs don't cover turning a request into those functions' arguments, such as the author's name or an administrator's change, or turning their results into a reply. Nor do they say which function a route calls. So it's only tested that a draft loses a question, takes a new answer or is discarded just when its operator asks.
+- No proof limits how long a request takes, and one that's stopped for its time gets 422.
 
 **Checked on every save, at run time:** the plan's quotas. So are these, though they're proved too: the plan is safe, the previous snapshot and the history don't change, a draft keeps its edits, only its operator changes it, and only administrators change hosts and rules.
 
-**Only tested:** that a valid question, edit, recheck or new draft is accepted, and the reasons for refusing one; which violation a refusal names, which name a cause is about, and which of its version's changes it lists; reading an earlier release's drafts; reading requests and writing replies; and signing in and roles. Random work on several drafts is compared with a plain model, including all of each refusal. Simulations try racing merges, crashes and disk faults. Refusals are held to a limit on their work, for each kind of question at the quotas and for long histories, and test/largest.stet runs the built server at the quotas in NOTES.md.
+**Only tested:** that a valid question, edit, recheck or new draft is accepted, and the reasons for refusing one; which violation a refusal names, how many steps it explains, which name a cause is about, and which of its version's changes it lists; reading an earlier release's drafts; reading requests and writing replies; and signing in and roles. Random work on several drafts is compared with a plain model, including all of each refusal. Simulations try racing merges, crashes and disk faults. Refusals are held to a limit on their work, for each kind of question at the quotas and for long histories, and test/largest.stet runs the built server at the quotas in NOTES.md.
