@@ -39,6 +39,7 @@ api $ann POST $draft/merge
 | Who | Route | What it does |
 |-|-|-|
 | Anyone | `POST /join`, `POST /login` | Takes `name` and `password`, and returns a `token`, which `POST /logout` ends |
+| Any member | `POST /password` | Takes `old_password` and `new_password`, ends all of their tokens, and returns a new `token` |
 | Administrator | `PUT /members/:name/role` | Sets `role` to `newcomer` (no access), `operator` or `administrator` |
 | | `PUT`, `DELETE /hosts/:name` | Sets a host's `rack`, `memory_mb` and `cpus`, or removes it |
 | | `PUT`, `DELETE /rules/:name` | Sets the `machines` of which no two may share a host, or removes the rule |

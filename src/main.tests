@@ -553,11 +553,83 @@ test "a rechecked add replaces someone else's machine of that name" with scenari
   })
 }
 
+fn change_password(client: TestClient, old_password: Str, new_password: Str) -> Reply {
+  body = json.object().put("old_password", old_password).put("new_password", new_password)
+  client.post("/password", body.finish())
+}
+
+fn try_password(path: Str, name: Str, password: Str) -> Reply {
+  anonymous().post(path, json.object().put("name", name).put("password", password).finish())
+}
+
+test "a new password ends every earlier token, and keeps the role and drafts" with scenarios {
+  with_server(() => {
+    tokens = [operator(log_in("root"), "ann"), log_in("ann")]
+    draft = open_draft(tokens[0])
+    expect change_password(tokens[0], "a wrong guess", "a new secret").status() == 403
+    for ann in tokens { expect ann.get(draft.path).status() == 200 }
+
+    changed = change_password(tokens[0], "ann password", "a new secret")
+    expect changed.status() == 200 and changed.text_at("token") != ""
+    for _ in 0..2 {
+      for ann in tokens { expect ann.get(draft.path).status() == 401 }
+      expect as_user("ann").with_login(changed).get(draft.path).status() == 200
+      expect try_password("/login", "ann", "a new secret").status() == 200
+      expect try_password("/login", "ann", "ann password").status() == 401
+      kill()
+      start([])
+    }
+  })
+}
+
+test "a newcomer may change their password, but not to one that joining refuses" with scenarios {
+  with_server(() => {
+    ann = sign_up("ann")
+    expect change_password(anonymous(), "ann password", "a new secret").status() == 401
+    expect ann.post("/password", `{"new_password":"a new secret"}`).status() == 400
+    for weak in ["", "short", "password", "x".repeat(4_097)] {
+      expect try_password("/join", "bo", weak).status() == 400
+      expect change_password(ann, "ann password", weak).status() == 400
+    }
+
+    expect change_password(ann, "ann password", "a new secret").status() == 200
+  })
+}
+
+test "a thief who logs in as the password changes is left with no token" with scenarios {
+  with_server(() => {
+    ann = operator(log_in("root"), "ann")
+    replies = simulate(only: [], () => tasks.map_index(2, i => match i {
+      0 => change_password(ann, "ann password", "a new secret")
+      else => try_password("/login", "ann", "ann password")
+    }))
+
+    expect as_user("ann").with_login(replies[0]).get("/plan").status() == 200
+    expect replies[1].status() == 401
+      or as_user("thief").with_login(replies[1]).get("/plan").status() == 401
+  })
+}
+
+test "of two changes to one password at once, one is made" with scenarios {
+  with_server(() => {
+    tokens = [sign_up("ann"), log_in("ann")]
+    statuses = simulate(only: [], () => tasks.map_index(2, i => {
+      change_password(tokens[i], "ann password", "new secret {i}").status()
+    }))
+
+    expect statuses.count(status => status == 200) == 1
+    for i, status in statuses {
+      expect (try_password("/login", "ann", "new secret {i}").status() == 200) == (status == 200)
+    }
+  })
+}
+
 // Each operator is a customer here, with a draft that's private, and a plan that's shared. The
 // set-up sends each request that the two tests below couldn't make up.
 fn set_up_customer(name: Str) -> Customer {
   root = log_in("root")
-  (owner, spare) = (operator(root, name), log_in(name))
+  _ = change_password(operator(root, name), "{name} password", "{name} password")
+  (owner, spare) = (log_in(name), log_in(name))
   for host in ["h1", "h2", "spare"] { _ = put_host(root, host, "a", 8) }
   _ = root.put("/rules/dbs", `{"machines":["db1","db2"]}`)
 
@@ -599,6 +671,9 @@ fn work_beside(draft: DraftClient, root: TestClient) {
   expect draft.recheck(1).status() == 200 and draft.withdraw(2).status() == 204
   expect draft.merge().status() == 200
   _ = open_draft(draft.client).room("a", 1)
+  for client in [draft.client, root] {
+    expect change_password(client, "ann password", "a new secret").status() == 403
+  }
 }
 
 test "nobody else can tell that Ann has a draft" with scenarios {
