@@ -34,13 +34,21 @@ api $ann POST $draft/edits '{"edits":[{"do":"move","machine":"web","host":"h2"}]
 api $ann POST $draft/merge
 ```
 
+### If every administrator's account is lost or stolen
+
+1. Stop the server, and start it on the same `DATA` with an `ADMIN_NAME` that no member has, and a new `ADMIN_PASSWORD`. That adds an administrator. A name that's taken gets neither the role nor the password. If there's a thief, use a `HOST` or `PORT` that only you can reach, or they could demote the new account too.
+2. Log in by that name, and set each lost or stolen account's role to `newcomer`. Do the same for anyone whom a thief gave a role. No route lists members, but the log has an `audit:` line with the name in each `PUT /members/:name/role`.
+3. Read `GET /history` for what they changed, and start the server as usual.
+
+A member who still knows their password can shut a thief out by `POST /password`. One who doesn't has to join by a new name, and loses their drafts.
+
 ## Routes
 
 | Who | Route | What it does |
 |-|-|-|
 | Anyone | `POST /join`, `POST /login` | Takes `name` and `password`, and returns a `token`, which `POST /logout` ends |
 | Any member | `POST /password` | Takes `old_password` and `new_password`, ends all of their tokens, and returns a new `token` |
-| Administrator | `PUT /members/:name/role` | Sets `role` to `newcomer` (no access), `operator` or `administrator` |
+| Administrator | `PUT /members/:name/role` | Sets another member's `role` to `newcomer` (no access), `operator` or `administrator` |
 | | `PUT`, `DELETE /hosts/:name` | Sets a host's `rack`, `memory_mb` and `cpus`, or removes it |
 | | `PUT`, `DELETE /rules/:name` | Sets the `machines` of which no two may share a host, or removes the rule |
 | Operator or administrator | `GET /plan` | The merged plan, and its `version` |

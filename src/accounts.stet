@@ -54,14 +54,27 @@ fn change_password(caller: SignedIn<Text>, request: Request) -> Response {
 
 data NewRole is Json { role: Role }
 
-// The library doesn't let an administrator demote another, or themselves, so one is always left.
+// The caller is an administrator as the change is made, and keeps that role, so one is always left.
 fn set_role(caller: Staff<Text>, request: Request, name: Str, new: NewRole) -> Response {
   database.write(request, caller, (_, tx) => {
+    // Someone may have demoted the caller since `Staff` let them in.
+    if not is_by_administrator(tx) { fail error.forbidden() }
+
     // `by_name` skips an email address until it's confirmed, and this service confirms no name.
     member = error.found(tx.members.any_by_name(name))
-    members.set_role(edit tx, member.id, new.role.rank, members.as_staff(caller), database)
+    if member.id == tx.user_id {
+      fail error.forbidden("An administrator can't set their own role.", code: "outranked")
+    }
+
+    // `as_staff` wouldn't cover another administrator.
+    members.set_role(edit tx, member.id, new.role.rank, members.allowed_by_app(), database)
     http.empty(204)
   })
+}
+
+// Whether whoever is making a change is an administrator, at this point in it.
+pub fn is_by_administrator(tx: Tx) -> Bool {
+  tx.members.get(tx.user_id) is some(member) and member.role >= Role.administrator.rank
 }
 
 // Returns the name of the member who is making a change.

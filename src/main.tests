@@ -624,6 +624,73 @@ test "of two changes to one password at once, one is made" with scenarios {
   })
 }
 
+test "an administrator sets any role but their own" with scenarios {
+  with_server(() => {
+    (root, bob) = (log_in("root"), sign_up("bob"))
+    expect set_role(root, "bob", "administrator").status() == 204
+    for (name, role) in [("bob", "operator"), ("BOB", "operator"), ("bob", "administrator")] {
+      expect set_role(bob, name, role).status() == 403
+    }
+
+    expect set_role(bob, "root", "operator").status() == 204
+    expect put_host(root, "h3", "a", 8).status() == 403
+    expect set_role(root, "bob", "operator").status() == 403
+    expect root.post("/drafts", "").status() == 201
+
+    expect set_role(bob, "root", "administrator").status() == 204
+    expect put_host(root, "h3", "a", 8).status() == 200
+  })
+}
+
+// Root and Bob, who are both administrators, demote each other at the same moment.
+fn demote_each_other(admins: [TestClient]) -> List<Reply> {
+  tasks.map_index(2, i => set_role(admins[i], ["bob", "root"][i], "operator"))
+}
+
+fn two_administrators() -> List<TestClient> {
+  (root, bob) = (log_in("root"), sign_up("bob"))
+  expect set_role(root, "bob", "administrator").status() == 204
+  [root, bob]
+}
+
+test "of two administrators who demote each other at once, one does" with scenarios {
+  with_server(() => {
+    admins = two_administrators()
+    statuses = simulate(only: [], () => demote_each_other(admins)).map(reply => reply.status())
+    expect statuses.sorted() == [204, 403]
+    for i, admin in admins {
+      expect put_host(admin, "h1", "a", 8).status() == if statuses[i] == 204 { 200 } else { 403 }
+    }
+  })
+}
+
+test "whatever fails as they demote each other, an administrator is left" with scenarios {
+  with_server(() => {
+    admins = two_administrators()
+    replies = simulate(() => demote_each_other(admins))
+    are_left = admins.map(admin => put_host(admin, "h1", "a", 8).status() == 200)
+    expect are_left.has(true)
+    for i, reply in replies { expect reply.end is not :status(204) or not are_left[1 - i] }
+  })
+}
+
+test "the owner gets back in by starting the server with a new name" with scenarios {
+  with_server(() => {
+    (root, thief) = (log_in("root"), sign_up("thief"))
+    _ = set_role(root, "thief", "administrator")
+    _ = set_role(thief, "root", "newcomer")
+
+    // A name that's taken gets neither the role nor the password.
+    start(["ADMIN_NAME=root", "ADMIN_PASSWORD=a new secret"])
+    expect root.get("/plan").status() == 403
+    expect try_password("/login", "root", "a new secret").status() == 401
+
+    start(["ADMIN_NAME=rescue", "ADMIN_PASSWORD=rescue password"])
+    expect set_role(log_in("rescue"), "thief", "newcomer").status() == 204
+    expect thief.get("/plan").status() == 403
+  })
+}
+
 // Each operator is a customer here, with a draft that's private, and a plan that's shared. The
 // set-up sends each request that the two tests below couldn't make up.
 fn set_up_customer(name: Str) -> Customer {

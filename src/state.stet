@@ -241,6 +241,13 @@ pub State is saved_state.Stored {
     )
     proved require kept_limits
 
+    // Only a new role can take an administrator away, since no route removes or disables a member.
+    kept_administrator = tx.keeps_rule(
+      "whoever sets a role is left an administrator",
+      tx.members.new_roles().is_empty() or accounts.is_by_administrator(tx),
+    )
+    proved require kept_administrator
+
     kept_history =
       tx.keeps_rule("the history is fixed", revisions.all_old_rows(before.revisions, _ => false))
     proved require kept_history

@@ -1,5 +1,6 @@
 // These tests break each rule in `State.rules` on purpose. The routes never do, so nothing else
 // would notice if a rule were weakened or removed.
+import server/members
 import ./edits { Edited }
 import ./history { Diff }
 import ./plan { Name }
@@ -114,4 +115,22 @@ test "a draft keeps its edits for as long as it exists" {
     state.steps.remove(("ann", "d", 1))
     state.drafts.remove(("ann", "d"))
   }) is none
+}
+
+fn give_role(edit tx: Tx, id: Str, role: Role) {
+  members.set_role(edit tx, id, role.rank, members.allowed_by_app(), database)
+}
+
+test "whoever sets a role is left an administrator" {
+  var setup = saved_state.fake_tx("", Moment.epoch())
+  ann = members.add_account(edit setup, "ann", members.no_password(), database).id
+  bo = members.add_account(edit setup, "bo", members.no_password(), database).id
+  for id in [ann, bo] { give_role(edit setup, id, :administrator) }
+
+  demoted = each(ann, bo)
+  var tx = saved_state.fake_tx(ann, Moment.epoch(), Role.administrator.rank)
+  tx.members = setup.members
+  give_role(edit tx, demoted, :operator)
+  saved_state.run_rules(State {}, State {}, edit tx)
+  expect (tx.broken_rule is none) == (demoted == bo)
 }
