@@ -3,7 +3,7 @@ import error
 import server/http
 import server/private_rows { Private, Reader }
 import server/saved_state { Tx }
-import ./state { Draft, Entry, State, entries_are, ids_are }
+import ./state { Draft, Entry, State, entries_are, ids_are, names_in }
 
 pub check Viewer { reader: Reader }
 
@@ -55,5 +55,27 @@ pub fn Viewer.entries(self, state: State, id: Str) -> List<(Int, Entry)> {
   keys.map(key => {
     row = state.steps.get(key) else panic("the walk has just found it")
     (key.2, @open(row) else panic("a step belongs to the owner in its key"))
+  })
+}
+
+// Returns how many names the answers list, in all of the operator's drafts.
+pub fn Viewer.name_count(self, state: State) -> Int {
+  claim result == state.name_count(@reader.owner)
+
+  @draft_ids(state).sum(id => @name_count_in(state, id))
+}
+
+// It reads the rows where they are, since `entries` would copy every name.
+fn Viewer.name_count_in(self, state: State, id: Str) -> Int {
+  claim result == names_in(state.entries(@reader.owner, id))
+
+  keys = state.steps.all().under((@owner(), id)).keys()
+  keys.sum(key => {
+    count = state.steps.read(key, row => {
+      entry = row.read(@reader) else panic("a step belongs to the owner in its key")
+      entry.step.name_count()
+    })
+
+    count else panic("the walk has just found it")
   })
 }

@@ -9,8 +9,8 @@ import ./merge { Asked, Refusal, Step }
 import ./plan { Machine, Model, Plan }
 import ./questions { Question, is_true }
 import ./state {
-  Draft, Entry, State, entries_are, steps_in, other_drafts_stay_true, appending_keeps_drafts_true,
-  recheck_keeps_drafts_true, withdrawal_keeps_drafts_true,
+  Draft, Entry, State, entries_are, names_in, steps_in, other_drafts_stay_true,
+  appending_keeps_drafts_true, recheck_keeps_drafts_true, withdrawal_keeps_drafts_true,
 }
 
 const max_drafts = 20      // for each operator
@@ -19,6 +19,9 @@ const max_edits = 1_000    // in each draft
 
 // Every request about a draft reads all of its answers, so they have to fit in a request's memory.
 const max_names = 200_000
+
+// The store keeps every draft in memory, and once that's full nobody can write.
+const max_operator_names = 400_000
 
 // A draft, as read from its rows.
 pub data Loaded { id: Text, draft: Draft, entries: List<(Int, Entry)> }
@@ -63,13 +66,26 @@ fn Loaded.position(self, number: Int) -> Size {
   error.found(@entries.find_where(entry => entry.0 == number))
 }
 
-fn names_in(step: Step) -> Int {
-  if step is :asked(asked) and asked.answer is :names(names) { names.size } else { 0 }
+// Whether the operator may have that many more names. Drafts that an earlier release saved can be
+// over the quota already, and may still do whatever adds none.
+spec fn is_within_share(state: State, owner: Text, more_names: Int) -> Bool {
+  more_names <= 0 or state.name_count(owner) + more_names <= 400_000
 }
 
-fn Loaded.check_room_for(self, more_names: Int) {
-  if @entries.sum(((_, entry)) => names_in(entry.step)) + more_names > max_names {
+fn Loaded.check_room_for(self, more_names: Int, state: State, viewer: Viewer) {
+  claim succeeds
+    == (names_in(@entries) + more_names <= 200_000
+      and is_within_share(state, viewer.owner(), more_names))
+
+  if @entries.sum(((_, entry)) => entry.step.name_count()) + more_names > max_names {
     fail error.conflict("A draft's answers may list {max_names} names.", code: "too_many_names")
+  }
+
+  if more_names > 0 and viewer.name_count(state) + more_names > max_operator_names {
+    fail error.conflict(
+      "The answers in all of an operator's drafts may list {max_operator_names} names together.",
+      code: "too_many_names",
+    )
   }
 }
 
@@ -164,6 +180,10 @@ pub fn ask(edit state: State, tx: Tx, id: Str, question: Question) -> (Int, Entr
       )
   }
 
+  claim if succeeds {
+    is_within_share(old state, tx.user_id, result.1.step.name_count())
+  }
+
   claim if (old state).has_true_drafts() { state.has_true_drafts() } by {
     if succeeds {
       appending_keeps_drafts_true(old state, state, tx.user_id, id, [result])
@@ -184,7 +204,7 @@ pub fn ask(edit state: State, tx: Tx, id: Str, question: Question) -> (Int, Entr
     answer,
   )
   step: Step = :asked(Asked { question, answer })
-  loaded.check_room_for(names_in(step))
+  loaded.check_room_for(step.name_count(), state, access.writer_for(tx))
   append(edit state, tx, id, step)
 }
 
@@ -299,6 +319,7 @@ pub fn recheck(edit state: State, tx: Tx, id: Str, number: Int) -> Entry {
       and result.version == state.draft(tx.user_id, id)?.version
       and (old state).entry(tx.user_id, id, number) is some(was)
       and merge.is_same_request(was.step, result.step)
+      and is_within_share(old state, tx.user_id, result.step.name_count() - was.step.name_count())
   }
 
   // Its answer is the snapshot's, with just the edits that come before it.
@@ -322,7 +343,7 @@ pub fn recheck(edit state: State, tx: Tx, id: Str, number: Int) -> Entry {
     state.view(loaded.draft.version, entries[..at]),
     step,
   )
-  loaded.check_room_for(names_in(step) - names_in(earlier))
+  loaded.check_room_for(step.name_count() - earlier.name_count(), state, access.writer_for(tx))
 
   entry = Entry { version: loaded.draft.version, step }
   state.steps.put((tx.user_id, id, number), Private(tx.user_id, entry))

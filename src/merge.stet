@@ -25,6 +25,11 @@ pub fn Step.relied_on(self) -> Asked {
   }
 }
 
+// How many names its answer lists.
+pub fn Step.name_count(self) -> Size {
+  if self is :asked(asked) and asked.answer is :names(names) { names.size } else { 0 }
+}
+
 // Whether they're the same question, or the same edit, whatever answers they rely on.
 pub spec fn is_same_request(a: Step, b: Step) -> Bool {
   match a {

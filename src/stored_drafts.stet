@@ -99,6 +99,15 @@ pub proof fn entries_are(state: State, owner: Text, id: Text, entries: [(Int, En
 
 pub spec fn steps_in(entries: [(Int, Entry)]) -> [Step] { entries.map(item => item.1.step) }
 
+pub spec fn names_in(entries: [(Int, Entry)]) -> Int {
+  entries.sum(item => item.1.step.name_count())
+}
+
+// How many names the answers list, in all of the operator's drafts.
+pub spec fn State.name_count(self, owner: Text) -> Int {
+  @draft_ids(owner).sum(id => names_in(@entries(owner, id)))
+}
+
 pub spec fn State.has_no_draft(self, owner: Text, id: Text) -> Bool {
   @drafts.row((owner, id)) is none and every number: Int { @steps.row((owner, id, number)) is none }
 }
