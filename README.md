@@ -60,7 +60,7 @@ A member who still knows their password can shut a thief out by `POST /password`
 | | `POST /drafts/:id/merge` | Merges and removes the draft, or refuses with 409 |
 | | `POST /drafts/:id/refresh` | Moves the snapshot to the latest version. The steps keep their answers |
 | | `POST /drafts/:id/steps/:step/recheck` | Replaces the step's answer with the snapshot's |
-| | `DELETE /drafts/:id/steps/:step` | Withdraws a question |
+| | `DELETE /drafts/:id/steps/:step` | Withdraws a question or an edit, or refuses with 409 |
 
 | `ask` | Fields | Answer |
 |-|-|-|
@@ -71,6 +71,8 @@ A member who still knows their password can shut a thief out by `POST /password`
 | `separated_from` | `machine` | `names` of the machines that it may not share a host with |
 
 An edit has a `machine`, and `do` is `add` (with `host`, `memory_mb` and `cpus`), `move` (`host`), `resize` (`memory_mb` and `cpus`) or `remove`. It relies on an answer too: what that machine was, or that there was none. A move sets only the host and a resize only the size, so a recheck keeps other people's changes to the rest, and does nothing if they removed the machine. The step shows the machine `before` and `after` it.
+
+An edit can't be withdrawn if a later step relied on it: an edit of the same machine, or a question whose answer would have been different without it. The `error` is then `relied_on`, and `steps` has their numbers. Withdraw those first, from the last.
 
 A refused merge has one of three `error`s. `stale_answer` lists the `stale_steps`, with `explanations` for the first 20 (or fewer, if it's very far behind): the `question`, what its answer `was`, what it is `now`, and the `cause`. `unsafe_plan` has one `violation`, whose `kind` is `overfilled`, `together` or `missing_host`. `conflict` means that the plan would be over its quota of machines. To retry a write safely, send an `idempotency-key` header.
 

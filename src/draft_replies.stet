@@ -81,7 +81,12 @@ pub fn recheck(edit state: State, tx: Tx, id: Str, step: Int) -> Response {
   http.json_of(200, replies.step(step, drafts.recheck(edit state, tx, id, step)))
 }
 
+data ReliedOnReply is Json { error: Text, message: Text, steps: List<Int> }
+
 pub fn withdraw(edit state: State, tx: Tx, id: Str, step: Int) -> Response {
-  drafts.withdraw(edit state, tx, id, step)
-  http.empty(204)
+  steps = drafts.withdraw(edit state, tx, id, step)
+  if steps.is_empty() { return http.empty(204) }
+
+  message = "Later steps relied on step {step}. Withdraw them first, from the last."
+  http.json(409, json.encode(ReliedOnReply { error: "relied_on", message, steps }))
 }

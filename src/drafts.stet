@@ -8,6 +8,7 @@ import ./edits { Edit, Mistake }
 import ./merge { Asked, Refusal, Step }
 import ./plan { Machine, Model, Plan }
 import ./questions { Question, is_true }
+import ./reliance
 import ./state {
   Draft, Entry, State, entries_are, names_in, steps_in, other_drafts_stay_true,
   appending_keeps_drafts_true, recheck_keeps_drafts_true, withdrawal_keeps_drafts_true,
@@ -351,12 +352,12 @@ pub fn recheck(edit state: State, tx: Tx, id: Str, number: Int) -> Entry {
   entry
 }
 
-// Forgets a question. An edit can't be withdrawn, since the answers after it depend on it.
-pub fn withdraw(edit state: State, tx: Tx, id: Str, number: Int) {
+// Forgets a question or an edit. If later steps relied on it, returns their numbers instead.
+pub fn withdraw(edit state: State, tx: Tx, id: Str, number: Int) -> List<Int> {
   claim succeeds
     == ((old state).draft(tx.user_id, id) is not none
-      and (old state).entry(tx.user_id, id, number)?.step is some(:asked(_)))
-  claim if succeeds {
+      and (old state).entry(tx.user_id, id, number) is not none)
+  claim if succeeds and result.is_empty() {
     state.changes_only_step(old state, tx.user_id, id, number)
       and state.steps.row((tx.user_id, id, number)) is none
   } else {
@@ -367,12 +368,12 @@ pub fn withdraw(edit state: State, tx: Tx, id: Str, number: Int) {
 
   loaded = load(state, access.writer_for(tx), id)
   at = loaded.position(number)
-  if loaded.entries[at].1.step is :edited(_) {
-    fail error.conflict("An edit can only be undone by another edit.", code: "not_a_question")
-  }
+  relying = reliance.steps_relying_on(state, loaded.entries, at)
+  if not relying.is_empty() { return relying }
 
   state.steps.remove((tx.user_id, id, number))
   proof withdrawal_keeps_drafts_true(old state, state, tx.user_id, id, at)
+  []
 }
 
 fn append_all(edit state: State, tx: Tx, id: Str, steps: [Step]) -> List<(Int, Entry)> {

@@ -240,14 +240,50 @@ fn World.mend(edit self, edit draft: ModelDraft) {
 
   if draft.steps.is_empty() { return }
   at = @rng.below(draft.steps.size)
-  step = copy draft.steps[at]
-  if step.wanted is none and @rng.below(2) == 0 {
-    withdraw(edit @state, @tx, draft.id, step.number)
-    draft.steps.remove(at)
-    return
+  if @rng.below(2) == 0 { @withdraw(edit draft, at) } else { @recheck(edit draft, at) }
+}
+
+// Returns the answer that the step would get at that version, after the steps that come before it.
+fn World.answer_at(self, version: Int, steps: [ModelStep], at: Int) -> Answer {
+  model_answer(with_edits(@versions[version], steps[..at]), steps[at].question)
+}
+
+fn World.withdraw(edit self, edit draft: ModelDraft, at: Int) {
+  (withdrawn, rest) = (copy draft.steps[at], draft.steps[..at] + draft.steps[at + 1..])
+  var relying = List<Int>()
+  for later in at..rest.size {
+    step = rest[later]
+    differs_at = [step.version, draft.version].map(version => {
+      @answer_at(version, rest, later) != @answer_at(version, draft.steps, later + 1)
+    })
+
+    if step.wanted is not none {
+      if step.edited_machine() != withdrawn.edited_machine() { continue }
+      @outcomes.add("an edit relied on an edit")
+    } else {
+      if differs_at[0] != differs_at[1] { @outcomes.add("the question's version decided") }
+      if not differs_at[0] { continue }
+      @outcomes.add("a question relied on an edit")
+    }
+
+    relying.push(step.number)
   }
 
-  @recheck(edit draft, at)
+  expect withdraw(edit @state, @tx, draft.id, withdrawn.number) == relying
+  if relying.is_empty() {
+    if withdrawn.wanted is not none { @outcomes.add("withdrew an edit") }
+    draft.steps = rest
+  }
+
+  // Just those steps are stored, and each answer is still true of the version that gave it.
+  entries = load(@state, access.writer_for(@tx), draft.id).entries
+  expect entries.size == draft.steps.size
+  for i, step in draft.steps {
+    (number, entry) = entries[i]
+    expect number == step.number and entry.version == step.version
+    expect entry.step.relied_on().answer == step.answer
+    expect @answer_at(step.version, draft.steps, i) == step.answer
+  }
 }
 
 fn World.recheck(edit self, edit draft: ModelDraft, at: Int) {
@@ -400,7 +436,7 @@ fn play(seed: u64, turns: Int) -> Set<Text> {
 
 test "drafts agree with a plain model" (seed: u64) { _ = play(seed, 100) }
 
-test "the model's runs reach each way that a merge can end, and each kind of stale edit" {
+test "the model's runs reach each end of a merge or a withdrawal, and each kind of stale edit" {
   expect play(1, 4_000) == Set<Text>.of([
     "hosts_with_room",
     "host",
@@ -411,6 +447,9 @@ test "the model's runs reach each way that a merge can end, and each kind of sta
     "a cause that leaves out a change",
     "unsafe",
     "merged past another",
+    "withdrew an edit",
+    "an edit relied on an edit",
+    "a question relied on an edit",
     "rechecked add",
     "rechecked add of nothing",
     "rechecked move",
@@ -420,6 +459,38 @@ test "the model's runs reach each way that a merge can end, and each kind of sta
     "rechecked remove",
     "rechecked remove of nothing",
   ])
+}
+
+// Those drafts seldom last long. This one's answers come from many versions, and it then tries to
+// withdraw each of its steps.
+fn play_withdrawals(seed: u64) -> Set<Text> {
+  var world = new_world(seed)
+  var draft = ModelDraft { id: open(edit world.state, world.tx, "long").id, version: 0 }
+  for _ in 0..8 {
+    for _ in 0..12 { world.take_turn() }
+    refresh(edit world.state, world.tx, draft.id)
+    draft.version = world.latest()
+    world.change(edit draft)
+    for _ in 0..2 { world.ask(edit draft) }
+    world.recheck(edit draft, world.rng.below(draft.steps.size))
+  }
+
+  world.outcomes.clear()
+  while not draft.steps.is_empty() {
+    world.withdraw(edit draft, world.rng.below(draft.steps.size))
+  }
+
+  world.outcomes
+}
+
+test "withdrawals from a long-lived draft agree with the model" (seed: u64) {
+  _ = play_withdrawals(seed)
+}
+
+test "those runs reach a question that the draft's snapshot would judge differently" {
+  expect List
+    .filled_by(10, seed => play_withdrawals(u64(seed)))
+    .any(outcomes => outcomes.has("the question's version decided"))
 }
 
 fn with_empty_hosts(count: Size) -> State {

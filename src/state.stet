@@ -92,15 +92,23 @@ pub fn State.plan_at(self, version: Int) -> Plan {
   claim result.model() == @snapshot(version)
 
   var plan = @plan()
-  for earlier in reverse version..@version() {
+  @rewind(edit plan, @version(), version)
+  plan
+}
+
+// Takes the plan from one version back to an earlier one.
+pub fn State.rewind(self, edit plan: Plan, from: Int, to: Int) {
+  claim if (old plan).model() == @snapshot(from) and (to <= from or from >= @version()) {
+    plan.model() == @snapshot(to)
+  }
+
+  for earlier in reverse to..from {
     invariant plan.model() == @snapshot(earlier)
 
     revision = @revisions.get(earlier + 1) else panic("every version has its revision")
     proof history.order_changes_no_undoing(plan.model(), @snapshot(earlier + 1), revision.changes)
     history.undo_all(edit plan, revision.changes)
   }
-
-  plan
 }
 
 // Makes the revision's changes, as the plan's next version.
@@ -224,12 +232,14 @@ pub State is saved_state.Stored {
     )
     proved require kept_private
 
+    // A withdrawal removes one step, and changes no other.
     kept_edits = tx.keeps_rule(
-      "a draft keeps its edits for as long as it exists",
-      steps.all_changes(before.steps, ((owner, id, _), was, now) => {
-        not drafts.has((owner, id))
+      "a draft keeps each edit until it's withdrawn",
+      steps.all_changes(before.steps, (key, was, now) => {
+        not drafts.has((key.0, key.1))
           or edit_in(was, tx) is none
           or edit_in(was, tx) == edit_in(now, tx)
+          or (now is none and steps.all_changes(before.steps, (other, _, _) => other == key))
       }),
     )
     proved require kept_edits

@@ -88,10 +88,10 @@ fn add_draft(edit state: State, key_owner: Str, row_owner: Str) {
   state.drafts.put((key_owner, "d"), Private(row_owner, draft))
 }
 
-fn add_edit(edit state: State, key_owner: Str, row_owner: Str, memory_mb: u8 = 1) {
+fn add_edit(edit state: State, key_owner: Str, row_owner: Str, memory_mb: u8 = 1, number: Int = 1) {
   action: Action = :put(machine_on("h1", memory_mb))
   step: Step = :edited(Edited { name: "db1", before: none, action })
-  state.steps.put((key_owner, "d", 1), Private(row_owner, Entry { version: 0, step }))
+  state.steps.put((key_owner, "d", number), Private(row_owner, Entry { version: 0, step }))
 }
 
 test "only its operator changes a draft" {
@@ -104,15 +104,25 @@ test "only its operator changes a draft" {
   expect (for_draft is none) == is_anns and (for_step is none) == is_anns
 }
 
-test "a draft keeps its edits for as long as it exists" {
+test "a draft keeps each edit until it's withdrawn" {
   var edited = State {}
   add_draft(edit edited, "ann", "ann")
   add_edit(edit edited, "ann", "ann")
-  rule = "a draft keeps its edits for as long as it exists"
-  expect broken_rule(edited, :operator, state => state.steps.remove(("ann", "d", 1))) == rule
+  add_edit(edit edited, "ann", "ann", number: 2)
+  rule = "a draft keeps each edit until it's withdrawn"
+  expect broken_rule(edited, :operator, state => state.steps.remove(("ann", "d", 2))) is none
+  expect broken_rule(edited, :operator, state => {
+    for number in [1, 2] { state.steps.remove(("ann", "d", number)) }
+  }) == rule
+
+  expect broken_rule(edited, :operator, state => {
+    state.steps.remove(("ann", "d", 2))
+    add_edit(edit state, "ann", "ann", number: 3)
+  }) == rule
+
   expect broken_rule(edited, :operator, state => add_edit(edit state, "ann", "ann", 2)) == rule
   expect broken_rule(edited, :operator, state => {
-    state.steps.remove(("ann", "d", 1))
+    for number in [1, 2] { state.steps.remove(("ann", "d", number)) }
     state.drafts.remove(("ann", "d"))
   }) is none
 }
