@@ -132,18 +132,30 @@ fn main() {
   _ = call(api, "POST", "/drafts/{stale}/questions", `{"ask":"hosts_with_room"}`, 409)
   _ = call(api, "POST", "/drafts/{stale}/questions", `{"ask":"hosts_with_room","rack":"none"}`, 201)
 
+  // Every question is asked again without the edit, and none of them relied on it.
+  _ = call(api, "DELETE", "/drafts/{stale}/steps/1", "", 204)
+
+  // Those two drafts have all of one operator's names, so the rest is another's work.
+  _ = call(api, "POST", "/drafts/{open_draft(api)}/questions", `{"ask":"hosts_with_room"}`, 409)
+  joined = call(api, "POST", "/join", `{"name":"ann","password":"another password"}`, 200)
+  _ = call(api, "PUT", "/members/ann/role", `{"role":"operator"}`, 204)
+  ann = web.Client {
+    site: web.site(url),
+    auth: web.bearer_from_secret(joined.at("token").text(), url),
+  }
+
   // These have the longest answers that there can be.
-  widest = open_draft(api)
+  widest = open_draft(ann)
   for _ in 0..8 {
     question = json.object().put("ask", "separated_from").put("machine", name("m", 0))
-    _ = call(api, "POST", "/drafts/{widest}/questions", question.finish(), 201)
+    _ = call(ann, "POST", "/drafts/{widest}/questions", question.finish(), 201)
   }
 
   _ = call(api, "DELETE", "/rules/{name("s", 0)}", "", 200)
-  _ = call(api, "POST", "/drafts/{widest}/merge", "", 409)
+  _ = call(ann, "POST", "/drafts/{widest}/merge", "", 409)
 
   _ = call(api, "GET", "/history?after=2500&limit=100", "", 200)
-  _ = call(api, "POST", "/drafts/{largest_draft(api)}/merge", "", 200)
+  _ = call(ann, "POST", "/drafts/{largest_draft(ann)}/merge", "", 200)
   plan = call(api, "GET", "/plan", "", 200)
 
   // The plan and the refused draft are really on the disk.
