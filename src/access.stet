@@ -70,7 +70,9 @@ fn Viewer.name_count_in(self, state: State, id: Str) -> Int {
   claim result == names_in(state.entries(@reader.owner, id))
 
   keys = state.steps.all().under((@owner(), id)).keys()
-  keys.sum(key => {
+  prove every key in keys { key.0 == @reader.owner and key.1 == id }
+
+  counts = keys.map(key => {
     count = state.steps.read(key, row => {
       entry = row.read(@reader) else panic("a step belongs to the owner in its key")
       entry.step.name_count()
@@ -78,4 +80,9 @@ fn Viewer.name_count_in(self, state: State, id: Str) -> Int {
 
     count else panic("the walk has just found it")
   })
+
+  spec entries = state.entries(@reader.owner, id)
+  proof same_members_sorted(keys.map(key => key.2), entries.map(item => item.0), (a, b) => a < b)
+  prove identical(counts, entries.map(item => item.1.step.name_count()))
+  counts.sum()
 }

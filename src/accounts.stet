@@ -54,7 +54,6 @@ fn change_password(caller: SignedIn<Text>, request: Request) -> Response {
 
 data NewRole is Json { role: Role }
 
-// The caller is an administrator as the change is made, and keeps that role, so one is always left.
 fn set_role(caller: Staff<Text>, request: Request, name: Str, new: NewRole) -> Response {
   database.write(request, caller, (_, tx) => {
     // Someone may have demoted the caller since `Staff` let them in.
@@ -66,10 +65,17 @@ fn set_role(caller: Staff<Text>, request: Request, name: Str, new: NewRole) -> R
       fail error.forbidden("An administrator can't set their own role.", code: "outranked")
     }
 
-    // `as_staff` wouldn't cover another administrator.
-    members.set_role(edit tx, member.id, new.role.rank, members.allowed_by_app(), database)
+    give_role(edit tx, member.id, new.role)
     http.empty(204)
   })
+}
+
+// The caller is an administrator as the change is made, and keeps that role, so one is always left.
+fn give_role(edit tx: Tx, id: Str, role: Role) {
+  proved require is_by_administrator(tx), id != tx.user_id
+
+  // `as_staff` wouldn't cover another administrator.
+  members.set_role(edit tx, id, role.rank, members.allowed_by_app(), database)
 }
 
 // Whether whoever is making a change is an administrator, at this point in it.

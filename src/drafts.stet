@@ -69,20 +69,20 @@ fn Loaded.position(self, number: Int) -> Size {
 
 // Whether the operator may have that many more names. Drafts that an earlier release saved can be
 // over the quota already, and may still do whatever adds none.
-spec fn is_within_share(state: State, owner: Text, more_names: Int) -> Bool {
-  more_names <= 0 or state.name_count(owner) + more_names <= 400_000
+spec fn is_within_share(operator_names: Int, more_names: Int) -> Bool {
+  more_names <= 0 or operator_names + more_names <= 400_000
 }
 
-fn Loaded.check_room_for(self, more_names: Int, state: State, viewer: Viewer) {
+// `operator_names` counts those in all of the operator's drafts, including this one.
+fn Loaded.check_room_for(self, more_names: Int, operator_names: Int) {
   claim succeeds
-    == (names_in(@entries) + more_names <= 200_000
-      and is_within_share(state, viewer.owner(), more_names))
+    == (names_in(@entries) + more_names <= 200_000 and is_within_share(operator_names, more_names))
 
   if @entries.sum(((_, entry)) => entry.step.name_count()) + more_names > max_names {
     fail error.conflict("A draft's answers may list {max_names} names.", code: "too_many_names")
   }
 
-  if more_names > 0 and viewer.name_count(state) + more_names > max_operator_names {
+  if more_names > 0 and operator_names + more_names > max_operator_names {
     fail error.conflict(
       "The answers in all of an operator's drafts may list {max_operator_names} names together.",
       code: "too_many_names",
@@ -182,7 +182,7 @@ pub fn ask(edit state: State, tx: Tx, id: Str, question: Question) -> (Int, Entr
   }
 
   claim if succeeds {
-    is_within_share(old state, tx.user_id, result.1.step.name_count())
+    is_within_share((old state).name_count(tx.user_id), result.1.step.name_count())
   }
 
   claim if (old state).has_true_drafts() { state.has_true_drafts() } by {
@@ -205,7 +205,7 @@ pub fn ask(edit state: State, tx: Tx, id: Str, question: Question) -> (Int, Entr
     answer,
   )
   step: Step = :asked(Asked { question, answer })
-  loaded.check_room_for(step.name_count(), state, access.writer_for(tx))
+  loaded.check_room_for(step.name_count(), access.writer_for(tx).name_count(state))
   append(edit state, tx, id, step)
 }
 
@@ -320,7 +320,10 @@ pub fn recheck(edit state: State, tx: Tx, id: Str, number: Int) -> Entry {
       and result.version == state.draft(tx.user_id, id)?.version
       and (old state).entry(tx.user_id, id, number) is some(was)
       and merge.is_same_request(was.step, result.step)
-      and is_within_share(old state, tx.user_id, result.step.name_count() - was.step.name_count())
+      and is_within_share(
+        (old state).name_count(tx.user_id),
+        result.step.name_count() - was.step.name_count(),
+      )
   }
 
   // Its answer is the snapshot's, with just the edits that come before it.
@@ -344,7 +347,10 @@ pub fn recheck(edit state: State, tx: Tx, id: Str, number: Int) -> Entry {
     state.view(loaded.draft.version, entries[..at]),
     step,
   )
-  loaded.check_room_for(step.name_count() - earlier.name_count(), state, access.writer_for(tx))
+  loaded.check_room_for(
+    step.name_count() - earlier.name_count(),
+    access.writer_for(tx).name_count(state),
+  )
 
   entry = Entry { version: loaded.draft.version, step }
   state.steps.put((tx.user_id, id, number), Private(tx.user_id, entry))
@@ -354,9 +360,18 @@ pub fn recheck(edit state: State, tx: Tx, id: Str, number: Int) -> Entry {
 
 // Forgets a question or an edit. If later steps relied on it, returns their numbers instead.
 pub fn withdraw(edit state: State, tx: Tx, id: Str, number: Int) -> List<Int> {
+  spec entries = (old state).entries(tx.user_id, id)
   claim succeeds
     == ((old state).draft(tx.user_id, id) is not none
       and (old state).entry(tx.user_id, id, number) is not none)
+  claim if succeeds {
+    every at, item in entries {
+      if item.0 == number {
+        identical(result, reliance.relying_numbers(old state, entries, at, entries.size))
+      }
+    }
+  }
+
   claim if succeeds and result.is_empty() {
     state.changes_only_step(old state, tx.user_id, id, number)
       and state.steps.row((tx.user_id, id, number)) is none

@@ -13,6 +13,7 @@ import server/private_rows
 import server/saved_state
 import ./access
 import ./accounts { Role }
+import ./draft_replies
 import ./draft_routes
 import ./drafts
 import ./plan_routes
@@ -26,6 +27,16 @@ claim never uses private_rows.read_as except [access.viewer_for, access.writer_f
 // The plan changes only by a whole draft's merge, or by an administrator's change.
 claim never uses state.State.commit except [state.State.merge, state.State.administer]
 claim never uses state.State.merge except [drafts.submit]
+
+// No other route withdraws a step or discards a draft, but for a merge's removing its own.
+claim never uses drafts.withdraw except [draft_replies.withdraw]
+claim never uses drafts.discard except [draft_replies.discard, drafts.submit]
+
+// An administrator is always left, since only one who stays an administrator takes a role away.
+claim never uses members.set_role except [accounts.give_role]
+claim never uses members.disable
+claim never uses members.remove_account
+claim never uses members.delete_account
 
 fn add_routes(edit router: http.Router<Text>) {
   accounts.add_routes(edit router)

@@ -90,12 +90,23 @@ pub fn discard(edit a: State, edit b: State, tx: Tx, id: Str) -> ProofOnly<Bool>
   proof_only(identical(from_a, from_b) and a.looks_like(b, tx.user_id))
 }
 
+proof fn others_names_dont_count(a: State, b: State, user: Text) {
+  require a.looks_like(b, user)
+  claim a.name_count(user) == b.name_count(user)
+
+  ids_are(b, user, a.draft_ids(user))
+  prove every id in a.draft_ids(user) { identical(a.entries(user, id), b.entries(user, id)) } by {
+    entries_are(b, user, id, a.entries(user, id))
+  }
+}
+
 pub fn ask(edit a: State, edit b: State, tx: Tx, id: Str, question: Question) -> ProofOnly<Bool>
     fails nothing {
   proved require a.looks_like(b, tx.user_id)
   claim result
 
   proof entries_are(b, tx.user_id, id, a.entries(tx.user_id, id))
+  proof others_names_dont_count(a, b, tx.user_id)
   from_a = outcome(() => draft_replies.ask(edit a, tx, id, question))
   from_b = outcome(() => draft_replies.ask(edit b, tx, id, question))
   proof_only(identical(from_a, from_b) and a.looks_like(b, tx.user_id))
@@ -138,6 +149,7 @@ pub fn recheck(edit a: State, edit b: State, tx: Tx, id: Str, step: Int) -> Proo
   claim result
 
   proof entries_are(b, tx.user_id, id, a.entries(tx.user_id, id))
+  proof others_names_dont_count(a, b, tx.user_id)
   from_a = outcome(() => draft_replies.recheck(edit a, tx, id, step))
   from_b = outcome(() => draft_replies.recheck(edit b, tx, id, step))
   proof_only(identical(from_a, from_b) and a.looks_like(b, tx.user_id))

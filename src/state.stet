@@ -11,6 +11,7 @@ import ./edits { Action }
 import ./history { Change, Revision }
 import ./merge { Refusal, Step }
 import ./plan { Host, Machine, Model, Plan, Rule }
+import ./reliance
 import ./safety { Violation, is_safe }
 
 // Its snapshot is the plan at `version`. Steps are numbered from 1, and no number is used twice.
@@ -98,9 +99,9 @@ pub fn State.plan_at(self, version: Int) -> Plan {
 
 // Takes the plan from one version back to an earlier one.
 pub fn State.rewind(self, edit plan: Plan, from: Int, to: Int) {
-  claim if (old plan).model() == @snapshot(from) and (to <= from or from >= @version()) {
-    plan.model() == @snapshot(to)
-  }
+  require to <= from <= @version()
+  proved require plan.model() == @snapshot(from)
+  claim plan.model() == @snapshot(to)
 
   for earlier in reverse to..from {
     invariant plan.model() == @snapshot(earlier)
@@ -252,11 +253,10 @@ pub State is saved_state.Stored {
     proved require kept_limits
 
     // Only a new role can take an administrator away, since no route removes or disables a member.
-    kept_administrator = tx.keeps_rule(
+    tx.guard_rule(
       "whoever sets a role is left an administrator",
       tx.members.new_roles().is_empty() or accounts.is_by_administrator(tx),
     )
-    proved require kept_administrator
 
     kept_history =
       tx.keeps_rule("the history is fixed", revisions.all_old_rows(before.revisions, _ => false))

@@ -56,6 +56,16 @@ pub proof fn question_changes_no_view(plan: Model, steps: [Step], at: Size) {
   if at < steps.size - 1 { question_changes_no_view(plan, steps[..steps.size - 1], at) }
 }
 
+pub proof fn edit_changes_no_other_machine(plan: Model, steps: [Step], at: Size, name: Text) {
+  require at < steps.size, steps[at] is :edited(edited) and edited.name != name
+  claim after_steps(plan, steps[..at] + steps[at + 1..]).machines.get(name)
+    == after_steps(plan, steps).machines.get(name)
+
+  if at < steps.size - 1 {
+    edit_changes_no_other_machine(plan, steps[..steps.size - 1], at, name)
+  }
+}
+
 pub proof fn steps_follow_on(plan: Model, first: [Step], then: [Step]) {
   claim identical(after_steps(plan, first + then), after_steps(after_steps(plan, first), then))
 

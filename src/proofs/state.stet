@@ -146,7 +146,7 @@ pub proof fn recheck_keeps_drafts_true(
   }
 }
 
-// The question at that position is taken out.
+// The step at that position is taken out, and no later one relied on it.
 pub proof fn withdrawal_keeps_drafts_true(
   before: State,
   after: State,
@@ -157,7 +157,8 @@ pub proof fn withdrawal_keeps_drafts_true(
   spec was = before.entries(owner, id)
 
   require at < was.size, after.changes_only_step(before, owner, id, was[at].0)
-  require was[at].1.step is :asked(_), after.steps.row((owner, id, was[at].0)) is none
+  require after.steps.row((owner, id, was[at].0)) is none
+  require every later in 0..was.size { not reliance.relied_on(before, was, at, later) }
 
   claim if before.has_true_drafts() { after.has_true_drafts() }
 
@@ -167,12 +168,19 @@ pub proof fn withdrawal_keeps_drafts_true(
     entries_are(after, owner, id, now)
     prove every i in 0..now.size { after.is_true_entry(now[..i], now[i].1) } by {
       if i < at {
-        // The steps before the question are as they were.
+        // The steps before it are as they were.
         prove identical(now[..i], was[..i]) and before.is_true_entry(was[..i], was[i].1)
       } else {
         steps = steps_in(was[..i + 1])
         prove identical(steps_in(now[..i]), steps[..at] + steps[at + 1..])
-        merge.question_changes_no_view(before.snapshot(now[i].1.version), steps, at)
+        prove before.is_true_entry(was[..i + 1], was[i + 1].1)
+        prove not reliance.relied_on(before, was, at, i + 1)
+        snapshot = before.snapshot(now[i].1.version)
+        if steps[at] is :asked(_) {
+          merge.question_changes_no_view(snapshot, steps, at)
+        } else if now[i].1.step is :edited(later) {
+          merge.edit_changes_no_other_machine(snapshot, steps, at, later.name)
+        }
       }
     }
   }
