@@ -1,7 +1,7 @@
 # Notes
 
 ## Open questions about the spec
-None.
+- **Should replies that are kept for retries count toward an operator's quota?** They don't. The reply to each write with an `idempotency-key` stays in memory for a day, so one operator can still fill it: 3,000 rechecks of one answer with 2,000 long names, each under a new key, took 500 MB. The alternatives are a limit on each member's rate of writes, keeping keys for less long, or keeping them on disk.
 
 ## Rules that must always hold
 1. A draft merges only if every answer that it relied on still holds, including an answer that found nothing.
@@ -14,7 +14,7 @@ None.
 8. A move never changes a machine's size, a resize never changes its host, and only an add brings a machine into the plan.
 9. A draft loses an edit only when its operator withdraws that edit, or merges or discards the draft.
 10. After a withdrawal, each remaining answer is still the truth about the snapshot that gave it, with the remaining earlier edits made. So a draft only goes stale through a change to the plan.
-11. There is always at least one administrator, even if two demote each other at once.
+11. Once the first has been added, there is always at least one administrator, even if two demote each other at once.
 
 ## Other rules that a user would notice
 - A draft relies on every question that it asked and hasn't withdrawn, and on what each of its edits found its machine to be. Reading the merged plan or the history outside a draft isn't a question.
@@ -46,4 +46,4 @@ None.
 - An administrator may set any other member's role, including another administrator's, with effect from that member's next request. They can't set their own.
 - An administrator can't read other people's drafts, or set their passwords. Accounts aren't deleted.
 - Quotas: the plan may have 2,000 hosts, 20,000 machines, and 500 rules of 2 to 50 machines. An operator may have 20 drafts, each with 1,000 edits and 200 questions, whose answers may list 200,000 names in all.
-- The answers in all of one operator's drafts may list 400,000 names together, and other operators' drafts never count. Only a question or recheck that adds names is refused for this, and a recheck adds just what its new answer has over the old one's count. So drafts that were stored over the quota still open and merge. If both quotas on names are met, the message gives the draft's.
+- The answers in all of one operator's drafts may list 400,000 names together, and other operators' drafts never count. Only a question or recheck that adds names is refused for this, and a recheck adds names only if its new answer lists more than the old one. So drafts that were stored over the quota still open and merge. If both quotas on names are met, the message gives the draft's.

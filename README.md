@@ -34,6 +34,14 @@ api $ann POST $draft/edits '{"edits":[{"do":"move","machine":"web","host":"h2"}]
 api $ann POST $draft/merge
 ```
 
+### How much it can hold
+
+The history has every edit that was ever merged, has no quota, and is kept in memory. That limits how long the service can run in a given amount:
+- Each merged edit takes about 170 to 320 bytes, depending on the length of its names. Once the data fills three quarters of the memory limit, everyone's writes get 507. With `STET_MEMORY=512MB`, that was after 1.2 million edits with the longest names, and 2.2 million with short ones. Nothing trims the history, so the cure is a higher `STET_MEMORY`.
+- A request on a draft reads the history since its snapshot, at about 0.1 s for a million changes, and gets 422 after 5 s. By extrapolation, that's some 50 million changes, and a refresh cures it. A refused merge, or the withdrawal of an edit, reads back to the version of each answer that it has to judge, so recheck those too.
+
+Leave room for drafts as well. One operator's 400,000 names took 75 MB, at the longest. The reply to a write that has an `idempotency-key` is also kept in memory for a day, and no quota counts it.
+
 ### If every administrator's account is lost or stolen
 
 1. Stop the server, and start it on the same `DATA` with an `ADMIN_NAME` that no member has, and a new `ADMIN_PASSWORD`. That adds an administrator. A name that's taken gets neither the role nor the password. If there's a thief, use a `HOST` or `PORT` that only you can reach, or they could demote the new account too.
@@ -84,13 +92,16 @@ A refused merge has one of three `error`s. `stale_answer` lists the `stale_steps
 - The stored plan is safe: no host is overfilled, no separated machines share a host, and every machine's host exists.
 - Machines change only by the merge of one of the caller's drafts, when every answer stored in it still holds. The plan is then just what its edits make of it, in order.
 - Only an administrator changes a host or a rule, and only its operator changes a draft.
-- A draft keeps what each of its edits does for as long as it exists.
+- What an edit does never changes. A draft that's kept loses an edit only in a change that removes that one step and touches no other.
 - The history and each earlier version's snapshot stay as they were, and each version's changes say truly what they made of the plan.
-- Each stored answer is the whole truth about the snapshot that gave it, with the draft's earlier edits made, even when it finds nothing.
+- Each stored answer is the whole truth about the snapshot that gave it, with the draft's earlier edits made, even when it finds nothing. That's still so after a withdrawal.
+- A route sets a role only for a caller who's an administrator in that same change, and never sets their own. None disables or removes a member. So an administrator is always left.
 
 *Of the function behind each route:*
 - A question or a list of edits that's accepted is added at the draft's end, as it was asked for. One that's refused changes nothing.
-- A recheck keeps the step's question or edit, and gives it the answer of the draft's snapshot. A refresh moves only the snapshot, and a withdrawal removes only that question.
+- A recheck keeps the step's question or edit, and gives it the answer of the draft's snapshot. A refresh moves only the snapshot.
+- A withdrawal is refused exactly when later steps relied on the edit, judging each question at the version that answered it. It then lists just those steps, in order, and changes nothing. Otherwise it removes only that step.
+- A question or recheck that adds names is accepted only if it leaves the operator's drafts with at most 400,000. The check on names refuses only what would break that quota or the draft's.
 - A merge is accepted exactly when every answer still holds and the result is safe, though a quota can then refuse to save it. A refused one changes nothing, and finds just the steps that are stale.
 - Each machine that a merge edits was what its first edit expected. Whatever a machine has become, a move sets only its host, a resize sets only its size, and only an add brings it into the plan.
 - An administrator's change is accepted exactly when the result is safe, again within the quotas.
@@ -100,9 +111,9 @@ A refused merge has one of three `error`s. `stale_answer` lists the `stale_steps
 **Where the proofs stop:**
 - That the history and the stored answers are true, and that a new step comes last, is proved of a new store, and that each change keeps it so. Nothing checks it of data that an earlier release saved. Those answers can be untrue (see NOTES.md), so finding their causes is only tested. If none were found, that merge would get a 500 and change nothing.
 - The privacy proof, in src/privacy.stet, covers the functions that it lists. It trusts each handler to call one of them for the real caller, and says nothing of timing, panics, accounts, a draft's id, or what the library and the checks on a save reply. Tests run the whole server with and without a secret draft, and compare what others are sent.
-- The other proofs don't cover turning a request into those functions' arguments, such as the author's name or an administrator's change, or turning their results into a reply. Nor do they say which function a route calls. So it's only tested that a draft loses a question, takes a new answer or is discarded just when its operator asks.
+- The other proofs don't cover turning a request into those functions' arguments, such as the author's name or an administrator's change, or turning their results into a reply. Nor do they say which function a route calls. So it's only tested that a draft loses a question or an edit, takes a new answer or is discarded just when its operator asks.
 - No proof limits how long a request takes, and one that's stopped for its time gets 422.
 
-**Checked on every save, at run time:** the plan's quotas. So are these, though they're proved too: the plan is safe, the previous snapshot and the history don't change, a draft keeps its edits, only its operator changes it, and only administrators change hosts and rules.
+**Checked on every save, at run time:** the plan's quotas, and that whoever sets a role is left an administrator. So are these, though they're proved too: the plan is safe, the previous snapshot and the history don't change, an edit is never altered and is only removed singly or with its draft, only its operator changes it, and only administrators change hosts and rules.
 
-**Only tested:** that a valid question, edit, recheck or new draft is accepted, and the reasons for refusing one; which violation a refusal names, how many steps it explains, which name a cause is about, and which of its version's changes it lists; reading an earlier release's drafts; reading requests and writing replies; and signing in and roles. Random work on several drafts is compared with a plain model, including all of each refusal. Simulations try racing merges, crashes and disk faults. Refusals are held to a limit on their work, for each kind of question at the quotas and for long histories, and test/largest.stet runs the built server at the quotas in NOTES.md.
+**Only tested:** that a valid question, edit, recheck or new draft is accepted, and the reasons for refusing one; which violation a refusal names, how many steps it explains, which name a cause is about, and which of its version's changes it lists; reading an earlier release's drafts; reading requests and writing replies; and signing in, changing a password, getting back in, and when a new role takes effect. Random work on several drafts is compared with a plain model, including all of each refusal and withdrawal. Simulations try racing merges, demotions and changes of password, a withdrawal that races a question, crashes and disk faults. A withdrawal is held to a limit on its work in a full draft. Refusals are held to a limit on their work, for each kind of question at the quotas and for long histories, and test/largest.stet runs the built server at the quotas in NOTES.md.
