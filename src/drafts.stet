@@ -67,22 +67,24 @@ fn Loaded.position(self, number: Int) -> Size {
   error.found(@entries.find_where(entry => entry.0 == number))
 }
 
+fn Loaded.check_room_for(self, more_names: Int) {
+  claim succeeds == (names_in(@entries) + more_names <= 200_000)
+
+  if @entries.sum(((_, entry)) => entry.step.name_count()) + more_names > max_names {
+    fail error.conflict("A draft's answers may list {max_names} names.", code: "too_many_names")
+  }
+}
+
 // Whether the operator may have that many more names. Drafts that an earlier release saved can be
 // over the quota already, and may still do whatever adds none.
 spec fn is_within_share(operator_names: Int, more_names: Int) -> Bool {
   more_names <= 0 or operator_names + more_names <= 400_000
 }
 
-// `operator_names` counts those in all of the operator's drafts, including this one.
-fn Loaded.check_room_for(self, more_names: Int, operator_names: Int) {
-  claim succeeds
-    == (names_in(@entries) + more_names <= 200_000 and is_within_share(operator_names, more_names))
+fn check_share(state: State, viewer: Viewer, more_names: Int) {
+  claim succeeds == is_within_share(state.name_count(viewer.owner()), more_names)
 
-  if @entries.sum(((_, entry)) => entry.step.name_count()) + more_names > max_names {
-    fail error.conflict("A draft's answers may list {max_names} names.", code: "too_many_names")
-  }
-
-  if more_names > 0 and operator_names + more_names > max_operator_names {
+  if more_names > 0 and viewer.name_count(state) + more_names > max_operator_names {
     fail error.conflict(
       "The answers in all of an operator's drafts may list {max_operator_names} names together.",
       code: "too_many_names",
@@ -205,7 +207,8 @@ pub fn ask(edit state: State, tx: Tx, id: Str, question: Question) -> (Int, Entr
     answer,
   )
   step: Step = :asked(Asked { question, answer })
-  loaded.check_room_for(step.name_count(), access.writer_for(tx).name_count(state))
+  loaded.check_room_for(step.name_count())
+  check_share(state, access.writer_for(tx), step.name_count())
   append(edit state, tx, id, step)
 }
 
@@ -347,10 +350,9 @@ pub fn recheck(edit state: State, tx: Tx, id: Str, number: Int) -> Entry {
     state.view(loaded.draft.version, entries[..at]),
     step,
   )
-  loaded.check_room_for(
-    step.name_count() - earlier.name_count(),
-    access.writer_for(tx).name_count(state),
-  )
+  more_names = step.name_count() - earlier.name_count()
+  loaded.check_room_for(more_names)
+  check_share(state, access.writer_for(tx), more_names)
 
   entry = Entry { version: loaded.draft.version, step }
   state.steps.put((tx.user_id, id, number), Private(tx.user_id, entry))
