@@ -100,8 +100,8 @@ A refused merge has one of three `error`s. `stale_answer` lists the `stale_steps
 *Of the function behind each route:*
 - A question or a list of edits that's accepted is added at the draft's end, as it was asked for. One that's refused changes nothing.
 - A recheck keeps the step's question or edit, and gives it the answer of the draft's snapshot. A refresh moves only the snapshot.
-- A withdrawal is refused exactly when later steps relied on the edit, judging each question at the version that answered it. It then lists just those steps, in order, and changes nothing. Otherwise it removes only that step.
-- A question or recheck that adds names is accepted only if it leaves the operator's drafts with at most 400,000. The check on names refuses only what would break that quota or the draft's.
+- The withdrawal of a step that's there is refused exactly when it's an edit that later steps relied on, judging each question at the version that answered it. It then lists just those steps, in order, and changes nothing. Otherwise it removes only that step.
+- A question or recheck that adds names is accepted only if those and the names already in the operator's drafts come to at most 400,000. Each check on names refuses only what would break its quota.
 - A merge is accepted exactly when every answer still holds and the result is safe, though a quota can then refuse to save it. A refused one changes nothing, and finds just the steps that are stale.
 - Each machine that a merge edits was what its first edit expected. Whatever a machine has become, a move sets only its host, a resize sets only its size, and only an add brings it into the plan.
 - An administrator's change is accepted exactly when the result is safe, again within the quotas.
