@@ -1,31 +1,41 @@
 # Notes
 
 ## Open questions about the spec
-- **Should replies that are kept for retries count toward an operator's quota?** They don't. The reply to each write with an `idempotency-key` stays in memory for a day, so one operator can still fill it: 3,000 rechecks of one answer with 2,000 long names, each under a new key, took 500 MB. The alternatives are a limit on each member's rate of writes, keeping keys for less long, or keeping them on disk.
+- **May an administrator separate two machines that share a host?** They can't. Case 5 of the ticket on draining has root separate web and cache while both are on h1, but that would break rule 2 and SPEC.md, so it still gets `unsafe_plan`. Without that rule, the case's `no_room` lists only db, and its last drain moves cache to h2. Separating cache from db2 instead gives all of the case's answers.
 
 ## Rules that must always hold
-1. A draft merges only if every answer that it relied on still holds, including an answer that found nothing.
+1. A draft merges only if every answer that it relied on still holds, including an answer that found nothing. That goes for `hosts_for` too.
 2. The merged plan never overfills a host, puts separated machines on one host, or has a machine on a host that isn't there.
 3. A refused draft keeps all of its edits, and changes nothing in the plan.
 4. A merge makes all of its draft's edits and no others, and never overwrites a change that its operator hasn't been shown.
-5. A draft whose answers hold and whose result fits is merged. A stale one is told which question changed, and who changed it.
+5. A draft whose answers hold, and whose result keeps rules 2 and 12, is merged. A stale one is told which question changed, and who changed it.
 6. A draft is private: nobody else sees or changes it, no reply to them depends on it, and other merges don't change its snapshot.
 7. Only administrators set capacities and separation rules.
 8. A move never changes a machine's size, a resize never changes its host, and only an add brings a machine into the plan.
 9. A draft loses an edit only when its operator withdraws that edit, or merges or discards the draft.
 10. After a withdrawal, each remaining answer is still the truth about the snapshot that gave it, with the remaining earlier edits made. So a draft only goes stale through a change to the plan.
 11. Once the first has been added, there is always at least one administrator, even if two demote each other at once.
+12. No merge brings a machine onto a host that's closed at that moment, however old the draft is.
+13. An accepted drain leaves its host empty in the draft, and changes only where those machines are. None of its moves overfills a host, puts separated machines together, or goes to a closed host. A refused drain changes nothing.
 
 ## Other rules that a user would notice
 - A draft relies on every question that it asked and hasn't withdrawn, and on what each of its edits found its machine to be. Reading the merged plan or the history outside a draft isn't a question.
-- A refused edit isn't an answer that the draft relies on. So an operator who's told `unknown_host`, and picks another host, can merge even if the first has since been added.
+- A refused edit or drain isn't an answer that the draft relies on. So an operator who's told `unknown_host`, and picks another host, can merge even if the first has since been added.
 - A refused draft goes on when its operator moves it to a newer snapshot, and then rechecks or withdraws each stale step by hand. Nothing accepts a changed answer for them.
 - An administrator's change that the merged plan wouldn't fit is refused, so the machines have to be moved first.
+- A host is open until an administrator closes it, and setting its capacity leaves it open or closed. One that's removed and added again is new, and so is open.
+- Machines may stay on a closed host, be resized there, or leave. Only a merge's result is judged, and by name, so a draft may move a machine off a closed host and back, or remove it and add another of its name there. An edit onto a closed host is accepted.
+- A merge that's unsafe in several ways is told `closed_host` first. Stale answers come before any violation.
+- Closing or reopening a host changes the answer to `host`. Neither `hosts_with_room` nor `hosts_for` lists a closed host.
+- A drain relies only on its `machines_on` answer, and on what each machine that it moves was. Other people's work on a destination matters only if the merge would be unsafe.
+- A drain counts as one question and an edit for each machine, even one that finds no room. If it would break several quotas, it's told of the one on questions, then those on names, then the one on edits.
+- A rack that has no hosts isn't an error: `hosts_for` finds nothing there, and a drain into it finds no room.
 - Machines are "together" if they're on one host, and not if they only share a rack.
 - An answer holds if it's the same now, even if it changed in between. A list of hosts with room holds while the same hosts qualify, however much they have to spare.
 - If an answer changed in several ways, the cause is given for the first name that differs. It's the version since which the old answer has been wrong about that name.
 - A refusal explains fewer than 20 stale steps if over 250,000 changes have been made since the oldest of their answers: 5,000,000 divided by that number, and at least one. It still lists them all.
 - A cause lists only those of its version's changes that touch the host, machine or pair of machines in dispute, as the draft sees them. So it leaves out a change that the draft's own edits hide.
+- For `hosts_for`, those are changes to the host in dispute, to machines on it before or after, to the machine asked about, and to rules that name that machine before or after.
 - An edit that an earlier release saved sets just what differs between its `before` and `after`: the host, the size, both or neither. One that found no machine is an add, and one that left none is a remove. One that was already rechecked makes the `after` that its operator accepted, even if that undoes someone's work.
 - An answer that an earlier release saved may have missed other people's changes to machines that the draft had edited. It's stale, and if undoing those changes never makes it right, the latest of them is given as its cause. Until it's rechecked or withdrawn, it can also count as relying on any earlier edit.
 - Two drafts that edit one machine conflict, even if they make the same edit.
@@ -47,3 +57,4 @@
 - An administrator can't read other people's drafts, or set their passwords. Accounts aren't deleted.
 - Quotas: the plan may have 2,000 hosts, 20,000 machines, and 500 rules of 2 to 50 machines. An operator may have 20 drafts, each with 1,000 edits and 200 questions, whose answers may list 200,000 names in all.
 - The answers in all of one operator's drafts may list 400,000 names together, and other operators' drafts never count. Only a question or recheck that adds names is refused for this, and a recheck adds names only if its new answer lists more than the old one. So drafts that were stored over the quota still open and merge. If both quotas on names are met, the message gives the draft's.
+- The reply to a write with an `idempotency-key` is kept for a day, and counts toward no quota.
