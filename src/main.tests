@@ -650,6 +650,70 @@ test "a withdrawal that races a question leaves its answer true" with scenarios 
   })
 }
 
+fn set_closed(client: TestClient, host: Str, closed: Bool) -> Reply {
+  client.put("/hosts/{host}/closed", json.object().put("closed", closed).finish())
+}
+
+// Makes a plan with h1, h2 and h3 in rack a, and h4 in rack b, each of 8192 MB.
+fn set_up_four_hosts() -> Team {
+  root = log_in("root")
+  for host in ["h1", "h2", "h3"] { _ = put_host(root, host, "a", 8192) }
+  _ = put_host(root, "h4", "b", 8192)
+  Team { root, ann: operator(root, "ann"), bo: operator(root, "bo") }
+}
+
+// Makes version 6 of that plan, in which h1 has three machines and h4 has none.
+fn set_up_maintenance() -> Team {
+  team = set_up_four_hosts()
+  merge_edits(team.root, [
+    add("db", "h1", 4096),
+    add("web", "h1", 2048),
+    add("cache", "h1", 1024),
+    add("db2", "h2", 1024),
+    add("log", "h3", 2048),
+  ])
+  expect team.root.put("/rules/dbs", `{"machines":["db","db2"]}`).int_at("version") == 6
+  team
+}
+
+test "only an administrator closes a host, and it stays closed until they reopen it"
+    with scenarios {
+  with_server(() => {
+    Team { root, ann, .. } = set_up_maintenance()
+    expect ann.get("/plan").json_at("hosts.h1.closed") == "false"
+    expect set_closed(ann, "h1", true).status() == 403
+    expect set_closed(root, "h9", true).status() == 404
+    for body in ["\{}", `{"closed":null}`, `{"closed":"true"}`] {
+      expect root.put("/hosts/h1/closed", body).status() == 400
+    }
+
+    expect set_closed(root, "h1", true).int_at("version") == 7
+    closing = ann.get("/history?after=6")
+    expect closing.text_at("revisions.0.by") == "root"
+    expect closing.json_at("revisions.0.changes.0.before.closed") == "false"
+    expect closing.json_at("revisions.0.changes.0.after")
+      == `{"rack":"a","closed":true,"memory_mb":8192,"cpus":8}`
+
+    expect put_host(root, "h1", "a", 1).json_at("violation.capacity.closed") == "true"
+    expect put_host(root, "h1", "a", 16384).status() == 200
+    reopening = `{"rack":"a","closed":false,"memory_mb":8192,"cpus":8}`
+    expect root.put("/hosts/h1", reopening).status() == 400
+    expect open_draft(ann).room("a", 1).json_at("answer.names") == `["h2","h3"]`
+
+    expect set_closed(root, "h1", false).int_at("version") == 9
+    expect open_draft(ann).room("a", 1).json_at("answer.names") == `["h1","h2","h3"]`
+  })
+}
+
+test "a closed host that's removed and added again is open" with scenarios {
+  with_server(() => {
+    root = set_up_four_hosts().root
+    expect set_closed(root, "h4", true).status() == 200 and root.delete("/hosts/h4").status() == 200
+    _ = put_host(root, "h4", "b", 8192)
+    expect root.get("/plan").json_at("hosts.h4.closed") == "false"
+  })
+}
+
 fn change_password(client: TestClient, old_password: Str, new_password: Str) -> Reply {
   body = json.object().put("old_password", old_password).put("new_password", new_password)
   client.post("/password", body.finish())
@@ -796,6 +860,7 @@ fn set_up_customer(name: Str) -> Customer {
   (owner, spare) = (log_in(name), log_in(name))
   for host in ["h1", "h2", "spare"] { _ = put_host(root, host, "a", 8) }
   _ = root.put("/rules/dbs", `{"machines":["db1","db2"]}`)
+  _ = set_closed(root, "spare", true)
 
   draft = open_draft(owner)
   _ = draft.ask(json.object().put("ask", "machine").put("machine", "{name}-secret").finish())

@@ -17,7 +17,8 @@ pub type Name = Text
 pub type Megabytes = Int where 0 <= it <= 1_000_000_000
 pub type Cpus = Int where 0 <= it <= 1_000_000
 
-pub data Host { rack: Name, memory_mb: Megabytes, cpus: Cpus }
+// A closed host keeps the machines that it has, and takes no others.
+pub data Host { rack: Name, closed: Bool = false, memory_mb: Megabytes, cpus: Cpus }
 pub Host is Json
 
 pub data Machine { host: Text, memory_mb: Megabytes, cpus: Cpus }

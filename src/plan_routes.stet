@@ -5,16 +5,15 @@ import server/http { Request, Response, Staff }
 import server/verbs { Verbs }
 import ./accounts { Operator, Role }
 import ./history { Change, Diff, Revision }
-import ./plan { Host, Machine, Name, Plan, Rule }
+import ./plan { Cpus, Host, Machine, Megabytes, Name, Plan, Rule }
 import ./replies
 import ./state { State, database }
 
 pub fn add_routes(edit router: http.Router<Text>) {
   router.read("GET /plan", show_plan)
   router.read("GET /history", list_revisions)
-
-  // allow(mass-assignment): an administrator sets every field of a host.
   router.write("PUT /hosts/:name", put_host)
+  router.write("PUT /hosts/:name/closed", put_closed)
   router.write("DELETE /hosts/:name", delete_host)
   router.write("PUT /rules/:name", put_rule)
   router.write("DELETE /rules/:name", delete_rule)
@@ -53,12 +52,24 @@ pub fn history_reply(state: State, after: Int, limit: PageSize) -> HistoryReply 
   HistoryReply { version: state.version(), revisions }
 }
 
-fn put_host(caller: Staff<Text>, request: Request, name: Name, host: Host) -> Response {
-  administer(caller, request, plan => :host(Diff {
-    name,
-    before: plan.hosts.get(name),
-    after: host,
-  }))
+data Capacity is Json { rack: Name, memory_mb: Megabytes, cpus: Cpus }
+
+fn put_host(caller: Staff<Text>, request: Request, name: Name, new: Capacity) -> Response {
+  administer(caller, request, plan => {
+    before = plan.hosts.get(name)
+    closed = before?.closed else false
+    after = Host { rack: new.rack, closed, memory_mb: new.memory_mb, cpus: new.cpus }
+    :host(Diff { name, before, after })
+  })
+}
+
+data Closing is Json { closed: Bool }
+
+fn put_closed(caller: Staff<Text>, request: Request, name: Name, new: Closing) -> Response {
+  administer(caller, request, plan => {
+    before = error.found(plan.hosts.get(name))
+    :host(Diff { name, before, after: Host { ..before, closed: new.closed } })
+  })
 }
 
 fn delete_host(caller: Staff<Text>, request: Request, name: Name) -> Response {

@@ -50,6 +50,7 @@ pub spec fn is_right_about(plan: Model, question: Question, given: Answer, name:
 
 spec fn has_room(plan: Model, name: Text, room: Room) -> Bool {
   plan.hosts.get(name) is some(host)
+    and not host.closed
     and (room.rack is none or room.rack == host.rack)
     and plan.memory_on(name) + room.memory_mb <= host.memory_mb
     and plan.cpus_on(name) + room.cpus <= host.cpus
@@ -123,9 +124,10 @@ fn hosts_with_room(plan: Plan, room: Room) -> Set<Text> {
   found
 }
 
-// Whether a host with that load is in the right rack, and has that much to spare.
+// Whether a host with that load is open, is in the right rack, and has that much to spare.
 pub fn offers(host: Host, load: Load, room: Room) -> Bool {
-  (room.rack is none or room.rack == host.rack)
+  not host.closed
+    and (room.rack is none or room.rack == host.rack)
     and load.memory_mb <= host.memory_mb - room.memory_mb
     and load.cpus <= host.cpus - room.cpus
 }

@@ -15,9 +15,15 @@ test "hosts with room are found by rack, memory and CPUs" {
   expect ask(`{"ask":"hosts_with_room","rack":"z"}`) == `{"names":[]}`
 }
 
+test "a closed host has no room, even for nothing" {
+  var plan = sample_plan()
+  plan.hosts["h3"].closed = true
+  expect ask(`{"ask":"hosts_with_room"}`, plan) == `{"names":["h1","h2"]}`
+}
+
 test "a host is described with its load and its machines" {
   expect ask(`{"ask":"host","host":"h1"}`)
-    == `{"host":{"capacity":{"rack":"a","memory_mb":8,"cpus":8},"load":{"memory_mb":6,"cpus":2}}}`
+    == `{"host":{"capacity":{"rack":"a","closed":false,"memory_mb":8,"cpus":8},"load":{"memory_mb":6,"cpus":2}}}`
   expect ask(`{"ask":"host","host":"h9"}`) == `{"host":null}`
   expect ask(`{"ask":"machines_on","host":"h1"}`) == `{"names":["db1","web"]}`
   expect ask(`{"ask":"machines_on","host":"h3"}`) == `{"names":[]}`
