@@ -39,6 +39,8 @@ fn model_fits(plan: Plan, name: Str, room: Room) -> Bool {
     and cpus + room.cpus <= host.cpus
 }
 
+fn model_is_closed(plan: Plan, host: Str) -> Bool { plan.hosts.get(host)?.closed == true }
+
 fn model_separates(plan: Plan, a: Str, b: Str) -> Bool {
   a != b and plan.rules.any((_, rule) => rule.machines.has(a) and rule.machines.has(b))
 }
@@ -49,7 +51,9 @@ fn names_where(names: [Name], is_wanted: fn(Str) -> Bool) -> Answer {
 
 fn model_answer(plan: Plan, question: Question) -> Answer {
   match question {
-    :hosts_with_room(room) => names_where(host_names, name => model_fits(plan, name, room))
+    :hosts_with_room(room) => names_where(host_names, name => {
+      model_fits(plan, name, room) and not model_is_closed(plan, name)
+    })
     :machines_on(of) => names_where(machine_names, name => plan.machines.get(name)?.host == of.host)
     :separated_from(of) =>
       names_where(machine_names, name => model_separates(plan, of.machine, name))
@@ -163,7 +167,8 @@ fn World.administer(edit self) {
   is_removal = @rng.below(5) == 0
   change: Change = if @rng.below(3) > 0 {
     name = @pick(host_names)
-    host = Host { rack: @pick(rack_names), memory_mb: 2 + @amount(4), cpus: 2 + @amount(2) }
+    closed = @rng.below(5) == 0
+    host = Host { rack: @pick(rack_names), closed, memory_mb: 2 + @amount(4), cpus: 2 + @amount(2) }
     before = plan.hosts.swap_remove(name)
     if not is_removal { plan.hosts[name] = host }
     :host(Diff { name, before, after: plan.hosts.get(name) })
@@ -377,7 +382,11 @@ fn World.changes(self, draft: ModelDraft) -> List<Change> {
 fn World.merge(edit self, draft: ModelDraft) -> Bool {
   positions = List.filled_by(draft.steps.size, at => Int(at))
   stale = positions.filter(at => @answers(draft, at)[@latest()] != draft.steps[at].answer)
-  merged = with_edits(@versions[@latest()], draft.steps)
+  plan = copy @versions[@latest()]
+  merged = with_edits(plan, draft.steps)
+  arrivals = merged.machines.filter((name, it) => {
+    model_is_closed(plan, it.host) and plan.machines.get(name)?.host != it.host
+  })
 
   revision = @next_revision(draft.id, @changes(draft))
   refusal = submit(edit @state, saved_state.fake_tx("ann", revision.at), draft.id, revision.by)
@@ -385,6 +394,10 @@ fn World.merge(edit self, draft: ModelDraft) -> Bool {
     some((reason, loaded)) = refusal else panic("a stale draft was merged")
     expect reason == :stale(stale)
     @check_report(draft, stale, stale_report.reply(@state, loaded, stale))
+  } else if not arrivals.is_empty() {
+    expect refusal is some((:unsafe_plan(:closed_host(it)), _))
+      and arrivals.get(it.machine)?.host == it.host
+    @outcomes.add("closed")
   } else if not model_is_safe(merged) {
     expect refusal is some((:unsafe_plan(_), _))
     @outcomes.add("unsafe")
@@ -446,10 +459,12 @@ test "the model's runs reach each end of a merge or a withdrawal, and each kind 
     "a cause with several changes",
     "a cause that leaves out a change",
     "unsafe",
+    "closed",
     "merged past another",
     "withdrew an edit",
     "an edit relied on an edit",
     "a question relied on an edit",
+    "the question's version decided",
     "rechecked add",
     "rechecked add of nothing",
     "rechecked move",

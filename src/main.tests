@@ -714,6 +714,46 @@ test "a closed host that's removed and added again is open" with scenarios {
   })
 }
 
+test "a closed host takes no machine, even from an older draft, but keeps its own" with scenarios {
+  with_server(() => {
+    Team { root, ann, bo } = set_up_maintenance()
+    his = open_draft(bo)
+    _ = his.change([add("late", "h1", 1024)])
+    _ = set_closed(root, "h1", true)
+    _ = put_host(root, "h1", "a", 16384)
+
+    kill()
+    start([])
+    expect bo.get("/plan").json_at("hosts.h1")
+      == `{"rack":"a","closed":true,"memory_mb":16384,"cpus":8}`
+    refused = his.merge()
+    expect refused.status() == 409 and refused.text_at("error") == "unsafe_plan"
+    expect refused.json_at("violation") == `{"kind":"closed_host","machine":"late","host":"h1"}`
+
+    merge_edits(ann, [move("web", "h2"), move("web", "h1"), resize("cache", 2048, 1)])
+    expect set_closed(ann, "h1", false).status() == 403
+    _ = set_closed(root, "h1", false)
+    expect his.merge().status() == 200
+  })
+}
+
+test "a merge that races the closing of its host is accepted only if it comes first"
+    with scenarios {
+  with_server(() => {
+    Team { root, ann, .. } = set_up_maintenance()
+    draft = open_draft(ann)
+    _ = draft.change([move("web", "h4")])
+    replies = simulate(only: [], () => tasks.map_index(2, i => match i {
+      0 => set_closed(root, "h4", true)
+      else => draft.merge()
+    }))
+
+    closed_first = replies[0].int_at("version") == 7
+    expect replies[1].status() == if closed_first { 409 } else { 200 }
+    expect ann.get("/plan").text_at("machines.web.host") == if closed_first { "h1" } else { "h4" }
+  })
+}
+
 fn change_password(client: TestClient, old_password: Str, new_password: Str) -> Reply {
   body = json.object().put("old_password", old_password).put("new_password", new_password)
   client.post("/password", body.finish())

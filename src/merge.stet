@@ -110,7 +110,8 @@ spec fn all_hold(plan: Model, steps: [Step]) -> Bool {
 }
 
 pub spec fn may_merge(plan: Model, steps: [Step]) -> Bool {
-  is_safe(after_steps(plan, steps)) and all_hold(plan, steps)
+  merged = after_steps(plan, steps)
+  is_safe(merged) and safety.respects_closed_hosts(plan, merged) and all_hold(plan, steps)
 }
 
 // Whether the refusal lists each step whose answer has changed, and no other.
@@ -140,6 +141,7 @@ pub fn refusal(plan: Plan, steps: [Step]) -> Refusal? {
   }
 
   if not stale.is_empty() { return :stale(stale) }
+  if safety.find_arrival(plan, view) is some(found) { return :unsafe_plan(:closed_host(found)) }
   :unsafe_plan(try safety.find_violation(view))
 }
 

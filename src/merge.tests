@@ -74,3 +74,19 @@ test "a draft that asked nothing still has to fit the plan as it is now" {
   stricter.rules["tiers"] = Rule { machines: ["db2", "web"] }
   expect refusal(stricter, steps) is some(:unsafe_plan(:together(_)))
 }
+
+test "a closed host may end up with just the names that it had" {
+  var plan = sample_plan()
+  plan.hosts["h1"].closed = true
+  replaced: List<Step> = [
+    :edited(Edited { name: "web", before: machine_on("h1", 2), action: :remove }),
+    :edited(Edited { name: "web", before: none, action: :put(machine_on("h1", 3)) }),
+  ]
+  expect refusal(plan, replaced) is none
+
+  // The first move would also overfill h1 and break a rule.
+  visit = [moved("db2", "h2", "h1", 4), moved("db2", "h1", "h3", 4)]
+  expect refusal(plan, visit) is none
+  expect refusal(plan, visit[..1])
+    == :unsafe_plan(:closed_host(safety.Arrival { machine: "db2", host: "h1" }))
+}

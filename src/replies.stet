@@ -48,6 +48,7 @@ pub fn unsafe_plan(violation: Violation) -> Response {
     :missing_host(found) => "{found.machine} would be on {found.host}, which wouldn't exist."
     :overfilled(found) => "{found.host} would be overfilled."
     :together(found) => "{found.machines.0} and {found.machines.1} would both be on {found.host}."
+    :closed_host(found) => "{found.machine} would be put on {found.host}, which is closed."
   }
 
   http.json(409, json.encode(UnsafeReply { error: "unsafe_plan", message, violation }))

@@ -1,12 +1,18 @@
-// What makes a plan safe to merge: every machine has a host, no host is overfilled, and no
-// separated machines are together.
+// What makes a plan safe to merge: every machine has a host, no host is overfilled, no separated
+// machines are together, and no machine has arrived on a closed host.
 import json { Json }
 import ./plan { Host, Load, Model, Plan, Rule, load_on }
 
-pub type Violation = missing_host(MissingHost) | overfilled(Overfilled) | together(Together)
+pub type Violation =
+  | missing_host(MissingHost)
+  | overfilled(Overfilled)
+  | together(Together)
+  | closed_host(Arrival)
+
 pub data MissingHost { machine: Text, host: Text }
 pub data Overfilled { host: Text, capacity: Host, load: Load }
 pub data Together { rule: Text, host: Text, machines: (Text, Text) }
+pub data Arrival { machine: Text, host: Text }
 pub Violation is Json { tag = :member("kind") }
 
 pub spec fn is_safe(plan: Model) -> Bool {
@@ -104,6 +110,31 @@ fn find_together(plan: Plan, rule_name: Str, rule: Rule) -> Together? {
     }
 
     occupants[machine.host] = name
+  }
+
+  none
+}
+
+// Whether each machine that ends up on a closed host was there before. One plan alone can't show
+// that, so it's no part of `is_safe`.
+pub spec fn respects_closed_hosts(before: Model, after: Model) -> Bool {
+  opaque
+  every name, machine in after.machines {
+    if before.hosts.get(machine.host) is some(host) and host.closed {
+      before.machines.get(name)?.host == machine.host
+    }
+  }
+}
+
+// Returns a machine that the change brings onto a closed host, if there's any.
+pub fn find_arrival(before: Plan, after: Plan) -> Arrival? {
+  claim (result is none) == respects_closed_hosts(before.model(), after.model())
+
+  for name, machine in after.machines {
+    host = before.hosts.get(machine.host) else continue
+    if host.closed and before.machines.get(name)?.host != machine.host {
+      return Arrival { machine: name, host: machine.host }
+    }
   }
 
   none

@@ -262,13 +262,19 @@ pub State is saved_state.Stored {
       tx.keeps_rule("the history is fixed", revisions.all_old_rows(before.revisions, _ => false))
     proved require kept_history
 
-    // These two read the whole plan, so they're skipped when it and its history are untouched.
+    // These three read the whole plan, so they're skipped when it and its history are untouched.
     if not (keeps_limits
         and is_unchanged(machines, before.machines)
         and is_unchanged(revisions, before.revisions)) {
-      kept_safe = tx.keeps_rule("the plan is safe", safety.find_violation(after.plan()) is none)
+      (old_plan, new_plan) = (before.plan(), after.plan())
+      kept_safe = tx.keeps_rule("the plan is safe", safety.find_violation(new_plan) is none)
       proved require kept_safe
-      tx.guard_rule("snapshots don't change", after.plan_at(before.version()) == before.plan())
+      kept_closed = tx.keeps_rule(
+        "no machine arrives on a closed host",
+        safety.find_arrival(old_plan, new_plan) is none,
+      )
+      proved require kept_closed
+      tx.guard_rule("snapshots don't change", after.plan_at(before.version()) == old_plan)
     }
 
     // The rest are only proved. The `if` leaves out the tests that break a rule on purpose.

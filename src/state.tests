@@ -52,6 +52,16 @@ test "an unsafe plan isn't saved" {
     == "the plan is safe"
 }
 
+test "no machine arrives on a closed host" {
+  var closed = one_host()
+  open = host_in("a", 8)
+  closing: Change = :host(Diff { name: "h1", before: open, after: Host { ..open, closed: true } })
+  closed.commit(revision_of([new_machine("db1", 1), closing]))
+  expect broken_rule(closed, :operator, state => state.commit(revision_of([]))) is none
+  expect broken_rule(closed, :operator, state => state.commit(revision_of([new_machine("web", 1)])))
+    == "no machine arrives on a closed host"
+}
+
 test "the history is fixed, and has every change" {
   expect broken_rule(one_host(), :administrator, state => state.revisions.put(1, revision_of([])))
     == "the history is fixed"
