@@ -5,19 +5,21 @@
 // later reversed, or one that came after the damage was done.
 part proofs/causes
 
+import ./blockers { Blockers }
 import ./edits { Action, Edited }
 import ./history { Change, Diff }
 import ./merge { Asked, Step }
 import ./plan { Host, Load, Machine, Model, Plan, Rule, load_on }
-import ./questions { Answer, Question, Usage, is_right_about, is_true }
+import ./questions { Answer, Placing, Question, Usage, is_right_about, is_true }
 
 // The part of a plan that settles the disagreement, as the draft sees it. A trace may go back
 // through the whole history, so neither undoing a change nor judging the answer reads the rest of
 // the plan.
-type Focus = host(HostFocus) | machine(MachineFocus) | pair(PairFocus)
+type Focus = host(HostFocus) | machine(MachineFocus) | pair(PairFocus) | fit(FitFocus)
 data HostFocus { name: Text, capacity: Host?, load: Load }
 data MachineFocus { name: Text, machine: Machine? }
 data PairFocus { machine: Text, other: Text, rules: Set<Text> }  // the rules that name both
+data FitFocus { host: HostFocus, guest: MachineFocus, blockers: Blockers }
 
 pub type Trace {
   pub readonly answer_now: Answer,
@@ -58,23 +60,32 @@ pub fn start(plan: Plan, earlier: [Step], asked: Asked) -> Trace? {
 
   answer_now = questions.answer(view, asked.question)
   focus: Focus = match asked.question {
-    :hosts_with_room(_) => host_focus(view, try first_difference(asked.answer, answer_now))
-    :host(of) => host_focus(view, of.host)
-    :machines_on(_) => machine_focus(view, try first_difference(asked.answer, answer_now))
-    :machine(of) => machine_focus(view, of.machine)
+    :hosts_with_room(_) => :host(host_focus(view, try first_difference(asked.answer, answer_now)))
+    :host(of) => :host(host_focus(view, of.host))
+    :machines_on(_) => :machine(machine_focus(view, try first_difference(asked.answer, answer_now)))
+    :machine(of) => :machine(machine_focus(view, of.machine))
     :separated_from(of) =>
       pair_focus(view, of.machine, try first_difference(asked.answer, answer_now))
+    :hosts_for(of) => fit_focus(view, of.machine, try first_difference(asked.answer, answer_now))
   }
 
   Trace { answer_now, asked, focus, own_edits, earlier: proof_only(earlier) }
 }
 
-fn host_focus(view: Plan, name: Str) -> Focus {
-  :host(HostFocus { name, capacity: view.hosts.get(name), load: load_on(view.loads(), name) })
+fn host_focus(view: Plan, name: Str) -> HostFocus {
+  HostFocus { name, capacity: view.hosts.get(name), load: load_on(view.loads(), name) }
 }
 
-fn machine_focus(view: Plan, name: Str) -> Focus {
-  :machine(MachineFocus { name, machine: view.machines.get(name) })
+fn machine_focus(view: Plan, name: Str) -> MachineFocus {
+  MachineFocus { name, machine: view.machines.get(name) }
+}
+
+fn fit_focus(view: Plan, machine: Str, host: Str) -> Focus {
+  :fit(FitFocus {
+    host: host_focus(view, host),
+    guest: machine_focus(view, machine),
+    blockers: Blockers(view, machine, host),
+  })
 }
 
 fn pair_focus(view: Plan, machine: Str, other: Str) -> Focus {
@@ -166,12 +177,22 @@ fn Trace.is_relevant(self, change: Change) -> Bool {
 
 fn Focus.is_touched_by(self, change: Change) -> Bool {
   match (self, change) {
-    (:host(it), :host(diff)) => diff.name == it.name
-    (:host(it), :machine(diff)) => diff.before?.host == it.name or diff.after?.host == it.name
+    (:host(it), _) => it.is_touched_by(change)
     (:machine(it), :machine(diff)) => diff.name == it.name
     (:pair(it), :rule(diff)) =>
       has_both(diff.before, it.machine, it.other) or has_both(diff.after, it.machine, it.other)
+    (:fit(it), :host(_)) => it.host.is_touched_by(change)
+    (:fit(it), :machine(diff)) => it.host.is_touched_by(change) or diff.name == it.guest.name
+    (:fit(it), :rule(diff)) => has(diff.before, it.guest.name) or has(diff.after, it.guest.name)
     else => false
+  }
+}
+
+fn HostFocus.is_touched_by(self, change: Change) -> Bool {
+  match change {
+    :host(diff) => diff.name == @name
+    :machine(diff) => diff.before?.host == @name or diff.after?.host == @name
+    :rule(_) => false
   }
 }
 
@@ -188,13 +209,7 @@ fn Focus.undo(edit self, change: Change) {
   }
 
   match edit self {
-    :host(it) => if change is :host(diff) {
-      it.capacity = diff.before
-    } else if change is :machine(diff) {
-      (was, now) = (share_of(it.name, diff.before), share_of(it.name, diff.after))
-      it.load.memory_mb += was.memory_mb - now.memory_mb
-      it.load.cpus += was.cpus - now.cpus
-    }
+    :host(it) => it.undo(change)
     :machine(it) => if change is :machine(diff) { it.machine = diff.before }
     :pair(it) => if change is :rule(diff) {
       if has_both(diff.before, it.machine, it.other) {
@@ -203,6 +218,21 @@ fn Focus.undo(edit self, change: Change) {
         it.rules.swap_remove(diff.name)
       }
     }
+    :fit(it) => {
+      if it.host.is_touched_by(change) { it.host.undo(change) }
+      if change is :machine(diff) and diff.name == it.guest.name { it.guest.machine = diff.before }
+      it.blockers.undo(change)
+    }
+  }
+}
+
+fn HostFocus.undo(edit self, change: Change) {
+  if change is :host(diff) {
+    @capacity = diff.before
+  } else if change is :machine(diff) {
+    (was, now) = (share_of(@name, diff.before), share_of(@name, diff.after))
+    @load.memory_mb += was.memory_mb - now.memory_mb
+    @load.cpus += was.cpus - now.cpus
   }
 }
 
@@ -230,8 +260,17 @@ pub fn Trace.is_old_answer_right(self) -> Bool {
     (:machine(it), :machine(_)) => given == :machine(it.machine)
     (:pair(it), :separated_from(_)) =>
       says(given, it.other, it.machine != it.other and not it.rules.is_empty())
+    (:fit(it), :hosts_for(of)) => says(given, it.host.name, it.fits(of))
     else => panic("a trace's focus settles its question")
   }
+}
+
+fn FitFocus.fits(self, of: Placing) -> Bool {
+  @guest.machine is some(machine)
+    and machine.host != @host.name
+    and @host.capacity is some(host)
+    and questions.offers(host, @host.load, of.room_for(machine))
+    and @blockers.is_empty()
 }
 
 fn says(given: Answer, name: Str, is_listed: Bool) -> Bool {
@@ -245,12 +284,13 @@ fn Focus.disputed(self) -> Str {
     :host(it) => it.name
     :machine(it) => it.name
     :pair(it) => it.other
+    :fit(it) => it.host.name
   }
 }
 
-fn has_both(rule: Rule?, a: Str, b: Str) -> Bool {
-  rule is some(found) and found.machines.has(a) and found.machines.has(b)
-}
+fn has(rule: Rule?, machine: Str) -> Bool { rule is some(found) and found.machines.has(machine) }
+
+fn has_both(rule: Rule?, a: Str, b: Str) -> Bool { has(rule, a) and has(rule, b) }
 
 // Returns the first name that only one of the answers has.
 fn first_difference(old_answer: Answer, new_answer: Answer) -> Text? {

@@ -84,3 +84,19 @@ test "the draft's own move hides someone else's move, but not their resize or re
   expect blamed(`{"ask":"machine","machine":"web"}`, changes, [own]) == 1
   expect blamed(`{"ask":"machines_on","host":"h3"}`, changes, [own]) == 2
 }
+
+test "a host is blocked from when it first had a separated machine, under any rule" {
+  rule = Rule { machines: ["db2", "web", "x"] }
+  (first, second) =
+    (Diff { name: "r1", before: none, after: rule }, Diff { name: "r2", before: none, after: rule })
+  changes: List<Change> = [
+    added("x", "h2", 1),
+    :rule(first),
+    :rule(second),
+    :rule(Diff { ..first, before: rule, after: none }),
+    removed("db2", "h2", 4),
+  ]
+  hosts_for_web = `{"ask":"hosts_for","machine":"web"}`
+  expect blamed(hosts_for_web, changes) == 1
+  expect blamed(hosts_for_web, changes + [removed("x", "h2", 1), added("x", "h2", 1)]) == 6
+}

@@ -7,7 +7,7 @@ import server/saved_state
 import ./edits { Add, Edited, Move, Remove, Resize }
 import ./history { Change, Diff, Revision }
 import ./plan { Host, Load, Machine, Name, Rule }
-import ./questions { Answer, OfHost, OfMachine, Room, Usage }
+import ./questions { Answer, OfHost, OfMachine, Placing, Room, Usage }
 import ./replies { RevisionReply }
 import ./samples { host_in, machine_on }
 import ./stale_report
@@ -45,6 +45,20 @@ fn model_separates(plan: Plan, a: Str, b: Str) -> Bool {
   a != b and plan.rules.any((_, rule) => rule.machines.has(a) and rule.machines.has(b))
 }
 
+fn model_takes(plan: Plan, host: Str, of: Placing) -> Bool {
+  machine = plan.machines.get(of.machine) else return false
+  host != machine.host
+    and not model_is_closed(plan, host)
+    and model_fits(plan, host, Room {
+      rack: of.rack,
+      memory_mb: machine.memory_mb,
+      cpus: machine.cpus,
+    })
+    and not plan.machines.any(
+      (other, it) => it.host == host and model_separates(plan, of.machine, other)
+    )
+}
+
 fn names_where(names: [Name], is_wanted: fn(Str) -> Bool) -> Answer {
   :names(Set.of(names.filter(name => is_wanted(name)).map(name => Text(name))))
 }
@@ -57,6 +71,7 @@ fn model_answer(plan: Plan, question: Question) -> Answer {
     :machines_on(of) => names_where(machine_names, name => plan.machines.get(name)?.host == of.host)
     :separated_from(of) =>
       names_where(machine_names, name => model_separates(plan, of.machine, name))
+    :hosts_for(of) => names_where(host_names, name => model_takes(plan, name, of))
     :machine(of) => :machine(plan.machines.get(of.machine))
     :host(of) => {
       capacity = plan.hosts.get(of.host) else return :host(none)
@@ -121,18 +136,22 @@ fn as_seen(name: Name, machine: Machine?, earlier: [ModelStep]) -> Machine? {
 
 // Whether a change should be listed in the cause of a step that's wrong about that name.
 fn bears_on(change: Change, name: Str, question: Question, earlier: [ModelStep]) -> Bool {
-  is_about_host = question is :hosts_with_room(_) | :host(_)
+  is_about_host = question is :hosts_with_room(_) | :host(_) | :hosts_for(_)
   match change {
     :host(diff) => is_about_host and diff.name == name
-    :rule(diff) => question is :separated_from(of)
-      and [diff.before, diff.after].any(
-        rule => rule is some(it) and it.machines.has(of.machine) and it.machines.has(name)
-      )
+    :rule(diff) => [diff.before, diff.after].any(
+      rule => rule is some(it) and match question {
+        :separated_from(of) => it.machines.has(of.machine) and it.machines.has(name)
+        :hosts_for(of) => it.machines.has(of.machine)
+        else => false
+      }
+    )
     :machine(diff) => {
       (before, after) =
         (as_seen(diff.name, diff.before, earlier), as_seen(diff.name, diff.after, earlier))
       is_own = earlier.any(step => step.edited_machine() == diff.name)
       if question is :separated_from(_) or (is_own and before == after) { return false }
+      if question is :hosts_for(of) and diff.name == of.machine { return true }
       if is_about_host { before?.host == name or after?.host == name } else { diff.name == name }
     }
   }
@@ -194,18 +213,19 @@ fn World.open(edit self) {
 
 fn World.question(edit self) -> Question {
   (host, machine) = (@pick(host_names), @pick(machine_names))
-  match @rng.below(6) {
+  match @rng.below(8) {
     0 => :hosts_with_room(Room { rack: none, cpus: @amount(3) })
     1 => :hosts_with_room(Room { rack: @pick(rack_names), memory_mb: @amount(5) })
     2 => :host(OfHost { host })
     3 => :machines_on(OfHost { host })
     4 => :machine(OfMachine { machine })
+    5 => :hosts_for(Placing { machine, rack: none })
+    6 => :hosts_for(Placing { machine, rack: @pick(rack_names) })
     else => :separated_from(OfMachine { machine })
   }
 }
 
-fn World.ask(edit self, edit draft: ModelDraft) {
-  question = @question()
+fn World.ask(edit self, edit draft: ModelDraft, question: Question) {
   answer = model_answer(with_edits(@versions[draft.version], draft.steps), question)
   (number, entry) = ask(edit @state, @tx, draft.id, question)
   expect entry.step == :asked(Asked { question, answer })
@@ -417,7 +437,7 @@ fn World.take_turn(edit self) {
   id = copy draft.id
   match @rng.below(13) {
     0 => @administer()
-    1 | 2 => @ask(edit draft)
+    1 | 2 => @ask(edit draft, @question())
     3..=6 => @change(edit draft)
     7 | 8 => @mend(edit draft)
     9 => @catch_up(edit draft)
@@ -450,12 +470,16 @@ fn play(seed: u64, turns: Int) -> Set<Text> {
 test "drafts agree with a plain model" (seed: u64) { _ = play(seed, 100) }
 
 test "the model's runs reach each end of a merge or a withdrawal, and each kind of stale edit" {
-  expect play(1, 4_000) == Set<Text>.of([
+  set_time_limit(120s)
+
+  // The second run is for "rechecked add of nothing", which comes about once in 8,000 turns.
+  expect play(1, 4_000).union(play(24, 1_000)) == Set<Text>.of([
     "hosts_with_room",
     "host",
     "machines_on",
     "machine",
     "separated_from",
+    "hosts_for",
     "a cause with several changes",
     "a cause that leaves out a change",
     "unsafe",
@@ -486,7 +510,7 @@ fn play_withdrawals(seed: u64) -> Set<Text> {
     refresh(edit world.state, world.tx, draft.id)
     draft.version = world.latest()
     world.change(edit draft)
-    for _ in 0..2 { world.ask(edit draft) }
+    for _ in 0..2 { world.ask(edit draft, world.question()) }
     world.recheck(edit draft, world.rng.below(draft.steps.size))
   }
 
@@ -506,6 +530,24 @@ test "those runs reach a question that the draft's snapshot would judge differen
   expect List
     .filled_by(10, seed => play_withdrawals(u64(seed)))
     .any(outcomes => outcomes.has("the question's version decided"))
+}
+
+test "the causes of long-stale `hosts_for` answers agree with the model" (seed: u64) {
+  var world = new_world(seed)
+  for _ in 0..40 { world.take_turn() }
+  id = open(edit world.state, world.tx, "long").id
+  var draft = ModelDraft { id, version: world.latest() }
+  world.change(edit draft)
+  for machine in machine_names {
+    world.ask(edit draft, :hosts_for(Placing { machine, rack: none }))
+  }
+
+  for _ in 0..8 {
+    world.administer()
+    for _ in 0..8 { world.take_turn() }
+  }
+
+  _ = world.merge(draft)
 }
 
 fn with_empty_hosts(count: Size) -> State {

@@ -754,6 +754,78 @@ test "a merge that races the closing of its host is accepted only if it comes fi
   })
 }
 
+fn DraftClient.hosts_for(self, machine: Str) -> Text {
+  question = json.object().put("ask", "hosts_for").put("machine", machine)
+  @ask(question.finish()).json_at("answer.names")
+}
+
+test "closing a host makes answers stale, as does adding a machine that had no hosts"
+    with scenarios {
+  with_server(() => {
+    Team { root, ann, bo } = set_up_maintenance()
+    draft = open_draft(ann)
+    expect draft.hosts_for("db") == `["h3","h4"]`
+    expect draft.room("a", 4096).json_at("answer.names") == `["h2","h3"]`
+    _ = draft.ask(`{"ask":"host","host":"h3"}`)
+    expect draft.hosts_for("ghost") == "[]"
+
+    _ = set_closed(root, "h3", true)
+    when_closed = draft.merge()
+    expect when_closed.json_at("stale_steps") == "[1,2,3]"
+    for i in 0..3 {
+      expect when_closed.int_at("explanations.{i}.cause.version") == 7
+    }
+
+    _ = set_closed(root, "h3", false)
+    merge_edits(bo, [add("ghost", "h4", 1024)])
+    kill()
+    start([])
+    with_ghost = draft.merge()
+    expect with_ghost.json_at("stale_steps") == "[4]"
+    expect with_ghost.json_at("explanations.0.now.names") == `["h1","h2","h3"]`
+  })
+}
+
+// The draft's one answer has become `now` in version 7, by a change to the machine or rule `name`.
+fn DraftClient.is_refused_for(self, name: Str, now: Str) {
+  refused = @merge()
+  expect refused.json_at("explanations.0.now.names") == now
+  expect refused.int_at("explanations.0.cause.version") == 7
+  expect refused.int_at("explanations.0.cause.changes.size") == 1
+  expect refused.text_at("explanations.0.cause.changes.0.name") == name
+}
+
+test "a machine's hosts change when one that it's separated from moves" with scenarios {
+  with_server(() => {
+    Team { ann, bo, .. } = set_up_maintenance()
+    draft = open_draft(ann)
+    _ = draft.hosts_for("db")
+    merge_edits(bo, [move("db2", "h3")])
+    merge_edits(bo, [add("late", "h4", 1024)])
+    draft.is_refused_for("db2", `["h2","h4"]`)
+  })
+}
+
+test "a machine's hosts change when a rule separates it from another" with scenarios {
+  with_server(() => {
+    Team { root, ann, .. } = set_up_maintenance()
+    draft = open_draft(ann)
+    _ = draft.hosts_for("db")
+    _ = root.put("/rules/logs", `{"machines":["db","log"]}`)
+    draft.is_refused_for("logs", `["h4"]`)
+  })
+}
+
+test "a machine's hosts change when it moves" with scenarios {
+  with_server(() => {
+    Team { ann, bo, .. } = set_up_maintenance()
+    draft = open_draft(ann)
+    _ = draft.hosts_for("db")
+    merge_edits(bo, [move("db", "h4"), resize("log", 1024, 1)])
+    draft.is_refused_for("db", `["h1","h3"]`)
+  })
+}
+
 fn change_password(client: TestClient, old_password: Str, new_password: Str) -> Reply {
   body = json.object().put("old_password", old_password).put("new_password", new_password)
   client.post("/password", body.finish())

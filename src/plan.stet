@@ -111,12 +111,16 @@ pub proof fn one_machine_changes_load(a: Model, b: Model, name: Text, host: Text
   )
 }
 
+pub spec fn Model.has_loads(self, loads: Map<Text, Load>) -> Bool {
+  every host: Text {
+    load_on(loads, host).memory_mb == @memory_on(host)
+      and load_on(loads, host).cpus == @cpus_on(host)
+  }
+}
+
 // Returns the load on each host that has a machine, in one pass over the machines.
 pub fn Plan.loads(self) -> Map<Text, Load> {
-  claim every host: Text {
-    load_on(result, host).memory_mb == @model().memory_on(host)
-      and load_on(result, host).cpus == @model().cpus_on(host)
-  }
+  claim @model().has_loads(result)
 
   var loads = Map<Text, Load>()
   for at in 0..@machines.size {

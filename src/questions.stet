@@ -8,9 +8,12 @@ pub type Question =
   | machines_on(OfHost)
   | machine(OfMachine)
   | separated_from(OfMachine)
+  | hosts_for(Placing)
 
-// With no rack, it's about every host.
+// With no rack, these two are about every host.
 pub data Room { rack: Name?, memory_mb: Megabytes = 0, cpus: Cpus = 0 }
+pub data Placing { machine: Name, rack: Name? }
+
 pub data OfHost { host: Name }
 pub data OfMachine { machine: Name }
 pub Question is Json { tag = :member("ask") }
@@ -32,6 +35,8 @@ pub spec fn is_true(plan: Model, question: Question, given: Answer) -> Bool {
     :separated_from(of) => given is :names(names) and every name: Text {
       names.has(name) == are_separated(plan.rules, of.machine, name)
     }
+    :hosts_for(of) => given is :names(names)
+      and every name: Text { names.has(name) == can_take(plan, name, of) }
   }
 }
 
@@ -44,6 +49,7 @@ pub spec fn is_right_about(plan: Model, question: Question, given: Answer, name:
     :machines_on(of) => given is :names(names) and names.has(name) == is_on(plan, name, of.host)
     :separated_from(of) =>
       given is :names(names) and names.has(name) == are_separated(plan.rules, of.machine, name)
+    :hosts_for(of) => given is :names(names) and names.has(name) == can_take(plan, name, of)
     :host(_) | :machine(_) => is_true(plan, question, given)
   }
 }
@@ -63,12 +69,30 @@ spec fn describes_host(plan: Model, name: Text, usage: Usage?) -> Bool {
     and found.load.cpus == plan.cpus_on(name)
 }
 
-spec fn is_on(plan: Model, name: Text, host: Text) -> Bool {
+pub spec fn is_on(plan: Model, name: Text, host: Text) -> Bool {
   plan.machines.get(name) is some(machine) and machine.host == host
 }
 
 spec fn are_separated(rules: SpecMap<Text, Rule>, a: Text, b: Text) -> Bool {
   a != b and any _, rule in rules { rule.machines.has(a) and rule.machines.has(b) }
+}
+
+// Whether the host has a machine that this one is separated from.
+pub spec fn is_blocked(plan: Model, machine: Text, host: Text) -> Bool {
+  any other: Text {
+    is_on(plan, other, host) and are_separated(plan.rules, machine, other)
+  }
+}
+
+pub spec fn can_take(plan: Model, host: Text, of: Placing) -> Bool {
+  plan.machines.get(of.machine) is some(machine)
+    and machine.host != host
+    and has_room(plan, host, Room {
+      rack: of.rack,
+      memory_mb: machine.memory_mb,
+      cpus: machine.cpus,
+    })
+    and not is_blocked(plan, of.machine, host)
 }
 
 pub proof fn order_changes_no_answer(a: Model, b: Model, question: Question, given: Answer) {
@@ -103,6 +127,7 @@ fn unsorted_answer(plan: Plan, question: Question) -> Answer {
     :machines_on(of) => :names(machines_on(plan, of.host))
     :machine(of) => :machine(plan.machines.get(of.machine))
     :separated_from(of) => :names(separated_from(plan, of.machine))
+    :hosts_for(of) => :names(hosts_for(plan, plan.loads(), of))
   }
 }
 
@@ -132,11 +157,44 @@ pub fn offers(host: Host, load: Load, room: Room) -> Bool {
     and load.cpus <= host.cpus - room.cpus
 }
 
+// It takes the plan's loads, so that a caller with many machines to place needn't add them up
+// again.
+pub fn hosts_for(plan: Plan, loads: Map<Text, Load>, of: Placing) -> Set<Text> {
+  proved require plan.model().has_loads(loads)
+  claim every name: Text { result.has(name) == can_take(plan.model(), name, of) }
+
+  var found = Set<Text>()
+  machine = plan.machines.get(of.machine) else return found
+  (room, blocked) = (of.room_for(machine), blocked_hosts(plan, of.machine))
+  for name, host in plan.hosts {
+    if name != machine.host and offers(host, load_on(loads, name), room) and not blocked.has(name) {
+      found.add(name)
+    }
+  }
+
+  found
+}
+
+pub fn Placing.room_for(self, machine: Machine) -> Room {
+  Room { rack: @rack, memory_mb: machine.memory_mb, cpus: machine.cpus }
+}
+
+fn blocked_hosts(plan: Plan, machine: Str) -> Set<Text> {
+  claim every host: Text { result.has(host) == is_blocked(plan.model(), machine, host) }
+
+  var found = Set<Text>()
+  for name in separated_from(plan, machine) {
+    if plan.machines.get(name) is some(other) { found.add(other.host) }
+  }
+
+  found
+}
+
 fn usage_of(plan: Plan, host: Str) -> Usage? {
   Usage { capacity: try plan.hosts.get(host), load: load_on(plan.loads(), host) }
 }
 
-fn machines_on(plan: Plan, host: Str) -> Set<Text> {
+pub fn machines_on(plan: Plan, host: Str) -> Set<Text> {
   claim every name: Text { result.has(name) == is_on(plan.model(), name, host) }
 
   var found = Set<Text>()

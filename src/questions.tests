@@ -41,3 +41,16 @@ test "a machine is separated from the others in all of its rules" {
   expect ask(`{"ask":"separated_from","machine":"db1"}`, plan) == `{"names":["backup","db2","db3"]}`
   expect ask(`{"ask":"separated_from","machine":"web"}`, plan) == `{"names":[]}`
 }
+
+test "a machine's hosts are the others that are open, have room and keep its rules" {
+  var plan = sample_plan()
+  expect ask(`{"ask":"hosts_for","machine":"web"}`) == `{"names":["h2","h3"]}`
+  expect ask(`{"ask":"hosts_for","machine":"web","rack":"a"}`) == `{"names":["h2"]}`
+  expect ask(`{"ask":"hosts_for","machine":"web","rack":"z"}`) == `{"names":[]}`
+  expect ask(`{"ask":"hosts_for","machine":"db1"}`) == `{"names":["h3"]}`
+  expect ask(`{"ask":"hosts_for","machine":"db3"}`) == `{"names":[]}`
+
+  plan.hosts["h2"].cpus = 1
+  plan.hosts["h3"].closed = true
+  expect ask(`{"ask":"hosts_for","machine":"web"}`, plan) == `{"names":[]}`
+}

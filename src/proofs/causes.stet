@@ -8,6 +8,7 @@ spec fn Focus.settles(self, question: Question) -> Bool {
     :machines_on(_) => self is :machine(_)
     :machine(of) => self is :machine(it) and it.name == of.machine
     :separated_from(of) => self is :pair(it) and it.machine == of.machine
+    :hosts_for(of) => self is :fit(it) and it.guest.name == of.machine
   }
 }
 
@@ -34,14 +35,19 @@ pub spec fn Trace.is_same_search(self, before: Trace) -> Bool {
 
 spec fn Focus.is_part_of(self, view: Model) -> Bool {
   match self {
-    :host(it) => it.capacity == view.hosts.get(it.name)
-      and it.load.memory_mb == view.memory_on(it.name)
-      and it.load.cpus == view.cpus_on(it.name)
+    :host(it) => it.is_part_of(view)
     :machine(it) => it.machine == view.machines.get(it.name)
     :pair(it) => every name: Text {
       it.rules.has(name) == has_both(view.rules.get(name), it.machine, it.other)
     }
+    :fit(it) => it.host.is_part_of(view) and it.guest.machine == view.machines.get(it.guest.name)
   }
+}
+
+spec fn HostFocus.is_part_of(self, view: Model) -> Bool {
+  @capacity == view.hosts.get(@name)
+    and @load.memory_mb == view.memory_on(@name)
+    and @load.cpus == view.cpus_on(@name)
 }
 
 // Whether its focus is as it is in that plan, once the draft's own edits are made.
