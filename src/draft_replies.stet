@@ -4,11 +4,13 @@ import server/http { Response }
 import server/saved_state { Tx }
 import ./access { Viewer }
 import ./drafts { Loaded }
+import ./drain { Drain }
 import ./edits { Edit }
+import ./plan { Name }
 import ./questions { Question }
 import ./replies { StepReply }
 import ./stale_report
-import ./state { State }
+import ./state { Entry, State }
 
 data Summary is Json { id: Text, opened_at: Moment, version: Int }
 pub data DraftsReply { drafts: List<Summary> }
@@ -56,11 +58,26 @@ pub fn ask(edit state: State, tx: Tx, id: Str, question: Question) -> Response {
 
 data StepsReply is Json { steps: List<StepReply> }
 
-pub fn make_edits(edit state: State, tx: Tx, id: Str, wanted: [Edit]) -> Response {
-  made = drafts.make_edits(edit state, tx, id, wanted)
+fn steps_reply(made: [(Int, Entry)]) -> Response {
   http.json_of(201, StepsReply {
     steps: made.map(((number, entry)) => replies.step(number, entry)),
   })
+}
+
+pub fn make_edits(edit state: State, tx: Tx, id: Str, wanted: [Edit]) -> Response {
+  steps_reply(drafts.make_edits(edit state, tx, id, wanted))
+}
+
+data NoRoomReply is Json { error: Text, message: Text, machines: List<Name> }
+
+pub fn drain_host(edit state: State, tx: Tx, id: Str, wanted: Drain) -> Response {
+  match drafts.drain_host(edit state, tx, id, wanted) {
+    :drained(made) => steps_reply(made)
+    :no_room(machines) => {
+      message = "No host was found for {machines.size} of the machines on {wanted.host}."
+      http.json(409, json.encode(NoRoomReply { error: "no_room", message, machines }))
+    }
+  }
 }
 
 // A refusal is a 409, so the store saves nothing.

@@ -6,6 +6,7 @@ import ./access
 import ./accounts { Operator }
 import ./draft_replies
 import ./drafts
+import ./drain { Drain }
 import ./edits { Edit }
 import ./questions { Question }
 import ./state { database }
@@ -15,6 +16,7 @@ pub fn add_routes(edit router: http.Router<Text>) {
   router.write("POST /drafts", open)
   router.read("GET /drafts/:id", show)
   router.write("DELETE /drafts/:id", discard)
+  router.write("POST /drafts/:id/drain", drain_host)
   router.write("POST /drafts/:id/merge", merge_draft)
   router.write("POST /drafts/:id/refresh", refresh)
   router.write("POST /drafts/:id/steps/:step/recheck", recheck)
@@ -62,6 +64,14 @@ fn make_edits(operator: Operator, request: Request, id: Str, new: NewEdits) -> R
     request,
     operator.caller,
     (state, tx) => draft_replies.make_edits(edit state, tx, id, new.edits),
+  )
+}
+
+fn drain_host(operator: Operator, request: Request, id: Str, wanted: Drain) -> Response {
+  database.write(
+    request,
+    operator.caller,
+    (state, tx) => draft_replies.drain_host(edit state, tx, id, wanted),
   )
 }
 

@@ -4,10 +4,11 @@ import error
 import server/private_rows { Private }
 import server/saved_state { Tx }
 import ./access { Viewer }
+import ./drain { Drain, Outcome }
 import ./edits { Edit, Mistake }
 import ./merge { Asked, Refusal, Step }
 import ./plan { Machine, Model, Plan }
-import ./questions { Question, is_true }
+import ./questions { OfHost, Question, is_true }
 import ./reliance
 import ./state {
   Draft, Entry, State, entries_are, names_in, steps_in, other_drafts_stay_true,
@@ -67,7 +68,19 @@ fn Loaded.position(self, number: Int) -> Size {
   error.found(@entries.find_where(entry => entry.0 == number))
 }
 
-fn Loaded.check_room_for(self, more_names: Int) {
+fn Loaded.check_room_for_edits(self, more_edits: Size) {
+  if @entries.count(((_, entry)) => entry.step is :edited(_)) + more_edits > max_edits {
+    fail error.conflict("A draft may have {max_edits} edits.", code: "too_many_edits")
+  }
+}
+
+fn Loaded.check_room_for_question(self) {
+  if @entries.count(((_, entry)) => entry.step is :asked(_)) >= max_questions {
+    fail error.conflict("A draft may have {max_questions} questions.", code: "too_many_questions")
+  }
+}
+
+fn Loaded.check_room_for_names(self, more_names: Int) {
   claim succeeds == (names_in(@entries) + more_names <= 200_000)
 
   if @entries.sum(((_, entry)) => entry.step.name_count()) + more_names > max_names {
@@ -194,9 +207,7 @@ pub fn ask(edit state: State, tx: Tx, id: Str, question: Question) -> (Int, Entr
   }
 
   loaded = load(state, access.writer_for(tx), id)
-  if loaded.entries.count(((_, entry)) => entry.step is :asked(_)) >= max_questions {
-    fail error.conflict("A draft may have {max_questions} questions.", code: "too_many_questions")
-  }
+  loaded.check_room_for_question()
 
   view = loaded.view(state)
   answer = questions.answer(view, question)
@@ -207,7 +218,7 @@ pub fn ask(edit state: State, tx: Tx, id: Str, question: Question) -> (Int, Entr
     answer,
   )
   step: Step = :asked(Asked { question, answer })
-  loaded.check_room_for(step.name_count())
+  loaded.check_room_for_names(step.name_count())
   check_share(state, access.writer_for(tx), step.name_count())
   append(edit state, tx, id, step)
 }
@@ -241,9 +252,7 @@ pub fn make_edits(edit state: State, tx: Tx, id: Str, wanted: [Edit]) -> List<(I
   }
 
   loaded = load(state, access.writer_for(tx), id)
-  if loaded.entries.count(((_, entry)) => entry.step is :edited(_)) + wanted.size > max_edits {
-    fail error.conflict("A draft may have {max_edits} edits.", code: "too_many_edits")
-  }
+  loaded.check_room_for_edits(wanted.size)
 
   spec view = state.view(loaded.draft.version, earlier)
   steps = steps_for(loaded.view(state), wanted, proof_only(view))
@@ -290,6 +299,28 @@ fn mistake_error(mistake: Mistake, at: Int) -> error.Error {
       error.conflict("The draft doesn't have the machine in edits[{at}].", code: "unknown_machine")
     :unknown_host =>
       error.conflict("The draft doesn't have the host in edits[{at}].", code: "unknown_host")
+  }
+}
+
+// Asks which machines the host has, and moves them all off it, or else changes nothing.
+pub fn drain_host(edit state: State, tx: Tx, id: Str, wanted: Drain) -> Outcome<(Int, Entry)> {
+  loaded = load(state, access.writer_for(tx), id)
+  view = loaded.view(state)
+  if not view.hosts.has(wanted.host) {
+    fail error.conflict("The draft doesn't have that host.", code: "unknown_host")
+  }
+
+  question: Question = :machines_on(OfHost { host: wanted.host })
+  asked: Step = :asked(Asked { question, answer: questions.answer(view, question) })
+  machine_count = asked.name_count()
+  loaded.check_room_for_question()
+  loaded.check_room_for_names(machine_count)
+  check_share(state, access.writer_for(tx), machine_count)
+  loaded.check_room_for_edits(machine_count)
+
+  match drain.moves(view, wanted) {
+    :drained(moves) => :drained(append_all(edit state, tx, id, [asked] + moves))
+    :no_room(machines) => :no_room(machines)
   }
 }
 
@@ -351,7 +382,7 @@ pub fn recheck(edit state: State, tx: Tx, id: Str, number: Int) -> Entry {
     step,
   )
   more_names = step.name_count() - earlier.name_count()
-  loaded.check_room_for(more_names)
+  loaded.check_room_for_names(more_names)
   check_share(state, access.writer_for(tx), more_names)
 
   entry = Entry { version: loaded.draft.version, step }

@@ -826,6 +826,137 @@ test "a machine's hosts change when it moves" with scenarios {
   })
 }
 
+fn DraftClient.drain(self, host: Str, rack: Str? = none) -> Reply {
+  var body = json.object().put("host", host)
+  if rack is some(name) { body = body.put("rack", name) }
+  @client.post("{@path}/drain", body.finish())
+}
+
+// Returns a line for each step that a drain made.
+fn drained(reply: Reply) -> List<Text> {
+  expect reply.status() == 201
+  json.parse(reply.body).at("steps").items().map(step => {
+    (number, edited) = (step.at("step").int(), step.at("edited"))
+    name =
+      edited.at("name").opt_text() else return "{number} {step.at("answer").at("names").json()}"
+    "{number} {name} to {edited.at("after").at("host").text()}"
+  })
+}
+
+test "a host is closed, drained and removed" with scenarios {
+  with_server(() => {
+    Team { root, ann, .. } = set_up_maintenance()
+    _ = set_closed(root, "h1", true)
+    draft = open_draft(ann)
+    reply = draft.drain("h1")
+    expect drained(reply)
+      == [`1 ["cache","db","web"]`, "2 db to h3", "3 web to h2", "4 cache to h2"]
+    expect reply.json_at("steps.0.question") == `{"ask":"machines_on","host":"h1"}`
+    expect draft.show().json_at("steps") == reply.json_at("steps")
+    expect drained(open_draft(ann).drain("h1", "b"))
+      == [`1 ["cache","db","web"]`, "2 db to h4", "3 web to h4", "4 cache to h4"]
+
+    expect draft.merge().status() == 200 and root.delete("/hosts/h1").status() == 200
+  })
+}
+
+test "a drain names all that found no room in its snapshot, and changes nothing" with scenarios {
+  with_server(() => {
+    Team { root, ann, .. } = set_up_maintenance()
+    for host in ["h3", "h4"] { _ = set_closed(root, host, true) }
+
+    // The ticket separates web and cache, but they share a host (see NOTES.md).
+    expect root.put("/rules/r", `{"machines":["web","cache"]}`).text_at("violation.kind")
+      == "together"
+    expect open_draft(ann).drain("h1").json_at("machines") == `["db"]`
+    expect root.put("/rules/r", `{"machines":["db2","cache"]}`).status() == 200
+
+    draft = open_draft(ann)
+    refused = draft.drain("h1")
+    expect refused.status() == 409 and refused.text_at("error") == "no_room"
+    expect refused.json_at("machines") == `["cache","db"]` and draft.show().json_at("steps") == "[]"
+
+    _ = set_closed(root, "h4", false)
+    expect draft.drain("h1").body == refused.body
+    _ = draft.refresh()
+    expect drained(draft.drain("h1"))
+      == [`1 ["cache","db","web"]`, "2 db to h4", "3 web to h2", "4 cache to h4"]
+  })
+}
+
+test "a drain parts separated machines that its draft had put together" with scenarios {
+  with_server(() => {
+    draft = open_draft(set_up_maintenance().ann)
+    _ = draft.change([move("db2", "h1"), move("web", "h3")])
+    expect draft.drain("h1", "b").json_at("machines") == `["db2"]`
+    expect draft.drain("h1").status() == 201 and draft.merge().status() == 200
+  })
+}
+
+test "a drain is stale once its host has another machine, and can be finished" with scenarios {
+  with_server(() => {
+    Team { ann, bo, .. } = set_up_maintenance()
+    draft = open_draft(ann)
+    _ = draft.drain("h1")
+    merge_edits(bo, [add("late", "h1", 1024)])
+    expect draft.merge().json_at("stale_steps") == "[1]"
+
+    _ = draft.refresh()
+    _ = draft.recheck(1)
+    expect drained(draft.drain("h1")) == [`5 ["late"]`, "6 late to h2"]
+    expect draft.merge().status() == 200
+  })
+}
+
+test "work on a drain's destination matters only if the merge would be unsafe" with scenarios {
+  (host, memory_mb) = each(("h2", 1024), ("h3", 4096))
+  with_server(() => {
+    Team { ann, bo, .. } = set_up_maintenance()
+    draft = open_draft(ann)
+    _ = draft.drain("h1")
+    merge_edits(bo, [add("late", host, memory_mb)])
+    merged = draft.merge()
+    expect if host == "h2" {
+      merged.status() == 200
+    } else {
+      merged.text_at("violation.kind") == "overfilled"
+    }
+  })
+}
+
+test "a drain breaks ties by CPUs and names, and makes ordinary steps" with scenarios {
+  with_server(() => {
+    Team { root, ann, bo } = set_up_four_hosts()
+    merge_edits(root, [add("y", "h1", 1024), add("x", "h1", 1024), add("z", "h1", 1024, 2)])
+    (hers, his) = (open_draft(ann), open_draft(bo))
+    expect drained(hers.drain("h1")) == [`1 ["x","y","z"]`, "2 z to h2", "3 x to h3", "4 y to h2"]
+    expect drained(hers.drain("h4")) == ["5 []"]
+    unknown = hers.drain("h9")
+    expect unknown.status() == 409 and unknown.text_at("error") == "unknown_host"
+    expect DraftClient { ..hers, client: bo }.drain("h1").status() == 404
+
+    _ = his.change(List.filled_by(998, i => add("m{i}", "h4", 1024)))
+    expect his.drain("h1").text_at("error") == "too_many_edits"
+    expect his.show().int_at("steps.size") == 998
+
+    expect hers.withdraw(3).status() == 204 and hers.merge().status() == 200
+    expect ann.get("/plan").text_at("machines.x.host") == "h1"
+  })
+}
+
+test "a drain is refused for its host, then for a quota, and then for room" with scenarios {
+  with_server(() => {
+    draft = open_draft(set_up_maintenance().ann)
+    _ = draft.change(List.filled(997, move("log", "h3")))
+    expect draft.drain("h1", "z").text_at("error") == "no_room"
+    _ = draft.change([move("log", "h3")])
+    expect draft.drain("h1", "z").text_at("error") == "too_many_edits"
+    for _ in 0..200 { expect draft.drain("h4").status() == 201 }
+    expect draft.drain("h1", "z").text_at("error") == "too_many_questions"
+    expect draft.drain("h9", "z").text_at("error") == "unknown_host"
+  })
+}
+
 fn change_password(client: TestClient, old_password: Str, new_password: Str) -> Reply {
   body = json.object().put("old_password", old_password).put("new_password", new_password)
   client.post("/password", body.finish())
@@ -979,6 +1110,7 @@ fn set_up_customer(name: Str) -> Customer {
   _ = draft.room("a", 4)
   _ = draft.change([add("db1", "h1", 4), add("db2", "h2", 4), move("db1", "spare")])
   _ = draft.recheck(1)
+  _ = draft.drain("spare")
   Customer {
     people: [owner],
     staff: [root],
@@ -1012,6 +1144,8 @@ fn work_beside(draft: DraftClient, root: TestClient) {
   expect draft.recheck(1).status() == 200 and draft.withdraw(2).status() == 204
   expect draft.merge().status() == 200
   _ = open_draft(draft.client).room("a", 1)
+  _ = set_closed(root, "h1", true)
+  expect open_draft(draft.client).drain("h1").status() == 201
   for client in [draft.client, root] {
     expect change_password(client, "ann password", "a new secret").status() == 403
   }

@@ -4,12 +4,13 @@
 // drafts, and claims that the outcomes are the same. Add one for each new route.
 //
 // After a write the stores still look alike, so it has copied nothing for a later reply to show.
-// `administer`, `make_edits` and `submit` leave that out, since the claims of the functions that
-// they call say what's stored.
+// `administer`, `make_edits`, `drain_host` and `submit` leave that out, since the claims of the
+// functions that they call say what's stored.
 import error
 import server/saved_state { Tx }
 import ./access { Viewer }
 import ./draft_replies
+import ./drain { Drain }
 import ./edits { Edit }
 import ./history { Change }
 import ./plan_routes { PageSize }
@@ -120,6 +121,18 @@ pub fn make_edits(edit a: State, edit b: State, tx: Tx, id: Str, wanted: [Edit])
   proof entries_are(b, tx.user_id, id, a.entries(tx.user_id, id))
   from_a = outcome(() => draft_replies.make_edits(edit a, tx, id, wanted))
   from_b = outcome(() => draft_replies.make_edits(edit b, tx, id, wanted))
+  proof_only(identical(from_a, from_b))
+}
+
+pub fn drain_host(edit a: State, edit b: State, tx: Tx, id: Str, wanted: Drain) -> ProofOnly<Bool>
+    fails nothing {
+  proved require a.looks_like(b, tx.user_id)
+  claim result
+
+  proof entries_are(b, tx.user_id, id, a.entries(tx.user_id, id))
+  proof others_names_dont_count(a, b, tx.user_id)
+  from_a = outcome(() => draft_replies.drain_host(edit a, tx, id, wanted))
+  from_b = outcome(() => draft_replies.drain_host(edit b, tx, id, wanted))
   proof_only(identical(from_a, from_b))
 }
 
