@@ -257,6 +257,74 @@ fn World.change(edit self, edit draft: ModelDraft) {
   })
 }
 
+// Returns the host that a drain should choose for the machine.
+fn model_destination(view: Plan, machine: Name, wanted: Drain) -> Name? {
+  fitting =
+    host_names.filter(host => model_takes(view, host, Placing { machine, rack: wanted.rack }))
+  nearby = fitting.filter(host => view.hosts[host].rack == view.hosts[wanted.host].rack)
+  choices = if nearby.is_empty() { fitting } else { nearby }
+  choices.min_by(host => model_load(view, host).0 - view.hosts[host].memory_mb)
+}
+
+fn World.drain(edit self, edit draft: ModelDraft, wanted: Drain) {
+  var view = with_edits(@versions[draft.version], draft.steps)
+  if not view.hosts.has(wanted.host) {
+    expect drain_host(edit @state, @tx, draft.id, wanted) fails error.Error { status: 409, .. }
+    return
+  }
+
+  question: Question = :machines_on(OfHost { host: wanted.host })
+  asked = ModelStep {
+    number: 0,
+    version: draft.version,
+    question,
+    answer: model_answer(view, question),
+    wanted: none,
+  }
+
+  queue = machine_names
+    .filter(name => view.machines.get(name)?.host == wanted.host)
+    .sorted_by(name => -view.machines[name].cpus)
+    .sorted_by(name => -view.machines[name].memory_mb)
+
+  var steps: List<ModelStep> = [asked], stranded = List<Name>()
+  for machine in queue {
+    host = model_destination(view, machine, wanted) else {
+      stranded.push(machine)
+      continue
+    }
+
+    steps.push(ModelStep {
+      ..asked,
+      question: :machine(OfMachine { machine }),
+      answer: :machine(view.machines.get(machine)),
+      wanted: :move(Move { machine, host }),
+    })
+
+    view.machines[machine].host = host
+  }
+
+  match drain_host(edit @state, @tx, draft.id, wanted) {
+    :no_room(machines) => {
+      expect machines == stranded.sorted() and not machines.is_empty()
+      if steps.size > 1 { @outcomes.add("room for only some") }
+    }
+    :drained(made) => {
+      expect stranded.is_empty() and made.size == steps.size
+      if steps.size > 2 { @outcomes.add("drained several") }
+      for i, (number, entry) in made {
+        expect entry.step.relied_on()
+          == Asked { question: steps[i].question, answer: steps[i].answer }
+        draft.steps.push(ModelStep { ..steps[i], number })
+      }
+    }
+  }
+
+  loaded = load(@state, access.writer_for(@tx), draft.id)
+  expect loaded.entries.size == draft.steps.size
+  expect loaded.view(@state) == with_edits(@versions[draft.version], draft.steps)
+}
+
 fn World.mend(edit self, edit draft: ModelDraft) {
   if @rng.below(2) == 0 {
     refresh(edit @state, @tx, draft.id)
@@ -550,6 +618,31 @@ test "the causes of long-stale `hosts_for` answers agree with the model" (seed: 
   _ = world.merge(draft)
 }
 
+// The draft's own edits may have overfilled hosts and broken rules before each drain.
+fn play_drains(seed: u64) -> Set<Text> {
+  var world = new_world(seed)
+  for _ in 0..40 { world.take_turn() }
+  id = open(edit world.state, world.tx, "long").id
+  var draft = ModelDraft { id, version: world.latest() }
+  for _ in 0..12 {
+    world.change(edit draft)
+    rack: Name? = if world.rng.below(4) == 0 { world.pick(rack_names) } else { none }
+    world.drain(edit draft, Drain { host: world.pick(host_names), rack })
+    world.mend(edit draft)
+    world.take_turn()
+  }
+
+  _ = world.merge(draft)
+  world.outcomes
+}
+
+test "drains agree with the model" (seed: u64) { _ = play_drains(seed) }
+
+test "those runs reach drains of several machines, both accepted and refused" {
+  outcome = each("drained several", "room for only some")
+  expect List.filled_by(10, seed => play_drains(u64(seed))).any(outcomes => outcomes.has(outcome))
+}
+
 fn with_empty_hosts(count: Size) -> State {
   var state = State()
   for i in 0..count {
@@ -616,6 +709,26 @@ test "an operator's drafts share a quota of names, and other people's don't coun
   expect rechecking(edit state, ann, "third", 2) is none
   discard(edit state, ann, "second")
   expect rechecking(edit state, ann, "third", 1) is none
+}
+
+fn draining(edit state: State, tx: Tx, id: Str, host: Name) -> Text? {
+  quota_met(edit state, it => _ = drain_host(edit it, tx, id, Drain { host, rack: none }))
+}
+
+test "a drain's question counts toward both quotas of names, as does `hosts_for`" {
+  set_time_limit(120s)
+  var state = with_empty_hosts(2_000)
+  commit_machine(edit state, "web", "h2", 1)
+  ann = saved_state.fake_tx("ann", Moment.epoch())
+  for (id, times) in [("first", 100), ("second", 100), ("third", 0)] {
+    fill(edit state, ann, id, times)
+  }
+
+  for (id, limit) in [("first", "200000"), ("third", "400000")] {
+    expect asking(edit state, ann, id, :hosts_for(Placing { machine: "web", rack: none })) == limit
+    expect draining(edit state, ann, id, "h2") == limit
+    expect draining(edit state, ann, id, "h1") is none
+  }
 }
 
 test "drafts that were saved over the operator's quota can do all that adds no names" {

@@ -1109,6 +1109,7 @@ fn set_up_customer(name: Str) -> Customer {
   _ = draft.ask(json.object().put("ask", "machine").put("machine", "{name}-secret").finish())
   _ = draft.room("a", 4)
   _ = draft.change([add("db1", "h1", 4), add("db2", "h2", 4), move("db1", "spare")])
+  _ = draft.change([resize("db2", 2, 1), `{"do":"remove","machine":"db2"}`])
   _ = draft.recheck(1)
   _ = draft.drain("spare")
   Customer {
