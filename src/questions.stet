@@ -179,12 +179,16 @@ pub fn Placing.room_for(self, machine: Machine) -> Room {
   Room { rack: @rack, memory_mb: machine.memory_mb, cpus: machine.cpus }
 }
 
+// It doesn't call `separated_from`, since copying those names would be most of the work.
 fn blocked_hosts(plan: Plan, machine: Str) -> Set<Text> {
   claim every host: Text { result.has(host) == is_blocked(plan.model(), machine, host) }
 
   var found = Set<Text>()
-  for name in separated_from(plan, machine) {
-    if plan.machines.get(name) is some(other) { found.add(other.host) }
+  for _, rule in plan.rules {
+    if not rule.machines.has(machine) { continue }
+    for name in rule.machines {
+      if name != machine and plan.machines.get(name) is some(other) { found.add(other.host) }
+    }
   }
 
   found

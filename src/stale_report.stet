@@ -19,6 +19,10 @@ const max_explained = 20
 // may read all of the changes since its answer, so a draft that's far behind gets fewer.
 const max_changes_read = 5_000_000
 
+// A trace of `hosts_for` may have to count each name in a rule that it undoes, which takes about as
+// long as this many other changes.
+const hosts_for_rule_cost = 50
+
 // The cause has only those of its revision's changes that mattered.
 data Explanation { step: Int, question: Question, was: Answer, now: Answer, cause: RevisionReply }
 
@@ -39,7 +43,12 @@ pub fn reply(state: State, loaded: Loaded, positions: [Int]) -> Response {
 
   first_stale = positions.first_items(max_explained)
   oldest = first_stale.map(at => loaded.entries[at].1.version).min() else panic("a step is stale")
-  affordable = affordable_traces(state, oldest, max_changes_read)
+  has_hosts_for = first_stale.any(at => {
+    loaded.entries[at].1.step is :asked(asked) and asked.question is :hosts_for(_)
+  })
+
+  rule_cost = if has_hosts_for { hosts_for_rule_cost } else { 1 }
+  affordable = affordable_traces(state, oldest, max_changes_read, rule_cost)
   explanations = explain_all(state, loaded, first_stale.first_items(affordable))
     else panic("every stale step has a cause, as `explain_all` claims")
 
@@ -56,13 +65,13 @@ pub fn reply(state: State, loaded: Loaded, positions: [Int]) -> Response {
 
 // Returns how many answers from that version can be traced by reading that many changes. The first
 // is traced whatever it takes.
-fn affordable_traces(state: State, answered_at: Int, budget: Size) -> Size {
+fn affordable_traces(state: State, answered_at: Int, budget: Size, rule_cost: Int = 1) -> Size {
   claim result >= 1
 
   var behind = 0
   for version in answered_at + 1..=state.version() {
     revision = state.revisions.get(version) else panic("every version has its revision")
-    behind += max(revision.changes.size, 1)
+    behind += max(revision.changes.sum(change => if change is :rule(_) { rule_cost } else { 1 }), 1)
     if behind > budget { return 1 }
   }
 

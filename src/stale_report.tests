@@ -68,7 +68,7 @@ fn long_name(number: Int) -> Name { (number * 7_919 % 100_003).zero_pad(63) }
 fn fill_plan(edit state: State, pair: List<Text>) {
   commit(
     edit state,
-    [new_host("big"), new_machine("db")]
+    [new_host("big"), new_host("empty"), new_machine("db")]
       + List.filled_by(19_999, i => new_machine(long_name(i)))
       + List.filled_by(500, i => :rule(Diff {
         name: "r{i}",
@@ -84,6 +84,7 @@ const questions_about_db: List<Text> = [
   `{"ask":"machines_on","host":"big"}`,
   `{"ask":"machine","machine":"db"}`,
   `{"ask":"separated_from","machine":"db"}`,
+  `{"ask":"hosts_for","machine":"db"}`,
 ]
 
 test "whatever is in dispute, going back one version doesn't cost a look at the whole plan" {
@@ -125,6 +126,58 @@ test "a draft that's a million changes behind is told its first causes in time" 
   expect blamed_within(1s, state, draft) == List.filled(4, 1)
 }
 
+// Returns a draft that found no host for a machine that's in every rule. Version 2 then opens the
+// host that has all of the other machines.
+fn draft_with_no_hosts(edit state: State) -> Loaded {
+  open = Host { rack: "a", memory_mb: 50_000, cpus: 50_000 }
+  closed = Host { ..open, closed: true }
+  commit(
+    edit state,
+    [new_host("home"), :host(Diff { name: "big", before: none, after: closed })]
+      + [:machine(Diff { name: "db", before: none, after: machine_on("home", 1) })]
+      + List.filled_by(19_999, i => new_machine(long_name(50_000 + i)))
+      + List.filled_by(500, i => :rule(Diff {
+        name: "r{i}",
+        before: none,
+        after: rule_with(["db"], i),
+      })),
+  )
+
+  draft = draft_asking(state, `{"ask":"hosts_for","machine":"db"}`, 20)
+  commit(edit state, [:host(Diff { name: "big", before: closed, after: open })])
+  draft
+}
+
+test "`hosts_for` is explained in time, after 50,000 moves to and from the host in dispute" {
+  set_time_limit(120s)
+  var state = State()
+  draft = draft_with_no_hosts(edit state)
+  places = [on_big(1), machine_on("home", 1)]
+  for round in 0..50 {
+    commit(edit state, List.filled_by(1_000, i => :machine(Diff {
+      name: long_name(50_000 + i),
+      before: places[round % 2],
+      after: places[1 - round % 2],
+    })))
+  }
+
+  expect blamed_within(5s, state, draft) == List.filled(20, 2)
+}
+
+test "`hosts_for` is explained in time, after its machine's rules are rewritten 500 times" {
+  set_time_limit(120s)
+  var state = State()
+  draft = draft_with_no_hosts(edit state)
+  rules = [rule_with(["db"], 0), rule_with(["db"], 500)]
+  for round in 0..500 {
+    commit(edit state, [
+      :rule(Diff { name: "r0", before: rules[round % 2], after: rules[1 - round % 2] }),
+    ])
+  }
+
+  expect blamed_within(5s, state, draft) == List.filled(20, 2)
+}
+
 test "the further behind an answer is, the fewer are traced, but never none" {
   var state = State()
   commit(edit state, [new_host("big"), new_machine("a"), new_machine("b")])
@@ -132,4 +185,18 @@ test "the further behind an answer is, the fewer are traced, but never none" {
   commit(edit state, [new_machine("c"), new_machine("d")])
   expect [0, 1, 2, 3].map(version => affordable_traces(state, version, 12)) == [2, 4, 6, 12]
   expect affordable_traces(state, 0, each(0, 5, 6, 11)) == 1
+}
+
+test "a change to a rule counts as 50 if `hosts_for` has to be traced" {
+  (question, explained) = each((questions_about_db[3], 20), (questions_about_db[5], 9))
+  var state = State()
+  draft = draft_asking(state, question, 20)
+  commit(edit state, [new_host("big"), new_host("empty"), new_machine("db")])
+  rule = Rule { machines: ["a", "b"] }
+  for _ in 0..5_000 {
+    commit(edit state, [:rule(Diff { name: "r", before: none, after: rule })])
+    commit(edit state, [:rule(Diff { name: "r", before: rule, after: none })])
+  }
+
+  expect blamed_within(5s, state, draft) == List.filled(explained, 1)
 }

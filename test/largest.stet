@@ -1,84 +1,11 @@
 // Runs the built server at all of its quotas at once, with the longest names, and then kills it.
-// It's given the program's path in PROGRAM, a free port in PORT, and its address in URL.
 import exec
 import json
 import settings
 import web
-
-const host_count = 2_000
-const rule_count = 500
-const rule_size = 50
-const machine_count = 20_000
-const edits_per_draft = 1_000
-const questions_per_draft = 200
-
-fn start() -> exec.Child {
-  program = settings.program("PROGRAM") else panic("PROGRAM isn't set")
-  options = exec.Start {
-    output: :pipe,
-    settings: [
-      exec.EnvVar { name: "ADMIN_NAME", value: "root" },
-      exec.EnvVar { name: "ADMIN_PASSWORD", value: "a long password" },
-    ],
-    overrides: exec.any_environment(),
-  }
-
-  :started(server) = exec.start(program, options) else panic("the server didn't start")
-  if Exec.stream(server, :output)?.next() is none { panic("the server didn't start") }
-  server
-}
-
-// Sends a request, which has to get that status, and reports it if it's slow.
-fn call(api: web.Client, method: Str, path: Url, body: Str, status: Int) -> json.Doc {
-  began = Clock.monotonic()
-  request = web.Request {
-    method,
-    body: if body == "" { :empty } else { :bytes("application/json", body) },
-    max_body: 128 << 20,
-  }
-
-  :response(reply) = api.send(path, request) else panic("{method} {Str(path)} got no reply")
-  if reply.status != status { panic("{method} {Str(path)} got {reply.status}") }
-  took = Clock.monotonic() - began
-  if took > 150ms {
-    Console.print("{method} {Str(path)}: {took}, {reply.body.size} bytes")
-  }
-
-  json.parse(if status == 204 { "null".bytes } else { reply.body })
-}
-
-fn name(kind: Str, number: Int) -> Text { "{kind}{number.zero_pad(62)}" }
-
-fn put_host(api: web.Client, number: Int, memory_mb: Int, status: Int) {
-  host = json.object().put("rack", name("r", 0)).put("memory_mb", memory_mb).put("cpus", 1_000_000)
-  _ = call(api, "PUT", "/hosts/{name("h", number)}", host.finish(), status)
-}
-
-// Machine 0 is in every rule. The others have odd numbers, so none of them is on its host.
-fn put_rule(api: web.Client, number: Int, status: Int) {
-  others = List.filled_by(rule_size - 1, i => name("m", (number * rule_size + i) * 2 + 1))
-  rule = json.object().put("machines", others + [name("m", 0)])
-  _ = call(api, "PUT", "/rules/{name("s", number)}", rule.finish(), status)
-}
-
-fn open_draft(api: web.Client) -> Text { call(api, "POST", "/drafts", "", 201).at("id").text() }
-
-// Adds, moves or resizes as many machines as a draft may. A move is to where the machine was added.
-fn fill_draft(api: web.Client, id: Str, action: Str, first: Int, memory_mb: Int) {
-  edits = List.filled_by(edits_per_draft, i => {
-    var one = json.object().put("do", action).put("machine", name("m", first + i))
-    if action != "move" { one = one.put("memory_mb", memory_mb).put("cpus", 1) }
-    if action != "resize" { one = one.put("host", name("h", (first + i) % host_count)) }
-    one.finish()
-  })
-
-  _ = call(api, "POST", "/drafts/{id}/edits", "\{\"edits\":[{edits.join(",")}]}", 201)
-}
-
-fn merge_full_draft(api: web.Client, action: Str, first: Int, memory_mb: Int) {
-  id = open_draft(api)
-  fill_draft(api, id, action, first, memory_mb)
-  _ = call(api, "POST", "/drafts/{id}/merge", "", 200)
+import ./helpers/quotas {
+  call, edits_per_draft, fill_draft, fill_plan, host_count, log_in_as_root, merge_full_draft, name,
+  open_draft, put_host, put_rule, questions_per_draft, rule_count, start,
 }
 
 // Opens a draft with the most questions and edits. Half of the questions find every host.
@@ -97,13 +24,10 @@ fn largest_draft(api: web.Client, action: Str = "resize", first: Int = 0) -> Tex
 
 fn main() {
   url = settings.url("URL") else panic("URL isn't set")
-  var api = web.Client { site: web.site(url) }, server = start()
-  login = call(api, "POST", "/login", `{"name":"root","password":"a long password"}`, 200)
-  api.auth = web.bearer_from_secret(login.at("token").text(), url)
+  var server = start()
+  api = log_in_as_root()
 
-  for number in 0..host_count { put_host(api, number, 1_000, 200) }
-  for number in 0..rule_count { put_rule(api, number, 200) }
-  for first in 0..machine_count by edits_per_draft { merge_full_draft(api, "add", first, 1) }
+  fill_plan(api)
   put_host(api, host_count, 1_000, 409)
   put_rule(api, rule_count, 409)
 
