@@ -2,9 +2,11 @@
 //
 // A search for a cause asks whether there are any at each version that it goes back through. The
 // machine's rules can list 25,000 names, so this keeps the answer up to date as changes are undone.
-import ./history { Change }
-import ./plan { Plan, Rule }
-import ./questions
+part proofs/blockers
+
+import ./history { Change, is_undone }
+import ./plan { Model, Plan, Rule }
+import ./questions { is_blocked, is_on }
 
 pub type Blockers {
   pub readonly machine: Text,
@@ -13,16 +15,46 @@ pub type Blockers {
   mentions: Map<Text, Int> = Map(),  // how often each name is in a rule that names the machine
   found: Set<Text> = Set(),
 }
+  claim every name: Text {
+    @mentions.get(name) != 0
+      and @found.has(name) == (name != @machine and @residents.has(name) and @mentions.has(name))
+  }
 
 pub fn Blockers.new(view: Plan, machine: Str, host: Str) -> Blockers {
+  claim result.is_about(machine, host) and result.is_part_of(view.model())
+
   var blockers = Blockers { machine, host, residents: questions.machines_on(view, host) }
-  for _, rule in view.rules { blockers.count_rule(rule, 1) }
+  spec start = blockers
+  for at in 0..view.rules.size {
+    invariant blockers.has_residents_of(start)
+    invariant every name: Text {
+      blockers.count(name) == mentions_among(view.rules.entry_list()[..at], machine, name)
+    }
+
+    blockers.count_rule(view.rules.value_at(at), 1)
+  }
+
   blockers
 }
 
-pub fn Blockers.is_empty(self) -> Bool { @found.is_empty() }
+pub fn Blockers.is_empty(self) -> Bool {
+  claim every view: Model {
+    if @is_part_of(view) { result == not is_blocked(view, @machine, @host) }
+  } by {
+    if @is_part_of(view) { finds_every_blocker(self, view) }
+  }
+
+  @found.is_empty()
+}
 
 pub fn Blockers.undo(edit self, change: Change) {
+  claim @is_about(old @machine, old @host)
+  claim every view: Model, older: Model {
+    if (old self).is_part_of(view) and is_undone(view, change, older) { @is_part_of(older) }
+  } by {
+    if is_undone(view, change, older) { undoing_changes_mentions(view, change, older, @machine) }
+  }
+
   match change {
     :host(_) => {}
     :machine(diff) => @set_resident(diff.name, diff.before?.host == @host)
@@ -39,8 +71,20 @@ fn Blockers.set_resident(edit self, name: Str, is_resident: Bool) {
 }
 
 fn Blockers.count_rule(edit self, rule: Rule, times: Int) {
+  claim @has_residents_of(old self)
+  claim every name: Text {
+    @count(name) == (old self).count(name) + times * mentions_in(rule, @machine, name)
+  }
+
   if not rule.machines.has(@machine) { return }
-  for name in rule.machines { @count_mention(name, times) }
+  for at, name in rule.machines {
+    invariant @has_residents_of(old self)
+    invariant every other: Text {
+      @count(other) == (old self).count(other) + times * rule.machines[..at].count_of(other)
+    }
+
+    @count_mention(name, times)
+  }
 }
 
 fn Blockers.count_mention(edit self, name: Str, times: Int) {

@@ -7,7 +7,7 @@ part proofs/causes
 
 import ./blockers { Blockers }
 import ./edits { Action, Edited }
-import ./history { Change, Diff }
+import ./history { Change, Diff, is_undone }
 import ./merge { Asked, Step }
 import ./plan { Host, Load, Machine, Model, Plan, Rule, load_on }
 import ./questions { Answer, Placing, Question, Usage, is_right_about, is_true }
@@ -81,6 +81,9 @@ fn machine_focus(view: Plan, name: Str) -> MachineFocus {
 }
 
 fn fit_focus(view: Plan, machine: Str, host: Str) -> Focus {
+  claim result is :fit(it) and it.guest.name == machine and it.host.name == host
+  claim result.is_part_of(view.model())
+
   :fit(FitFocus {
     host: host_focus(view, host),
     guest: machine_focus(view, machine),
@@ -205,6 +208,10 @@ fn Focus.undo(edit self, change: Change) {
   } by {
     if self is :host(it) and is_undone(view, change, older) {
       undoing_changes_load(view, change, older, it.name)
+    }
+
+    if self is :fit(it) and is_undone(view, change, older) {
+      undoing_changes_load(view, change, older, it.host.name)
     }
   }
 

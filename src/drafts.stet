@@ -304,22 +304,98 @@ fn mistake_error(mistake: Mistake, at: Int) -> error.Error {
 
 // Asks which machines the host has, and moves them all off it, or else changes nothing.
 pub fn drain_host(edit state: State, tx: Tx, id: Str, wanted: Drain) -> Outcome<(Int, Entry)> {
+  spec earlier = (old state).entries(tx.user_id, id)
+  claim if succeeds and result is :drained(made) {
+    state.appends(old state, tx.user_id, id, made)
+  } else {
+    identical(state, old state)
+  }
+
+  claim if succeeds and result is :drained(made) {
+    made.first() is some((_, first))
+      and is_drain((old state).view(first.version, earlier), steps_in(made), wanted)
+      and is_within_share((old state).name_count(tx.user_id), first.step.name_count())
+  }
+
+  claim if (old state).has_true_drafts() { state.has_true_drafts() }
+
   loaded = load(state, access.writer_for(tx), id)
   view = loaded.view(state)
+  asked = loaded.drain_question(view, wanted)
+  machine_count = asked.name_count()
+  check_share(state, access.writer_for(tx), machine_count)
+  loaded.check_room_for_edits(machine_count)
+
+  spec seen = state.view(loaded.draft.version, earlier)
+  proof merge.order_changes_no_truth(view.model(), seen, asked)
+  made = match drain_steps(view, asked, wanted, proof_only(seen)) {
+    :drained(steps) => append_all(edit state, tx, id, steps)
+    :no_room(machines) => return :no_room(machines)
+  }
+
+  prove every at, (_, entry) in made {
+    merge.is_true_of((old state).view(entry.version, earlier + made[..at]), entry.step)
+  } by {
+    steps = steps_in(made)[..at]
+    prove identical(steps_in(earlier + made[..at]), steps_in(earlier) + steps)
+    merge.steps_follow_on((old state).snapshot(loaded.draft.version), steps_in(earlier), steps)
+    drain_step_holds(seen, steps_in(made), wanted, at)
+  }
+
+  proof appending_keeps_drafts_true(old state, state, tx.user_id, id, made)
+  :drained(made)
+}
+
+spec fn lists_machines(view: Model, step: Step, wanted: Drain) -> Bool {
+  step is :asked(asked)
+    and asked.question == :machines_on(OfHost { host: wanted.host })
+    and merge.is_true_of(view, step)
+}
+
+pub spec fn is_drain(view: Model, steps: [Step], wanted: Drain) -> Bool {
+  steps.first() is some(first)
+    and lists_machines(view, first, wanted)
+    and drain.empties(view, steps[1..], wanted)
+}
+
+proof fn drain_step_holds(view: Model, steps: [Step], wanted: Drain, at: Int) {
+  require is_drain(view, steps, wanted), 0 <= at < steps.size
+  claim merge.step_holds(view, steps, at)
+
+  if at > 0 {
+    merge.question_changes_no_view(view, steps[..at], 0)
+    prove identical(steps[..at][..0] + steps[..at][1..], steps[1..][..at - 1])
+    prove identical(steps[at], steps[1..][at - 1])
+  }
+}
+
+fn Loaded.drain_question(self, view: Plan, wanted: Drain) -> Step {
+  claim if succeeds {
+    view.hosts.has(wanted.host) and lists_machines(view.model(), result, wanted)
+  }
+
   if not view.hosts.has(wanted.host) {
     fail error.conflict("The draft doesn't have that host.", code: "unknown_host")
   }
 
   question: Question = :machines_on(OfHost { host: wanted.host })
-  asked: Step = :asked(Asked { question, answer: questions.answer(view, question) })
-  machine_count = asked.name_count()
-  loaded.check_room_for_question()
-  loaded.check_room_for_names(machine_count)
-  check_share(state, access.writer_for(tx), machine_count)
-  loaded.check_room_for_edits(machine_count)
+  step: Step = :asked(Asked { question, answer: questions.answer(view, question) })
+  @check_room_for_question()
+  @check_room_for_names(step.name_count())
+  step
+}
 
-  match drain.moves(view, wanted) {
-    :drained(moves) => :drained(append_all(edit state, tx, id, [asked] + moves))
+fn drain_steps(
+  take view: Plan,
+  take asked: Step,
+  wanted: Drain,
+  seen: ProofOnly<Model>,
+) -> Outcome<Step> {
+  proved require view.model() == seen and lists_machines(seen, asked, wanted)
+  claim if result is :drained(steps) { is_drain(seen, steps, wanted) }
+
+  match drain.moves(view, wanted, seen) {
+    :drained(moves) => :drained([asked] + moves)
     :no_room(machines) => :no_room(machines)
   }
 }

@@ -70,6 +70,11 @@ pub spec fn ends_at(plan: Model, change: Change) -> Bool {
   }
 }
 
+// Whether `older` is the view as it was before that change.
+pub spec fn is_undone(view: Model, change: Change, older: Model) -> Bool {
+  ends_at(view, change) and older == without_change(view, change)
+}
+
 // Whether each change ends at what the plan was before those after it.
 pub spec fn lead_to(plan: Model, changes: [Change]) -> Bool {
   last = changes.last() else return true

@@ -73,7 +73,7 @@ pub spec fn is_on(plan: Model, name: Text, host: Text) -> Bool {
   plan.machines.get(name) is some(machine) and machine.host == host
 }
 
-spec fn are_separated(rules: SpecMap<Text, Rule>, a: Text, b: Text) -> Bool {
+pub spec fn are_separated(rules: SpecMap<Text, Rule>, a: Text, b: Text) -> Bool {
   a != b and any _, rule in rules { rule.machines.has(a) and rule.machines.has(b) }
 }
 
@@ -185,13 +185,30 @@ fn blocked_hosts(plan: Plan, machine: Str) -> Set<Text> {
 
   var found = Set<Text>()
   for _, rule in plan.rules {
-    if not rule.machines.has(machine) { continue }
-    for name in rule.machines {
-      if name != machine and plan.machines.get(name) is some(other) { found.add(other.host) }
+    if rule.machines.has(machine) { add_hosts_of_others(edit found, plan, rule, machine) }
+  }
+
+  prove every host: Text {
+    found.has(host) == any _, rule in plan.rules {
+      rule.machines.has(machine) and has_other_on(plan.model(), rule, machine, host)
     }
   }
 
   found
+}
+
+spec fn has_other_on(plan: Model, rule: Rule, machine: Text, host: Text) -> Bool {
+  any name in rule.machines { name != machine and is_on(plan, name, host) }
+}
+
+fn add_hosts_of_others(edit hosts: Set<Text>, plan: Plan, rule: Rule, machine: Str) {
+  claim every host: Text {
+    hosts.has(host) == ((old hosts).has(host) or has_other_on(plan.model(), rule, machine, host))
+  }
+
+  for name in rule.machines {
+    if name != machine and plan.machines.get(name) is some(other) { hosts.add(other.host) }
+  }
 }
 
 fn usage_of(plan: Plan, host: Str) -> Usage? {

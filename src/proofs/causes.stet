@@ -40,7 +40,10 @@ spec fn Focus.is_part_of(self, view: Model) -> Bool {
     :pair(it) => every name: Text {
       it.rules.has(name) == has_both(view.rules.get(name), it.machine, it.other)
     }
-    :fit(it) => it.host.is_part_of(view) and it.guest.machine == view.machines.get(it.guest.name)
+    :fit(it) => it.host.is_part_of(view)
+      and it.guest.machine == view.machines.get(it.guest.name)
+      and it.blockers.is_about(it.guest.name, it.host.name)
+      and it.blockers.is_part_of(view)
   }
 }
 
@@ -63,6 +66,11 @@ pub spec fn Trace.is_right_in(self, whole: Model) -> Bool {
 pub proof fn focus_settles_it(trace: Trace, a: Model, b: Model) {
   require trace.is_at(a), trace.is_at(b)
   claim trace.is_right_in(a) == trace.is_right_in(b)
+
+  if trace.focus is :fit(it) {
+    blockers.finds_every_blocker(it.blockers, merge.after_steps(a, trace.earlier))
+    blockers.finds_every_blocker(it.blockers, merge.after_steps(b, trace.earlier))
+  }
 }
 
 pub proof fn order_changes_no_focus(trace: Trace, a: Model, b: Model) {
@@ -74,11 +82,7 @@ pub proof fn order_changes_no_focus(trace: Trace, a: Model, b: Model) {
     merge.after_steps(a, trace.earlier),
     merge.after_steps(b, trace.earlier),
   )
-}
-
-// Whether `older` is the view as it was before that change.
-spec fn is_undone(view: Model, change: Change, older: Model) -> Bool {
-  history.ends_at(view, change) and older == history.without_change(view, change)
+  blockers.order_changes_no_mentions(a.rules, b.rules)
 }
 
 // Undoing a change to the plan undoes what the draft saw of it.
@@ -120,6 +124,10 @@ proof fn other_changes_keep_focus(focus: Focus, view: Model, change: Change, old
   claim focus.is_part_of(older)
 
   if focus is :host(it) { undoing_changes_load(view, change, older, it.name) }
+  if focus is :fit(it) {
+    undoing_changes_load(view, change, older, it.host.name)
+    blockers.undoing_changes_mentions(view, change, older, it.guest.name)
+  }
 }
 
 // The plan with the changes from that position on undone.
