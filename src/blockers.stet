@@ -24,9 +24,7 @@ pub fn Blockers.new(view: Plan, machine: Str, host: Str) -> Blockers {
   claim result.is_about(machine, host) and result.is_part_of(view.model())
 
   var blockers = Blockers { machine, host, residents: questions.machines_on(view, host) }
-  spec start = blockers
   for at in 0..view.rules.size {
-    invariant blockers.has_residents_of(start)
     invariant every name: Text {
       blockers.count(name) == mentions_among(view.rules.entry_list()[..at], machine, name)
     }

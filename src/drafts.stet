@@ -264,6 +264,8 @@ pub fn make_edits(edit state: State, tx: Tx, id: Str, wanted: [Edit]) -> List<(I
     )
   } by {
     prove identical(steps_in(earlier + made[..at]), steps_in(earlier) + steps[..at])
+
+    // The new edits carry on from the view that the earlier steps left.
     merge.steps_follow_on(state.snapshot(loaded.draft.version), steps_in(earlier), steps[..at])
   }
 
@@ -362,11 +364,7 @@ proof fn drain_step_holds(view: Model, steps: [Step], wanted: Drain, at: Int) {
   require is_drain(view, steps, wanted), 0 <= at < steps.size
   claim merge.step_holds(view, steps, at)
 
-  if at > 0 {
-    merge.question_changes_no_view(view, steps[..at], 0)
-    prove identical(steps[..at][..0] + steps[..at][1..], steps[1..][..at - 1])
-    prove identical(steps[at], steps[1..][at - 1])
-  }
+  if at > 0 { merge.question_changes_no_view(view, steps[..at], 0) }
 }
 
 fn Loaded.drain_question(self, view: Plan, wanted: Drain) -> Step {

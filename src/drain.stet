@@ -87,7 +87,6 @@ pub fn moves(take start: Plan, wanted: Drain, seen: ProofOnly<Model>) -> Outcome
     invariant view.model() == merge.after_steps(seen, steps) and view.model().has_loads(loads)
     invariant are_moves_off(seen, steps, wanted)
     invariant every i in at..names.size { is_on(view.model(), names[i], wanted.host) }
-    invariant every left in stranded { is_on(seen, left, wanted.host) }
     invariant every other: Text {
       if stranded.is_empty() and is_on(view.model(), other, wanted.host) {
         any i in at..names.size { names[i] == other }

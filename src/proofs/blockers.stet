@@ -37,19 +37,6 @@ pub proof fn finds_every_blocker(blockers: Blockers, view: Model) {
     blockers.found.has(name)
       == (is_on(view, name, blockers.host)
         and questions.are_separated(view.rules, blockers.machine, name))
-  } by {
-    is_mentioned_by_a_rule(view.rules.entry_list(), blockers.machine, name)
-  }
-}
-
-proof fn is_mentioned_by_a_rule(rules: [MapEntry<Text, Rule>], machine: Text, name: Text) {
-  claim mentions_among(rules, machine, name) >= 0
-  claim (mentions_among(rules, machine, name) > 0) == any entry in rules {
-    entry.value.machines.has(machine) and entry.value.machines.has(name)
-  }
-
-  if not rules.is_empty() {
-    is_mentioned_by_a_rule(rules[..rules.size - 1], machine, name)
   }
 }
 

@@ -69,7 +69,6 @@ pub proof fn focus_settles_it(trace: Trace, a: Model, b: Model) {
 
   if trace.focus is :fit(it) {
     blockers.finds_every_blocker(it.blockers, merge.after_steps(a, trace.earlier))
-    blockers.finds_every_blocker(it.blockers, merge.after_steps(b, trace.earlier))
   }
 }
 
