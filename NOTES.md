@@ -56,5 +56,5 @@
 - An administrator may set any other member's role, including another administrator's, with effect from that member's next request. They can't set their own.
 - An administrator can't read other people's drafts, or set their passwords. Accounts aren't deleted.
 - Quotas: the plan may have 2,000 hosts, 20,000 machines, and 500 rules of 2 to 50 machines. An operator may have 20 drafts, each with 1,000 edits and 200 questions, whose answers may list 200,000 names in all.
-- The answers in all of one operator's drafts may list 400,000 names together, and other operators' drafts never count. Only a question or recheck that adds names is refused for this, and a recheck adds names only if its new answer lists more than the old one. So drafts that were stored over the quota still open and merge. If both quotas on names are met, the message gives the draft's.
+- The answers in all of one operator's drafts may list 400,000 names together, and other operators' drafts never count. Only a question, recheck or drain that adds names is refused for this, and a recheck adds names only if its new answer lists more than the old one. So drafts that were stored over the quota still open and merge. If both quotas on names are met, the message gives the draft's.
 - The reply to a write with an `idempotency-key` is kept for a day, and counts toward no quota.

@@ -34,11 +34,30 @@ api $ann POST $draft/edits '{"edits":[{"do":"move","machine":"web","host":"h2"}]
 api $ann POST $draft/merge
 ```
 
+### Take a host out for maintenance
+
+```sh
+# From now on, no merge can bring a machine onto h2. Those that it has may stay, be resized or leave.
+api $root PUT /hosts/h2/closed '{"closed":true}'
+
+# The drain asks which machines h2 has, and moves web to h1.
+draft=/drafts/$(api $ann POST /drafts | field id)
+api $ann POST $draft/drain '{"host":"h2"}'
+api $ann POST $draft/merge
+
+# When the work is done, root reopens it.
+api $root PUT /hosts/h2/closed '{"closed":false}'
+```
+
+A drain works from the draft's snapshot and its edits so far, on an open or a closed host. It takes the machines by most memory, then most CPUs, then name. Each goes to a host that `hosts_for` would give, with the drain's `rack` and its earlier moves made. It prefers the drained host's rack, then the most spare memory, then the first name. The reply has the new `steps`, which are ordinary ones: a `machines_on` question, and then a move for each machine.
+
+**A drain tries no other order, and moves nothing else to make room,** so it can be refused though the machines could be made to fit. Then move some by hand in the same draft, and drain again. A refused drain changes nothing, and gets 409 with the first of these `error`s that applies: `unknown_host`, that of a quota which its steps would break, or `no_room`, with all the `machines` that found no host.
+
 ### How much it can hold
 
 The history has every edit that was ever merged, has no quota, and is kept in memory. That limits how long the service can run in a given amount:
 - Each merged edit takes about 170 to 320 bytes, depending on the length of its names. Once the data fills three quarters of the memory limit, everyone's writes get 507. With `STET_MEMORY=512MB`, that was after 1.2 million edits with the longest names, and 2.2 million with short ones. Nothing trims the history, so the cure is a higher `STET_MEMORY`.
-- A request on a draft reads the history since its snapshot, at about 0.1 s for a million changes, and gets 422 after 5 s. By extrapolation, that's some 50 million changes, and a refresh cures it. A refused merge, or the withdrawal of an edit, reads back to the version of each answer that it has to judge, so recheck those too.
+- A request on a draft reads the history since its snapshot, at about 0.1 s for a million changes, and gets 422 after 5 s. By extrapolation, that's some 50 million changes, and a refresh cures it. A refused merge, or the withdrawal of an edit, reads back to the version of each answer that it has to judge, so recheck those too. Explaining a stale `hosts_for` takes longer for each change to its machine's rules, so there it's some 300,000 of those.
 
 Leave room for drafts as well. One operator's 400,000 names took 75 MB, at the longest. The reply to a write that has an `idempotency-key` is also kept in memory for a day, and no quota counts it.
 
@@ -58,6 +77,7 @@ A member who still knows their password can shut a thief out by `POST /password`
 | Any member | `POST /password` | Takes `old_password` and `new_password`, ends all of their tokens, and returns a new `token` |
 | Administrator | `PUT /members/:name/role` | Sets another member's `role` to `newcomer` (no access), `operator` or `administrator` |
 | | `PUT`, `DELETE /hosts/:name` | Sets a host's `rack`, `memory_mb` and `cpus`, or removes it |
+| | `PUT /hosts/:name/closed` | Sets `closed` to true or false. A new host is open, and setting its capacity doesn't change that |
 | | `PUT`, `DELETE /rules/:name` | Sets the `machines` of which no two may share a host, or removes the rule |
 | Operator or administrator | `GET /plan` | The merged plan, and its `version` |
 | | `GET /history?after=0&limit=20` | Who made each version, and what it changed |
@@ -65,6 +85,7 @@ A member who still knows their password can shut a thief out by `POST /password`
 | The draft's operator | `GET`, `DELETE /drafts/:id` | Shows its questions and edits as numbered `steps`, or discards it |
 | | `POST /drafts/:id/questions` | Answers from the snapshot and the draft's edits so far, and remembers the answer |
 | | `POST /drafts/:id/edits` | Makes a list of `edits`, all or none |
+| | `POST /drafts/:id/drain` | Moves every machine off a `host`, into a `rack` if one is given, or refuses with 409 |
 | | `POST /drafts/:id/merge` | Merges and removes the draft, or refuses with 409 |
 | | `POST /drafts/:id/refresh` | Moves the snapshot to the latest version. The steps keep their answers |
 | | `POST /drafts/:id/steps/:step/recheck` | Replaces the step's answer with the snapshot's |
@@ -72,7 +93,8 @@ A member who still knows their password can shut a thief out by `POST /password`
 
 | `ask` | Fields | Answer |
 |-|-|-|
-| `hosts_with_room` | any of `rack`, `memory_mb` and `cpus` | `names` of the hosts with that much to spare |
+| `hosts_with_room` | any of `rack`, `memory_mb` and `cpus` | `names` of the open hosts with that much to spare |
+| `hosts_for` | `machine`, and optionally `rack` | `names` of the other open hosts that have room for it, and no machine that it's separated from. None if it doesn't exist |
 | `host` | `host` | `host`, with its capacity and load, or null |
 | `machines_on` | `host` | `names` of its machines |
 | `machine` | `machine` | `machine`, with its host and size, or null |
@@ -82,7 +104,7 @@ An edit has a `machine`, and `do` is `add` (with `host`, `memory_mb` and `cpus`)
 
 An edit can't be withdrawn if a later step relied on it: an edit of the same machine, or a question whose answer would have been different without it. The `error` is then `relied_on`, and `steps` has their numbers. Withdraw those first, from the last.
 
-A refused merge has one of three `error`s. `stale_answer` lists the `stale_steps`, with `explanations` for the first 20 (or fewer, if it's very far behind): the `question`, what its answer `was`, what it is `now`, and the `cause`. `unsafe_plan` has one `violation`, whose `kind` is `overfilled`, `together` or `missing_host`. `conflict` means that the plan would be over its quota of machines. To retry a write safely, send an `idempotency-key` header.
+A refused merge has one of three `error`s. `stale_answer` lists the `stale_steps`, with `explanations` for the first 20 (or fewer, if it's very far behind): the `question`, what its answer `was`, what it is `now`, and the `cause`. `unsafe_plan` has one `violation`, whose `kind` is `overfilled`, `together`, `missing_host` or `closed_host`. The last has a `machine` that would be on a closed `host`, which had none of that name. `conflict` means that the plan would be over its quota of machines. To retry a write safely, send an `idempotency-key` header.
 
 ## How it's checked
 
@@ -90,6 +112,7 @@ A refused merge has one of three `error`s. `stale_answer` lists the `stale_steps
 
 *Of every change that any route saves:*
 - The stored plan is safe: no host is overfilled, no separated machines share a host, and every machine's host exists.
+- No machine arrives on a closed host: each that's there afterwards has the name of one that was there before.
 - Machines change only by the merge of one of the caller's drafts, when every answer stored in it still holds. The plan is then just what its edits make of it, in order.
 - Only an administrator changes a host or a rule, and only its operator changes a draft.
 - What an edit does never changes. A draft that's kept loses an edit only in a change that removes that one step and touches no other.
@@ -99,10 +122,11 @@ A refused merge has one of three `error`s. `stale_answer` lists the `stale_steps
 
 *Of the function behind each route:*
 - A question or a list of edits that's accepted is added at the draft's end, as it was asked for. One that's refused changes nothing.
+- A drain that's accepted adds a true `machines_on` answer at the draft's end, and then only moves, each to a host that `hosts_for` would give at that point. In the draft, each of the host's machines has then left it, at the same size, for an open host that isn't overfilled and has none that it's separated from. No other machine changes. A drain that's refused changes nothing.
 - A recheck keeps the step's question or edit, and gives it the answer of the draft's snapshot. A refresh moves only the snapshot.
 - The withdrawal of a step that's there is refused exactly when it's an edit that later steps relied on, judging each question at the version that answered it. It then lists just those steps, in order, and changes nothing. Otherwise it removes only that step.
-- A question or recheck that adds names is accepted only if those and the names already in the operator's drafts come to at most 400,000. Each check on names refuses only what would break its quota.
-- A merge is accepted exactly when every answer still holds and the result is safe, though a quota can then refuse to save it. A refused one changes nothing, and finds just the steps that are stale.
+- A question, recheck or drain that adds names is accepted only if those and the names already in the operator's drafts come to at most 400,000. Each check on names refuses only what would break its quota.
+- A merge is accepted exactly when every answer still holds, the result is safe and no machine arrives on a closed host, though a quota can then refuse to save it. A refused one changes nothing, and finds just the steps that are stale.
 - Each machine that a merge edits was what its first edit expected. Whatever a machine has become, a move sets only its host, a resize sets only its size, and only an add brings it into the plan.
 - An administrator's change is accepted exactly when the result is safe, again within the quotas.
 - Each stale step that's explained gets its true answer now, and a cause is always found. That's a version made after the answer: just before it the answer was right about some name, and it's been wrong about that ever since. The cause has that version's author and time from the history, and lists at least one change, all from that version.
@@ -114,6 +138,6 @@ A refused merge has one of three `error`s. `stale_answer` lists the `stale_steps
 - The other proofs don't cover turning a request into those functions' arguments, such as the author's name or an administrator's change, or turning their results into a reply. Nor do they say which function a route calls. So it's only tested that a draft loses a question or an edit, takes a new answer or is discarded just when its operator asks.
 - No proof limits how long a request takes, and one that's stopped for its time gets 422.
 
-**Checked on every save, at run time:** the plan's quotas, and that whoever sets a role is left an administrator. So are these, though they're proved too: the plan is safe, the previous snapshot and the history don't change, an edit is never altered and is only removed singly or with its draft, only its operator changes it, and only administrators change hosts and rules.
+**Checked on every save, at run time:** the plan's quotas, and that whoever sets a role is left an administrator. So are these, though they're proved too: the plan is safe, no machine arrives on a closed host, the previous snapshot and the history don't change, an edit is never altered and is only removed singly or with its draft, only its operator changes it, and only administrators change hosts and rules.
 
-**Only tested:** that a valid question, edit, recheck or new draft is accepted, and the reasons for refusing one; which violation a refusal names, how many steps it explains, which name a cause is about, and which of its version's changes it lists; reading an earlier release's drafts; reading requests and writing replies; and signing in, changing a password, getting back in, and when a new role takes effect. Random work on several drafts is compared with a plain model, including all of each refusal and withdrawal. Simulations try racing merges, demotions and changes of password, a withdrawal that races a question, crashes and disk faults. A withdrawal is held to a limit on its work in a full draft. Refusals are held to a limit on their work, for each kind of question at the quotas and for long histories, and test/largest.stet runs the built server at the quotas in NOTES.md.
+**Only tested:** that a valid question, edit, recheck, drain or new draft is accepted, and the reasons for refusing one; the order in which a drain takes machines, which of their possible hosts it picks, and which machines `no_room` lists; that setting a capacity leaves a host open or closed; which violation a refusal names, how many steps it explains, which name a cause is about, and which of its version's changes it lists; reading an earlier release's hosts and drafts; reading requests and writing replies; and signing in, changing a password, getting back in, and when a new role takes effect. Random work on several drafts is compared with a plain model, including all of each refusal, withdrawal and drain. Simulations try racing merges, demotions and changes of password, a withdrawal that races a question, a merge that races a host's closing, crashes and disk faults. A withdrawal is held to a limit on its work in a full draft. Refusals are held to a limit on their work, for each kind of question at the quotas and for long histories. test/largest.stet and test/fullest_host.stet run the built server at the quotas in NOTES.md, and test/upgrade.sh runs it on an earlier release's data.
