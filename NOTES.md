@@ -1,28 +1,29 @@
 # Notes
 
 ## Open questions about the spec
-- **May an administrator separate two machines that share a host?** They can't. Case 5 of the ticket on draining has root separate web and cache while both are on h1, but that would break rule 2 and SPEC.md, so it still gets `unsafe_plan`. Without that rule, the case's `no_room` lists only db, and its last drain moves cache to h2. Separating cache from db2 instead gives all of the case's answers.
+- **May an undo overwrite a later change to one of its machines?** It doesn't. The ticket says that any merge can be undone, however old, but that would break rule 4, and the undo's `before` in the history would be untrue. So it gets `stale_answer`, even if one change was a move and the other a resize.
 
 ## Rules that must always hold
 1. A draft merges only if every answer that it relied on still holds, including an answer that found nothing. That goes for `hosts_for` too.
 2. The merged plan never overfills a host, puts separated machines on one host, or has a machine on a host that isn't there.
 3. A refused draft keeps all of its edits, and changes nothing in the plan.
-4. A merge makes all of its draft's edits and no others, and never overwrites a change that its operator hasn't been shown.
+4. A merge makes all of its draft's edits and no others, and never overwrites a change that its operator hasn't been shown. Nor does an undo overwrite what a later version has made of a machine.
 5. A draft whose answers hold, and whose result keeps rules 2 and 12, is merged. A stale one is told which question changed, and who changed it.
 6. A draft is private: nobody else sees or changes it, no reply to them depends on it, and other merges don't change its snapshot.
 7. Only administrators set capacities and separation rules.
-8. A move never changes a machine's size, a resize never changes its host, and only an add brings a machine into the plan.
+8. A move never changes a machine's size, a resize never changes its host, and only an add, or the undo of a remove, brings a machine into the plan.
 9. A draft loses an edit only when its operator withdraws that edit, or merges or discards the draft.
 10. After a withdrawal, each remaining answer is still the truth about the snapshot that gave it, with the remaining earlier edits made. So a draft only goes stale through a change to the plan.
 11. Once the first has been added, there is always at least one administrator, even if two demote each other at once.
-12. No merge brings a machine onto a host that's closed at that moment, however old the draft is.
+12. No merge or undo brings a machine onto a host that's closed at that moment, however old the draft or the undone merge is.
 13. An accepted drain leaves its host empty in the draft, and changes only where those machines are. None of its moves overfills a host, puts separated machines together, or goes to a closed host. A refused drain changes nothing.
+14. An accepted undo leaves each machine that the merge edited as it was just before that merge, and changes nothing else in the plan, and no draft. A refused undo changes nothing.
 
 ## Other rules that a user would notice
 - A draft relies on every question that it asked and hasn't withdrawn, and on what each of its edits found its machine to be. Reading the merged plan or the history outside a draft isn't a question.
 - A refused edit or drain isn't an answer that the draft relies on. So an operator who's told `unknown_host`, and picks another host, can merge even if the first has since been added.
 - A refused draft goes on when its operator moves it to a newer snapshot, and then rechecks or withdraws each stale step by hand. Nothing accepts a changed answer for them.
-- An administrator's change that the merged plan wouldn't fit is refused, so the machines have to be moved first.
+- An administrator's change that the merged plan wouldn't fit is refused, so the machines have to be moved first. That includes a rule that separates two machines that share a host.
 - A host is open until an administrator closes it, and setting its capacity leaves it open or closed. One that's removed and added again is new, and so is open.
 - Machines may stay on a closed host, be resized there, or leave. Only a merge's result is judged, and by name, so a draft may move a machine off a closed host and back, or remove it and add another of its name there. An edit onto a closed host is accepted.
 - A merge that's unsafe in several ways is told `closed_host` first. Stale answers come before any violation.
@@ -30,6 +31,9 @@
 - A drain relies only on its `machines_on` answer, and on what each machine that it moves was. Other people's work on a destination matters only if the merge would be unsafe.
 - A drain counts as one question and an edit for each machine, even one that finds no room. If it would break several quotas, it's told of the one on questions, then those on names, then the one on edits.
 - A rack that has no hosts isn't an error: `hosts_for` finds nothing there, and a drain into it finds no room.
+- An undo relies only on each machine that the merge edited being as the merge left it, or absent if it left none. That goes for an edit that changed nothing too. A machine that has changed and changed back, or been replaced by one just like it, counts as the same.
+- An undo's steps are the changes that it would make, numbered from 1. A machine that has changed makes only the first of its steps stale.
+- An undo counts toward none of the quotas on drafts.
 - Machines are "together" if they're on one host, and not if they only share a rack.
 - An answer holds if it's the same now, even if it changed in between. A list of hosts with room holds while the same hosts qualify, however much they have to spare.
 - If an answer changed in several ways, the cause is given for the first name that differs. It's the version since which the old answer has been wrong about that name.
@@ -48,7 +52,7 @@
 - A draft may overfill a host or break a rule along the way. An edit is refused only for a machine or host that the draft doesn't have, or for adding a machine that it has.
 - A rule may name machines that don't exist, and covers them once they do.
 - Names are 1 to 63 of a-z, 0-9, `-`, `_` and `.`, and start with a letter or a digit. A size is from 0 to 1,000,000,000 MB, and from 0 to 1,000,000 CPUs.
-- Every merge and every change by an administrator makes a version, even if the plan is the same. A draft is kept until it's merged or discarded.
+- Every merge, undo and change by an administrator makes a version, even if the plan is the same. A draft is kept until it's merged or discarded.
 - The history shows every edit that was merged, even of a machine that its draft added and then removed. It's kept for ever, and has no quota.
 - A draft's id shows when it was opened, and is otherwise random. Drafts are listed by that time, and in any order if it's the same.
 - Anyone may join by any free name, with no access until they're given a role. The name may be an email address, or look like another's in a different alphabet. Nothing checks that it's theirs, so an administrator should ask them before giving it a role.

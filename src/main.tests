@@ -865,7 +865,7 @@ test "a drain names all that found no room in its snapshot, and changes nothing"
     Team { root, ann, .. } = set_up_maintenance()
     for host in ["h3", "h4"] { _ = set_closed(root, host, true) }
 
-    // The ticket separates web and cache, but they share a host (see NOTES.md).
+    // Web and cache share a host, so they can't be separated.
     expect root.put("/rules/r", `{"machines":["web","cache"]}`).text_at("violation.kind")
       == "together"
     expect open_draft(ann).drain("h1").json_at("machines") == `["db"]`
