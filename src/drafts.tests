@@ -420,12 +420,13 @@ fn World.cause(self, draft: ModelDraft, at: Int) -> RevisionReply {
     else panic("it was right when it was given")
   expect last_right >= step.version
 
-  Revision { by, at: made_at, draft: made_from, changes } = @revisions[last_right]
+  Revision { by, at: made_at, draft: made_from, undoes, changes } = @revisions[last_right]
   RevisionReply {
     version: last_right + 1,
     by,
     at: made_at,
     draft: made_from,
+    undoes,
     changes: changes.filter(change => bears_on(change, name, step.question, draft.steps[..at])),
   }
 }

@@ -12,8 +12,9 @@ pub Diff<T: Json> is Json { writes_null = true }
 pub type Change = host(Diff<Host>) | machine(Diff<Machine>) | rule(Diff<Rule>)
 pub Change is Json { tag = :member("kind") }
 
-// One merge, or one change by an administrator, which has no `draft`.
-pub data Revision { by: Text, at: Moment, draft: Text?, changes: List<Change> }
+// The merge of a `draft`, the undo of the version that it `undoes`, or else one change by an
+// administrator.
+pub data Revision { by: Text, at: Moment, draft: Text?, undoes: Int? = none, changes: List<Change> }
 
 spec fn with_value<T>(entries: SpecMap<Text, T>, name: Text, value: T?) -> SpecMap<Text, T> {
   if value is some(present) { entries.with_entry(name, present) } else { entries.without(name) }

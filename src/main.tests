@@ -99,7 +99,7 @@ test "hosts and rules are set and removed, and the history has each change" with
     expect root.get("/plan").body == `{"version":5,"hosts":{},"machines":{},"rules":{}}`
     page = root.get("/history?after=1&limit=2")
     expect page.int_at("revisions.size") == 2 and page.int_at("revisions.0.version") == 2
-    expect page.text_at("revisions.0.by") == "root"
+    expect page.text_at("revisions.0.by") == "root" and page.json_at("revisions.0.undoes") == "null"
     expect page.text_at("revisions.0.changes.0.kind") == "host"
     expect page.int_at("revisions.0.changes.0.before.memory_mb") == 8
     expect page.int_at("revisions.0.changes.0.after.memory_mb") == 16
@@ -336,6 +336,7 @@ test "a refusal names the question, and the merge that changed its answer" with 
       == `{"ask":"hosts_with_room","rack":"a","memory_mb":4,"cpus":0}`
     expect refused.json_at("explanations.0.was.names") == `["h2"]`
     expect refused.json_at("explanations.0.now.names") == "[]"
+    expect refused.json_at("explanations.0.cause.undoes") == "null"
     expect refused.int_at("explanations.0.cause.changes.size") == 1
     expect refused.text_at("explanations.0.cause.changes.0.name") == "cache"
   })

@@ -11,7 +11,15 @@ data VersionReply is Json { version: Int }
 
 pub fn version(number: Int) -> Response { http.json_of(200, VersionReply { version: number }) }
 
-pub data RevisionReply { version: Int, by: Text, at: Moment, draft: Text?, changes: List<Change> }
+pub data RevisionReply {
+  version: Int,
+  by: Text,
+  at: Moment,
+  draft: Text?,
+  undoes: Int?,
+  changes: List<Change>,
+}
+
 pub RevisionReply is Json { writes_null = true }
 
 pub fn revision(number: Int, take made: Revision) -> RevisionReply {
@@ -20,6 +28,7 @@ pub fn revision(number: Int, take made: Revision) -> RevisionReply {
     by: made.by,
     at: made.at,
     draft: made.draft,
+    undoes: made.undoes,
     changes: made.changes,
   }
 }

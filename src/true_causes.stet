@@ -21,6 +21,7 @@ spec fn is_from_history(state: State, cause: RevisionReply) -> Bool {
     and cause.by == made.by
     and cause.at == made.at
     and cause.draft == made.draft
+    and cause.undoes == made.undoes
     and not cause.changes.is_empty()
     and every change in cause.changes { made.changes.has(change) }
 }
