@@ -482,7 +482,8 @@ fn World.merge(edit self, draft: ModelDraft) -> Bool {
   if not stale.is_empty() {
     some((reason, loaded)) = refusal else panic("a stale draft was merged")
     expect reason == :stale(stale)
-    @check_report(draft, stale, stale_report.reply(@state, loaded, stale))
+    reply = stale_report.reply(@state, loaded.entries, loaded.draft.opened_at, stale)
+    @check_report(draft, stale, reply)
   } else if not arrivals.is_empty() {
     expect refusal is some((:unsafe_plan(:closed_host(it)), _))
       and arrivals.get(it.machine)?.host == it.host
@@ -809,7 +810,7 @@ fn World.take_old_turn(edit self, id: Str) {
 // Returns the version that's blamed for each stale step, by its number.
 fn causes_of(state: State, loaded: Loaded) -> List<(Int, Int)> {
   some(:stale(positions)) = merge.refusal(state.plan(), loaded.steps()) else return []
-  reply = stale_report.reply(state, loaded, positions)
+  reply = stale_report.reply(state, loaded.entries, loaded.draft.opened_at, positions)
   report = json.parse(reply.bytes() else panic("a refusal has a body"))
   report.at("explanations")
     .items()

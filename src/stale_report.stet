@@ -4,7 +4,6 @@ part true_causes
 import json { Json }
 import server/http { Response }
 import ./causes { Trace }
-import ./drafts { Loaded }
 import ./history { Revision }
 import ./merge { Asked, Step }
 import ./plan { Plan }
@@ -33,28 +32,33 @@ data StaleReply is Json {
   explanations: List<Explanation>,
 }
 
-// `positions` are those of the stale steps, among the draft's entries.
-pub fn reply(state: State, loaded: Loaded, positions: [Int]) -> Response {
+// `positions` are those of the stale steps, among the entries of a draft that was opened then.
+pub fn reply(
+  state: State,
+  entries: [(Int, Entry)],
+  opened_at: Moment,
+  positions: [Int],
+) -> Response {
   // So neither the search nor `explanations[0]` can panic, in a store that this release began.
   proved require not positions.is_empty()
   proved require if state.has_true_history() and state.has_true_drafts() {
-    are_stale(state, loaded, positions)
+    are_stale(state, entries, positions)
   }
 
   first_stale = positions.first_items(max_explained)
-  oldest = first_stale.map(at => loaded.entries[at].1.version).min() else panic("a step is stale")
+  oldest = first_stale.map(at => entries[at].1.version).min() else panic("a step is stale")
   has_hosts_for = first_stale.any(at => {
-    loaded.entries[at].1.step is :asked(asked) and asked.question is :hosts_for(_)
+    entries[at].1.step is :asked(asked) and asked.question is :hosts_for(_)
   })
 
   rule_cost = if has_hosts_for { hosts_for_rule_cost } else { 1 }
   affordable = affordable_traces(state, oldest, max_changes_read, rule_cost)
-  explanations = explain_all(state, loaded, first_stale.first_items(affordable))
+  explanations = explain_all(state, entries, opened_at, first_stale.first_items(affordable))
     else panic("every stale step has a cause, as `explain_all` claims")
 
   first = explanations[0]
   message = "The answer at step {first.step} was changed by {first.cause.by}, in version {first.cause.version}."
-  stale_steps = positions.map(at => loaded.entries[at].0)
+  stale_steps = positions.map(at => entries[at].0)
   http.json(409, json.encode(StaleReply {
     error: "stale_answer",
     message,
@@ -78,19 +82,24 @@ fn affordable_traces(state: State, answered_at: Int, budget: Size, rule_cost: In
   max(budget / max(behind, 1), 1)
 }
 
-fn explain_all(state: State, loaded: Loaded, positions: [Int]) -> List<Explanation>? {
-  claim if are_stale(state, loaded, positions) {
+fn explain_all(
+  state: State,
+  entries: [(Int, Entry)],
+  opened_at: Moment,
+  positions: [Int],
+) -> List<Explanation>? {
+  claim if are_stale(state, entries, positions) {
     result is some(all)
       and all.size == positions.size
-      and every i, it in all { explains(state, loaded, positions[i], it) }
+      and every i, it in all { explains(state, entries, positions[i], it) }
   }
 
-  (plan, steps) = (state.plan(), loaded.steps())
+  (plan, steps) = (state.plan(), entries.map(((_, entry)) => entry.step))
   var all = List<Explanation>()
   for at in positions {
-    (number, entry) = loaded.entries[at]
-    prove identical(steps[..at], steps_in(loaded.entries[..at]))
-    all.push(try explain(state, plan, steps[..at], number, entry, loaded.draft.opened_at))
+    (number, entry) = entries[at]
+    prove identical(steps[..at], steps_in(entries[..at]))
+    all.push(try explain(state, plan, steps[..at], number, entry, opened_at))
   }
 
   all

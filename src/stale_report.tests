@@ -2,6 +2,7 @@
 // stopped if it takes 5 s. These tests give it the plans and histories that make the most work.
 import json
 import tasks
+import ./drafts { Loaded }
 import ./history { Change, Diff }
 import ./plan { Host, Machine, Name, Rule }
 import ./samples { machine_on }
@@ -23,7 +24,8 @@ fn draft_asking(state: State, question_json: Str, times: Size) -> Loaded {
 fn blamed_within(limit: Duration, state: State, loaded: Loaded) -> List<Int> {
   refusal = tasks.isolated(limits: tasks.Limits { cpu: :total(limit) }, () => {
     some(:stale(positions)) = merge.refusal(state.plan(), loaded.steps()) else panic("it's stale")
-    copy reply(state, loaded, positions).bytes() else panic("a refusal has a body")
+    copy reply(state, loaded.entries, loaded.draft.opened_at, positions).bytes()
+      else panic("a refusal has a body")
   })
 
   report = json.parse(refusal)

@@ -42,17 +42,17 @@ spec fn is_cause(state: State, earlier: [Step], entry: Entry, cause: Int) -> Boo
 }
 
 // Whether each of those steps was true of its snapshot, and doesn't hold now.
-pub spec fn are_stale(state: State, loaded: Loaded, positions: [Int]) -> Bool {
+pub spec fn are_stale(state: State, entries: [(Int, Entry)], positions: [Int]) -> Bool {
   state.has_true_history() and every at in positions {
-    0 <= at < loaded.entries.size
-      and state.is_true_entry(loaded.entries[..at], loaded.entries[at].1)
-      and not merge.step_holds(state.model(), steps_in(loaded.entries), at)
+    0 <= at < entries.size
+      and state.is_true_entry(entries[..at], entries[at].1)
+      and not merge.step_holds(state.model(), steps_in(entries), at)
   }
 }
 
-spec fn explains(state: State, loaded: Loaded, at: Int, it: Explanation) -> Bool {
-  (number, entry) = loaded.entries.get(at) else return false
-  earlier = steps_in(loaded.entries[..at])
+spec fn explains(state: State, entries: [(Int, Entry)], at: Int, it: Explanation) -> Bool {
+  (number, entry) = entries.get(at) else return false
+  earlier = steps_in(entries[..at])
   it.step == number
     and describes(state, earlier, entry.step, it)
     and is_cause(state, earlier, entry, it.cause.version)
