@@ -173,7 +173,10 @@ pub fn submit(edit state: State, tx: Tx, id: Str, by: Str) -> (Refusal, Loaded)?
   claim if (old state).has_true_drafts() { state.has_true_drafts() }
 
   loaded = load(state, access.writer_for(tx), id)
-  if state.merge(loaded.steps(), by, tx.now, id) is some(refusal) { return (refusal, loaded) }
+  if state.merge(loaded.steps(), by, tx.now, draft: id, undoes: none) is some(refusal) {
+    return (refusal, loaded)
+  }
+
   discard(edit state, tx, id)
   none
 }

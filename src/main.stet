@@ -19,14 +19,15 @@ import ./drafts
 import ./plan_routes
 import ./privacy
 import ./state { database }
+import ./undo
 
 // A draft's rows can only be read for their owner, once they've signed in or in a change that's
 // made for them. That takes this claim and those in access.stet.
 claim never uses private_rows.read_as except [access.viewer_for, access.writer_for]
 
-// The plan changes only by a whole draft's merge, or by an administrator's change.
+// The plan changes only by a whole draft's merge, an undo, or an administrator's change.
 claim never uses state.State.commit except [state.State.merge, state.State.administer]
-claim never uses state.State.merge except [drafts.submit]
+claim never uses state.State.merge except [drafts.submit, undo.submit]
 
 // No other route withdraws a step or discards a draft, but for a merge's removing its own.
 claim never uses drafts.withdraw except [draft_replies.withdraw]

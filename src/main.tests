@@ -666,7 +666,7 @@ fn set_up_four_hosts() -> Team {
 // Makes version 6 of that plan, in which h1 has three machines and h4 has none.
 fn set_up_maintenance() -> Team {
   team = set_up_four_hosts()
-  merge_edits(team.root, [
+  merge_edits(team.bo, [
     add("db", "h1", 4096),
     add("web", "h1", 2048),
     add("cache", "h1", 1024),
@@ -958,6 +958,184 @@ test "a drain is refused for its host, then for a quota, and then for room" with
   })
 }
 
+fn undo_version(client: TestClient, version: Int) -> Reply {
+  client.post("/history/{version}/undo", "")
+}
+
+// The undo gets 409 with that error, and changes neither the plan nor its version.
+fn refused_undo(client: TestClient, version: Int, error: Str) -> Reply {
+  (plan, refused) = (client.get("/plan").body, undo_version(client, version))
+  expect refused.status() == 409 and refused.text_at("error") == error
+  expect client.get("/plan").body == plan
+  refused
+}
+
+fn history_of(client: TestClient, version: Int) -> Reply {
+  client.get("/history?after={version - 1}&limit=1")
+}
+
+// The history's JSON for a move of a machine that has one CPU.
+fn move_json(name: Str, from: Str, to: Str, memory_mb: Int) -> Text {
+  (before, after) = (machine_json(from, memory_mb, 1), machine_json(to, memory_mb, 1))
+  "\{\"kind\":\"machine\",\"name\":\"{name}\",\"before\":{before},\"after\":{after}}"
+}
+
+fn remove(machine: Str) -> Text {
+  json.object().put("do", "remove").put("machine", machine).finish()
+}
+
+test "a drain is undone once its host is reopened" with scenarios {
+  with_server(() => {
+    Team { root, ann, .. } = set_up_maintenance()
+    _ = set_closed(root, "h1", true)
+    draft = open_draft(ann)
+    expect draft.drain("h1").status() == 201 and draft.merge().int_at("version") == 8
+    drain = history_of(ann, 8).json_at("revisions.0")
+    expect refused_undo(ann, 8, "unsafe_plan").text_at("violation.kind") == "closed_host"
+
+    _ = set_closed(root, "h1", false)
+    undone = undo_version(ann, 8)
+    expect undone.status() == 200 and undone.body == `{"version":10}`
+    made = history_of(ann, 10)
+    expect made.text_at("revisions.0.by") == "ann" and made.json_at("revisions.0.draft") == "null"
+    expect made.int_at("revisions.0.undoes") == 8
+    moves = [("cache", "h2", 1024), ("web", "h2", 2048), ("db", "h3", 4096)].map(
+      ((name, from, memory_mb)) => move_json(name, from, "h1", memory_mb)
+    )
+    expect made.json_at("revisions.0.changes") == "[{moves.join(",")}]"
+
+    expect history_of(ann, 8).json_at("revisions.0") == drain
+    expect history_of(ann, 8).json_at("revisions.0.undoes") == "null"
+  })
+}
+
+test "anyone's merge is undone past later work, and so is the undo, after a restart"
+    with scenarios {
+  with_server(() => {
+    Team { root, ann, bo } = set_up_maintenance()
+    merge_edits(ann, [add("new", "h4", 1024), resize("web", 1024, 2), remove("log")])
+    merge_edits(bo, [add("late", "h4", 1024)])
+    machines = ann.get("/plan").json_at("machines")
+
+    expect undo_version(bo, 7).int_at("version") == 9
+    plan = ann.get("/plan")
+    expect not plan.contains(`"new"`) and plan.text_at("machines.late.host") == "h4"
+    expect plan.json_at("machines.web") == machine_json("h1", 2048, 1)
+    expect plan.json_at("machines.log") == machine_json("h3", 2048, 1)
+
+    kill()
+    start([])
+    expect undo_version(root, 9).int_at("version") == 10
+    expect ann.get("/plan").json_at("machines") == machines
+    expect history_of(ann, 9).int_at("revisions.0.undoes") == 7
+  })
+}
+
+test "an undo has to fit the plan as it is now" with scenarios {
+  (his_edit, kind) = each((add("big", "h1", 4096), "overfilled"), (move("db2", "h1"), "together"))
+  with_server(() => {
+    Team { ann, bo, .. } = set_up_maintenance()
+    merge_edits(ann, [remove("db")])
+    merge_edits(bo, [his_edit])
+    expect refused_undo(ann, 7, "unsafe_plan").text_at("violation.kind") == kind
+  })
+}
+
+test "an undo doesn't put a machine on a host that's gone" with scenarios {
+  with_server(() => {
+    Team { root, ann, .. } = set_up_maintenance()
+    merge_edits(ann, [move("log", "h4")])
+    _ = root.delete("/hosts/h3")
+    expect refused_undo(ann, 7, "unsafe_plan").text_at("violation.kind") == "missing_host"
+  })
+}
+
+test "an undo never overwrites a later change, and names who made it" with scenarios {
+  his_edit = each(resize("web", 4096, 2), move("web", "h3"), remove("web"))
+  with_server(() => {
+    Team { ann, bo, .. } = set_up_maintenance()
+    merge_edits(ann, [move("web", "h2"), move("web", "h4"), move("cache", "h4")])
+    merge_edits(bo, [add("late", "h4", 1024), his_edit])
+
+    refused = refused_undo(ann, 7, "stale_answer")
+    expect refused.json_at("stale_steps") == "[2]"
+    expect refused.text_at("message") == "The answer at step 2 was changed by bo, in version 8."
+    expect refused.json_at("explanations.0.question") == `{"ask":"machine","machine":"web"}`
+    expect refused.json_at("explanations.0.was.machine") == machine_json("h4", 2048, 1)
+    expect refused.int_at("explanations.0.cause.changes.size") == 1
+
+    // Once his is undone, hers can be, but only once.
+    expect undo_version(ann, 8).status() == 200 and undo_version(ann, 7).int_at("version") == 10
+    expect ann.get("/plan").json_at("machines.web") == machine_json("h1", 2048, 1)
+    expect refused_undo(ann, 7, "stale_answer").int_at("explanations.0.cause.undoes") == 7
+  })
+}
+
+test "the undo of a remove doesn't replace a new machine of that name" with scenarios {
+  with_server(() => {
+    Team { ann, bo, .. } = set_up_maintenance()
+    merge_edits(ann, [remove("log")])
+    merge_edits(bo, [add("log", "h4", 1024)])
+    expect refused_undo(ann, 7, "stale_answer").json_at("explanations.0.was") == `{"machine":null}`
+  })
+}
+
+test "an undo makes just the answers that it changes stale, and is their cause" with scenarios {
+  with_server(() => {
+    Team { ann, bo, .. } = set_up_maintenance()
+    merge_edits(ann, [move("web", "h4")])
+    (first, second) = (open_draft(bo), open_draft(bo))
+    _ = first.ask(`{"ask":"machines_on","host":"h4"}`)
+    _ = second.ask(`{"ask":"machine","machine":"log"}`)
+    expect undo_version(ann, 7).int_at("version") == 8
+
+    refused = first.merge()
+    expect refused.json_at("stale_steps") == "[1]"
+    expect refused.int_at("explanations.0.cause.version") == 8
+    expect refused.text_at("explanations.0.cause.by") == "ann"
+    expect refused.int_at("explanations.0.cause.undoes") == 7
+    expect refused.json_at("explanations.0.cause.changes")
+      == "[{move_json("web", "h4", "h1", 2048)}]"
+    expect second.merge().status() == 200
+  })
+}
+
+test "only a merge is undone, even an empty one, and not by a newcomer" with scenarios {
+  with_server(() => {
+    Team { root, ann, .. } = set_up_maintenance()
+    for client in [root, ann] {
+      for version in [1, 6] { _ = refused_undo(client, version, "not_a_merge") }
+    }
+
+    for version in ["0", "7", "-1", "five", "9".repeat(20)] {
+      expect ann.post("/history/{version}/undo", "").status() == 404
+    }
+
+    expect undo_version(sign_up("newcomer"), 5).status() == 403
+    expect undo_version(anonymous(), 5).status() == 401
+
+    expect open_draft(ann).merge().int_at("version") == 7
+    for version in [7, 8] {
+      expect undo_version(ann, version).int_at("version") == version + 1
+      expect history_of(ann, version + 1).json_at("revisions.0.changes") == "[]"
+    }
+  })
+}
+
+test "an undo needs no room for a draft, and leaves its operator's alone" with scenarios {
+  with_server(() => {
+    ann = set_up_maintenance().ann
+    for _ in 0..20 { _ = open_draft(ann) }
+    (drafts, before) = (ann.get("/drafts").body, ann.get("/plan"))
+    expect undo_version(ann, 5).int_at("version") == 7
+
+    plan = ann.get("/plan")
+    expect plan.json_at("machines") == "\{}"
+    for part in ["hosts", "rules"] { expect plan.json_at(part) == before.json_at(part) }
+    expect ann.get("/drafts").body == drafts
+  })
+}
+
 fn change_password(client: TestClient, old_password: Str, new_password: Str) -> Reply {
   body = json.object().put("old_password", old_password).put("new_password", new_password)
   client.post("/password", body.finish())
@@ -1113,6 +1291,9 @@ fn set_up_customer(name: Str) -> Customer {
   _ = draft.change([resize("db2", 2, 1), `{"do":"remove","machine":"db2"}`])
   _ = draft.recheck(1)
   _ = draft.drain("spare")
+
+  merge_edits(owner, [])
+  _ = undo_version(owner, owner.get("/plan").int_at("version"))
   Customer {
     people: [owner],
     staff: [root],
@@ -1126,6 +1307,7 @@ test "each route keeps operators' drafts apart" with scenarios {
   access_test.run(with_server, set_up_customer, [
     :shared_reply("GET /plan"),
     :shared_reply("GET /history"),
+    :shared_input("POST /history/:version/undo", "version"),
   ])
 }
 
@@ -1144,7 +1326,10 @@ fn work_beside(draft: DraftClient, root: TestClient) {
   expect draft.merge().text_at("error") == "stale_answer"
   _ = draft.refresh()
   expect draft.recheck(1).status() == 200 and draft.withdraw(2).status() == 204
-  expect draft.merge().status() == 200
+  merged = draft.merge().int_at("version")
+  expect undo_version(root, 4).text_at("error") == "stale_answer"
+  expect undo_version(root, merged).status() == 200
+  expect undo_version(draft.client, merged + 1).status() == 200
   _ = open_draft(draft.client).room("a", 1)
   _ = set_closed(root, "h1", true)
   expect open_draft(draft.client).drain("h1").status() == 201

@@ -1,4 +1,5 @@
-// The routes for the merged plan, which operators read and administrators set the limits of.
+// The routes for the merged plan. Operators read it and undo merges, and administrators set its
+// limits.
 import error
 import json { Json }
 import server/http { Request, Response, Staff }
@@ -8,6 +9,7 @@ import ./history { Change, Diff, Revision }
 import ./plan { Cpus, Host, Machine, Megabytes, Name, Plan, Rule }
 import ./replies
 import ./state { State, database }
+import ./undo
 
 pub fn add_routes(edit router: http.Router<Text>) {
   router.read("GET /plan", show_plan)
@@ -17,6 +19,11 @@ pub fn add_routes(edit router: http.Router<Text>) {
   router.write("DELETE /hosts/:name", delete_host)
   router.write("PUT /rules/:name", put_rule)
   router.write("DELETE /rules/:name", delete_rule)
+
+  // An undo is a merge, and gets as long as a draft's does.
+  router.with(http.Options { cpu: 5s }, group => {
+    group.write("POST /history/:version/undo", undo_merge)
+  })
 }
 
 pub data PlanReply {
@@ -50,6 +57,14 @@ pub fn history_reply(state: State, after: Int, limit: PageSize) -> HistoryReply 
   rows = state.revisions.all().after(after).limit(limit)
   revisions = rows.map(row => replies.revision(row.key(), row.value()))
   HistoryReply { version: state.version(), revisions }
+}
+
+fn undo_merge(operator: Operator, request: Request, version: Int) -> Response {
+  database.write(
+    request,
+    operator.caller,
+    (state, tx) => undo.reply(edit state, version, accounts.author(tx), tx.now),
+  )
 }
 
 data Capacity is Json { rack: Name, memory_mb: Megabytes, cpus: Cpus }

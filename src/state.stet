@@ -148,8 +148,15 @@ pub fn State.commit(edit self, take revision: Revision) {
   @revisions.insert(@version() + 1, revision)
 }
 
-// Makes a draft's edits as the plan's next version, or returns why not.
-pub fn State.merge(edit self, steps: [Step], by: Str, at: Moment, draft: Str) -> Refusal? {
+// Makes the edits of a draft or an undo as the plan's next version, or returns why not.
+pub fn State.merge(
+  edit self,
+  steps: [Step],
+  by: Str,
+  at: Moment,
+  draft: Text?,
+  undoes: Int?,
+) -> Refusal? {
   claim (result is none) == merge.may_merge((old self).model(), steps)
   claim merge.names_stale_steps(result, (old self).model(), steps)
   claim if result is not none { identical(self, old self) }
@@ -164,7 +171,8 @@ pub fn State.merge(edit self, steps: [Step], by: Str, at: Moment, draft: Str) ->
       and @revisions.row(@version()) is some(made)
       and made.by == by
       and made.at == at
-      and made.draft == Text(draft)
+      and made.draft == draft
+      and made.undoes == undoes
   }
 
   claim identical(@hosts, old @hosts) and identical(@rules, old @rules)
@@ -179,7 +187,7 @@ pub fn State.merge(edit self, steps: [Step], by: Str, at: Moment, draft: Str) ->
   changes = merge.changes(steps)
   proof history.order_changes_no_result(@model(), plan.model(), changes)
   proof merge.order_changes_no_view(@model(), plan.model(), steps)
-  @commit(Revision { by, at, draft, changes })
+  @commit(Revision { by, at, draft, undoes, changes })
   proof safety.order_changes_no_safety(@model(), merge.after_steps(plan.model(), steps))
   none
 }

@@ -31,3 +31,6 @@ stop
 # This has seven versions. Version 6 is a rule, and 7 is a merge that moved web from h1 to h4.
 start before_undo
 for earlier in 0 1 2 3 4 5 6; do expect GET "/history?after=$earlier&limit=1" '"undoes":null'; done
+expect POST /history/6/undo '"error":"not_a_merge"'
+expect POST /history/7/undo '{"version":8}'
+expect GET /plan '"web":{"host":"h1","memory_mb":2048,"cpus":1}'
