@@ -11,6 +11,7 @@ import ./questions { Answer, OfHost, OfMachine, Placing, Room, Usage }
 import ./replies { RevisionReply }
 import ./samples { host_in, machine_on }
 import ./stale_report
+import ./undo
 
 const host_names: List<Name> = ["h1", "h2", "h3"]
 const machine_names: List<Name> = ["m1", "m2", "m3", "m4"]
@@ -87,6 +88,12 @@ fn model_is_safe(plan: Plan) -> Bool {
       and not plan.machines.any(
         (other, it) => it.host == machine.host and model_separates(plan, name, other)
       )
+  })
+}
+
+fn model_arrivals(before: Plan, after: Plan) -> Map<Text, Machine> {
+  after.machines.filter((name, it) => {
+    model_is_closed(before, it.host) and before.machines.get(name)?.host != it.host
   })
 }
 
@@ -444,6 +451,7 @@ fn World.check_report(edit self, draft: ModelDraft, stale: [Int], reply: Respons
     expect shown.at("cause").decode<RevisionReply>() == cause and not cause.changes.is_empty()
 
     @outcomes.add(json.parse(json.encode(step.question)).at("ask").text())
+    if cause.undoes is not none { @outcomes.add("a cause that's an undo") }
     if cause.changes.size > 1 { @outcomes.add("a cause with several changes") }
     if cause.changes.size < @revisions[cause.version - 1].changes.size {
       @outcomes.add("a cause that leaves out a change")
@@ -473,9 +481,7 @@ fn World.merge(edit self, draft: ModelDraft) -> Bool {
   stale = positions.filter(at => @answers(draft, at)[@latest()] != draft.steps[at].answer)
   plan = copy @versions[@latest()]
   merged = with_edits(plan, draft.steps)
-  arrivals = merged.machines.filter((name, it) => {
-    model_is_closed(plan, it.host) and plan.machines.get(name)?.host != it.host
-  })
+  arrivals = model_arrivals(plan, merged)
 
   revision = @next_revision(draft.id, @changes(draft))
   refusal = submit(edit @state, saved_state.fake_tx("ann", revision.at), draft.id, revision.by)
@@ -643,6 +649,98 @@ test "drains agree with the model" (seed: u64) { _ = play_drains(seed) }
 test "those runs reach drains of several machines, both accepted and refused" {
   outcome = each("drained several", "room for only some")
   expect List.filled_by(10, seed => play_drains(u64(seed))).any(outcomes => outcomes.has(outcome))
+}
+
+// Returns the steps that a stale undo's report is about. Each sets a whole machine.
+fn steps_for_undo(version: Int, diffs: [Diff<Machine>]) -> List<ModelStep> {
+  List.filled_by(diffs.size, i => {
+    Diff { name: machine, before, after } = diffs[i]
+    wanted: Edit = match after {
+      some(Machine { host, memory_mb, cpus }) => :add(Add { machine, host, memory_mb, cpus })
+      none => :remove(Remove { machine })
+    }
+
+    question: Question = :machine(OfMachine { machine })
+    ModelStep { number: i + 1, version, question, answer: :machine(before), wanted }
+  })
+}
+
+fn World.undo(edit self, version: Int) {
+  (undone, plan) = (copy @revisions[version - 1], copy @versions[@latest()])
+  next = @next_revision(none, [])
+  if undone.draft is none and undone.undoes is none {
+    expect undo.reply(edit @state, version, next.by, next.at) fails error.Error { status: 409, .. }
+    return
+  }
+
+  diffs = undone.changes.reversed().map(change => {
+    :machine(diff) = change else panic("a merge only edits machines")
+    Diff { name: diff.name, before: diff.after, after: diff.before }
+  })
+
+  var restored = copy plan, stale = List<Int>()
+  for at, diff in diffs {
+    if diffs[..at].any(earlier => earlier.name == diff.name) { continue }
+    if plan.machines.get(diff.name) != @versions[version].machines.get(diff.name) { stale.push(at) }
+    restored.machines.swap_remove(diff.name)
+    if @versions[version - 1].machines.get(diff.name) is some(it) {
+      restored.machines[diff.name] = it
+    }
+  }
+
+  reply = undo.reply(edit @state, version, next.by, next.at)
+  body = json.parse(reply.bytes() else panic("every reply has a body"))
+  if not stale.is_empty() {
+    @check_report(
+      ModelDraft { id: "", version, steps: steps_for_undo(version, diffs) },
+      stale,
+      reply,
+    )
+    @outcomes.add("a stale undo")
+  } else if not model_arrivals(plan, restored).is_empty() {
+    expect body.at("violation").at("kind").text() == "closed_host"
+    @outcomes.add("an undo onto a closed host")
+  } else if not model_is_safe(restored) {
+    expect body.at("error").text() == "unsafe_plan"
+    @outcomes.add("an unsafe undo")
+  } else {
+    expect body.at("version").int() == @latest() + 1
+    if restored != plan and undone.undoes is not none { @outcomes.add("undid an undo") }
+    if restored != plan and plan != @versions[version] { @outcomes.add("undid past other work") }
+    @versions.push(restored)
+    @revisions.push(Revision { ..next, undoes: version, changes: diffs.map(it => :machine(it)) })
+  }
+
+  expect @state.version() == @latest() and @state.plan() == @versions[@latest()]
+  expect @state.revisions.get(@latest()) == @revisions.last()
+}
+
+// Half of the undos are of recent versions, since an old one is usually stale.
+fn play_undos(seed: u64) -> Set<Text> {
+  var world = new_world(seed)
+  for _ in 0..25 {
+    for _ in 0..6 { world.take_turn() }
+    if world.rng.below(3) == 0 { world.administer() }
+    reach = if world.rng.below(2) == 0 { min(world.latest(), 4) } else { world.latest() }
+    world.undo(world.latest() - world.rng.below(reach))
+  }
+
+  world.outcomes
+}
+
+test "undos agree with the model" (seed: u64) { _ = play_undos(seed) }
+
+test "those runs reach each end of an undo" {
+  var outcomes = Set<Text>()
+  for seed in 0..30 { outcomes.add_all(play_undos(u64(seed))) }
+  expect outcomes.has_all(Set<Text>.of([
+    "a stale undo",
+    "an undo onto a closed host",
+    "an unsafe undo",
+    "undid an undo",
+    "undid past other work",
+    "a cause that's an undo",
+  ]))
 }
 
 fn with_empty_hosts(count: Size) -> State {

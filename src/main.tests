@@ -1136,6 +1136,40 @@ test "an undo needs no room for a draft, and leaves its operator's alone" with s
   })
 }
 
+test "of two undos and a merge that edit one machine at once, one is made" with scenarios {
+  with_server(() => {
+    Team { root, ann, bo } = set_up_maintenance()
+    merge_edits(ann, [move("web", "h4")])
+    his = open_draft(bo)
+    _ = his.change([move("web", "h3")])
+    replies = simulate(only: [], () => tasks.map_index(3, i => match i {
+      0 => his.merge()
+      1 => undo_version(ann, 7)
+      else => undo_version(root, 7)
+    }))
+
+    expect replies.map(reply => reply.status()).sorted() == [200, 409, 409]
+    plan = ann.get("/plan")
+    expect plan.int_at("version") == 8
+    expect plan.text_at("machines.web.host") == if replies[0].status() == 200 { "h3" } else { "h1" }
+  })
+}
+
+test "whatever fails, an undo is whole, and a retry makes it just once" with scenarios {
+  with_server(() => {
+    ann = set_up_maintenance().ann
+    (machines, once) =
+      (ann.get("/plan").json_at("machines"), ann.with_header("idempotency-key", "k"))
+    first_try = simulate(() => undo_version(once, 5))
+
+    plan = ann.get("/plan")
+    is_undone = plan.int_at("version") == 7
+    expect plan.json_at("machines") == if is_undone { "\{}" } else { machines }
+    expect is_undone or first_try.end is not :status(200)
+    expect undo_version(once, 5).int_at("version") == 7 and ann.get("/plan").int_at("version") == 7
+  })
+}
+
 fn change_password(client: TestClient, old_password: Str, new_password: Str) -> Reply {
   body = json.object().put("old_password", old_password).put("new_password", new_password)
   client.post("/password", body.finish())
