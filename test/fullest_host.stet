@@ -1,10 +1,48 @@
 // In a full plan, gathers as many machines on host 0 as a draft may move, and then closes and
 // drains it. A full draft that had asked where the machine in every rule could go is then refused.
+// The drain is undone too, as is a remove that would go over the quota of machines.
 import exec
 import json
+import web
 import ./helpers/quotas {
   call, edits_per_draft, fill_draft, fill_plan, host_count, log_in_as_root, machine_count, name,
-  open_draft, put_host, questions_per_draft, start,
+  open_draft, put_host, questions_per_draft, start, undo_version,
+}
+
+fn machines(api: web.Client) -> Text { call(api, "GET", "/plan", "", 200).at("machines").json() }
+
+// Sends a new draft one request, and returns the version that its merge makes.
+fn merge_after(api: web.Client, route: Str, body: Str) -> Int {
+  id = open_draft(api)
+  _ = call(api, "POST", "/drafts/{id}/{route}", body, 201)
+  call(api, "POST", "/drafts/{id}/merge", "", 200).at("version").int()
+}
+
+// Undoes the closed host's drain, and then one of the open host, and leaves it drained.
+fn undo_drains(api: web.Client, first_drain: Int, gathered: Str) {
+  if undo_version(api, first_drain, 409).at("violation").at("kind").text() != "closed_host" {
+    panic("the closed host wasn't named")
+  }
+
+  _ = call(api, "PUT", "/hosts/{name("h", 0)}/closed", `{"closed":false}`, 200)
+  _ = undo_version(api, first_drain, 200)
+
+  second_drain = merge_after(api, "drain", json.object().put("host", name("h", 0)).finish())
+  undone = undo_version(api, second_drain, 200).at("version").int()
+  if machines(api) != gathered { panic("the machines aren't all back") }
+  _ = undo_version(api, undone, 200)
+}
+
+fn undo_over_quota(api: web.Client) {
+  remove = json.object().put("do", "remove").put("machine", name("m", 1)).finish()
+  add = json.object().put("do", "add").put("machine", "late").put("host", name("h", 1))
+  removal = merge_after(api, "edits", "\{\"edits\":[{remove}]}")
+  _ = merge_after(api, "edits", "\{\"edits\":[{add.put("memory_mb", 1).put("cpus", 1).finish()}]}")
+
+  full = machines(api)
+  if undo_version(api, removal, 409).at("error").text() != "conflict" or machines(api) != full {
+    panic("an undo got past the quota")
+  }
 }
 
 fn main() {
@@ -45,12 +83,15 @@ fn main() {
     panic("a drain missed a machine")
   }
 
-  _ = call(api, "POST", "/drafts/{draining}/merge", "", 200)
+  gathered = machines(api)
+  drain = call(api, "POST", "/drafts/{draining}/merge", "", 200).at("version").int()
+  undo_drains(api, drain, gathered)
   _ = call(api, "DELETE", "/hosts/{name("h", 0)}", "", 200)
   if call(api, "POST", "/drafts/{asking}/merge", "", 409).at("explanations").items().count() != 20 {
     panic("`hosts_for` wasn't explained")
   }
 
   _ = call(api, "DELETE", "/drafts/{asking}/steps/1", "", 204)
+  undo_over_quota(api)
   if exec.stop(server, :term, 10s) is not :exited(0) { panic("the server didn't stop cleanly") }
 }

@@ -5,7 +5,7 @@ import settings
 import web
 import ./helpers/quotas {
   call, edits_per_draft, fill_draft, fill_plan, host_count, log_in_as_root, merge_full_draft, name,
-  open_draft, put_host, put_rule, questions_per_draft, rule_count, start,
+  open_draft, put_host, put_rule, questions_per_draft, rule_count, start, undo_version,
 }
 
 // Opens a draft with the most questions and edits. Half of the questions find every host.
@@ -46,6 +46,13 @@ fn main() {
         != name("h", 7) {
       panic("the wrong change was blamed")
     }
+  }
+
+  // So is the change that stops the merge that added those machines from being undone.
+  too_late = undo_version(api, host_count + rule_count + 2, 409)
+  if too_late.at("stale_steps").items().count() != edits_per_draft
+      or too_late.at("explanations").item(19).at("cause").at("version").int() != 2_521 {
+    panic("a stale undo wasn't explained")
   }
 
   _ = call(api, "GET", "/drafts/{stale}", "", 200)

@@ -81,6 +81,10 @@ pub fn merge_full_draft(api: web.Client, action: Str, first: Int, memory_mb: Int
   _ = call(api, "POST", "/drafts/{id}/merge", "", 200)
 }
 
+pub fn undo_version(api: web.Client, version: Int, status: Int) -> json.Doc {
+  call(api, "POST", "/history/{version}/undo", "", status)
+}
+
 pub fn log_in_as_root() -> web.Client {
   url = settings.url("URL") else panic("URL isn't set")
   var api = web.Client { site: web.site(url) }
