@@ -82,6 +82,17 @@ pub spec fn lead_to(plan: Model, changes: [Change]) -> Bool {
   ends_at(plan, last) and lead_to(without_change(plan, last), changes[..changes.size - 1])
 }
 
+pub spec fn edit_machine(changes: [Change], name: Text) -> Bool {
+  any change in changes { change is :machine(diff) and diff.name == name }
+}
+
+// Whether each machine that the changes edit is the same in both plans, or absent from both.
+pub spec fn agree_on_machines(a: Model, b: Model, changes: [Change]) -> Bool {
+  every name: Text {
+    if edit_machine(changes, name) { a.machines.get(name) == b.machines.get(name) }
+  }
+}
+
 // The plan at that version, given the latest one and the revisions by the version that each made.
 pub spec fn snapshot(latest: Model, revisions: SpecMap<Int, Revision>, version: Int) -> Model {
   decreases revisions.size() - version

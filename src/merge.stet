@@ -105,7 +105,7 @@ pub fn take_step(edit view: Plan, step: Step) {
   history.set_entry(edit view.machines, edited.name, after)
 }
 
-spec fn all_hold(plan: Model, steps: [Step]) -> Bool {
+pub spec fn all_hold(plan: Model, steps: [Step]) -> Bool {
   every at in 0..steps.size { step_holds(plan, steps, at) }
 }
 

@@ -4,8 +4,8 @@
 // drafts, and claims that the outcomes are the same. Add one for each new route.
 //
 // After a write the stores still look alike, so it has copied nothing for a later reply to show.
-// `administer`, `make_edits`, `drain_host` and `submit` leave that out, since the claims of the
-// functions that they call say what's stored.
+// `administer`, `undo_merge`, `make_edits`, `drain_host` and `submit` leave that out, since the
+// claims of the functions that they call say what's stored.
 import error
 import server/saved_state { Tx }
 import ./access { Viewer }
@@ -16,6 +16,7 @@ import ./history { Change }
 import ./plan_routes { PageSize }
 import ./questions { Question }
 import ./state { State, entries_are, ids_are }
+import ./undo
 
 // A refusal could give a secret away too, so it's caught and compared.
 type Outcome<T> = replied(T) | refused(error.Error)
@@ -49,6 +50,16 @@ pub fn administer(edit a: State, edit b: State, tx: Tx, change: Change, by: Str)
 
   from_a = a.administer(change, by, tx.now)
   from_b = b.administer(change, by, tx.now)
+  proof_only(identical(from_a, from_b))
+}
+
+pub fn undo_merge(edit a: State, edit b: State, tx: Tx, version: Int, by: Str) -> ProofOnly<Bool>
+    fails nothing {
+  proved require a.looks_like(b, tx.user_id)
+  claim result
+
+  from_a = outcome(() => undo.reply(edit a, version, by, tx.now))
+  from_b = outcome(() => undo.reply(edit b, version, by, tx.now))
   proof_only(identical(from_a, from_b))
 }
 

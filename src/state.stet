@@ -89,6 +89,47 @@ pub spec fn State.has_true_revision(self, version: Int) -> Bool {
   history.lead_to(@snapshot(version), revision.changes)
 }
 
+pub spec fn State.changes_in(self, version: Int) -> [Change] {
+  number = Int.of(version) else return []
+  revision = @revisions.row(number) else return []
+  revision.changes
+}
+
+// Whether that version exists, and changed no host or rule.
+pub spec fn State.has_merge(self, version: Int) -> Bool {
+  1 <= version <= @version() and every change in @changes_in(version) { change is :machine(_) }
+}
+
+// Whether each machine that the version edited is now as it left it.
+pub spec fn State.is_as_left_by(self, version: Int) -> Bool {
+  history.agree_on_machines(@model(), @snapshot(version), @changes_in(version))
+}
+
+// Whether the plan is the stored one, but with each machine that the version edited as it was just
+// before.
+pub spec fn State.is_restored_in(self, plan: Model, version: Int) -> Bool {
+  plan.hosts == @model().hosts and plan.rules == @model().rules and every name: Text {
+    plan.machines.get(name)
+      == if history.edit_machine(@changes_in(version), name) {
+        @snapshot(version - 1).machines.get(name)
+      } else {
+        @model().machines.get(name)
+      }
+  }
+}
+
+// Whether the latest version is the undo of a merge, which overwrote no later change and touched no
+// draft.
+pub spec fn State.is_undo_into(self, before: State) -> Bool {
+  undone = @revisions.row(@version())?.undoes else return false
+  @version() == before.version() + 1
+    and before.has_merge(undone)
+    and before.is_restored_in(@model(), undone)
+    and (if before.has_true_history() { before.is_as_left_by(undone) })
+    and identical(@drafts, before.drafts)
+    and identical(@steps, before.steps)
+}
+
 pub fn State.plan_at(self, version: Int) -> Plan {
   claim result.model() == @snapshot(version)
 
@@ -287,7 +328,9 @@ pub State is saved_state.Stored {
 
     // The rest are only proved. The `if` leaves out the tests that break a rule on purpose.
     if not tx.skips_proof {
-      proved require identical(machines, before.machines) or after.is_merge_into(before, tx.user_id)
+      proved require identical(machines, before.machines)
+        or after.is_merge_into(before, tx.user_id)
+        or after.is_undo_into(before)
       proved require after.keeps_snapshots_of(before)
       proved require if is_safe(before.model()) { is_safe(after.model()) }
       proved require if before.has_true_history() { after.has_true_history() }

@@ -66,3 +66,39 @@ pub proof fn revision_keeps_snapshot(
     }
   }
 }
+
+// Undoing changes gives each machine that they edit the same value in any plan, and keeps the rest.
+pub proof fn undoing_sets_edited_machines(a: Model, b: Model, changes: [Change]) {
+  claim every name: Text {
+    if edit_machine(changes, name) {
+      without_changes(a, changes).machines.get(name)
+        == without_changes(b, changes).machines.get(name)
+    } else {
+      without_changes(a, changes).machines.get(name) == a.machines.get(name)
+        and without_changes(b, changes).machines.get(name) == b.machines.get(name)
+    }
+  }
+
+  if changes.last() is some(last) {
+    undoing_sets_edited_machines(
+      without_change(a, last),
+      without_change(b, last),
+      changes[..changes.size - 1],
+    )
+  }
+}
+
+// Changes that lead to one plan lead to just those others that agree with it about their machines.
+pub proof fn changes_fix_edited_machines(a: Model, b: Model, changes: [Change]) {
+  require lead_to(b, changes), every change in changes { change is :machine(_) }
+  claim if lead_to(a, changes) { agree_on_machines(a, b, changes) }
+  claim if agree_on_machines(a, b, changes) { lead_to(a, changes) }
+
+  if changes.last() is some(last) {
+    changes_fix_edited_machines(
+      without_change(a, last),
+      without_change(b, last),
+      changes[..changes.size - 1],
+    )
+  }
+}
