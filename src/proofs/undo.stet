@@ -26,17 +26,7 @@ proof fn steps_go_back(plan: Model, steps: [Step], changes: [Change], count: Int
   claim history.lead_to(plan, changes)
     == (history.lead_to(view, rest) and every at in 0..count { merge.step_holds(plan, steps, at) })
 
-  if count > 0 {
-    steps_go_back(plan, steps, changes, count - 1)
-    prove reverses(steps[count - 1], changes[changes.size - count])
-    prove identical(
-      view,
-      history.without_change(
-        merge.after_steps(plan, steps[..count - 1]),
-        changes[changes.size - count],
-      ),
-    )
-  }
+  if count > 0 { steps_go_back(plan, steps, changes, count - 1) }
 }
 
 proof fn steps_undo_version(state: State, version: Int, steps: [Step]) {
@@ -59,7 +49,6 @@ proof fn steps_undo_version(state: State, version: Int, steps: [Step]) {
   steps_go_back(state.snapshot(version), steps, changes, steps.size)
   history.undoing_sets_edited_machines(state.model(), state.snapshot(version), changes)
   if state.has_true_history() {
-    prove state.has_true_revision(version)
     history.changes_fix_edited_machines(state.model(), state.snapshot(version), changes)
   }
 }
