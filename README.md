@@ -43,21 +43,31 @@ api $root PUT /hosts/h2/closed '{"closed":true}'
 # The drain asks which machines h2 has, and moves web to h1.
 draft=/drafts/$(api $ann POST /drafts | field id)
 api $ann POST $draft/drain '{"host":"h2"}'
-api $ann POST $draft/merge
+drain=$(api $ann POST $draft/merge | tr -dc 0-9)  # the version that it made
 
-# When the work is done, root reopens it.
+# When the work is done, root reopens it, and Ann undoes the drain, which puts web back on h2.
 api $root PUT /hosts/h2/closed '{"closed":false}'
+api $ann POST /history/$drain/undo
 ```
 
 A drain works from the draft's snapshot and its edits so far, on an open or a closed host. It takes the machines by most memory, then most CPUs, then name. Each goes to a host that `hosts_for` would give, with the drain's `rack` and its earlier moves made. It prefers the drained host's rack, then the most spare memory, then the first name. The reply has the new `steps`, which are ordinary ones: a `machines_on` question, and then a move for each machine.
 
 **A drain tries no other order, and moves nothing else to make room,** so it can be refused though the machines could be made to fit. Then move some by hand in the same draft, and drain again. A refused drain changes nothing, and gets 409 with the first of these `error`s that applies: `unknown_host`, that of a quota which its steps would break, or `no_room`, with all the `machines` that found no host.
 
+### Undo a merge
+
+`POST /history/:version/undo` puts each machine that a merge edited back as it was just before that version. It can be anyone's merge, of any age, or an undo. The undo is at once a new version by the caller, and needs no draft. In the history, its `draft` is null, `undoes` is the version that it undid, and its `changes` are that version's, last first, with `before` and `after` swapped. Every other version's `undoes` is null.
+
+A version that doesn't exist gets 404. A refused undo changes nothing, and gets 409 with the first of these `error`s that applies:
+- `not_a_merge`: the version is an administrator's change to a host or a rule.
+- `stale_answer`: one of its machines is no longer as the merge left it, and **an undo never overwrites a later change.** The explanations name the machine and who changed it. Undo that version first, or make the edits in a draft.
+- `unsafe_plan` or `conflict`, as for any merge. So reopen a host before you undo its drain.
+
 ### How much it can hold
 
 The history has every edit that was ever merged, has no quota, and is kept in memory. That limits how long the service can run in a given amount:
-- Each merged edit takes about 170 to 320 bytes, depending on the length of its names. Once the data fills three quarters of the memory limit, everyone's writes get 507. With `STET_MEMORY=512MB`, that was after 1.2 million edits with the longest names, and 2.2 million with short ones. Nothing trims the history, so the cure is a higher `STET_MEMORY`.
-- A request on a draft reads the history since its snapshot, at about 0.1 s for a million changes, and gets 422 after 5 s. By extrapolation, that's some 50 million changes, and a refresh cures it. A refused merge, or the withdrawal of an edit, reads back to the version of each answer that it has to judge, so recheck those too. Explaining a stale `hosts_for` takes longer for each change to its machine's rules, so there it's some 300,000 of those.
+- Each merged or undone edit takes about 170 to 320 bytes, depending on the length of its names. Once the data fills three quarters of the memory limit, everyone's writes get 507. With `STET_MEMORY=512MB`, that was after 1.2 million edits with the longest names, and 2.2 million with short ones. Nothing trims the history, so the cure is a higher `STET_MEMORY`.
+- A request on a draft reads the history since its snapshot, at about 0.1 s for a million changes, and gets 422 after 5 s. By extrapolation, that's some 50 million changes, and a refresh cures it. A refused merge, or the withdrawal of an edit, reads back to the version of each answer that it has to judge, so recheck those too. An undo reads back to its merge only if it's stale. Explaining a stale `hosts_for` takes longer for each change to its machine's rules, so there it's some 300,000 of those.
 
 Leave room for drafts as well. One operator's 400,000 names took 75 MB, at the longest. The reply to a write that has an `idempotency-key` is also kept in memory for a day, and no quota counts it.
 
@@ -81,6 +91,7 @@ A member who still knows their password can shut a thief out by `POST /password`
 | | `PUT`, `DELETE /rules/:name` | Sets the `machines` of which no two may share a host, or removes the rule |
 | Operator or administrator | `GET /plan` | The merged plan, and its `version` |
 | | `GET /history?after=0&limit=20` | Who made each version, and what it changed |
+| | `POST /history/:version/undo` | Takes back that merge, and returns the new `version`, or refuses with 409 |
 | | `POST /drafts`, `GET /drafts` | Opens a draft on a snapshot of the plan, or lists your own |
 | The draft's operator | `GET`, `DELETE /drafts/:id` | Shows its questions and edits as numbered `steps`, or discards it |
 | | `POST /drafts/:id/questions` | Answers from the snapshot and the draft's edits so far, and remembers the answer |
@@ -113,7 +124,8 @@ A refused merge has one of three `error`s. `stale_answer` lists the `stale_steps
 *Of every change that any route saves:*
 - The stored plan is safe: no host is overfilled, no separated machines share a host, and every machine's host exists.
 - No machine arrives on a closed host: each that's there afterwards has the name of one that was there before.
-- Machines change only by the merge of one of the caller's drafts, when every answer stored in it still holds. The plan is then just what its edits make of it, in order.
+- Machines change only by an undo, or by the merge of one of the caller's drafts, when every answer stored in it still holds. The plan is then just what its edits make of it, in order.
+- An undo changes machines only if each that the merge edited is still as the merge left it. It leaves each of those as it was just before that merge, and changes no other machine, and no host, rule or draft.
 - Only an administrator changes a host or a rule, and only its operator changes a draft.
 - What an edit does never changes. A draft that's kept loses an edit only in a change that removes that one step and touches no other.
 - The history and each earlier version's snapshot stay as they were, and each version's changes say truly what they made of the plan.
@@ -128,16 +140,17 @@ A refused merge has one of three `error`s. `stale_answer` lists the `stale_steps
 - A question, recheck or drain that adds names is accepted only if those and the names already in the operator's drafts come to at most 400,000. Each check on names refuses only what would break its quota.
 - A merge is accepted exactly when every answer still holds, the result is safe and no machine arrives on a closed host, though a quota can then refuse to save it. A refused one changes nothing, and finds just the steps that are stale.
 - Each machine that a merge edits was what its first edit expected. Whatever a machine has become, a move sets only its host, a resize sets only its size, and only an add brings it into the plan.
+- An undo is accepted exactly when its version exists and changed no host or rule, each of its machines is as it left it, the result is safe and no machine arrives on a closed host, again within the quotas. A refused one changes nothing.
 - An administrator's change is accepted exactly when the result is safe, again within the quotas.
-- Each stale step that's explained gets its true answer now, and a cause is always found. That's a version made after the answer: just before it the answer was right about some name, and it's been wrong about that ever since. The cause has that version's author and time from the history, and lists at least one change, all from that version.
+- Each stale step that's explained gets its true answer now, and a cause is always found. That's a version made after the answer: just before it the answer was right about some name, and it's been wrong about that ever since. The cause has that version's author, time and `undoes` from the history, and lists at least one change, all from that version.
 - No reply or refusal about the plan, the history or a draft depends on another operator's drafts, and a draft's rows can only be read for their owner.
 
 **Where the proofs stop:**
-- That the history and the stored answers are true, and that a new step comes last, is proved of a new store, and that each change keeps it so. Nothing checks it of data that an earlier release saved. Those answers can be untrue (see NOTES.md), so finding their causes is only tested. If none were found, that merge would get a 500 and change nothing.
+- That the history and the stored answers are true, and that a new step comes last, is proved of a new store, and that each change keeps it so. Nothing checks it of data that an earlier release saved. Those answers can be untrue (see NOTES.md), so finding their causes is only tested. What's proved of when an undo is accepted, and of its causes, takes the history to be true. If none were found, that merge would get a 500 and change nothing.
 - The privacy proof, in src/privacy.stet, covers the functions that it lists. It trusts each handler to call one of them for the real caller, and says nothing of timing, panics, accounts, a draft's id, or what the library and the checks on a save reply. Tests run the whole server with and without a secret draft, and compare what others are sent.
 - The other proofs don't cover turning a request into those functions' arguments, such as the author's name or an administrator's change, or turning their results into a reply. Nor do they say which function a route calls. So it's only tested that a draft loses a question or an edit, takes a new answer or is discarded just when its operator asks.
 - No proof limits how long a request takes, and one that's stopped for its time gets 422.
 
 **Checked on every save, at run time:** the plan's quotas, and that whoever sets a role is left an administrator. So are these, though they're proved too: the plan is safe, no machine arrives on a closed host, the previous snapshot and the history don't change, an edit is never altered and is only removed singly or with its draft, only its operator changes it, and only administrators change hosts and rules.
 
-**Only tested:** that a valid question, edit, recheck, drain or new draft is accepted, and the reasons for refusing one; the order in which a drain takes machines, which of their possible hosts it picks, and which machines `no_room` lists; that setting a capacity leaves a host open or closed; which violation a refusal names, how many steps it explains, which name a cause is about, and which of its version's changes it lists; reading an earlier release's hosts and drafts; reading requests and writing replies; and signing in, changing a password, getting back in, and when a new role takes effect. Random work on several drafts is compared with a plain model, including all of each refusal, withdrawal and drain. Simulations try racing merges, demotions and changes of password, a withdrawal that races a question, a merge that races a host's closing, crashes and disk faults. A withdrawal is held to a limit on its work in a full draft. Refusals are held to a limit on their work, for each kind of question at the quotas and for long histories. test/largest.stet and test/fullest_host.stet run the built server at the quotas in NOTES.md, and test/upgrade.sh runs it on an earlier release's data.
+**Only tested:** that a valid question, edit, recheck, drain or new draft is accepted, and the reasons for refusing one; the order in which a drain takes machines, which of their possible hosts it picks, and which machines `no_room` lists; that setting a capacity leaves a host open or closed; that an undo's `changes` are the merge's in reverse, which `error` a refused one gets, and which steps it lists as stale; which violation a refusal names, how many steps it explains, which name a cause is about, and which of its version's changes it lists; reading an earlier release's hosts, drafts and history; reading requests and writing replies; and signing in, changing a password, getting back in, and when a new role takes effect. Random work on several drafts is compared with a plain model, including all of each refusal, withdrawal, drain and undo. Simulations try racing merges, undos, demotions and changes of password, a withdrawal that races a question, a merge that races a host's closing, crashes and disk faults. A withdrawal is held to a limit on its work in a full draft. Refusals are held to a limit on their work, for each kind of question at the quotas and for long histories. test/largest.stet and test/fullest_host.stet run the built server at the quotas in NOTES.md, and test/upgrade.sh runs it on earlier releases' data.
