@@ -119,38 +119,49 @@ A refused merge has one of three `error`s. `stale_answer` lists the `stale_steps
 
 ## How it's checked
 
-**Proved,** taking the store's tables and the library on trust. A proof covers the calls that return.
+**Proved,** taking the store's tables and the library on trust. The gaps that these rules share are under "Where the proofs stop".
 
 *Of every change that any route saves:*
 - The stored plan is safe: no host is overfilled, no separated machines share a host, and every machine's host exists.
-- No machine arrives on a closed host: each that's there afterwards has the name of one that was there before.
+- No machine arrives on a closed host.
 - Machines change only by an undo, or by the merge of one of the caller's drafts, when every answer stored in it still holds. The plan is then just what its edits make of it, in order.
 - An undo changes machines only if each that the merge edited is still as the merge left it. It leaves each of those as it was just before that merge, and changes no other machine, and no host, rule or draft.
 - Only an administrator changes a host or a rule, and only its operator changes a draft.
-- What an edit does never changes. A draft that's kept loses an edit only in a change that removes that one step and touches no other.
+- What an edit does never changes. Until a draft is merged or discarded, it can only lose one edit at a time, with its other steps untouched.
 - The history and each earlier version's snapshot stay as they were, and each version's changes say truly what they made of the plan.
 - Each stored answer is the whole truth about the snapshot that gave it, with the draft's earlier edits made, even when it finds nothing. That's still so after a withdrawal.
-- A route sets a role only for a caller who's an administrator in that same change, and never sets their own. None disables or removes a member. So an administrator is always left.
+- Only someone who's an administrator at that moment sets a role, and never their own. No route disables or removes a member. So an administrator is always left.
 
 *Of the function behind each route:*
 - A question or a list of edits that's accepted is added at the draft's end, as it was asked for. One that's refused changes nothing.
-- A drain that's accepted adds a true `machines_on` answer at the draft's end, and then only moves, each to a host that `hosts_for` would give at that point. In the draft, each of the host's machines has then left it, at the same size, for an open host that isn't overfilled and has none that it's separated from. No other machine changes. A drain that's refused changes nothing.
+- An accepted drain adds a true `machines_on` answer to the draft, and then moves each of those machines to a host that `hosts_for` would give at that point. In the draft, each new host is open, isn't overfilled, and has nothing that the machine is separated from. No size and no other machine changes. A refused drain changes nothing.
 - A recheck keeps the step's question or edit, and gives it the answer of the draft's snapshot. A refresh moves only the snapshot.
-- The withdrawal of a step that's there is refused exactly when it's an edit that later steps relied on, judging each question at the version that answered it. It then lists just those steps, in order, and changes nothing. Otherwise it removes only that step.
+- A step can be withdrawn unless it's an edit that later steps relied on, judging each question at the version that answered it. A refusal lists just those steps, in order, and changes nothing. Otherwise only that step is removed.
 - A question, recheck or drain that adds names is accepted only if those and the names already in the operator's drafts come to at most 400,000. Each check on names refuses only what would break its quota.
 - A merge is accepted exactly when every answer still holds, the result is safe and no machine arrives on a closed host, though a quota can then refuse to save it. A refused one changes nothing, and finds just the steps that are stale.
-- Each machine that a merge edits was what its first edit expected. Whatever a machine has become, a move sets only its host, a resize sets only its size, and only an add brings it into the plan.
-- An undo is accepted exactly when its version exists and changed no host or rule, each of its machines is as it left it, the result is safe and no machine arrives on a closed host, again within the quotas. A refused one changes nothing.
+- When a draft merges, each machine that it edits is what its first edit of that machine expected. Whatever a machine has become, a move sets only its host, a resize sets only its size, and no edit but an add brings it into the plan.
+- An undo is accepted exactly when the version to undo exists and changed no host or rule, each machine that it edited is still as it left it, the result is safe and no machine arrives on a closed host, again within the quotas. A refused one changes nothing.
 - An administrator's change is accepted exactly when the result is safe, again within the quotas.
-- Each stale step that's explained gets its true answer now, and a cause is always found. That's a version made after the answer: just before it the answer was right about some name, and it's been wrong about that ever since. The cause has that version's author, time and `undoes` from the history, and lists at least one change, all from that version.
+- Each stale step that's explained gets its true answer now, and always has a cause. That's a later version which made the answer wrong about some host or machine, and it's been wrong about that one ever since. The cause has that version's author, time and `undoes` from the history, and lists at least one change, all from that version.
 - No reply or refusal about the plan, the history or a draft depends on another operator's drafts, and a draft's rows can only be read for their owner.
 
 **Where the proofs stop:**
-- That the history and the stored answers are true, and that a new step comes last, is proved of a new store, and that each change keeps it so. Nothing checks it of data that an earlier release saved. Those answers can be untrue (see NOTES.md), so finding their causes is only tested. What's proved of when an undo is accepted, and of its causes, takes the history to be true. If none were found, that merge would get a 500 and change nothing.
-- The privacy proof, in src/privacy.stet, covers the functions that it lists. It trusts each handler to call one of them for the real caller, and says nothing of timing, panics, accounts, a draft's id, or what the library and the checks on a save reply. Tests run the whole server with and without a secret draft, and compare what others are sent.
-- The other proofs don't cover turning a request into those functions' arguments, such as the author's name or an administrator's change, or turning their results into a reply. Nor do they say which function a route calls. So it's only tested that a draft loses a question or an edit, takes a new answer or is discarded just when its operator asks.
-- No proof limits how long a request takes, and one that's stopped for its time gets 422.
+- **A machine is known only by its name, host and size.** So a draft may remove a machine from a closed host and add another of that name there. And if someone replaces a machine with one just like it, an undo or a merge takes it for the same one, and may move or remove it.
+- **A merge checks only the answers that its draft stored.** A refused edit or drain stores none. A drain doesn't store why it chose each host, so it still merges if that host has since moved to another rack.
+- **Nothing checks the data that an earlier release saved.** It's proved that a new store has a true history, true answers and steps in order, and that each change keeps it so. The rules on undos and causes depend on that. An earlier release's answers can be untrue (see NOTES.md), so finding their causes is only tested. If none were found, that merge would get a 500 and change nothing.
+- **The privacy proof covers the functions in src/privacy.stet.** It trusts each handler to call one of them for the real caller, and says nothing of timing, panics, accounts, a draft's id, or what the library and the checks on a save reply. Tests run the whole server with and without a secret draft, and compare what others are sent.
+- **Reading a request and writing its reply aren't proved,** nor is which function a route calls. So it's only tested that the history names the right author, that an administrator gets the change that they asked for, and that a draft loses a question or an edit, takes a new answer or is discarded just when its operator asks.
+- **No proof limits a request's time or memory,** or covers one that's stopped. A write that's stopped for its time gets 422.
 
 **Checked on every save, at run time:** the plan's quotas, and that whoever sets a role is left an administrator. So are these, though they're proved too: the plan is safe, no machine arrives on a closed host, the previous snapshot and the history don't change, an edit is never altered and is only removed singly or with its draft, only its operator changes it, and only administrators change hosts and rules.
 
-**Only tested:** that a valid question, edit, recheck, drain or new draft is accepted, and the reasons for refusing one; the order in which a drain takes machines, which of their possible hosts it picks, and which machines `no_room` lists; that setting a capacity leaves a host open or closed; that an undo's `changes` are the merge's in reverse, which `error` a refused one gets, and which steps it lists as stale; which violation a refusal names, how many steps it explains, which name a cause is about, and which of its version's changes it lists; reading an earlier release's hosts, drafts and history; reading requests and writing replies; and signing in, changing a password, getting back in, and when a new role takes effect. Random work on several drafts is compared with a plain model, including all of each refusal, withdrawal, drain and undo. Simulations try racing merges, undos, demotions and changes of password, a withdrawal that races a question, a merge that races a host's closing, crashes and disk faults. A withdrawal is held to a limit on its work in a full draft. Refusals are held to a limit on their work, for each kind of question at the quotas and for long histories. test/largest.stet and test/fullest_host.stet run the built server at the quotas in NOTES.md, and test/upgrade.sh runs it on earlier releases' data.
+**Only tested:**
+- Access: that a newcomer can't read the plan or undo a merge. Also signing in, changing a password, getting back in, and when a new role takes effect.
+- Drafts: that a valid question, edit, recheck, drain or new draft is accepted, and the reasons for refusing one.
+- Drains: the order of the machines, which of their possible hosts is picked, and which machines `no_room` lists.
+- Undos: that their `changes` are the merge's in reverse, which `error` a refused one gets, and which steps it lists as stale.
+- Refusals: which violation is named, how many steps are explained, which host or machine a cause is about, and which of its version's changes it lists.
+- That setting a capacity leaves a host open or closed.
+- Reading an earlier release's hosts, drafts and history.
+
+**The tests** compare random work on several drafts with a plain model, including all of each refusal, withdrawal, drain and undo. Simulations try racing merges, undos, demotions and changes of password, a withdrawal that races a question, a merge that races a host's closing, crashes and disk faults. Other tests limit the work of a withdrawal in a full draft, and of a refusal, for each kind of question at the quotas and for long histories. test/largest.stet and test/fullest_host.stet run the built server at the quotas in NOTES.md, and test/upgrade.sh runs it on earlier releases' data.
