@@ -1308,6 +1308,50 @@ test "the owner gets back in by starting the server with a new name" with scenar
   })
 }
 
+// Returns the name and the role of each member who's listed.
+fn listed_members(client: TestClient) -> List<(Text, Text)> {
+  reply = client.get("/members")
+  expect reply.status() == 200
+  json.parse(reply.body)
+    .at("members")
+    .items()
+    .map(it => (it.at("name").text(), it.at("role").text()))
+}
+
+fn join_as(name: Str) -> Reply { try_password("/join", name, "a long secret") }
+
+test "after a theft, the owner finds everyone who has access, and takes it away" with scenarios {
+  with_server(() => {
+    Team { root, ann, .. } = set_up_maintenance()
+    appointed: List<(Text, Text)> = [
+      ("александра.иванова", "administrator"),
+      ("x".repeat(64), "administrator"),
+      ("x@y.com", "operator"),
+    ]
+    for (name, role) in appointed {
+      _ = join_as(name)
+      expect set_role(root, name.percent_encode(), role).status() == 204
+    }
+
+    for client in [ann, sign_up("dee")] { expect client.get("/members").status() == 403 }
+    expect anonymous().get("/members").status() == 401
+
+    start(["ADMIN_NAME=rescue", "ADMIN_PASSWORD=rescue password"])
+    rescue = log_in("rescue")
+    listed = listed_members(rescue)
+    expect listed
+      == [("root", "administrator"), ("ann", "operator"), ("bo", "operator")]
+        + appointed
+        + [("rescue", "administrator")]
+
+    for (name, _) in listed[..6] {
+      expect set_role(rescue, name.percent_encode(), "newcomer").status() == 204
+    }
+
+    expect rescue.get("/members").body == `{"members":[{"name":"rescue","role":"administrator"}]}`
+  })
+}
+
 // Each operator is a customer here, with a draft that's private, and a plan that's shared. The
 // set-up sends each request that the two tests below couldn't make up.
 fn set_up_customer(name: Str) -> Customer {
