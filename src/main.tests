@@ -1,5 +1,6 @@
 // These tests run the real server on a simulated network, disk and clock.
 import json
+import random
 import tasks
 import server/access_test { Customer }
 import server/request_search
@@ -1349,6 +1350,53 @@ test "after a theft, the owner finds everyone who has access, and takes it away"
     }
 
     expect rescue.get("/members").body == `{"members":[{"name":"rescue","role":"administrator"}]}`
+  })
+}
+
+// A path, a log or JSON has to escape some of these, and others have a second case or spelling.
+const awkward_pieces: List<Text> = [
+  "x",
+  "X",
+  "ж",
+  "İ",
+  "ß",
+  "e\u{301}",
+  "名",
+  "🙂",
+  "@y.com",
+  ".",
+  " ",
+  "%2F",
+  "?",
+  "#",
+  "+",
+  "\"",
+  "\\",
+  "/",
+]
+
+test "whatever their names, those with access are listed, and can be shut out by that name" (
+  seed: u64,
+) with scenarios {
+  with_server(() => {
+    var rng = random.new(seed), with_access: List<(Text, Text)> = [], clients = List<TestClient>()
+    root = log_in("root")
+    for i in 0..6 {
+      pieces =
+        List.filled_by(1 + rng.below(32), _ => awkward_pieces[rng.below(awkward_pieces.size)])
+      joined = join_as(pieces.join("").first_bytes(64))
+      if joined.status() != 200 { continue }
+
+      (name, role) = (joined.text_at("name"), Role.all[rng.below(3)])
+      expect set_role(root, name.percent_encode(), role.name).status() == 204
+      if role != :newcomer { with_access.push((name, role.name)) }
+      clients.push(as_user("member{i}").with_login(joined))
+    }
+
+    listed = listed_members(root)
+    expect listed == [("root", "administrator")] + with_access
+    for (name, _) in listed[1..] { _ = set_role(root, name.percent_encode(), "newcomer") }
+    for client in clients { expect client.get("/plan").status() == 403 }
   })
 }
 
