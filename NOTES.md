@@ -18,6 +18,7 @@
 12. No merge or undo brings a machine onto a host that's closed at that moment, however old the draft or the undone merge is.
 13. An accepted drain leaves its host empty in the draft, and changes only where those machines are. None of its moves overfills a host, puts separated machines together, or goes to a closed host. A refused drain changes nothing.
 14. An accepted undo leaves each machine that the merge edited as it was just before that merge, and changes nothing else in the plan, and no draft. A refused undo changes nothing.
+15. An administrator can find everyone who has access, and take it away from any other member by the name that's listed.
 
 ## Other rules that a user would notice
 - A draft relies on every question that it asked and hasn't withdrawn, and on what each of its edits found its machine to be. Reading the merged plan or the history outside a draft isn't a question.

@@ -74,8 +74,9 @@ Leave room for drafts as well. One operator's 400,000 names took 75 MB, at the l
 ### If every administrator's account is lost or stolen
 
 1. Stop the server, and start it on the same `DATA` with an `ADMIN_NAME` that no member has, and a new `ADMIN_PASSWORD`. That adds an administrator. A name that's taken gets neither the role nor the password. If there's a thief, use a `HOST` or `PORT` that only you can reach, or they could demote the new account too.
-2. Log in by that name, and set each lost or stolen account's role to `newcomer`. Do the same for anyone whom a thief gave a role. No route lists members, but the log has an `audit:` line with the name in each `PUT /members/:name/role`.
-3. Read `GET /history` for what they changed, and start the server as usual.
+2. Log in by that name, and read `GET /members`, which lists everyone who has access.
+3. Set the role of each lost or stolen account to `newcomer`, and of anyone else whom you can't vouch for. A thief's name can look just like a colleague's, so copy each from the list, and percent-encode it in the path: `x@y.com` is `PUT /members/x%40y.com/role`. Then read the list again.
+4. Read `GET /history` for what they changed, and start the server as usual.
 
 A member who still knows their password can shut a thief out by `POST /password`. One who doesn't has to join by a new name, and loses their drafts.
 
@@ -85,7 +86,8 @@ A member who still knows their password can shut a thief out by `POST /password`
 |-|-|-|
 | Anyone | `POST /join`, `POST /login` | Takes `name` and `password`, and returns a `token`, which `POST /logout` ends |
 | Any member | `POST /password` | Takes `old_password` and `new_password`, ends all of their tokens, and returns a new `token` |
-| Administrator | `PUT /members/:name/role` | Sets another member's `role` to `newcomer` (no access), `operator` or `administrator` |
+| Administrator | `GET /members` | Lists as `members` the `name` and `role` of every operator and administrator, in the order that they joined |
+| | `PUT /members/:name/role` | Sets another member's `role` to `newcomer` (no access), `operator` or `administrator` |
 | | `PUT`, `DELETE /hosts/:name` | Sets a host's `rack`, `memory_mb` and `cpus`, or removes it |
 | | `PUT /hosts/:name/closed` | Sets `closed` to true or false. A new host is open, and setting its capacity doesn't change that |
 | | `PUT`, `DELETE /rules/:name` | Sets the `machines` of which no two may share a host, or removes the rule |
@@ -156,7 +158,7 @@ A refused merge has one of three `error`s. `stale_answer` lists the `stale_steps
 **Checked on every save, at run time:** the plan's quotas, and that whoever sets a role is left an administrator. So are these, though they're proved too: the plan is safe, no machine arrives on a closed host, the previous snapshot and the history don't change, an edit is never altered and is only removed singly or with its draft, only its operator changes it, and only administrators change hosts and rules.
 
 **Only tested:**
-- Access: that a newcomer can't read the plan or undo a merge. Also signing in, changing a password, getting back in, and when a new role takes effect.
+- Access: that a newcomer can't read the plan or undo a merge. Also signing in, changing a password, listing members, getting back in, and when a new role takes effect.
 - Drafts: that a valid question, edit, recheck, drain or new draft is accepted, and the reasons for refusing one.
 - Drains: the order of the machines, which of their possible hosts is picked, and which machines `no_room` lists.
 - Undos: that their `changes` are the merge's in reverse, which `error` a refused one gets, and which steps it lists as stale.

@@ -19,6 +19,7 @@ pub table Role  | rank: Int {
 pub type Operator = verbs.HasRole<Text, 1>
 
 pub fn add_routes(edit router: http.Router<Text>) {
+  router.read("GET /members", list_members)
   router.write("PUT /members/:name/role", set_role)
   router.write("POST /logout", log_out)
 
@@ -49,6 +50,25 @@ fn change_password(caller: SignedIn<Text>, request: Request) -> Response {
   new_password = account.password_in(request, "new_password")
   members.new_password(request, caller, old_password, new_password, database, (_, member) => {
     member.to_response()
+  })
+}
+
+data MemberReply is Json { name: Text, role: Role }
+data MembersReply is Json { members: List<MemberReply> }
+
+// Lists everyone who has access, in the order that they joined.
+fn list_members(_: Staff<Text>, request: Request) -> MembersReply {
+  everyone = database.members()
+
+  // Anyone may join, so there can be many newcomers to pass over.
+  request.compute(() => {
+    with_access = everyone.list().items.filter(member => member.role >= Role.operator.rank)
+    MembersReply {
+      members: with_access.map(member => MemberReply {
+        name: member.name,
+        role: if member.role >= Role.administrator.rank { :administrator } else { :operator },
+      }),
+    }
   })
 }
 

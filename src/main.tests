@@ -1423,7 +1423,7 @@ fn set_up_customer(name: Str) -> Customer {
   Customer {
     people: [owner],
     staff: [root],
-    staff_only: ["/hosts/*", "/rules/*", "/members/*"],
+    staff_only: ["/hosts/*", "/rules/*", "/members", "/members/*"],
     leavers: [(spare, spare.new_request("POST", "/logout", ""))],
   }
 }
