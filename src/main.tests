@@ -541,19 +541,6 @@ test "a move to where the machine was is still a move, after a restart" with sce
   })
 }
 
-test "a rechecked add replaces someone else's machine of that name" with scenarios {
-  with_server(() => {
-    (draft, bo) = set_up_web()
-    _ = draft.change([add("db", "h1", 1024, 1)])
-    draft.fall_behind(bo, add("db", "h2", 2048, 2))
-
-    rechecked = draft.recheck(1)
-    expect rechecked.json_at("edited.before") == machine_json("h2", 2048, 2)
-    expect rechecked.json_at("edited.after") == machine_json("h1", 1024, 1)
-    expect draft.merged_machine("db") == machine_json("h1", 1024, 1)
-  })
-}
-
 // Makes a plan with h1 and h2, each of 8192 MB. Returns Ann and Bob.
 fn set_up_two_hosts() -> (TestClient, TestClient) {
   root = log_in("root")
@@ -983,6 +970,54 @@ fn move_json(name: Str, from: Str, to: Str, memory_mb: Int) -> Text {
 
 fn remove(machine: Str) -> Text {
   json.object().put("do", "remove").put("machine", machine).finish()
+}
+
+// Ann's draft adds x and moves it, and then Bo merges his own x.
+fn refused_recheck_of_add(ann: TestClient, bo: TestClient) -> DraftClient {
+  draft = open_draft(ann)
+  _ = draft.change([add("x", "h4", 1024), move("x", "h2")])
+  merge_edits(bo, [add("x", "h3", 512)])
+  _ = draft.refresh()
+
+  (before, refused) = (draft.show().body, draft.recheck(1))
+  expect refused.status() == 409 and refused.text_at("error") == "machine_exists"
+  expect refused.text_at("message").contains("withdraw")
+  expect draft.show().body == before and draft.merge().json_at("stale_steps") == "[1]"
+  draft
+}
+
+test "an add isn't rechecked over someone else's machine, and can be withdrawn" with scenarios {
+  with_server(() => {
+    Team { ann, bo, .. } = set_up_maintenance()
+    draft = refused_recheck_of_add(ann, bo)
+    for step in [2, 1] { expect draft.withdraw(step).status() == 204 }
+    _ = draft.change([add("y", "h4", 1024)])
+    expect draft.merge().status() == 200
+    expect ann.get("/plan").json_at("machines.x") == machine_json("h3", 512, 1)
+  })
+}
+
+test "that add merges as it was, once the other machine is gone" with scenarios {
+  with_server(() => {
+    Team { ann, bo, .. } = set_up_maintenance()
+    draft = refused_recheck_of_add(ann, bo)
+    merge_edits(bo, [remove("x")])
+    expect draft.merge().status() == 200
+    expect ann.get("/plan").json_at("machines.x") == machine_json("h2", 1024, 1)
+  })
+}
+
+test "an add is rechecked if its draft has first removed the machine of that name" with scenarios {
+  with_server(() => {
+    Team { ann, bo, .. } = set_up_maintenance()
+    draft = open_draft(ann)
+    _ = draft.change([remove("web"), add("web", "h4", 1024)])
+    merge_edits(bo, [resize("web", 512, 1)])
+    _ = draft.refresh()
+    for step in [1, 2] { expect draft.recheck(step).status() == 200 }
+    expect draft.merge().status() == 200
+    expect ann.get("/plan").json_at("machines.web") == machine_json("h4", 1024, 1)
+  })
 }
 
 test "a drain is undone once its host is reopened" with scenarios {

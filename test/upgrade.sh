@@ -34,3 +34,11 @@ for earlier in 0 1 2 3 4 5 6; do expect GET "/history?after=$earlier&limit=1" '"
 expect POST /history/6/undo '"error":"not_a_merge"'
 expect POST /history/7/undo '{"version":8}'
 expect GET /plan '"web":{"host":"h1","memory_mb":2048,"cpus":1}'
+stop
+
+# Bob's x is on h3, and Ann has a draft whose add of x on h4 was rechecked over it.
+start before_member_list
+draft=/drafts/06647766a600e8bfc445e7731407ad58
+expect POST "$draft/steps/1/recheck" '"error":"machine_exists"'
+expect POST "$draft/merge" '{"version":8}'
+expect GET /plan '"x":{"host":"h4","memory_mb":1024,"cpus":1}'
