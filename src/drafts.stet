@@ -437,6 +437,11 @@ pub fn recheck(edit state: State, tx: Tx, id: Str, number: Int) -> Entry {
       )
   }
 
+  // An add only ever puts its machine where the snapshot has none, after the earlier edits.
+  claim if succeeds and result.step is :edited(edited) and edited.action is :put(_) {
+    edited.before is none
+  }
+
   // Its answer is the snapshot's, with just the edits that come before it.
   claim if succeeds {
     every at, item in entries {

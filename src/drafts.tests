@@ -386,10 +386,28 @@ fn World.withdraw(edit self, edit draft: ModelDraft, at: Int) {
   }
 }
 
+// The only refusal that it allows is for a machine that exists, which has to change no step.
+fn is_recheck_refused(edit state: State, tx: Tx, id: Str, number: Int) -> Bool {
+  rows = copy state.steps
+  _ = recheck(edit state, tx, id, number) catch refusal {
+    expect refusal.status == 409 and refusal.code == "machine_exists".bytes
+    expect state.steps.all_changes(rows, (_, _, _) => false)
+    return true
+  }
+
+  false
+}
+
 fn World.recheck(edit self, edit draft: ModelDraft, at: Int) {
   step = copy draft.steps[at]
   view = with_edits(@versions[draft.version], draft.steps[..at])
   answer = model_answer(view, step.question)
+  if step.wanted is some(:add(add)) and view.machines.has(add.machine) {
+    expect is_recheck_refused(edit @state, @tx, draft.id, step.number)
+    @outcomes.add("an add that couldn't be rechecked")
+    return
+  }
+
   shown = replies.step(step.number, recheck(edit @state, @tx, draft.id, step.number))
   draft.steps[at] = ModelStep { ..step, version: draft.version, answer }
 
@@ -406,7 +424,7 @@ fn World.recheck(edit self, edit draft: ModelDraft, at: Int) {
   }
 }
 
-// Accepts every new answer, as an operator does after a refusal.
+// Accepts every new answer that it can, as an operator does after a refusal.
 fn World.catch_up(edit self, edit draft: ModelDraft) {
   refresh(edit @state, @tx, draft.id)
   draft.version = @latest()
@@ -548,7 +566,6 @@ test "drafts agree with a plain model" (seed: u64) { _ = play(seed, 100) }
 test "the model's runs reach each end of a merge or a withdrawal, and each kind of stale edit" {
   set_time_limit(120s)
 
-  // The second run is for "rechecked add of nothing", which comes about once in 8,000 turns.
   expect play(1, 4_000).union(play(24, 1_000)) == Set<Text>.of([
     "hosts_with_room",
     "host",
@@ -565,8 +582,7 @@ test "the model's runs reach each end of a merge or a withdrawal, and each kind 
     "an edit relied on an edit",
     "a question relied on an edit",
     "the question's version decided",
-    "rechecked add",
-    "rechecked add of nothing",
+    "an add that couldn't be rechecked",
     "rechecked move",
     "rechecked move of nothing",
     "rechecked resize",

@@ -59,6 +59,9 @@ pub fn Edited.diff(self) -> Diff<Machine> {
   Diff { name: @name, before: @before, after: @action.applied_to(@before) }
 }
 
+// Whether it's an add that would replace a machine.
+pub fn Edited.is_replacement(self) -> Bool { @action is :put(_) and @before is not none }
+
 pub Edited is store.Row {
   version = 2
 

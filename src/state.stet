@@ -7,7 +7,7 @@ import server/saved_state { Tx }
 import server/store
 import ./access
 import ./accounts { Role }
-import ./edits { Action }
+import ./edits { Action, Edited }
 import ./history { Change, Revision }
 import ./merge { Refusal, Step }
 import ./plan { Host, Machine, Model, Plan, Rule }
@@ -294,6 +294,12 @@ pub State is saved_state.Stored {
     )
     proved require kept_edits
 
+    // An earlier release saved such steps. They still merge, since that only removes their rows.
+    tx.guard_rule(
+      "no add is saved as the replacement of a machine",
+      steps.all_changes(before.steps, (_, _, now) => edited_in(now, tx)?.is_replacement() != true),
+    )
+
     keeps_limits = is_unchanged(hosts, before.hosts) and is_unchanged(rules, before.rules)
     kept_limits = tx.keeps_rule(
       "only an administrator changes a host or a rule",
@@ -351,9 +357,14 @@ pub State is saved_state.Stored {
 
 // Returns the machine that a step edits, and what it does to it.
 fn edit_in(row: Private<Entry>?, tx: Tx) -> (Text, Action)? {
+  edited = try edited_in(row, tx)
+  (edited.name, edited.action)
+}
+
+fn edited_in(row: Private<Entry>?, tx: Tx) -> Edited? {
   entry = try access.writer_for(tx).open(try row)
   :edited(edited) = entry.step else return none
-  (edited.name, edited.action)
+  edited
 }
 
 fn is_unchanged<K: store.SavedKey, V: Copy + Owned + Equal>(

@@ -137,6 +137,17 @@ test "a draft keeps each edit until it's withdrawn" {
   }) is none
 }
 
+test "no add is saved as the replacement of a machine" {
+  var added = State {}
+  add_draft(edit added, "ann", "ann")
+  add_edit(edit added, "ann", "ann")
+  edited = Edited { name: "db1", before: machine_on("h2", 1), action: :put(machine_on("h1", 1)) }
+  replacing = Private("ann", Entry { version: 0, step: :edited(edited) })
+  number = each(1, 2)
+  expect broken_rule(added, :operator, state => state.steps.put(("ann", "d", number), replacing))
+    == "no add is saved as the replacement of a machine"
+}
+
 fn give_role(edit tx: Tx, id: Str, role: Role) {
   members.set_role(edit tx, id, role.rank, members.allowed_by_app(), database)
 }
