@@ -19,6 +19,7 @@
 13. An accepted drain leaves its host empty in the draft, and changes only where those machines are. None of its moves overfills a host, puts separated machines together, or goes to a closed host. A refused drain changes nothing.
 14. An accepted undo leaves each machine that the merge edited as it was just before that merge, and changes nothing else in the plan, and no draft. A refused undo changes nothing.
 15. An administrator can find everyone who has access, and take it away from any other member by the name that's listed.
+16. No recheck turns an add into the replacement of a machine.
 
 ## Other rules that a user would notice
 - A draft relies on every question that it asked and hasn't withdrawn, and on what each of its edits found its machine to be. Reading the merged plan or the history outside a draft isn't a question.
@@ -47,7 +48,8 @@
 - A move sets only the host, and a resize only the memory and CPUs. Later steps see the rest of the machine as other people have left it, and are stale too if that changes their answers.
 - A recheck of an edit shows as `before` the machine in the snapshot, with the draft's earlier edits made, and as `after` that machine with this edit made.
 - A move or resize of a machine that's gone does nothing. Once it's rechecked, it has null for both, in the draft and then in the history, and relies on there being no such machine.
-- A rechecked add replaces someone else's machine of that name, and a rechecked remove removes the machine whatever it has become.
+- A rechecked remove removes the machine whatever it has become.
+- An add that an earlier release let its operator recheck over a machine still replaces it, as they accepted. It can't be rechecked again while that name is taken.
 - An edit can be withdrawn, stale or not, unless a later step relied on it. That's any later edit of the same machine, and any later question whose answer would have been different without it. Each question is judged at the version that gave its answer, with the draft's other earlier edits made, wherever the snapshot is now.
 - A withdrawn step stops counting toward the quotas, and its number isn't used again. The other steps keep their numbers, answers and versions. A withdrawn edit never reaches the history.
 - A draft may overfill a host or break a rule along the way. An edit is refused only for a machine or host that the draft doesn't have, or for adding a machine that it has.

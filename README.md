@@ -101,7 +101,7 @@ A member who still knows their password can shut a thief out by `POST /password`
 | | `POST /drafts/:id/drain` | Moves every machine off a `host`, into a `rack` if one is given, or refuses with 409 |
 | | `POST /drafts/:id/merge` | Merges and removes the draft, or refuses with 409 |
 | | `POST /drafts/:id/refresh` | Moves the snapshot to the latest version. The steps keep their answers |
-| | `POST /drafts/:id/steps/:step/recheck` | Replaces the step's answer with the snapshot's |
+| | `POST /drafts/:id/steps/:step/recheck` | Replaces the step's answer with the snapshot's, or refuses with 409 |
 | | `DELETE /drafts/:id/steps/:step` | Withdraws a question or an edit, or refuses with 409 |
 
 | `ask` | Fields | Answer |
@@ -114,6 +114,8 @@ A member who still knows their password can shut a thief out by `POST /password`
 | `separated_from` | `machine` | `names` of the machines that it may not share a host with |
 
 An edit has a `machine`, and `do` is `add` (with `host`, `memory_mb` and `cpus`), `move` (`host`), `resize` (`memory_mb` and `cpus`) or `remove`. It relies on an answer too: what that machine was, or that there was none. A move sets only the host and a resize only the size, so a recheck keeps other people's changes to the rest, and does nothing if they removed the machine. The step shows the machine `before` and `after` it.
+
+An add can't be rechecked if the snapshot has a machine of that name, once the draft's earlier edits are made. The `error` is `machine_exists`, and nothing changes, so withdraw the step.
 
 An edit can't be withdrawn if a later step relied on it: an edit of the same machine, or a question whose answer would have been different without it. The `error` is then `relied_on`, and `steps` has their numbers. Withdraw those first, from the last.
 
@@ -137,7 +139,7 @@ A refused merge has one of three `error`s. `stale_answer` lists the `stale_steps
 *Of the function behind each route:*
 - A question or a list of edits that's accepted is added at the draft's end, as it was asked for. One that's refused changes nothing.
 - An accepted drain adds a true `machines_on` answer to the draft, and then moves each of those machines to a host that `hosts_for` would give at that point. In the draft, each new host is open, isn't overfilled, and has nothing that the machine is separated from. No size and no other machine changes. A refused drain changes nothing.
-- A recheck keeps the step's question or edit, and gives it the answer of the draft's snapshot. A refresh moves only the snapshot.
+- A recheck keeps the step's question or edit, and gives it the answer of the draft's snapshot. An add is rechecked only if that answer is that there's no such machine. A refused recheck changes nothing. A refresh moves only the snapshot.
 - A step can be withdrawn unless it's an edit that later steps relied on, judging each question at the version that answered it. A refusal lists just those steps, in order, and changes nothing. Otherwise only that step is removed.
 - A question, recheck or drain that adds names is accepted only if those and the names already in the operator's drafts come to at most 400,000. Each check on names refuses only what would break its quota.
 - A merge is accepted exactly when every answer still holds, the result is safe and no machine arrives on a closed host, though a quota can then refuse to save it. A refused one changes nothing, and finds just the steps that are stale.
@@ -155,7 +157,7 @@ A refused merge has one of three `error`s. `stale_answer` lists the `stale_steps
 - **Reading a request and writing its reply aren't proved,** nor is which function a route calls. So it's only tested that the history names the right author, that an administrator gets the change that they asked for, and that a draft loses a question or an edit, takes a new answer or is discarded just when its operator asks.
 - **No proof limits a request's time or memory,** or covers one that's stopped. A write that's stopped for its time gets 422.
 
-**Checked on every save, at run time:** the plan's quotas, and that whoever sets a role is left an administrator. So are these, though they're proved too: the plan is safe, no machine arrives on a closed host, the previous snapshot and the history don't change, an edit is never altered and is only removed singly or with its draft, only its operator changes it, and only administrators change hosts and rules.
+**Checked on every save, at run time:** the plan's quotas, that whoever sets a role is left an administrator, and that no add is saved as the replacement of a machine. So are these, though they're proved too: the plan is safe, no machine arrives on a closed host, the previous snapshot and the history don't change, an edit is never altered and is only removed singly or with its draft, only its operator changes it, and only administrators change hosts and rules.
 
 **Only tested:**
 - Access: that a newcomer can't read the plan or undo a merge. Also signing in, changing a password, listing members, getting back in, and when a new role takes effect.

@@ -417,7 +417,8 @@ pub fn refresh(edit state: State, tx: Tx, id: Str) {
   state.drafts.put((tx.user_id, id), Private(tx.user_id, draft))
 }
 
-// Replaces the answer that a step relies on with the snapshot's.
+// Replaces the answer that a step relies on with the snapshot's, unless it's an add of a machine
+// that's there.
 pub fn recheck(edit state: State, tx: Tx, id: Str, number: Int) -> Entry {
   spec entries = (old state).entries(tx.user_id, id)
   claim if succeeds {
@@ -458,6 +459,13 @@ pub fn recheck(edit state: State, tx: Tx, id: Str, number: Int) -> Entry {
   earlier = loaded.entries[at].1.step
   view = loaded.view_after(at, state)
   step = earlier.rechecked(view)
+  if step is :edited(edited) and edited.is_replacement() {
+    fail error.conflict(
+      "There's now a machine of the name that this step adds, so withdraw the step.",
+      code: "machine_exists",
+    )
+  }
+
   proof merge.order_changes_no_truth(
     view.model(),
     state.view(loaded.draft.version, entries[..at]),

@@ -941,13 +941,20 @@ test "an old draft is told a cause for each stale step, until it's all rechecked
 
   refresh(edit world.state, world.tx, id)
   viewer = access.writer_for(world.tx)
-  for (number, _) in load(world.state, viewer, id).entries {
+  var refused_adds = List<Int>()
+  for (number, entry) in load(world.state, viewer, id).entries {
     causes = causes_of(world.state, load(world.state, viewer, id))
-    expect causes.all(((step, version)) => step >= number and 1 <= version <= world.latest())
-    _ = recheck(edit world.state, world.tx, id, number)
+    expect causes.all(((step, version)) => {
+      (step >= number or refused_adds.has(step)) and 1 <= version <= world.latest()
+    })
+
+    if is_recheck_refused(edit world.state, world.tx, id, number) {
+      expect entry.step is :edited(edited) and edited.action is :put(_)
+      refused_adds.push(number)
+    }
   }
 
-  expect causes_of(world.state, load(world.state, viewer, id)).is_empty()
+  expect causes_of(world.state, load(world.state, viewer, id)).map(it => it.0) == refused_adds
 }
 
 fn commit_change(edit state: State, take change: Change) {
