@@ -843,7 +843,7 @@ test "a host is closed, drained and removed" with scenarios {
     expect reply.json_at("steps.0.question") == `{"ask":"machines_on","host":"h1"}`
     expect draft.show().json_at("steps") == reply.json_at("steps")
     expect drained(open_draft(ann).drain("h1", "b"))
-      == [`1 ["cache","db","web"]`, "2 db to h4", "3 web to h4", "4 cache to h4"]
+      == [`1 ["cache","db","web"]`, `2 ["h4"]`, "3 db to h4", "4 web to h4", "5 cache to h4"]
 
     expect draft.merge().status() == 200 and root.delete("/hosts/h1").status() == 200
   })
@@ -894,6 +894,45 @@ test "a drain is stale once its host has another machine, and can be finished" w
     _ = draft.recheck(1)
     expect drained(draft.drain("h1")) == [`5 ["late"]`, "6 late to h2"]
     expect draft.merge().status() == 200
+  })
+}
+
+test "a drain into a rack is refused once its destination leaves that rack" with scenarios {
+  with_server(() => {
+    Team { root, ann, .. } = set_up_maintenance()
+    draft = open_draft(ann)
+    reply = draft.drain("h1", "b")
+    expect put_host(root, "h4", "c", 8192).int_at("version") == 7
+
+    refused = draft.merge()
+    expect refused.status() == 409 and refused.json_at("stale_steps") == "[2]"
+    expect refused.json_at("explanations.0.was.names") == `["h4"]`
+    expect refused.json_at("explanations.0.now.names") == "[]"
+    expect refused.text_at("message") == "The answer at step 2 was changed by root, in version 7."
+    expect reply.json_at("steps.1.question")
+      == `{"ask":"hosts_with_room","rack":"b","memory_mb":0,"cpus":0}`
+  })
+}
+
+test "a drain into a rack merges past other work there" with scenarios {
+  with_server(() => {
+    Team { ann, bo, .. } = set_up_maintenance()
+    draft = open_draft(ann)
+    _ = draft.drain("h1", "b")
+    merge_edits(bo, [add("late", "h4", 1024)])
+    expect draft.merge().status() == 200
+  })
+}
+
+test "a drain into a rack asks two questions, even of an empty host" with scenarios {
+  with_server(() => {
+    draft = open_draft(set_up_maintenance().ann)
+    expect drained(draft.drain("h4", "a")) == ["1 []", `2 ["h1","h2","h3"]`]
+
+    for _ in 2..199 { _ = draft.room("a", 1) }
+    before = draft.show().body
+    expect draft.drain("h1", "b").text_at("error") == "too_many_questions"
+    expect draft.show().body == before and draft.drain("h1").int_at("steps.size") == 4
   })
 }
 

@@ -42,3 +42,8 @@ draft=/drafts/06647766a600e8bfc445e7731407ad58
 expect POST "$draft/steps/1/recheck" '"error":"machine_exists"'
 expect POST "$draft/merge" '{"version":8}'
 expect GET /plan '"x":{"host":"h4","memory_mb":1024,"cpus":1}'
+
+# Her other draft drained h1 into rack b, with no question about the rack.
+draft=/drafts/06647766a61c400860297ba707699ac4
+[ "$(api GET "$draft" | grep -o '"step":' | wc -l)" -eq 4 ] || { echo "it hasn't 4 steps"; exit 1; }
+expect POST "$draft/merge" '{"version":9}'
