@@ -363,6 +363,25 @@ pub spec fn is_drain(view: Model, steps: [Step], wanted: Drain) -> Bool {
     and drain.empties(view, steps[1..], wanted)
 }
 
+// However the plan has changed, if what the drain asked about its rack still holds, each of its
+// moves is to a host in that rack.
+pub proof fn drain_keeps_to_its_rack(view: Model, steps: [Step], wanted: Drain, now: Model) {
+  require is_drain(view, steps, wanted), wanted.rack is not none
+  require every step in steps {
+    if step is :asked(asked) and asked.question is :hosts_with_room(_) {
+      merge.is_true_of(now, step)
+    }
+  }
+
+  claim every step in steps {
+    if step is :edited(edited) {
+      edited.action is :update(update)
+        and update.host is some(host)
+        and now.hosts.get(host)?.rack == wanted.rack
+    }
+  }
+}
+
 proof fn drain_step_holds(view: Model, steps: [Step], wanted: Drain, at: Int) {
   require is_drain(view, steps, wanted), 0 <= at < steps.size
   claim merge.step_holds(view, steps, at)

@@ -295,6 +295,11 @@ fn World.drain(edit self, edit draft: ModelDraft, wanted: Drain) {
     .sorted_by(name => -view.machines[name].memory_mb)
 
   var steps: List<ModelStep> = [asked], stranded = List<Name>()
+  if wanted.rack is not none {
+    in_rack: Question = :hosts_with_room(Room { rack: wanted.rack, memory_mb: 0, cpus: 0 })
+    steps.push(ModelStep { ..asked, question: in_rack, answer: model_answer(view, in_rack) })
+  }
+
   for machine in queue {
     host = model_destination(view, machine, wanted) else {
       stranded.push(machine)
@@ -311,14 +316,15 @@ fn World.drain(edit self, edit draft: ModelDraft, wanted: Drain) {
     view.machines[machine].host = host
   }
 
+  move_count = steps.count(step => step.wanted is not none)
   match drain_host(edit @state, @tx, draft.id, wanted) {
     :no_room(machines) => {
       expect machines == stranded.sorted() and not machines.is_empty()
-      if steps.size > 1 { @outcomes.add("room for only some") }
+      if move_count > 0 { @outcomes.add("room for only some") }
     }
     :drained(made) => {
       expect stranded.is_empty() and made.size == steps.size
-      if steps.size > 2 { @outcomes.add("drained several") }
+      if move_count > 1 { @outcomes.add("drained several") }
       for i, (number, entry) in made {
         expect entry.step.relied_on()
           == Asked { question: steps[i].question, answer: steps[i].answer }
@@ -827,8 +833,8 @@ test "an operator's drafts share a quota of names, and other people's don't coun
   expect rechecking(edit state, ann, "third", 1) is none
 }
 
-fn draining(edit state: State, tx: Tx, id: Str, host: Name) -> Text? {
-  quota_met(edit state, it => _ = drain_host(edit it, tx, id, Drain { host, rack: none }))
+fn draining(edit state: State, tx: Tx, id: Str, host: Name, rack: Name? = none) -> Text? {
+  quota_met(edit state, it => _ = drain_host(edit it, tx, id, Drain { host, rack }))
 }
 
 test "a drain's question counts toward both quotas of names, as does `hosts_for`" {
@@ -845,6 +851,21 @@ test "a drain's question counts toward both quotas of names, as does `hosts_for`
     expect draining(edit state, ann, id, "h2") == limit
     expect draining(edit state, ann, id, "h1") is none
   }
+}
+
+test "a drain's two questions count together toward both quotas of names, and not as edits" {
+  set_time_limit(120s)
+  var state = with_empty_hosts(2_000)
+  commit_machine(edit state, "web", "h2", 1)
+  ann = saved_state.fake_tx("ann", Moment.epoch())
+  for (id, times) in [("first", 99), ("second", 100), ("third", 0)] {
+    fill(edit state, ann, id, times)
+  }
+
+  // There's room for the rack's 2,000 hosts, but not for web as well.
+  expect draining(edit state, ann, "first", "h2", "a") == "200000"
+  expect draining(edit state, ann, "third", "h2", "a") == "400000"
+  expect draining(edit state, ann, "first", "h1", "a") is none
 }
 
 test "drafts that were saved over the operator's quota can do all that adds no names" {
