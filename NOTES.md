@@ -20,6 +20,7 @@
 14. An accepted undo leaves each machine that the merge edited as it was just before that merge, and changes nothing else in the plan, and no draft. A refused undo changes nothing.
 15. An administrator can find everyone who has access, and take it away from any other member by the name that's listed.
 16. No recheck turns an add into the replacement of a machine.
+17. A new drain's moves never merge into a rack other than the one given, unless its operator has rechecked or withdrawn its question about that rack.
 
 ## Other rules that a user would notice
 - A draft relies on every question that it asked and hasn't withdrawn, and on what each of its edits found its machine to be. Reading the merged plan or the history outside a draft isn't a question.
@@ -30,8 +31,9 @@
 - Machines may stay on a closed host, be resized there, or leave. Only a merge's result is judged, and by name, so a draft may move a machine off a closed host and back, or remove it and add another of its name there. An edit onto a closed host is accepted.
 - A merge that's unsafe in several ways is told `closed_host` first. Stale answers come before any violation.
 - Closing or reopening a host changes the answer to `host`. Neither `hosts_with_room` nor `hosts_for` lists a closed host.
-- A drain relies only on its `machines_on` answer, and on what each machine that it moves was. Other people's work on a destination matters only if the merge would be unsafe.
-- A drain counts as one question and an edit for each machine, even one that finds no room. If it would break several quotas, it's told of the one on questions, then those on names, then the one on edits.
+- A drain relies only on its questions, and on what each machine that it moves was. Other operators' work on a destination matters only if the merge would be unsafe.
+- A drain into a rack goes stale when any open host joins or leaves that rack, or one there is closed or reopened, even one that it didn't pick or the one that it drains. One that an earlier release saved has no question about its rack.
+- A drain counts as one question, or two if it's given a rack, and an edit for each machine, even one that finds no room. If it would break several quotas, it's told of the one on questions, then those on names, then the one on edits.
 - A rack that has no hosts isn't an error: `hosts_for` finds nothing there, and a drain into it finds no room.
 - An undo relies only on each machine that the merge edited being as the merge left it, or absent if it left none. That goes for an edit that changed nothing too. A machine that has changed and changed back, or been replaced by one just like it, counts as the same.
 - An undo's steps are the changes that it would make, numbered from 1. A machine that has changed makes only the first of its steps stale.

@@ -50,7 +50,7 @@ api $root PUT /hosts/h2/closed '{"closed":false}'
 api $ann POST /history/$drain/undo
 ```
 
-A drain works from the draft's snapshot and its edits so far, on an open or a closed host. It takes the machines by most memory, then most CPUs, then name. Each goes to a host that `hosts_for` would give, with the drain's `rack` and its earlier moves made. It prefers the drained host's rack, then the most spare memory, then the first name. The reply has the new `steps`, which are ordinary ones: a `machines_on` question, and then a move for each machine.
+A drain works from the draft's snapshot and its edits so far, on an open or a closed host. It takes the machines by most memory, then most CPUs, then name. Each goes to a host that `hosts_for` would give, with the drain's `rack` and its earlier moves made. It prefers the drained host's rack, then the most spare memory, then the first name. The reply has the new `steps`, which are ordinary ones: a `machines_on` question, and then a move for each machine. If it's given a `rack`, a second question comes before the moves: `hosts_with_room` for that rack, with 0 MB and 0 CPUs. So the merge is refused if one of those hosts has left the rack.
 
 **A drain tries no other order, and moves nothing else to make room,** so it can be refused though the machines could be made to fit. Then move some by hand in the same draft, and drain again. A refused drain changes nothing, and gets 409 with the first of these `error`s that applies: `unknown_host`, that of a quota which its steps would break, or `no_room`, with all the `machines` that found no host.
 
@@ -139,6 +139,7 @@ A refused merge has one of three `error`s. `stale_answer` lists the `stale_steps
 *Of the function behind each route:*
 - A question or a list of edits that's accepted is added at the draft's end, as it was asked for. One that's refused changes nothing.
 - An accepted drain adds a true `machines_on` answer to the draft, and then moves each of those machines to a host that `hosts_for` would give at that point. In the draft, each new host is open, isn't overfilled, and has nothing that the machine is separated from. No size and no other machine changes. A refused drain changes nothing.
+- A drain that's given a rack adds a true answer about that rack too. In any plan where that answer holds, each of its moves is to a host in that rack.
 - A recheck keeps the step's question or edit, and gives it the answer of the draft's snapshot. An add is rechecked only if that answer is that there's no such machine. A refused recheck changes nothing. A refresh moves only the snapshot.
 - A step can be withdrawn unless it's an edit that later steps relied on, judging each question at the version that answered it. A refusal lists just those steps, in order, and changes nothing. Otherwise only that step is removed.
 - A question, recheck or drain that adds names is accepted only if those and the names already in the operator's drafts come to at most 400,000. Each check on names refuses only what would break its quota.
@@ -151,7 +152,7 @@ A refused merge has one of three `error`s. `stale_answer` lists the `stale_steps
 
 **Where the proofs stop:**
 - **A machine is known only by its name, host and size.** So a draft may remove a machine from a closed host and add another of that name there. And if someone replaces a machine with one just like it, an undo or a merge takes it for the same one, and may move or remove it.
-- **A merge checks only the answers that its draft stored.** A refused edit or drain stores none. A drain doesn't store why it chose each host, so it still merges if that host has since moved to another rack.
+- **A merge checks only the answers that its draft stored.** A refused edit or drain stores none. A drain's moves can go to a host that has changed its rack if it was given no `rack`, if an earlier release saved it, or once its question about the rack is rechecked or withdrawn.
 - **Nothing checks the data that an earlier release saved.** It's proved that a new store has a true history, true answers and steps in order, and that each change keeps it so. The rules on undos and causes depend on that. An earlier release's answers can be untrue (see NOTES.md), so finding their causes is only tested. If none were found, that merge would get a 500 and change nothing.
 - **The privacy proof covers the functions in src/privacy.stet.** It trusts each handler to call one of them for the real caller, and says nothing of timing, panics, accounts, a draft's id, or what the library and the checks on a save reply. Tests run the whole server with and without a secret draft, and compare what others are sent.
 - **Reading a request and writing its reply aren't proved,** nor is which function a route calls. So it's only tested that the history names the right author, that an administrator gets the change that they asked for, and that a draft loses a question or an edit, takes a new answer or is discarded just when its operator asks.

@@ -8,7 +8,7 @@ import ./drain { Drain, Outcome }
 import ./edits { Edit, Mistake }
 import ./merge { Asked, Refusal, Step }
 import ./plan { Machine, Model, Plan }
-import ./questions { OfHost, Question, is_true }
+import ./questions { OfHost, Question, Room, is_true }
 import ./reliance
 import ./state {
   Draft, Entry, State, entries_are, names_in, steps_in, other_drafts_stay_true,
@@ -74,8 +74,8 @@ fn Loaded.check_room_for_edits(self, more_edits: Size) {
   }
 }
 
-fn Loaded.check_room_for_question(self) {
-  if @entries.count(((_, entry)) => entry.step is :asked(_)) >= max_questions {
+fn Loaded.check_room_for_questions(self, more_questions: Size) {
+  if @entries.count(((_, entry)) => entry.step is :asked(_)) + more_questions > max_questions {
     fail error.conflict("A draft may have {max_questions} questions.", code: "too_many_questions")
   }
 }
@@ -210,7 +210,7 @@ pub fn ask(edit state: State, tx: Tx, id: Str, question: Question) -> (Int, Entr
   }
 
   loaded = load(state, access.writer_for(tx), id)
-  loaded.check_room_for_question()
+  loaded.check_room_for_questions(1)
 
   view = loaded.view(state)
   answer = questions.answer(view, question)
@@ -307,7 +307,8 @@ fn mistake_error(mistake: Mistake, at: Int) -> error.Error {
   }
 }
 
-// Asks which machines the host has, and moves them all off it, or else changes nothing.
+// Asks which machines the host has, and which hosts the rack has if one is given. Then it moves
+// them all off that host, or else changes nothing.
 pub fn drain_host(edit state: State, tx: Tx, id: Str, wanted: Drain) -> Outcome<(Int, Entry)> {
   spec earlier = (old state).entries(tx.user_id, id)
   claim if succeeds and result is :drained(made) {
@@ -319,20 +320,21 @@ pub fn drain_host(edit state: State, tx: Tx, id: Str, wanted: Drain) -> Outcome<
   claim if succeeds and result is :drained(made) {
     made.first() is some((_, first))
       and is_drain((old state).view(first.version, earlier), steps_in(made), wanted)
-      and is_within_share((old state).name_count(tx.user_id), first.step.name_count())
+      and is_within_share((old state).name_count(tx.user_id), names_in(made))
   }
 
   claim if (old state).has_true_drafts() { state.has_true_drafts() }
 
   loaded = load(state, access.writer_for(tx), id)
   view = loaded.view(state)
-  asked = loaded.drain_question(view, wanted)
-  machine_count = asked.name_count()
-  check_share(state, access.writer_for(tx), machine_count)
+  spec seen = state.view(loaded.draft.version, earlier)
+  asked = drain_questions(view, wanted, proof_only(seen))
+  (name_count, machine_count) = (asked.sum(step => step.name_count()), asked[0].name_count())
+  loaded.check_room_for_questions(asked.size)
+  loaded.check_room_for_names(name_count)
+  check_share(state, access.writer_for(tx), name_count)
   loaded.check_room_for_edits(machine_count)
 
-  spec seen = state.view(loaded.draft.version, earlier)
-  proof merge.order_changes_no_truth(view.model(), seen, asked)
   made = match drain_steps(view, asked, wanted, proof_only(seen)) {
     :drained(steps) => append_all(edit state, tx, id, steps)
     :no_room(machines) => return :no_room(machines)
@@ -351,16 +353,24 @@ pub fn drain_host(edit state: State, tx: Tx, id: Str, wanted: Drain) -> Outcome<
   :drained(made)
 }
 
-spec fn lists_machines(view: Model, step: Step, wanted: Drain) -> Bool {
-  step is :asked(asked)
-    and asked.question == :machines_on(OfHost { host: wanted.host })
-    and merge.is_true_of(view, step)
+spec fn truly_answers(view: Model, step: Step, question: Question) -> Bool {
+  step is :asked(asked) and asked.question == question and merge.is_true_of(view, step)
+}
+
+spec fn question_count(wanted: Drain) -> Size {
+  if wanted.rack is none { 1 } else { 2 }
+}
+
+spec fn starts_drain(view: Model, steps: [Step], wanted: Drain) -> Bool {
+  steps.size >= question_count(wanted)
+    and truly_answers(view, steps[0], :machines_on(OfHost { host: wanted.host }))
+    and if wanted.rack is not none {
+      truly_answers(view, steps[1], :hosts_with_room(Room { rack: wanted.rack }))
+    }
 }
 
 pub spec fn is_drain(view: Model, steps: [Step], wanted: Drain) -> Bool {
-  steps.first() is some(first)
-    and lists_machines(view, first, wanted)
-    and drain.empties(view, steps[1..], wanted)
+  starts_drain(view, steps, wanted) and drain.empties(view, steps[question_count(wanted)..], wanted)
 }
 
 // However the plan has changed, if what the drain asked about its rack still holds, each of its
@@ -380,6 +390,8 @@ pub proof fn drain_keeps_to_its_rack(view: Model, steps: [Step], wanted: Drain, 
         and now.hosts.get(host)?.rack == wanted.rack
     }
   }
+
+  drain.destinations_had_room(view, steps[2..], wanted)
 }
 
 proof fn drain_step_holds(view: Model, steps: [Step], wanted: Drain, at: Int) {
@@ -387,35 +399,52 @@ proof fn drain_step_holds(view: Model, steps: [Step], wanted: Drain, at: Int) {
   claim merge.step_holds(view, steps, at)
 
   if at > 0 { merge.question_changes_no_view(view, steps[..at], 0) }
+  if at > 1 and wanted.rack is not none { merge.question_changes_no_view(view, steps[1..at], 0) }
 }
 
-fn Loaded.drain_question(self, view: Plan, wanted: Drain) -> Step {
+fn drain_questions(view: Plan, wanted: Drain, seen: ProofOnly<Model>) -> List<Step> {
+  proved require view.model() == seen
+  claim succeeds == view.hosts.has(wanted.host)
   claim if succeeds {
-    view.hosts.has(wanted.host) and lists_machines(view.model(), result, wanted)
+    result.size == question_count(wanted) and starts_drain(seen, result, wanted)
   }
 
   if not view.hosts.has(wanted.host) {
     fail error.conflict("The draft doesn't have that host.", code: "unknown_host")
   }
 
-  question: Question = :machines_on(OfHost { host: wanted.host })
-  step: Step = :asked(Asked { question, answer: questions.answer(view, question) })
-  @check_room_for_question()
-  @check_room_for_names(step.name_count())
-  step
+  machines = answered(view, :machines_on(OfHost { host: wanted.host }), seen)
+  if wanted.rack is none { return [machines] }
+
+  // It asks for no room, so that it lists every host that a move could pick, and other people's
+  // work on those hosts leaves it true.
+  [machines, answered(view, :hosts_with_room(Room { rack: wanted.rack }), seen)]
+}
+
+fn answered(view: Plan, question: Question, seen: ProofOnly<Model>) -> Step {
+  proved require view.model() == seen
+  claim truly_answers(seen, result, question)
+
+  answer = questions.answer(view, question)
+  proof questions.order_changes_no_answer(view.model(), seen, question, answer)
+  :asked(Asked { question, answer })
 }
 
 fn drain_steps(
   take view: Plan,
-  take asked: Step,
+  take asked: List<Step>,
   wanted: Drain,
   seen: ProofOnly<Model>,
 ) -> Outcome<Step> {
-  proved require view.model() == seen and lists_machines(seen, asked, wanted)
-  claim if result is :drained(steps) { is_drain(seen, steps, wanted) }
+  proved require view.model() == seen
+  proved require asked.size == question_count(wanted) and starts_drain(seen, asked, wanted)
+  claim if result is :drained(steps) {
+    is_drain(seen, steps, wanted)
+      and steps.sum(step => step.name_count()) == (old asked).sum(step => step.name_count())
+  }
 
   match drain.moves(view, wanted, seen) {
-    :drained(moves) => :drained([asked] + moves)
+    :drained(moves) => :drained(asked + moves)
     :no_room(machines) => :no_room(machines)
   }
 }

@@ -6,7 +6,7 @@ import json { Json }
 import ./edits { Edited, Update }
 import ./merge { Step }
 import ./plan { Load, Model, Name, Plan, load_on }
-import ./questions { Placing, can_take, is_on }
+import ./questions { Placing, Room, can_take, has_room, is_on }
 
 // With no rack, the machines may go to any.
 pub data Drain { host: Name, rack: Name? }

@@ -54,7 +54,7 @@ pub spec fn is_right_about(plan: Model, question: Question, given: Answer, name:
   }
 }
 
-spec fn has_room(plan: Model, name: Text, room: Room) -> Bool {
+pub spec fn has_room(plan: Model, name: Text, room: Room) -> Bool {
   plan.hosts.get(name) is some(host)
     and not host.closed
     and (room.rack is none or room.rack == host.rack)

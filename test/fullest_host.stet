@@ -27,7 +27,9 @@ fn undo_drains(api: web.Client, first_drain: Int, gathered: Str) {
   _ = call(api, "PUT", "/hosts/{name("h", 0)}/closed", `{"closed":false}`, 200)
   _ = undo_version(api, first_drain, 200)
 
-  second_drain = merge_after(api, "drain", json.object().put("host", name("h", 0)).finish())
+  // This rack has every host.
+  into_rack = json.object().put("host", name("h", 0)).put("rack", name("r", 0))
+  second_drain = merge_after(api, "drain", into_rack.finish())
   undone = undo_version(api, second_drain, 200).at("version").int()
   if machines(api) != gathered { panic("the machines aren't all back") }
   _ = undo_version(api, undone, 200)
