@@ -202,3 +202,27 @@ test "a change to a rule counts as 50 if `hosts_for` has to be traced" {
 
   expect blamed_within(5s, state, draft) == List.filled(explained, 1)
 }
+
+// Sets the rule to the list that it already has, that many times.
+fn set_again(edit state: State, name: Name, rule: Rule, times: Int) {
+  for _ in 0..times {
+    commit(edit state, [:rule(Diff { name, before: rule, after: rule })])
+  }
+}
+
+test "a draft is told its first causes in time, after many changes to other machines' rules" {
+  set_time_limit(120s)
+  var state = State()
+  draft = draft_asking(state, `{"ask":"machine","machine":"web-00"}`, 20)
+  rule = Rule { machines: List.filled_by(50, i => "db-0-{i.zero_pad(2)}") }
+  commit(edit state, [
+    new_host("big"),
+    new_machine("web-00"),
+    :rule(Diff { name: "r0", before: none, after: rule }),
+  ])
+
+  set_again(edit state, "r0", rule, 1_000)
+  expect blamed_within(5s, state, draft) == List.filled(20, 1)
+  set_again(edit state, "r0", rule, 149_000)
+  expect blamed_within(5s, state, draft) == [1]
+}
