@@ -226,3 +226,41 @@ test "a draft is told its first causes in time, after many changes to other mach
   set_again(edit state, "r0", rule, 149_000)
   expect blamed_within(5s, state, draft) == [1]
 }
+
+type RuleSize = Int where 2 <= it <= 50
+
+// Each pair is a change to a rule: how many names it had before and after, if it existed.
+test "the traces that are allowed read no more names than the budget, whatever the rules were" (
+  sizes: List<(RuleSize?, RuleSize?)>,
+  budget: u16,
+) {
+  var state = State()
+  for (was, now) in sizes {
+    [before, after] = [was, now].map(size => size.map(count => Rule {
+      machines: List.filled_by(count, i => "m{i}"),
+    })) else panic("there are two")
+
+    commit(edit state, [:rule(Diff { name: "r", before, after })])
+  }
+
+  // A change has two lists, so each unit of the budget pays for two names.
+  names = sizes.sum(((was, now)) => Int(was else 0) + Int(now else 0))
+  traces = affordable_traces(state, 0, budget)
+  expect traces == 1 or traces * names <= 2 * Int(budget)
+}
+
+test "whatever was asked, a change to a large rule counts as its names" {
+  set_time_limit(120s)
+  var state = State()
+  draft = draft_asking(state, each(questions_about_db), 20)
+  rule = rule_with(["db"], 0)
+  commit(edit state, [
+    new_host("big"),
+    new_host("empty"),
+    new_machine("db"),
+    :rule(Diff { name: "r0", before: none, after: rule }),
+  ])
+
+  set_again(edit state, "r0", rule, 10_000)
+  expect blamed_within(5s, state, draft) == List.filled(9, 1)
+}
