@@ -41,7 +41,7 @@
 - Machines are "together" if they're on one host, and not if they only share a rack.
 - An answer holds if it's the same now, even if it changed in between. A list of hosts with room holds while the same hosts qualify, however much they have to spare.
 - If an answer changed in several ways, the cause is given for the first name that differs. It's the version since which the old answer has been wrong about that name.
-- A refusal explains fewer than 20 stale steps if over 250,000 changes have been made since the oldest of their answers: 5,000,000 divided by that number, and at least one. It still lists them all. If one of those 20 is a `hosts_for`, each change to a rule counts as 50.
+- A refusal explains fewer than 20 stale steps if over 250,000 changes have been made since the oldest of their answers: 5,000,000 divided by that number, and at least one. It still lists them all. A change to a rule counts as its number of machines, before or after, whichever is larger, and always as 50 if one of those 20 is a `hosts_for`. So it takes only 5,000 changes to the largest rules. The same goes for an undo.
 - A cause lists only those of its version's changes that touch the host, machine or pair of machines in dispute, as the draft sees them. So it leaves out a change that the draft's own edits hide.
 - For `hosts_for`, those are changes to the host in dispute, to machines on it before or after, to the machine asked about, and to rules that name that machine before or after.
 - An edit that an earlier release saved sets just what differs between its `before` and `after`: the host, the size, both or neither. One that found no machine is an add, and one that left none is a remove. One that was already rechecked makes the `after` that its operator accepted, even if that undoes someone's work.

@@ -67,7 +67,18 @@ A version that doesn't exist gets 404. A refused undo changes nothing, and gets 
 
 The history has every edit that was ever merged, has no quota, and is kept in memory. That limits how long the service can run in a given amount:
 - Each merged or undone edit takes about 170 to 320 bytes, depending on the length of its names. Once the data fills three quarters of the memory limit, everyone's writes get 507. With `STET_MEMORY=512MB`, that was after 1.2 million edits with the longest names, and 2.2 million with short ones. Nothing trims the history, so the cure is a higher `STET_MEMORY`.
-- A request on a draft reads the history since its snapshot, at about 0.1 s for a million changes, and gets 422 after 5 s. By extrapolation, that's some 50 million changes, and a refresh cures it. A refused merge, or the withdrawal of an edit, reads back to the version of each answer that it has to judge, so recheck those too. An undo reads back to its merge only if it's stale. Explaining a stale `hosts_for` takes longer for each change to its machine's rules, so there it's some 300,000 of those.
+- Each change to one of the largest rules, with 50 names of 63 characters, takes about 9 KB.
+- A request on a draft reads the history since its snapshot, and gets 422 after 5 s. A refresh cures that. A refused merge, or the withdrawal of an edit, reads back to the version of each answer that it has to judge, so recheck those too. An undo reads back to its merge only if it's stale.
+
+**So a refusal or a withdrawal can be about a million changes to the largest rules behind, or 400,000 for a stale `hosts_for` whose machine they name.** These times are for that many such changes, with the longest names and an otherwise small plan. A full plan and draft can add about a second.
+
+| Request | 400,000 | 700,000 | 1,300,000 | 422, by extrapolation |
+|-|-|-|-|-|
+| A stale merge or undo | 1.7 s | 2.8 s | 3.9 s | 1.5 million |
+| The same, if it explains that `hosts_for` | 4.2 s | 422 | 422 | 480,000 |
+| The withdrawal of an edit, or a recheck | 1.4 s | 3.1 s | 3.4 s | 1.5 million |
+
+Other changes cost much less to read: about 0.1 s for a million edits in large merges, which would reach the limit at some 50 million, and 0.4 s for a million versions of one change each.
 
 Leave room for drafts as well. One operator's 400,000 names took 75 MB, at the longest. The reply to a write that has an `idempotency-key` is also kept in memory for a day, and no quota counts it.
 
@@ -169,4 +180,6 @@ A refused merge has one of three `error`s. `stale_answer` lists the `stale_steps
 - That setting a capacity leaves a host open or closed.
 - Reading an earlier release's hosts, drafts and history.
 
-**The tests** compare random work on several drafts with a plain model, including all of each refusal, withdrawal, drain and undo. Simulations try racing merges, undos, demotions and changes of password, a withdrawal that races a question, a merge that races a host's closing, crashes and disk faults. Other tests limit the work of a withdrawal in a full draft, and of a refusal, for each kind of question at the quotas and for long histories. test/largest.stet and test/fullest_host.stet run the built server at the quotas in NOTES.md, and test/upgrade.sh runs it on earlier releases' data.
+**The tests** compare random work on several drafts with a plain model, including all of each refusal, withdrawal, drain and undo. Simulations try racing merges, undos, demotions and changes of password, a withdrawal that races a question, a merge that races a host's closing, crashes and disk faults. Other tests limit the work of a withdrawal in a full draft, and of a refusal, for each kind of question at the quotas and for long histories. test/largest.stet and test/fullest_host.stet run the built server at the quotas in NOTES.md, and test/upgrade.sh runs it on earlier releases' data. One script takes minutes, so the gate leaves it out. After `stet build`, run it with:
+
+    PROGRAM=$PWD/tmp/main DATA=$(mktemp -d) PORT=8099 URL=http://127.0.0.1:8099 stet run slow/many_rule_changes.stet

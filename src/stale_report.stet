@@ -4,7 +4,7 @@ part true_causes
 import json { Json }
 import server/http { Response }
 import ./causes { Trace }
-import ./history { Revision }
+import ./history { Change, Revision }
 import ./merge { Asked, Step }
 import ./plan { Plan }
 import ./questions { Answer, Question, is_right_about, is_true }
@@ -51,8 +51,8 @@ pub fn reply(
     entries[at].1.step is :asked(asked) and asked.question is :hosts_for(_)
   })
 
-  rule_cost = if has_hosts_for { hosts_for_rule_cost } else { 1 }
-  affordable = affordable_traces(state, oldest, max_changes_read, rule_cost)
+  min_rule_cost = if has_hosts_for { hosts_for_rule_cost } else { 1 }
+  affordable = affordable_traces(state, oldest, max_changes_read, min_rule_cost)
   explanations = explain_all(state, entries, opened_at, first_stale.first_items(affordable))
     else panic("every stale step has a cause, as `explain_all` claims")
 
@@ -69,17 +69,24 @@ pub fn reply(
 
 // Returns how many answers from that version can be traced by reading that many changes. The first
 // is traced whatever it takes.
-fn affordable_traces(state: State, answered_at: Int, budget: Size, rule_cost: Int = 1) -> Size {
+fn affordable_traces(state: State, answered_at: Int, budget: Size, min_rule_cost: Int = 1) -> Size {
   claim result >= 1
 
   var behind = 0
   for version in answered_at + 1..=state.version() {
     revision = state.revisions.get(version) else panic("every version has its revision")
-    behind += max(revision.changes.sum(change => if change is :rule(_) { rule_cost } else { 1 }), 1)
+    behind += max(revision.changes.sum(change => reading_cost(change, min_rule_cost)), 1)
     if behind > budget { return 1 }
   }
 
   max(budget / max(behind, 1), 1)
+}
+
+// Reading a change to a rule copies each of its names, even if the trace isn't about them.
+fn reading_cost(change: Change, min_rule_cost: Int) -> Int {
+  :rule(diff) = change else return 1
+  name_count = max(diff.before?.machines.size else 0, diff.after?.machines.size else 0)
+  max(name_count, min_rule_cost)
 }
 
 fn explain_all(
