@@ -49,7 +49,7 @@ test "only an administrator sets a host, and it survives a crash" with scenarios
 test "a bad name or capacity is refused" with scenarios {
   with_server(() => {
     root = log_in("root")
-    for name in ["H1", "-h", "h".repeat(64)] { expect put_host(root, name, "a", 8).status() == 404 }
+    for name in ["H1", "-h", "h".repeat(64)] { expect put_host(root, name, "a", 8).status() == 400 }
     expect put_host(root, "h1", "", 8).status() == 400
     expect put_host(root, "h1", "a", -1).status() == 400
     expect put_host(root, "h1", "a", 1_000_000_001).status() == 400
@@ -691,6 +691,27 @@ test "only an administrator closes a host, and it stays closed until they reopen
 
     expect set_closed(root, "h1", false).int_at("version") == 9
     expect open_draft(ann).room("a", 1).json_at("answer.names") == `["h1","h2","h3"]`
+  })
+}
+
+test "a bad name for a new host or rule is told what a name may be, once access is checked"
+    with scenarios {
+  with_server(() => {
+    Team { root, ann, .. } = set_up_maintenance()
+    refusals = ["H1", "-h", "h".repeat(64)].map(name => put_host(root, name, "a", 8))
+      + [root.put("/rules/My%20rule", `{"machines":["a","b"]}`), put_host(root, "H1", "A", 8)]
+    for refused in refusals {
+      expect refused.status() == 400 and refused.text_at("error") == "bad_request"
+      expect refused.text_at("field") == "name"
+      expect refused.text_at("message")
+        == "name: must be 1 to 63 of a-z, 0-9, '-', '_' and '.', and start with a letter or a digit"
+    }
+
+    expect root.get("/plan").int_at("version") == 6
+    expect put_host(ann, "H1", "a", 8).status() == 403
+    expect put_host(anonymous(), "H1", "a", 8).status() == 401
+    for path in ["/hosts/H1", "/rules/R1"] { expect root.delete(path).status() == 404 }
+    expect set_closed(root, "H1", true).status() == 404
   })
 }
 
