@@ -57,6 +57,7 @@
 - A draft may overfill a host or break a rule along the way. An edit is refused only for a machine or host that the draft doesn't have, or for adding a machine that it has.
 - A rule may name machines that don't exist, and covers them once they do.
 - Names are 1 to 63 of a-z, 0-9, `-`, `_` and `.`, and start with a letter or a digit. A size is from 0 to 1,000,000,000 MB, and from 0 to 1,000,000 CPUs.
+- Setting a host or a rule by a bad name gets 400 with `field` `name`, after access is checked and before the body is. Other routes answer it with 404. A path with an encoded slash or a control byte, or a name of `.` or `..`, gets 400 `odd_path` on every route.
 - Every merge, undo and change by an administrator makes a version, even if the plan is the same. A draft is kept until it's merged or discarded.
 - The history shows every edit that was merged, even of a machine that its draft added and then removed. It's kept for ever, and has no quota.
 - A draft's id shows when it was opened, and is otherwise random. Drafts are listed by that time, and in any order if it's the same.

@@ -707,6 +707,7 @@ test "a bad name for a new host or rule is told what a name may be, once access 
         == "name: must be 1 to 63 of a-z, 0-9, '-', '_' and '.', and start with a letter or a digit"
     }
 
+    expect put_host(root, "h1", "A", 8).body == refusals[0].body.replace("name", "rack")
     expect root.get("/plan").int_at("version") == 6
     expect put_host(ann, "H1", "a", 8).status() == 403
     expect put_host(anonymous(), "H1", "a", 8).status() == 401

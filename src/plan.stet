@@ -14,6 +14,10 @@ pub type Name = Text
   where is_name(it),
     "must be 1 to 63 of a-z, 0-9, '-', '_' and '.', and start with a letter or a digit"
 
+// The same words, for a name that a route checks itself. A `where` can't take them from a constant.
+pub const name_rule: Literal =
+  "must be 1 to 63 of a-z, 0-9, '-', '_' and '.', and start with a letter or a digit"
+
 pub type Megabytes = Int where 0 <= it <= 1_000_000_000
 pub type Cpus = Int where 0 <= it <= 1_000_000
 

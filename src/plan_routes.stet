@@ -2,11 +2,11 @@
 // limits.
 import error
 import json { Json }
-import server/http { Request, Response, Staff }
+import server/http { Later, Request, Response, Staff }
 import server/verbs { Verbs }
 import ./accounts { Operator, Role }
 import ./history { Change, Diff, Revision }
-import ./plan { Cpus, Host, Machine, Megabytes, Name, Plan, Rule }
+import ./plan { Cpus, Host, Machine, Megabytes, Name, Plan, Rule, name_rule }
 import ./replies
 import ./state { State, database }
 import ./undo
@@ -67,14 +67,18 @@ fn undo_merge(operator: Operator, request: Request, version: Int) -> Response {
   )
 }
 
+// A path that doesn't fit its type gets 404, which is no help to someone who's choosing a name.
+fn new_name(name: Str) -> Name { error.check_field("name", Name.of(name), name_rule) }
+
 data Capacity is Json { rack: Name, memory_mb: Megabytes, cpus: Cpus }
 
-fn put_host(caller: Staff<Text>, request: Request, name: Name, new: Capacity) -> Response {
+fn put_host(caller: Staff<Text>, request: Request, name: Str, body: Later<Capacity>) -> Response {
+  (host_name, new) = (new_name(name), body.read())
   administer(caller, request, plan => {
-    before = plan.hosts.get(name)
+    before = plan.hosts.get(host_name)
     closed = before?.closed else false
     after = Host { rack: new.rack, closed, memory_mb: new.memory_mb, cpus: new.cpus }
-    :host(Diff { name, before, after })
+    :host(Diff { name: host_name, before, after })
   })
 }
 
@@ -98,11 +102,12 @@ type Separated = List<Name>
 
 data NewRule is Json { machines: Separated }
 
-fn put_rule(caller: Staff<Text>, request: Request, name: Name, new: NewRule) -> Response {
+fn put_rule(caller: Staff<Text>, request: Request, name: Str, body: Later<NewRule>) -> Response {
+  (rule_name, new) = (new_name(name), body.read())
   rule = Rule { machines: new.machines.map(machine => Text(machine)).sorted() }
   administer(caller, request, plan => :rule(Diff {
-    name,
-    before: plan.rules.get(name),
+    name: rule_name,
+    before: plan.rules.get(rule_name),
     after: rule,
   }))
 }
