@@ -1,7 +1,7 @@
 # Notes
 
 ## Open questions about the spec
-- **May an undo overwrite a later change to one of its machines?** It doesn't. The ticket says that any merge can be undone, however old, but that would break rule 4, and the undo's `before` in the history would be untrue. So it gets `stale_answer`, even if one change was a move and the other a resize.
+None.
 
 ## Rules that must always hold
 1. A draft merges only if every answer that it relied on still holds, including an answer that found nothing. That goes for `hosts_for` too.
@@ -35,7 +35,7 @@
 - A drain into a rack goes stale when any open host joins or leaves that rack, or one there is closed or reopened, even one that it didn't pick or the one that it drains. One that an earlier release saved has no question about its rack.
 - A drain counts as one question, or two if it's given a rack, and an edit for each machine, even one that finds no room. If it would break several quotas, it's told of the one on questions, then those on names, then the one on edits.
 - A rack that has no hosts isn't an error: `hosts_for` finds nothing there, and a drain into it finds no room.
-- An undo relies only on each machine that the merge edited being as the merge left it, or absent if it left none. That goes for an edit that changed nothing too. A machine that has changed and changed back, or been replaced by one just like it, counts as the same.
+- An undo relies only on each machine that the merge edited being as the merge left it, or absent if it left none. That goes for an edit that changed nothing too, and even if it was a move and the later change a resize. A machine that has changed and changed back, or been replaced by one just like it, counts as the same.
 - An undo's steps are the changes that it would make, numbered from 1. A machine that has changed makes only the first of its steps stale.
 - An undo counts toward none of the quotas on drafts.
 - Machines are "together" if they're on one host, and not if they only share a rack.
