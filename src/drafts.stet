@@ -266,8 +266,6 @@ pub fn make_edits(edit state: State, tx: Tx, id: Str, wanted: [Edit]) -> List<(I
       merge.after_steps(view, steps[..at]),
     )
   } by {
-    prove identical(steps_in(earlier + made[..at]), steps_in(earlier) + steps[..at])
-
     // The new edits carry on from the view that the earlier steps left.
     merge.steps_follow_on(state.snapshot(loaded.draft.version), steps_in(earlier), steps[..at])
   }

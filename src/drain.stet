@@ -85,6 +85,8 @@ pub fn moves(take start: Plan, wanted: Drain, seen: ProofOnly<Model>) -> Outcome
   var loads = start.loads(), view = start, steps = List<Step>(), stranded = List<Name>()
   for at, name in names {
     invariant view.model() == merge.after_steps(seen, steps) and view.model().has_loads(loads)
+
+    // Each move so far is a safe one, and the machines that are left are those still to be tried.
     invariant are_moves_off(seen, steps, wanted)
     invariant every i in at..names.size { is_on(view.model(), names[i], wanted.host) }
     invariant every other: Text {
