@@ -31,7 +31,7 @@ None.
 - Machines may stay on a closed host, be resized there, or leave. Only a merge's result is judged, and by name, so a draft may move a machine off a closed host and back, or remove it and add another of its name there. An edit onto a closed host is accepted.
 - A merge that's unsafe in several ways is told `closed_host` first. Stale answers come before any violation.
 - Closing or reopening a host changes the answer to `host`. Neither `hosts_with_room` nor `hosts_for` lists a closed host.
-- A drain relies only on its questions, and on what each machine that it moves was. Other operators' work on a destination matters only if the merge would be unsafe.
+- A drain relies only on its questions, and on what each machine that it moves was. Other operators' work on a destination matters only if the merge would be unsafe, or if it changes whether the draft's earlier edits overfill a host in the drain's `rack`.
 - A drain into a rack goes stale when any open host joins or leaves that rack, or one there is closed or reopened, even one that it didn't pick or the one that it drains. One that an earlier release saved has no question about its rack.
 - A drain counts as one question, or two if it's given a rack, and an edit for each machine, even one that finds no room. If it would break several quotas, it's told of the one on questions, then those on names, then the one on edits.
 - A rack that has no hosts isn't an error: `hosts_for` finds nothing there, and a drain into it finds no room.

@@ -70,7 +70,7 @@ The history has every edit that was ever merged, has no quota, and is kept in me
 - Each change to one of the largest rules, with 50 names of 63 characters, takes about 9 KB.
 - A request on a draft reads the history since its snapshot, and gets 422 after 5 s. A refresh cures that. A refused merge, or the withdrawal of an edit, reads back to the version of each answer that it has to judge, so recheck those too. An undo reads back to its merge only if it's stale.
 
-**So a refusal or a withdrawal can be about a million changes to the largest rules behind, or 400,000 for a stale `hosts_for` whose machine they name.** These times are for that many such changes, with the longest names and an otherwise small plan. A full plan and draft can add about a second.
+**A refusal or a withdrawal still works after a million changes to the largest rules,** or after 300,000 if it has to explain a `hosts_for` whose machine they name. These times were measured after each number of such changes, with the longest names and an otherwise small plan. A full plan and draft can add about a second.
 
 | Request | 400,000 | 700,000 | 1,300,000 | 422, by extrapolation |
 |-|-|-|-|-|
@@ -130,7 +130,7 @@ An add can't be rechecked if the snapshot has a machine of that name, once the d
 
 An edit can't be withdrawn if a later step relied on it: an edit of the same machine, or a question whose answer would have been different without it. The `error` is then `relied_on`, and `steps` has their numbers. Withdraw those first, from the last.
 
-A refused merge has one of three `error`s. `stale_answer` lists the `stale_steps`, with `explanations` for the first 20 (or fewer, if it's very far behind): the `question`, what its answer `was`, what it is `now`, and the `cause`. `unsafe_plan` has one `violation`, whose `kind` is `overfilled`, `together`, `missing_host` or `closed_host`. The last has a `machine` that would be on a closed `host`, which had none of that name. `conflict` means that the plan would be over its quota of machines. To retry a write safely, send an `idempotency-key` header.
+A refused merge has one of three `error`s. `stale_answer` lists the `stale_steps`, with `explanations` for the first 20 (or fewer if it's far behind, as NOTES.md says, but always the first): the `question`, what its answer `was`, what it is `now`, and the `cause`. `unsafe_plan` has one `violation`, whose `kind` is `overfilled`, `together`, `missing_host` or `closed_host`. The last has a `machine` that would be on a closed `host`, which had none of that name. `conflict` means that the plan would be over its quota of machines. To retry a write safely, send an `idempotency-key` header.
 
 ## How it's checked
 
