@@ -1614,3 +1614,158 @@ test "drafts are listed in the order that they were opened" with scenarios {
     expect List.filled_by(8, i => "/drafts/{listed.text_at("drafts.{i}.id")}") == paths
   })
 }
+
+test "the health check needs no token" with scenarios {
+  with_server(() => { expect anonymous().get("/healthz").status() == 200 })
+}
+
+fn listed_versions(client: TestClient, query: Str) -> List<Int> {
+  page = client.get("/history?{query}")
+  expect page.status() == 200 and page.int_at("version") == 6
+  json.parse(page.body).at("revisions").items().map(it => it.at("version").int())
+}
+
+test "a page of the history has 1 to 100 versions, and may start anywhere" with scenarios {
+  with_server(() => {
+    ann = set_up_maintenance().ann
+    for limit in [0, 101] {
+      refused = ann.get("/history?limit={limit}")
+      expect refused.status() == 400 and refused.text_at("field") == "limit"
+    }
+
+    expect listed_versions(ann, "limit=100") == [1, 2, 3, 4, 5, 6]
+    for after in [6, 99] { expect listed_versions(ann, "after={after}").is_empty() }
+    expect listed_versions(ann, "after=-1&limit=1") == [1]
+  })
+}
+
+test "a list of edits may be empty, and a refused one names its mistake and uses no step's number"
+    with scenarios {
+  with_server(() => {
+    draft = open_draft(set_up_maintenance().ann)
+    empty = draft.change([])
+    expect empty.status() == 201 and empty.json_at("steps") == "[]"
+
+    add_x = add("x", "h4", 1024)
+    for (mistake, error) in [
+      (add("db", "h9", 1024), "machine_exists"),
+      (move("ghost", "h9"), "unknown_machine"),
+      (add_x, "machine_exists"),
+    ] {
+      refused = draft.change([add_x, mistake])
+      expect refused.status() == 409 and refused.text_at("error") == error
+      expect refused.text_at("message").contains("edits[1]")
+    }
+
+    added = draft.change([add_x])
+    expect added.status() == 201 and added.int_at("steps.0.step") == 1
+  })
+}
+
+test "a drain into its host's own rack is stale once that host is closed" with scenarios {
+  with_server(() => {
+    Team { root, ann, .. } = set_up_maintenance()
+    draft = open_draft(ann)
+    expect drained(draft.drain("h1", "a"))[1..]
+      == [`2 ["h1","h2","h3"]`, "3 db to h3", "4 web to h2", "5 cache to h2"]
+    expect set_closed(root, "h1", true).int_at("version") == 7
+
+    refused = draft.merge()
+    expect refused.json_at("stale_steps") == "[2]"
+    expect refused.json_at("explanations.0.now.names") == `["h2","h3"]`
+    expect refused.int_at("explanations.0.cause.version") == 7
+    expect refused.text_at("explanations.0.cause.by") == "root"
+
+    _ = draft.refresh()
+    _ = draft.recheck(2)
+    expect draft.merge().int_at("version") == 8
+  })
+}
+
+test "an add isn't rechecked over a machine that's just the same" with scenarios {
+  with_server(() => {
+    Team { ann, bo, .. } = set_up_maintenance()
+    draft = open_draft(ann)
+    _ = draft.change([add("x", "h4", 1024)])
+    merge_edits(bo, [add("x", "h4", 1024)])
+    _ = draft.refresh()
+
+    refused = draft.recheck(1)
+    expect refused.status() == 409 and refused.text_at("error") == "machine_exists"
+  })
+}
+
+test "an operator who loses their role and gets it back keeps their drafts and their place"
+    with scenarios {
+  with_server(() => {
+    Team { root, ann, .. } = set_up_maintenance()
+    draft = open_draft(ann)
+    _ = draft.change([move("web", "h4")])
+
+    _ = set_role(root, "ann", "newcomer")
+    expect draft.show().status() == 403 and draft.merge().status() == 403
+    expect listed_members(root).map(member => member.0) == ["root", "bo"]
+
+    _ = set_role(root, "ann", "operator")
+    expect listed_members(root).map(member => member.0) == ["root", "ann", "bo"]
+    expect draft.merge().int_at("version") == 7
+  })
+}
+
+test "a question that's retried with its key is asked just once, even after a restart"
+    with scenarios {
+  with_server(() => {
+    draft = open_draft(set_up_maintenance().ann)
+    keyed = DraftClient { ..draft, client: draft.client.with_header("idempotency-key", "k1") }
+    first = keyed.ask(`{"ask":"machines_on","host":"h1"}`)
+
+    kill()
+    start([])
+    again = keyed.ask(`{"ask":"machines_on","host":"h1"}`)
+    expect again.status() == 201 and again.body == first.body
+    expect draft.show().int_at("steps.size") == 1
+
+    other = keyed.ask(`{"ask":"machines_on","host":"h2"}`)
+    expect other.status() == 409 and other.text_at("error") == "key_reused"
+  })
+}
+
+test "a retry of joining or of changing a password doesn't get the first reply" with scenarios {
+  with_server(() => {
+    bo = set_up_maintenance().bo.with_header("idempotency-key", "k1")
+    dee = anonymous().with_header("idempotency-key", "k1")
+    joining = `{"name":"dee","password":"dee password"}`
+    expect dee.post("/join", joining).status() == 200
+    again = dee.post("/join", joining)
+    expect again.status() == 409 and again.text_at("error") == "taken"
+
+    expect change_password(bo, "bo password", "a new secret").status() == 200
+    expect change_password(bo, "bo password", "a new secret").status() == 401
+  })
+}
+
+test "logging out ends just the token that it's sent with" with scenarios {
+  with_server(() => {
+    (first, second) = (set_up_maintenance().ann, log_in("ann"))
+    expect first.post("/logout", "").status() == 204
+    expect first.get("/plan").status() == 401 and second.get("/plan").status() == 200
+  })
+}
+
+test "a rule and a host may be as large as their limits, and no larger" with scenarios {
+  with_server(() => {
+    root = set_up_maintenance().root
+    [largest_rule, too_long] = [50, 51].map(count => {
+      machines = List.filled_by(count, i => "m{i}")
+      root.put("/rules/r", json.object().put("machines", machines).finish())
+    }) else panic("there are two")
+
+    expect largest_rule.status() == 200
+    expect too_long.status() == 400 and too_long.text_at("field") == "machines"
+
+    path = "/hosts/{"h".repeat(63)}"
+    expect root.put(path, `{"rack":"a","memory_mb":1000000000,"cpus":1000000}`).status() == 200
+    too_many = root.put(path, `{"rack":"a","memory_mb":1000000000,"cpus":1000001}`)
+    expect too_many.status() == 400 and too_many.text_at("field") == "cpus"
+  })
+}
