@@ -9,21 +9,12 @@ import ./edits { Edit, Mistake }
 import ./merge { Asked, Refusal, Step }
 import ./plan { Machine, Model, Plan }
 import ./questions { OfHost, Question, Room, is_true }
+import ./quotas
 import ./reliance
 import ./state {
   Draft, Entry, State, entries_are, names_in, steps_in, other_drafts_stay_true,
   appending_keeps_drafts_true, recheck_keeps_drafts_true, withdrawal_keeps_drafts_true,
 }
-
-const max_drafts = 20      // for each operator
-const max_questions = 200  // in each draft
-const max_edits = 1_000    // in each draft
-
-// Every request about a draft reads all of its answers, so they have to fit in a request's memory.
-const max_names = 200_000
-
-// The store keeps every draft in memory, and once that's full nobody can write.
-const max_operator_names = 400_000
 
 // A draft, as read from its rows.
 pub data Loaded { id: Text, draft: Draft, entries: List<(Int, Entry)> }
@@ -68,43 +59,6 @@ fn Loaded.position(self, number: Int) -> Size {
   error.found(@entries.find_where(entry => entry.0 == number))
 }
 
-fn Loaded.check_room_for_edits(self, more_edits: Size) {
-  if @entries.count(((_, entry)) => entry.step is :edited(_)) + more_edits > max_edits {
-    fail error.conflict("A draft may have {max_edits} edits.", code: "too_many_edits")
-  }
-}
-
-fn Loaded.check_room_for_questions(self, more_questions: Size) {
-  if @entries.count(((_, entry)) => entry.step is :asked(_)) + more_questions > max_questions {
-    fail error.conflict("A draft may have {max_questions} questions.", code: "too_many_questions")
-  }
-}
-
-fn Loaded.check_room_for_names(self, more_names: Int) {
-  claim succeeds == (names_in(@entries) + more_names <= 200_000)
-
-  if @entries.sum(((_, entry)) => entry.step.name_count()) + more_names > max_names {
-    fail error.conflict("A draft's answers may list {max_names} names.", code: "too_many_names")
-  }
-}
-
-// Whether the operator may have that many more names. Drafts that an earlier release saved can be
-// over the quota already, and may still do whatever adds none.
-spec fn is_within_share(operator_names: Int, more_names: Int) -> Bool {
-  more_names <= 0 or operator_names + more_names <= 400_000
-}
-
-fn check_share(state: State, viewer: Viewer, more_names: Int) {
-  claim succeeds == is_within_share(state.name_count(viewer.owner()), more_names)
-
-  if more_names > 0 and viewer.name_count(state) + more_names > max_operator_names {
-    fail error.conflict(
-      "The answers in all of an operator's drafts may list {max_operator_names} names together.",
-      code: "too_many_names",
-    )
-  }
-}
-
 // It starts with the time, so that drafts are listed in order. `tx.new_id()` also counts the ids
 // that were made at that time, which would tell an operator of other people's drafts.
 pub fn new_id(now: Moment) -> Text { now.micros().hex(14) + codec.hex(Random.bytes(9)) }
@@ -125,10 +79,7 @@ pub fn open(edit state: State, tx: Tx, id: Str) -> Loaded {
     entries_are(state, tx.user_id, id, (old state).entries(tx.user_id, id))
   }
 
-  if access.writer_for(tx).draft_ids(state).size >= max_drafts {
-    fail error.conflict("An operator may have {max_drafts} drafts.", code: "too_many_drafts")
-  }
-
+  quotas.check_drafts(state, access.writer_for(tx))
   draft = Draft { opened_at: tx.now, version: state.version() }
   state.drafts.insert((tx.user_id, id), Private(tx.user_id, draft))
   Loaded { id, draft, entries: [] }
@@ -200,7 +151,7 @@ pub fn ask(edit state: State, tx: Tx, id: Str, question: Question) -> (Int, Entr
   }
 
   claim if succeeds {
-    is_within_share((old state).name_count(tx.user_id), result.1.step.name_count())
+    quotas.operator_has_room((old state).name_count(tx.user_id), result.1.step.name_count())
   }
 
   claim if (old state).has_true_drafts() { state.has_true_drafts() } by {
@@ -210,7 +161,7 @@ pub fn ask(edit state: State, tx: Tx, id: Str, question: Question) -> (Int, Entr
   }
 
   loaded = load(state, access.writer_for(tx), id)
-  loaded.check_room_for_questions(1)
+  quotas.check_questions(loaded.entries, 1)
 
   view = loaded.view(state)
   answer = questions.answer(view, question)
@@ -221,8 +172,7 @@ pub fn ask(edit state: State, tx: Tx, id: Str, question: Question) -> (Int, Entr
     answer,
   )
   step: Step = :asked(Asked { question, answer })
-  loaded.check_room_for_names(step.name_count())
-  check_share(state, access.writer_for(tx), step.name_count())
+  quotas.check_names(state, access.writer_for(tx), loaded.entries, step.name_count())
   append(edit state, tx, id, step)
 }
 
@@ -255,7 +205,7 @@ pub fn make_edits(edit state: State, tx: Tx, id: Str, wanted: [Edit]) -> List<(I
   }
 
   loaded = load(state, access.writer_for(tx), id)
-  loaded.check_room_for_edits(wanted.size)
+  quotas.check_edits(loaded.entries, wanted.size)
 
   spec view = state.view(loaded.draft.version, earlier)
   steps = steps_for(loaded.view(state), wanted, proof_only(view))
@@ -318,7 +268,7 @@ pub fn drain_host(edit state: State, tx: Tx, id: Str, wanted: Drain) -> Outcome<
   claim if succeeds and result is :drained(made) {
     made.first() is some((_, first))
       and is_drain((old state).view(first.version, earlier), steps_in(made), wanted)
-      and is_within_share((old state).name_count(tx.user_id), names_in(made))
+      and quotas.operator_has_room((old state).name_count(tx.user_id), names_in(made))
   }
 
   claim if (old state).has_true_drafts() { state.has_true_drafts() }
@@ -328,10 +278,9 @@ pub fn drain_host(edit state: State, tx: Tx, id: Str, wanted: Drain) -> Outcome<
   spec seen = state.view(loaded.draft.version, earlier)
   asked = drain_questions(view, wanted, proof_only(seen))
   (name_count, machine_count) = (asked.sum(step => step.name_count()), asked[0].name_count())
-  loaded.check_room_for_questions(asked.size)
-  loaded.check_room_for_names(name_count)
-  check_share(state, access.writer_for(tx), name_count)
-  loaded.check_room_for_edits(machine_count)
+  quotas.check_questions(loaded.entries, asked.size)
+  quotas.check_names(state, access.writer_for(tx), loaded.entries, name_count)
+  quotas.check_edits(loaded.entries, machine_count)
 
   made = match drain_steps(view, asked, wanted, proof_only(seen)) {
     :drained(steps) => append_all(edit state, tx, id, steps)
@@ -478,7 +427,7 @@ pub fn recheck(edit state: State, tx: Tx, id: Str, number: Int) -> Entry {
       and result.version == state.draft(tx.user_id, id)?.version
       and (old state).entry(tx.user_id, id, number) is some(was)
       and merge.is_same_request(was.step, result.step)
-      and is_within_share(
+      and quotas.operator_has_room(
         (old state).name_count(tx.user_id),
         result.step.name_count() - was.step.name_count(),
       )
@@ -518,8 +467,7 @@ pub fn recheck(edit state: State, tx: Tx, id: Str, number: Int) -> Entry {
     step,
   )
   more_names = step.name_count() - earlier.name_count()
-  loaded.check_room_for_names(more_names)
-  check_share(state, access.writer_for(tx), more_names)
+  quotas.check_names(state, access.writer_for(tx), loaded.entries, more_names)
 
   entry = Entry { version: loaded.draft.version, step }
   state.steps.put((tx.user_id, id, number), Private(tx.user_id, entry))
