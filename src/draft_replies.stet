@@ -71,7 +71,7 @@ pub fn make_edits(edit state: State, tx: Tx, id: Str, wanted: [Edit]) -> Respons
 data NoRoomReply is Json { error: Text, message: Text, machines: List<Name> }
 
 pub fn drain_host(edit state: State, tx: Tx, id: Str, wanted: Drain) -> Response {
-  match drafts.drain_host(edit state, tx, id, wanted) {
+  match drain.drain_host(edit state, tx, id, wanted) {
     :drained(made) => steps_reply(made)
     :no_room(machines) => {
       message = "No host was found for {machines.size} of the machines on {wanted.host}."

@@ -1,19 +1,19 @@
-// What an operator can do with a draft. Each function is part of one change to the store.
+// What an operator can do with a draft, but for the drain, which is in drain.stet. Each function is
+// part of one change to the store.
 import codec
 import error
 import server/private_rows { Private }
 import server/saved_state { Tx }
 import ./access { Viewer }
-import ./drain { Drain, Outcome }
 import ./edits { Edit, Mistake }
 import ./merge { Asked, Refusal, Step }
 import ./plan { Machine, Model, Plan }
-import ./questions { OfHost, Question, Room, is_true }
+import ./questions { Question, is_true }
 import ./quotas
 import ./reliance
 import ./state {
-  Draft, Entry, State, entries_are, names_in, steps_in, other_drafts_stay_true,
-  appending_keeps_drafts_true, recheck_keeps_drafts_true, withdrawal_keeps_drafts_true,
+  Draft, Entry, State, entries_are, steps_in, other_drafts_stay_true, appending_keeps_drafts_true,
+  recheck_keeps_drafts_true, withdrawal_keeps_drafts_true,
 }
 
 // A draft, as read from its rows.
@@ -53,7 +53,7 @@ fn Loaded.view_after(self, step_count: Size, state: State) -> Plan {
   view
 }
 
-fn Loaded.view(self, state: State) -> Plan { @view_after(@entries.size, state) }
+pub fn Loaded.view(self, state: State) -> Plan { @view_after(@entries.size, state) }
 
 fn Loaded.position(self, number: Int) -> Size {
   error.found(@entries.find_where(entry => entry.0 == number))
@@ -255,147 +255,6 @@ fn mistake_error(mistake: Mistake, at: Int) -> error.Error {
   }
 }
 
-// Asks which machines the host has, and which hosts the rack has if one is given. Then it moves
-// them all off that host, or else changes nothing.
-pub fn drain_host(edit state: State, tx: Tx, id: Str, wanted: Drain) -> Outcome<(Int, Entry)> {
-  spec earlier = (old state).entries(tx.user_id, id)
-  claim if succeeds and result is :drained(made) {
-    state.appends(old state, tx.user_id, id, made)
-  } else {
-    identical(state, old state)
-  }
-
-  claim if succeeds and result is :drained(made) {
-    made.first() is some((_, first))
-      and is_drain((old state).view(first.version, earlier), steps_in(made), wanted)
-      and quotas.operator_has_room((old state).name_count(tx.user_id), names_in(made))
-  }
-
-  claim if (old state).has_true_drafts() { state.has_true_drafts() }
-
-  loaded = load(state, access.writer_for(tx), id)
-  view = loaded.view(state)
-  spec seen = state.view(loaded.draft.version, earlier)
-  asked = drain_questions(view, wanted, proof_only(seen))
-  (name_count, machine_count) = (asked.sum(step => step.name_count()), asked[0].name_count())
-  quotas.check_questions(loaded.entries, asked.size)
-  quotas.check_names(state, access.writer_for(tx), loaded.entries, name_count)
-  quotas.check_edits(loaded.entries, machine_count)
-
-  made = match drain_steps(view, asked, wanted, proof_only(seen)) {
-    :drained(steps) => append_all(edit state, tx, id, steps)
-    :no_room(machines) => return :no_room(machines)
-  }
-
-  prove every at, (_, entry) in made {
-    merge.is_true_of((old state).view(entry.version, earlier + made[..at]), entry.step)
-  } by {
-    steps = steps_in(made)[..at]
-    prove identical(steps_in(earlier + made[..at]), steps_in(earlier) + steps)
-    merge.steps_follow_on((old state).snapshot(loaded.draft.version), steps_in(earlier), steps)
-    drain_step_holds(seen, steps_in(made), wanted, at)
-  }
-
-  proof appending_keeps_drafts_true(old state, state, tx.user_id, id, made)
-  :drained(made)
-}
-
-spec fn truly_answers(view: Model, step: Step, question: Question) -> Bool {
-  step is :asked(asked) and asked.question == question and merge.is_true_of(view, step)
-}
-
-spec fn question_count(wanted: Drain) -> Size {
-  if wanted.rack is none { 1 } else { 2 }
-}
-
-spec fn starts_drain(view: Model, steps: [Step], wanted: Drain) -> Bool {
-  steps.size >= question_count(wanted)
-    and truly_answers(view, steps[0], :machines_on(OfHost { host: wanted.host }))
-    and if wanted.rack is not none {
-      truly_answers(view, steps[1], :hosts_with_room(Room { rack: wanted.rack }))
-    }
-}
-
-pub spec fn is_drain(view: Model, steps: [Step], wanted: Drain) -> Bool {
-  starts_drain(view, steps, wanted) and drain.empties(view, steps[question_count(wanted)..], wanted)
-}
-
-// However the plan has changed, if what the drain asked about its rack still holds, each of its
-// moves is to a host in that rack.
-pub proof fn drain_keeps_to_its_rack(view: Model, steps: [Step], wanted: Drain, now: Model) {
-  require is_drain(view, steps, wanted), wanted.rack is not none
-  require every step in steps {
-    if step is :asked(asked) and asked.question is :hosts_with_room(_) {
-      merge.is_true_of(now, step)
-    }
-  }
-
-  claim every step in steps {
-    if step is :edited(edited) {
-      edited.action is :update(update)
-        and update.host is some(host)
-        and now.hosts.get(host)?.rack == wanted.rack
-    }
-  }
-
-  drain.destinations_had_room(view, steps[2..], wanted)
-}
-
-proof fn drain_step_holds(view: Model, steps: [Step], wanted: Drain, at: Int) {
-  require is_drain(view, steps, wanted), 0 <= at < steps.size
-  claim merge.step_holds(view, steps, at)
-
-  if at > 0 { merge.question_changes_no_view(view, steps[..at], 0) }
-  if at > 1 and wanted.rack is not none { merge.question_changes_no_view(view, steps[1..at], 0) }
-}
-
-fn drain_questions(view: Plan, wanted: Drain, seen: ProofOnly<Model>) -> List<Step> {
-  proved require view.model() == seen
-  claim succeeds == view.hosts.has(wanted.host)
-  claim if succeeds {
-    result.size == question_count(wanted) and starts_drain(seen, result, wanted)
-  }
-
-  if not view.hosts.has(wanted.host) {
-    fail error.conflict("The draft doesn't have that host.", code: "unknown_host")
-  }
-
-  machines = answered(view, :machines_on(OfHost { host: wanted.host }), seen)
-  if wanted.rack is none { return [machines] }
-
-  // It asks for no room, so that it lists every host that a move could pick, and other people's
-  // work on those hosts leaves it true.
-  [machines, answered(view, :hosts_with_room(Room { rack: wanted.rack }), seen)]
-}
-
-fn answered(view: Plan, question: Question, seen: ProofOnly<Model>) -> Step {
-  proved require view.model() == seen
-  claim truly_answers(seen, result, question)
-
-  answer = questions.answer(view, question)
-  proof questions.order_changes_no_answer(view.model(), seen, question, answer)
-  :asked(Asked { question, answer })
-}
-
-fn drain_steps(
-  take view: Plan,
-  take asked: List<Step>,
-  wanted: Drain,
-  seen: ProofOnly<Model>,
-) -> Outcome<Step> {
-  proved require view.model() == seen
-  proved require asked.size == question_count(wanted) and starts_drain(seen, asked, wanted)
-  claim if result is :drained(steps) {
-    is_drain(seen, steps, wanted)
-      and steps.sum(step => step.name_count()) == (old asked).sum(step => step.name_count())
-  }
-
-  match drain.moves(view, wanted, seen) {
-    :drained(moves) => :drained(asked + moves)
-    :no_room(machines) => :no_room(machines)
-  }
-}
-
 // Moves the snapshot to the plan as it is now. The steps keep their answers, so a stale one still
 // stops the merge until the operator rechecks or withdraws it.
 pub fn refresh(edit state: State, tx: Tx, id: Str) {
@@ -508,7 +367,8 @@ pub fn withdraw(edit state: State, tx: Tx, id: Str, number: Int) -> List<Int> {
   []
 }
 
-fn append_all(edit state: State, tx: Tx, id: Str, steps: [Step]) -> List<(Int, Entry)> {
+// Adds the steps at the draft's end. It's for the caller to check the quotas.
+pub fn append_all(edit state: State, tx: Tx, id: Str, steps: [Step]) -> List<(Int, Entry)> {
   proved require state.draft(tx.user_id, id) is not none
   claim succeeds and state.appends(old state, tx.user_id, id, result)
   claim if succeeds { identical(steps_in(result), steps) }

@@ -4,6 +4,7 @@ import json
 import random { Rng }
 import server/http { Response }
 import server/saved_state
+import ./drain { Drain, drain_host }
 import ./edits { Add, Edited, Move, Remove, Resize }
 import ./history { Change, Diff, Revision }
 import ./plan { Host, Load, Machine, Name, Rule }

@@ -1,12 +1,20 @@
-// Chooses where each of a host's machines goes. It's one greedy pass, which tries no other order
-// and moves nothing else to make room.
+// Drains a host in a draft: asks which machines it has, and then moves each of them elsewhere.
+//
+// Their hosts are chosen in one greedy pass, which tries no other order and moves nothing else to
+// make room.
 part proofs/drain
 
+import error
 import json { Json }
+import server/saved_state { Tx }
+import ./access
+import ./drafts
 import ./edits { Edited, Update }
-import ./merge { Step }
+import ./merge { Asked, Step }
 import ./plan { Load, Model, Name, Plan, load_on }
-import ./questions { Placing, Room, can_take, has_room, is_on }
+import ./questions { OfHost, Placing, Question, Room, can_take, has_room, is_on }
+import ./quotas
+import ./state { Entry, State, appending_keeps_drafts_true, names_in, steps_in }
 
 // With no rack, the machines may go to any.
 pub data Drain { host: Name, rack: Name? }
@@ -15,65 +23,101 @@ pub Drain is Json
 // `no_room` has the machines that found no host, by name.
 pub type Outcome<T> = drained(List<T>) | no_room(List<Name>)
 
-// Whether the step moves one of the host's machines to a host that `hosts_for` would give.
-spec fn is_move_off(view: Model, step: Step, wanted: Drain) -> Bool {
-  step is :edited(edited)
-    and edited.before == view.machines.get(edited.name)
-    and is_on(view, edited.name, wanted.host)
-    and edited.action is :update(update)
-    and update.size is none
-    and update.host is some(host)
-    and can_take(view, host, Placing { machine: edited.name, rack: wanted.rack })
-}
-
-spec fn are_moves_off(view: Model, steps: [Step], wanted: Drain) -> Bool {
-  every at, step in steps {
-    is_move_off(merge.after_steps(view, steps[..at]), step, wanted)
-  }
-}
-
-pub spec fn empties(view: Model, steps: [Step], wanted: Drain) -> Bool {
-  are_moves_off(view, steps, wanted)
-    and every name: Text { not is_on(merge.after_steps(view, steps), name, wanted.host) }
-}
-
-// Whether the machine's host is open, isn't overfilled, and has none that it's separated from.
-pub spec fn is_safely_placed(view: Model, name: Text) -> Bool {
-  view.machines.get(name) is some(machine)
-    and view.hosts.get(machine.host) is some(host)
-    and not host.closed
-    and view.memory_on(machine.host) <= host.memory_mb
-    and view.cpus_on(machine.host) <= host.cpus
-    and not questions.is_blocked(view, name, machine.host)
-}
-
-// Whether the machine has left that host for a safe place, and is the size that it was.
-pub spec fn has_left_safely(before: Model, after: Model, name: Text, host: Text) -> Bool {
-  before.machines.get(name) is some(was)
-    and after.machines.get(name) is some(now)
-    and was.host == host
-    and now.host != host
-    and now.memory_mb == was.memory_mb
-    and now.cpus == was.cpus
-    and is_safely_placed(after, name)
-}
-
-pub proof fn draining_does_no_harm(view: Model, steps: [Step], wanted: Drain, name: Text) {
-  spec after = merge.after_steps(view, steps)
-
-  require empties(view, steps, wanted)
-
-  claim if is_on(view, name, wanted.host) {
-    has_left_safely(view, after, name, wanted.host)
+// Adds the drain's questions and moves to the draft, or else changes nothing.
+pub fn drain_host(edit state: State, tx: Tx, id: Str, wanted: Drain) -> Outcome<(Int, Entry)> {
+  spec earlier = (old state).entries(tx.user_id, id)
+  claim if succeeds and result is :drained(made) {
+    state.appends(old state, tx.user_id, id, made)
   } else {
-    after.machines.get(name) == view.machines.get(name)
+    identical(state, old state)
   }
 
-  stays_or_leaves_safely(view, steps, wanted, name)
+  claim if succeeds and result is :drained(made) {
+    made.first() is some((_, first))
+      and is_drain((old state).view(first.version, earlier), steps_in(made), wanted)
+      and quotas.operator_has_room((old state).name_count(tx.user_id), names_in(made))
+  }
+
+  claim if (old state).has_true_drafts() { state.has_true_drafts() }
+
+  loaded = drafts.load(state, access.writer_for(tx), id)
+  view = loaded.view(state)
+  spec seen = state.view(loaded.draft.version, earlier)
+  Survey { asked, machine_count } = survey(view, wanted, proof_only(seen))
+  name_count = asked.sum(step => step.name_count())
+  quotas.check_questions(loaded.entries, asked.size)
+  quotas.check_names(state, access.writer_for(tx), loaded.entries, name_count)
+  quotas.check_edits(loaded.entries, machine_count)
+
+  made = match drain_steps(view, asked, wanted, proof_only(seen)) {
+    :drained(steps) => drafts.append_all(edit state, tx, id, steps)
+    :no_room(machines) => return :no_room(machines)
+  }
+
+  prove every at, (_, entry) in made {
+    merge.is_true_of((old state).view(entry.version, earlier + made[..at]), entry.step)
+  } by {
+    steps = steps_in(made)[..at]
+    prove identical(steps_in(earlier + made[..at]), steps_in(earlier) + steps)
+    merge.steps_follow_on((old state).snapshot(loaded.draft.version), steps_in(earlier), steps)
+    drain_step_holds(seen, steps_in(made), wanted, at)
+  }
+
+  proof appending_keeps_drafts_true(old state, state, tx.user_id, id, made)
+  :drained(made)
+}
+
+// The questions that a drain asks before it moves anything, and how many machines it has to move.
+data Survey { asked: List<Step>, machine_count: Size }
+
+fn survey(view: Plan, wanted: Drain, seen: ProofOnly<Model>) -> Survey {
+  proved require view.model() == seen
+  claim succeeds == view.hosts.has(wanted.host)
+  claim if succeeds { answers_all(seen, result.asked, questions_of(wanted)) }
+
+  if not view.hosts.has(wanted.host) {
+    fail error.conflict("The draft doesn't have that host.", code: "unknown_host")
+  }
+
+  machines = answered(view, :machines_on(OfHost { host: wanted.host }), seen)
+  machine_count = machines.name_count()
+  if wanted.rack is none { return Survey { asked: [machines], machine_count } }
+
+  // It asks for no room, so that it lists every host that a move could pick, and other people's
+  // work on those hosts leaves it true.
+  rack_hosts = answered(view, :hosts_with_room(Room { rack: wanted.rack }), seen)
+  Survey { asked: [machines, rack_hosts], machine_count }
+}
+
+fn answered(view: Plan, question: Question, seen: ProofOnly<Model>) -> Step {
+  proved require view.model() == seen
+  claim is_true_answer(seen, result, question)
+
+  answer = questions.answer(view, question)
+  proof questions.order_changes_no_answer(view.model(), seen, question, answer)
+  :asked(Asked { question, answer })
+}
+
+fn drain_steps(
+  take view: Plan,
+  take asked: List<Step>,
+  wanted: Drain,
+  seen: ProofOnly<Model>,
+) -> Outcome<Step> {
+  proved require view.model() == seen and answers_all(seen, asked, questions_of(wanted))
+  claim if result is :drained(steps) {
+    is_drain(seen, steps, wanted)
+      and steps.sum(step => step.name_count()) == (old asked).sum(step => step.name_count())
+  }
+
+  match moves(view, wanted, seen) {
+    :drained(steps) => :drained(asked + steps)
+    :no_room(machines) => :no_room(machines)
+  }
 }
 
 // Returns a move for each of the host's machines.
-pub fn moves(take start: Plan, wanted: Drain, seen: ProofOnly<Model>) -> Outcome<Step> {
+fn moves(take start: Plan, wanted: Drain, seen: ProofOnly<Model>) -> Outcome<Step> {
   require start.hosts.has(wanted.host)
   proved require start.model() == seen
   claim if result is :drained(steps) { empties(seen, steps, wanted) }
