@@ -2,17 +2,13 @@
 // stopped if it takes 5 s. This test gives it the draft that makes the most work.
 import tasks
 import ./edits { Edited }
-import ./history { Change, Diff, Revision }
+import ./history { Change, Diff }
 import ./merge { Asked }
 import ./plan { Host, Machine, Name, Rule }
 import ./questions { OfHost }
-import ./samples { machine_on }
+import ./samples { commit, machine_on }
 
 fn long_name(number: Int) -> Name { number.zero_pad(63) }
-
-fn commit(edit state: State, take changes: List<Change>) {
-  state.commit(Revision { by: "bo", at: Moment.epoch(), draft: none, changes })
-}
 
 fn machine_of(number: Int, memory_mb: u8) -> Machine {
   machine_on(long_name(number % 2_000), memory_mb)

@@ -1,5 +1,7 @@
 // Small plans for the tests of several modules.
+import ./history { Change, Revision }
 import ./plan { Host, Machine, Megabytes, Name, Plan, Rule }
+import ./state { State }
 
 pub fn host_in(rack: Name, memory_mb: Megabytes) -> Host { Host { rack, memory_mb, cpus: 8 } }
 
@@ -22,4 +24,8 @@ pub fn sample_plan() -> Plan {
     ]),
     rules: Map.of_pairs([("dbs", Rule { machines: ["db1", "db2", "db3"] })]),
   }
+}
+
+pub fn commit(edit state: State, take changes: List<Change>) {
+  state.commit(Revision { by: "bo", at: Moment.epoch(), draft: none, changes })
 }

@@ -4,23 +4,13 @@ part true_causes
 import json { Json }
 import server/http { Response }
 import ./causes { Trace }
-import ./history { Change, Revision }
+import ./explanation_budget
+import ./history { Revision }
 import ./merge { Asked, Step }
 import ./plan { Plan }
 import ./questions { Answer, Question, is_right_about, is_true }
 import ./replies { RevisionReply }
 import ./state { Entry, State, steps_in }
-
-// Tracing reads the history, and an answer can be long, so later steps are only listed by number.
-const max_explained = 20
-
-// The history has no quota, and every other writer waits while a refusal reads it. Each explanation
-// may read all of the changes since its answer, so a draft that's far behind gets fewer.
-const max_changes_read = 5_000_000
-
-// A trace of `hosts_for` may have to count each name in a rule that it undoes, which takes about as
-// long as this many other changes.
-const hosts_for_rule_cost = 50
 
 // The cause has only those of its revision's changes that mattered.
 data Explanation { step: Int, question: Question, was: Answer, now: Answer, cause: RevisionReply }
@@ -45,15 +35,8 @@ pub fn reply(
     are_stale(state, entries, positions)
   }
 
-  first_stale = positions.first_items(max_explained)
-  oldest = first_stale.map(at => entries[at].1.version).min() else panic("a step is stale")
-  has_hosts_for = first_stale.any(at => {
-    entries[at].1.step is :asked(asked) and asked.question is :hosts_for(_)
-  })
-
-  min_rule_cost = if has_hosts_for { hosts_for_rule_cost } else { 1 }
-  affordable = affordable_traces(state, oldest, max_changes_read, min_rule_cost)
-  explanations = explain_all(state, entries, opened_at, first_stale.first_items(affordable))
+  count = explanation_budget.steps_to_explain(state, entries, positions)
+  explanations = explain_all(state, entries, opened_at, positions.first_items(count))
     else panic("every stale step has a cause, as `explain_all` claims")
 
   first = explanations[0]
@@ -65,28 +48,6 @@ pub fn reply(
     stale_steps,
     explanations,
   }))
-}
-
-// Returns how many answers from that version can be traced by reading that many changes. The first
-// is traced whatever it takes.
-fn affordable_traces(state: State, answered_at: Int, budget: Size, min_rule_cost: Int = 1) -> Size {
-  claim result >= 1
-
-  var behind = 0
-  for version in answered_at + 1..=state.version() {
-    revision = state.revisions.get(version) else panic("every version has its revision")
-    behind += max(revision.changes.sum(change => reading_cost(change, min_rule_cost)), 1)
-    if behind > budget { return 1 }
-  }
-
-  max(budget / max(behind, 1), 1)
-}
-
-// Reading a change to a rule copies each of its names, even if the trace isn't about them.
-fn reading_cost(change: Change, min_rule_cost: Int) -> Int {
-  :rule(diff) = change else return 1
-  name_count = max(diff.before?.machines.size else 0, diff.after?.machines.size else 0)
-  max(name_count, min_rule_cost)
 }
 
 fn explain_all(

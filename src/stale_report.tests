@@ -5,12 +5,8 @@ import tasks
 import ./drafts { Loaded }
 import ./history { Change, Diff }
 import ./plan { Host, Machine, Name, Rule }
-import ./samples { machine_on }
+import ./samples { commit, machine_on }
 import ./state { Draft }
-
-fn commit(edit state: State, take changes: List<Change>) {
-  state.commit(Revision { by: "bo", at: Moment.epoch(), draft: none, changes })
-}
 
 // Returns a draft that has asked the question that many times, of the plan as it is now.
 fn draft_asking(state: State, question_json: Str, times: Size) -> Loaded {
@@ -180,15 +176,6 @@ test "`hosts_for` is explained in time, after its machine's rules are rewritten 
   expect blamed_within(5s, state, draft) == List.filled(20, 2)
 }
 
-test "the further behind an answer is, the fewer are traced, but never none" {
-  var state = State()
-  commit(edit state, [new_host("big"), new_machine("a"), new_machine("b")])
-  commit(edit state, [])  // This has to be read too.
-  commit(edit state, [new_machine("c"), new_machine("d")])
-  expect [0, 1, 2, 3].map(version => affordable_traces(state, version, 12)) == [2, 4, 6, 12]
-  expect affordable_traces(state, 0, each(0, 5, 6, 11)) == 1
-}
-
 test "a change to a rule counts as 50 if `hosts_for` has to be traced" {
   (question, explained) = each((questions_about_db[3], 20), (questions_about_db[5], 9))
   var state = State()
@@ -225,28 +212,6 @@ test "a draft is told its first causes in time, after many changes to other mach
   expect blamed_within(5s, state, draft) == List.filled(20, 1)
   set_again(edit state, "r0", rule, 149_000)
   expect blamed_within(5s, state, draft) == [1]
-}
-
-type RuleSize = Int where 2 <= it <= 50
-
-// Each pair is a change to a rule: how many names it had before and after, if it existed.
-test "the traces that are allowed read no more names than the budget, whatever the rules were" (
-  sizes: List<(RuleSize?, RuleSize?)>,
-  budget: u16,
-) {
-  var state = State()
-  for (was, now) in sizes {
-    [before, after] = [was, now].map(size => size.map(count => Rule {
-      machines: List.filled_by(count, i => "m{i}"),
-    })) else panic("there are two")
-
-    commit(edit state, [:rule(Diff { name: "r", before, after })])
-  }
-
-  // A change has two lists, so each unit of the budget pays for two names.
-  names = sizes.sum(((was, now)) => Int(was else 0) + Int(now else 0))
-  traces = affordable_traces(state, 0, budget)
-  expect traces == 1 or traces * names <= 2 * Int(budget)
 }
 
 test "whatever was asked, a change to a large rule counts as its names" {
