@@ -83,8 +83,7 @@ pub fn drain_host(edit state: State, tx: Tx, id: Str, wanted: Drain) -> Response
 // A refusal is a 409, so the store saves nothing.
 pub fn submit(edit state: State, tx: Tx, id: Str, by: Str) -> Response {
   match drafts.submit(edit state, tx, id, by) {
-    some((:stale(positions), loaded)) =>
-      stale_report.reply(state, loaded.entries, loaded.draft.opened_at, positions)
+    some((:stale(positions), loaded)) => stale_report.reply(state, loaded.attempt(), positions)
     some((:unsafe_plan(violation), _)) => replies.unsafe_plan(violation)
     none => replies.version(state.version())
   }

@@ -11,6 +11,7 @@ import ./plan { Machine, Model, Plan }
 import ./questions { Question, is_true }
 import ./quotas
 import ./reliance
+import ./stale_report { Attempt }
 import ./state {
   Draft, Entry, State, entries_are, steps_in, other_drafts_stay_true, appending_keeps_drafts_true,
   recheck_keeps_drafts_true, withdrawal_keeps_drafts_true,
@@ -35,6 +36,10 @@ pub fn Loaded.steps(self) -> List<Step> {
   claim identical(result, steps_in(@entries))
 
   @entries.map(((_, entry)) => entry.step)
+}
+
+pub fn Loaded.attempt(self) -> Attempt {
+  Attempt { entries: @entries, opened_at: @draft.opened_at }
 }
 
 // The plan as the operator saw it after that many steps: their snapshot, with their edits.

@@ -513,7 +513,7 @@ fn World.merge(edit self, draft: ModelDraft) -> Bool {
   if not stale.is_empty() {
     some((reason, loaded)) = refusal else panic("a stale draft was merged")
     expect reason == :stale(stale)
-    reply = stale_report.reply(@state, loaded.entries, loaded.draft.opened_at, stale)
+    reply = stale_report.reply(@state, loaded.attempt(), stale)
     @check_report(draft, stale, reply)
   } else if not arrivals.is_empty() {
     expect refusal is some((:unsafe_plan(:closed_host(it)), _))
@@ -946,7 +946,7 @@ fn World.take_old_turn(edit self, id: Str) {
 // Returns the version that's blamed for each stale step, by its number.
 fn causes_of(state: State, loaded: Loaded) -> List<(Int, Int)> {
   some(:stale(positions)) = merge.refusal(state.plan(), loaded.steps()) else return []
-  reply = stale_report.reply(state, loaded.entries, loaded.draft.opened_at, positions)
+  reply = stale_report.reply(state, loaded.attempt(), positions)
   report = json.parse(reply.bytes() else panic("a refusal has a body"))
   report.at("explanations")
     .items()
@@ -1025,6 +1025,10 @@ test "an old answer that missed a change to the draft's own machine blames that 
   // No version has both machines at these sizes, so it's the latest change to either.
   two_moves = [(1, saved_move(4, "web", 1)), (2, saved_move(7, "db", 5)), (3, saved_load(9, 16, 3))]
   expect causes_of(state, Loaded { id: "d", draft, entries: two_moves }) == [(1, 5), (3, 8)]
+
+  // That goes for a change that was made after the answer, too.
+  answered_sooner = two_moves[..2] + [(3, saved_load(7, 6, 2))]
+  expect causes_of(state, Loaded { id: "d", draft, entries: answered_sooner }) == [(1, 5), (3, 8)]
 
   // Web had that size only before this draft was opened, so that isn't where the answer is from.
   later = Draft { ..draft, opened_at: Moment.epoch() + 7500ms }

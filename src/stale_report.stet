@@ -5,6 +5,7 @@ import json { Json }
 import server/http { Response }
 import ./causes { Trace }
 import ./explanation_budget
+import ./first_release_causes
 import ./history { Revision }
 import ./merge { Asked, Step }
 import ./plan { Plan }
@@ -22,26 +23,24 @@ data StaleReply is Json {
   explanations: List<Explanation>,
 }
 
-// `positions` are those of the stale steps, among the entries of a draft that was opened then.
-pub fn reply(
-  state: State,
-  entries: [(Int, Entry)],
-  opened_at: Moment,
-  positions: [Int],
-) -> Response {
+// The steps of a merge or an undo that was refused. An undo has no draft, and so no `opened_at`.
+pub data Attempt { entries: [(Int, Entry)], opened_at: Moment? = none }
+
+// `positions` are those of the stale steps, among the attempt's entries.
+pub fn reply(state: State, attempt: Attempt, positions: [Int]) -> Response {
   // So neither the search nor `explanations[0]` can panic, in a store that this release began.
   proved require not positions.is_empty()
   proved require if state.has_true_history() and state.has_true_drafts() {
-    are_stale(state, entries, positions)
+    are_stale(state, attempt.entries, positions)
   }
 
-  count = explanation_budget.steps_to_explain(state, entries, positions)
-  explanations = explain_all(state, entries, opened_at, positions.first_items(count))
+  count = explanation_budget.steps_to_explain(state, attempt.entries, positions)
+  explanations = explain_all(state, attempt, positions.first_items(count))
     else panic("every stale step has a cause, as `explain_all` claims")
 
   first = explanations[0]
   message = "The answer at step {first.step} was changed by {first.cause.by}, in version {first.cause.version}."
-  stale_steps = positions.map(at => entries[at].0)
+  stale_steps = positions.map(at => attempt.entries[at].0)
   http.json(409, json.encode(StaleReply {
     error: "stale_answer",
     message,
@@ -50,52 +49,43 @@ pub fn reply(
   }))
 }
 
-fn explain_all(
-  state: State,
-  entries: [(Int, Entry)],
-  opened_at: Moment,
-  positions: [Int],
-) -> List<Explanation>? {
-  claim if are_stale(state, entries, positions) {
+fn explain_all(state: State, attempt: Attempt, positions: [Int]) -> List<Explanation>? {
+  claim if are_stale(state, attempt.entries, positions) {
     result is some(all)
       and all.size == positions.size
-      and every i, it in all { explains(state, entries, positions[i], it) }
+      and every i, it in all { explains(state, attempt.entries, positions[i], it) }
   }
 
-  (plan, steps) = (state.plan(), entries.map(((_, entry)) => entry.step))
+  (plan, steps) = (state.plan(), attempt.entries.map(((_, entry)) => entry.step))
   var all = List<Explanation>()
   for at in positions {
-    (number, entry) = entries[at]
-    prove identical(steps[..at], steps_in(entries[..at]))
-    all.push(try explain(state, plan, steps[..at], number, entry, opened_at))
+    earlier = steps[..at]
+    prove identical(earlier, steps_in(attempt.entries[..at]))
+    all.push(try explain(state, plan, attempt, at, earlier))
   }
 
   all
 }
 
-// `earlier` has the draft's steps before this one.
-fn explain(
-  state: State,
-  plan: Plan,
-  earlier: [Step],
-  number: Int,
-  entry: Entry,
-  opened_at: Moment,
-) -> Explanation? {
+// Explains the step at that position. `earlier` has the steps before it.
+fn explain(state: State, plan: Plan, attempt: Attempt, at: Int, earlier: [Step]) -> Explanation? {
+  require 0 <= at < attempt.entries.size
   proved require plan.model() == state.model()
+  spec stale = attempt.entries[at].1
   spec now = merge.after_steps(state.model(), earlier)
   claim if result is some(it) {
-    it.step == number and describes(state, earlier, entry.step, it)
+    it.step == attempt.entries[at].0 and describes(state, earlier, stale.step, it)
   }
 
   // An answer that was true of its snapshot, and is stale, always has a cause.
   claim if state.has_true_history()
-      and 0 <= entry.version
-      and merge.is_true_of(merge.after_steps(state.snapshot(entry.version), earlier), entry.step)
-      and not merge.is_true_of(now, entry.step) {
-    result is some(it) and is_cause(state, earlier, entry, it.cause.version)
+      and 0 <= stale.version
+      and merge.is_true_of(merge.after_steps(state.snapshot(stale.version), earlier), stale.step)
+      and not merge.is_true_of(now, stale.step) {
+    result is some(it) and is_cause(state, earlier, stale, it.cause.version)
   }
 
+  (number, entry) = attempt.entries[at]
   relied_on = entry.step.relied_on()
   proof merge.order_changes_no_view(plan.model(), state.model(), earlier)
   var trace = try causes.start(plan, earlier, relied_on)
@@ -107,7 +97,22 @@ fn explain(
     relied_on.question,
     trace.answer_now,
   )
-  cause = try find_cause(state, edit trace, entry.version, opened_at, proof_only(earlier))
+
+  var latest_missed: RevisionReply? = none
+  found = find_cause(state, edit trace, entry.version, proof_only(earlier), (so_far, passed) => {
+    invariant if latest_missed is some(missed) { is_from_history(state, missed) }
+
+    first_release_causes.note_missed(edit latest_missed, so_far, passed)
+  })
+
+  cause = found else try first_release_causes.find_cause(
+    state,
+    edit trace,
+    entry.version,
+    try attempt.opened_at,
+    latest_missed,
+  )
+
   Explanation {
     step: number,
     question: relied_on.question,
@@ -117,16 +122,14 @@ fn explain(
   }
 }
 
-// An answer is right at the version that gave it, unless it was saved when an edit set the whole
-// machine, and so missed other people's changes to the draft's own machines. The search then goes
-// further back through just those, as far as when the draft was opened. If undoing them never makes
-// it right, the latest is the cause.
+// Goes back through the versions since the answer, until it's right again. `on_passing` is shown
+// each one that bore on the answer but isn't its cause.
 fn find_cause(
   state: State,
   edit trace: Trace,
   answered_at: Int,
-  opened_at: Moment,
   earlier: ProofOnly<List<Step>>,
+  on_passing: fn(Trace, RevisionReply),
 ) -> RevisionReply? {
   spec asked = (old trace).asked
   spec name = (old trace).disputed()
@@ -144,8 +147,7 @@ fn find_cause(
       and went_wrong_at(state, cause.version, earlier, asked, name)
   }
 
-  var latest_missed: RevisionReply? = none
-  for before in reverse 0..state.version() {
+  for before in reverse answered_at..state.version() {
     invariant trace.is_same_search(old trace)
     invariant if went_wrong {
       before > answered_at
@@ -158,25 +160,16 @@ fn find_cause(
     version = before + 1
     prove if went_wrong { state.has_true_revision(version) }
     revision = try state.revisions.get(version)
-    is_before_draft = version <= answered_at and revision.at < opened_at
-    if is_before_draft and latest_missed is not none { break }
-    changes = if version > answered_at {
-      trace.undo(revision.changes)
-    } else {
-      trace.undo(revision.changes.filter(change => trace.is_to_own_machine(change)))
-    }
-
+    changes = trace.undo(revision.changes)
     proof if went_wrong and changes.is_empty() {
       causes.focus_settles_it(trace, state.snapshot(before), state.snapshot(version))
     }
 
     if changes.is_empty() { continue }
-    cause = replies.revision(version, Revision { ..revision, changes })
-    if trace.is_old_answer_right() { return cause }
-    if latest_missed is none and changes.any(change => trace.is_to_own_machine(change)) {
-      latest_missed = cause
-    }
+    suspect = replies.revision(version, Revision { ..revision, changes })
+    if trace.is_old_answer_right() { return suspect }
+    on_passing(trace, suspect)
   }
 
-  latest_missed
+  none
 }

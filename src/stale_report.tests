@@ -20,8 +20,7 @@ fn draft_asking(state: State, question_json: Str, times: Size) -> Loaded {
 fn blamed_within(limit: Duration, state: State, loaded: Loaded) -> List<Int> {
   refusal = tasks.isolated(limits: tasks.Limits { cpu: :total(limit) }, () => {
     some(:stale(positions)) = merge.refusal(state.plan(), loaded.steps()) else panic("it's stale")
-    copy reply(state, loaded.entries, loaded.draft.opened_at, positions).bytes()
-      else panic("a refusal has a body")
+    copy reply(state, loaded.attempt(), positions).bytes() else panic("a refusal has a body")
   })
 
   report = json.parse(refusal)

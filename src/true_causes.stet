@@ -16,7 +16,7 @@ spec fn went_wrong_at(state: State, cause: Int, earlier: [Step], asked: Asked, n
 }
 
 // Whether it says who really made that version, and when, and lists only changes that they made.
-spec fn is_from_history(state: State, cause: RevisionReply) -> Bool {
+pub spec fn is_from_history(state: State, cause: RevisionReply) -> Bool {
   state.revisions.row(cause.version) is some(made)
     and cause.by == made.by
     and cause.at == made.at

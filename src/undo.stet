@@ -12,7 +12,7 @@ import ./merge { Refusal, Step }
 import ./plan { Machine, Model }
 import ./replies
 import ./safety
-import ./stale_report
+import ./stale_report { Attempt }
 import ./state { Entry, State, steps_in }
 
 fn putting_back(machine: Machine?) -> Action {
@@ -38,7 +38,7 @@ fn steps_undoing(changes: [Change]) -> List<Step>? {
 }
 
 // The `entries` are the undo's steps, numbered from 1.
-pub data Refused { refusal: Refusal, entries: List<(Int, Entry)>, merged_at: Moment }
+pub data Refused { refusal: Refusal, entries: List<(Int, Entry)> }
 
 spec fn may_undo(state: State, version: Int) -> Bool {
   restored = history.without_changes(state.model(), state.changes_in(version))
@@ -80,14 +80,14 @@ pub fn submit(edit state: State, version: Int, by: Str, at: Moment) -> Refused? 
   entries = List.filled_by(steps.size, i => (i + 1, Entry { version, step: steps[i] }))
   prove identical(steps_in(entries), steps)
   prove every i in 0..steps.size { identical(steps_in(entries[..i]), steps[..i]) }
-  Refused { refusal, entries, merged_at: merged.at }
+  Refused { refusal, entries }
 }
 
 // A refusal is a 409, so the store saves nothing.
 pub fn reply(edit state: State, version: Int, by: Str, at: Moment) -> Response {
   refused = submit(edit state, version, by, at) else return replies.version(state.version())
   match refused.refusal {
-    :stale(positions) => stale_report.reply(state, refused.entries, refused.merged_at, positions)
+    :stale(positions) => stale_report.reply(state, Attempt { entries: refused.entries }, positions)
     :unsafe_plan(violation) => replies.unsafe_plan(violation)
   }
 }
