@@ -1,10 +1,11 @@
 // The machines on one host that are separated from one machine, and so keep it off that host.
 //
 // A search for a cause asks whether there are any at each version that it goes back through. The
-// machine's rules can list 25,000 names, so this keeps the answer up to date as changes are undone.
+// machine's rules can list 25,000 names, so this keeps the answer up to date as changes are
+// rewound.
 part proofs/blockers
 
-import ./history { Change, is_undone }
+import ./history { Change, is_rewound }
 import ./plan { Model, Plan, Rule }
 import ./questions { is_blocked, is_on }
 
@@ -45,12 +46,12 @@ pub fn Blockers.is_empty(self) -> Bool {
   @found.is_empty()
 }
 
-pub fn Blockers.undo(edit self, change: Change) {
+pub fn Blockers.rewind(edit self, change: Change) {
   claim @is_about(old @machine, old @host)
   claim every view: Model, older: Model {
-    if (old self).is_part_of(view) and is_undone(view, change, older) { @is_part_of(older) }
+    if (old self).is_part_of(view) and is_rewound(view, change, older) { @is_part_of(older) }
   } by {
-    if is_undone(view, change, older) { undoing_changes_mentions(view, change, older, @machine) }
+    if is_rewound(view, change, older) { rewinding_changes_mentions(view, change, older, @machine) }
   }
 
   match change {

@@ -1,19 +1,19 @@
 // Finds which revision made an answer stale.
 //
-// It picks one thing that the old and new answers disagree about, and undoes revisions, newest
+// It picks one thing that the old and new answers disagree about, and rewinds revisions, newest
 // first, until the old answer is right about that again. So it doesn't blame a change that was
 // later reversed, or one that came after the damage was done.
 part proofs/causes
 
 import ./blockers { Blockers }
 import ./edits { Action, Edited }
-import ./history { Change, Diff, is_undone }
+import ./history { Change, Diff, is_rewound }
 import ./merge { Asked, Step }
 import ./plan { Host, Load, Machine, Model, Plan, Rule, load_on }
 import ./questions { Answer, Placing, Question, Usage, is_right_about, is_true }
 
 // The part of a plan that settles the disagreement, as the draft sees it. A trace may go back
-// through the whole history, so neither undoing a change nor judging the answer reads the rest of
+// through the whole history, so neither rewinding a change nor judging the answer reads the rest of
 // the plan.
 type Focus = host(HostFocus) | machine(MachineFocus) | pair(PairFocus) | fit(FitFocus)
 data HostFocus { name: Text, capacity: Host?, load: Load }
@@ -103,8 +103,8 @@ fn pair_focus(view: Plan, machine: Str, other: Str) -> Focus {
   :pair(PairFocus { machine, other, rules })
 }
 
-// Undoes the next older revision, and returns those of its changes that mattered.
-pub fn Trace.undo(edit self, changes: [Change]) -> List<Change> {
+// Rewinds the next older revision, and returns those of its changes that mattered.
+pub fn Trace.rewind(edit self, changes: [Change]) -> List<Change> {
   claim @is_same_search(old self)
   claim every change in result { changes.has(change) }
   claim if result.is_empty() { identical(self, old self) }
@@ -118,23 +118,23 @@ pub fn Trace.undo(edit self, changes: [Change]) -> List<Change> {
   for at, change in reverse changes {
     invariant every plan: Model {
       if (old self).is_at(plan) and history.lead_to(plan, changes) {
-        @is_at(undone_from(plan, changes, at))
-          and history.lead_to(undone_from(plan, changes, at), changes[..at])
+        @is_at(rewound_from(plan, changes, at))
+          and history.lead_to(rewound_from(plan, changes, at), changes[..at])
           and identical(
-            history.without_changes(undone_from(plan, changes, at), changes[..at]),
+            history.without_changes(rewound_from(plan, changes, at), changes[..at]),
             history.without_changes(plan, changes),
           )
       }
     }
 
-    if @undo_one(change) { relevant.push(change) }
+    if @rewind_one(change) { relevant.push(change) }
   }
 
   relevant.reversed()
 }
 
 // Returns whether the change mattered.
-fn Trace.undo_one(edit self, change: Change) -> Bool {
+fn Trace.rewind_one(edit self, change: Change) -> Bool {
   claim @is_same_search(old self)
   claim result or identical(self, old self)
   claim every plan: Model {
@@ -143,7 +143,7 @@ fn Trace.undo_one(edit self, change: Change) -> Bool {
     }
   } by {
     if (old self).is_at(plan) and history.ends_at(plan, change) {
-      undoing_shows_in_view(old self, plan, change)
+      rewinding_shows_in_view(old self, plan, change)
       if not result {
         other_changes_keep_focus(
           @focus,
@@ -157,7 +157,7 @@ fn Trace.undo_one(edit self, change: Change) -> Bool {
 
   if not @is_relevant(change) { return false }
   seen = @through_own_edits(change) else change
-  @focus.undo(seen)
+  @focus.rewind(seen)
   true
 }
 
@@ -199,24 +199,24 @@ fn HostFocus.is_touched_by(self, change: Change) -> Bool {
   }
 }
 
-fn Focus.undo(edit self, change: Change) {
+fn Focus.rewind(edit self, change: Change) {
   proved require @is_touched_by(change)
   claim @disputed() == (old self).disputed()
   claim every question: Question { @settles(question) == (old self).settles(question) }
   claim every view: Model, older: Model {
-    if (old self).is_part_of(view) and is_undone(view, change, older) { @is_part_of(older) }
+    if (old self).is_part_of(view) and is_rewound(view, change, older) { @is_part_of(older) }
   } by {
-    if self is :host(it) and is_undone(view, change, older) {
-      undoing_changes_load(view, change, older, it.name)
+    if self is :host(it) and is_rewound(view, change, older) {
+      rewinding_changes_load(view, change, older, it.name)
     }
 
-    if self is :fit(it) and is_undone(view, change, older) {
-      undoing_changes_load(view, change, older, it.host.name)
+    if self is :fit(it) and is_rewound(view, change, older) {
+      rewinding_changes_load(view, change, older, it.host.name)
     }
   }
 
   match edit self {
-    :host(it) => it.undo(change)
+    :host(it) => it.rewind(change)
     :machine(it) => if change is :machine(diff) { it.machine = diff.before }
     :pair(it) => if change is :rule(diff) {
       if has_both(diff.before, it.machine, it.other) {
@@ -226,14 +226,14 @@ fn Focus.undo(edit self, change: Change) {
       }
     }
     :fit(it) => {
-      if it.host.is_touched_by(change) { it.host.undo(change) }
+      if it.host.is_touched_by(change) { it.host.rewind(change) }
       if change is :machine(diff) and diff.name == it.guest.name { it.guest.machine = diff.before }
-      it.blockers.undo(change)
+      it.blockers.rewind(change)
     }
   }
 }
 
-fn HostFocus.undo(edit self, change: Change) {
+fn HostFocus.rewind(edit self, change: Change) {
   if change is :host(diff) {
     @capacity = diff.before
   } else if change is :machine(diff) {

@@ -27,7 +27,7 @@ fn blamed(question_json: Str, changes: [Change], earlier: [Step] = []) -> Int? {
   for change in changes { history.apply(edit plan, change) }
   var trace = try start(plan, earlier, asked)
   for at in reverse 0..changes.size {
-    if not trace.undo([changes[at]]).is_empty() and trace.is_old_answer_right() { return at }
+    if not trace.rewind([changes[at]]).is_empty() and trace.is_old_answer_right() { return at }
   }
 
   none

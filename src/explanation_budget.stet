@@ -11,8 +11,8 @@ const max_explained = 20
 // All of a refusal's explanations share this budget.
 const max_changes_read = 5_000_000
 
-// A trace of `hosts_for` may have to count each name in a rule that it undoes, which takes about as
-// long as this many other changes.
+// A trace of `hosts_for` may have to count each name in a rule that it rewinds, which takes about
+// as long as this many other changes.
 const hosts_for_rule_cost = 50
 
 // Returns how many steps to explain, from the first of those at the `stale` positions.

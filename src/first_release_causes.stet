@@ -17,7 +17,7 @@ pub fn note_missed(edit latest_missed: RevisionReply?, trace: Trace, passed: Rev
 }
 
 // Goes on from where the ordinary search gave up, through just the changes that the answer could
-// have missed, as far as when the draft was opened. If undoing them never makes it right, the
+// have missed, as far as when the draft was opened. If rewinding them never makes it right, the
 // latest is the cause.
 pub fn find_cause(
   state: State,
@@ -36,7 +36,7 @@ pub fn find_cause(
 
     revision = try state.revisions.get(version)
     if revision.at < opened_at and latest_missed is not none { break }
-    changes = trace.undo(revision.changes.filter(change => trace.is_to_own_machine(change)))
+    changes = trace.rewind(revision.changes.filter(change => trace.is_to_own_machine(change)))
     if changes.is_empty() { continue }
 
     suspect = replies.revision(version, Revision { ..revision, changes })

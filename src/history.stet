@@ -1,5 +1,6 @@
-// Changes to the plan. Each records what it replaced, so that undoing the recent ones gives any
-// earlier version, and a draft's snapshot needn't be stored.
+// Changes to the plan. Each records what it replaced, so that rewinding the recent ones gives any
+// earlier version, and a draft's snapshot needn't be stored. Rewinding only reads the history. An
+// operator's undo, which is in undo.stet, adds to it.
 part proofs/history
 
 import json { Json }
@@ -72,7 +73,7 @@ pub spec fn ends_at(plan: Model, change: Change) -> Bool {
 }
 
 // Whether `older` is the view as it was before that change.
-pub spec fn is_undone(view: Model, change: Change, older: Model) -> Bool {
+pub spec fn is_rewound(view: Model, change: Change, older: Model) -> Bool {
   ends_at(view, change) and older == without_change(view, change)
 }
 
@@ -118,7 +119,7 @@ pub fn apply(edit plan: Plan, change: Change) {
   }
 }
 
-pub fn undo(edit plan: Plan, change: Change) {
+pub fn rewind(edit plan: Plan, change: Change) {
   claim identical(plan.model(), without_change((old plan).model(), change))
 
   match change {
@@ -128,7 +129,7 @@ pub fn undo(edit plan: Plan, change: Change) {
   }
 }
 
-pub fn undo_all(edit plan: Plan, changes: [Change]) {
+pub fn rewind_all(edit plan: Plan, changes: [Change]) {
   claim identical(plan.model(), without_changes((old plan).model(), changes))
 
   for at, change in reverse changes {
@@ -137,6 +138,6 @@ pub fn undo_all(edit plan: Plan, changes: [Change]) {
       without_changes((old plan).model(), changes),
     )
 
-    undo(edit plan, change)
+    rewind(edit plan, change)
   }
 }

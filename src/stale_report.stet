@@ -160,7 +160,7 @@ fn find_cause(
     version = before + 1
     prove if went_wrong { state.has_true_revision(version) }
     revision = try state.revisions.get(version)
-    changes = trace.undo(revision.changes)
+    changes = trace.rewind(revision.changes)
     proof if went_wrong and changes.is_empty() {
       causes.focus_settles_it(trace, state.snapshot(before), state.snapshot(version))
     }

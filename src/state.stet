@@ -148,8 +148,8 @@ pub fn State.rewind(self, edit plan: Plan, from: Int, to: Int) {
     invariant plan.model() == @snapshot(earlier)
 
     revision = @revisions.get(earlier + 1) else panic("every version has its revision")
-    proof history.order_changes_no_undoing(plan.model(), @snapshot(earlier + 1), revision.changes)
-    history.undo_all(edit plan, revision.changes)
+    proof history.order_changes_no_rewinding(plan.model(), @snapshot(earlier + 1), revision.changes)
+    history.rewind_all(edit plan, revision.changes)
   }
 }
 

@@ -64,8 +64,8 @@ proof fn same_rules_same_mentions(
   }
 }
 
-pub proof fn undoing_changes_mentions(view: Model, change: Change, older: Model, machine: Text) {
-  require is_undone(view, change, older)
+pub proof fn rewinding_changes_mentions(view: Model, change: Change, older: Model, machine: Text) {
+  require is_rewound(view, change, older)
   claim every name: Text {
     mentions(older.rules, machine, name) - mentions(view.rules, machine, name)
       == if change is :rule(diff) {

@@ -84,10 +84,10 @@ pub proof fn order_changes_no_focus(trace: Trace, a: Model, b: Model) {
   blockers.order_changes_no_mentions(a.rules, b.rules)
 }
 
-// Undoing a change to the plan undoes what the draft saw of it.
-proof fn undoing_shows_in_view(trace: Trace, whole: Model, change: Change) {
+// Rewinding a change to the plan rewinds what the draft saw of it.
+proof fn rewinding_shows_in_view(trace: Trace, whole: Model, change: Change) {
   require history.ends_at(whole, change)
-  claim is_undone(
+  claim is_rewound(
     merge.after_steps(whole, trace.earlier),
     trace.through_own_edits(change) else change,
     merge.after_steps(history.without_change(whole, change), trace.earlier),
@@ -97,8 +97,8 @@ proof fn undoing_shows_in_view(trace: Trace, whole: Model, change: Change) {
   merge.edits_machines_apart(history.without_change(whole, change), trace.earlier)
 }
 
-proof fn undoing_changes_load(view: Model, change: Change, older: Model, host: Text) {
-  require is_undone(view, change, older)
+proof fn rewinding_changes_load(view: Model, change: Change, older: Model, host: Text) {
+  require is_rewound(view, change, older)
   claim if change is :machine(diff) {
     older.memory_on(host) + share_of(host, diff.after).memory_mb
         == view.memory_on(host) + share_of(host, diff.before).memory_mb
@@ -117,22 +117,22 @@ proof fn undoing_changes_load(view: Model, change: Change, older: Model, host: T
 
 // So a trace may skip a change that doesn't touch its focus, or that changed nothing.
 proof fn other_changes_keep_focus(focus: Focus, view: Model, change: Change, older: Model) {
-  require is_undone(view, change, older), focus.is_part_of(view)
+  require is_rewound(view, change, older), focus.is_part_of(view)
   require not focus.is_touched_by(change)
     or (change is :machine(diff) and diff.before == diff.after)
   claim focus.is_part_of(older)
 
-  if focus is :host(it) { undoing_changes_load(view, change, older, it.name) }
+  if focus is :host(it) { rewinding_changes_load(view, change, older, it.name) }
   if focus is :fit(it) {
-    undoing_changes_load(view, change, older, it.host.name)
-    blockers.undoing_changes_mentions(view, change, older, it.guest.name)
+    rewinding_changes_load(view, change, older, it.host.name)
+    blockers.rewinding_changes_mentions(view, change, older, it.guest.name)
   }
 }
 
-// The plan with the changes from that position on undone.
-spec fn undone_from(whole: Model, changes: [Change], at: Int) -> Model {
+// The plan with the changes from that position on rewound.
+spec fn rewound_from(whole: Model, changes: [Change], at: Int) -> Model {
   decreases changes.size - at
 
   change = changes.get(at) else return whole
-  history.without_change(undone_from(whole, changes, at + 1), change)
+  history.without_change(rewound_from(whole, changes, at + 1), change)
 }

@@ -1,4 +1,4 @@
-// Lemmas about making and undoing changes. Plans are `==` if they only differ in their order.
+// Lemmas about making and rewinding changes. Plans are `==` if they only differ in their order.
 part of history
 
 pub proof fn order_changes_no_result(a: Model, b: Model, changes: [Change]) {
@@ -9,13 +9,13 @@ pub proof fn order_changes_no_result(a: Model, b: Model, changes: [Change]) {
   if not changes.is_empty() { order_changes_no_result(a, b, changes[..changes.size - 1]) }
 }
 
-pub proof fn order_changes_no_undoing(a: Model, b: Model, changes: [Change]) {
+pub proof fn order_changes_no_rewinding(a: Model, b: Model, changes: [Change]) {
   require a == b
   claim without_changes(a, changes) == without_changes(b, changes)
   claim lead_to(a, changes) == lead_to(b, changes)
 
   if changes.last() is some(last) {
-    order_changes_no_undoing(
+    order_changes_no_rewinding(
       without_change(a, last),
       without_change(b, last),
       changes[..changes.size - 1],
@@ -23,12 +23,12 @@ pub proof fn order_changes_no_undoing(a: Model, b: Model, changes: [Change]) {
   }
 }
 
-pub proof fn undoing_restores(before: Model, after: Model, changes: [Change]) {
+pub proof fn rewinding_restores(before: Model, after: Model, changes: [Change]) {
   require follow_from(before, changes), after == with_changes(before, changes)
   claim without_changes(after, changes) == before and lead_to(after, changes)
 
   if changes.last() is some(last) {
-    undoing_restores(before, without_change(after, last), changes[..changes.size - 1])
+    rewinding_restores(before, without_change(after, last), changes[..changes.size - 1])
   }
 }
 
@@ -54,11 +54,11 @@ pub proof fn revision_keeps_snapshot(
   claim snapshot(after, revisions, version) == snapshot(before, old_revisions, version)
 
   if version == old_revisions.size() {
-    undoing_restores(before, after, changes)
+    rewinding_restores(before, after, changes)
   } else {
     revision_keeps_snapshot(before, old_revisions, after, revisions, changes, version + 1)
     if Int.of(version + 1) is some(next) and revisions.get(next) is some(revision) {
-      order_changes_no_undoing(
+      order_changes_no_rewinding(
         snapshot(after, revisions, next),
         snapshot(before, old_revisions, next),
         revision.changes,
@@ -67,8 +67,8 @@ pub proof fn revision_keeps_snapshot(
   }
 }
 
-// Undoing changes gives each machine that they edit the same value in any plan, and keeps the rest.
-pub proof fn undoing_sets_edited_machines(a: Model, b: Model, changes: [Change]) {
+// Rewinding changes gives each machine that they edit one value in any plan, and keeps the rest.
+pub proof fn rewinding_sets_edited_machines(a: Model, b: Model, changes: [Change]) {
   claim every name: Text {
     if edit_machine(changes, name) {
       without_changes(a, changes).machines.get(name)
@@ -80,7 +80,7 @@ pub proof fn undoing_sets_edited_machines(a: Model, b: Model, changes: [Change])
   }
 
   if changes.last() is some(last) {
-    undoing_sets_edited_machines(
+    rewinding_sets_edited_machines(
       without_change(a, last),
       without_change(b, last),
       changes[..changes.size - 1],

@@ -28,10 +28,10 @@ proof fn revision_keeps_history(before: State, after: State, changes: [Change]) 
   }
 
   if before.has_true_history() {
-    history.undoing_restores(before.model(), after.model(), changes)
+    history.rewinding_restores(before.model(), after.model(), changes)
     prove every version in 1..=before.version() { after.has_true_revision(version) } by {
       if Int.of(version) is some(number) and before.revisions.row(number) is some(earlier) {
-        history.order_changes_no_undoing(
+        history.order_changes_no_rewinding(
           after.snapshot(version),
           before.snapshot(version),
           earlier.changes,

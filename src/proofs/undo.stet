@@ -14,7 +14,7 @@ spec fn reverse_all(steps: [Step], changes: [Change]) -> Bool {
     and every at in 0..steps.size { reverses(steps[at], changes[changes.size - 1 - at]) }
 }
 
-// After that many steps, the plan is where the rest of the changes are undone from.
+// After that many steps, the plan is where the rest of the changes are rewound from.
 proof fn steps_go_back(plan: Model, steps: [Step], changes: [Change], count: Int) {
   spec view = merge.after_steps(plan, steps[..count])
   spec rest = changes[..changes.size - count]
@@ -47,7 +47,7 @@ proof fn steps_undo_version(state: State, version: Int, steps: [Step]) {
 
   steps_go_back(state.model(), steps, changes, steps.size)
   steps_go_back(state.snapshot(version), steps, changes, steps.size)
-  history.undoing_sets_edited_machines(state.model(), state.snapshot(version), changes)
+  history.rewinding_sets_edited_machines(state.model(), state.snapshot(version), changes)
   if state.has_true_history() {
     history.changes_fix_edited_machines(state.model(), state.snapshot(version), changes)
   }
