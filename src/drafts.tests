@@ -327,7 +327,7 @@ fn World.drain(edit self, edit draft: ModelDraft, wanted: Drain) {
       expect stranded.is_empty() and made.size == steps.size
       if move_count > 1 { @outcomes.add("drained several") }
       for i, (number, entry) in made {
-        expect entry.step.relied_on()
+        expect entry.step.question_and_answer()
           == Asked { question: steps[i].question, answer: steps[i].answer }
         draft.steps.push(ModelStep { ..steps[i], number })
       }
@@ -388,7 +388,7 @@ fn World.withdraw(edit self, edit draft: ModelDraft, at: Int) {
   for i, step in draft.steps {
     (number, entry) = entries[i]
     expect number == step.number and entry.version == step.version
-    expect entry.step.relied_on().answer == step.answer
+    expect entry.step.question_and_answer().answer == step.answer
     expect @answer_at(step.version, draft.steps, i) == step.answer
   }
 }

@@ -83,14 +83,14 @@ pub spec fn lead_to(plan: Model, changes: [Change]) -> Bool {
   ends_at(plan, last) and lead_to(without_change(plan, last), changes[..changes.size - 1])
 }
 
-pub spec fn edit_machine(changes: [Change], name: Text) -> Bool {
+pub spec fn is_machine_edited(changes: [Change], name: Text) -> Bool {
   any change in changes { change is :machine(diff) and diff.name == name }
 }
 
 // Whether each machine that the changes edit is the same in both plans, or absent from both.
 pub spec fn agree_on_machines(a: Model, b: Model, changes: [Change]) -> Bool {
   every name: Text {
-    if edit_machine(changes, name) { a.machines.get(name) == b.machines.get(name) }
+    if is_machine_edited(changes, name) { a.machines.get(name) == b.machines.get(name) }
   }
 }
 

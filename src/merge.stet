@@ -14,8 +14,9 @@ import ./safety { Violation, is_safe }
 pub type Step = asked(Asked) | edited(Edited)
 pub data Asked { question: Question, answer: Answer }
 
-// An edit relies on an answer too: what its machine was, or that there was none.
-pub fn Step.relied_on(self) -> Asked {
+// Returns what has to hold for the step to merge. An edit relies on an answer too: what its machine
+// was, or that there was none.
+pub fn Step.question_and_answer(self) -> Asked {
   match self {
     :asked(asked) => asked
     :edited(edited) => Asked {
@@ -135,7 +136,7 @@ pub fn refusal(plan: Plan, steps: [Step]) -> Refusal? {
       stale.has(i) == (0 <= i < at and not step_holds(plan.model(), steps, i))
     }
 
-    Asked { question, answer } = step.relied_on()
+    Asked { question, answer } = step.question_and_answer()
     if not questions.holds(view, question, answer) { stale.push(at) }
     take_step(edit view, step)
   }

@@ -1,5 +1,5 @@
 // The routes for the merged plan. Operators read it and undo merges, and administrators set its
-// limits.
+// hosts and rules.
 import error
 import json { Json }
 import server/http { Later, Request, Response, Staff }

@@ -86,15 +86,15 @@ fn explain(state: State, plan: Plan, attempt: Attempt, at: Int, earlier: [Step])
   }
 
   (number, entry) = attempt.entries[at]
-  relied_on = entry.step.relied_on()
+  asked = entry.step.question_and_answer()
   proof merge.order_changes_no_view(plan.model(), state.model(), earlier)
-  var trace = try causes.start(plan, earlier, relied_on)
+  var trace = try causes.start(plan, earlier, asked)
   proof causes.order_changes_no_focus(trace, plan.model(), state.model())
   proof causes.focus_settles_it(trace, plan.model(), state.model())
   proof questions.order_changes_no_answer(
     merge.after_steps(plan.model(), earlier),
     now,
-    relied_on.question,
+    asked.question,
     trace.answer_now,
   )
 
@@ -115,8 +115,8 @@ fn explain(state: State, plan: Plan, attempt: Attempt, at: Int, earlier: [Step])
 
   Explanation {
     step: number,
-    question: relied_on.question,
-    was: relied_on.answer,
+    question: asked.question,
+    was: asked.answer,
     now: trace.answer_now,
     cause,
   }

@@ -110,7 +110,7 @@ pub spec fn State.is_as_left_by(self, version: Int) -> Bool {
 pub spec fn State.is_restored_in(self, plan: Model, version: Int) -> Bool {
   plan.hosts == @model().hosts and plan.rules == @model().rules and every name: Text {
     plan.machines.get(name)
-      == if history.edit_machine(@changes_in(version), name) {
+      == if history.is_machine_edited(@changes_in(version), name) {
         @snapshot(version - 1).machines.get(name)
       } else {
         @model().machines.get(name)
@@ -287,8 +287,8 @@ pub State is saved_state.Stored {
       "a draft keeps each edit until it's withdrawn",
       steps.all_changes(before.steps, (key, was, now) => {
         not drafts.has((key.0, key.1))
-          or edit_in(was, tx) is none
-          or edit_in(was, tx) == edit_in(now, tx)
+          or machine_and_action(was, tx) is none
+          or machine_and_action(was, tx) == machine_and_action(now, tx)
           or (now is none and steps.all_changes(before.steps, (other, _, _) => other == key))
       }),
     )
@@ -297,15 +297,19 @@ pub State is saved_state.Stored {
     // An earlier release saved such steps. They still merge, since that only removes their rows.
     tx.guard_rule(
       "no add is saved as the replacement of a machine",
-      steps.all_changes(before.steps, (_, _, now) => edited_in(now, tx)?.is_replacement() != true),
+      steps.all_changes(
+        before.steps,
+        (_, _, now) => stored_edit(now, tx)?.is_replacement() != true,
+      ),
     )
 
-    keeps_limits = is_unchanged(hosts, before.hosts) and is_unchanged(rules, before.rules)
-    kept_limits = tx.keeps_rule(
+    has_same_hosts_and_rules =
+      is_unchanged(hosts, before.hosts) and is_unchanged(rules, before.rules)
+    kept_admin_only = tx.keeps_rule(
       "only an administrator changes a host or a rule",
-      keeps_limits or tx.role >= Role.administrator.rank,
+      has_same_hosts_and_rules or tx.role >= Role.administrator.rank,
     )
-    proved require kept_limits
+    proved require kept_admin_only
 
     // Only a new role can take an administrator away, since no route removes or disables a member.
     tx.guard_rule(
@@ -318,7 +322,7 @@ pub State is saved_state.Stored {
     proved require kept_history
 
     // These three read the whole plan, so they're skipped when it and its history are untouched.
-    if not (keeps_limits
+    if not (has_same_hosts_and_rules
         and is_unchanged(machines, before.machines)
         and is_unchanged(revisions, before.revisions)) {
       (old_plan, new_plan) = (before.plan(), after.plan())
@@ -356,12 +360,12 @@ pub State is saved_state.Stored {
 }
 
 // Returns the machine that a step edits, and what it does to it.
-fn edit_in(row: Private<Entry>?, tx: Tx) -> (Text, Action)? {
-  edited = try edited_in(row, tx)
+fn machine_and_action(row: Private<Entry>?, tx: Tx) -> (Text, Action)? {
+  edited = try stored_edit(row, tx)
   (edited.name, edited.action)
 }
 
-fn edited_in(row: Private<Entry>?, tx: Tx) -> Edited? {
+fn stored_edit(row: Private<Entry>?, tx: Tx) -> Edited? {
   entry = try access.writer_for(tx).open(try row)
   :edited(edited) = entry.step else return none
   edited

@@ -28,8 +28,8 @@ pub spec fn is_from_history(state: State, cause: RevisionReply) -> Bool {
 
 // Whether it has that step's question, its old answer, and the true answer now.
 spec fn describes(state: State, earlier: [Step], step: Step, it: Explanation) -> Bool {
-  it.question == step.relied_on().question
-    and it.was == step.relied_on().answer
+  it.question == step.question_and_answer().question
+    and it.was == step.question_and_answer().answer
     and is_true(merge.after_steps(state.model(), earlier), it.question, it.now)
     and is_from_history(state, it.cause)
 }
@@ -37,7 +37,7 @@ spec fn describes(state: State, earlier: [Step], step: Step, it: Explanation) ->
 // Whether the cause came after the answer, and is where it went wrong about something.
 spec fn is_cause(state: State, earlier: [Step], entry: Entry, cause: Int) -> Bool {
   cause > entry.version and any name: Text {
-    went_wrong_at(state, cause, earlier, entry.step.relied_on(), name)
+    went_wrong_at(state, cause, earlier, entry.step.question_and_answer(), name)
   }
 }
 

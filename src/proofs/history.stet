@@ -70,7 +70,7 @@ pub proof fn revision_keeps_snapshot(
 // Rewinding changes gives each machine that they edit one value in any plan, and keeps the rest.
 pub proof fn rewinding_sets_edited_machines(a: Model, b: Model, changes: [Change]) {
   claim every name: Text {
-    if edit_machine(changes, name) {
+    if is_machine_edited(changes, name) {
       without_changes(a, changes).machines.get(name)
         == without_changes(b, changes).machines.get(name)
     } else {
