@@ -2,14 +2,14 @@ import json
 import ./edits { Update }
 import ./plan { Machine, Name }
 import ./questions { Question }
-import ./samples { host_in, machine_on, sample_plan }
+import ./samples { host_in, machine_on, new_machine, new_rule, sample_plan }
 
 fn changed(name: Name, before: Machine?, after: Machine?) -> Change {
   :machine(Diff { name, before, after })
 }
 
 fn added(name: Name, host: Str, memory_mb: u8) -> Change {
-  changed(name, none, machine_on(host, memory_mb))
+  new_machine(name, machine_on(host, memory_mb))
 }
 
 fn removed(name: Name, host: Str, memory_mb: u8) -> Change {
@@ -60,10 +60,7 @@ test "an administrator's change can be the cause" {
   expect blamed(room_for_3, [reracked, added("x", "h3", 1)]) == 0
 
   rule = Rule { machines: ["db1", "web"] }
-  rules: List<Change> = [
-    :rule(Diff { name: "r1", before: none, after: rule }),
-    :rule(Diff { name: "r2", before: none, after: rule }),
-  ]
+  rules = [new_rule("r1", rule), new_rule("r2", rule)]
   expect blamed(`{"ask":"separated_from","machine":"web"}`, rules) == 0
 }
 
@@ -87,13 +84,11 @@ test "the draft's own move hides someone else's move, but not their resize or re
 
 test "a host is blocked from when it first had a separated machine, under any rule" {
   rule = Rule { machines: ["db2", "web", "x"] }
-  (first, second) =
-    (Diff { name: "r1", before: none, after: rule }, Diff { name: "r2", before: none, after: rule })
   changes: List<Change> = [
     added("x", "h2", 1),
-    :rule(first),
-    :rule(second),
-    :rule(Diff { ..first, before: rule, after: none }),
+    new_rule("r1", rule),
+    new_rule("r2", rule),
+    :rule(Diff { name: "r1", before: rule, after: none }),
     removed("db2", "h2", 4),
   ]
   hosts_for_web = `{"ask":"hosts_for","machine":"web"}`

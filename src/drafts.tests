@@ -10,7 +10,7 @@ import ./history { Change, Diff, Revision }
 import ./plan { Host, Load, Machine, Name, Rule }
 import ./questions { Answer, OfHost, OfMachine, Placing, Room, Usage }
 import ./replies { RevisionReply }
-import ./samples { host_in, machine_on }
+import ./samples { commit, commit_machine, host_in, machine_on, new_host }
 import ./stale_report
 import ./undo
 
@@ -768,9 +768,7 @@ test "those runs reach each end of an undo" {
 
 fn with_empty_hosts(count: Size) -> State {
   var state = State()
-  for i in 0..count {
-    commit_change(edit state, :host(Diff { name: "h{i}", before: none, after: host_in("a", 8) }))
-  }
+  for i in 0..count { commit(edit state, [new_host("h{i}", host_in("a", 8))]) }
 
   state
 }
@@ -979,16 +977,6 @@ test "an old draft is told a cause for each stale step, until it's all rechecked
   expect causes_of(world.state, load(world.state, viewer, id)).map(it => it.0) == refused_adds
 }
 
-fn commit_change(edit state: State, take change: Change) {
-  at = Moment.epoch() + 1s * (state.version() + 1)
-  state.commit(Revision { by: "bo", at, draft: none, changes: [change] })
-}
-
-fn commit_machine(edit state: State, name: Name, host: Str, memory_mb: u8) {
-  before = state.plan().machines.get(name)
-  commit_change(edit state, :machine(Diff { name, before, after: machine_on(host, memory_mb) }))
-}
-
 // An old draft's question about h2, whose machines each have one CPU.
 fn saved_load(version: Int, memory_mb: Int, cpus: Int) -> Entry {
   usage = Usage { capacity: host_in("a", 99), load: Load { memory_mb, cpus } }
@@ -1007,9 +995,7 @@ fn saved_move(version: Int, name: Name, memory_mb: u8) -> Entry {
 
 test "an old answer that missed a change to the draft's own machine blames that change" {
   var state = State()
-  for name in host_names {
-    commit_change(edit state, :host(Diff { name, before: none, after: host_in("a", 99) }))
-  }
+  for name in host_names { commit(edit state, [new_host(name, host_in("a", 99))]) }
 
   commit_machine(edit state, "web", "h1", 1)  // This is version 4.
   commit_machine(edit state, "web", "h1", 2)

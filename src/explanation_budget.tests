@@ -1,19 +1,18 @@
 // These test the budget's arithmetic. stale_report.tests has the refusals that it keeps in time.
 import ./history { Diff }
-import ./plan { Name, Rule }
-import ./samples { commit, host_in, machine_on }
-
-fn new_host(name: Name) -> Change { :host(Diff { name, before: none, after: host_in("a", 8) }) }
-
-fn new_machine(name: Name) -> Change {
-  :machine(Diff { name, before: none, after: machine_on("h1", 1) })
-}
+import ./plan { Rule }
+import ./samples { commit, machine_on, new_host, new_machine, roomy_host }
 
 test "the further behind an answer is, the fewer are traced, but never none" {
   var state = State()
-  commit(edit state, [new_host("h1"), new_machine("a"), new_machine("b")])
+  small = machine_on("h1", 1)
+  commit(edit state, [
+    new_host("h1", roomy_host()),
+    new_machine("a", small),
+    new_machine("b", small),
+  ])
   commit(edit state, [])  // This has to be read too.
-  commit(edit state, [new_machine("c"), new_machine("d")])
+  commit(edit state, [new_machine("c", small), new_machine("d", small)])
   expect [0, 1, 2, 3].map(version => affordable_traces(state, version, 12)) == [2, 4, 6, 12]
   expect affordable_traces(state, 0, each(0, 5, 6, 11)) == 1
 }

@@ -2,13 +2,11 @@
 // stopped if it takes 5 s. This test gives it the draft that makes the most work.
 import tasks
 import ./edits { Edited }
-import ./history { Change, Diff }
+import ./history { Diff }
 import ./merge { Asked }
-import ./plan { Host, Machine, Name, Rule }
+import ./plan { Machine, Rule }
 import ./questions { OfHost }
-import ./samples { commit, machine_on }
-
-fn long_name(number: Int) -> Name { number.zero_pad(63) }
+import ./samples { commit, long_name, machine_on, new_host, new_machine, new_rule, roomy_host }
 
 fn machine_of(number: Int, memory_mb: u8) -> Machine {
   machine_on(long_name(number % 2_000), memory_mb)
@@ -17,17 +15,12 @@ fn machine_of(number: Int, memory_mb: u8) -> Machine {
 // It has the most hosts, machines and rules.
 fn full_plan() -> State {
   var state = State()
-  host = Host { rack: "a", memory_mb: 50_000, cpus: 50_000 }
   rule = Rule { machines: List.filled_by(50, i => Text(long_name(i))) }
   commit(
     edit state,
-    List.filled_by(2_000, i => Change.host(Diff { name: long_name(i), before: none, after: host }))
-      + List.filled_by(500, i => :rule(Diff { name: long_name(i), before: none, after: rule }))
-      + List.filled_by(20_000, i => :machine(Diff {
-        name: long_name(i),
-        before: none,
-        after: machine_of(i, 1),
-      })),
+    List.filled_by(2_000, i => new_host(long_name(i), roomy_host()))
+      + List.filled_by(500, i => new_rule(long_name(i), rule))
+      + List.filled_by(20_000, i => new_machine(long_name(i), machine_of(i, 1))),
   )
 
   state

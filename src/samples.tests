@@ -1,5 +1,5 @@
-// Small plans for the tests of several modules.
-import ./history { Change, Revision }
+// The plans, changes and histories that the tests of several modules build on.
+import ./history { Change, Diff, Revision }
 import ./plan { Host, Machine, Megabytes, Name, Plan, Rule }
 import ./state { State }
 
@@ -26,6 +26,36 @@ pub fn sample_plan() -> Plan {
   }
 }
 
+// It has room for the most machines that a plan may have, at up to 2 MB each.
+pub fn roomy_host() -> Host { Host { rack: "a", memory_mb: 50_000, cpus: 50_000 } }
+
+// A name of the greatest length. They're out of order, so that sorting them is real work.
+pub fn long_name(number: Int) -> Name { (number * 7_919 % 100_003).zero_pad(63) }
+
+pub fn new_host(name: Name, host: Host) -> Change {
+  :host(Diff { name, before: none, after: host })
+}
+
+pub fn new_machine(name: Name, machine: Machine) -> Change {
+  :machine(Diff { name, before: none, after: machine })
+}
+
+pub fn new_rule(name: Name, rule: Rule) -> Change {
+  :rule(Diff { name, before: none, after: rule })
+}
+
+// Version N is made N seconds after the epoch, so that a test can open a draft between any two.
+pub fn revision_of(version: Int, take changes: List<Change>) -> Revision {
+  Revision { by: "bob", at: Moment.epoch() + 1s * version, draft: none, changes }
+}
+
+// Makes the next version, and checks none of the rules.
 pub fn commit(edit state: State, take changes: List<Change>) {
-  state.commit(Revision { by: "bo", at: Moment.epoch(), draft: none, changes })
+  state.commit(revision_of(state.version() + 1, changes))
+}
+
+// Adds the machine, or replaces it, as the next version.
+pub fn commit_machine(edit state: State, name: Name, host: Str, memory_mb: u8) {
+  before = state.plan().machines.get(name)
+  commit(edit state, [:machine(Diff { name, before, after: machine_on(host, memory_mb) })])
 }

@@ -5,7 +5,7 @@ import tasks
 import ./drafts { Loaded }
 import ./history { Change, Diff }
 import ./plan { Host, Machine, Name, Rule }
-import ./samples { commit, machine_on }
+import ./samples { commit, long_name, machine_on, new_host, new_machine, new_rule, roomy_host }
 import ./state { Draft }
 
 // Returns a draft that has asked the question that many times, of the plan as it is now.
@@ -35,19 +35,13 @@ test "a draft is told its cause, though 500 rules have since separated one pair"
   for number in 0..500 {
     machines: List<Text> = ["backup", "db"]
     rule = Rule { machines: machines + List.filled_by(48, i => "vm-{number}-{i}") }
-    commit(edit state, [:rule(Diff { name: "r{number}", before: none, after: rule })])
+    commit(edit state, [new_rule("r{number}", rule)])
   }
 
   expect blamed_within(5s, state, draft) == List.filled(20, 1)
 }
 
 fn on_big(memory_mb: u8) -> Machine { machine_on("big", memory_mb) }
-
-fn new_host(name: Name) -> Change {
-  :host(Diff { name, before: none, after: Host { rack: "a", memory_mb: 50_000, cpus: 50_000 } })
-}
-
-fn new_machine(name: Name) -> Change { :machine(Diff { name, before: none, after: on_big(1) }) }
 
 // In each round, the size goes from 1 to 2, or back.
 fn resized(name: Name, round: Size) -> Change {
@@ -59,19 +53,13 @@ fn rule_with(shared: List<Text>, number: Int) -> Rule {
   Rule { machines: shared + List.filled_by(50 - shared.size, i => long_name(number * 50 + i)) }
 }
 
-fn long_name(number: Int) -> Name { (number * 7_919 % 100_003).zero_pad(63) }
-
 // It has the most machines, all on one host, and the most rules, which all name db.
 fn fill_plan(edit state: State, pair: List<Text>) {
   commit(
     edit state,
-    [new_host("big"), new_host("empty"), new_machine("db")]
-      + List.filled_by(19_999, i => new_machine(long_name(i)))
-      + List.filled_by(500, i => :rule(Diff {
-        name: "r{i}",
-        before: none,
-        after: rule_with(pair, i),
-      })),
+    [new_host("big", roomy_host()), new_host("empty", roomy_host()), new_machine("db", on_big(1))]
+      + List.filled_by(19_999, i => new_machine(long_name(i), on_big(1)))
+      + List.filled_by(500, i => new_rule("r{i}", rule_with(pair, i))),
   )
 }
 
@@ -115,7 +103,10 @@ test "a draft that's a million changes behind is told its first causes in time" 
   set_time_limit(120s)
   var state = State()
   draft = draft_asking(state, `{"ask":"machine","machine":"m0"}`, 20)
-  commit(edit state, [new_host("big")] + List.filled_by(1_000, i => new_machine("m{i}")))
+  commit(
+    edit state,
+    [new_host("big", roomy_host())] + List.filled_by(1_000, i => new_machine("m{i}", on_big(1))),
+  )
   for round in 0..1_000 {
     commit(edit state, List.filled_by(1_000, i => resized("m{i}", round)))
   }
@@ -126,18 +117,14 @@ test "a draft that's a million changes behind is told its first causes in time" 
 // Returns a draft that found no host for a machine that's in every rule. Version 2 then opens the
 // host that has all of the other machines.
 fn draft_with_no_hosts(edit state: State) -> Loaded {
-  open = Host { rack: "a", memory_mb: 50_000, cpus: 50_000 }
+  open = roomy_host()
   closed = Host { ..open, closed: true }
   commit(
     edit state,
-    [new_host("home"), :host(Diff { name: "big", before: none, after: closed })]
-      + [:machine(Diff { name: "db", before: none, after: machine_on("home", 1) })]
-      + List.filled_by(19_999, i => new_machine(long_name(50_000 + i)))
-      + List.filled_by(500, i => :rule(Diff {
-        name: "r{i}",
-        before: none,
-        after: rule_with(["db"], i),
-      })),
+    [new_host("home", roomy_host()), new_host("big", closed)]
+      + [new_machine("db", machine_on("home", 1))]
+      + List.filled_by(19_999, i => new_machine(long_name(50_000 + i), on_big(1)))
+      + List.filled_by(500, i => new_rule("r{i}", rule_with(["db"], i))),
   )
 
   draft = draft_asking(state, `{"ask":"hosts_for","machine":"db"}`, 20)
@@ -179,10 +166,14 @@ test "a change to a rule counts as 50 if `hosts_for` has to be traced" {
   (question, explained) = each((questions_about_db[3], 20), (questions_about_db[5], 9))
   var state = State()
   draft = draft_asking(state, question, 20)
-  commit(edit state, [new_host("big"), new_host("empty"), new_machine("db")])
+  commit(edit state, [
+    new_host("big", roomy_host()),
+    new_host("empty", roomy_host()),
+    new_machine("db", on_big(1)),
+  ])
   rule = Rule { machines: ["a", "b"] }
   for _ in 0..5_000 {
-    commit(edit state, [:rule(Diff { name: "r", before: none, after: rule })])
+    commit(edit state, [new_rule("r", rule)])
     commit(edit state, [:rule(Diff { name: "r", before: rule, after: none })])
   }
 
@@ -202,9 +193,9 @@ test "a draft is told its first causes in time, after many changes to other mach
   draft = draft_asking(state, `{"ask":"machine","machine":"web-00"}`, 20)
   rule = Rule { machines: List.filled_by(50, i => "db-0-{i.zero_pad(2)}") }
   commit(edit state, [
-    new_host("big"),
-    new_machine("web-00"),
-    :rule(Diff { name: "r0", before: none, after: rule }),
+    new_host("big", roomy_host()),
+    new_machine("web-00", on_big(1)),
+    new_rule("r0", rule),
   ])
 
   set_again(edit state, "r0", rule, 1_000)
@@ -219,10 +210,10 @@ test "whatever was asked, a change to a large rule counts as its names" {
   draft = draft_asking(state, each(questions_about_db), 20)
   rule = rule_with(["db"], 0)
   commit(edit state, [
-    new_host("big"),
-    new_host("empty"),
-    new_machine("db"),
-    :rule(Diff { name: "r0", before: none, after: rule }),
+    new_host("big", roomy_host()),
+    new_host("empty", roomy_host()),
+    new_machine("db", on_big(1)),
+    new_rule("r0", rule),
   ])
 
   set_again(edit state, "r0", rule, 10_000)

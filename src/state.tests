@@ -3,8 +3,7 @@
 import server/members
 import ./edits { Edited }
 import ./history { Diff }
-import ./plan { Name }
-import ./samples { host_in, machine_on }
+import ./samples { commit, machine_on, new_host, new_machine, new_rule, revision_of }
 
 // Returns the rule that stops Ann, in that role, from making the edit.
 fn broken_rule(before: State, role: Role, make_edit: fn(edit State)) -> Text? {
@@ -15,81 +14,75 @@ fn broken_rule(before: State, role: Role, make_edit: fn(edit State)) -> Text? {
   copy Str(failure.text())
 }
 
-fn revision_of(changes: List<Change>) -> Revision {
-  Revision { by: "ann", at: Moment.epoch(), draft: none, changes }
-}
-
-fn new_host(name: Name) -> Change { :host(Diff { name, before: none, after: host_in("a", 8) }) }
-
-fn new_rule(name: Name) -> Change {
-  :rule(Diff { name, before: none, after: Rule { machines: ["db1", "db2"] } })
-}
-
-fn new_machine(name: Name, memory_mb: u8) -> Change {
-  :machine(Diff { name, before: none, after: machine_on("h1", memory_mb) })
-}
+const small_host = Host { rack: "a", memory_mb: 8, cpus: 8 }
+const apart = Rule { machines: ["db1", "db2"] }
 
 fn one_host() -> State {
   var state = State {}
-  state.commit(revision_of([new_host("h1")]))
+  commit(edit state, [new_host("h1", small_host)])
   state
 }
 
 fn broken_by(role: Role, changes: List<Change>) -> Text? {
-  broken_rule(one_host(), role, state => state.commit(revision_of(changes)))
+  broken_rule(one_host(), role, state => commit(edit state, changes))
 }
 
 test "only an administrator changes a host or a rule" {
-  change = each(new_host("h2"), new_rule("dbs"))
+  change = each(new_host("h2", small_host), new_rule("dbs", apart))
   expect broken_by(:administrator, [change]) is none
   expect broken_by(:operator, [change]) == "only an administrator changes a host or a rule"
 }
 
 test "an unsafe plan isn't saved" {
-  expect broken_by(:operator, [new_machine("db1", 8)]) is none
-  expect broken_by(:administrator, [new_machine("db1", 9)]) == "the plan is safe"
-  expect broken_by(:administrator, [new_machine("db1", 1), new_machine("db2", 1), new_rule("dbs")])
-    == "the plan is safe"
+  expect broken_by(:operator, [new_machine("db1", machine_on("h1", 8))]) is none
+  expect broken_by(:administrator, [new_machine("db1", machine_on("h1", 9))]) == "the plan is safe"
+  expect broken_by(:administrator, [
+    new_machine("db1", machine_on("h1", 1)),
+    new_machine("db2", machine_on("h1", 1)),
+    new_rule("dbs", apart),
+  ]) == "the plan is safe"
 }
 
 test "no machine arrives on a closed host" {
   var closed = one_host()
-  open = host_in("a", 8)
-  closing: Change = :host(Diff { name: "h1", before: open, after: Host { ..open, closed: true } })
-  closed.commit(revision_of([new_machine("db1", 1), closing]))
-  expect broken_rule(closed, :operator, state => state.commit(revision_of([]))) is none
-  expect broken_rule(closed, :operator, state => state.commit(revision_of([new_machine("web", 1)])))
-    == "no machine arrives on a closed host"
+  after = Host { ..small_host, closed: true }
+  closing: Change = :host(Diff { name: "h1", before: small_host, after })
+  commit(edit closed, [new_machine("db1", machine_on("h1", 1)), closing])
+  expect broken_rule(closed, :operator, state => commit(edit state, [])) is none
+  expect broken_rule(closed, :operator, state => commit(edit state, [
+    new_machine("web", machine_on("h1", 1)),
+  ])) == "no machine arrives on a closed host"
 }
 
 test "the history is fixed, and has every change" {
-  expect broken_rule(one_host(), :administrator, state => state.revisions.put(1, revision_of([])))
-    == "the history is fixed"
+  expect broken_rule(
+    one_host(),
+    :administrator,
+    state => state.revisions.put(1, revision_of(1, [])),
+  ) == "the history is fixed"
   expect broken_rule(one_host(), :operator, state => state.machines.put("db1", machine_on("h1", 1)))
     == "snapshots don't change"
-  expect broken_by(:administrator, [new_host("h1")]) == "snapshots don't change"
+  expect broken_by(:administrator, [new_host("h1", small_host)]) == "snapshots don't change"
 }
 
 test "each version of the plan can be had again" {
   var state = one_host()
   first = state.plan()
   removal: Change = :machine(Diff { name: "db1", before: machine_on("h1", 1), after: none })
-  state.commit(revision_of([new_machine("db1", 1), new_rule("dbs"), removal]))
+  commit(edit state, [new_machine("db1", machine_on("h1", 1)), new_rule("dbs", apart), removal])
   expect state.version() == 2 and state.plan().rules.has("dbs")
   expect state.plan_at(2) == state.plan()
     and state.plan_at(1) == first
     and state.plan_at(0) == Plan {}
 }
 
-fn tiny_machine(name: Name) -> Change {
-  :machine(Diff { name, before: none, after: Machine { host: "h1", memory_mb: 0, cpus: 0 } })
-}
-
 test "the plan has quotas" {
   excess = each(0, 1)
-  hosts = broken_by(:administrator, List.filled_by(1_999 + excess, i => new_host("x{i}")))
-  rules = broken_by(:administrator, List.filled_by(500 + excess, i => new_rule("x{i}")))
-  machines = broken_by(:operator, List.filled_by(20_000 + excess, i => tiny_machine("x{i}")))
+  tiny = Machine { host: "h1", memory_mb: 0, cpus: 0 }
+  hosts =
+    broken_by(:administrator, List.filled_by(1_999 + excess, i => new_host("x{i}", small_host)))
+  rules = broken_by(:administrator, List.filled_by(500 + excess, i => new_rule("x{i}", apart)))
+  machines = broken_by(:operator, List.filled_by(20_000 + excess, i => new_machine("x{i}", tiny)))
   expect [hosts, rules, machines].all(broken => (broken is none) == (excess == 0))
 }
 
