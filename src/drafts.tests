@@ -10,23 +10,22 @@ import ./history { Change, Diff, Revision }
 import ./plan { Host, Load, Machine, Name, Rule }
 import ./questions { Answer, OfHost, OfMachine, Placing, Room, Usage }
 import ./replies { RevisionReply }
-import ./samples { commit, commit_machine, host_in, machine_on, new_host }
 import ./stale_report
 import ./undo
 
-const host_names: List<Name> = ["h1", "h2", "h3"]
-const machine_names: List<Name> = ["m1", "m2", "m3", "m4"]
+pub const host_names: List<Name> = ["h1", "h2", "h3"]
+pub const machine_names: List<Name> = ["m1", "m2", "m3", "m4"]
 const rack_names: List<Name> = ["a", "b"]
 
 // An edit is kept just as its operator asked for it.
-data ModelStep { number: Int, version: Int, question: Question, answer: Answer, wanted: Edit? }
+pub data ModelStep { number: Int, version: Int, question: Question, answer: Answer, wanted: Edit? }
 
 fn ModelStep.edited_machine(self) -> Name? {
   (some(_), :machine(of)) = (@wanted, @question) else return none
   of.machine
 }
 
-data ModelDraft { id: Text, version: Int, steps: List<ModelStep> = [] }
+pub data ModelDraft { id: Text, version: Int, steps: List<ModelStep> = [] }
 
 fn model_load(plan: Plan, host: Str) -> (Int, Int) {
   residents = plan.machines.values().filter(machine => machine.host == host)
@@ -65,7 +64,7 @@ fn names_where(names: [Name], is_wanted: fn(Str) -> Bool) -> Answer {
   :names(Set.of(names.filter(name => is_wanted(name)).map(name => Text(name))))
 }
 
-fn model_answer(plan: Plan, question: Question) -> Answer {
+pub fn model_answer(plan: Plan, question: Question) -> Answer {
   match question {
     :hosts_with_room(room) => names_where(host_names, name => {
       model_fits(plan, name, room) and not model_is_closed(plan, name)
@@ -165,7 +164,7 @@ fn bears_on(change: Change, name: Str, question: Question, earlier: [ModelStep])
   }
 }
 
-type World {
+pub data World {
   rng: Rng,
   state: State,
   tx: Tx,
@@ -175,9 +174,9 @@ type World {
   outcomes: Set<Text> = Set(),
 }
 
-fn World.pick(edit self, names: [Name]) -> Name { names[@rng.below(names.size)] }
-fn World.amount(edit self, limit: u8) -> u8 { u8(@rng.below(limit + 1)) }
-fn World.latest(self) -> Int { @versions.size - 1 }
+pub fn World.pick(edit self, names: [Name]) -> Name { names[@rng.below(names.size)] }
+pub fn World.amount(edit self, limit: u8) -> u8 { u8(@rng.below(limit + 1)) }
+pub fn World.latest(self) -> Int { @versions.size - 1 }
 
 // Each version has an author and a time of its own, so a cause can't borrow another's.
 fn World.next_revision(self, draft: Text?, changes: List<Change>) -> Revision {
@@ -219,7 +218,7 @@ fn World.open(edit self) {
   @drafts.push(ModelDraft { id: open(edit @state, @tx, new_id(@tx.now)).id, version: @latest() })
 }
 
-fn World.question(edit self) -> Question {
+pub fn World.question(edit self) -> Question {
   (host, machine) = (@pick(host_names), @pick(machine_names))
   match @rng.below(8) {
     0 => :hosts_with_room(Room { rack: none, cpus: @amount(3) })
@@ -394,7 +393,7 @@ fn World.withdraw(edit self, edit draft: ModelDraft, at: Int) {
 }
 
 // The only refusal that it allows is for a machine that exists, which has to change no step.
-fn is_recheck_refused(edit state: State, tx: Tx, id: Str, number: Int) -> Bool {
+pub fn is_recheck_refused(edit state: State, tx: Tx, id: Str, number: Int) -> Bool {
   rows = copy state.steps
   _ = recheck(edit state, tx, id, number) catch refusal {
     expect refusal.status == 409 and refusal.code == "machine_exists".bytes
@@ -532,7 +531,7 @@ fn World.merge(edit self, draft: ModelDraft) -> Bool {
   refusal is none
 }
 
-fn World.take_turn(edit self) {
+pub fn World.take_turn(edit self) {
   while @drafts.size < 3 { @open() }
   var draft = @drafts.remove(@rng.below(3)), is_done = false
   id = copy draft.id
@@ -555,7 +554,7 @@ fn World.take_turn(edit self) {
   expect @state.revisions.get(@latest()) == @revisions.last()
 }
 
-fn new_world(seed: u64) -> World {
+pub fn new_world(seed: u64) -> World {
   tx = saved_state.fake_tx("ann", Moment.epoch())
   var world = World { rng: random.new(seed), state: State(), tx }
   for _ in 0..6 { world.administer() }
@@ -570,7 +569,7 @@ fn play(seed: u64, turns: Int) -> Set<Text> {
 
 test "drafts agree with a plain model" (seed: u64) { _ = play(seed, 100) }
 
-test "the model's runs reach each end of a merge or a withdrawal, and each kind of stale edit" {
+test "the model's drafts reach each outcome of a merge, a withdrawal and a recheck" {
   set_time_limit(120s)
 
   expect play(1, 4_000).union(play(24, 1_000)) == Set<Text>.of([
@@ -599,8 +598,8 @@ test "the model's runs reach each end of a merge or a withdrawal, and each kind 
   ])
 }
 
-// Those drafts seldom last long. This one's answers come from many versions, and it then tries to
-// withdraw each of its steps.
+// The drafts in `play` seldom last long. This one's answers come from many versions, and it then
+// tries to withdraw each of its steps.
 fn play_withdrawals(seed: u64) -> Set<Text> {
   var world = new_world(seed)
   var draft = ModelDraft { id: open(edit world.state, world.tx, "long").id, version: 0 }
@@ -625,7 +624,7 @@ test "withdrawals from a long-lived draft agree with the model" (seed: u64) {
   _ = play_withdrawals(seed)
 }
 
-test "those runs reach a question that the draft's snapshot would judge differently" {
+test "the model's withdrawals reach a question that the draft's snapshot would misjudge" {
   expect List
     .filled_by(10, seed => play_withdrawals(u64(seed)))
     .any(outcomes => outcomes.has("the question's version decided"))
@@ -669,7 +668,7 @@ fn play_drains(seed: u64) -> Set<Text> {
 
 test "drains agree with the model" (seed: u64) { _ = play_drains(seed) }
 
-test "those runs reach drains of several machines, both accepted and refused" {
+test "the model's drains reach hosts with several machines, both accepted and refused" {
   outcome = each("drained several", "room for only some")
   expect List.filled_by(10, seed => play_drains(u64(seed))).any(outcomes => outcomes.has(outcome))
 }
@@ -753,7 +752,7 @@ fn play_undos(seed: u64) -> Set<Text> {
 
 test "undos agree with the model" (seed: u64) { _ = play_undos(seed) }
 
-test "those runs reach each end of an undo" {
+test "the model's undos reach each kind of refusal, an undo of an undo, and one past other work" {
   var outcomes = Set<Text>()
   for seed in 0..30 { outcomes.add_all(play_undos(u64(seed))) }
   expect outcomes.has_all(Set<Text>.of([
@@ -764,132 +763,4 @@ test "those runs reach each end of an undo" {
     "undid past other work",
     "a cause that's an undo",
   ]))
-}
-
-// The rest is about drafts that were saved when an edit set the whole machine.
-
-fn with_whole_machines(take plan: Plan, steps: [Step]) -> Plan {
-  for step in steps {
-    :edited(edited) = step else continue
-    plan.machines.swap_remove(edited.name)
-    if edited.diff().after is some(machine) { plan.machines[edited.name] = machine }
-  }
-
-  plan
-}
-
-fn saved_edit(name: Name, before: Machine?, after: Machine?) -> Step {
-  :edited(Edited.upgrade(Diff { name, before, after }))
-}
-
-// Takes a turn as that release did, in a draft that's refreshed before each step.
-fn World.take_old_turn(edit self, id: Str) {
-  refresh(edit @state, @tx, id)
-  steps = load(@state, access.writer_for(@tx), id).steps()
-  if not steps.is_empty() and @rng.below(4) == 0 {
-    at = @rng.below(steps.size)
-    :edited(edited) = steps[at] else return
-    before = with_whole_machines(@versions[@latest()], steps[..at]).machines.get(edited.name)
-    entry = Entry { version: @latest(), step: saved_edit(edited.name, before, edited.diff().after) }
-    @state.steps.put(("ann", id, at + 1), Private("ann", entry))
-    return
-  }
-
-  view = with_whole_machines(@versions[@latest()], steps)
-  step: Step = if @rng.below(2) == 0 {
-    question = @question()
-    :asked(Asked { question, answer: model_answer(view, question) })
-  } else {
-    (name, host) = (@pick(machine_names), @pick(host_names))
-    before = view.machines.get(name) else return
-    saved_edit(name, before, match @rng.below(5) {
-      0 => none
-      1 | 2 => Machine { ..before, host }
-      else => Machine { ..before, memory_mb: @amount(3) }
-    })
-  }
-
-  _ = append(edit @state, @tx, id, step)
-}
-
-// Returns the version that's blamed for each stale step, by its number.
-fn causes_of(state: State, loaded: Loaded) -> List<(Int, Int)> {
-  some(:stale(positions)) = merge.refusal(state.plan(), loaded.steps()) else return []
-  reply = stale_report.reply(state, loaded.attempt(), positions)
-  report = json.parse(reply.bytes() else panic("a refusal has a body"))
-  report.at("explanations")
-    .items()
-    .map(it => (it.at("step").int(), it.at("cause").at("version").int()))
-}
-
-test "an old draft is told a cause for each stale step, until it's all rechecked" (seed: u64) {
-  var world = new_world(seed)
-  id = open(edit world.state, world.tx, "old").id
-  for _ in 0..16 {
-    for _ in 0..10 { world.take_turn() }
-    world.take_old_turn(id)
-  }
-
-  refresh(edit world.state, world.tx, id)
-  viewer = access.writer_for(world.tx)
-  var refused_adds = List<Int>()
-  for (number, entry) in load(world.state, viewer, id).entries {
-    causes = causes_of(world.state, load(world.state, viewer, id))
-    expect causes.all(((step, version)) => {
-      (step >= number or refused_adds.has(step)) and 1 <= version <= world.latest()
-    })
-
-    if is_recheck_refused(edit world.state, world.tx, id, number) {
-      expect entry.step is :edited(edited) and edited.action is :put(_)
-      refused_adds.push(number)
-    }
-  }
-
-  expect causes_of(world.state, load(world.state, viewer, id)).map(it => it.0) == refused_adds
-}
-
-// An old draft's question about h2, whose machines each have one CPU.
-fn saved_load(version: Int, memory_mb: Int, cpus: Int) -> Entry {
-  usage = Usage { capacity: host_in("a", 99), load: Load { memory_mb, cpus } }
-  Entry {
-    version,
-    step: :asked(Asked { question: :host(OfHost { host: "h2" }), answer: :host(usage) }),
-  }
-}
-
-fn saved_move(version: Int, name: Name, memory_mb: u8) -> Entry {
-  Entry {
-    version,
-    step: saved_edit(name, machine_on("h1", memory_mb), machine_on("h2", memory_mb)),
-  }
-}
-
-test "an old answer that missed a change to the draft's own machine blames that change" {
-  var state = State()
-  for name in host_names { commit(edit state, [new_host(name, host_in("a", 99))]) }
-
-  commit_machine(edit state, "web", "h1", 1)  // This is version 4.
-  commit_machine(edit state, "web", "h1", 2)
-  commit_machine(edit state, "db", "h1", 1)
-  commit_machine(edit state, "db", "h1", 5)
-  commit_machine(edit state, "web", "h1", 3)
-  commit_machine(edit state, "other", "h2", 10)  // This is version 9.
-  draft = Draft { opened_at: Moment.epoch() + 4500ms, version: 9 }
-
-  one_move = [(1, saved_move(4, "web", 1)), (2, saved_load(9, 11, 2))]
-  expect causes_of(state, Loaded { id: "d", draft, entries: one_move }) == [(1, 5), (2, 5)]
-
-  // No version has both machines at these sizes, so it's the latest change to either.
-  two_moves = [(1, saved_move(4, "web", 1)), (2, saved_move(7, "db", 5)), (3, saved_load(9, 16, 3))]
-  expect causes_of(state, Loaded { id: "d", draft, entries: two_moves }) == [(1, 5), (3, 8)]
-
-  // That goes for a change that was made after the answer, too.
-  answered_sooner = two_moves[..2] + [(3, saved_load(7, 6, 2))]
-  expect causes_of(state, Loaded { id: "d", draft, entries: answered_sooner }) == [(1, 5), (3, 8)]
-
-  // Web had that size only before this draft was opened, so that isn't where the answer is from.
-  later = Draft { ..draft, opened_at: Moment.epoch() + 7500ms }
-  coincidence = [(1, saved_move(7, "web", 2)), (2, saved_load(9, 11, 2))]
-  expect causes_of(state, Loaded { id: "d", draft: later, entries: coincidence })
-    == [(1, 8), (2, 8)]
 }
