@@ -6,31 +6,11 @@ import server/access_test { Customer }
 import server/request_search
 import server/scenarios { Reply, TestClient, anonymous, as_user, kill, start, stored_rows }
 import server/two_worlds
-
-fn with_server(scenario: fn()) {
-  scenarios.run(main, settings: ["ADMIN_NAME=root", "ADMIN_PASSWORD=root password"], scenario)
-}
-
-fn enter(path: Str, name: Str) -> TestClient {
-  as_user(name).with_login(anonymous().post(path, "name={name}&password={name}+password", :form))
-}
-
-fn sign_up(name: Str) -> TestClient { enter("/join", name) }
-fn log_in(name: Str) -> TestClient { enter("/login", name) }
-
-fn set_role(client: TestClient, name: Str, role: Str) -> Reply {
-  client.put("/members/{name}/role", json.object().put("role", role).finish())
-}
-
-fn operator(root: TestClient, name: Str) -> TestClient {
-  client = sign_up(name)
-  expect set_role(root, name, "operator").status() == 204
-  client
-}
-
-fn put_host(client: TestClient, name: Str, rack: Str, memory_mb: Int) -> Reply {
-  host = json.object().put("rack", rack).put("memory_mb", memory_mb).put("cpus", 8)
-  client.put("/hosts/{name}", host.finish())
+import ./scenes/helpers {
+  DraftClient, Team, add, change_password, history_of, listed_members, log_in, machine_json,
+  merge_edits, move, move_json, open_draft, operator, put_host, remove, resize, set_closed,
+  set_role, set_up_four_hosts, set_up_maintenance, set_up_team, set_up_two_hosts, set_up_web,
+  sign_up, try_password, undo_version, with_server,
 }
 
 test "only an administrator sets a host, and it survives a crash" with scenarios {
@@ -107,27 +87,6 @@ test "hosts and rules are set and removed, and the history has each change" with
   })
 }
 
-// One of an operator's drafts.
-data DraftClient { client: TestClient, path: Text }
-
-fn open_draft(client: TestClient) -> DraftClient {
-  id = client.post("/drafts", "").text_at("id")
-  DraftClient { client, path: "/drafts/{id}" }
-}
-
-fn DraftClient.show(self) -> Reply { @client.get(@path) }
-fn DraftClient.ask(self, question: Str) -> Reply { @client.post("{@path}/questions", question) }
-
-fn DraftClient.room(self, rack: Str, memory_mb: Int) -> Reply {
-  @ask(
-    json.object()
-      .put("ask", "hosts_with_room")
-      .put("rack", rack)
-      .put("memory_mb", memory_mb)
-      .finish()
-  )
-}
-
 test "a draft answers from its snapshot, and remembers what it was asked" with scenarios {
   with_server(() => {
     root = log_in("root")
@@ -172,19 +131,6 @@ test "drafts and questions have quotas" with scenarios {
   })
 }
 
-fn DraftClient.change(self, edits: [Text]) -> Reply {
-  @client.post("{@path}/edits", "\{\"edits\":[{edits.join(",")}]}")
-}
-
-fn add(machine: Str, host: Str, memory_mb: Int, cpus: Int = 1) -> Text {
-  named = json.object().put("do", "add").put("machine", machine).put("host", host)
-  named.put("memory_mb", memory_mb).put("cpus", cpus).finish()
-}
-
-fn move(machine: Str, host: Str) -> Text {
-  json.object().put("do", "move").put("machine", machine).put("host", host).finish()
-}
-
 test "edits show only in their own draft, and a batch is made whole or not at all" with scenarios {
   with_server(() => {
     root = log_in("root")
@@ -202,24 +148,6 @@ test "edits show only in their own draft, and a batch is made whole or not at al
     expect draft.change(List.filled(999, move("web", "h1"))).text_at("error") == "too_many_edits"
     expect draft.change(List.filled(998, move("web", "h1"))).status() == 201
   })
-}
-
-fn DraftClient.merge(self) -> Reply { @client.post("{@path}/merge", "") }
-
-fn merge_edits(client: TestClient, edits: [Text]) {
-  draft = open_draft(client)
-  expect draft.change(edits).status() == 201 and draft.merge().status() == 200
-}
-
-data Team { root: TestClient, ann: TestClient, bo: TestClient }
-
-// Makes version 4 of a plan in which h1 and h2 are in rack a, and h3 is in rack b. Each has 8 MB,
-// and only h1 has machines, which fill it.
-fn set_up_team() -> Team {
-  root = log_in("root")
-  for (host, rack) in [("h1", "a"), ("h2", "a"), ("h3", "b")] { _ = put_host(root, host, rack, 8) }
-  merge_edits(root, [add("db1", "h1", 4), add("web", "h1", 4)])
-  Team { root, ann: operator(root, "ann"), bo: operator(root, "bo") }
 }
 
 test "a draft merges past another whose edits left its answers alone" with scenarios {
@@ -355,14 +283,6 @@ test "every stale step is listed, and the first 20 are explained" with scenarios
   })
 }
 
-fn DraftClient.refresh(self) -> Reply { @client.post("{@path}/refresh", "") }
-
-fn DraftClient.recheck(self, step: Int) -> Reply {
-  @client.post("{@path}/steps/{step}/recheck", "")
-}
-
-fn DraftClient.withdraw(self, step: Int) -> Reply { @client.delete("{@path}/steps/{step}") }
-
 test "a refused draft merges once its operator has seen the new answer" with scenarios {
   with_server(() => {
     Team { ann, bo, .. } = set_up_team()
@@ -401,52 +321,6 @@ test "a stale question can be withdrawn, and a stale edit rechecked" with scenar
     expect draft.merge().status() == 200
     expect ann.get("/plan").text_at("machines.web.host") == "h3"
   })
-}
-
-fn resize(machine: Str, memory_mb: Int, cpus: Int) -> Text {
-  named = json.object().put("do", "resize").put("machine", machine)
-  named.put("memory_mb", memory_mb).put("cpus", cpus).finish()
-}
-
-fn machine_json(host: Str, memory_mb: Int, cpus: Int) -> Text {
-  json.object().put("host", host).put("memory_mb", memory_mb).put("cpus", cpus).finish()
-}
-
-fn DraftClient.merged_machine(self, name: Str) -> Text {
-  expect @merge().int_at("version") == 7
-  @client.get("/plan").json_at("machines.{name}")
-}
-
-// Makes version 5 of a plan whose only machine is web, on h1 with 2048 MB and 2 CPUs. Returns a
-// draft of Ann's, and Bo.
-fn set_up_web() -> (DraftClient, TestClient) {
-  root = log_in("root")
-  for (name, memory_mb) in [("h1", 16384), ("h2", 16384), ("h3", 16384), ("small", 4096)] {
-    host = json.object().put("rack", "a").put("memory_mb", memory_mb).put("cpus", 16)
-    _ = root.put("/hosts/{name}", host.finish())
-  }
-
-  merge_edits(root, [add("web", "h1", 2048, 2)])
-  (open_draft(operator(root, "ann")), operator(root, "bo"))
-}
-
-fn DraftClient.refused_for_version_6(self, stale_steps: [Int]) -> Reply {
-  refused = @merge()
-  expect refused.status() == 409 and refused.text_at("error") == "stale_answer"
-  expect refused.json_at("stale_steps") == json.encode(copy stale_steps)
-  for i in 0..stale_steps.size {
-    expect refused.int_at("explanations.{i}.cause.version") == 6
-    expect refused.text_at("explanations.{i}.cause.by") == "bo"
-  }
-
-  refused
-}
-
-// Bo merges an edit that makes the draft's first step stale, and the draft is refreshed.
-fn DraftClient.fall_behind(self, bo: TestClient, his_edit: Text) {
-  merge_edits(bo, [his_edit])
-  _ = @refused_for_version_6([1])
-  expect @refresh().int_at("version") == 6
 }
 
 test "a rechecked move keeps someone else's resize" with scenarios {
@@ -541,19 +415,6 @@ test "a move to where the machine was is still a move, after a restart" with sce
   })
 }
 
-// Makes a plan with h1 and h2, each of 8192 MB. Returns Ann and Bob.
-fn set_up_two_hosts() -> (TestClient, TestClient) {
-  root = log_in("root")
-  for host in ["h1", "h2"] { _ = put_host(root, host, "a", 8192) }
-  (operator(root, "ann"), operator(root, "bob"))
-}
-
-fn DraftClient.refuses_to_withdraw(self, step: Int, relying: Str) {
-  (before, refused) = (@show().body, @withdraw(step))
-  expect refused.status() == 409 and refused.text_at("error") == "relied_on"
-  expect refused.json_at("steps") == relying and @show().body == before
-}
-
 test "a stale edit can be withdrawn, and never reaches the history" with scenarios {
   with_server(() => {
     (ann, bob) = set_up_two_hosts()
@@ -637,32 +498,6 @@ test "a withdrawal that races a question leaves its answer true" with scenarios 
     expect replies[0].status() == if saw_web { 409 } else { 204 }
     expect draft.merge().status() == 200
   })
-}
-
-fn set_closed(client: TestClient, host: Str, closed: Bool) -> Reply {
-  client.put("/hosts/{host}/closed", json.object().put("closed", closed).finish())
-}
-
-// Makes a plan with h1, h2 and h3 in rack a, and h4 in rack b, each of 8192 MB.
-fn set_up_four_hosts() -> Team {
-  root = log_in("root")
-  for host in ["h1", "h2", "h3"] { _ = put_host(root, host, "a", 8192) }
-  _ = put_host(root, "h4", "b", 8192)
-  Team { root, ann: operator(root, "ann"), bo: operator(root, "bo") }
-}
-
-// Makes version 6 of that plan, in which h1 has three machines and h4 has none.
-fn set_up_maintenance() -> Team {
-  team = set_up_four_hosts()
-  merge_edits(team.bo, [
-    add("db", "h1", 4096),
-    add("web", "h1", 2048),
-    add("cache", "h1", 1024),
-    add("db2", "h2", 1024),
-    add("log", "h3", 2048),
-  ])
-  expect team.root.put("/rules/dbs", `{"machines":["db","db2"]}`).int_at("version") == 6
-  team
 }
 
 test "only an administrator closes a host, and it stays closed until they reopen it"
@@ -765,11 +600,6 @@ test "a merge that races the closing of its host is accepted only if it comes fi
   })
 }
 
-fn DraftClient.hosts_for(self, machine: Str) -> Text {
-  question = json.object().put("ask", "hosts_for").put("machine", machine)
-  @ask(question.finish()).json_at("answer.names")
-}
-
 test "closing a host makes answers stale, as does adding a machine that had no hosts"
     with scenarios {
   with_server(() => {
@@ -795,15 +625,6 @@ test "closing a host makes answers stale, as does adding a machine that had no h
     expect with_ghost.json_at("stale_steps") == "[4]"
     expect with_ghost.json_at("explanations.0.now.names") == `["h1","h2","h3"]`
   })
-}
-
-// The draft's one answer has become `now` in version 7, by a change to the machine or rule `name`.
-fn DraftClient.is_refused_for(self, name: Str, now: Str) {
-  refused = @merge()
-  expect refused.json_at("explanations.0.now.names") == now
-  expect refused.int_at("explanations.0.cause.version") == 7
-  expect refused.int_at("explanations.0.cause.changes.size") == 1
-  expect refused.text_at("explanations.0.cause.changes.0.name") == name
 }
 
 test "a machine's hosts change when one that it's separated from moves" with scenarios {
@@ -835,12 +656,6 @@ test "a machine's hosts change when it moves" with scenarios {
     merge_edits(bo, [move("db", "h4"), resize("log", 1024, 1)])
     draft.is_refused_for("db", `["h1","h3"]`)
   })
-}
-
-fn DraftClient.drain(self, host: Str, rack: Str? = none) -> Reply {
-  var body = json.object().put("host", host)
-  if rack is some(name) { body = body.put("rack", name) }
-  @client.post("{@path}/drain", body.finish())
 }
 
 // Returns a line for each step that a drain made.
@@ -1007,30 +822,12 @@ test "a drain is refused for its host, then for a quota, and then for room" with
   })
 }
 
-fn undo_version(client: TestClient, version: Int) -> Reply {
-  client.post("/history/{version}/undo", "")
-}
-
 // The undo gets 409 with that error, and changes neither the plan nor its version.
 fn refused_undo(client: TestClient, version: Int, error: Str) -> Reply {
   (plan, refused) = (client.get("/plan").body, undo_version(client, version))
   expect refused.status() == 409 and refused.text_at("error") == error
   expect client.get("/plan").body == plan
   refused
-}
-
-fn history_of(client: TestClient, version: Int) -> Reply {
-  client.get("/history?after={version - 1}&limit=1")
-}
-
-// The history's JSON for a move of a machine that has one CPU.
-fn move_json(name: Str, from: Str, to: Str, memory_mb: Int) -> Text {
-  (before, after) = (machine_json(from, memory_mb, 1), machine_json(to, memory_mb, 1))
-  "\{\"kind\":\"machine\",\"name\":\"{name}\",\"before\":{before},\"after\":{after}}"
-}
-
-fn remove(machine: Str) -> Text {
-  json.object().put("do", "remove").put("machine", machine).finish()
 }
 
 // Ann's draft adds x and moves it, and then Bo merges his own x.
@@ -1267,15 +1064,6 @@ test "whatever fails, an undo is whole, and a retry makes it just once" with sce
   })
 }
 
-fn change_password(client: TestClient, old_password: Str, new_password: Str) -> Reply {
-  body = json.object().put("old_password", old_password).put("new_password", new_password)
-  client.post("/password", body.finish())
-}
-
-fn try_password(path: Str, name: Str, password: Str) -> Reply {
-  anonymous().post(path, json.object().put("name", name).put("password", password).finish())
-}
-
 test "a new password ends every earlier token, and keeps the role and drafts" with scenarios {
   with_server(() => {
     tokens = [operator(log_in("root"), "ann"), log_in("ann")]
@@ -1403,16 +1191,6 @@ test "the owner gets back in by starting the server with a new name" with scenar
     expect set_role(log_in("rescue"), "thief", "newcomer").status() == 204
     expect thief.get("/plan").status() == 403
   })
-}
-
-// Returns the name and the role of each member who's listed.
-fn listed_members(client: TestClient) -> List<(Text, Text)> {
-  reply = client.get("/members")
-  expect reply.status() == 200
-  json.parse(reply.body)
-    .at("members")
-    .items()
-    .map(it => (it.at("name").text(), it.at("role").text()))
 }
 
 fn join_as(name: Str) -> Reply { try_password("/join", name, "a long secret") }
