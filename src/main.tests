@@ -7,10 +7,10 @@ import server/request_search
 import server/scenarios { Reply, TestClient, anonymous, as_user, kill, start, stored_rows }
 import server/two_worlds
 import ./scenes/helpers {
-  DraftClient, Team, add, change_password, history_of, listed_members, log_in, machine_json,
-  merge_edits, move, move_json, open_draft, operator, put_host, remove, resize, set_closed,
-  set_role, set_up_four_hosts, set_up_maintenance, set_up_team, set_up_two_hosts, set_up_web,
-  sign_up, try_password, undo_version, with_server,
+  in_plan, set_up_hosts, set_up_lone_machine, DraftClient, Team, add, change_password, history_of,
+  listed_members, log_in, machine_json, merge_edits, move, move_json, open_draft, operator,
+  put_host, remove, resize, set_closed, set_role, set_up_maintenance, set_up_full_host, sign_up,
+  try_password, undo_version, with_server,
 }
 
 test "only an administrator sets a host, and it survives a crash" with scenarios {
@@ -152,16 +152,16 @@ test "edits show only in their own draft, and a batch is made whole or not at al
 
 test "a draft merges past another whose edits left its answers alone" with scenarios {
   with_server(() => {
-    Team { ann, bo, .. } = set_up_team()
+    Team { ann, bob, .. } = set_up_full_host()
     draft = open_draft(ann)
     expect draft.room("a", 4).json_at("answer.names") == `["h2"]`
     _ = draft.change([move("web", "h2")])
-    merge_edits(bo, [add("cache", "h2", 4)])
+    merge_edits(bob, [add("cache", "h2", 4)])
 
     expect draft.merge().int_at("version") == 6
-    plan = bo.get("/plan")
+    plan = bob.get("/plan")
     expect plan.text_at("machines.web.host") == "h2" and plan.text_at("machines.cache.host") == "h2"
-    expect "/drafts/{bo.get("/history?after=5").text_at("revisions.0.draft")}" == draft.path
+    expect "/drafts/{bob.get("/history?after=5").text_at("revisions.0.draft")}" == draft.path
     expect draft.show().status() == 404 and draft.merge().status() == 404
   })
 }
@@ -169,7 +169,7 @@ test "a draft merges past another whose edits left its answers alone" with scena
 test "a draft that found nothing is refused once there's something, and keeps its edits"
     with scenarios {
   with_server(() => {
-    Team { root, ann, .. } = set_up_team()
+    Team { root, ann, .. } = set_up_full_host()
     draft = open_draft(ann)
     expect draft.room("c", 4).json_at("answer.names") == "[]"
     _ = draft.change([move("web", "h3")])
@@ -184,7 +184,7 @@ test "a draft that found nothing is refused once there's something, and keeps it
 
 test "neither a merge nor an administrator can make the plan unsafe" with scenarios {
   with_server(() => {
-    Team { root, ann, .. } = set_up_team()
+    Team { root, ann, .. } = set_up_full_host()
     expect put_host(root, "h1", "a", 7).text_at("violation.kind") == "overfilled"
     expect root.delete("/hosts/h1").text_at("violation.kind") == "missing_host"
     expect root.put("/rules/r", `{"machines":["db1","web"]}`).text_at("violation.kind")
@@ -206,8 +206,8 @@ test "neither a merge nor an administrator can make the plan unsafe" with scenar
 // Each draft alone is fine, and both together would fit, so only the answers keep them apart.
 test "of two drafts that each counted on an empty host, one merges" with scenarios {
   with_server(() => {
-    Team { ann, bo, .. } = set_up_team()
-    drafts = [open_draft(ann), open_draft(bo)]
+    Team { ann, bob, .. } = set_up_full_host()
+    drafts = [open_draft(ann), open_draft(bob)]
     for i, draft in drafts {
       _ = draft.ask(`{"ask":"machines_on","host":"h2"}`)
       _ = draft.change([add("new{i}", "h2", 1)])
@@ -220,8 +220,8 @@ test "of two drafts that each counted on an empty host, one merges" with scenari
 
 test "whatever fails, a merge is whole, and a draft that isn't merged is kept" with scenarios {
   with_server(() => {
-    Team { ann, bo, .. } = set_up_team()
-    drafts = [ann, bo].map(client => open_draft(client))
+    Team { ann, bob, .. } = set_up_full_host()
+    drafts = [ann, bob].map(client => open_draft(client))
     for i, draft in drafts {
       _ = draft.change([add("big{i}", "h2", 5), add("small{i}", "h3", 1)])
     }
@@ -250,16 +250,16 @@ test "whatever fails, a merge is whole, and a draft that isn't merged is kept" w
 
 test "a refusal names the question, and the merge that changed its answer" with scenarios {
   with_server(() => {
-    Team { root, ann, bo } = set_up_team()
+    Team { root, ann, bob } = set_up_full_host()
     draft = open_draft(ann)
     _ = draft.room("b", 4)
     _ = draft.room("a", 4)
     _ = draft.change([move("web", "h2")])
-    merge_edits(bo, [add("log", "h3", 1), add("cache", "h2", 5)])
+    merge_edits(bob, [add("log", "h3", 1), add("cache", "h2", 5)])
     merge_edits(root, [add("mail", "h2", 1)])
 
     refused = draft.merge()
-    expect refused.text_at("message") == "The answer at step 2 was changed by bo, in version 5."
+    expect refused.text_at("message") == "The answer at step 2 was changed by bob, in version 5."
     expect refused.json_at("stale_steps") == "[2]"
     expect refused.json_at("explanations.0.question")
       == `{"ask":"hosts_with_room","rack":"a","memory_mb":4,"cpus":0}`
@@ -273,10 +273,10 @@ test "a refusal names the question, and the merge that changed its answer" with 
 
 test "every stale step is listed, and the first 20 are explained" with scenarios {
   with_server(() => {
-    Team { ann, bo, .. } = set_up_team()
+    Team { ann, bob, .. } = set_up_full_host()
     draft = open_draft(ann)
     for _ in 0..21 { _ = draft.room("a", 8) }
-    merge_edits(bo, [move("web", "h2")])
+    merge_edits(bob, [move("web", "h2")])
 
     refused = draft.merge()
     expect refused.int_at("stale_steps.size") == 21 and refused.int_at("explanations.size") == 20
@@ -285,16 +285,16 @@ test "every stale step is listed, and the first 20 are explained" with scenarios
 
 test "a refused draft merges once its operator has seen the new answer" with scenarios {
   with_server(() => {
-    Team { ann, bo, .. } = set_up_team()
+    Team { ann, bob, .. } = set_up_full_host()
     draft = open_draft(ann)
     _ = draft.room("a", 8)
     _ = draft.change([move("web", "h3")])
-    merge_edits(bo, [add("cache", "h2", 1)])
+    merge_edits(bob, [add("cache", "h2", 1)])
 
     // Neither a recheck nor a refresh is enough alone.
     expect draft.recheck(1).json_at("answer.names") == `["h2"]`
     expect draft.refresh().int_at("version") == 5
-    expect draft.merge().text_at("explanations.0.cause.by") == "bo"
+    expect draft.merge().text_at("explanations.0.cause.by") == "bob"
 
     expect draft.recheck(1).json_at("answer.names") == "[]"
     expect draft.merge().status() == 200
@@ -304,11 +304,11 @@ test "a refused draft merges once its operator has seen the new answer" with sce
 
 test "a stale question can be withdrawn, and a stale edit rechecked" with scenarios {
   with_server(() => {
-    Team { ann, bo, .. } = set_up_team()
+    Team { ann, bob, .. } = set_up_full_host()
     draft = open_draft(ann)
     _ = draft.change([move("web", "h3")])
     _ = draft.ask(`{"ask":"machines_on","host":"h1"}`)
-    merge_edits(bo, [move("web", "h2"), move("db1", "h2")])
+    merge_edits(bob, [move("web", "h2"), move("db1", "h2")])
     expect draft.merge().json_at("stale_steps") == "[1,2]"
 
     expect draft.withdraw(2).status() == 204
@@ -325,33 +325,38 @@ test "a stale question can be withdrawn, and a stale edit rechecked" with scenar
 
 test "a rechecked move keeps someone else's resize" with scenarios {
   with_server(() => {
-    (draft, bo) = set_up_web()
+    Team { ann, bob, .. } = set_up_lone_machine()
+    draft = open_draft(ann)
     _ = draft.change([move("web", "h2")])
-    draft.fall_behind(bo, resize("web", 8192, 4))
+    draft.fall_behind(bob, resize("web", 8192, 4))
 
     rechecked = draft.recheck(1)
     expect rechecked.json_at("edited.before") == machine_json("h1", 8192, 4)
     expect rechecked.json_at("edited.after") == machine_json("h2", 8192, 4)
-    expect draft.merged_machine("web") == machine_json("h2", 8192, 4)
+    expect draft.merge().int_at("version") == 7
+    expect in_plan(ann, "web") == machine_json("h2", 8192, 4)
   })
 }
 
 test "a rechecked resize keeps someone else's move" with scenarios {
   with_server(() => {
-    (draft, bo) = set_up_web()
+    Team { ann, bob, .. } = set_up_lone_machine()
+    draft = open_draft(ann)
     _ = draft.change([resize("web", 4096, 2)])
-    draft.fall_behind(bo, move("web", "h3"))
+    draft.fall_behind(bob, move("web", "h3"))
 
     _ = draft.recheck(1)
-    expect draft.merged_machine("web") == machine_json("h3", 4096, 2)
+    expect draft.merge().int_at("version") == 7
+    expect in_plan(ann, "web") == machine_json("h3", 4096, 2)
   })
 }
 
 test "a rechecked move has to fit at the machine's new size" with scenarios {
   with_server(() => {
-    (draft, bo) = set_up_web()
+    Team { ann, bob, .. } = set_up_lone_machine()
+    draft = open_draft(ann)
     _ = draft.change([move("web", "small")])
-    draft.fall_behind(bo, resize("web", 8192, 4))
+    draft.fall_behind(bob, resize("web", 8192, 4))
 
     _ = draft.recheck(1)
     refused = draft.merge()
@@ -361,63 +366,69 @@ test "a rechecked move has to fit at the machine's new size" with scenarios {
     expect refused.json_at("violation.load") == `{"memory_mb":8192,"cpus":4}`
 
     _ = draft.change([move("web", "h2")])
-    expect draft.merged_machine("web") == machine_json("h2", 8192, 4)
+    expect draft.merge().int_at("version") == 7
+    expect in_plan(ann, "web") == machine_json("h2", 8192, 4)
   })
 }
 
 test "a rechecked move or resize doesn't bring back a removed machine" with scenarios {
   wanted = each(move("web", "h2"), resize("web", 4096, 2))
   with_server(() => {
-    (draft, bo) = set_up_web()
+    Team { ann, bob, .. } = set_up_lone_machine()
+    draft = open_draft(ann)
     _ = draft.change([wanted, add("db", "h1", 1024, 1)])
-    draft.fall_behind(bo, `{"do":"remove","machine":"web"}`)
+    draft.fall_behind(bob, remove("web"))
 
     expect draft.recheck(1).json_at("edited") == `{"name":"web","before":null,"after":null}`
     expect draft.show().int_at("steps.size") == 2
     expect draft.merge().status() == 200
-    expect bo.get("/plan").json_at("machines") == `{"db":{"host":"h1","memory_mb":1024,"cpus":1}}`
+    expect bob.get("/plan").json_at("machines") == `{"db":{"host":"h1","memory_mb":1024,"cpus":1}}`
   })
 }
 
 test "the steps after a move see someone else's resize, and are stale too" with scenarios {
   with_server(() => {
-    (draft, bo) = set_up_web()
+    Team { ann, bob, .. } = set_up_lone_machine()
+    draft = open_draft(ann)
     _ = draft.change([move("web", "h2")])
     _ = draft.ask(`{"ask":"host","host":"h2"}`)
     _ = draft.change([move("web", "h3")])
-    merge_edits(bo, [resize("web", 8192, 4)])
+    merge_edits(bob, [resize("web", 8192, 4)])
 
-    refused = draft.refused_for_version_6([1, 2, 3])
+    refused = draft.is_stale_at([1, 2, 3], by: "bob", version: 6)
     expect refused.json_at("explanations.1.was.host.load") == `{"memory_mb":2048,"cpus":2}`
     expect refused.json_at("explanations.1.now.host.load") == `{"memory_mb":8192,"cpus":4}`
 
-    // The cause shows Bo's change as he made it, on h1.
+    // The cause shows Bob's change as he made it, on h1.
     expect refused.json_at("explanations.1.cause.changes.0.after") == machine_json("h1", 8192, 4)
 
     _ = draft.refresh()
     _ = draft.recheck(1)
-    _ = draft.refused_for_version_6([2, 3])
+    _ = draft.is_stale_at([2, 3], by: "bob", version: 6)
     for step in [2, 3] { _ = draft.recheck(step) }
-    expect draft.merged_machine("web") == machine_json("h3", 8192, 4)
+    expect draft.merge().int_at("version") == 7
+    expect in_plan(ann, "web") == machine_json("h3", 8192, 4)
   })
 }
 
 test "a move to where the machine was is still a move, after a restart" with scenarios {
   with_server(() => {
-    (draft, bo) = set_up_web()
+    Team { ann, bob, .. } = set_up_lone_machine()
+    draft = open_draft(ann)
     _ = draft.change([move("web", "h1")])
-    draft.fall_behind(bo, move("web", "h3"))
+    draft.fall_behind(bob, move("web", "h3"))
 
     kill()
     start([])
     _ = draft.recheck(1)
-    expect draft.merged_machine("web") == machine_json("h1", 2048, 2)
+    expect draft.merge().int_at("version") == 7
+    expect in_plan(ann, "web") == machine_json("h1", 2048, 2)
   })
 }
 
 test "a stale edit can be withdrawn, and never reaches the history" with scenarios {
   with_server(() => {
-    (ann, bob) = set_up_two_hosts()
+    Team { ann, bob, .. } = set_up_hosts(2)
     draft = open_draft(ann)
     _ = draft.change([add("web", "h1", 1024), add("db", "h1", 1024)])
     merge_edits(bob, [add("web", "h2", 1024)])
@@ -437,7 +448,7 @@ test "a stale edit can be withdrawn, and never reaches the history" with scenari
 
 test "an edit is withdrawn only after the steps that relied on it" with scenarios {
   with_server(() => {
-    draft = open_draft(set_up_two_hosts().0)
+    draft = open_draft(set_up_hosts(2).ann)
     _ = draft.change([add("web", "h1", 1024)])
     _ = draft.ask(`{"ask":"machines_on","host":"h1"}`)
     third = draft.ask(`{"ask":"machines_on","host":"h2"}`)
@@ -456,13 +467,13 @@ test "an edit is withdrawn only after the steps that relied on it" with scenario
 test "whether a question relied on an edit is judged at the version that answered it"
     with scenarios {
   with_server(() => {
-    (ann, bob) = set_up_two_hosts()
+    Team { ann, bob, .. } = set_up_hosts(2)
     merge_edits(bob, [add("web", "h1", 1024)])
     draft = open_draft(ann)
     _ = draft.change([move("web", "h2")])
     expect draft.ask(`{"ask":"hosts_with_room","memory_mb":8192}`).json_at("answer.names")
       == `["h1"]`
-    merge_edits(bob, [`{"do":"remove","machine":"web"}`])
+    merge_edits(bob, [remove("web")])
     _ = draft.refresh()
     draft.refuses_to_withdraw(1, "[2]")
 
@@ -473,7 +484,7 @@ test "whether a question relied on an edit is judged at the version that answere
 
 test "a full draft that's unsafe can be mended" with scenarios {
   with_server(() => {
-    draft = open_draft(set_up_two_hosts().0)
+    draft = open_draft(set_up_hosts(2).ann)
     _ = draft.change([add("big", "h1", 9000)] + List.filled_by(999, i => add("m{i}", "h1", 1, 0)))
     expect draft.merge().text_at("error") == "unsafe_plan"
     expect draft.change([move("big", "h2")]).text_at("error") == "too_many_edits"
@@ -487,7 +498,7 @@ test "a full draft that's unsafe can be mended" with scenarios {
 
 test "a withdrawal that races a question leaves its answer true" with scenarios {
   with_server(() => {
-    draft = open_draft(set_up_two_hosts().0)
+    draft = open_draft(set_up_hosts(2).ann)
     _ = draft.change([add("web", "h1", 1024)])
     replies = simulate(only: [], () => tasks.map_index(2, i => match i {
       0 => draft.withdraw(1)
@@ -553,7 +564,7 @@ test "a bad name for a new host or rule is told what a name may be, once access 
 
 test "a closed host that's removed and added again is open" with scenarios {
   with_server(() => {
-    root = set_up_four_hosts().root
+    root = set_up_hosts(4).root
     expect set_closed(root, "h4", true).status() == 200 and root.delete("/hosts/h4").status() == 200
     _ = put_host(root, "h4", "b", 8192)
     expect root.get("/plan").json_at("hosts.h4.closed") == "false"
@@ -562,15 +573,15 @@ test "a closed host that's removed and added again is open" with scenarios {
 
 test "a closed host takes no machine, even from an older draft, but keeps its own" with scenarios {
   with_server(() => {
-    Team { root, ann, bo } = set_up_maintenance()
-    his = open_draft(bo)
+    Team { root, ann, bob } = set_up_maintenance()
+    his = open_draft(bob)
     _ = his.change([add("late", "h1", 1024)])
     _ = set_closed(root, "h1", true)
     _ = put_host(root, "h1", "a", 16384)
 
     kill()
     start([])
-    expect bo.get("/plan").json_at("hosts.h1")
+    expect bob.get("/plan").json_at("hosts.h1")
       == `{"rack":"a","closed":true,"memory_mb":16384,"cpus":8}`
     refused = his.merge()
     expect refused.status() == 409 and refused.text_at("error") == "unsafe_plan"
@@ -603,7 +614,7 @@ test "a merge that races the closing of its host is accepted only if it comes fi
 test "closing a host makes answers stale, as does adding a machine that had no hosts"
     with scenarios {
   with_server(() => {
-    Team { root, ann, bo } = set_up_maintenance()
+    Team { root, ann, bob } = set_up_maintenance()
     draft = open_draft(ann)
     expect draft.hosts_for("db") == `["h3","h4"]`
     expect draft.room("a", 4096).json_at("answer.names") == `["h2","h3"]`
@@ -618,7 +629,7 @@ test "closing a host makes answers stale, as does adding a machine that had no h
     }
 
     _ = set_closed(root, "h3", false)
-    merge_edits(bo, [add("ghost", "h4", 1024)])
+    merge_edits(bob, [add("ghost", "h4", 1024)])
     kill()
     start([])
     with_ghost = draft.merge()
@@ -629,12 +640,12 @@ test "closing a host makes answers stale, as does adding a machine that had no h
 
 test "a machine's hosts change when one that it's separated from moves" with scenarios {
   with_server(() => {
-    Team { ann, bo, .. } = set_up_maintenance()
+    Team { ann, bob, .. } = set_up_maintenance()
     draft = open_draft(ann)
     _ = draft.hosts_for("db")
-    merge_edits(bo, [move("db2", "h3")])
-    merge_edits(bo, [add("late", "h4", 1024)])
-    draft.is_refused_for("db2", `["h2","h4"]`)
+    merge_edits(bob, [move("db2", "h3")])
+    merge_edits(bob, [add("late", "h4", 1024)])
+    draft.is_refused_for("db2", `["h2","h4"]`, version: 7)
   })
 }
 
@@ -644,17 +655,17 @@ test "a machine's hosts change when a rule separates it from another" with scena
     draft = open_draft(ann)
     _ = draft.hosts_for("db")
     _ = root.put("/rules/logs", `{"machines":["db","log"]}`)
-    draft.is_refused_for("logs", `["h4"]`)
+    draft.is_refused_for("logs", `["h4"]`, version: 7)
   })
 }
 
 test "a machine's hosts change when it moves" with scenarios {
   with_server(() => {
-    Team { ann, bo, .. } = set_up_maintenance()
+    Team { ann, bob, .. } = set_up_maintenance()
     draft = open_draft(ann)
     _ = draft.hosts_for("db")
-    merge_edits(bo, [move("db", "h4"), resize("log", 1024, 1)])
-    draft.is_refused_for("db", `["h1","h3"]`)
+    merge_edits(bob, [move("db", "h4"), resize("log", 1024, 1)])
+    draft.is_refused_for("db", `["h1","h3"]`, version: 7)
   })
 }
 
@@ -721,10 +732,10 @@ test "a drain parts separated machines that its draft had put together" with sce
 
 test "a drain is stale once its host has another machine, and can be finished" with scenarios {
   with_server(() => {
-    Team { ann, bo, .. } = set_up_maintenance()
+    Team { ann, bob, .. } = set_up_maintenance()
     draft = open_draft(ann)
     _ = draft.drain("h1")
-    merge_edits(bo, [add("late", "h1", 1024)])
+    merge_edits(bob, [add("late", "h1", 1024)])
     expect draft.merge().json_at("stale_steps") == "[1]"
 
     _ = draft.refresh()
@@ -753,10 +764,10 @@ test "a drain into a rack is refused once its destination leaves that rack" with
 
 test "a drain into a rack merges past other work there" with scenarios {
   with_server(() => {
-    Team { ann, bo, .. } = set_up_maintenance()
+    Team { ann, bob, .. } = set_up_maintenance()
     draft = open_draft(ann)
     _ = draft.drain("h1", "b")
-    merge_edits(bo, [add("late", "h4", 1024)])
+    merge_edits(bob, [add("late", "h4", 1024)])
     expect draft.merge().status() == 200
   })
 }
@@ -776,10 +787,10 @@ test "a drain into a rack asks two questions, even of an empty host" with scenar
 test "work on a drain's destination matters only if the merge would be unsafe" with scenarios {
   (host, memory_mb) = each(("h2", 1024), ("h3", 4096))
   with_server(() => {
-    Team { ann, bo, .. } = set_up_maintenance()
+    Team { ann, bob, .. } = set_up_maintenance()
     draft = open_draft(ann)
     _ = draft.drain("h1")
-    merge_edits(bo, [add("late", host, memory_mb)])
+    merge_edits(bob, [add("late", host, memory_mb)])
     merged = draft.merge()
     expect if host == "h2" {
       merged.status() == 200
@@ -791,14 +802,14 @@ test "work on a drain's destination matters only if the merge would be unsafe" w
 
 test "a drain breaks ties by CPUs and names, and makes ordinary steps" with scenarios {
   with_server(() => {
-    Team { root, ann, bo } = set_up_four_hosts()
+    Team { root, ann, bob } = set_up_hosts(4)
     merge_edits(root, [add("y", "h1", 1024), add("x", "h1", 1024), add("z", "h1", 1024, 2)])
-    (hers, his) = (open_draft(ann), open_draft(bo))
+    (hers, his) = (open_draft(ann), open_draft(bob))
     expect drained(hers.drain("h1")) == [`1 ["x","y","z"]`, "2 z to h2", "3 x to h3", "4 y to h2"]
     expect drained(hers.drain("h4")) == ["5 []"]
     unknown = hers.drain("h9")
     expect unknown.status() == 409 and unknown.text_at("error") == "unknown_host"
-    expect DraftClient { ..hers, client: bo }.drain("h1").status() == 404
+    expect DraftClient { ..hers, client: bob }.drain("h1").status() == 404
 
     _ = his.change(List.filled_by(998, i => add("m{i}", "h4", 1024)))
     expect his.drain("h1").text_at("error") == "too_many_edits"
@@ -830,11 +841,11 @@ fn refused_undo(client: TestClient, version: Int, error: Str) -> Reply {
   refused
 }
 
-// Ann's draft adds x and moves it, and then Bo merges his own x.
-fn refused_recheck_of_add(ann: TestClient, bo: TestClient) -> DraftClient {
+// Ann's draft adds x and moves it, and then Bob merges his own x.
+fn refused_recheck_of_add(ann: TestClient, bob: TestClient) -> DraftClient {
   draft = open_draft(ann)
   _ = draft.change([add("x", "h4", 1024), move("x", "h2")])
-  merge_edits(bo, [add("x", "h3", 512)])
+  merge_edits(bob, [add("x", "h3", 512)])
   _ = draft.refresh()
 
   (before, refused) = (draft.show().body, draft.recheck(1))
@@ -846,35 +857,35 @@ fn refused_recheck_of_add(ann: TestClient, bo: TestClient) -> DraftClient {
 
 test "an add isn't rechecked over someone else's machine, and can be withdrawn" with scenarios {
   with_server(() => {
-    Team { ann, bo, .. } = set_up_maintenance()
-    draft = refused_recheck_of_add(ann, bo)
+    Team { ann, bob, .. } = set_up_maintenance()
+    draft = refused_recheck_of_add(ann, bob)
     for step in [2, 1] { expect draft.withdraw(step).status() == 204 }
     _ = draft.change([add("y", "h4", 1024)])
     expect draft.merge().status() == 200
-    expect ann.get("/plan").json_at("machines.x") == machine_json("h3", 512, 1)
+    expect in_plan(ann, "x") == machine_json("h3", 512, 1)
   })
 }
 
-test "that add merges as it was, once the other machine is gone" with scenarios {
+test "an add that couldn't be rechecked merges, once the other machine is gone" with scenarios {
   with_server(() => {
-    Team { ann, bo, .. } = set_up_maintenance()
-    draft = refused_recheck_of_add(ann, bo)
-    merge_edits(bo, [remove("x")])
+    Team { ann, bob, .. } = set_up_maintenance()
+    draft = refused_recheck_of_add(ann, bob)
+    merge_edits(bob, [remove("x")])
     expect draft.merge().status() == 200
-    expect ann.get("/plan").json_at("machines.x") == machine_json("h2", 1024, 1)
+    expect in_plan(ann, "x") == machine_json("h2", 1024, 1)
   })
 }
 
 test "an add is rechecked if its draft has first removed the machine of that name" with scenarios {
   with_server(() => {
-    Team { ann, bo, .. } = set_up_maintenance()
+    Team { ann, bob, .. } = set_up_maintenance()
     draft = open_draft(ann)
     _ = draft.change([remove("web"), add("web", "h4", 1024)])
-    merge_edits(bo, [resize("web", 512, 1)])
+    merge_edits(bob, [resize("web", 512, 1)])
     _ = draft.refresh()
     for step in [1, 2] { expect draft.recheck(step).status() == 200 }
     expect draft.merge().status() == 200
-    expect ann.get("/plan").json_at("machines.web") == machine_json("h4", 1024, 1)
+    expect in_plan(ann, "web") == machine_json("h4", 1024, 1)
   })
 }
 
@@ -906,12 +917,12 @@ test "a drain is undone once its host is reopened" with scenarios {
 test "anyone's merge is undone past later work, and so is the undo, after a restart"
     with scenarios {
   with_server(() => {
-    Team { root, ann, bo } = set_up_maintenance()
+    Team { root, ann, bob } = set_up_maintenance()
     merge_edits(ann, [add("new", "h4", 1024), resize("web", 1024, 2), remove("log")])
-    merge_edits(bo, [add("late", "h4", 1024)])
+    merge_edits(bob, [add("late", "h4", 1024)])
     machines = ann.get("/plan").json_at("machines")
 
-    expect undo_version(bo, 7).int_at("version") == 9
+    expect undo_version(bob, 7).int_at("version") == 9
     plan = ann.get("/plan")
     expect not plan.contains(`"new"`) and plan.text_at("machines.late.host") == "h4"
     expect plan.json_at("machines.web") == machine_json("h1", 2048, 1)
@@ -928,9 +939,9 @@ test "anyone's merge is undone past later work, and so is the undo, after a rest
 test "an undo has to fit the plan as it is now" with scenarios {
   (his_edit, kind) = each((add("big", "h1", 4096), "overfilled"), (move("db2", "h1"), "together"))
   with_server(() => {
-    Team { ann, bo, .. } = set_up_maintenance()
+    Team { ann, bob, .. } = set_up_maintenance()
     merge_edits(ann, [remove("db")])
-    merge_edits(bo, [his_edit])
+    merge_edits(bob, [his_edit])
     expect refused_undo(ann, 7, "unsafe_plan").text_at("violation.kind") == kind
   })
 }
@@ -947,38 +958,38 @@ test "an undo doesn't put a machine on a host that's gone" with scenarios {
 test "an undo never overwrites a later change, and names who made it" with scenarios {
   his_edit = each(resize("web", 4096, 2), move("web", "h3"), remove("web"))
   with_server(() => {
-    Team { ann, bo, .. } = set_up_maintenance()
+    Team { ann, bob, .. } = set_up_maintenance()
     merge_edits(ann, [move("web", "h2"), move("web", "h4"), move("cache", "h4")])
-    merge_edits(bo, [add("late", "h4", 1024), his_edit])
+    merge_edits(bob, [add("late", "h4", 1024), his_edit])
 
     refused = refused_undo(ann, 7, "stale_answer")
     expect refused.json_at("stale_steps") == "[2]"
-    expect refused.text_at("message") == "The answer at step 2 was changed by bo, in version 8."
+    expect refused.text_at("message") == "The answer at step 2 was changed by bob, in version 8."
     expect refused.json_at("explanations.0.question") == `{"ask":"machine","machine":"web"}`
     expect refused.json_at("explanations.0.was.machine") == machine_json("h4", 2048, 1)
     expect refused.int_at("explanations.0.cause.changes.size") == 1
 
     // Once his is undone, hers can be, but only once.
     expect undo_version(ann, 8).status() == 200 and undo_version(ann, 7).int_at("version") == 10
-    expect ann.get("/plan").json_at("machines.web") == machine_json("h1", 2048, 1)
+    expect in_plan(ann, "web") == machine_json("h1", 2048, 1)
     expect refused_undo(ann, 7, "stale_answer").int_at("explanations.0.cause.undoes") == 7
   })
 }
 
 test "the undo of a remove doesn't replace a new machine of that name" with scenarios {
   with_server(() => {
-    Team { ann, bo, .. } = set_up_maintenance()
+    Team { ann, bob, .. } = set_up_maintenance()
     merge_edits(ann, [remove("log")])
-    merge_edits(bo, [add("log", "h4", 1024)])
+    merge_edits(bob, [add("log", "h4", 1024)])
     expect refused_undo(ann, 7, "stale_answer").json_at("explanations.0.was") == `{"machine":null}`
   })
 }
 
 test "an undo makes just the answers that it changes stale, and is their cause" with scenarios {
   with_server(() => {
-    Team { ann, bo, .. } = set_up_maintenance()
+    Team { ann, bob, .. } = set_up_maintenance()
     merge_edits(ann, [move("web", "h4")])
-    (first, second) = (open_draft(bo), open_draft(bo))
+    (first, second) = (open_draft(bob), open_draft(bob))
     _ = first.ask(`{"ask":"machines_on","host":"h4"}`)
     _ = second.ask(`{"ask":"machine","machine":"log"}`)
     expect undo_version(ann, 7).int_at("version") == 8
@@ -1032,9 +1043,9 @@ test "an undo needs no room for a draft, and leaves its operator's alone" with s
 
 test "of two undos and a merge that edit one machine at once, one is made" with scenarios {
   with_server(() => {
-    Team { root, ann, bo } = set_up_maintenance()
+    Team { root, ann, bob } = set_up_maintenance()
     merge_edits(ann, [move("web", "h4")])
-    his = open_draft(bo)
+    his = open_draft(bob)
     _ = his.change([move("web", "h3")])
     replies = simulate(only: [], () => tasks.map_index(3, i => match i {
       0 => his.merge()
@@ -1090,7 +1101,7 @@ test "a newcomer may change their password, but not to one that joining refuses"
     expect change_password(anonymous(), "ann password", "a new secret").status() == 401
     expect ann.post("/password", `{"new_password":"a new secret"}`).status() == 400
     for weak in ["", "short", "password", "x".repeat(4_097)] {
-      expect try_password("/join", "bo", weak).status() == 400
+      expect try_password("/join", "bob", weak).status() == 400
       expect change_password(ann, "ann password", weak).status() == 400
     }
 
@@ -1215,7 +1226,7 @@ test "after a theft, the owner finds everyone who has access, and takes it away"
     rescue = log_in("rescue")
     listed = listed_members(rescue)
     expect listed
-      == [("root", "administrator"), ("ann", "operator"), ("bo", "operator")]
+      == [("root", "administrator"), ("ann", "operator"), ("bob", "operator")]
         + appointed
         + [("rescue", "administrator")]
 
@@ -1288,7 +1299,7 @@ fn set_up_customer(name: Str) -> Customer {
   _ = draft.ask(json.object().put("ask", "machine").put("machine", "{name}-secret").finish())
   _ = draft.room("a", 4)
   _ = draft.change([add("db1", "h1", 4), add("db2", "h2", 4), move("db1", "spare")])
-  _ = draft.change([resize("db2", 2, 1), `{"do":"remove","machine":"db2"}`])
+  _ = draft.change([resize("db2", 2, 1), remove("db2")])
   _ = draft.recheck(1)
   _ = draft.drain("spare")
 
@@ -1316,7 +1327,7 @@ test "no sequence of requests breaks a rule" (seed: request_search.Seed) with sc
   request_search.run(with_server, seed, set_up_customer)
 }
 
-// Bo and the administrator work on the machines and the host that Ann's draft is about.
+// Bob and the administrator work on the machines and the host that Ann's draft is about.
 fn work_beside(draft: DraftClient, root: TestClient) {
   expect root.delete("/hosts/h2").status() == 200 and put_host(root, "h2", "a", 8).status() == 200
   _ = draft.room("a", 8)
@@ -1341,25 +1352,25 @@ fn work_beside(draft: DraftClient, root: TestClient) {
 test "nobody else can tell that Ann has a draft" with scenarios {
   set_time_limit(5m)
   two_worlds.run(with_server, worlds => {
-    Team { root, ann, bo } = set_up_team()
-    _ = worlds.secretly(owner: ann, outsiders: [bo, root, anonymous()], () => {
+    Team { root, ann, bob } = set_up_full_host()
+    _ = worlds.secretly(owner: ann, outsiders: [bob, root, anonymous()], () => {
       draft = open_draft(ann)
       _ = draft.room("a", 8)
       draft.change([add("secret", "h2", 8), move("web", "h2")])
     })
 
-    work_beside(open_draft(bo), root)
+    work_beside(open_draft(bob), root)
   })
 }
 
 test "nobody else can tell what Ann's draft asks or edits, or that it was refused" with scenarios {
   set_time_limit(5m)
   two_worlds.run(with_server, worlds => {
-    Team { root, ann, bo } = set_up_team()
-    (hers, his) = (open_draft(ann), open_draft(bo))
+    Team { root, ann, bob } = set_up_full_host()
+    (hers, his) = (open_draft(ann), open_draft(bob))
     _ = worlds.secretly_either(
       owner: ann,
-      outsiders: [bo, root, anonymous()],
+      outsiders: [bob, root, anonymous()],
       () => hers.ask(`{"ask":"machines_on","host":"h2"}`),
       () => {
         _ = hers.change([add("secret", "h2", 9), move("web", "h2")])
@@ -1374,8 +1385,8 @@ test "nobody else can tell what Ann's draft asks or edits, or that it was refuse
 // The two worlds above never open drafts at the same moment, so they can't see this.
 test "a draft's id doesn't count the drafts that others opened in that millisecond" with scenarios {
   with_server(() => {
-    Team { root, ann, bo } = set_up_team()
-    opened = tasks.map_index(6, i => [root, ann, bo][i % 3].post("/drafts", ""))
+    Team { root, ann, bob } = set_up_full_host()
+    opened = tasks.map_index(6, i => [root, ann, bob][i % 3].post("/drafts", ""))
     expect Set.of(opened.map(reply => reply.text_at("id"))).size == 6
 
     starts = opened.map(reply => (reply.text_at("opened_at"), Text(reply.text_at("id")[..14])))
@@ -1448,11 +1459,8 @@ test "a drain into its host's own rack is stale once that host is closed" with s
       == [`2 ["h1","h2","h3"]`, "3 db to h3", "4 web to h2", "5 cache to h2"]
     expect set_closed(root, "h1", true).int_at("version") == 7
 
-    refused = draft.merge()
-    expect refused.json_at("stale_steps") == "[2]"
+    refused = draft.is_stale_at([2], by: "root", version: 7)
     expect refused.json_at("explanations.0.now.names") == `["h2","h3"]`
-    expect refused.int_at("explanations.0.cause.version") == 7
-    expect refused.text_at("explanations.0.cause.by") == "root"
 
     _ = draft.refresh()
     _ = draft.recheck(2)
@@ -1462,10 +1470,10 @@ test "a drain into its host's own rack is stale once that host is closed" with s
 
 test "an add isn't rechecked over a machine that's just the same" with scenarios {
   with_server(() => {
-    Team { ann, bo, .. } = set_up_maintenance()
+    Team { ann, bob, .. } = set_up_maintenance()
     draft = open_draft(ann)
     _ = draft.change([add("x", "h4", 1024)])
-    merge_edits(bo, [add("x", "h4", 1024)])
+    merge_edits(bob, [add("x", "h4", 1024)])
     _ = draft.refresh()
 
     refused = draft.recheck(1)
@@ -1482,10 +1490,10 @@ test "an operator who loses their role and gets it back keeps their drafts and t
 
     _ = set_role(root, "ann", "newcomer")
     expect draft.show().status() == 403 and draft.merge().status() == 403
-    expect listed_members(root).map(member => member.0) == ["root", "bo"]
+    expect listed_members(root).map(member => member.0) == ["root", "bob"]
 
     _ = set_role(root, "ann", "operator")
-    expect listed_members(root).map(member => member.0) == ["root", "ann", "bo"]
+    expect listed_members(root).map(member => member.0) == ["root", "ann", "bob"]
     expect draft.merge().int_at("version") == 7
   })
 }
@@ -1510,15 +1518,15 @@ test "a question that's retried with its key is asked just once, even after a re
 
 test "a retry of joining or of changing a password doesn't get the first reply" with scenarios {
   with_server(() => {
-    bo = set_up_maintenance().bo.with_header("idempotency-key", "k1")
+    bob = set_up_maintenance().bob.with_header("idempotency-key", "k1")
     dee = anonymous().with_header("idempotency-key", "k1")
     joining = `{"name":"dee","password":"dee password"}`
     expect dee.post("/join", joining).status() == 200
     again = dee.post("/join", joining)
     expect again.status() == 409 and again.text_at("error") == "taken"
 
-    expect change_password(bo, "bo password", "a new secret").status() == 200
-    expect change_password(bo, "bo password", "a new secret").status() == 401
+    expect change_password(bob, "bob password", "a new secret").status() == 200
+    expect change_password(bob, "bob password", "a new secret").status() == 401
   })
 }
 

@@ -98,7 +98,7 @@ fn add_edit(edit state: State, key_owner: Str, row_owner: Str, memory_mb: u8 = 1
 }
 
 test "only its operator changes a draft" {
-  (key_owner, row_owner) = (each("ann", "bo"), each("ann", "bo"))
+  (key_owner, row_owner) = (each("ann", "bob"), each("ann", "bob"))
   is_anns = key_owner == "ann" and row_owner == "ann"
   for_draft =
     broken_rule(State {}, :administrator, state => add_draft(edit state, key_owner, row_owner))
@@ -148,13 +148,13 @@ fn give_role(edit tx: Tx, id: Str, role: Role) {
 test "whoever sets a role is left an administrator" {
   var setup = saved_state.fake_tx("", Moment.epoch())
   ann = members.add_account(edit setup, "ann", members.no_password(), database).id
-  bo = members.add_account(edit setup, "bo", members.no_password(), database).id
-  for id in [ann, bo] { give_role(edit setup, id, :administrator) }
+  bob = members.add_account(edit setup, "bob", members.no_password(), database).id
+  for id in [ann, bob] { give_role(edit setup, id, :administrator) }
 
-  demoted = each(ann, bo)
+  demoted = each(ann, bob)
   var tx = saved_state.fake_tx(ann, Moment.epoch(), Role.administrator.rank)
   tx.members = setup.members
   give_role(edit tx, demoted, :operator)
   saved_state.run_rules(State {}, State {}, edit tx)
-  expect (tx.broken_rule is none) == (demoted == bo)
+  expect (tx.broken_rule is none) == (demoted == bob)
 }

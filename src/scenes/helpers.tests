@@ -65,6 +65,11 @@ pub fn history_of(client: TestClient, version: Int) -> Reply {
   client.get("/history?after={version - 1}&limit=1")
 }
 
+// Returns the machine's JSON in the merged plan.
+pub fn in_plan(client: TestClient, machine: Str) -> Text {
+  client.get("/plan").json_at("machines.{machine}")
+}
+
 pub fn machine_json(host: Str, memory_mb: Int, cpus: Int) -> Text {
   json.object().put("host", host).put("memory_mb", memory_mb).put("cpus", cpus).finish()
 }
@@ -151,37 +156,34 @@ pub fn merge_edits(client: TestClient, edits: [Text]) {
 
 // Checks on a draft
 
-pub fn DraftClient.merged_machine(self, name: Str) -> Text {
-  expect @merge().int_at("version") == 7
-  @client.get("/plan").json_at("machines.{name}")
-}
-
-pub fn DraftClient.refused_for_version_6(self, stale_steps: [Int]) -> Reply {
+// The merge is refused for just those steps, which that member made stale in that version.
+pub fn DraftClient.is_stale_at(self, stale_steps: [Int], by: Str, version: Int) -> Reply {
   refused = @merge()
   expect refused.status() == 409 and refused.text_at("error") == "stale_answer"
   expect refused.json_at("stale_steps") == json.encode(copy stale_steps)
   for i in 0..stale_steps.size {
-    expect refused.int_at("explanations.{i}.cause.version") == 6
-    expect refused.text_at("explanations.{i}.cause.by") == "bo"
+    expect refused.int_at("explanations.{i}.cause.version") == version
+    expect refused.text_at("explanations.{i}.cause.by") == by
   }
 
   refused
 }
 
-// The draft's one answer has become `now` in version 7, by a change to the machine or rule `name`.
-pub fn DraftClient.is_refused_for(self, name: Str, now: Str) {
+// The first stale answer has become `now` in that version, by a change to that machine or rule.
+pub fn DraftClient.is_refused_for(self, name: Str, now: Str, version: Int) {
   refused = @merge()
   expect refused.json_at("explanations.0.now.names") == now
-  expect refused.int_at("explanations.0.cause.version") == 7
+  expect refused.int_at("explanations.0.cause.version") == version
   expect refused.int_at("explanations.0.cause.changes.size") == 1
   expect refused.text_at("explanations.0.cause.changes.0.name") == name
 }
 
-// Bo merges an edit that makes the draft's first step stale, and the draft is refreshed.
-pub fn DraftClient.fall_behind(self, bo: TestClient, his_edit: Text) {
-  merge_edits(bo, [his_edit])
-  _ = @refused_for_version_6([1])
-  expect @refresh().int_at("version") == 6
+// Bob merges an edit that makes the draft's first step stale, and the draft is refreshed.
+pub fn DraftClient.fall_behind(self, bob: TestClient, his_edit: Text) {
+  his_version = bob.get("/plan").int_at("version") + 1
+  merge_edits(bob, [his_edit])
+  _ = @is_stale_at([1], by: "bob", version: his_version)
+  expect @refresh().int_at("version") == his_version
 }
 
 pub fn DraftClient.refuses_to_withdraw(self, step: Int, relying: Str) {
@@ -192,49 +194,36 @@ pub fn DraftClient.refuses_to_withdraw(self, step: Int, relying: Str) {
 
 // Plans to start from
 
-pub data Team { root: TestClient, ann: TestClient, bo: TestClient }
+pub data Team { root: TestClient, ann: TestClient, bob: TestClient }
 
-// Makes version 4 of a plan in which h1 and h2 are in rack a, and h3 is in rack b. Each has 8 MB,
-// and only h1 has machines, which fill it.
-pub fn set_up_team() -> Team {
+// Adds the operators, and then each host as a version, from its name, rack and memory.
+pub fn set_up(hosts: [(Str, Str, Int)]) -> Team {
   root = log_in("root")
-  for (host, rack) in [("h1", "a"), ("h2", "a"), ("h3", "b")] { _ = put_host(root, host, rack, 8) }
-  merge_edits(root, [add("db1", "h1", 4), add("web", "h1", 4)])
-  Team { root, ann: operator(root, "ann"), bo: operator(root, "bo") }
-}
-
-// Makes version 5 of a plan whose only machine is web, on h1 with 2048 MB and 2 CPUs. Returns a
-// draft of Ann's, and Bo.
-pub fn set_up_web() -> (DraftClient, TestClient) {
-  root = log_in("root")
-  for (name, memory_mb) in [("h1", 16384), ("h2", 16384), ("h3", 16384), ("small", 4096)] {
-    host = json.object().put("rack", "a").put("memory_mb", memory_mb).put("cpus", 16)
-    _ = root.put("/hosts/{name}", host.finish())
+  team = Team { root, ann: operator(root, "ann"), bob: operator(root, "bob") }
+  for (name, rack, memory_mb) in hosts {
+    expect put_host(root, name, rack, memory_mb).status() == 200
   }
 
-  merge_edits(root, [add("web", "h1", 2048, 2)])
-  (open_draft(operator(root, "ann")), operator(root, "bo"))
+  team
 }
 
-// Makes a plan with h1 and h2, each of 8192 MB. Returns Ann and Bob.
-pub fn set_up_two_hosts() -> (TestClient, TestClient) {
-  root = log_in("root")
-  for host in ["h1", "h2"] { _ = put_host(root, host, "a", 8192) }
-  (operator(root, "ann"), operator(root, "bob"))
+// Makes version 4 of a plan whose hosts have 8 MB each. Only h1 has machines, which fill it.
+pub fn set_up_full_host() -> Team {
+  team = set_up([("h1", "a", 8), ("h2", "a", 8), ("h3", "b", 8)])
+  merge_edits(team.root, [add("db1", "h1", 4), add("web", "h1", 4)])
+  team
 }
 
-// Makes a plan with h1, h2 and h3 in rack a, and h4 in rack b, each of 8192 MB.
-pub fn set_up_four_hosts() -> Team {
-  root = log_in("root")
-  for host in ["h1", "h2", "h3"] { _ = put_host(root, host, "a", 8192) }
-  _ = put_host(root, "h4", "b", 8192)
-  Team { root, ann: operator(root, "ann"), bo: operator(root, "bo") }
+// Makes a plan with the first few of these hosts, and no machines.
+pub fn set_up_hosts(count: Size) -> Team {
+  hosts = [("h1", "a", 8192), ("h2", "a", 8192), ("h3", "a", 8192), ("h4", "b", 8192)]
+  set_up(hosts[..count])
 }
 
-// Makes version 6 of that plan, in which h1 has three machines and h4 has none.
+// Makes version 6 of a plan with all four, in which h1 has three machines and h4 has none.
 pub fn set_up_maintenance() -> Team {
-  team = set_up_four_hosts()
-  merge_edits(team.bo, [
+  team = set_up_hosts(4)
+  merge_edits(team.bob, [
     add("db", "h1", 4096),
     add("web", "h1", 2048),
     add("cache", "h1", 1024),
@@ -242,5 +231,12 @@ pub fn set_up_maintenance() -> Team {
     add("log", "h3", 2048),
   ])
   expect team.root.put("/rules/dbs", `{"machines":["db","db2"]}`).int_at("version") == 6
+  team
+}
+
+// Makes version 5 of a plan whose only machine is web, on h1 with 2048 MB and 2 CPUs.
+pub fn set_up_lone_machine() -> Team {
+  team = set_up([("h1", "a", 16384), ("h2", "a", 16384), ("h3", "a", 16384), ("small", "a", 4096)])
+  merge_edits(team.root, [add("web", "h1", 2048, 2)])
   team
 }
