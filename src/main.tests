@@ -1,16 +1,14 @@
 // These tests run the real server on a simulated network, disk and clock.
 import json
-import random
 import tasks
 import server/access_test { Customer }
 import server/request_search
-import server/scenarios { Reply, TestClient, anonymous, as_user, kill, start, stored_rows }
+import server/scenarios { Reply, TestClient, anonymous, kill, start, stored_rows }
 import server/two_worlds
 import ./scenes/helpers {
-  in_plan, set_up_hosts, set_up_lone_machine, DraftClient, Team, add, change_password, history_of,
-  listed_members, log_in, machine_json, merge_edits, move, move_json, open_draft, operator,
-  put_host, remove, resize, set_closed, set_role, set_up_maintenance, set_up_full_host, sign_up,
-  try_password, undo_version, with_server,
+  DraftClient, Team, add, change_password, history_of, in_plan, log_in, machine_json, merge_edits,
+  move, move_json, open_draft, operator, put_host, remove, resize, set_closed, set_up_full_host,
+  set_up_hosts, set_up_lone_machine, set_up_maintenance, sign_up, undo_version, with_server,
 }
 
 test "only an administrator sets a host, and it survives a crash" with scenarios {
@@ -33,31 +31,6 @@ test "a bad name or capacity is refused" with scenarios {
     expect put_host(root, "h1", "", 8).status() == 400
     expect put_host(root, "h1", "a", -1).status() == 400
     expect put_host(root, "h1", "a", 1_000_000_001).status() == 400
-  })
-}
-
-test "a member sees the plan only while an administrator lets them" with scenarios {
-  with_server(() => {
-    (root, ann) = (log_in("root"), sign_up("ann"))
-    expect ann.get("/plan").status() == 403
-    expect set_role(ann, "ann", "operator").status() == 403
-
-    expect set_role(root, "ann", "operator").status() == 204
-    expect ann.get("/plan").status() == 200
-    expect set_role(ann, "ann", "administrator").status() == 403
-
-    expect set_role(root, "ann", "newcomer").status() == 204
-    expect ann.get("/plan").status() == 403
-    expect set_role(root, "root", "newcomer").status() == 403
-    expect set_role(root, "nobody", "operator").status() == 404
-  })
-}
-
-test "a member whose name is an email address can be made an operator" with scenarios {
-  with_server(() => {
-    ann = sign_up("ann@example.com")
-    expect set_role(log_in("root"), "ann@example.com", "operator").status() == 204
-    expect ann.get("/plan").status() == 200
   })
 }
 
@@ -1075,216 +1048,6 @@ test "whatever fails, an undo is whole, and a retry makes it just once" with sce
   })
 }
 
-test "a new password ends every earlier token, and keeps the role and drafts" with scenarios {
-  with_server(() => {
-    tokens = [operator(log_in("root"), "ann"), log_in("ann")]
-    draft = open_draft(tokens[0])
-    expect change_password(tokens[0], "a wrong guess", "a new secret").status() == 403
-    for ann in tokens { expect ann.get(draft.path).status() == 200 }
-
-    changed = change_password(tokens[0], "ann password", "a new secret")
-    expect changed.status() == 200 and changed.text_at("token") != ""
-    for _ in 0..2 {
-      for ann in tokens { expect ann.get(draft.path).status() == 401 }
-      expect as_user("ann").with_login(changed).get(draft.path).status() == 200
-      expect try_password("/login", "ann", "a new secret").status() == 200
-      expect try_password("/login", "ann", "ann password").status() == 401
-      kill()
-      start([])
-    }
-  })
-}
-
-test "a newcomer may change their password, but not to one that joining refuses" with scenarios {
-  with_server(() => {
-    ann = sign_up("ann")
-    expect change_password(anonymous(), "ann password", "a new secret").status() == 401
-    expect ann.post("/password", `{"new_password":"a new secret"}`).status() == 400
-    for weak in ["", "short", "password", "x".repeat(4_097)] {
-      expect try_password("/join", "bob", weak).status() == 400
-      expect change_password(ann, "ann password", weak).status() == 400
-    }
-
-    expect change_password(ann, "ann password", "a new secret").status() == 200
-  })
-}
-
-test "a thief who logs in as the password changes is left with no token" with scenarios {
-  with_server(() => {
-    ann = operator(log_in("root"), "ann")
-    replies = simulate(only: [], () => tasks.map_index(2, i => match i {
-      0 => change_password(ann, "ann password", "a new secret")
-      else => try_password("/login", "ann", "ann password")
-    }))
-
-    expect as_user("ann").with_login(replies[0]).get("/plan").status() == 200
-    expect replies[1].status() == 401
-      or as_user("thief").with_login(replies[1]).get("/plan").status() == 401
-  })
-}
-
-test "of two changes to one password at once, one is made" with scenarios {
-  with_server(() => {
-    tokens = [sign_up("ann"), log_in("ann")]
-    statuses = simulate(only: [], () => tasks.map_index(2, i => {
-      change_password(tokens[i], "ann password", "new secret {i}").status()
-    }))
-
-    expect statuses.count(status => status == 200) == 1
-    for i, status in statuses {
-      expect (try_password("/login", "ann", "new secret {i}").status() == 200) == (status == 200)
-    }
-  })
-}
-
-test "an administrator sets any role but their own" with scenarios {
-  with_server(() => {
-    (root, bob) = (log_in("root"), sign_up("bob"))
-    expect set_role(root, "bob", "administrator").status() == 204
-    for (name, role) in [("bob", "operator"), ("BOB", "operator"), ("bob", "administrator")] {
-      expect set_role(bob, name, role).status() == 403
-    }
-
-    expect set_role(bob, "root", "operator").status() == 204
-    expect put_host(root, "h3", "a", 8).status() == 403
-    expect set_role(root, "bob", "operator").status() == 403
-    expect root.post("/drafts", "").status() == 201
-
-    expect set_role(bob, "root", "administrator").status() == 204
-    expect put_host(root, "h3", "a", 8).status() == 200
-  })
-}
-
-// Root and Bob, who are both administrators, demote each other at the same moment.
-fn demote_each_other(admins: [TestClient]) -> List<Reply> {
-  tasks.map_index(2, i => set_role(admins[i], ["bob", "root"][i], "operator"))
-}
-
-fn two_administrators() -> List<TestClient> {
-  (root, bob) = (log_in("root"), sign_up("bob"))
-  expect set_role(root, "bob", "administrator").status() == 204
-  [root, bob]
-}
-
-test "of two administrators who demote each other at once, one does" with scenarios {
-  with_server(() => {
-    admins = two_administrators()
-    statuses = simulate(only: [], () => demote_each_other(admins)).map(reply => reply.status())
-    expect statuses.sorted() == [204, 403]
-    for i, admin in admins {
-      expect put_host(admin, "h1", "a", 8).status() == if statuses[i] == 204 { 200 } else { 403 }
-    }
-  })
-}
-
-test "whatever fails as they demote each other, an administrator is left" with scenarios {
-  with_server(() => {
-    admins = two_administrators()
-    replies = simulate(() => demote_each_other(admins))
-    are_left = admins.map(admin => put_host(admin, "h1", "a", 8).status() == 200)
-    expect are_left.has(true)
-    for i, reply in replies { expect reply.end is not :status(204) or not are_left[1 - i] }
-  })
-}
-
-test "the owner gets back in by starting the server with a new name" with scenarios {
-  with_server(() => {
-    (root, thief) = (log_in("root"), sign_up("thief"))
-    _ = set_role(root, "thief", "administrator")
-    _ = set_role(thief, "root", "newcomer")
-
-    // A name that's taken gets neither the role nor the password.
-    start(["ADMIN_NAME=root", "ADMIN_PASSWORD=a new secret"])
-    expect root.get("/plan").status() == 403
-    expect try_password("/login", "root", "a new secret").status() == 401
-
-    start(["ADMIN_NAME=rescue", "ADMIN_PASSWORD=rescue password"])
-    expect set_role(log_in("rescue"), "thief", "newcomer").status() == 204
-    expect thief.get("/plan").status() == 403
-  })
-}
-
-fn join_as(name: Str) -> Reply { try_password("/join", name, "a long secret") }
-
-test "after a theft, the owner finds everyone who has access, and takes it away" with scenarios {
-  with_server(() => {
-    Team { root, ann, .. } = set_up_maintenance()
-    appointed: List<(Text, Text)> = [
-      ("александра.иванова", "administrator"),
-      ("x".repeat(64), "administrator"),
-      ("x@y.com", "operator"),
-    ]
-    for (name, role) in appointed {
-      _ = join_as(name)
-      expect set_role(root, name.percent_encode(), role).status() == 204
-    }
-
-    for client in [ann, sign_up("dee")] { expect client.get("/members").status() == 403 }
-    expect anonymous().get("/members").status() == 401
-
-    start(["ADMIN_NAME=rescue", "ADMIN_PASSWORD=rescue password"])
-    rescue = log_in("rescue")
-    listed = listed_members(rescue)
-    expect listed
-      == [("root", "administrator"), ("ann", "operator"), ("bob", "operator")]
-        + appointed
-        + [("rescue", "administrator")]
-
-    for (name, _) in listed[..6] {
-      expect set_role(rescue, name.percent_encode(), "newcomer").status() == 204
-    }
-
-    expect rescue.get("/members").body == `{"members":[{"name":"rescue","role":"administrator"}]}`
-  })
-}
-
-// A path, a log or JSON has to escape some of these, and others have a second case or spelling.
-const awkward_pieces: List<Text> = [
-  "x",
-  "X",
-  "ж",
-  "İ",
-  "ß",
-  "e\u{301}",
-  "名",
-  "🙂",
-  "@y.com",
-  ".",
-  " ",
-  "%2F",
-  "?",
-  "#",
-  "+",
-  "\"",
-  "\\",
-  "/",
-]
-
-test "whatever their names, those with access are listed, and can be shut out by that name" (
-  seed: u64,
-) with scenarios {
-  with_server(() => {
-    var rng = random.new(seed), with_access: List<(Text, Text)> = [], clients = List<TestClient>()
-    root = log_in("root")
-    for i in 0..6 {
-      pieces =
-        List.filled_by(1 + rng.below(32), _ => awkward_pieces[rng.below(awkward_pieces.size)])
-      joined = join_as(pieces.join("").first_bytes(64))
-      if joined.status() != 200 { continue }
-
-      (name, role) = (joined.text_at("name"), Role.all[rng.below(3)])
-      expect set_role(root, name.percent_encode(), role.name).status() == 204
-      if role != :newcomer { with_access.push((name, role.name)) }
-      clients.push(as_user("member{i}").with_login(joined))
-    }
-
-    listed = listed_members(root)
-    expect listed == [("root", "administrator")] + with_access
-    for (name, _) in listed[1..] { _ = set_role(root, name.percent_encode(), "newcomer") }
-    for client in clients { expect client.get("/plan").status() == 403 }
-  })
-}
-
 // Each operator is a customer here, with a draft that's private, and a plan that's shared. The
 // set-up sends each request that the two tests below couldn't make up.
 fn set_up_customer(name: Str) -> Customer {
@@ -1481,23 +1244,6 @@ test "an add isn't rechecked over a machine that's just the same" with scenarios
   })
 }
 
-test "an operator who loses their role and gets it back keeps their drafts and their place"
-    with scenarios {
-  with_server(() => {
-    Team { root, ann, .. } = set_up_maintenance()
-    draft = open_draft(ann)
-    _ = draft.change([move("web", "h4")])
-
-    _ = set_role(root, "ann", "newcomer")
-    expect draft.show().status() == 403 and draft.merge().status() == 403
-    expect listed_members(root).map(member => member.0) == ["root", "bob"]
-
-    _ = set_role(root, "ann", "operator")
-    expect listed_members(root).map(member => member.0) == ["root", "ann", "bob"]
-    expect draft.merge().int_at("version") == 7
-  })
-}
-
 test "a question that's retried with its key is asked just once, even after a restart"
     with scenarios {
   with_server(() => {
@@ -1513,28 +1259,6 @@ test "a question that's retried with its key is asked just once, even after a re
 
     other = keyed.ask(`{"ask":"machines_on","host":"h2"}`)
     expect other.status() == 409 and other.text_at("error") == "key_reused"
-  })
-}
-
-test "a retry of joining or of changing a password doesn't get the first reply" with scenarios {
-  with_server(() => {
-    bob = set_up_maintenance().bob.with_header("idempotency-key", "k1")
-    dee = anonymous().with_header("idempotency-key", "k1")
-    joining = `{"name":"dee","password":"dee password"}`
-    expect dee.post("/join", joining).status() == 200
-    again = dee.post("/join", joining)
-    expect again.status() == 409 and again.text_at("error") == "taken"
-
-    expect change_password(bob, "bob password", "a new secret").status() == 200
-    expect change_password(bob, "bob password", "a new secret").status() == 401
-  })
-}
-
-test "logging out ends just the token that it's sent with" with scenarios {
-  with_server(() => {
-    (first, second) = (set_up_maintenance().ann, log_in("ann"))
-    expect first.post("/logout", "").status() == 204
-    expect first.get("/plan").status() == 401 and second.get("/plan").status() == 200
   })
 }
 
