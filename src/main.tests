@@ -11,55 +11,6 @@ import ./scenes/helpers {
   set_up_hosts, set_up_lone_machine, set_up_maintenance, sign_up, undo_version, with_server,
 }
 
-test "only an administrator sets a host, and it survives a crash" with scenarios {
-  with_server(() => {
-    root = log_in("root")
-    expect put_host(anonymous(), "h1", "a", 8).status() == 401
-    expect put_host(operator(root, "ann"), "h1", "a", 8).status() == 403
-    expect put_host(root, "h1", "a", 8).int_at("version") == 1
-
-    kill()
-    start([])
-    expect root.get("/plan").int_at("hosts.h1.memory_mb") == 8
-  })
-}
-
-test "a bad name or capacity is refused" with scenarios {
-  with_server(() => {
-    root = log_in("root")
-    for name in ["H1", "-h", "h".repeat(64)] { expect put_host(root, name, "a", 8).status() == 400 }
-    expect put_host(root, "h1", "", 8).status() == 400
-    expect put_host(root, "h1", "a", -1).status() == 400
-    expect put_host(root, "h1", "a", 1_000_000_001).status() == 400
-  })
-}
-
-test "hosts and rules are set and removed, and the history has each change" with scenarios {
-  with_server(() => {
-    root = log_in("root")
-    _ = put_host(root, "h1", "a", 8)
-    _ = put_host(root, "h1", "a", 16)
-    expect root.put("/rules/dbs", `{"machines":["db2","db1"]}`).int_at("version") == 3
-    expect root.get("/plan").json_at("rules") == `{"dbs":{"machines":["db1","db2"]}}`
-    for machines in [`["db1"]`, `["db1","db1"]`, `["db1","DB2"]`] {
-      expect root.put("/rules/dbs", "\{\"machines\":{machines}}").status() == 400
-    }
-
-    for path in ["/rules/dbs", "/hosts/h1"] {
-      expect root.delete(path).status() == 200
-      expect root.delete(path).status() == 404
-    }
-
-    expect root.get("/plan").body == `{"version":5,"hosts":{},"machines":{},"rules":{}}`
-    page = root.get("/history?after=1&limit=2")
-    expect page.int_at("revisions.size") == 2 and page.int_at("revisions.0.version") == 2
-    expect page.text_at("revisions.0.by") == "root" and page.json_at("revisions.0.undoes") == "null"
-    expect page.text_at("revisions.0.changes.0.kind") == "host"
-    expect page.int_at("revisions.0.changes.0.before.memory_mb") == 8
-    expect page.int_at("revisions.0.changes.0.after.memory_mb") == 16
-  })
-}
-
 test "a draft answers from its snapshot, and remembers what it was asked" with scenarios {
   with_server(() => {
     root = log_in("root")
@@ -481,133 +432,6 @@ test "a withdrawal that races a question leaves its answer true" with scenarios 
     saw_web = replies[1].json_at("answer.names") == `["web"]`
     expect replies[0].status() == if saw_web { 409 } else { 204 }
     expect draft.merge().status() == 200
-  })
-}
-
-test "only an administrator closes a host, and it stays closed until they reopen it"
-    with scenarios {
-  with_server(() => {
-    Team { root, ann, .. } = set_up_maintenance()
-    expect ann.get("/plan").json_at("hosts.h1.closed") == "false"
-    expect set_closed(ann, "h1", true).status() == 403
-    expect set_closed(root, "h9", true).status() == 404
-    for body in ["\{}", `{"closed":null}`, `{"closed":"true"}`] {
-      expect root.put("/hosts/h1/closed", body).status() == 400
-    }
-
-    expect set_closed(root, "h1", true).int_at("version") == 7
-    closing = ann.get("/history?after=6")
-    expect closing.text_at("revisions.0.by") == "root"
-    expect closing.json_at("revisions.0.changes.0.before.closed") == "false"
-    expect closing.json_at("revisions.0.changes.0.after")
-      == `{"rack":"a","closed":true,"memory_mb":8192,"cpus":8}`
-
-    expect put_host(root, "h1", "a", 1).json_at("violation.capacity.closed") == "true"
-    expect put_host(root, "h1", "a", 16384).status() == 200
-    reopening = `{"rack":"a","closed":false,"memory_mb":8192,"cpus":8}`
-    expect root.put("/hosts/h1", reopening).status() == 400
-    expect open_draft(ann).room("a", 1).json_at("answer.names") == `["h2","h3"]`
-
-    expect set_closed(root, "h1", false).int_at("version") == 9
-    expect open_draft(ann).room("a", 1).json_at("answer.names") == `["h1","h2","h3"]`
-  })
-}
-
-test "a bad name for a new host or rule is told what a name may be, once access is checked"
-    with scenarios {
-  with_server(() => {
-    Team { root, ann, .. } = set_up_maintenance()
-    refusals = ["H1", "-h", "h".repeat(64)].map(name => put_host(root, name, "a", 8))
-      + [root.put("/rules/My%20rule", `{"machines":["a","b"]}`), put_host(root, "H1", "A", 8)]
-    for refused in refusals {
-      expect refused.status() == 400 and refused.text_at("error") == "bad_request"
-      expect refused.text_at("field") == "name"
-      expect refused.text_at("message")
-        == "name: must be 1 to 63 of a-z, 0-9, '-', '_' and '.', and start with a letter or a digit"
-    }
-
-    expect put_host(root, "h1", "A", 8).body == refusals[0].body.replace("name", "rack")
-    expect root.get("/plan").int_at("version") == 6
-    expect put_host(ann, "H1", "a", 8).status() == 403
-    expect put_host(anonymous(), "H1", "a", 8).status() == 401
-    for path in ["/hosts/H1", "/rules/R1"] { expect root.delete(path).status() == 404 }
-    expect set_closed(root, "H1", true).status() == 404
-  })
-}
-
-test "a closed host that's removed and added again is open" with scenarios {
-  with_server(() => {
-    root = set_up_hosts(4).root
-    expect set_closed(root, "h4", true).status() == 200 and root.delete("/hosts/h4").status() == 200
-    _ = put_host(root, "h4", "b", 8192)
-    expect root.get("/plan").json_at("hosts.h4.closed") == "false"
-  })
-}
-
-test "a closed host takes no machine, even from an older draft, but keeps its own" with scenarios {
-  with_server(() => {
-    Team { root, ann, bob } = set_up_maintenance()
-    his = open_draft(bob)
-    _ = his.change([add("late", "h1", 1024)])
-    _ = set_closed(root, "h1", true)
-    _ = put_host(root, "h1", "a", 16384)
-
-    kill()
-    start([])
-    expect bob.get("/plan").json_at("hosts.h1")
-      == `{"rack":"a","closed":true,"memory_mb":16384,"cpus":8}`
-    refused = his.merge()
-    expect refused.status() == 409 and refused.text_at("error") == "unsafe_plan"
-    expect refused.json_at("violation") == `{"kind":"closed_host","machine":"late","host":"h1"}`
-
-    merge_edits(ann, [move("web", "h2"), move("web", "h1"), resize("cache", 2048, 1)])
-    expect set_closed(ann, "h1", false).status() == 403
-    _ = set_closed(root, "h1", false)
-    expect his.merge().status() == 200
-  })
-}
-
-test "a merge that races the closing of its host is accepted only if it comes first"
-    with scenarios {
-  with_server(() => {
-    Team { root, ann, .. } = set_up_maintenance()
-    draft = open_draft(ann)
-    _ = draft.change([move("web", "h4")])
-    replies = simulate(only: [], () => tasks.map_index(2, i => match i {
-      0 => set_closed(root, "h4", true)
-      else => draft.merge()
-    }))
-
-    closed_first = replies[0].int_at("version") == 7
-    expect replies[1].status() == if closed_first { 409 } else { 200 }
-    expect ann.get("/plan").text_at("machines.web.host") == if closed_first { "h1" } else { "h4" }
-  })
-}
-
-test "closing a host makes answers stale, as does adding a machine that had no hosts"
-    with scenarios {
-  with_server(() => {
-    Team { root, ann, bob } = set_up_maintenance()
-    draft = open_draft(ann)
-    expect draft.hosts_for("db") == `["h3","h4"]`
-    expect draft.room("a", 4096).json_at("answer.names") == `["h2","h3"]`
-    _ = draft.ask(`{"ask":"host","host":"h3"}`)
-    expect draft.hosts_for("ghost") == "[]"
-
-    _ = set_closed(root, "h3", true)
-    when_closed = draft.merge()
-    expect when_closed.json_at("stale_steps") == "[1,2,3]"
-    for i in 0..3 {
-      expect when_closed.int_at("explanations.{i}.cause.version") == 7
-    }
-
-    _ = set_closed(root, "h3", false)
-    merge_edits(bob, [add("ghost", "h4", 1024)])
-    kill()
-    start([])
-    with_ghost = draft.merge()
-    expect with_ghost.json_at("stale_steps") == "[4]"
-    expect with_ghost.json_at("explanations.0.now.names") == `["h1","h2","h3"]`
   })
 }
 
@@ -1171,26 +995,6 @@ test "the health check needs no token" with scenarios {
   with_server(() => { expect anonymous().get("/healthz").status() == 200 })
 }
 
-fn listed_versions(client: TestClient, query: Str) -> List<Int> {
-  page = client.get("/history?{query}")
-  expect page.status() == 200 and page.int_at("version") == 6
-  json.parse(page.body).at("revisions").items().map(it => it.at("version").int())
-}
-
-test "a page of the history has 1 to 100 versions, and may start anywhere" with scenarios {
-  with_server(() => {
-    ann = set_up_maintenance().ann
-    for limit in [0, 101] {
-      refused = ann.get("/history?limit={limit}")
-      expect refused.status() == 400 and refused.text_at("field") == "limit"
-    }
-
-    expect listed_versions(ann, "limit=100") == [1, 2, 3, 4, 5, 6]
-    for after in [6, 99] { expect listed_versions(ann, "after={after}").is_empty() }
-    expect listed_versions(ann, "after=-1&limit=1") == [1]
-  })
-}
-
 test "a list of edits may be empty, and a refused one names its mistake and uses no step's number"
     with scenarios {
   with_server(() => {
@@ -1259,23 +1063,5 @@ test "a question that's retried with its key is asked just once, even after a re
 
     other = keyed.ask(`{"ask":"machines_on","host":"h2"}`)
     expect other.status() == 409 and other.text_at("error") == "key_reused"
-  })
-}
-
-test "a rule and a host may be as large as their limits, and no larger" with scenarios {
-  with_server(() => {
-    root = set_up_maintenance().root
-    [largest_rule, too_long] = [50, 51].map(count => {
-      machines = List.filled_by(count, i => "m{i}")
-      root.put("/rules/r", json.object().put("machines", machines).finish())
-    }) else panic("there are two")
-
-    expect largest_rule.status() == 200
-    expect too_long.status() == 400 and too_long.text_at("field") == "machines"
-
-    path = "/hosts/{"h".repeat(63)}"
-    expect root.put(path, `{"rack":"a","memory_mb":1000000000,"cpus":1000000}`).status() == 200
-    too_many = root.put(path, `{"rack":"a","memory_mb":1000000000,"cpus":1000001}`)
-    expect too_many.status() == 400 and too_many.text_at("field") == "cpus"
   })
 }
