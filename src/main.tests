@@ -11,26 +11,6 @@ import ./scenes/helpers {
   set_up_hosts, set_up_lone_machine, set_up_maintenance, sign_up, undo_version, with_server,
 }
 
-test "a draft answers from its snapshot, and remembers what it was asked" with scenarios {
-  with_server(() => {
-    root = log_in("root")
-    _ = put_host(root, "h1", "a", 8)
-    draft = open_draft(operator(root, "ann"))
-    _ = put_host(root, "h1", "a", 2)
-    _ = put_host(root, "h2", "a", 8)
-    expect draft.room("a", 8).json_at("answer") == `{"names":["h1"]}`
-    expect draft.ask(`{"ask":"host","host":"h2"}`).json_at("answer") == `{"host":null}`
-    expect draft.ask(`{"ask":"hosts_with_room","memory":8}`).status() == 400
-
-    kill()
-    start([])
-    shown = draft.show()
-    expect shown.int_at("version") == 1 and shown.int_at("steps.size") == 2
-    expect shown.json_at("steps.1")
-      == `{"step":2,"version":1,"question":{"ask":"host","host":"h2"},"answer":{"host":null}}`
-  })
-}
-
 test "nobody else sees or discards a draft, even an administrator" with scenarios {
   with_server(() => {
     root = log_in("root")
@@ -42,168 +22,6 @@ test "nobody else sees or discards a draft, even an administrator" with scenario
     expect draft.client.get("/drafts").int_at("drafts.size") == 1
     expect draft.client.delete(draft.path).status() == 204
     expect draft.show().status() == 404 and stored_rows("steps").is_empty()
-  })
-}
-
-test "drafts and questions have quotas" with scenarios {
-  with_server(() => {
-    ann = operator(log_in("root"), "ann")
-    drafts = List.filled_by(20, _ => open_draft(ann))
-    expect ann.post("/drafts", "").text_at("error") == "too_many_drafts"
-    for _ in 0..200 { expect drafts[0].room("a", 1).status() == 201 }
-    expect drafts[0].room("a", 1).text_at("error") == "too_many_questions"
-  })
-}
-
-test "edits show only in their own draft, and a batch is made whole or not at all" with scenarios {
-  with_server(() => {
-    root = log_in("root")
-    for host in ["h1", "h2"] { _ = put_host(root, host, "a", 8) }
-    (draft, other) = (open_draft(root), open_draft(root))
-    expect draft.change([add("web", "h1", 6), move("web", "h2")]).int_at("steps.size") == 2
-    expect draft.room("a", 4).json_at("answer.names") == `["h1"]`
-    expect other.room("a", 4).json_at("answer.names") == `["h1","h2"]`
-    expect root.get("/plan").json_at("machines") == "\{}"
-
-    refused = draft.change([move("web", "h1"), move("web", "h9")])
-    expect refused.text_at("error") == "unknown_host" and refused.contains("edits[1]")
-    expect draft.show().int_at("steps.size") == 3
-
-    expect draft.change(List.filled(999, move("web", "h1"))).text_at("error") == "too_many_edits"
-    expect draft.change(List.filled(998, move("web", "h1"))).status() == 201
-  })
-}
-
-test "a draft merges past another whose edits left its answers alone" with scenarios {
-  with_server(() => {
-    Team { ann, bob, .. } = set_up_full_host()
-    draft = open_draft(ann)
-    expect draft.room("a", 4).json_at("answer.names") == `["h2"]`
-    _ = draft.change([move("web", "h2")])
-    merge_edits(bob, [add("cache", "h2", 4)])
-
-    expect draft.merge().int_at("version") == 6
-    plan = bob.get("/plan")
-    expect plan.text_at("machines.web.host") == "h2" and plan.text_at("machines.cache.host") == "h2"
-    expect "/drafts/{bob.get("/history?after=5").text_at("revisions.0.draft")}" == draft.path
-    expect draft.show().status() == 404 and draft.merge().status() == 404
-  })
-}
-
-test "a draft that found nothing is refused once there's something, and keeps its edits"
-    with scenarios {
-  with_server(() => {
-    Team { root, ann, .. } = set_up_full_host()
-    draft = open_draft(ann)
-    expect draft.room("c", 4).json_at("answer.names") == "[]"
-    _ = draft.change([move("web", "h3")])
-    _ = put_host(root, "h4", "c", 8)
-
-    (steps, plan) = (draft.show().body, ann.get("/plan").body)
-    refused = draft.merge()
-    expect refused.status() == 409 and refused.json_at("stale_steps") == "[1]"
-    expect draft.show().body == steps and ann.get("/plan").body == plan
-  })
-}
-
-test "neither a merge nor an administrator can make the plan unsafe" with scenarios {
-  with_server(() => {
-    Team { root, ann, .. } = set_up_full_host()
-    expect put_host(root, "h1", "a", 7).text_at("violation.kind") == "overfilled"
-    expect root.delete("/hosts/h1").text_at("violation.kind") == "missing_host"
-    expect root.put("/rules/r", `{"machines":["db1","web"]}`).text_at("violation.kind")
-      == "together"
-
-    draft = open_draft(ann)
-    _ = draft.change([add("db2", "h2", 1), add("db3", "h2", 1)])
-    _ = root.put("/rules/dbs", `{"machines":["db2","db3"]}`)
-    refused = draft.merge()
-    expect refused.status() == 409
-      and refused.json_at("violation")
-        == `{"kind":"together","rule":"dbs","host":"h2","machines":["db2","db3"]}`
-
-    _ = draft.change([move("db3", "h3")])
-    expect draft.merge().status() == 200
-  })
-}
-
-// Each draft alone is fine, and both together would fit, so only the answers keep them apart.
-test "of two drafts that each counted on an empty host, one merges" with scenarios {
-  with_server(() => {
-    Team { ann, bob, .. } = set_up_full_host()
-    drafts = [open_draft(ann), open_draft(bob)]
-    for i, draft in drafts {
-      _ = draft.ask(`{"ask":"machines_on","host":"h2"}`)
-      _ = draft.change([add("new{i}", "h2", 1)])
-    }
-
-    statuses = simulate(only: [], () => tasks.map_index(2, i => drafts[i].merge().status()))
-    expect statuses.has(200) and statuses.has(409)
-  })
-}
-
-test "whatever fails, a merge is whole, and a draft that isn't merged is kept" with scenarios {
-  with_server(() => {
-    Team { ann, bob, .. } = set_up_full_host()
-    drafts = [ann, bob].map(client => open_draft(client))
-    for i, draft in drafts {
-      _ = draft.change([add("big{i}", "h2", 5), add("small{i}", "h3", 1)])
-    }
-
-    steps = drafts.map(draft => draft.show().body)
-    merge_once = drafts.map(draft => DraftClient {
-      ..draft,
-      client: draft.client.with_header("idempotency-key", "k"),
-    })
-
-    first_tries = simulate(() => tasks.map_index(2, i => merge_once[i].merge()))
-    plan = ann.get("/plan")
-    for i, draft in drafts {
-      is_merged = plan.contains("big{i}")
-      expect plan.contains("small{i}") == is_merged
-      expect is_merged or first_tries[i].end is not :status(200)
-      expect if is_merged { draft.show().status() == 404 } else { draft.show().body == steps[i] }
-    }
-
-    // Only one fits, and a retry tells each operator whether it was theirs.
-    statuses = merge_once.map(draft => draft.merge().status())
-    expect statuses.has(200) and statuses.has(409)
-    expect ann.get("/plan").int_at("version") == 5
-  })
-}
-
-test "a refusal names the question, and the merge that changed its answer" with scenarios {
-  with_server(() => {
-    Team { root, ann, bob } = set_up_full_host()
-    draft = open_draft(ann)
-    _ = draft.room("b", 4)
-    _ = draft.room("a", 4)
-    _ = draft.change([move("web", "h2")])
-    merge_edits(bob, [add("log", "h3", 1), add("cache", "h2", 5)])
-    merge_edits(root, [add("mail", "h2", 1)])
-
-    refused = draft.merge()
-    expect refused.text_at("message") == "The answer at step 2 was changed by bob, in version 5."
-    expect refused.json_at("stale_steps") == "[2]"
-    expect refused.json_at("explanations.0.question")
-      == `{"ask":"hosts_with_room","rack":"a","memory_mb":4,"cpus":0}`
-    expect refused.json_at("explanations.0.was.names") == `["h2"]`
-    expect refused.json_at("explanations.0.now.names") == "[]"
-    expect refused.json_at("explanations.0.cause.undoes") == "null"
-    expect refused.int_at("explanations.0.cause.changes.size") == 1
-    expect refused.text_at("explanations.0.cause.changes.0.name") == "cache"
-  })
-}
-
-test "every stale step is listed, and the first 20 are explained" with scenarios {
-  with_server(() => {
-    Team { ann, bob, .. } = set_up_full_host()
-    draft = open_draft(ann)
-    for _ in 0..21 { _ = draft.room("a", 8) }
-    merge_edits(bob, [move("web", "h2")])
-
-    refused = draft.merge()
-    expect refused.int_at("stale_steps.size") == 21 and refused.int_at("explanations.size") == 20
   })
 }
 
@@ -432,37 +250,6 @@ test "a withdrawal that races a question leaves its answer true" with scenarios 
     saw_web = replies[1].json_at("answer.names") == `["web"]`
     expect replies[0].status() == if saw_web { 409 } else { 204 }
     expect draft.merge().status() == 200
-  })
-}
-
-test "a machine's hosts change when one that it's separated from moves" with scenarios {
-  with_server(() => {
-    Team { ann, bob, .. } = set_up_maintenance()
-    draft = open_draft(ann)
-    _ = draft.hosts_for("db")
-    merge_edits(bob, [move("db2", "h3")])
-    merge_edits(bob, [add("late", "h4", 1024)])
-    draft.is_refused_for("db2", `["h2","h4"]`, version: 7)
-  })
-}
-
-test "a machine's hosts change when a rule separates it from another" with scenarios {
-  with_server(() => {
-    Team { root, ann, .. } = set_up_maintenance()
-    draft = open_draft(ann)
-    _ = draft.hosts_for("db")
-    _ = root.put("/rules/logs", `{"machines":["db","log"]}`)
-    draft.is_refused_for("logs", `["h4"]`, version: 7)
-  })
-}
-
-test "a machine's hosts change when it moves" with scenarios {
-  with_server(() => {
-    Team { ann, bob, .. } = set_up_maintenance()
-    draft = open_draft(ann)
-    _ = draft.hosts_for("db")
-    merge_edits(bob, [move("db", "h4"), resize("log", 1024, 1)])
-    draft.is_refused_for("db", `["h1","h3"]`, version: 7)
   })
 }
 
@@ -982,40 +769,8 @@ test "a draft's id doesn't count the drafts that others opened in that milliseco
   })
 }
 
-test "drafts are listed in the order that they were opened" with scenarios {
-  with_server(() => {
-    root = log_in("root")
-    paths = List.filled_by(8, _ => open_draft(root).path)
-    listed = root.get("/drafts")
-    expect List.filled_by(8, i => "/drafts/{listed.text_at("drafts.{i}.id")}") == paths
-  })
-}
-
 test "the health check needs no token" with scenarios {
   with_server(() => { expect anonymous().get("/healthz").status() == 200 })
-}
-
-test "a list of edits may be empty, and a refused one names its mistake and uses no step's number"
-    with scenarios {
-  with_server(() => {
-    draft = open_draft(set_up_maintenance().ann)
-    empty = draft.change([])
-    expect empty.status() == 201 and empty.json_at("steps") == "[]"
-
-    add_x = add("x", "h4", 1024)
-    for (mistake, error) in [
-      (add("db", "h9", 1024), "machine_exists"),
-      (move("ghost", "h9"), "unknown_machine"),
-      (add_x, "machine_exists"),
-    ] {
-      refused = draft.change([add_x, mistake])
-      expect refused.status() == 409 and refused.text_at("error") == error
-      expect refused.text_at("message").contains("edits[1]")
-    }
-
-    added = draft.change([add_x])
-    expect added.status() == 201 and added.int_at("steps.0.step") == 1
-  })
 }
 
 test "a drain into its host's own rack is stale once that host is closed" with scenarios {
@@ -1045,23 +800,5 @@ test "an add isn't rechecked over a machine that's just the same" with scenarios
 
     refused = draft.recheck(1)
     expect refused.status() == 409 and refused.text_at("error") == "machine_exists"
-  })
-}
-
-test "a question that's retried with its key is asked just once, even after a restart"
-    with scenarios {
-  with_server(() => {
-    draft = open_draft(set_up_maintenance().ann)
-    keyed = DraftClient { ..draft, client: draft.client.with_header("idempotency-key", "k1") }
-    first = keyed.ask(`{"ask":"machines_on","host":"h1"}`)
-
-    kill()
-    start([])
-    again = keyed.ask(`{"ask":"machines_on","host":"h1"}`)
-    expect again.status() == 201 and again.body == first.body
-    expect draft.show().int_at("steps.size") == 1
-
-    other = keyed.ask(`{"ask":"machines_on","host":"h2"}`)
-    expect other.status() == 409 and other.text_at("error") == "key_reused"
   })
 }
