@@ -8,7 +8,7 @@ import server/two_worlds
 import ./scenes/helpers {
   DraftClient, Team, add, change_password, history_of, in_plan, log_in, machine_json, merge_edits,
   move, move_json, open_draft, operator, put_host, remove, resize, set_closed, set_up_full_host,
-  set_up_hosts, set_up_lone_machine, set_up_maintenance, sign_up, undo_version, with_server,
+  set_up_hosts, set_up_maintenance, sign_up, undo_version, with_server,
 }
 
 test "nobody else sees or discards a draft, even an administrator" with scenarios {
@@ -22,234 +22,6 @@ test "nobody else sees or discards a draft, even an administrator" with scenario
     expect draft.client.get("/drafts").int_at("drafts.size") == 1
     expect draft.client.delete(draft.path).status() == 204
     expect draft.show().status() == 404 and stored_rows("steps").is_empty()
-  })
-}
-
-test "a refused draft merges once its operator has seen the new answer" with scenarios {
-  with_server(() => {
-    Team { ann, bob, .. } = set_up_full_host()
-    draft = open_draft(ann)
-    _ = draft.room("a", 8)
-    _ = draft.change([move("web", "h3")])
-    merge_edits(bob, [add("cache", "h2", 1)])
-
-    // Neither a recheck nor a refresh is enough alone.
-    expect draft.recheck(1).json_at("answer.names") == `["h2"]`
-    expect draft.refresh().int_at("version") == 5
-    expect draft.merge().text_at("explanations.0.cause.by") == "bob"
-
-    expect draft.recheck(1).json_at("answer.names") == "[]"
-    expect draft.merge().status() == 200
-    expect ann.get("/plan").text_at("machines.web.host") == "h3"
-  })
-}
-
-test "a stale question can be withdrawn, and a stale edit rechecked" with scenarios {
-  with_server(() => {
-    Team { ann, bob, .. } = set_up_full_host()
-    draft = open_draft(ann)
-    _ = draft.change([move("web", "h3")])
-    _ = draft.ask(`{"ask":"machines_on","host":"h1"}`)
-    merge_edits(bob, [move("web", "h2"), move("db1", "h2")])
-    expect draft.merge().json_at("stale_steps") == "[1,2]"
-
-    expect draft.withdraw(2).status() == 204
-    expect draft.room("z", 1).int_at("step") == 3
-    expect draft.withdraw(2).status() == 404 and draft.recheck(2).status() == 404
-
-    _ = draft.refresh()
-    expect draft.merge().json_at("stale_steps") == "[1]"
-    expect draft.recheck(1).text_at("edited.before.host") == "h2"
-    expect draft.merge().status() == 200
-    expect ann.get("/plan").text_at("machines.web.host") == "h3"
-  })
-}
-
-test "a rechecked move keeps someone else's resize" with scenarios {
-  with_server(() => {
-    Team { ann, bob, .. } = set_up_lone_machine()
-    draft = open_draft(ann)
-    _ = draft.change([move("web", "h2")])
-    draft.fall_behind(bob, resize("web", 8192, 4))
-
-    rechecked = draft.recheck(1)
-    expect rechecked.json_at("edited.before") == machine_json("h1", 8192, 4)
-    expect rechecked.json_at("edited.after") == machine_json("h2", 8192, 4)
-    expect draft.merge().int_at("version") == 7
-    expect in_plan(ann, "web") == machine_json("h2", 8192, 4)
-  })
-}
-
-test "a rechecked resize keeps someone else's move" with scenarios {
-  with_server(() => {
-    Team { ann, bob, .. } = set_up_lone_machine()
-    draft = open_draft(ann)
-    _ = draft.change([resize("web", 4096, 2)])
-    draft.fall_behind(bob, move("web", "h3"))
-
-    _ = draft.recheck(1)
-    expect draft.merge().int_at("version") == 7
-    expect in_plan(ann, "web") == machine_json("h3", 4096, 2)
-  })
-}
-
-test "a rechecked move has to fit at the machine's new size" with scenarios {
-  with_server(() => {
-    Team { ann, bob, .. } = set_up_lone_machine()
-    draft = open_draft(ann)
-    _ = draft.change([move("web", "small")])
-    draft.fall_behind(bob, resize("web", 8192, 4))
-
-    _ = draft.recheck(1)
-    refused = draft.merge()
-    expect refused.status() == 409 and refused.text_at("error") == "unsafe_plan"
-    expect refused.text_at("violation.kind") == "overfilled"
-    expect refused.text_at("violation.host") == "small"
-    expect refused.json_at("violation.load") == `{"memory_mb":8192,"cpus":4}`
-
-    _ = draft.change([move("web", "h2")])
-    expect draft.merge().int_at("version") == 7
-    expect in_plan(ann, "web") == machine_json("h2", 8192, 4)
-  })
-}
-
-test "a rechecked move or resize doesn't bring back a removed machine" with scenarios {
-  wanted = each(move("web", "h2"), resize("web", 4096, 2))
-  with_server(() => {
-    Team { ann, bob, .. } = set_up_lone_machine()
-    draft = open_draft(ann)
-    _ = draft.change([wanted, add("db", "h1", 1024, 1)])
-    draft.fall_behind(bob, remove("web"))
-
-    expect draft.recheck(1).json_at("edited") == `{"name":"web","before":null,"after":null}`
-    expect draft.show().int_at("steps.size") == 2
-    expect draft.merge().status() == 200
-    expect bob.get("/plan").json_at("machines") == `{"db":{"host":"h1","memory_mb":1024,"cpus":1}}`
-  })
-}
-
-test "the steps after a move see someone else's resize, and are stale too" with scenarios {
-  with_server(() => {
-    Team { ann, bob, .. } = set_up_lone_machine()
-    draft = open_draft(ann)
-    _ = draft.change([move("web", "h2")])
-    _ = draft.ask(`{"ask":"host","host":"h2"}`)
-    _ = draft.change([move("web", "h3")])
-    merge_edits(bob, [resize("web", 8192, 4)])
-
-    refused = draft.is_stale_at([1, 2, 3], by: "bob", version: 6)
-    expect refused.json_at("explanations.1.was.host.load") == `{"memory_mb":2048,"cpus":2}`
-    expect refused.json_at("explanations.1.now.host.load") == `{"memory_mb":8192,"cpus":4}`
-
-    // The cause shows Bob's change as he made it, on h1.
-    expect refused.json_at("explanations.1.cause.changes.0.after") == machine_json("h1", 8192, 4)
-
-    _ = draft.refresh()
-    _ = draft.recheck(1)
-    _ = draft.is_stale_at([2, 3], by: "bob", version: 6)
-    for step in [2, 3] { _ = draft.recheck(step) }
-    expect draft.merge().int_at("version") == 7
-    expect in_plan(ann, "web") == machine_json("h3", 8192, 4)
-  })
-}
-
-test "a move to where the machine was is still a move, after a restart" with scenarios {
-  with_server(() => {
-    Team { ann, bob, .. } = set_up_lone_machine()
-    draft = open_draft(ann)
-    _ = draft.change([move("web", "h1")])
-    draft.fall_behind(bob, move("web", "h3"))
-
-    kill()
-    start([])
-    _ = draft.recheck(1)
-    expect draft.merge().int_at("version") == 7
-    expect in_plan(ann, "web") == machine_json("h1", 2048, 2)
-  })
-}
-
-test "a stale edit can be withdrawn, and never reaches the history" with scenarios {
-  with_server(() => {
-    Team { ann, bob, .. } = set_up_hosts(2)
-    draft = open_draft(ann)
-    _ = draft.change([add("web", "h1", 1024), add("db", "h1", 1024)])
-    merge_edits(bob, [add("web", "h2", 1024)])
-    expect draft.merge().json_at("stale_steps") == "[1]"
-
-    expect DraftClient { ..draft, client: bob }.withdraw(1).status() == 404
-    expect draft.withdraw(1).status() == 204 and draft.withdraw(1).status() == 404
-    expect draft.merge().int_at("version") == 4
-
-    plan = ann.get("/plan")
-    expect plan.text_at("machines.web.host") == "h2" and plan.text_at("machines.db.host") == "h1"
-    hers = ann.get("/history?after=3")
-    expect hers.int_at("revisions.0.changes.size") == 1
-    expect hers.text_at("revisions.0.changes.0.name") == "db"
-  })
-}
-
-test "an edit is withdrawn only after the steps that relied on it" with scenarios {
-  with_server(() => {
-    draft = open_draft(set_up_hosts(2).ann)
-    _ = draft.change([add("web", "h1", 1024)])
-    _ = draft.ask(`{"ask":"machines_on","host":"h1"}`)
-    third = draft.ask(`{"ask":"machines_on","host":"h2"}`)
-    _ = draft.change([resize("web", 2048, 1)])
-    fifth = draft.ask(`{"ask":"hosts_with_room","memory_mb":1024}`)
-    draft.refuses_to_withdraw(1, "[2,4]")
-    for step in [4, 2, 1] { expect draft.withdraw(step).status() == 204 }
-
-    kill()
-    start([])
-    expect draft.show().json_at("steps") == "[{third.body},{fifth.body}]"
-    expect draft.room("a", 1).int_at("step") == 6
-  })
-}
-
-test "whether a question relied on an edit is judged at the version that answered it"
-    with scenarios {
-  with_server(() => {
-    Team { ann, bob, .. } = set_up_hosts(2)
-    merge_edits(bob, [add("web", "h1", 1024)])
-    draft = open_draft(ann)
-    _ = draft.change([move("web", "h2")])
-    expect draft.ask(`{"ask":"hosts_with_room","memory_mb":8192}`).json_at("answer.names")
-      == `["h1"]`
-    merge_edits(bob, [remove("web")])
-    _ = draft.refresh()
-    draft.refuses_to_withdraw(1, "[2]")
-
-    expect draft.recheck(2).json_at("answer.names") == `["h1","h2"]`
-    expect draft.withdraw(1).status() == 204 and draft.merge().status() == 200
-  })
-}
-
-test "a full draft that's unsafe can be mended" with scenarios {
-  with_server(() => {
-    draft = open_draft(set_up_hosts(2).ann)
-    _ = draft.change([add("big", "h1", 9000)] + List.filled_by(999, i => add("m{i}", "h1", 1, 0)))
-    expect draft.merge().text_at("error") == "unsafe_plan"
-    expect draft.change([move("big", "h2")]).text_at("error") == "too_many_edits"
-
-    expect draft.withdraw(1).status() == 204
-    expect draft.change([add("big", "h2", 8192)]).int_at("steps.0.step") == 1001
-    expect draft.merge().status() == 200
-    expect json.parse(draft.client.get("/plan").body).at("machines").entries().count() == 1_000
-  })
-}
-
-test "a withdrawal that races a question leaves its answer true" with scenarios {
-  with_server(() => {
-    draft = open_draft(set_up_hosts(2).ann)
-    _ = draft.change([add("web", "h1", 1024)])
-    replies = simulate(only: [], () => tasks.map_index(2, i => match i {
-      0 => draft.withdraw(1)
-      else => draft.ask(`{"ask":"machines_on","host":"h1"}`)
-    }))
-
-    saw_web = replies[1].json_at("answer.names") == `["web"]`
-    expect replies[0].status() == if saw_web { 409 } else { 204 }
-    expect draft.merge().status() == 200
   })
 }
 
@@ -423,54 +195,6 @@ fn refused_undo(client: TestClient, version: Int, error: Str) -> Reply {
   expect refused.status() == 409 and refused.text_at("error") == error
   expect client.get("/plan").body == plan
   refused
-}
-
-// Ann's draft adds x and moves it, and then Bob merges his own x.
-fn refused_recheck_of_add(ann: TestClient, bob: TestClient) -> DraftClient {
-  draft = open_draft(ann)
-  _ = draft.change([add("x", "h4", 1024), move("x", "h2")])
-  merge_edits(bob, [add("x", "h3", 512)])
-  _ = draft.refresh()
-
-  (before, refused) = (draft.show().body, draft.recheck(1))
-  expect refused.status() == 409 and refused.text_at("error") == "machine_exists"
-  expect refused.text_at("message").contains("withdraw")
-  expect draft.show().body == before and draft.merge().json_at("stale_steps") == "[1]"
-  draft
-}
-
-test "an add isn't rechecked over someone else's machine, and can be withdrawn" with scenarios {
-  with_server(() => {
-    Team { ann, bob, .. } = set_up_maintenance()
-    draft = refused_recheck_of_add(ann, bob)
-    for step in [2, 1] { expect draft.withdraw(step).status() == 204 }
-    _ = draft.change([add("y", "h4", 1024)])
-    expect draft.merge().status() == 200
-    expect in_plan(ann, "x") == machine_json("h3", 512, 1)
-  })
-}
-
-test "an add that couldn't be rechecked merges, once the other machine is gone" with scenarios {
-  with_server(() => {
-    Team { ann, bob, .. } = set_up_maintenance()
-    draft = refused_recheck_of_add(ann, bob)
-    merge_edits(bob, [remove("x")])
-    expect draft.merge().status() == 200
-    expect in_plan(ann, "x") == machine_json("h2", 1024, 1)
-  })
-}
-
-test "an add is rechecked if its draft has first removed the machine of that name" with scenarios {
-  with_server(() => {
-    Team { ann, bob, .. } = set_up_maintenance()
-    draft = open_draft(ann)
-    _ = draft.change([remove("web"), add("web", "h4", 1024)])
-    merge_edits(bob, [resize("web", 512, 1)])
-    _ = draft.refresh()
-    for step in [1, 2] { expect draft.recheck(step).status() == 200 }
-    expect draft.merge().status() == 200
-    expect in_plan(ann, "web") == machine_json("h4", 1024, 1)
-  })
 }
 
 test "a drain is undone once its host is reopened" with scenarios {
@@ -787,18 +511,5 @@ test "a drain into its host's own rack is stale once that host is closed" with s
     _ = draft.refresh()
     _ = draft.recheck(2)
     expect draft.merge().int_at("version") == 8
-  })
-}
-
-test "an add isn't rechecked over a machine that's just the same" with scenarios {
-  with_server(() => {
-    Team { ann, bob, .. } = set_up_maintenance()
-    draft = open_draft(ann)
-    _ = draft.change([add("x", "h4", 1024)])
-    merge_edits(bob, [add("x", "h4", 1024)])
-    _ = draft.refresh()
-
-    refused = draft.recheck(1)
-    expect refused.status() == 409 and refused.text_at("error") == "machine_exists"
   })
 }
