@@ -1,4 +1,5 @@
 // Opening a draft, and asking and editing in it.
+import json
 import server/scenarios { kill, start }
 import ./helpers {
   DraftClient, add, log_in, move, open_draft, operator, put_host, set_up_maintenance, with_server,
@@ -81,6 +82,25 @@ test "a question that's retried with its key is asked just once, even after a re
 
     other = keyed.ask(`{"ask":"machines_on","host":"h2"}`)
     expect other.status() == 409 and other.text_at("error") == "key_reused"
+  })
+}
+
+test "a retry whose reply was over 1 MiB is told that it's already done" with scenarios {
+  set_time_limit(120s)
+  with_server(() => {
+    root = log_in("root")
+    for rule in 0..330 {
+      machines = List.filled_by(49, i => (rule * 49 + i).zero_pad(63)) + ["db"]
+      _ = root.put("/rules/r{rule}", json.object().put("machines", machines).finish())
+    }
+
+    draft = open_draft(root)
+    keyed = DraftClient { ..draft, client: root.with_header("idempotency-key", "k1") }
+    question = `{"ask":"separated_from","machine":"db"}`
+    expect keyed.ask(question).body.size > 1 << 20
+    again = keyed.ask(question)
+    expect again.status() == 409 and again.text_at("error") == "already_done"
+    expect draft.show().int_at("steps.size") == 1
   })
 }
 
