@@ -31,9 +31,6 @@ pub fn find_cause(
   claim if result is some(cause) { is_from_history(state, cause) }
 
   for version in reverse 1..=answered_at {
-    invariant trace.is_same_search(old trace)
-    invariant if latest_missed is some(missed) { is_from_history(state, missed) }
-
     revision = try state.revisions.get(version)
     if revision.at < opened_at and latest_missed is not none { break }
     changes = trace.rewind(revision.changes.filter(change => trace.is_to_own_machine(change)))

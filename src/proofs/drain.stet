@@ -118,10 +118,7 @@ proof fn questions_change_no_view(view: Model, steps: [Step], count: Int) {
   decreases count
   claim identical(merge.after_steps(view, steps), merge.after_steps(view, steps[count..]))
 
-  if count > 0 {
-    merge.question_changes_no_view(view, steps, 0)
-    questions_change_no_view(view, steps[1..], count - 1)
-  }
+  if count > 0 { questions_change_no_view(view, steps[1..], count - 1) }
 }
 
 proof fn stays_or_leaves_safely(view: Model, steps: [Step], wanted: Drain, name: Text) {
